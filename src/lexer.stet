@@ -1,0 +1,255 @@
+// Divides a logical line into units, which are the smallest parts that are never broken: a
+// character, an escape sequence, or the delimiter of a literal or a comment.
+
+import ./declarations { Comment, Escape, Format, Interpolation, Literal }
+
+pub const blanks = ascii_set(" \t")
+pub const byte_order_mark = "\u{feff}"
+
+// What a place in the text is inside. An index is into the format's literals or comments.
+pub type Context =
+  | code
+  | literal(Size)
+  | interpolation(Size, Size)  // The literal's index, and how many brackets are open.
+  | comment(Size)
+
+pub type Kind = blank | word | separator | open_bracket | close_bracket | operator | other
+
+// A place between two units. `previous` is the kind of the unit before it.
+pub data Cursor { at: Size = 0, context: Context = :code, previous: Kind = :other }
+
+pub type Lexer {
+  pub readonly format: read Format,
+
+  // These are looked up by a unit's first byte, so that most units are compared with nothing.
+  kinds: [Kind; 256],
+  may_open: [Bool; 256],
+}
+
+pub fn Lexer.new(format: Format) -> Lexer {
+  var kinds = [Kind.other; 256], may_open = [false; 256]
+  for byte in 0..256 { kinds[byte] = kind_of(u8(byte), format) }
+  for literal in format.literals { allow_opener(edit may_open, literal.open[0]) }
+  for comment in format.comments { allow_opener(edit may_open, comment.open[0]) }
+  Lexer { format, kinds, may_open }
+}
+
+fn allow_opener(edit may_open: [Bool; 256], byte: u8) {
+  may_open[byte.lower_ascii()] = true
+  may_open[byte.upper_ascii()] = true
+}
+
+fn kind_of(byte: u8, format: Format) -> Kind {
+  if blanks.has(byte) { return :blank }
+  if format.separators.has(byte) { return :separator }
+  if format.open_brackets.has(byte) { return :open_bracket }
+  if format.close_brackets.has(byte) { return :close_bracket }
+  if format.operators.has(byte) { return :operator }
+  if byte.is_letter() or byte.is_digit() or byte == '_' or byte >= 128 { :word } else { :other }
+}
+
+// Whether a blank could go between two units of code without changing the tokens. It errs toward
+// false: `f(` has no gap, since some formats tell it from `f (`.
+pub table is_gap(before: Kind, after: Kind) -> Bool {
+  :blank or :separator or :open_bracket | _                                      => true
+  _                                     | :blank or :separator or :close_bracket => true
+  :operator                             | :operator                              => false
+  :operator                             | _                                      => true
+  _                                     | :operator                              => true
+  _                                     | _                                      => false
+}
+
+// Returns the place after the unit that begins at the cursor.
+pub fn Lexer.step(self, text: [u8], cursor: Cursor) -> Cursor {
+  require cursor.at < text.size
+  claim cursor.at < result.at <= text.size
+
+  match cursor.context {
+    :code => @step_in_code(text, cursor)
+    :literal(index) => @step_in_literal(text, cursor.at, index)
+    :interpolation(index, depth) => @step_in_interpolation(text, cursor.at, index, depth)
+    :comment(index) => {
+      if @format.comments[index].close is some(close) and text[cursor.at..].starts_with(close) {
+        return Cursor { at: cursor.at + close.size }
+      }
+
+      @step_over_char(text, cursor.at, cursor.context)
+    }
+  }
+}
+
+// Returns the context that the next logical line begins in, if this one ends in `context`.
+pub fn Lexer.after_line_end(self, context: Context) -> Context {
+  goes_on = match context {
+    :code => false
+    :literal(index) => @format.literals[index].is_multiline
+    :interpolation(_, _) => true
+    :comment(index) => @format.comments[index].close is not none
+  }
+
+  if goes_on { context } else { :code }
+}
+
+fn Lexer.step_in_code(self, text: [u8], cursor: Cursor) -> Cursor {
+  require cursor.at < text.size
+  claim cursor.at < result.at <= text.size
+
+  at = cursor.at
+  if escape_size(@format.escapes, text[at..]) is some(size) { return Cursor { at: at + size } }
+  if @may_open[text[at]] and @step_over_opener(text, cursor) is some(opened) { return opened }
+
+  next = @step_over_char(text, at, :code)
+  if at == 0 and text.starts_with(byte_order_mark) { return Cursor { ..next, previous: :blank } }
+  if is_exponent_sign(text, at) { Cursor { ..next, previous: :word } } else { next }
+}
+
+fn Lexer.step_over_opener(self, text: [u8], cursor: Cursor) -> Cursor? {
+  require cursor.at < text.size
+  claim if result is some(opened) { cursor.at < opened.at <= text.size }
+
+  // The `r"` in `for"` isn't the start of a raw string.
+  if cursor.previous == :word and @kinds[text[cursor.at]] == :word { return none }
+
+  rest = text[cursor.at..]
+  var size = 0, context = Context.code
+  for index, literal in @format.literals {
+    if literal.open.size > size and @opens(rest, literal.open) {
+      (size, context) = (literal.open.size, :literal(index))
+    }
+  }
+
+  for index, comment in @format.comments {
+    if comment.open.size > size
+        and @opens(rest, comment.open)
+        and may_start(comment, text, cursor) {
+      (size, context) = (comment.open.size, :comment(index))
+    }
+  }
+
+  if size == 0 { none } else { Cursor { at: cursor.at + size, context } }
+}
+
+fn Lexer.opens(self, rest: [u8], open: [u8]) -> Bool {
+  claim if result { open.size <= rest.size }
+
+  start = rest.first_items(open.size)
+  if @format.ignores_case { start.equals_no_case_ascii(open) } else { start == open }
+}
+
+fn may_start(comment: Comment, text: [u8], cursor: Cursor) -> Bool {
+  is_first = cursor.at == 0 or text[..cursor.at] == byte_order_mark.bytes
+  match comment.starts {
+    :anywhere => true
+    :after_blank => is_first or cursor.previous == :blank
+    :in_first_column => is_first
+  }
+}
+
+// The sign in `1.5e-3` or `0x1fp+2` is part of the number, and not an operator.
+fn is_exponent_sign(text: [u8], at: Size) -> Bool {
+  if at < 2 or text[at] is not '+' | '-' { return false }
+  match text[at - 1].lower_ascii() {
+    'e' | 'd' | 'q' => text[at - 2] is '0'..='9' | '.'
+    'p' => text[at - 2].lower_ascii() is '0'..='9' | 'a'..='f' | '.'
+    else => false
+  }
+}
+
+fn Lexer.step_in_literal(self, text: [u8], at: Size, index: Size) -> Cursor {
+  require at < text.size
+  claim at < result.at <= text.size
+
+  literal = @format.literals[index]
+  rest = text[at..]
+
+  // Escapes come first, since a doubled quote begins like the end of the literal.
+  if escape_size(literal.escapes, rest) is some(size) {
+    return Cursor { at: at + size, context: :literal(index) }
+  }
+
+  if rest.starts_with(literal.close) { return Cursor { at: at + literal.close.size } }
+  if literal.interpolation is some(inner) and rest.starts_with(inner.open) {
+    return Cursor { at: at + inner.open.size, context: :interpolation(index, 1) }
+  }
+
+  @step_over_char(text, at, :literal(index))
+}
+
+fn Lexer.step_in_interpolation(self, text: [u8], at: Size, index: Size, depth: Size) -> Cursor {
+  require at < text.size
+  claim at < result.at <= text.size
+
+  inner = @format.literals[index].interpolation else panic("only such a literal opens one")
+  rest = text[at..]
+  if rest.starts_with(inner.close) {
+    context: Context = if depth > 1 { :interpolation(index, depth - 1) } else { :literal(index) }
+    return Cursor { at: at + inner.close.size, context }
+  }
+
+  // The bracket that ends `${` nests without its dollar sign too.
+  if rest[0] == inner.open[inner.open.size - 1] {
+    return @step_over_char(text, at, :interpolation(index, depth + 1))
+  }
+
+  context = Context.interpolation(index, depth)
+  if quoted_size(rest) is some(size) { return Cursor { at: at + size, context } }
+  @step_over_char(text, at, context)
+}
+
+// Returns the size of the quoted text that `rest` begins with, if its closing quote is there.
+fn quoted_size(rest: [u8]) -> Size? {
+  claim if result is some(size) { 0 < size <= rest.size }
+
+  quote = try rest.first()
+  if quote is not '"' | '\'' { return none }
+
+  var at = 1
+  while at < rest.size {
+    if rest[at] == quote { return at + 1 }
+    at += if rest[at] == '\\' { 2 } else { 1 }
+  }
+
+  none
+}
+
+fn Lexer.step_over_char(self, text: [u8], at: Size, context: Context) -> Cursor {
+  require at < text.size
+  claim at < result.at <= text.size
+
+  Cursor { at: char_end(text, at), context, previous: @kinds[text[at]] }
+}
+
+fn char_end(text: [u8], at: Size) -> Size {
+  require at < text.size
+  claim at < result <= text.size
+
+  var end = at + 1
+  while end < text.size and text[end] is 0x80..=0xbf { end += 1 }
+  end
+}
+
+// Returns the size of the longest escape sequence that `rest` begins with.
+fn escape_size(escapes: [Escape], rest: [u8]) -> Size? {
+  claim if result is some(size) { 0 < size <= rest.size }
+
+  var longest: Size = 0
+  for escape in escapes { longest = max(longest, matched_size(escape, rest)) }
+  if longest == 0 { none } else { longest }
+}
+
+fn matched_size(escape: Escape, rest: [u8]) -> Size {
+  claim result <= rest.size
+
+  match escape {
+    :exact(whole) if rest.starts_with(whole) => whole.size
+    :before_char(lead) if rest.starts_with(lead) => {
+      if lead.size < rest.size { char_end(rest, lead.size) } else { lead.size }
+    }
+    :run(run) if rest.starts_with(run.lead) => {
+      tail = rest[run.lead.size..].first_items(run.max else rest.size)
+      end = run.lead.size + tail.skip(0, run.chars)
+      if rest[end..].starts_with(run.close) { end + run.close.size } else { end }
+    }
+    else => 0
+  }
+}
