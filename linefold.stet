@@ -3,10 +3,16 @@
 pub module
 
 import ./src/declarations
+import ./src/joined
 
 // The types that describe a format. src/declarations.stet explains each field.
 pub type Format = declarations.Format
+pub type Continuation = declarations.Continuation
+pub type Trailing = declarations.Trailing
+pub type Space = declarations.Space
+pub type Column = declarations.Column
 pub type Literal = declarations.Literal
+pub type Split = declarations.Split
 pub type Interpolation = declarations.Interpolation
 pub type Escape = declarations.Escape
 pub type Run = declarations.Run
@@ -14,3 +20,9 @@ pub type Comment = declarations.Comment
 pub type CommentStart = declarations.CommentStart
 pub type Mark = declarations.Mark
 pub type Fragment = declarations.Fragment
+pub type Positive = declarations.Positive
+
+pub type Joined = joined.Joined
+
+// Takes out the continuation marks, so that each logical line is on one line.
+pub fn rejoin(text: Str, format: Format) -> Joined { joined.rejoin(text, format) }

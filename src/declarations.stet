@@ -6,7 +6,12 @@ pub type Fragment = Text where not it.has('\n') and not it.has('\r')
 // A fragment that can be searched for, such as a quote or a continuation mark.
 pub type Mark = Text where it.size > 0 and not it.has('\n') and not it.has('\r')
 
+pub type Positive = Size where it >= 1
+
 pub data Format {
+  // The most bytes that a physical line may have, with its marks but without its line ending.
+  limit: Positive,
+  continuation: Continuation,
   literals: List<Literal> = [],
   comments: List<Comment> = [],
 
@@ -25,6 +30,45 @@ pub data Format {
   ignores_case: Bool = false,
 }
 
+pub type Continuation = trailing(Trailing) | leading_space(Space) | column(Column)
+
+// A line is continued if it ends with `mark`.
+pub data Trailing {
+  mark: Mark,
+
+  // A second mark that begins the next line, after any blanks, as `&` does in Fortran.
+  resume: Fragment = "",
+
+  // True if a break vanishes, as in C, and false if it stands for a blank, as in Python.
+  splits_tokens: Bool = false,
+
+  // How many spaces begin a continuation line.
+  indent: Size = 0,
+
+  // False if the mark counts even at the end of an escape such as `\\`, as in C.
+  can_be_escaped: Bool = true,
+} where indent == 0 or not splits_tokens or resume.size > 0, "an indent would land inside a token"
+
+// Whether the next line goes on from its very first byte.
+pub fn Trailing.splices_unmarked_lines(self) -> Bool { @splits_tokens and @resume.is_empty() }
+
+// A line continues the one before if it begins with a space or a tab.
+pub type Space =
+  | added  // The break adds that blank, and may fall anywhere, as in iCalendar.
+  | kept   // The blank is part of the text, so a break has to fall before one, as in a mail header.
+
+// A line continues the one before if it has spaces, and then a mark in this column.
+pub data Column {
+  number: Positive,  // The first column is 1.
+  mark: Ascii,
+
+  // These are read as marks too, but never written.
+  other_marks: AsciiSet = ascii_set(""),
+
+  // True if a break vanishes, as in Fortran, and false if it stands for a blank, as in SPICE.
+  splits_tokens: Bool = false,
+} where mark > ' '
+
 // A kind of string literal. If several could open at one place, the longest opener wins.
 pub data Literal {
   // This includes any prefix, as in `b"`. One that begins with a letter has to begin a word.
@@ -32,10 +76,16 @@ pub data Literal {
   close: Mark,
   escapes: List<Escape> = [],
   interpolation: Interpolation? = none,
+  split: Split = :unbroken,
 
   // Whether the literal goes on past the end of a line that has no continuation mark.
   is_multiline: Bool = false,
 }
+
+// How a literal goes on from one physical line to the next.
+pub type Split =
+  | unbroken  // It can't, and a mark inside it is only text.
+  | in_place  // The format's marks work inside it.
 
 // Code inside a literal, such as `${…}`. It's never broken. Each `open` in it needs a `close` of
 // its own, and what it has in single or double quotes is passed over.
@@ -57,6 +107,9 @@ pub data Comment {
   // With none, the comment runs to the end of the line.
   close: Mark? = none,
   starts: CommentStart = :anywhere,
+
+  // Whether the format's marks work inside it. If they don't, it's never broken.
+  is_continued: Bool = false,
 }
 
 pub type CommentStart = anywhere | after_blank | in_first_column

@@ -78,6 +78,16 @@ pub fn Lexer.step(self, text: [u8], cursor: Cursor) -> Cursor {
   }
 }
 
+// Whether a continuation mark counts as one in this context.
+pub fn Lexer.honors_marks(self, context: Context) -> Bool {
+  match context {
+    :code => true
+    :literal(index) => @format.literals[index].split != :unbroken
+    :interpolation(_, _) => false
+    :comment(index) => @format.comments[index].is_continued
+  }
+}
+
 // Returns the context that the next logical line begins in, if this one ends in `context`.
 pub fn Lexer.after_line_end(self, context: Context) -> Context {
   goes_on = match context {

@@ -4,6 +4,8 @@ const hex = Escape.run(Run { lead: `\x`, chars: ascii_set("0123456789abcdef"), m
 const entity = Escape.run(Run { lead: "&", chars: ascii_set("amplt"), close: ";" })
 
 const sample = Format {
+  limit: 80,
+  continuation: :leading_space(:added),
   literals: [
     Literal { open: `"`, close: `"`, escapes: [:before_char(`\`), hex] },
     Literal { open: `"""`, close: `"""`, is_multiline: true },

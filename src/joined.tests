@@ -1,0 +1,56 @@
+import ./declarations { Column }
+import ./samples { added_space, columned, kept_space, resumed, separated, spliced }
+
+// In these tests, | stands for a line ending.
+fn joined(format: Format, source: Str) -> Text {
+  rejoin(source.replace("|", "\n"), format).text.replace("\n", "|")
+}
+
+test "a splice vanishes, even inside a token, an escape or a comment" {
+  expect joined(spliced, `ab\|cd\|\| e|f|`) == "abcd e|f|"
+  expect joined(spliced, `"a\\|"b" c`) == `"a\"b" c`
+  expect joined(spliced, `// a\|b|c`) == "// ab|c"
+}
+
+test "a mark that stands for a blank never runs two tokens together" {
+  expect joined(separated, `not\|  x`) == "not x"
+  expect joined(separated, `a+\|+b`) == "a+ +b"
+  expect joined(separated, `1e\|+5`) == "1e +5"
+  expect joined(separated, `f(a,\|  b \|   c)`) == "f(a,b  c)"
+}
+
+test "a line that's continued inside a literal keeps its blanks" {
+  expect joined(separated, `"a\|  b"`) == `"a  b"`
+}
+
+test "a mark that's escaped, or where marks don't count, is only text" {
+  source = each(`a # b\|c`, `'a|b\|c'`, `"a\\|b`)
+  expect joined(separated, source) == source
+}
+
+test "a mark with no line after it stays" {
+  source = each(`a\`, `a\|`, "", "|")
+  expect joined(spliced, source) == source
+}
+
+test "a token goes on only after the mark that resumes it" {
+  expect joined(resumed, "ab&|    &cd") == "abcd"
+  expect joined(resumed, "ab&|cd") == "ab cd"
+  expect joined(resumed, "'it'&| &'s &| & !'") == "'it''s  !'"
+}
+
+test "a leading blank continues any line that isn't empty" {
+  expect joined(added_space, " a| b|\t c|| d") == " ab c|| d"
+  expect joined(kept_space, "To: a,| b,|\tc|| d") == "To: a, b,\tc|| d"
+}
+
+test "a column's mark counts only after blanks" {
+  expect joined(columned, "   ab|  +c|  1d|  3e|9 +f") == "   abcd|  3e|9 +f"
+
+  netlist = Format { limit: 80, continuation: :column(Column { number: 1, mark: '+' }) }
+  expect joined(netlist, "R1 a|+b|+ 10k") == "R1 a b 10k"
+}
+
+test "each logical line keeps the ending of its last physical line" {
+  expect rejoin("a\r\n b\r\nc\n d\re\n", added_space).text == "ab\r\ncd\re\n"
+}

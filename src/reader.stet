@@ -1,0 +1,181 @@
+// Reads physical lines as logical ones, by taking out the continuation marks.
+
+import ./declarations { Column, Trailing }
+import ./lexer { Context, Cursor, Lexer, blanks, is_gap }
+import ./physical { Line }
+
+// What one physical line gives to a logical line: the bytes from..to of the source, which are at
+// `at` in the logical line. The rest of the physical line is marks.
+pub data Piece { line: Size, from: Size, to: Size, at: Size } where from <= to
+
+pub data LogicalLine {
+  text: Text = "",
+  pieces: List<Piece> = [],
+
+  // What the line begins inside, such as a literal that an earlier line opened.
+  context: Context,
+}
+
+pub type Reader {
+  source: Str,
+  lines: [Line],
+  lexer: read Lexer,
+  next_line: Size = 0,
+  context: Context = :code,
+}
+
+// Where a continuation line's content begins, and whether it may finish a token of the line before.
+data Resumption { from: Size, is_spliced: Bool }
+
+pub fn Reader.new(source: Str, lines: [Line], lexer: Lexer) -> Reader {
+  Reader { source, lines, lexer }
+}
+
+pub Reader is Iterator {
+  fn next(edit self) -> LogicalLine? {
+    first = try @lines.get(@next_line)
+    var logical = LogicalLine { context: @context }, scan = Scan(@context)
+    var index = @next_line, resumption = Resumption { from: first.start, is_spliced: true }
+    loop {
+      decreases @lines.size - index
+
+      @append(edit logical, edit scan, index, resumption)
+      resumption = @continue_at(edit logical, edit scan, index + 1) else break
+      index += 1
+    }
+
+    scan.advance(@lexer, logical.text, logical.text.size)
+    @context = @lexer.after_line_end(scan.cursor.context)
+    @next_line = index + 1
+    logical
+  }
+}
+
+// How far a logical line has been lexed, while it's still growing.
+data Scan { cursor: Cursor, last_unit: Cursor }
+
+fn Scan.new(context: Context) -> Scan {
+  Scan { cursor: Cursor { context }, last_unit: Cursor { context } }
+}
+
+fn Scan.advance(edit self, lexer: Lexer, text: [u8], until: Size) {
+  require until <= text.size
+
+  while @cursor.at < until {
+    @last_unit = @cursor
+    @cursor = lexer.step(text, @cursor)
+  }
+}
+
+// Adds a physical line to the logical one, up to its end.
+fn Reader.append(
+  self,
+  edit logical: LogicalLine,
+  edit scan: Scan,
+  index: Size,
+  resumption: Resumption,
+) {
+  piece = Piece { line: index, from: resumption.from, to: @lines[index].end, at: logical.text.size }
+  logical.text.add(@source[piece.from..piece.to])
+
+  if resumption.is_spliced {
+    // Another writer may have broken an escape or a delimiter, so the last unit is read again.
+    if logical.pieces.last() is some(last) and scan.last_unit.at >= last.at {
+      scan.cursor = scan.last_unit
+    }
+  } else if piece.at > 0 and piece.from < piece.to {
+    if not is_gap(scan.cursor.previous, @lexer.step(logical.text, scan.cursor).previous) {
+      logical.text.insert(piece.at, " ")
+      logical.pieces.push(Piece { ..piece, at: piece.at + 1 })
+      return
+    }
+  }
+
+  logical.pieces.push(piece)
+}
+
+// If the physical line at `index` continues the logical line, this takes any trailing mark off the
+// logical line, and says where to go on.
+fn Reader.continue_at(
+  self,
+  edit logical: LogicalLine,
+  edit scan: Scan,
+  index: Size,
+) -> Resumption? {
+  claim if result is not none { index < @lines.size }
+
+  next = try @lines.get(index)
+  if next.start == @source.size { return none }  // What follows the last ending isn't a line.
+
+  resumption = match @lexer.format.continuation {
+    :trailing(trailing) => {
+      mark_at = try @find_mark(logical, edit scan, trailing)
+      edit piece = logical.pieces[logical.pieces.size - 1]
+      piece.to -= logical.text.size - mark_at
+      logical.text.truncate(mark_at)
+      return @after_trailing_mark(next, trailing, scan.cursor.context)
+    }
+    :leading_space(space) => {
+      if next.start == next.end or not blanks.has(@source[next.start]) { return none }
+      Resumption {
+        from: if space == :kept { next.start } else { next.start + 1 },
+        is_spliced: true,
+      }
+    }
+    :column(column) => {
+      if not has_column_mark(@source[next.start..next.end], column) { return none }
+      Resumption { from: next.start + column.number, is_spliced: column.splits_tokens }
+    }
+  }
+
+  // An empty line ends a block, as it does the headers of a mail, and nothing continues it.
+  if logical.text.is_empty() { return none }
+
+  scan.advance(@lexer, logical.text, logical.text.size)
+  if not @lexer.honors_marks(scan.cursor.context) { return none }
+  Resumption { ..resumption, is_spliced: resumption.is_spliced or scan.cursor.context != :code }
+}
+
+// Returns where the mark that continues the logical line begins, and lexes up to there.
+fn Reader.find_mark(self, logical: LogicalLine, edit scan: Scan, trailing: Trailing) -> Size? {
+  piece = logical.pieces[logical.pieces.size - 1]
+  mark_at = piece.at + (try logical.text[piece.at..].strip_suffix(trailing.mark)).size
+
+  visible = if trailing.can_be_escaped { logical.text.size } else { mark_at }
+  scan.advance(@lexer, logical.text[..visible], mark_at)
+  if scan.cursor.at == mark_at and @lexer.honors_marks(scan.cursor.context) {
+    mark_at
+  } else {
+    none
+  }
+}
+
+fn Reader.after_trailing_mark(
+  self,
+  line: Line,
+  trailing: Trailing,
+  context: Context,
+) -> Resumption {
+  text = @source[line.start..line.end]
+  if not trailing.resume.is_empty() {
+    rest = text.trim_start_chars(blanks).strip_prefix(trailing.resume)
+    if rest is some(content) {
+      is_spliced = trailing.splits_tokens or context != :code
+      return Resumption { from: line.end - content.size, is_spliced }
+    }
+  }
+
+  if context != :code or trailing.splices_unmarked_lines() {
+    return Resumption { from: line.start, is_spliced: true }
+  }
+
+  // Blanks beyond the format's own indent may have been in the logical line, so they stay.
+  indent = text.bytes.first_items(trailing.indent).skip(0, " ")
+  Resumption { from: line.start + indent, is_spliced: false }
+}
+
+fn has_column_mark(line: Str, column: Column) -> Bool {
+  mark = line.get(column.number - 1) else return false
+  (mark == column.mark or column.other_marks.has(mark))
+    and line.bytes[..column.number - 1].all(byte => byte == ' ')
+}

@@ -1,0 +1,51 @@
+// Small formats that the tests share, with one for each way to continue a line.
+
+import ./declarations { Column, Comment, Format, Literal, Trailing }
+
+// Like C, where a mark vanishes wherever it stands.
+pub const spliced = Format {
+  limit: 12,
+  continuation: :trailing(Trailing { mark: `\`, splits_tokens: true, can_be_escaped: false }),
+  literals: [Literal { open: `"`, close: `"`, escapes: [:before_char(`\`)], split: :in_place }],
+  comments: [Comment { open: "//", is_continued: true }],
+}
+
+// Like a scripting language, where a mark stands for a blank.
+pub const separated = Format {
+  limit: 12,
+  continuation: :trailing(Trailing { mark: `\`, indent: 2 }),
+  literals: [
+    Literal { open: `"`, close: `"`, escapes: [:before_char(`\`)], split: :in_place },
+    Literal { open: "'", close: "'", is_multiline: true },
+  ],
+  comments: [Comment { open: "#" }],
+  operators: ascii_set("+="),
+}
+
+// Like free-form Fortran, with a mark on both sides of a break.
+pub const resumed = Format {
+  limit: 12,
+  continuation: :trailing(Trailing { mark: "&", resume: "&", indent: 1, splits_tokens: true }),
+  literals: [Literal { open: "'", close: "'", escapes: [:exact("''")], split: :in_place }],
+  comments: [Comment { open: "!" }],
+}
+
+pub const added_space = Format {
+  limit: 12,
+  continuation: :leading_space(:added),
+  escapes: [:before_char(`\`)],
+}
+
+pub const kept_space = Format { limit: 12, continuation: :leading_space(:kept) }
+
+pub const columned = Format {
+  limit: 12,
+  continuation: :column(Column {
+    number: 3,
+    mark: '+',
+    other_marks: ascii_set("12"),
+    splits_tokens: true,
+  }),
+  literals: [Literal { open: "'", close: "'", escapes: [:exact("''")], split: :in_place }],
+  comments: [Comment { open: "*", starts: :in_first_column }, Comment { open: "!" }],
+}
