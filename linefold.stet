@@ -4,6 +4,7 @@ pub module
 
 import ./src/declarations
 import ./src/joined
+import ./src/physical
 
 // The types that describe a format. src/declarations.stet explains each field.
 pub type Format = declarations.Format
@@ -23,6 +24,8 @@ pub type Fragment = declarations.Fragment
 pub type Positive = declarations.Positive
 
 pub type Joined = joined.Joined
+pub type Position = physical.Position
 
-// Takes out the continuation marks, so that each logical line is on one line.
+// Takes out the continuation marks, so that each logical line is on one line. The result also maps
+// its positions back to the physical lines.
 pub fn rejoin(text: Str, format: Format) -> Joined { joined.rejoin(text, format) }

@@ -1,22 +1,55 @@
-// Rejoins the continued lines of a text.
+// Rejoins the continued lines of a text, and remembers where each byte came from.
 
 import ./declarations { Format }
 import ./lexer { Lexer }
-import ./physical
+import ./physical { Position }
 import ./reader { Reader }
 
 // A text with one line for each logical line.
-pub type Joined { pub readonly text: Text }
+pub type Joined { pub readonly text: Text, line_starts: List<Size>, origins: List<Origin> }
+
+// The `size` bytes at `at` in the joined text are those at `start` in the source. Each physical
+// line has one, and they're in order of `at`.
+data Origin { at: Size, size: Size, start: Position }
 
 pub fn rejoin(source: Str, format: Format) -> Joined {
   lexer = Lexer(format)
   lines = physical.lines(source)
-  var text = ""
+  var text = "", line_starts = List<Size>(), origins = List<Origin>()
   for logical in Reader(source, lines, lexer) {
+    line_starts.push(text.size)
+    for piece in logical.pieces {
+      start = physical.position(lines, piece.line, piece.from)
+      origins.push(Origin { at: text.size + piece.at, size: piece.to - piece.from, start })
+    }
+
     last = lines[logical.pieces[logical.pieces.size - 1].line]
+    origins[origins.size - 1].size += last.next - last.end
     text.add(logical.text)
     text.add(source[last.end..last.next])
   }
 
-  Joined { text }
+  Joined { text, line_starts, origins }
+}
+
+// Returns where the byte at this offset of `text` was in the physical lines. The end of the text
+// has a position too. A blank that rejoining put in is placed just after the text before it.
+pub fn Joined.position_at(self, offset: Int) -> Position? {
+  claim (result is not none) == (0 <= offset <= @text.size)
+
+  if not (0 <= offset <= @text.size) { return none }
+  origin = @origins[@origins.partition_point(origin => origin.at <= offset) - 1]
+  distance = min(offset - origin.at, origin.size)
+  start = origin.start
+  Position { line: start.line, column: start.column + distance, offset: start.offset + distance }
+}
+
+// The same, for a line and a byte column of `text`, which both count from 1. A line's last column
+// is its line feed, or the end of the text.
+pub fn Joined.position_of(self, line: Int, column: Int) -> Position? {
+  if not (1 <= line <= @line_starts.size) { return none }
+
+  start = @line_starts[line - 1]
+  end = if line < @line_starts.size { @line_starts[line] - 1 } else { @text.size }
+  if 1 <= column <= end - start + 1 { @position_at(start + column - 1) } else { none }
 }

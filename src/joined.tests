@@ -54,3 +54,59 @@ test "a column's mark counts only after blanks" {
 test "each logical line keeps the ending of its last physical line" {
   expect rejoin("a\r\n b\r\nc\n d\re\n", added_space).text == "ab\r\ncd\re\n"
 }
+
+fn place(line: Int, column: Int) -> (Int, Int)? {
+  position = try rejoin("x\nab&\n  &&\n  &cd&\ne\r\nf", resumed).position_of(line, column)
+  (position.line, position.column)
+}
+
+// The joined lines are "x", "abcd e" and "f".
+test place {
+  1, 1 => (1, 1)
+  2, 2 => (2, 2)
+  2, 3 => (4, 4)
+  2, 5 => (4, 6)
+  2, 6 => (5, 1)
+  2, 8 => (5, 3)
+  3, 2 => (6, 2)
+  2, 9 => none
+  3, 3 => none
+  1, 0 => none
+  0, 1 => none
+  4, 1 => none
+}
+
+test "an offset outside the text has no position" {
+  expect rejoin("", spliced).position_at(0) == Position { line: 1, column: 1, offset: 0 }
+  expect rejoin("a", spliced).position_at(each(-1, 2, Int.min_value(), Int.max_value())) is none
+}
+
+table Part    | text: Str {
+  letter      | "a"
+  accent      | "é"
+  blank       | " "
+  quote       | "'"
+  comment     | "!"
+  ending      | "\n"
+  long_ending | "\r\n"
+  backslash   | "\\\n"
+  ampersands  | "&\n &"
+  column      | "\n  +"
+}
+
+test "each byte leads back to itself, unless it's a blank that was put in" (parts: List<Part>) {
+  source = parts.map(part => "{part.text}").join("")
+  for format in [spliced, separated, resumed, added_space, kept_space, columned] {
+    rejoined = rejoin(source, format)
+    var used = Set<Int>()
+    for offset, byte in rejoined.text.bytes {
+      position = rejoined.position_at(offset) else panic("it's in range")
+      before = source.bytes[..position.offset]
+      expect position.line == before.count(each => each == '\n') + 1
+      expect position.column == before.size - (before.find_last('\n') else -1)
+      if byte == ' ' and source[position.offset] != ' ' { continue }
+      expect source[position.offset] == byte and not used.has(position.offset)
+      used.add(position.offset)
+    }
+  }
+}
