@@ -8,6 +8,7 @@ import ./src/physical
 
 // The types that describe a format. src/declarations.stet explains each field.
 pub type Format = declarations.Format
+pub type Ending = declarations.Ending
 pub type Continuation = declarations.Continuation
 pub type Trailing = declarations.Trailing
 pub type Space = declarations.Space

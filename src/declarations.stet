@@ -12,6 +12,10 @@ pub data Format {
   // The most bytes that a physical line may have, with its marks but without its line ending.
   limit: Positive,
   continuation: Continuation,
+
+  // A break copies the text's own line ending, and uses this one only if the text has none.
+  ending: Ending = :lf,
+
   literals: List<Literal> = [],
   comments: List<Comment> = [],
 
@@ -28,6 +32,11 @@ pub data Format {
 
   // Whether the letters that open a literal or a comment may be in either case.
   ignores_case: Bool = false,
+}
+
+pub table Ending | bytes: Str {
+  lf             | "\n"
+  cr_lf          | "\r\n"
 }
 
 pub type Continuation = trailing(Trailing) | leading_space(Space) | column(Column)

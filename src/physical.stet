@@ -3,6 +3,8 @@
 // A line's bytes are start..end, and its ending (LF, CR LF or nothing) is end..next.
 pub data Line { start: Size, end: Size, next: Size } where start <= end <= next
 
+pub fn Line.size(self) -> Size { @end - @start }
+
 // A place in the physical lines. Lines and columns count from 1, and offsets from 0. Columns and
 // offsets are in bytes.
 pub data Position { line: Size, column: Size, offset: Size }

@@ -8,6 +8,9 @@ import ./physical { Line }
 // `at` in the logical line. The rest of the physical line is marks.
 pub data Piece { line: Size, from: Size, to: Size, at: Size } where from <= to
 
+// Where the piece ends in the logical line.
+pub fn Piece.end(self) -> Size { @at + (@to - @from) }
+
 pub data LogicalLine {
   text: Text = "",
   pieces: List<Piece> = [],

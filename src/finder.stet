@@ -1,0 +1,154 @@
+// Finds the places where a logical line may be broken, and says what each would cost a reader.
+
+import ./declarations { Format }
+import ./lexer { Context, Cursor, Kind, Lexer, is_gap }
+import ./planner { Cost }
+import ./reader { LogicalLine }
+
+// In a cost's style, a line weighs as much as two levels of nesting, and a level outweighs the
+// difference between any two gaps.
+const line_weight = 8
+const nesting_weight = 4
+
+pub data Candidate { at: Size, context: Context, cost: Cost }
+
+// Walks a logical line once, from left to right.
+pub type Finder {
+  lexer: read Lexer,
+  text: Str,
+  reach: Reach,
+  cursor: Cursor,
+  depth: Size = 0,
+
+  // The kind of the last unit that wasn't a blank.
+  last_solid: Kind = :other,
+}
+
+// The offsets at which code may be broken, including both of these.
+data Reach { first: Size, last: Size }
+
+pub fn Finder.new(lexer: Lexer, logical: LogicalLine) -> Finder {
+  cursor = Cursor { context: logical.context }
+  Finder { lexer, text: logical.text, reach: reach_of(lexer, logical), cursor }
+}
+
+// A break has to have code on both sides of it. In Python's indentation it would change the block,
+// and Fortran and mail forbid a line that has only a mark, blanks or a comment.
+fn reach_of(lexer: Lexer, logical: LogicalLine) -> Reach {
+  text = logical.text
+  if allows_blank_lines(lexer.format) { return Reach { first: 0, last: text.size } }
+
+  var cursor = Cursor { context: logical.context }, reach = Reach { first: text.size, last: 0 }
+  while cursor.at < text.size {
+    next = lexer.step(text, cursor)
+    is_comment = cursor.context is :comment(_) or next.context is :comment(_)
+    if next.previous != :blank and not is_comment {
+      reach = Reach { first: min(reach.first, next.at), last: cursor.at }
+    }
+
+    cursor = next
+  }
+
+  reach
+}
+
+fn allows_blank_lines(format: Format) -> Bool {
+  match format.continuation {
+    :trailing(trailing) => trailing.splices_unmarked_lines()
+    :leading_space(space) => space == :added
+    :column(_) => false
+  }
+}
+
+// Returns the next candidate that's strictly between two offsets.
+pub fn Finder.next_between(edit self, from: Size, to: Size) -> Candidate? {
+  require to <= @text.size
+  claim if result is some(found) { from < found.at < to }
+
+  while @cursor.at < to {
+    decreases to - @cursor.at
+
+    here = @cursor
+    next = @lexer.step(@text, here)
+    cost = if here.at > from { @cost_between(here, next) } else { none }
+    @pass(next)
+    if cost is some(price) {
+      return Candidate { at: here.at, context: here.context, cost: price }
+    }
+  }
+
+  none
+}
+
+fn Finder.pass(edit self, next: Cursor) {
+  if @cursor.context == :code {
+    if next.previous == :open_bracket { @depth += 1 }
+
+    // A bracket may have been opened on an earlier logical line.
+    if next.previous == :close_bracket and @depth > 0 { @depth -= 1 }
+  }
+
+  if next.previous != :blank { @last_solid = next.previous }
+  @cursor = next
+}
+
+// Returns the cost of a break at `here`, or none if there can't be one. `next` is one unit later.
+fn Finder.cost_between(self, here: Cursor, next: Cursor) -> Cost? {
+  format = @lexer.format
+  if not @lexer.honors_marks(here.context) or not marks_can_go(format, here, next) { return none }
+
+  // A carriage return just before the break would be read as part of the line ending.
+  if @text[here.at - 1] == '\r' { return none }
+
+  style = line_weight + nesting_weight * @depth
+  if here.context != :code {
+    // Keeping a literal's words whole is worth up to half as many splits again.
+    is_between_words = is_best_side_of_blanks(format, here.previous, next.previous)
+    return Cost { split_literals: if is_between_words { 2 } else { 3 }, style }
+  }
+
+  if not (@reach.first <= here.at <= @reach.last) { return none }
+  if is_gap(here.previous, next.previous) {
+    return Cost { style: style + @awkwardness(here.previous, next.previous) }
+  }
+
+  if splits_tokens(format) { Cost { split_tokens: 1, style } } else { none }
+}
+
+fn marks_can_go(format: Format, here: Cursor, next: Cursor) -> Bool {
+  match format.continuation {
+    :trailing(_) | :leading_space(:added) => true
+    :leading_space(:kept) => here.previous != :blank and next.previous == :blank
+
+    // The columns up to the mark's are a field of their own, such as Fortran's label.
+    :column(column) => here.at >= column.number
+  }
+}
+
+fn splits_tokens(format: Format) -> Bool {
+  match format.continuation {
+    :trailing(trailing) => trailing.splits_tokens
+    :leading_space(space) => space == :added
+    :column(column) => column.splits_tokens
+  }
+}
+
+// Ranks the gaps at one depth, from 0 for the best, which is after a comma, to 3.
+fn Finder.awkwardness(self, before: Kind, after: Kind) -> Int {
+  if before == :blank or after == :blank {
+    if not is_best_side_of_blanks(@lexer.format, before, after) { return 3 }
+    return if @last_solid == :separator { 0 } else { 1 }
+  }
+
+  if after is :separator | :close_bracket { 3 } else if before == :separator { 0 } else { 2 }
+}
+
+// Blanks stay on the first line only if that sets a mark off from the text. Otherwise they'd double
+// the mark's own blank, or be left at the end of the line, where an editor may strip them.
+fn is_best_side_of_blanks(format: Format, before: Kind, after: Kind) -> Bool {
+  if format.continuation is :trailing(trailing) and not trailing.mark[0].is_space() {
+    before == :blank and after != :blank
+  } else {
+    before != :blank and after == :blank
+  }
+}

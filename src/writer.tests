@@ -1,0 +1,78 @@
+import ./samples { added_space, columned, kept_space, resumed, separated, spliced }
+
+// In these tests, | stands for a line ending.
+fn folded(format: Format, source: Str, limit: Size = 12) -> Text {
+  with_breaks(source.replace("|", "\n"), Format { ..format, limit }).replace("\n", "|")
+}
+
+test "each kind of continuation writes its own marks" {
+  source = "alpha beta gamma delta"
+  expect folded(spliced, source) == `alpha beta \|gamma delta`
+  expect folded(separated, source) == `alpha beta \|  gamma \|  delta`
+  expect folded(resumed, source) == "alpha beta &| &gamma &| &delta"
+  expect folded(added_space, source) == "alpha beta | gamma delta"
+  expect folded(kept_space, source) == "alpha beta| gamma delta"
+  expect folded(columned, source) == "alpha beta|  + gamma|  + delta"
+}
+
+test "a shallow gap is chosen over a later one that's deeper" {
+  expect folded(separated, "f(aa, g(bb, cc), d)", 16) == `f(aa, \|  g(bb, cc), d)`
+  expect folded(separated, "f(a+b,c+d+e)", 11) == `f(a+b,\|  c+d+e)`
+}
+
+test "a gap is chosen over a literal, and a literal over a token" {
+  expect folded(spliced, `ab "cd ef gh"`) == `ab \|"cd ef gh"`
+  expect folded(spliced, `abcdefg"hijklm"`) == `abcdefg"hij\|klm"`
+  expect folded(spliced, "abcdefghijklm") == `abcdefghijk\|lm`
+}
+
+test "a literal is broken between words, and gets no indent" {
+  expect folded(separated, `"one two three"`) == `"one two \|three"`
+}
+
+test "a character or an escape is never broken" {
+  expect folded(added_space, "aé😀😀", 6) == "aé| 😀| 😀"
+  expect folded(added_space, `abc\,d`, 4) == `abc| \,d`
+  expect folded(resumed, "'abcdefghi''j'") == "'abcdefghi&| &''j'"
+  expect folded(added_space, "a😀", 4) fails :too_long(_)
+}
+
+test "a break doesn't turn a carriage return into a line ending" {
+  expect folded(added_space, "abc\rde", 4) == "abc| \rde"
+}
+
+test "a refusal says where the line is stuck" {
+  expect folded(separated, "ok|a, unbreakable") fails :too_long(Position {
+    line: 2,
+    column: 4,
+    offset: 6,
+  })
+
+  expect folded(separated, "'one two three'") fails :too_long(_)
+}
+
+test "a comment is broken only if the format continues comments" {
+  expect folded(spliced, "// one two three") == `// one two \|three`
+  expect folded(separated, "aa, bb # cc d") == `aa, \|  bb # cc d`
+  expect folded(separated, "a # one two three") fails :too_long(_)
+  expect folded(columned, "* one two three") fails :too_long(_)
+}
+
+test "no break falls in indentation, in trailing blanks or before a mark's column" {
+  expect folded(separated, each("        abcdefgh", "abcdefgh        ")) fails :too_long(_)
+  expect folded(kept_space, "abcdefgh        ") fails :too_long(_)
+  expect folded(columned, "1 abcdefghijk") == "1 abcdefghij|  +k"
+  expect folded(added_space, "a       ", 4).replace("| ", "") == "a       "
+}
+
+test "in a line that's continued already, only the overlong parts change" {
+  expect folded(resumed, "a, &|   &bb, cc, dd&|&ee") == "a, &|   &bb, &| &cc, dd&|&ee"
+  expect folded(spliced, `"a\\|"bcdefghij\"k"`) == `"a\\|"bcdefghij\|\"k"`
+}
+
+test "a break ends its line as the text does" {
+  narrow = Format { ..added_space, limit: 2 }
+  expect with_breaks("abc\nabc\r\nabc", narrow) == "ab\n c\nab\r\n c\r\nab\r\n c"
+  expect with_breaks("abc", narrow) == "ab\n c"
+  expect with_breaks("abc", Format { ..narrow, ending: :cr_lf }) == "ab\r\n c"
+}
