@@ -5,6 +5,7 @@ pub module
 import ./src/declarations
 import ./src/joined
 import ./src/physical
+import ./src/writer
 
 // The types that describe a format. src/declarations.stet explains each field.
 pub type Format = declarations.Format
@@ -26,6 +27,58 @@ pub type Positive = declarations.Positive
 
 pub type Joined = joined.Joined
 pub type Position = physical.Position
+pub type Refusal = writer.Refusal
+
+// Breaks each line that's longer than the format's limit, and leaves the others as they are. The
+// text may have continued lines already.
+pub fn fold(text: Str, format: Format) -> Text fails Refusal {
+  claim if fits(text, format.limit) { succeeds and result == text }
+  claim if succeeds { fits(result, format.limit) }
+  claim if succeeds { rejoin(result, format).text == rejoin(text, format).text }
+
+  if fits(text, format.limit) { return text }
+
+  folded = writer.with_breaks(text, format)
+  if not fits(folded, format.limit) { panic("the planned breaks left a line too long") }
+
+  // A format is the caller's to declare, so its marks may clash in ways that no rule foresaw.
+  before = rejoin(text, format)
+  after = rejoin(folded, format)
+  if after.text != before.text {
+    same = before.text.common_prefix(after.text)
+    fail Refusal.ambiguous(before.position_at(same.size) else panic("a prefix is in range"))
+  }
+
+  folded
+}
+
+// Whether every line has at most `limit` bytes, not counting its LF or CR LF.
+pub fn fits(text: Str, limit: Size) -> Bool {
+  claim result == every at in 0..text.size { not runs_past(text, at, limit) }
+
+  var start: Size = 0
+  for at, byte in text.bytes {
+    invariant start <= at and (start == 0 or text[start - 1] == '\n')
+    invariant every i in start..at { text[i] != '\n' }
+    invariant every i in 0..at { not runs_past(text, i, limit) }
+
+    if byte == '\n' {
+      start = at + 1
+    } else if at - start >= limit and not (byte == '\r' and text.get(at + 1) == '\n') {
+      return false
+    }
+  }
+
+  true
+}
+
+// Whether the byte at `at` isn't part of a line ending, and has `limit` others before it on its
+// line.
+spec fn runs_past(text: [u8], at: Int, limit: Int) -> Bool {
+  limit <= at < text.size
+    and (every i in at - limit..=at { text[i] != '\n' })
+    and not (text[at] == '\r' and at + 1 < text.size and text[at + 1] == '\n')
+}
 
 // Takes out the continuation marks, so that each logical line is on one line. The result also maps
 // its positions back to the physical lines.

@@ -10,11 +10,15 @@ import ./reader { LogicalLine, Piece, Reader }
 pub type Refusal =
   // No break can follow this position soon enough, as when a token is longer than a line.
   | too_long(Position)
+  // The marks of a break near this position would be read as something else. That takes a format
+  // whose marks can combine with its other syntax.
+  | ambiguous(Position)
 
 pub Refusal is Shown {
   fn text(self) -> Text {
     match self {
       :too_long(at) => "line {at.line} can't be broken to fit, from column {at.column} on"
+      :ambiguous(at) => "a break near line {at.line}, column {at.column} would change the text"
     }
   }
 }
