@@ -16,6 +16,7 @@ pub type Space = declarations.Space
 pub type Column = declarations.Column
 pub type Literal = declarations.Literal
 pub type Split = declarations.Split
+pub type Join = declarations.Join
 pub type Interpolation = declarations.Interpolation
 pub type Escape = declarations.Escape
 pub type Run = declarations.Run

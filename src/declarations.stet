@@ -93,8 +93,22 @@ pub data Literal {
 
 // How a literal goes on from one physical line to the next.
 pub type Split =
-  | unbroken  // It can't, and a mark inside it is only text.
-  | in_place  // The format's marks work inside it.
+  | unbroken        // It can't, and a mark inside it is only text.
+  | in_place        // The format's marks work inside it.
+  | reopened(Join)  // It's closed before the break, and opened again after it.
+
+pub data Join {
+  // What follows the closing quote, such as " &" for an operator, or " " if adjacent literals join.
+  text: Fragment,
+
+  // A literal isn't split if it comes after, or before, one of these characters. They're for what
+  // binds tighter than the join, since in `"ab" + "cd".size` the `.size` gets only the last part.
+  not_after: Fragment = "",
+  not_before: Fragment = "",
+
+  // Whether the format's marks work inside the literal too. They're then read, but never written.
+  is_continued: Bool = false,
+} where text.bytes.all(byte => not not_after.has(byte) and not not_before.has(byte))
 
 // Code inside a literal, such as `${…}`. It's never broken. Each `open` in it needs a `close` of
 // its own, and what it has in single or double quotes is passed over.

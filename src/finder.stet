@@ -4,6 +4,7 @@ import ./declarations { Format }
 import ./lexer { Context, Cursor, Kind, Lexer, is_gap }
 import ./planner { Cost }
 import ./reader { LogicalLine }
+import ./reopened { Extent }
 
 // In a cost's style, a line weighs as much as two levels of nesting, and a level outweighs the
 // difference between any two gaps.
@@ -17,7 +18,9 @@ pub type Finder {
   lexer: read Lexer,
   text: Str,
   reach: Reach,
+  extents: List<Extent>,
   cursor: Cursor,
+  last_unit: Cursor,
   depth: Size = 0,
 
   // The kind of the last unit that wasn't a blank.
@@ -29,7 +32,9 @@ data Reach { first: Size, last: Size }
 
 pub fn Finder.new(lexer: Lexer, logical: LogicalLine) -> Finder {
   cursor = Cursor { context: logical.context }
-  Finder { lexer, text: logical.text, reach: reach_of(lexer, logical), cursor }
+  reach = reach_of(lexer, logical)
+  extents = reopened.extents(lexer, logical)
+  Finder { lexer, text: logical.text, reach, extents, cursor, last_unit: cursor }
 }
 
 // A break has to have code on both sides of it. In Python's indentation it would change the block,
@@ -89,13 +94,14 @@ fn Finder.pass(edit self, next: Cursor) {
   }
 
   if next.previous != :blank { @last_solid = next.previous }
+  @last_unit = @cursor
   @cursor = next
 }
 
 // Returns the cost of a break at `here`, or none if there can't be one. `next` is one unit later.
 fn Finder.cost_between(self, here: Cursor, next: Cursor) -> Cost? {
   format = @lexer.format
-  if not @lexer.honors_marks(here.context) or not marks_can_go(format, here, next) { return none }
+  if not @context_allows(here) or not marks_can_go(format, here, next) { return none }
 
   // A carriage return just before the break would be read as part of the line ending.
   if @text[here.at - 1] == '\r' { return none }
@@ -103,7 +109,12 @@ fn Finder.cost_between(self, here: Cursor, next: Cursor) -> Cost? {
   style = line_weight + nesting_weight * @depth
   if here.context != :code {
     // Keeping a literal's words whole is worth up to half as many splits again.
-    is_between_words = is_best_side_of_blanks(format, here.previous, next.previous)
+    is_between_words = if is_reopened(format, here.context) {
+      here.previous == :blank and next.previous != :blank
+    } else {
+      is_best_side_of_blanks(format, here.previous, next.previous)
+    }
+
     return Cost { split_literals: if is_between_words { 2 } else { 3 }, style }
   }
 
@@ -113,6 +124,32 @@ fn Finder.cost_between(self, here: Cursor, next: Cursor) -> Cost? {
   }
 
   if splits_tokens(format) { Cost { split_tokens: 1, style } } else { none }
+}
+
+fn is_reopened(format: Format, context: Context) -> Bool {
+  context is :literal(index) and format.literals[index].split is :reopened(_)
+}
+
+fn Finder.context_allows(self, here: Cursor) -> Bool {
+  if here.context == :code { return not @would_merge(here.at) }
+  if is_reopened(@lexer.format, here.context) { return @can_reopen(here.at) }
+  @lexer.honors_marks(here.context)
+}
+
+// Whether a break here would make two literals look like one that was split.
+fn Finder.would_merge(self, at: Size) -> Bool {
+  index = @extents.partition_point(extent => extent.start < at)
+  index > 0
+    and @extents.get(index) is some(right)
+    and right.start == at
+    and reopened.is_join(@lexer, @text, @extents[index - 1], right, at)
+}
+
+// Both parts have to have content, and the first has to end where its closing quote is put.
+fn Finder.can_reopen(self, at: Size) -> Bool {
+  extent = @extents.get(@extents.partition_point(each => each.close <= at)) else return false
+  close = @lexer.format.literals[extent.literal].close
+  extent.content < at and reopened.stays_whole(@lexer, @text, @last_unit, at, close)
 }
 
 fn marks_can_go(format: Format, here: Cursor, next: Cursor) -> Bool {

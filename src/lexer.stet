@@ -82,7 +82,11 @@ pub fn Lexer.step(self, text: [u8], cursor: Cursor) -> Cursor {
 pub fn Lexer.honors_marks(self, context: Context) -> Bool {
   match context {
     :code => true
-    :literal(index) => @format.literals[index].split != :unbroken
+    :literal(index) => match @format.literals[index].split {
+      :unbroken => false
+      :in_place => true
+      :reopened(join) => join.is_continued
+    }
     :interpolation(_, _) => false
     :comment(index) => @format.comments[index].is_continued
   }

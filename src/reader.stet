@@ -3,6 +3,7 @@
 import ./declarations { Column, Trailing }
 import ./lexer { Context, Cursor, Lexer, blanks, is_gap }
 import ./physical { Line }
+import ./reopened
 
 // What one physical line gives to a logical line: the bytes from..to of the source, which are at
 // `at` in the logical line. The rest of the physical line is marks.
@@ -50,6 +51,7 @@ pub Reader is Iterator {
     scan.advance(@lexer, logical.text, logical.text.size)
     @context = @lexer.after_line_end(scan.cursor.context)
     @next_line = index + 1
+    reopened.merge(@lexer, edit logical)
     logical
   }
 }

@@ -1,6 +1,8 @@
 // Small formats that the tests share, with one for each way to continue a line.
 
-import ./declarations { Column, Comment, Format, Literal, Trailing }
+import ./declarations {
+  Column, Comment, Escape, Format, Interpolation, Join, Literal, Run, Split, Trailing,
+}
 
 // Like C, where a mark vanishes wherever it stands.
 pub const spliced = Format {
@@ -48,4 +50,37 @@ pub const columned = Format {
   }),
   literals: [Literal { open: "'", close: "'", escapes: [:exact("''")], split: :in_place }],
   comments: [Comment { open: "*", starts: :in_first_column }, Comment { open: "!" }],
+}
+
+const adjacent = Split.reopened(Join { text: " ", is_continued: true })
+const octal = Escape.run(Run { lead: `\`, chars: ascii_set("01234567"), max: 3 })
+
+// Like Python, where adjacent literals are one.
+pub const adjoining = Format {
+  ..separated,
+  literals: [
+    Literal { open: `"`, close: `"`, escapes: [:before_char(`\`), octal], split: adjacent },
+    Literal { open: "'''", close: "'''", split: adjacent, is_multiline: true },
+    Literal {
+      open: `f"`,
+      close: `"`,
+      escapes: [:exact(`\"`)],
+      interpolation: Interpolation { open: `{`, close: "}" },
+      split: adjacent,
+    },
+  ],
+}
+
+// Like Basic, where an operator joins literals.
+pub const concatenating = Format {
+  limit: 12,
+  continuation: :trailing(Trailing { mark: " _" }),
+  literals: [
+    Literal {
+      open: `"`,
+      close: `"`,
+      escapes: [:exact(`""`)],
+      split: :reopened(Join { text: " &", not_after: "*", not_before: "." }),
+    },
+  ],
 }

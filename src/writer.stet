@@ -59,11 +59,18 @@ fn seams_of(format: Format) -> List<Seam> {
   // With no mark after it, an indent would become part of a literal.
   drops_indent = format.continuation is :trailing(trailing) and trailing.resume.is_empty()
   in_place = if drops_indent { Seam { tail: in_code.tail } } else { in_code }
-  [in_code, in_place]
+  in_literals = format.literals.map(literal => {
+    :reopened(join) = literal.split else return in_place
+    Seam { tail: literal.close + join.text + in_code.tail, head: in_code.head + literal.open }
+  })
+
+  [in_code, in_place] + in_literals
 }
 
-fn seam_index(context: Context) -> Size {
-  if context == :code { 0 } else { 1 }
+table seam_index(context: Context) -> Size {
+  :code           => 0
+  :literal(index) => 2 + index
+  else            => 1
 }
 
 fn Writer.break_line(edit self, logical: LogicalLine) {

@@ -1,4 +1,6 @@
-import ./samples { added_space, columned, kept_space, resumed, separated, spliced }
+import ./samples {
+  added_space, adjoining, columned, concatenating, kept_space, resumed, separated, spliced,
+}
 
 // In these tests, | stands for a line ending.
 fn folded(format: Format, source: Str, limit: Size = 12) -> Text {
@@ -75,4 +77,37 @@ test "a break ends its line as the text does" {
   expect with_breaks("abc\nabc\r\nabc", narrow) == "ab\n c\nab\r\n c\r\nab\r\n c"
   expect with_breaks("abc", narrow) == "ab\n c"
   expect with_breaks("abc", Format { ..narrow, ending: :cr_lf }) == "ab\r\n c"
+}
+
+test "a literal is closed and reopened, with its prefix and its joining text" {
+  expect folded(adjoining, `"one two three"`) == `"one two " \|  "three"`
+  expect folded(adjoining, `f"abcdefghijkl"`) == `f"abcdefg" \|  f"hijkl"`
+  expect folded(concatenating, `"abcde""fghij"`) == `"abcde" & _|"""fghij"`
+  expect folded(adjoining, "'''a|bcdefghijklm|n'''", 11) == `'''a|bcdefg''' \|  '''hijklm|n'''`
+}
+
+test "an interpolation is never broken" {
+  expect folded(adjoining, `f"abc{d, e}f"`) == `f"abc" \|  f"{d, e}f"`
+  expect folded(adjoining, `f"{one, two, three}"`) fails :too_long(_)
+}
+
+test "a closing quote never follows what would swallow it" {
+  expect folded(adjoining, `f"abcdef\{g}h"`) == `f"abcdef" \|  f"\{g}h"`
+  expect folded(adjoining, "'''abcde'fg'''", 13) == `'''abcde''' \|  ''''fg'''`
+  expect folded(adjoining, "'''abcd'efg'''", 13) == `'''abcd''' \|  ''''efg'''`
+}
+
+test "a break between two literals doesn't look like a split" {
+  expect folded(adjoining, `"abcde" "fghi"`) == `"abcde"\|   "fghi"`
+}
+
+test "a literal isn't split beside a tighter operator, or if it's never closed" {
+  expect folded(
+    concatenating,
+    each(`"abcdefghijkl".x`, `2 * "abcdefghijkl"`, `"abcdefghijklm`),
+  ) fails :too_long(_)
+}
+
+test "a literal that's split already can be split further" {
+  expect folded(adjoining, `"abcdefghij" \|  "k"`) == `"abcdefgh" \|  "ij" \|  "k"`
 }

@@ -1,0 +1,132 @@
+// Deals with the literals that are split by closing and reopening them.
+
+import ./declarations { Join }
+import ./lexer { Context, Cursor, Lexer, blanks }
+import ./reader { LogicalLine, Piece }
+
+// Where a literal is in a logical line. Its opener is start..content and its closer is close..end,
+// and either is empty if it's on another logical line.
+pub data Extent {
+  literal: Size,
+  start: Size,
+  content: Size,
+  close: Size,
+  end: Size,
+
+  // The start of its last unit of content, if it has any.
+  last_unit: Cursor?,
+}
+
+// Returns the literals of a line that may be split, which are also those that may be merged.
+pub fn extents(lexer: Lexer, logical: LogicalLine) -> List<Extent> {
+  var found = List<Extent>()
+  if not lexer.format.literals.any(literal => literal.split is :reopened(_)) { return found }
+
+  text = logical.text
+  var cursor = Cursor { context: logical.context }
+  while cursor.at < text.size {
+    start = cursor.at
+    if literal_of(cursor.context) is none { cursor = lexer.step(text, cursor) }
+    literal = literal_of(cursor.context) else continue
+
+    content = cursor.at
+    var close = content, last_unit: Cursor? = none
+    while cursor.at < text.size and cursor.context != :code {
+      next = lexer.step(text, cursor)
+      if next.context != :code { (close, last_unit) = (next.at, cursor) }
+      cursor = next
+    }
+
+    extent = Extent { literal, start, content, close, end: cursor.at, last_unit }
+    if may_split(lexer, text, extent) { found.push(extent) }
+  }
+
+  found
+}
+
+fn literal_of(context: Context) -> Size? {
+  if context is :literal(index) | :interpolation(index, _) { index } else { none }
+}
+
+fn may_split(lexer: Lexer, text: Str, extent: Extent) -> Bool {
+  literal = lexer.format.literals[extent.literal]
+  :reopened(join) = literal.split else return false
+
+  // A quote that's never closed may be only an apostrophe.
+  is_closed = extent.close < extent.end
+  if not is_closed and not literal.is_multiline { return false }
+
+  // A neighbor on another line can't be seen, so it's taken to be one of those that bind tightly.
+  if extent.start == extent.content and not join.not_after.is_empty() { return false }
+  if not is_closed and not join.not_before.is_empty() { return false }
+
+  before = text[..extent.start].trim_end_chars(blanks).bytes.last()
+  after = text[extent.end..].trim_start_chars(blanks).bytes.first()
+  not is_among(before, join.not_after) and not is_among(after, join.not_before)
+}
+
+fn is_among(byte: u8?, chars: Str) -> Bool { byte is some(found) and chars.has(found) }
+
+// Whether the text from the end of `left` up to `at` is just what joins it to `right`.
+pub fn is_join(lexer: Lexer, text: Str, left: Extent, right: Extent, at: Size) -> Bool {
+  left.literal == right.literal
+    and lexer.format.literals[left.literal].split is :reopened(join)
+    and text.slice(left.end, at) == join.text[..]
+}
+
+// Whether the unit from `unit` to `end` still ends there if `following` comes right after it. It
+// doesn't if `1` follows `\x4`, or a closing quote follows a lone backslash.
+pub fn stays_whole(lexer: Lexer, text: [u8], unit: Cursor, end: Size, following: [u8]) -> Bool {
+  trial = concat([text[unit.at..end], following])
+  lexer.step(trial, Cursor { ..unit, at: 0 }).at == end - unit.at
+}
+
+// Makes one literal of each two that are closed and reopened around a break, exactly as the format
+// declares. Any others stay apart, which means the same.
+pub fn merge(lexer: Lexer, edit logical: LogicalLine) {
+  if logical.pieces.size == 1 { return }
+
+  literals = extents(lexer, logical)
+  var seams = List<(Size, Size)>()
+  for i in 1..literals.size {
+    (left, right) = (literals[i - 1], literals[i])
+    index = logical.pieces.partition_point(piece => piece.at <= right.start) - 1
+    if index == 0 or not is_seam(lexer, logical, index, left, right) { continue }
+
+    logical.pieces[index - 1].to -= logical.pieces[index - 1].end() - left.close
+    logical.pieces[index].from += right.content - right.start
+    logical.pieces[index].at = right.content
+    seams.push((left.close, right.content))
+  }
+
+  remove_all(edit logical, seams)
+}
+
+// Whether the break before the piece at `index` splits one literal into `left` and `right`.
+fn is_seam(lexer: Lexer, logical: LogicalLine, index: Size, left: Extent, right: Extent) -> Bool {
+  (earlier, later) = (logical.pieces[index - 1], logical.pieces[index])
+  text = logical.text
+  earlier.at <= left.close
+    and later.at == right.start
+    and right.content <= later.end()
+    and is_join(lexer, text, left, right, earlier.end())
+    and left.last_unit is some(unit)
+    and stays_whole(lexer, text, unit, left.close, text[right.content..right.end])
+}
+
+// Takes out ranges of the text, which are in order and lie between its pieces.
+fn remove_all(edit logical: LogicalLine, ranges: [(Size, Size)]) {
+  var text = "", kept_from: Size = 0, next = 0
+  for edit piece in logical.pieces {
+    if ranges.get(next) is some((from, to)) and to <= piece.at {
+      text.add(logical.text[kept_from..from])
+      kept_from = to
+      next += 1
+    }
+
+    piece.at -= kept_from - text.size
+  }
+
+  text.add(logical.text[kept_from..])
+  logical.text = text
+}

@@ -1,0 +1,38 @@
+import ./declarations { Format }
+import ./joined { rejoin }
+import ./samples { adjoining, concatenating }
+
+// In these tests, | stands for a line ending.
+fn joined(format: Format, source: Str) -> Text {
+  rejoin(source.replace("|", "\n"), format).text.replace("\n", "|")
+}
+
+test "a literal that's closed and reopened around a break is merged" {
+  expect joined(adjoining, `x = "a" \|  "b" \|  "c", "d"`) == `x = "abc", "d"`
+  expect joined(adjoining, `f"{a}" \|f"b"`) == `f"{a}b"`
+  expect joined(adjoining, `'''a|b''' \|'''c|d'''`) == "'''a|bc|d'''"
+  expect joined(concatenating, `"a""" & _|"""b"`) == `"a""""b"`
+}
+
+test "other neighboring literals stay apart" {
+  expect joined(adjoining, `"a" "b" \|c`) == `"a" "b" c`
+  expect joined(adjoining, `"a" \|f"b"`) == `"a" f"b"`
+  expect joined(adjoining, `"a", \|"b"`) == `"a", "b"`
+  expect joined(adjoining, `"a"\|   "b"`) == `"a" "b"`
+}
+
+test "a merge never lengthens an escape" {
+  expect joined(adjoining, `"\1" \|"2"`) == `"\1" "2"`
+  expect joined(adjoining, `"\1" \|"8"`) == `"\18"`
+}
+
+test "a merge never changes what a tighter operator applies to" {
+  expect joined(concatenating, `"a" & _|"b" & _|"c" .Length`) == `"ab" & "c" .Length`
+  expect joined(concatenating, `2 * "1" & _|"0"`) == `2 * "1" & "0"`
+}
+
+test "positions pass over the quotes that a merge took out" {
+  rejoined = rejoin("\"a\" \\\n  \"b\" \\\n  \"c\"", adjoining)
+  places = [1, 2, 3, 4].filter_map(at => rejoined.position_at(at)).map(at => (at.line, at.column))
+  expect places == [(1, 2), (2, 4), (3, 4), (3, 5)]
+}
