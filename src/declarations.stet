@@ -34,6 +34,10 @@ pub data Format {
   ignores_case: Bool = false,
 }
 
+pub fn Format.pads_literals(self) -> Bool {
+  @continuation is :column(column) and column.pads_literals
+}
+
 pub table Ending | bytes: Str {
   lf             | "\n"
   cr_lf          | "\r\n"
@@ -76,6 +80,10 @@ pub data Column {
 
   // True if a break vanishes, as in Fortran, and false if it stands for a blank, as in SPICE.
   splits_tokens: Bool = false,
+
+  // True if a line that ends inside a literal is read as padded with spaces up to the limit, as a
+  // punched card was. A break inside a literal then has to fall exactly at the limit.
+  pads_literals: Bool = false,
 } where mark > ' '
 
 // A kind of string literal. If several could open at one place, the longest opener wins.

@@ -1,5 +1,5 @@
 import ./declarations { Column }
-import ./samples { added_space, columned, kept_space, resumed, separated, spliced }
+import ./samples { added_space, columned, kept_space, padded, resumed, separated, spliced }
 
 // In these tests, | stands for a line ending.
 fn joined(format: Format, source: Str) -> Text {
@@ -51,6 +51,10 @@ test "a column's mark counts only after blanks" {
   expect joined(netlist, "R1 a|+b|+ 10k") == "R1 a b 10k"
 }
 
+test "a short line is padded only if it ends inside a literal" {
+  expect joined(padded, "   x|  +='ab|  +c'") == "   x='ab     c'"
+}
+
 test "each logical line keeps the ending of its last physical line" {
   expect rejoin("a\r\n b\r\nc\n d\re\n", added_space).text == "ab\r\ncd\re\n"
 }
@@ -96,7 +100,7 @@ table Part    | text: Str {
 
 test "each byte leads back to itself, unless it's a blank that was put in" (parts: List<Part>) {
   source = parts.map(part => "{part.text}").join("")
-  for format in [spliced, separated, resumed, added_space, kept_space, columned] {
+  for format in [spliced, separated, resumed, added_space, kept_space, columned, padded] {
     rejoined = rejoin(source, format)
     var used = Set<Int>()
     for offset, byte in rejoined.text.bytes {

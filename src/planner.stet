@@ -5,7 +5,15 @@
 
 // A place where one physical line may end and the next begin. `tail` bytes of marks go before the
 // line ending, and `head` bytes after it. `seam` is for the caller, to say which marks those are.
-pub data Break { at: Size, tail: Size = 0, head: Size = 0, seam: Size = 0 }
+pub data Break {
+  at: Size,
+  tail: Size = 0,
+  head: Size = 0,
+  seam: Size = 0,
+
+  // Whether the line that ends here has to be exactly as long as the limit.
+  must_fill: Bool = false,
+}
 
 // What breaks cost a reader. Any saving in an earlier field outweighs those after it.
 pub data Cost { split_tokens: Int = 0, split_literals: Int = 0, style: Int = 0 }
@@ -32,16 +40,23 @@ pub type Planner {
 
   // The starts that no other beats in both room and cost, in rising order of both.
   frontier: List<Start>,
+
+  // The cheapest start for each room. It's kept only if some breaks have to fill their lines.
+  by_room: Map<Int, Start>?,
 }
   claim @nodes.size > 0
   claim every i in 1..@nodes.size {
     @nodes[i].previous < i and fits(@nodes[@nodes[i].previous].place, @nodes[i].place, @limit)
   }
   claim every start in @frontier { is_start(start, @nodes, @limit) }
+  claim if @by_room is some(starts) {
+    every room, start in starts { start.room == room and is_start(start, @nodes, @limit) }
+  }
 
 // Whether the line between two breaks fits, with the marks at both of its ends.
 pub spec fn fits(from: Break, to: Break, limit: Int) -> Bool {
-  from.head + (to.at - from.at) + to.tail <= limit
+  size = from.head + (to.at - from.at) + to.tail
+  if to.must_fill { size == limit } else { size <= limit }
 }
 
 spec fn is_start(start: Start, nodes: [Node], limit: Int) -> Bool {
@@ -49,12 +64,15 @@ spec fn is_start(start: Start, nodes: [Node], limit: Int) -> Bool {
     and start.room == nodes[start.node].place.at - nodes[start.node].place.head + limit
 }
 
-// Starts a plan for a line that begins at `first`.
-pub fn Planner.new(limit: Size, first: Break) -> Planner {
+// Starts a plan for a line that begins at `first`. Only with `fills_lines` may a break be
+// `must_fill`.
+pub fn Planner.new(limit: Size, first: Break, fills_lines: Bool = false) -> Planner {
+  start = Start { node: 0, room: room_after(first, limit), cost: Cost {} }
   Planner {
     limit,
     nodes: [Node { place: first, previous: 0 }],
-    frontier: [Start { node: 0, room: room_after(first, limit), cost: Cost {} }],
+    frontier: [start],
+    by_room: if fills_lines { Map.of_pairs([(start.room, start)]) } else { none },
   }
 }
 
@@ -65,6 +83,10 @@ pub fn Planner.offer(edit self, place: Break, cost: Cost) {
   from = @cheapest_start(place) else return
   start = Start { node: @nodes.size, room: room_after(place, @limit), cost: from.cost.plus(cost) }
   @nodes.push(Node { place, previous: from.node })
+  if edit @by_room is some(starts) {
+    is_beaten = starts.get(start.room) is some(rival) and rival.cost < start.cost
+    if not is_beaten { starts[start.room] = start }
+  }
 
   // A start's place is nearly always the end, since only the sizes of marks put it out of order.
   var at = @frontier.size
@@ -85,6 +107,11 @@ fn Planner.cheapest_start(self, place: Break) -> Start? {
   }
 
   reach = place.at + place.tail
+  if place.must_fill {
+    starts = @by_room else panic("the planner was told that no break fills its line")
+    return starts.get(reach)
+  }
+
   @frontier.get(@frontier.partition_point(start => start.room < reach))
 }
 

@@ -17,14 +17,15 @@ test "a later break isn't taken if its marks would leave too little room" {
 }
 
 type Few = Int where 0 <= it <= 3
-data Offer { distance: Few, tail: Few, head: Few, tokens: Few, style: Few }
+data Offer { distance: Few, tail: Few, head: Few, tokens: Few, style: Few, fill: Few }
 type Offers = List<Offer> where it.size <= 8
 
 // Tries every subset of the breaks after `from`.
 fn cheapest(from: Break, breaks: [(Break, Cost)], last: Break, limit: Int) -> Cost? {
   var best: Cost? = if from.head + last.at - from.at + last.tail <= limit { Cost {} } else { none }
   for i, (place, cost) in breaks {
-    if from.head + place.at - from.at + place.tail > limit { continue }
+    size = from.head + place.at - from.at + place.tail
+    if size > limit or (place.must_fill and size < limit) { continue }
     total = cost.plus(cheapest(place, breaks[i + 1..], last, limit) else continue)
     if total < (best else Cost { split_tokens: 999 }) { best = total }
   }
@@ -34,10 +35,11 @@ fn cheapest(from: Break, breaks: [(Break, Cost)], last: Break, limit: Int) -> Co
 
 test "a plan is found whenever there is one, and none is cheaper" (offers: Offers, spare: Few) {
   limit = 6 + spare
-  var planner = Planner(limit, Break { at: 0 }), breaks = List<(Break, Cost)>(), at = 0
+  var planner = Planner(limit, Break { at: 0 }, fills_lines: true)
+  var breaks = List<(Break, Cost)>(), at = 0
   for seam, offer in offers {
     at += 1 + offer.distance
-    place = Break { at, tail: offer.tail, head: offer.head, seam }
+    place = Break { at, tail: offer.tail, head: offer.head, seam, must_fill: offer.fill == 3 }
     cost = Cost { split_tokens: offer.tokens / 2, style: offer.style }
     planner.offer(place, cost)
     breaks.push((place, cost))

@@ -7,7 +7,15 @@ import ./reopened
 
 // What one physical line gives to a logical line: the bytes from..to of the source, which are at
 // `at` in the logical line. The rest of the physical line is marks.
-pub data Piece { line: Size, from: Size, to: Size, at: Size } where from <= to
+pub data Piece {
+  line: Size,
+  from: Size,
+  to: Size,
+  at: Size,
+
+  // Whether it's read as running to the limit, with spaces for any bytes that it lacks.
+  is_padded: Bool = false,
+} where from <= to
 
 // Where the piece ends in the logical line.
 pub fn Piece.end(self) -> Size { @at + (@to - @from) }
@@ -138,7 +146,15 @@ fn Reader.continue_at(
 
   scan.advance(@lexer, logical.text, logical.text.size)
   if not @lexer.honors_marks(scan.cursor.context) { return none }
+  if scan.cursor.context is :literal(_) and @lexer.format.pads_literals() { @pad(edit logical) }
   Resumption { ..resumption, is_spliced: resumption.is_spliced or scan.cursor.context != :code }
+}
+
+fn Reader.pad(self, edit logical: LogicalLine) {
+  edit piece = logical.pieces[logical.pieces.size - 1]
+  piece.is_padded = true
+  missing = @lexer.format.limit - @lines[piece.line].size()
+  if missing > 0 { logical.text.add(" ".repeat(missing)) }
 }
 
 // Returns where the mark that continues the logical line begins, and lexes up to there.

@@ -52,6 +52,12 @@ pub const columned = Format {
   comments: [Comment { open: "*", starts: :in_first_column }, Comment { open: "!" }],
 }
 
+// Like fixed-form Fortran.
+pub const padded = Format {
+  ..columned,
+  continuation: :column(Column { number: 3, mark: '+', splits_tokens: true, pads_literals: true }),
+}
+
 const adjacent = Split.reopened(Join { text: " ", is_continued: true })
 const octal = Escape.run(Run { lead: `\`, chars: ascii_set("01234567"), max: 3 })
 

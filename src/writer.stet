@@ -24,7 +24,7 @@ pub Refusal is Shown {
 }
 
 // The marks that go before and after the line ending of a break.
-data Seam { tail: Text = "", head: Text = "" }
+data Seam { tail: Text = "", head: Text = "", must_fill: Bool = false }
 
 type Writer {
   source: Str,
@@ -60,7 +60,9 @@ fn seams_of(format: Format) -> List<Seam> {
   drops_indent = format.continuation is :trailing(trailing) and trailing.resume.is_empty()
   in_place = if drops_indent { Seam { tail: in_code.tail } } else { in_code }
   in_literals = format.literals.map(literal => {
-    :reopened(join) = literal.split else return in_place
+    :reopened(join) = literal.split
+      else return Seam { ..in_place, must_fill: format.pads_literals() }
+
     Seam { tail: literal.close + join.text + in_code.tail, head: in_code.head + literal.open }
   })
 
@@ -94,13 +96,14 @@ fn Writer.break_line(edit self, logical: LogicalLine) {
 fn Writer.plan(self, edit finder: Finder, piece: Piece) -> List<Break> {
   line = @lines[piece.line]
   first = Break { at: piece.at, head: piece.from - line.start }
-  last = Break { at: piece.end(), tail: line.end - piece.to }
+  last = Break { at: piece.end(), tail: line.end - piece.to, must_fill: piece.is_padded }
 
-  var planner = Planner(@lexer.format.limit, first)
+  var planner = Planner(@lexer.format.limit, first, fills_lines: @lexer.format.pads_literals())
   while finder.next_between(first.at, last.at) is some(candidate) {
     seam = seam_index(candidate.context)
     marks = @seams[seam]
-    place = Break { at: candidate.at, tail: marks.tail.size, head: marks.head.size, seam }
+    (tail, head) = (marks.tail.size, marks.head.size)
+    place = Break { at: candidate.at, tail, head, seam, must_fill: marks.must_fill }
     planner.offer(place, candidate.cost)
   }
 

@@ -1,5 +1,5 @@
 import ./samples {
-  added_space, adjoining, columned, concatenating, kept_space, resumed, separated, spliced,
+  added_space, adjoining, columned, concatenating, kept_space, padded, resumed, separated, spliced,
 }
 
 // In these tests, | stands for a line ending.
@@ -110,4 +110,17 @@ test "a literal isn't split beside a tighter operator, or if it's never closed" 
 
 test "a literal that's split already can be split further" {
   expect folded(adjoining, `"abcdefghij" \|  "k"`) == `"abcdefgh" \|  "ij" \|  "k"`
+}
+
+test "where short lines are padded, a literal is broken only at the limit" {
+  expect folded(padded, "   'one two three'") == "   'one two |  +three'"
+  expect folded(padded, "   'on tw thr fo'") == "   'on tw th|  +r fo'"
+
+  // The escape would straddle the limit, so an earlier break moves the literal.
+  expect folded(padded, "   x='abcde''fghij'") == "   x=|  +'abcde''f|  +ghij'"
+  expect folded(padded, "   'abcdefg''hij'") fails :too_long(_)
+}
+
+test "an overlong line that's continued inside a literal doesn't gain padding" {
+  expect folded(padded, "   x='abcdefgh|  +i'") == "   x=|  +'abcdefgh|  +i'"
 }
