@@ -19,6 +19,10 @@ pub data Format {
   literals: List<Literal> = [],
   comments: List<Comment> = [],
 
+  // Whether a continued line may end with a comment, and be followed by comment lines and blank
+  // lines, as in Fortran. Rejoining puts those on lines of their own, before the logical line.
+  continues_past_comments: Bool = false,
+
   // The escape sequences that count outside literals, as in iCalendar or a shell.
   escapes: List<Escape> = [],
 

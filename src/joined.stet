@@ -2,34 +2,44 @@
 
 import ./declarations { Format }
 import ./lexer { Lexer }
-import ./physical { Position }
-import ./reader { Reader }
+import ./physical { Line, Position }
+import ./reader { Piece, Reader }
 
 // A text with one line for each logical line.
 pub type Joined { pub readonly text: Text, line_starts: List<Size>, origins: List<Origin> }
 
-// The `size` bytes at `at` in the joined text are those at `start` in the source. Each physical
-// line has one, and they're in order of `at`.
+// The `size` bytes at `at` in the joined text are those at `start` in the source. They're kept
+// in order of `at`.
 data Origin { at: Size, size: Size, start: Position }
 
 pub fn rejoin(source: Str, format: Format) -> Joined {
   lexer = Lexer(format)
   lines = physical.lines(source)
-  var text = "", line_starts = List<Size>(), origins = List<Origin>()
+  var joined = Joined { text: "", line_starts: [], origins: [] }
   for logical in Reader(source, lines, lexer) {
-    line_starts.push(text.size)
-    for piece in logical.pieces {
-      start = physical.position(lines, piece.line, piece.from)
-      origins.push(Origin { at: text.size + piece.at, size: piece.to - piece.from, start })
+    for aside in logical.asides {
+      piece = Piece { line: aside.line, from: aside.from, to: lines[aside.line].end, at: 0 }
+      joined.add_line(source, lines, source[piece.from..piece.to], [piece])
     }
 
-    last = lines[logical.pieces[logical.pieces.size - 1].line]
-    origins[origins.size - 1].size += last.next - last.end
-    text.add(logical.text)
-    text.add(source[last.end..last.next])
+    joined.add_line(source, lines, logical.text, logical.pieces)
   }
 
-  Joined { text, line_starts, origins }
+  joined
+}
+
+// Adds a line, with the ending that its last piece has in the source.
+fn Joined.add_line(edit self, source: Str, lines: [Line], text: Str, pieces: [Piece]) {
+  @line_starts.push(@text.size)
+  for piece in pieces {
+    start = physical.position(lines, piece.line, piece.from)
+    @origins.push(Origin { at: @text.size + piece.at, size: piece.to - piece.from, start })
+  }
+
+  last = lines[pieces[pieces.size - 1].line]
+  @origins[@origins.size - 1].size += last.next - last.end
+  @text.add(text)
+  @text.add(source[last.end..last.next])
 }
 
 // Returns where the byte at this offset of `text` was in the physical lines. The end of the text

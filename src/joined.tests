@@ -55,6 +55,18 @@ test "a short line is padded only if it ends inside a literal" {
   expect joined(padded, "   x|  +='ab|  +c'") == "   x='ab     c'"
 }
 
+test "comments between continued lines move in front of the logical line" {
+  expect joined(resumed, "a, & ! one||  ! two &|  &b ! three|c")
+    == "! one||  ! two &|a, b ! three|c"
+  expect joined(resumed, "'a&  |! it's|&!b'") == "! it's|'a!b'"
+  expect joined(columned, "   a ! one|* two|  +b") == "! one|* two|   a b"
+}
+
+test "comments around lines that aren't continued stay where they are" {
+  expect joined(resumed, "a ! b &|! c|d &|! e") == "a ! b &|! c|d &|! e"
+  expect joined(columned, "* a|  +b|   c|* d|   e") == "* a|  +b|   c|* d|   e"
+}
+
 test "each logical line keeps the ending of its last physical line" {
   expect rejoin("a\r\n b\r\nc\n d\re\n", added_space).text == "ab\r\ncd\re\n"
 }

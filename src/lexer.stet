@@ -92,6 +92,13 @@ pub fn Lexer.honors_marks(self, context: Context) -> Bool {
   }
 }
 
+// Whether this is a comment that nothing can take past the end of its physical line.
+pub fn Lexer.is_line_comment(self, context: Context) -> Bool {
+  context is :comment(index)
+    and @format.comments[index].close is none
+    and not @format.comments[index].is_continued
+}
+
 // Returns the context that the next logical line begins in, if this one ends in `context`.
 pub fn Lexer.after_line_end(self, context: Context) -> Context {
   goes_on = match context {

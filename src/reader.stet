@@ -20,13 +20,21 @@ pub data Piece {
 // Where the piece ends in the logical line.
 pub fn Piece.end(self) -> Size { @at + (@to - @from) }
 
+// The rest of a physical line, from this offset of the source on.
+pub data Aside { line: Size, from: Size }
+
 pub data LogicalLine {
   text: Text = "",
   pieces: List<Piece> = [],
 
+  // The comments and blank lines that stood between the pieces, and aren't in `text`.
+  asides: List<Aside> = [],
+
   // What the line begins inside, such as a literal that an earlier line opened.
   context: Context,
 }
+
+pub fn LogicalLine.last_piece(self) -> Piece { @pieces[@pieces.size - 1] }
 
 pub type Reader {
   source: Str,
@@ -52,8 +60,13 @@ pub Reader is Iterator {
       decreases @lines.size - index
 
       @append(edit logical, edit scan, index, resumption)
-      resumption = @continue_at(edit logical, edit scan, index + 1) else break
-      index += 1
+      following = @past_comment_lines(index)
+      resumption = @continue_at(edit logical, edit scan, following) else break
+      for line in index + 1..following {
+        logical.asides.push(Aside { line, from: @lines[line].start })
+      }
+
+      index = following
     }
 
     scan.advance(@lexer, logical.text, logical.text.size)
@@ -107,8 +120,60 @@ fn Reader.append(
   logical.pieces.push(piece)
 }
 
-// If the physical line at `index` continues the logical line, this takes any trailing mark off the
-// logical line, and says where to go on.
+// Returns the index of the line that may continue the one at `index`.
+fn Reader.past_comment_lines(self, index: Size) -> Size {
+  claim result > index
+
+  var following = index + 1
+  if not @lexer.format.continues_past_comments or @is_comment_line(index) { return following }
+  while following < @lines.size and @is_comment_line(following) { following += 1 }
+  following
+}
+
+// Whether a line has nothing but blanks and a comment.
+fn Reader.is_comment_line(self, index: Size) -> Bool {
+  text = @source[@lines[index].start..@lines[index].end]
+  if @lexer.format.continuation is :column(column) and has_column_mark(text, column) {
+    return false
+  }
+
+  var cursor = Cursor {}
+  while cursor.at < text.size {
+    cursor = @lexer.step(text, cursor)
+    if cursor.previous != :blank { return @lexer.is_line_comment(cursor.context) }
+  }
+
+  true
+}
+
+// Returns where the logical line ends, leaving out a last comment that it may be continued past.
+fn Reader.code_end(self, logical: LogicalLine, scan: Scan) -> Size {
+  text = logical.text
+  if not @lexer.format.continues_past_comments { return text.size }
+
+  var cursor = scan.cursor
+  while cursor.at < text.size {
+    next = @lexer.step(text, cursor)
+    if @lexer.is_line_comment(next.context) { return max(cursor.at, logical.last_piece().at) }
+    cursor = next
+  }
+
+  text.size
+}
+
+// Takes the marks at `end` and any comment at `code_end` off the logical line.
+fn LogicalLine.cut(edit self, end: Size, code_end: Size) {
+  edit piece = @pieces[@pieces.size - 1]
+  if code_end < @text.size {
+    @asides.push(Aside { line: piece.line, from: piece.from + (code_end - piece.at) })
+  }
+
+  piece.to -= @text.size - end
+  @text.truncate(end)
+}
+
+// If the physical line at `index` continues the logical line, this takes any mark or comment off
+// the logical line, and says where to go on.
 fn Reader.continue_at(
   self,
   edit logical: LogicalLine,
@@ -120,12 +185,10 @@ fn Reader.continue_at(
   next = try @lines.get(index)
   if next.start == @source.size { return none }  // What follows the last ending isn't a line.
 
+  code_end = @code_end(logical, scan)
   resumption = match @lexer.format.continuation {
     :trailing(trailing) => {
-      mark_at = try @find_mark(logical, edit scan, trailing)
-      edit piece = logical.pieces[logical.pieces.size - 1]
-      piece.to -= logical.text.size - mark_at
-      logical.text.truncate(mark_at)
+      logical.cut(try @find_mark(logical, code_end, edit scan, trailing), code_end)
       return @after_trailing_mark(next, trailing, scan.cursor.context)
     }
     :leading_space(space) => {
@@ -142,10 +205,12 @@ fn Reader.continue_at(
   }
 
   // An empty line ends a block, as it does the headers of a mail, and nothing continues it.
-  if logical.text.is_empty() { return none }
+  if code_end == 0 { return none }
 
-  scan.advance(@lexer, logical.text, logical.text.size)
+  scan.advance(@lexer, logical.text[..code_end], code_end)
   if not @lexer.honors_marks(scan.cursor.context) { return none }
+
+  logical.cut(code_end, code_end)
   if scan.cursor.context is :literal(_) and @lexer.format.pads_literals() { @pad(edit logical) }
   Resumption { ..resumption, is_spliced: resumption.is_spliced or scan.cursor.context != :code }
 }
@@ -158,11 +223,19 @@ fn Reader.pad(self, edit logical: LogicalLine) {
 }
 
 // Returns where the mark that continues the logical line begins, and lexes up to there.
-fn Reader.find_mark(self, logical: LogicalLine, edit scan: Scan, trailing: Trailing) -> Size? {
-  piece = logical.pieces[logical.pieces.size - 1]
-  mark_at = piece.at + (try logical.text[piece.at..].strip_suffix(trailing.mark)).size
+fn Reader.find_mark(
+  self,
+  logical: LogicalLine,
+  code_end: Size,
+  edit scan: Scan,
+  trailing: Trailing,
+) -> Size? {
+  start = logical.last_piece().at
+  code = logical.text[start..code_end]
+  marked = if @lexer.format.continues_past_comments { code.trim_end_chars(blanks) } else { code }
+  mark_at = start + (try marked.strip_suffix(trailing.mark)).size
 
-  visible = if trailing.can_be_escaped { logical.text.size } else { mark_at }
+  visible = if trailing.can_be_escaped { code_end } else { mark_at }
   scan.advance(@lexer, logical.text[..visible], mark_at)
   if scan.cursor.at == mark_at and @lexer.honors_marks(scan.cursor.context) {
     mark_at

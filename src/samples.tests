@@ -30,6 +30,7 @@ pub const resumed = Format {
   continuation: :trailing(Trailing { mark: "&", resume: "&", indent: 1, splits_tokens: true }),
   literals: [Literal { open: "'", close: "'", escapes: [:exact("''")], split: :in_place }],
   comments: [Comment { open: "!" }],
+  continues_past_comments: true,
 }
 
 pub const added_space = Format {
@@ -50,6 +51,7 @@ pub const columned = Format {
   }),
   literals: [Literal { open: "'", close: "'", escapes: [:exact("''")], split: :in_place }],
   comments: [Comment { open: "*", starts: :in_first_column }, Comment { open: "!" }],
+  continues_past_comments: true,
 }
 
 // Like fixed-form Fortran.

@@ -76,6 +76,13 @@ table seam_index(context: Context) -> Size {
 }
 
 fn Writer.break_line(edit self, logical: LogicalLine) {
+  for aside in logical.asides {
+    line = @lines[aside.line]
+    if aside.from == line.start and line.size() > @lexer.format.limit {
+      fail Refusal.too_long(physical.position(@lines, aside.line, line.start))
+    }
+  }
+
   overlong = logical.pieces.filter(piece => @lines[piece.line].size() > @lexer.format.limit)
   if overlong.is_empty() { return }
 

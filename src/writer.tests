@@ -124,3 +124,9 @@ test "where short lines are padded, a literal is broken only at the limit" {
 test "an overlong line that's continued inside a literal doesn't gain padding" {
   expect folded(padded, "   x='abcdefgh|  +i'") == "   x=|  +'abcdefgh|  +i'"
 }
+
+test "comments between continued lines stay in place, and have to fit" {
+  expect folded(resumed, "aa, bb, cc & !x|! it's|&'d, e, f, g'")
+    == "aa, bb, &| &cc & !x|! it's|&'d, e, f, &| &g'"
+  expect folded(resumed, "a &|! one two three|&b") fails :too_long(Position { line: 2, .. })
+}
