@@ -6,11 +6,6 @@ import ./planner { Cost }
 import ./reader { LogicalLine }
 import ./reopened { Extent }
 
-// In a cost's style, a line weighs as much as two levels of nesting, and a level outweighs the
-// difference between any two gaps.
-const line_weight = 8
-const nesting_weight = 4
-
 pub data Candidate { at: Size, context: Context, cost: Cost }
 
 // Walks a logical line once, from left to right.
@@ -106,7 +101,7 @@ fn Finder.cost_between(self, here: Cursor, next: Cursor) -> Cost? {
   // A carriage return just before the break would be read as part of the line ending.
   if @text[here.at - 1] == '\r' { return none }
 
-  style = line_weight + nesting_weight * @depth
+  style = style_at(@depth)
   if here.context != :code {
     // Keeping a literal's words whole is worth up to half as many splits again.
     is_between_words = if is_reopened(format, here.context) {
@@ -125,6 +120,10 @@ fn Finder.cost_between(self, here: Cursor, next: Cursor) -> Cost? {
 
   if splits_tokens(format) { Cost { split_tokens: 1, style } } else { none }
 }
+
+// Every break costs something, so that there are no needless lines. The square makes an extra line
+// cheaper than a deeper break, near the surface where a reader would notice.
+fn style_at(depth: Size) -> i128 { 4 + 8 * i128(depth) * i128(depth) }
 
 fn is_reopened(format: Format, context: Context) -> Bool {
   context is :literal(index) and format.literals[index].split is :reopened(_)
@@ -170,14 +169,19 @@ fn splits_tokens(format: Format) -> Bool {
   }
 }
 
-// Ranks the gaps at one depth, from 0 for the best, which is after a comma, to 3.
+// Ranks the gaps at one depth, from 0 for the best, which is after a comma.
 fn Finder.awkwardness(self, before: Kind, after: Kind) -> Int {
   if before == :blank or after == :blank {
     if not is_best_side_of_blanks(@lexer.format, before, after) { return 3 }
     return if @last_solid == :separator { 0 } else { 1 }
   }
 
-  if after is :separator | :close_bracket { 3 } else if before == :separator { 0 } else { 2 }
+  match (before, after) {
+    (_, :separator) => 12
+    (_, :close_bracket) => 3
+    (:separator, _) => 0
+    else => 2
+  }
 }
 
 // Blanks stay on the first line only if that sets a mark off from the text. Otherwise they'd double

@@ -16,7 +16,7 @@ pub data Break {
 }
 
 // What breaks cost a reader. Any saving in an earlier field outweighs those after it.
-pub data Cost { split_tokens: Int = 0, split_literals: Int = 0, style: Int = 0 }
+pub data Cost { split_tokens: Int = 0, split_literals: Int = 0, style: i128 = 0 }
 
 pub Cost is Ordered
 

@@ -22,6 +22,11 @@ test "a shallow gap is chosen over a later one that's deeper" {
   expect folded(separated, "f(a+b,c+d+e)", 11) == `f(a+b,\|  c+d+e)`
 }
 
+test "an extra line is better than a deeper break" {
+  expect folded(separated, "f(aaaa, g(bb, cc), dddd)", 15) == `f(aaaa, \|  g(bb, cc), \|  dddd)`
+  expect folded(separated, "aaaa + g(bb, cc) + dddd", 15) == `aaaa + \|  g(bb, cc) + \|  dddd`
+}
+
 test "a gap is chosen over a literal, and a literal over a token" {
   expect folded(spliced, `ab "cd ef gh"`) == `ab \|"cd ef gh"`
   expect folded(spliced, `abcdefg"hijklm"`) == `abcdefg"hij\|klm"`
