@@ -1,0 +1,151 @@
+// Declarations of some common formats. They also serve as examples for declaring your own.
+
+pub module
+
+import ./linefold {
+  Column, Comment, Escape, Format, Interpolation, Join, Literal, Positive, Run, Trailing,
+}
+
+const backslashed = Escape.before_char(`\`)
+const octal = Escape.run(Run { lead: `\`, chars: ascii_set("01234567"), max: 3 })
+
+fn hex(lead: Str, max: Size?) -> Escape {
+  :run(Run { lead, chars: ascii_set("0123456789abcdefABCDEF"), max })
+}
+
+// A backslash and a line ending vanish anywhere in C, so a string is continued in place. That works
+// even where adjacent literals wouldn't, as in `#include`. C++'s raw strings aren't known.
+pub fn c(limit: Positive) -> Format {
+  named_chars = [hex(`\u`, 4), hex(`\U`, 8)]
+  escapes: List<Escape> = [backslashed, octal, hex(`\x`, none), named_chars[0], named_chars[1]]
+  Format {
+    limit,
+    continuation: :trailing(Trailing { mark: `\`, splits_tokens: true, can_be_escaped: false }),
+    literals: [`"`, "'"].map(quote => Literal {
+      open: quote,
+      close: quote,
+      escapes,
+      split: :in_place,
+    }),
+    comments: [
+      Comment { open: "//", is_continued: true },
+      Comment { open: "/*", close: "*/", is_continued: true },
+    ],
+    escapes: named_chars,
+    separators: ascii_set(",;"),
+    operators: ascii_set("+-*/%&|^~<>=!?:"),
+  }
+}
+
+// A string is split into adjacent literals, which each get its prefix.
+pub fn python(limit: Positive) -> Format {
+  var literals = List<Literal>()
+  for prefix in ["", "u", "b", "f", "t", "r", "br", "rb", "fr", "rf", "tr", "rt"] {
+    for quote in [`"`, "'", `"""`, "'''"] { literals.push(python_literal(prefix, quote)) }
+  }
+
+  Format {
+    limit,
+    continuation: :trailing(Trailing { mark: `\`, indent: 4 }),
+    literals,
+    comments: [Comment { open: "#" }],
+    separators: ascii_set(",;"),
+    operators: ascii_set("+-*/%@&|^~<>=!:"),
+    ignores_case: true,
+  }
+}
+
+fn python_literal(prefix: Str, quote: Str) -> Literal {
+  is_raw = prefix.has('r')
+  is_formatted = prefix.has('f') or prefix.has('t')
+
+  var escapes: List<Escape> = [backslashed]
+  if is_formatted {
+    // A backslash doesn't escape a brace.
+    escapable = ascii_set_where(byte => byte is not '{' | '}')
+    escapes = [:run(Run { lead: `\`, chars: escapable, max: 1 }), :exact(`{{`), :exact("}}")]
+  }
+
+  if not is_raw {
+    name = ascii_set_where(byte => byte.is_letter() or byte.is_digit() or byte is ' ' | '-')
+    escapes.extend([octal, hex(`\x`, 2), hex(`\u`, 4), hex(`\U`, 8)])
+    escapes.push(:run(Run { lead: `\N{`, chars: name, close: "}" }))
+  }
+
+  Literal {
+    open: prefix + quote,
+    close: quote,
+    escapes,
+    interpolation: if is_formatted { Interpolation { open: `{`, close: "}" } } else { none },
+    split: :reopened(Join { text: " ", is_continued: not is_raw }),
+
+    // A raw string goes on after a backslash and a line ending too, and keeps them both.
+    is_multiline: quote.size == 3 or is_raw,
+  }
+}
+
+// Free-form Fortran, as in a .f90 file. Preprocessor lines and Hollerith constants aren't known.
+pub fn fortran_free(limit: Positive = 132) -> Format {
+  var literals = List<Literal>()
+  for quote in ["'", `"`] {
+    escapes: List<Escape> = [:exact(quote + quote)]
+    literals.push(Literal { open: quote, close: quote, escapes, split: :in_place })
+
+    // An INCLUDE line isn't a statement, and can't be continued.
+    for keyword in ["include", "include "] {
+      literals.push(Literal { open: keyword + quote, close: quote, escapes })
+    }
+  }
+
+  Format {
+    limit,
+    continuation: :trailing(Trailing { mark: "&", resume: "&", indent: 4, splits_tokens: true }),
+    literals,
+    comments: [Comment { open: "!" }],
+    continues_past_comments: true,
+    separators: ascii_set(",;"),
+    operators: ascii_set("+-*/<>=:"),
+    ignores_case: true,
+  }
+}
+
+// Fixed-form Fortran, as in a .f file. `limit` has to be the compiler's own line length, since
+// that's where it takes a continued string to end. Tabs in the margin and sequence numbers aren't
+// known.
+pub fn fortran_fixed(limit: Positive = 72) -> Format {
+  other_marks = ascii_set_where(byte => byte > ' ' and byte != '0')
+  column = Column { number: 6, mark: '&', other_marks, splits_tokens: true, pads_literals: true }
+  Format {
+    ..fortran_free(limit),
+    continuation: :column(column),
+    comments: [
+      Comment { open: "C", starts: :in_first_column },
+      Comment { open: "*", starts: :in_first_column },
+      Comment { open: "!" },
+    ],
+  }
+}
+
+// iCalendar (RFC 5545) and vCard (RFC 6350).
+pub fn icalendar(limit: Positive = 75) -> Format {
+  Format {
+    limit,
+    continuation: :leading_space(:added),
+    ending: :cr_lf,
+    escapes: [backslashed, :exact("^n"), :exact("^^"), :exact("^'")],
+    separators: ascii_set(",;"),
+  }
+}
+
+// The headers of a mail (RFC 5322), without its body.
+pub fn mail_headers(limit: Positive = 78) -> Format {
+  Format {
+    limit,
+    continuation: :leading_space(:kept),
+    ending: :cr_lf,
+    literals: [Literal { open: `"`, close: `"`, escapes: [backslashed], split: :in_place }],
+    escapes: [backslashed],
+    open_brackets: ascii_set("(<"),
+    close_brackets: ascii_set(")>"),
+  }
+}

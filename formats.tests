@@ -1,0 +1,56 @@
+import ./linefold { fold, rejoin }
+
+// In these tests, | stands for a line ending. Each folded text also has to rejoin to its source.
+fn folded(format: Format, source: Str) -> Text {
+  text = source.replace("|", "\n")
+  result = fold(text, format)
+  if rejoin(result, format).text != text { panic("it didn't rejoin") }
+  result.replace("\r\n", "|").replace("\n", "|")
+}
+
+test "C" {
+  expect folded(c(20), "#define MAX(a, b) ((a) > (b) ? (a) : (b))")
+    == `#define MAX(a, b) \|((a) > (b) ? (a) : \|(b))`
+  expect folded(c(10), `"abcde\x00041"`) == `"abcde\|\x00041"`
+  expect rejoin("// a\\\\\nb", c(80)).text == `// a\b`
+}
+
+test "Python" {
+  expect folded(python(24), "total = price(item, 2) + tax(region, rate)")
+    == `total = price(item, 2) \|    + tax(region, rate)`
+  expect folded(python(20), `Rb'one two three four'`) == `Rb'one two three ' \|    rb'four'`
+  expect folded(python(20), `"abcdefghij\N{EM DASH}"`) == `"abcdefghij" \|    "\N{EM DASH}"`
+  expect folded(python(20), `f"{{abcdefghij}}{x!r:>{w}}"`)
+    == `f"{{abcdefghij}}" \|    f"{x!r:>{w}}"`
+  expect folded(python(20), "x = 1  # a comment that's too long") fails :too_long(_)
+}
+
+test "Python's raw strings keep a backslash at the end of a line" {
+  expect folded(python(20), `r"a\|b c d e f g h i j k l"`)
+    == `r"a\|b c d e f g h i " \|    r"j k l"`
+  expect rejoin("'a\\\nb'", python(20)).text == "'ab'"
+}
+
+test "free-form Fortran" {
+  expect folded(fortran_free(24), "call solve(a(1, 2), b(3, 4), 'it''s') ! ok")
+    == "call solve(a(1, 2), &|    &b(3, 4), &|    &'it''s') ! ok"
+  expect folded(fortran_free(24), "INCLUDE 'a very long file name.inc'") fails :too_long(_)
+}
+
+test "fixed-form Fortran" {
+  long = "x".repeat(70)
+  expect folded(fortran_fixed(), "   10 S='{long}'") == "   10 S='{long[..63]}|     &{long[63..]}'"
+  expect rejoin("      A=\nc note\n     !B\n     0C", fortran_fixed()).text
+    == "c note\n      A=B\n     0C"
+}
+
+test "iCalendar" {
+  line = "SUMMARY:{"é".repeat(40)}"
+  expect fold(line, icalendar()) == "SUMMARY:{"é".repeat(33)}\r\n {"é".repeat(7)}"
+}
+
+test "mail headers" {
+  expect folded(mail_headers(30), `To: a@example.org, "B C" <b@example.org>`)
+    == `To: a@example.org,| "B C" <b@example.org>`
+  expect folded(mail_headers(10), "To: someone@example.org") fails :too_long(_)
+}
