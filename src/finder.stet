@@ -1,7 +1,7 @@
 // Finds the places where a logical line may be broken, and says what each would cost a reader.
 
 import ./declarations { Format }
-import ./lexer { Context, Cursor, Kind, Lexer, is_gap }
+import ./lexer { Context, Cursor, Kind, Lexer, byte_order_mark, is_gap }
 import ./planner { Cost }
 import ./reader { LogicalLine }
 import ./reopened { Extent }
@@ -99,7 +99,10 @@ fn Finder.cost_between(self, here: Cursor, next: Cursor) -> Cost? {
   if not @context_allows(here) or not marks_can_go(format, here, next) { return none }
 
   // A carriage return just before the break would be read as part of the line ending.
-  if @text[here.at - 1] == '\r' { return none }
+  if @text[here.at - 1] == '\r' and format.continuation is not :trailing(_) { return none }
+
+  // A reader that drops the byte order mark would find the first line empty.
+  if here.at == byte_order_mark.size and @text.starts_with(byte_order_mark) { return none }
 
   style = style_at(@depth)
   if here.context != :code {

@@ -1,0 +1,139 @@
+// Tries the rules in NOTES.md on generated text. What the tests know about a text comes from the
+// parts that they built it of, and not from the package's lexer.
+
+import random
+import ../formats
+import ../linefold { Format, fold, rejoin }
+import ../src/samples
+
+fn every_format(limit: Size) -> List<Format> {
+  [
+    formats.c(limit),
+    formats.python(limit),
+    formats.fortran_free(limit),
+    formats.fortran_fixed(limit),
+    formats.icalendar(limit),
+    formats.mail_headers(limit),
+    Format { ..samples.concatenating, limit },
+    Format { ..samples.separated, limit },
+  ]
+}
+
+// Pieces of every format's syntax, which make mostly invalid programs when they're mixed.
+const scraps: List<Text> = [
+  "a|bc|1|e|C|é|😀| | | |  |\t|, |,|(|)|+|*|.|#|!|/|&| &",
+  `"|"|'|'|"""|f"|r'|{|}|\|\x4|\1`,
+  "\n|\r\n|\r|\\\n|\" \\\n    \"|&\n  &|\n     &|\n | _\n|\" & _\n\"",
+].flat_map(row => row.split('|').map(scrap => "{scrap}"))
+
+// `Str.lines` won't do here, since it drops a byte order mark.
+fn size_without_ending(line: Str) -> Int {
+  (line.strip_suffix("\r\n") else line.trim_suffix("\n")).size
+}
+
+fn check_rules(source: Str, format: Format) {
+  lines = source.split_inclusive('\n')
+  folded = fold(source, format) catch e {
+    :too_long(at) =
+      e else panic("{e}, at {format.limit} bytes with {format.continuation}: {[source]}")
+    expect size_without_ending(lines[at.line - 1]) > format.limit
+    return
+  }
+
+  expect folded.split_inclusive('\n').all(line => size_without_ending(line) <= format.limit)
+  expect rejoin(folded, format).text == rejoin(source, format).text
+
+  // The lines that fit are all there, in order, with their endings.
+  var rest = folded.split_inclusive('\n')
+  for line in lines {
+    if size_without_ending(line) > format.limit { continue }
+    expect rest.has(line)
+    rest.remove_range(0, (rest.find(line) else panic("it's there")) + 1)
+  }
+}
+
+test "any text is folded by the rules, or refused at an overlong line" (seed: u64) {
+  var rng = random.new(seed)
+  for _ in 0..5 {
+    // With a few kinds of scrap at a time, rare neighbors come up often.
+    kinds = List.filled_by(3 + rng.below(8), _ => scraps[rng.below(scraps.size)])
+    source = List.filled_by(rng.below(30), _ => kinds[rng.below(kinds.size)]).join("")
+    for format in every_format(6 + rng.below(16)) { check_rules(source, format) }
+  }
+}
+
+// Returns the offsets of `source` before which folding begins a new physical line.
+fn break_offsets(source: Str, format: Format) -> List<Int> {
+  rejoined = rejoin(fold(source, format), format)
+  expect rejoined.text == source
+
+  var offsets = List<Int>()
+  for at in 1..source.size {
+    if rejoined.position_at(at)?.line != rejoined.position_at(at - 1)?.line { offsets.push(at) }
+  }
+
+  offsets
+}
+
+// Returns the offset at which each part ends, if the first begins at `start`.
+fn ends(parts: [Text], start: Int = 0) -> List<Int> {
+  List.filled_by(parts.size, i => start + parts[..=i].sum(part => part.size))
+}
+
+table Atom  | written: Str {
+  letter    | "z"
+  blank     | " "
+  accent    | "é"
+  emoji     | "😀"
+  quote     | `\"`
+  backslash | `\\`
+  octal     | `\101`
+  hex       | `\x7f`
+  unicode   | `\u00e9`
+}
+
+type Spare = Int where 0 <= it <= 12
+
+test "any string can be folded, and no break is in an escape" (atoms: List<Atom>, spare: Spare) {
+  parts = atoms.map(atom => "{atom.written}")
+  source = "s = \"{parts.join("")}\""
+  for format in [formats.c(8 + spare), formats.python(14 + spare)] {
+    for at in break_offsets(source, format) { expect at <= 5 or ends(parts, 5).has(at) }
+  }
+}
+
+table Token | written: Str {
+  name      | "name "
+  long_name | "a_long_name "
+  number    | "1.5e-10 "
+  operator  | "**= "
+  call      | "f("
+  comma     | "x,"
+  string    | `"a b c", `
+}
+
+test "nothing is split or refused when gaps will do" (tokens: List<Token>, spare: Spare) {
+  parts = tokens.map(token => "{token.written}")
+  source = parts.join("") + "z"
+
+  // The longest token has 12 bytes, and the marks take at most 6.
+  limit = 18 + spare
+  for format in [formats.c(limit), formats.python(limit), formats.fortran_free(limit)] {
+    for at in break_offsets(source, format) {
+      is_between_parts = ends(parts).has(at)
+      is_before_last_blank = source[at] == ' ' and ends(parts).has(at + 1)
+      expect is_between_parts or is_before_last_blank or source[at] == ','
+    }
+  }
+}
+
+test "iCalendar takes any text that has no stray carriage return" (text: Text, spare: Spare) {
+  format = formats.icalendar(8 + spare)
+  if not text.replace("\r\n", "").has('\r') { expect fold(text, format) succeeds }
+  check_rules(text, format)
+}
+
+test "a byte order mark counts toward the first line" {
+  check_rules(each("\u{feff}", "\u{feff}abcd"), formats.icalendar(6))
+  expect fold("\u{feff}abcd", formats.icalendar(6)) == "\u{feff}abc\r\n d"
+}
