@@ -1,0 +1,14 @@
+import system { FakeLog, FakeStdout }
+
+test "the demo folds its line, rejoins it and finds the word" {
+  var stdout = FakeStdout.new()
+  code = with Console = edit stdout, Log = FakeLog.new() { main() }
+  expect code == 0
+  expect stdout.out.utf8_lossy().lines() == [
+    "Call Warn(Level(2, 5), _",
+    `   "The ""north"" pump has " & _`,
+    `  "stopped, so call the engineer", True)`,
+    `Call Warn(Level(2, 5), "The ""north"" pump has stopped, so call the engineer", True)`,
+    "The engineer is at line 3, column 25.",
+  ]
+}
