@@ -25,6 +25,12 @@ test "Python" {
   expect folded(python(20), "x = 1  # a comment that's too long") fails :too_long(_)
 }
 
+test "an odd quote in an f-string doesn't hide its end" {
+  line = each(`f"{x:'^9} it's"`, `f'{"""a"b"""}'`)
+  expect folded(python(20), "{line}|\{1}, aaaa, bbbb, cccc")
+    == "{line}|\{1}, aaaa, bbbb, \\|    cccc"
+}
+
 test "Python's raw strings keep a backslash at the end of a line" {
   expect folded(python(20), `r"a\|b c d e f g h i j k l"`)
     == `r"a\|b c d e f g h i " \|    r"j k l"`

@@ -123,7 +123,7 @@ pub data Join {
 } where text.bytes.all(byte => not not_after.has(byte) and not not_before.has(byte))
 
 // Code inside a literal, such as `${…}`. It's never broken. Each `open` in it needs a `close` of
-// its own, and what it has in single or double quotes is passed over.
+// its own, and what it has in quotes is passed over.
 pub data Interpolation { open: Mark, close: Mark }
 
 // A sequence that's never broken. If several match at one place, the longest wins.

@@ -213,8 +213,18 @@ fn Lexer.step_in_interpolation(self, text: [u8], at: Size, index: Size, depth: S
   }
 
   context = Context.interpolation(index, depth)
-  if quoted_size(rest) is some(size) { return Cursor { at: at + size, context } }
+  if not is_fill_char(text, at) and quoted_size(rest) is some(size) {
+    return Cursor { at: at + size, context }
+  }
+
   @step_over_char(text, at, context)
+}
+
+// The quote in a format such as `{title:'^20}` is what to pad with, and opens nothing.
+fn is_fill_char(text: [u8], at: Size) -> Bool {
+  text.get(at - 1) == ':'
+    and text.get(at + 1) is some('<' | '>' | '^' | '=')
+    and text.get(at + 2) is some('0'..='9' | '{')
 }
 
 // Returns the size of the quoted text that `rest` begins with, if its closing quote is there.
@@ -224,9 +234,10 @@ fn quoted_size(rest: [u8]) -> Size? {
   quote = try rest.first()
   if quote is not '"' | '\'' { return none }
 
-  var at = 1
+  quotes = if rest.starts_with([quote; 3]) { rest[..3] } else { rest[..1] }
+  var at = quotes.size
   while at < rest.size {
-    if rest[at] == quote { return at + 1 }
+    if rest[at..].starts_with(quotes) { return at + quotes.size }
     at += if rest[at] == '\\' { 2 } else { 1 }
   }
 
