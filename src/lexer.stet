@@ -24,6 +24,7 @@ pub type Lexer {
   // These are looked up by a unit's first byte, so that most units are compared with nothing.
   kinds: [Kind; 256],
   may_open: [Bool; 256],
+  may_escape: [Bool; 256],
 }
 
 pub fn Lexer.new(format: Format) -> Lexer {
@@ -31,7 +32,22 @@ pub fn Lexer.new(format: Format) -> Lexer {
   for byte in 0..256 { kinds[byte] = kind_of(u8(byte), format) }
   for literal in format.literals { allow_opener(edit may_open, literal.open[0]) }
   for comment in format.comments { allow_opener(edit may_open, comment.open[0]) }
-  Lexer { format, kinds, may_open }
+
+  var may_escape = [false; 256]
+  allow_escapes(edit may_escape, format.escapes)
+  for literal in format.literals { allow_escapes(edit may_escape, literal.escapes) }
+  Lexer { format, kinds, may_open, may_escape }
+}
+
+fn allow_escapes(edit may_escape: [Bool; 256], escapes: [Escape]) {
+  for escape in escapes {
+    first_byte = match escape {
+      :exact(lead) | :before_char(lead) => lead[0]
+      :run(run) => run.lead[0]
+    }
+
+    may_escape[first_byte] = true
+  }
 }
 
 fn allow_opener(edit may_open: [Bool; 256], byte: u8) {
@@ -116,7 +132,7 @@ fn Lexer.step_in_code(self, text: [u8], cursor: Cursor) -> Cursor {
   claim cursor.at < result.at <= text.size
 
   at = cursor.at
-  if escape_size(@format.escapes, text[at..]) is some(size) { return Cursor { at: at + size } }
+  if @escape_size(@format.escapes, text[at..]) is some(size) { return Cursor { at: at + size } }
   if @may_open[text[at]] and @step_over_opener(text, cursor) is some(opened) { return opened }
 
   next = @step_over_char(text, at, :code)
@@ -153,6 +169,8 @@ fn Lexer.step_over_opener(self, text: [u8], cursor: Cursor) -> Cursor? {
 fn Lexer.opens(self, rest: [u8], open: [u8]) -> Bool {
   claim if result { open.size <= rest.size }
 
+  if rest.first()?.lower_ascii() != open.first()?.lower_ascii() { return false }
+
   start = rest.first_items(open.size)
   if @format.ignores_case { start.equals_no_case_ascii(open) } else { start == open }
 }
@@ -184,7 +202,7 @@ fn Lexer.step_in_literal(self, text: [u8], at: Size, index: Size) -> Cursor {
   rest = text[at..]
 
   // Escapes come first, since a doubled quote begins like the end of the literal.
-  if escape_size(literal.escapes, rest) is some(size) {
+  if @escape_size(literal.escapes, rest) is some(size) {
     return Cursor { at: at + size, context: :literal(index) }
   }
 
@@ -261,8 +279,10 @@ fn char_end(text: [u8], at: Size) -> Size {
 }
 
 // Returns the size of the longest escape sequence that `rest` begins with.
-fn escape_size(escapes: [Escape], rest: [u8]) -> Size? {
+inline fn Lexer.escape_size(self, escapes: [Escape], rest: [u8]) -> Size? {
   claim if result is some(size) { 0 < size <= rest.size }
+
+  if not @may_escape[try rest.first()] { return none }
 
   var longest: Size = 0
   for escape in escapes { longest = max(longest, matched_size(escape, rest)) }
