@@ -231,18 +231,19 @@ fn Lexer.step_in_interpolation(self, text: [u8], at: Size, index: Size, depth: S
   }
 
   context = Context.interpolation(index, depth)
-  if not is_fill_char(text, at) and quoted_size(rest) is some(size) {
+  if may_open_quotes(text, at) and quoted_size(rest) is some(size) {
     return Cursor { at: at + size, context }
   }
 
   @step_over_char(text, at, context)
 }
 
-// The quote in a format such as `{title:'^20}` is what to pad with, and opens nothing.
-fn is_fill_char(text: [u8], at: Size) -> Bool {
-  text.get(at - 1) == ':'
+// An escaped quote opens nothing, and nor does one that a format pads with, as in `{title:'^20}`.
+fn may_open_quotes(text: [u8], at: Size) -> Bool {
+  is_padding = text.get(at - 1) == ':'
     and text.get(at + 1) is some('<' | '>' | '^' | '=')
     and text.get(at + 2) is some('0'..='9' | '{')
+  not is_padding and text.get(at - 1) != '\\'
 }
 
 // Returns the size of the quoted text that `rest` begins with, if its closing quote is there.

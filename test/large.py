@@ -1,0 +1,27 @@
+#!/usr/bin/env python3
+"""Folds megabytes of each awkward shape. Work that grew with the square of the size would time out."""
+
+import os, subprocess, tempfile
+
+folder = tempfile.TemporaryDirectory()
+program = os.path.join(folder.name, "filter")
+subprocess.run(["stet", "build", "demo/filter/main.stet", "-o", program], check=True)
+
+count = 500_000
+long_line = "\n" + "y, " * 40
+cases = [
+    ("icalendar", 75, "ATTACH:" + "QUJD" * count),
+    ("c", 100_000, "x" * 4 * count),
+    ("c", 79, '"\\x' + "1\\\n" * count + '"' + long_line),
+    ("python", 79, "(" * count + ")" * count),
+    ("python", 79, '"' + "a b\\n" * count + '"'),
+    ("python", 79, '"a" ' * count + "z"),
+    ("python", 79, 'f"{' + "\\'" * count + '}"' + long_line, "refused"),
+    ("f90", 79, "! note\n" * count + long_line),
+    ("f77", 72, "      x='" + "abcd" * count + "'"),
+]
+for name, limit, text, *refused in cases:
+    command = [program, "fold", name, str(limit)]
+    done = subprocess.run(command, input=text.encode(), capture_output=True, timeout=60)
+    assert done.returncode == (1 if refused else 0), (name, text[:20], done.stderr)
+    assert refused or max(map(len, done.stdout.splitlines())) <= limit

@@ -1,0 +1,71 @@
+#!/usr/bin/env python3
+"""Has other people's readers confirm that folding changes nothing: Python's, gcc's and email's."""
+
+import argparse, ast, email, email.policy, os, shutil, string, subprocess, tempfile, textwrap
+
+folder = tempfile.TemporaryDirectory()
+program = os.path.join(folder.name, "filter")
+subprocess.run(["stet", "build", "demo/filter/main.stet", "-o", program], check=True)
+
+
+def run(command, text):
+    return subprocess.run(command, input=text.encode(), stdout=subprocess.PIPE, check=True).stdout
+
+
+def fold(name, limit, text):
+    folded = run([program, "fold", name, str(limit)], text).decode()
+    assert folded != text
+    assert all(len(line) <= limit for line in folded.encode().splitlines())
+    rejoin = [program, "rejoin", name, str(limit)]
+    assert run(rejoin, folded) == run(rejoin, text)
+    return folded
+
+
+def check_python(text, limit):
+    expected = ast.dump(ast.parse(text))
+    folded = fold("python", limit, text)
+    assert ast.dump(ast.parse(folded)) == expected
+    assert ast.dump(ast.parse(run([program, "rejoin", "python", str(limit)], folded))) == expected
+
+
+python_sample = r'''
+def f(x, d):
+    """One "quoted" word, and then some more of them "" and more,
+    on a second line that is long as well \
+and is continued."""
+    a = f"{{{x!r:>{d['w']}}}} and \N{EM DASH} {d['}']} é😀\x41\101\\ {x:'^9} it's" "b" "c"
+    b = Rb'\'\\\d+\'\\\d+\'\\\d+\'\\\d+\'\\\d+' + rf'\{x}\{x}\{x}\{x}\{x}\{x}\{x}'
+    c = x**-1.5e-3//2<<1 if"a long string in the middle".upper()else(y:=-x)  # ok
+    return "a long string, and then one that is apart \1" \
+    "2"
+'''
+for limit in range(28, 60):
+    check_python(python_sample, limit)
+
+# Unparsing a real module makes the long lines that a generator would.
+for module in [argparse, ast, string, textwrap]:
+    with open(module.__file__, encoding="utf-8") as source:
+        check_python(ast.unparse(ast.parse(source.read())), 79)
+
+header = 'To: "Last, First Middle" <first@example.org>, second@example.org (a long remark)\r\n'
+for limit in range(21, 60):
+    read = email.message_from_string(fold("mail", limit, header), policy=email.policy.default)
+    assert f"To: {read.values()[0]}" == "To: " + email.message_from_string(
+        header, policy=email.policy.default
+    ).values()[0]
+
+c_sample = r'''
+#define SHOW(x) #x " is " "shown" // A comment that's long, with a " in it.
+#define PAIR(first, second) { first##_id, \
+    second##_id, "a string in a macro\x41\101\\" }
+const char *texts[] = { SHOW(a+b  <<= c->d), u8"é😀\u00e9", /* it's " */ "\"" };
+int pair[] = PAIR(alpha, beta), quote = '"' + '\'' + 0x1.8p+3;
+'''
+if shutil.which("gcc"):
+    preprocess = ["gcc", "-E", "-P", "-xc", "-"]
+    expected = run(preprocess, c_sample).split()
+    for limit in range(8, 50):
+        assert run(preprocess, fold("c", limit, c_sample)).split() == expected
+else:
+    with open(os.environ["SKIP_FILE"], "w") as reason:
+        reason.write("There's no gcc, so C wasn't tried.")
