@@ -137,3 +137,35 @@ test "a byte order mark counts toward the first line" {
   check_rules(each("\u{feff}", "\u{feff}abcd"), formats.icalendar(6))
   expect fold("\u{feff}abcd", formats.icalendar(6)) == "\u{feff}abc\r\n d"
 }
+
+// Reads one fixed-form statement as the standard says: each line is padded to its full length, and
+// blanks count only inside strings.
+fn read_cards(text: Str, width: Int) -> List<u8> {
+  var statement = List<u8>(), is_quoted = false
+  for line in text.lines() {
+    card = line + " ".repeat(max(width - line.size, 0))  // Columns are bytes.
+    for byte in card.bytes[6..] {
+      if byte == '\'' { is_quoted = not is_quoted }
+      if is_quoted or byte != ' ' { statement.push(byte) }
+    }
+  }
+
+  statement
+}
+
+test "a Fortran compiler reads the same statement from the folded cards" (seed: u64, spare: Spare) {
+  var rng = random.new(seed)
+  words: List<Text> = ["a", "bc", " ", "!", "&", "''", "é"]
+
+  // Only a character of several bytes or a doubled quote can straddle the margin.
+  has_wide_units = rng.below(2) == 0
+  value = List.filled_by(rng.below(30), _ => words[rng.below(if has_wide_units { 7 } else { 5 })])
+  source = "      call show(x + 1, '{value.join("")}', y)"
+  width = 16 + spare
+  folded = fold(source, formats.fortran_fixed(width)) catch e {
+    expect has_wide_units and e is :too_long(_)
+    return
+  }
+
+  expect read_cards(folded, width) == read_cards(source, 0)
+}
