@@ -43,7 +43,7 @@ fn Joined.add_line(edit self, source: Str, lines: [Line], text: Str, pieces: [Pi
 }
 
 // Returns where the byte at this offset of `text` was in the physical lines. The end of the text
-// has a position too. A blank that rejoining put in is placed just after the text before it.
+// has a position too. Anything that rejoining put in is placed just after the text before it.
 pub fn Joined.position_at(self, offset: Int) -> Position? {
   claim (result is not none) == (0 <= offset <= @text.size)
 

@@ -101,23 +101,43 @@ fn Reader.append(
   index: Size,
   resumption: Resumption,
 ) {
-  piece = Piece { line: index, from: resumption.from, to: @lines[index].end, at: logical.text.size }
-  logical.text.add(@source[piece.from..piece.to])
+  (from, to) = (resumption.from, @lines[index].end)
+  break_at = logical.text.size
+  logical.text.add(@source[from..to])
 
-  if resumption.is_spliced {
-    // Another writer may have broken an escape or a delimiter, so the last unit is read again.
-    if logical.pieces.last() is some(last) and scan.last_unit.at >= last.at {
-      scan.cursor = scan.last_unit
-    }
-  } else if piece.at > 0 and piece.from < piece.to {
-    if not is_gap(scan.cursor.previous, @lexer.step(logical.text, scan.cursor).previous) {
-      logical.text.insert(piece.at, " ")
-      logical.pieces.push(Piece { ..piece, at: piece.at + 1 })
-      return
+  filler = @filler(logical.text, scan, resumption.is_spliced)
+  logical.text.insert(break_at, filler)
+
+  // Another writer may have broken an escape or a delimiter, so the last unit is read again.
+  if resumption.is_spliced
+      and logical.pieces.last() is some(last)
+      and scan.last_unit.at >= last.at {
+    scan.cursor = scan.last_unit
+  }
+
+  logical.pieces.push(Piece { line: index, from, to, at: break_at + filler.size })
+}
+
+// Returns what has to stand in for the break that the scan has reached, to keep its two sides
+// apart.
+fn Reader.filler(self, text: Str, scan: Scan, is_spliced: Bool) -> Text {
+  at = scan.cursor.at
+  if at == 0 or at == text.size { return "" }
+  if not is_spliced {
+    return if is_gap(scan.cursor.previous, @lexer.step(text, scan.cursor).previous) {
+      ""
+    } else {
+      " "
     }
   }
 
-  logical.pieces.push(piece)
+  // In Python a break ends an escape, so `\1` and `2` mustn't become `\12`.
+  :trailing(trailing) = @lexer.format.continuation else return ""
+  :literal(index) = scan.cursor.context else return ""
+  literal = @lexer.format.literals[index]
+  :reopened(join) = literal.split else return ""
+  if trailing.splits_tokens or @lexer.step(text, scan.last_unit).at == at { return "" }
+  literal.close + join.text + literal.open
 }
 
 // Returns the index of the line that may continue the one at `index`.

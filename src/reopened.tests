@@ -21,9 +21,11 @@ test "other neighboring literals stay apart" {
   expect joined(adjoining, `"a"\|   "b"`) == `"a" "b"`
 }
 
-test "a merge never lengthens an escape" {
+test "rejoining never lengthens an escape" {
   expect joined(adjoining, `"\1" \|"2"`) == `"\1" "2"`
   expect joined(adjoining, `"\1" \|"8"`) == `"\18"`
+  expect joined(adjoining, `"\1\|2"`) == `"\1" "2"`
+  expect joined(adjoining, `"\1\|8"`) == `"\18"`
 }
 
 test "a merge never changes what a tighter operator applies to" {

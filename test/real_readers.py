@@ -37,7 +37,8 @@ and is continued."""
     b = Rb'\'\\\d+\'\\\d+\'\\\d+\'\\\d+\'\\\d+' + rf'\{x}\{x}\{x}\{x}\{x}\{x}\{x}'
     c = x**-1.5e-3//2<<1 if"a long string in the middle".upper()else(y:=-x)  # ok
     return "a long string, and then one that is apart \1" \
-    "2"
+    "2 \1\
+3"
 '''
 for limit in range(28, 60):
     check_python(python_sample, limit)
