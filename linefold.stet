@@ -33,6 +33,7 @@ pub type Refusal = writer.Refusal
 // Breaks each line that's longer than the format's limit, and leaves the others as they are. The
 // text may have continued lines already.
 pub fn fold(text: Str, format: Format) -> Text fails Refusal {
+  claim terminates
   claim if fits(text, format.limit) { succeeds and result == text }
   claim if succeeds { fits(result, format.limit) }
   claim if succeeds { rejoin(result, format).text == rejoin(text, format).text }
@@ -83,4 +84,8 @@ spec fn runs_past(text: [u8], at: Int, limit: Int) -> Bool {
 
 // Takes out the continuation marks, so that each logical line is on one line. The result also maps
 // its positions back to the physical lines.
-pub fn rejoin(text: Str, format: Format) -> Joined { joined.rejoin(text, format) }
+pub fn rejoin(text: Str, format: Format) -> Joined {
+  claim terminates
+
+  joined.rejoin(text, format)
+}

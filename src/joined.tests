@@ -1,4 +1,4 @@
-import ./declarations { Column }
+import ./declarations { Column, Trailing }
 import ./samples { added_space, columned, kept_space, padded, resumed, separated, spliced }
 
 // In these tests, | stands for a line ending.
@@ -37,6 +37,16 @@ test "a token goes on only after the mark that resumes it" {
   expect joined(resumed, "ab&|    &cd") == "abcd"
   expect joined(resumed, "ab&|cd") == "ab cd"
   expect joined(resumed, "'it'&| &'s &| & !'") == "'it''s  !'"
+}
+
+test "a second mark needn't mean that tokens are split" {
+  format = Format { ..resumed, continuation: :trailing(Trailing { mark: "&", resume: "&" }) }
+  expect joined(format, "ab&| &cd 'e&| &f'") == "ab cd 'ef'"
+}
+
+test "a column's mark doesn't continue a comment" {
+  format = Format { ..columned, continues_past_comments: false }
+  expect joined(format, "   a ! b|  +c") == "   a ! b|  +c"
 }
 
 test "a leading blank continues any line that isn't empty" {

@@ -1,4 +1,4 @@
-import ./declarations { Format }
+import ./declarations { Format, Join, Literal }
 import ./joined { rejoin }
 import ./samples { adjoining, concatenating }
 
@@ -31,6 +31,16 @@ test "rejoining never lengthens an escape" {
 test "a merge never changes what a tighter operator applies to" {
   expect joined(concatenating, `"a" & _|"b" & _|"c" .Length`) == `"ab" & "c" .Length`
   expect joined(concatenating, `2 * "1" & _|"0"`) == `2 * "1" & "0"`
+}
+
+test "a literal isn't merged if a neighbor that matters is out of sight" {
+  join = Join { text: " +", not_after: "*", not_before: "." }
+  literal = Literal { open: "<", close: ">", split: :reopened(join), is_multiline: true }
+  format = Format { ..concatenating, literals: [literal, Literal { open: "'", close: "'" }] }
+  expect joined(format, "<a> + _|<b>") == "<ab>"
+  expect joined(format, "<a|b> + _|<c>") == "<a|b> + <c>"
+  expect joined(format, "<a> + _|<b|c>") == "<a> + <b|c>"
+  expect joined(format, "'a' + _|'b'") == "'a' + 'b'"
 }
 
 test "positions pass over the quotes that a merge took out" {

@@ -158,8 +158,9 @@ test "a Fortran compiler reads the same statement from the folded cards" (seed: 
   words: List<Text> = ["a", "bc", " ", "!", "&", "''", "é"]
 
   // Only a character of several bytes or a doubled quote can straddle the margin.
-  has_wide_units = rng.below(2) == 0
-  value = List.filled_by(rng.below(30), _ => words[rng.below(if has_wide_units { 7 } else { 5 })])
+  kinds = [words[..5], words[..], words[4..]][rng.below(3)]
+  has_wide_units = kinds.has("é")
+  value = List.filled_by(rng.below(60), _ => kinds[rng.below(kinds.size)])
   source = "      call show(x + 1, '{value.join("")}', y)"
   width = 16 + spare
   folded = fold(source, formats.fortran_fixed(width)) catch e {
