@@ -15,3 +15,22 @@
 5. I'm refused only if the format gives no way to break the line, and a token or a string is split
    only if breaks between tokens won't do.
 6. A position in rejoined text leads me to the physical line and column that its byte came from.
+
+## Other rules
+- The input may have continued lines already. Their marks stay, and only the overlong physical lines
+  get more breaks.
+- A break copies its line's ending, or that of the line before. A text with no ending at all gets
+  the format's `ending`. A byte order mark counts toward the first line.
+- Folding only inserts. It never trims indentation or trailing blanks to make a line fit, and a
+  continuation line gets the format's `indent`, whatever the statement's own is.
+- Unless a break simply vanishes, as in C or iCalendar, it needs code on both sides of it. So a
+  comment that can't be continued has to fit on one line with the token before it.
+- Where a break stands for a blank, rejoining puts a space in only if two tokens might run together.
+- Rejoining merges two literals only if they're split exactly as the format declares, and merging
+  can't change a value. Folding never puts a break between two literals in a way that looks like that.
+- A trailing mark with no line after it is kept as text. An empty line is never continued by a
+  leading space or a column's mark.
+- Where short lines are padded, as in fixed-form Fortran, a string is refused if no layout keeps its
+  doubled quotes and multibyte characters off the margin.
+- If a format's marks combine with its other syntax, as a mark `-` would with comments that open
+  with `--`, a break that would be misread is refused as `:ambiguous`. No other layout is tried.
