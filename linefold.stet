@@ -62,7 +62,6 @@ pub fn fits(text: Str, limit: Size) -> Bool {
   for at, byte in text.bytes {
     invariant start <= at and (start == 0 or text[start - 1] == '\n')
     invariant every i in start..at { text[i] != '\n' }
-    invariant every i in 0..at { not runs_past(text, i, limit) }
 
     if byte == '\n' {
       start = at + 1

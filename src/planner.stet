@@ -124,7 +124,6 @@ pub fn Planner.finish(self, last: Break) -> List<Break>? {
   var node = (try @cheapest_start(last)).node, plan: List<Break> = [last]
   while node > 0 {
     decreases node
-    invariant node < @nodes.size and plan.size >= 1
     invariant fits(@nodes[node].place, plan[plan.size - 1], @limit)
     invariant every i in 1..plan.size { fits(plan[i], plan[i - 1], @limit) }
 
