@@ -1,11 +1,8 @@
 #!/usr/bin/env python3
 """Folds megabytes of each awkward shape. Work that grew with the square of the size would time out."""
 
-import os, subprocess, tempfile
-
-folder = tempfile.TemporaryDirectory()
-program = os.path.join(folder.name, "filter")
-subprocess.run(["stet", "build", "demo/filter/main.stet", "-o", program], check=True)
+import subprocess
+from support.filter import program
 
 count = 500_000
 long_line = "\n" + "y, " * 40

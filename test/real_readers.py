@@ -1,23 +1,14 @@
 #!/usr/bin/env python3
 """Has other people's readers confirm that folding changes nothing: Python's, gcc's and email's."""
 
-import argparse, ast, email, email.policy, os, shutil, string, subprocess, tempfile, textwrap
-
-folder = tempfile.TemporaryDirectory()
-program = os.path.join(folder.name, "filter")
-subprocess.run(["stet", "build", "demo/filter/main.stet", "-o", program], check=True)
-
-
-def run(command, text):
-    return subprocess.run(command, input=text.encode(), stdout=subprocess.PIPE, check=True).stdout
+import argparse, ast, email, email.policy, os, shutil, string, textwrap
+from support import filter
+from support.filter import rejoin, run
 
 
 def fold(name, limit, text):
-    folded = run([program, "fold", name, str(limit)], text).decode()
+    folded = filter.fold(name, limit, text)
     assert folded != text
-    assert all(len(line) <= limit for line in folded.encode().splitlines())
-    rejoin = [program, "rejoin", name, str(limit)]
-    assert run(rejoin, folded) == run(rejoin, text)
     return folded
 
 
@@ -25,7 +16,7 @@ def check_python(text, limit):
     expected = ast.dump(ast.parse(text))
     folded = fold("python", limit, text)
     assert ast.dump(ast.parse(folded)) == expected
-    assert ast.dump(ast.parse(run([program, "rejoin", "python", str(limit)], folded))) == expected
+    assert ast.dump(ast.parse(rejoin("python", limit, folded))) == expected
 
 
 python_sample = r'''
