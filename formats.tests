@@ -37,6 +37,31 @@ test "Python's raw strings keep a backslash at the end of a line" {
   expect rejoin("'a\\\nb'", python(20)).text == "'ab'"
 }
 
+test "a break stays in a Python string if quotes would run together without it" {
+  continued = each(`x = """say "hi"\|"""`, `x = "\|""a"`, `x = """a""\|"b"""`, `x = f'\|''a'`)
+  expect folded(python(20), continued + `|f(aaaa, "b b b", cccc)`)
+    == continued + `|f(aaaa, "b b b", \|    cccc)`
+}
+
+test "quotes on three lines don't add up to the end of a Python string" {
+  expect rejoin("'''a'\\\n'\\\n'b'''", python(20)).text == "'''a''\\\n'b'''"
+}
+
+test "a string can be split if its interpolation goes on to the next line" {
+  expect folded(python(20), `f"aaaa bbbb cccc dddd {x\|}"`)
+    == `f"aaaa bbbb cccc " \|    f"dddd {x\|}"`
+}
+
+test "a break in Python's indentation stays" {
+  expect folded(python(20), `  \|        a`) == `  \|        a`
+}
+
+test "a C comment is known even if its opener is spread over three lines" {
+  comment = "/\\\n\\\n* a\n'*/ '\"' "
+  expect fold(comment + `"a\x00041"`, c(10)) == comment + "\\\n" + `"a\x00041"`
+  expect fold(comment + `"\x000000041"`, c(10)) fails :too_long(_)
+}
+
 test "free-form Fortran" {
   expect folded(fortran_free(24), "call solve(a(1, 2), b(3, 4), 'it''s') ! ok")
     == "call solve(a(1, 2), &|    &b(3, 4), &|    &'it''s') ! ok"

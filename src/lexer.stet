@@ -21,6 +21,9 @@ pub data Cursor { at: Size = 0, context: Context = :code, previous: Kind = :othe
 pub type Lexer {
   pub readonly format: read Format,
 
+  // The size of the longest text that opens or closes anything, or begins an escape.
+  pub readonly longest_delimiter: Size,
+
   // These are looked up by a unit's first byte, so that most units are compared with nothing.
   kinds: [Kind; 256],
   may_open: [Bool; 256],
@@ -36,18 +39,33 @@ pub fn Lexer.new(format: Format) -> Lexer {
   var may_escape = [false; 256]
   allow_escapes(edit may_escape, format.escapes)
   for literal in format.literals { allow_escapes(edit may_escape, literal.escapes) }
-  Lexer { format, kinds, may_open, may_escape }
+  Lexer { format, longest_delimiter: longest_delimiter(format), kinds, may_open, may_escape }
+}
+
+fn longest_delimiter(format: Format) -> Size {
+  var sizes: List<Size> = format.escapes.map(escape => lead_of(escape).size)
+  for comment in format.comments {
+    sizes.extend([comment.open.size, comment.close?.size else 0])
+  }
+
+  for literal in format.literals {
+    sizes.extend([literal.open.size, literal.close.size])
+    for escape in literal.escapes { sizes.push(lead_of(escape).size) }
+    if literal.interpolation is some(inner) { sizes.extend([inner.open.size, inner.close.size]) }
+  }
+
+  sizes.max() else 0
+}
+
+fn lead_of(escape: Escape) -> Str {
+  match escape {
+    :exact(lead) | :before_char(lead) => lead
+    :run(run) => run.lead
+  }
 }
 
 fn allow_escapes(edit may_escape: [Bool; 256], escapes: [Escape]) {
-  for escape in escapes {
-    first_byte = match escape {
-      :exact(lead) | :before_char(lead) => lead[0]
-      :run(run) => run.lead[0]
-    }
-
-    may_escape[first_byte] = true
-  }
+  for escape in escapes { may_escape[lead_of(escape)[0]] = true }
 }
 
 fn allow_opener(edit may_open: [Bool; 256], byte: u8) {

@@ -32,6 +32,9 @@ pub data LogicalLine {
 
   // What the line begins inside, such as a literal that an earlier line opened.
   context: Context,
+
+  // What it leaves open for the next line.
+  next_context: Context = :code,
 }
 
 pub fn LogicalLine.last_piece(self) -> Piece { @pieces[@pieces.size - 1] }
@@ -45,7 +48,13 @@ pub type Reader {
 }
 
 // Where a continuation line's content begins, and whether it may finish a token of the line before.
-data Resumption { from: Size, is_spliced: Bool }
+data Resumption {
+  from: Size,
+  is_spliced: Bool,
+
+  // What stands in for a break inside a literal, to keep its two sides apart.
+  divider: Text = "",
+}
 
 pub fn Reader.new(source: Str, lines: [Line], lexer: Lexer) -> Reader {
   Reader { source, lines, lexer }
@@ -70,7 +79,8 @@ pub Reader is Iterator {
     }
 
     scan.advance(@lexer, logical.text, logical.text.size)
-    @context = @lexer.after_line_end(scan.cursor.context)
+    @context = scan.kept_break else @lexer.after_line_end(scan.cursor.context)
+    logical.next_context = @context
     @next_line = index + 1
     reopened.merge(@lexer, edit logical)
     logical
@@ -78,17 +88,26 @@ pub Reader is Iterator {
 }
 
 // How far a logical line has been lexed, while it's still growing.
-data Scan { cursor: Cursor, last_unit: Cursor }
+data Scan {
+  cursor: Cursor,
+
+  // The first unit that more text could change. That's the last one, or an earlier one that may
+  // turn out to begin a delimiter.
+  unsettled: Cursor,
+
+  // The context of a break that ends the logical line because it can't be taken out.
+  kept_break: Context? = none,
+}
 
 fn Scan.new(context: Context) -> Scan {
-  Scan { cursor: Cursor { context }, last_unit: Cursor { context } }
+  Scan { cursor: Cursor { context }, unsettled: Cursor { context } }
 }
 
 fn Scan.advance(edit self, lexer: Lexer, text: [u8], until: Size) {
   require until <= text.size
 
   while @cursor.at < until {
-    @last_unit = @cursor
+    if @unsettled.at + lexer.longest_delimiter <= until { @unsettled = @cursor }
     @cursor = lexer.step(text, @cursor)
   }
 }
@@ -105,39 +124,60 @@ fn Reader.append(
   break_at = logical.text.size
   logical.text.add(@source[from..to])
 
-  filler = @filler(logical.text, scan, resumption.is_spliced)
+  needs_blank = not resumption.is_spliced and @may_run_together(logical.text, scan.cursor)
+  filler: Str = if needs_blank { " " } else { resumption.divider }
   logical.text.insert(break_at, filler)
 
-  // Another writer may have broken an escape or a delimiter, so the last unit is read again.
+  // Another writer may have broken an escape or a delimiter, so the last units are read again. One
+  // that has run on over many lines isn't, since that would take quadratic time.
   if resumption.is_spliced
       and logical.pieces.last() is some(last)
-      and scan.last_unit.at >= last.at {
-    scan.cursor = scan.last_unit
+      and scan.unsettled.at + @lexer.longest_delimiter >= last.at {
+    scan.cursor = scan.unsettled
   }
 
   logical.pieces.push(Piece { line: index, from, to, at: break_at + filler.size })
 }
 
-// Returns what has to stand in for the break that the scan has reached, to keep its two sides
-// apart.
-fn Reader.filler(self, text: Str, scan: Scan, is_spliced: Bool) -> Text {
-  at = scan.cursor.at
-  if at == 0 or at == text.size { return "" }
-  if not is_spliced {
-    return if is_gap(scan.cursor.previous, @lexer.step(text, scan.cursor).previous) {
-      ""
-    } else {
-      " "
-    }
+// Whether the code on the two sides of a place could be read as one token.
+fn Reader.may_run_together(self, text: Str, place: Cursor) -> Bool {
+  0 < place.at < text.size and not is_gap(place.previous, @lexer.step(text, place).previous)
+}
+
+// Where a break can't split a token, it can't split an escape or a delimiter either. So in Python
+// `\1` and `2` mustn't become `\12`, nor `"` and `""` a triple quote. This returns what can stand
+// in for the break that the scan has reached, before `rest`, or none if the break has to stay.
+fn Reader.divider(self, logical: LogicalLine, scan: Scan, rest: [u8]) -> Text? {
+  text = logical.text.bytes
+  if scan.cursor.context == :code {
+    // The next line's blanks would become part of the indentation.
+    is_indentation = logical.pieces.size == 1 and text.skip(0, blanks) >= scan.cursor.at
+    return if is_indentation { none } else { "" }
   }
 
-  // In Python a break ends an escape, so `\1` and `2` mustn't become `\12`.
-  :trailing(trailing) = @lexer.format.continuation else return ""
-  :literal(index) = scan.cursor.context else return ""
+  if @stays_apart(text, scan, "", rest) { return "" }
+
+  :literal(index) = scan.cursor.context else return none
   literal = @lexer.format.literals[index]
-  :reopened(join) = literal.split else return ""
-  if trailing.splits_tokens or @lexer.step(text, scan.last_unit).at == at { return "" }
-  literal.close + join.text + literal.open
+  :reopened(join) = literal.split else return none
+  reopening = literal.close + join.text + literal.open
+  if @stays_apart(text, scan, reopening, rest) { reopening } else { none }
+}
+
+// Whether `divider` would begin and end between units, in the context that the scan has reached.
+fn Reader.stays_apart(self, text: [u8], scan: Scan, divider: [u8], rest: [u8]) -> Bool {
+  // The byte before is there so that the first unit isn't taken to be in the first column.
+  start = max(scan.unsettled.at - 1, 0)
+  before = text[start..scan.cursor.at]
+  trial = concat([before, divider, rest.first_items(@lexer.longest_delimiter)])
+
+  var cursor = Cursor { ..scan.unsettled, at: scan.unsettled.at - start }
+  for edge in [before.size, before.size + divider.size] {
+    while cursor.at < edge { cursor = @lexer.step(trial, cursor) }
+    if cursor.at != edge or cursor.context != scan.cursor.context { return false }
+  }
+
+  true
 }
 
 // Returns the index of the line that may continue the one at `index`.
@@ -208,8 +248,17 @@ fn Reader.continue_at(
   code_end = @code_end(logical, scan)
   resumption = match @lexer.format.continuation {
     :trailing(trailing) => {
-      logical.cut(try @find_mark(logical, code_end, edit scan, trailing), code_end)
-      return @after_trailing_mark(next, trailing, scan.cursor.context)
+      mark_at = try @find_mark(logical, code_end, edit scan, trailing)
+      var resumed = @after_trailing_mark(next, trailing, scan.cursor.context)
+      if not trailing.splits_tokens {
+        resumed.divider = @divider(logical, scan, @source[resumed.from..next.end]) else {
+          scan.kept_break = scan.cursor.context
+          return none
+        }
+      }
+
+      logical.cut(mark_at, code_end)
+      return resumed
     }
     :leading_space(space) => {
       if next.start == next.end or not blanks.has(@source[next.start]) { return none }

@@ -38,7 +38,7 @@ pub fn extents(lexer: Lexer, logical: LogicalLine) -> List<Extent> {
     }
 
     extent = Extent { literal, start, content, close, end: cursor.at, last_unit }
-    if may_split(lexer, text, extent) { found.push(extent) }
+    if may_split(lexer, logical, extent) { found.push(extent) }
   }
 
   found
@@ -48,13 +48,14 @@ fn literal_of(context: Context) -> Size? {
   if context is :literal(index) | :interpolation(index, _) { index } else { none }
 }
 
-fn may_split(lexer: Lexer, text: Str, extent: Extent) -> Bool {
+fn may_split(lexer: Lexer, logical: LogicalLine, extent: Extent) -> Bool {
+  text = logical.text
   literal = lexer.format.literals[extent.literal]
   :reopened(join) = literal.split else return false
 
   // A quote that's never closed may be only an apostrophe.
   is_closed = extent.close < extent.end
-  if not is_closed and not literal.is_multiline { return false }
+  if not is_closed and logical.next_context == :code { return false }
 
   // A neighbor on another line can't be seen, so it's taken to be one of those that bind tightly.
   if extent.start == extent.content and not join.not_after.is_empty() { return false }
