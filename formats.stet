@@ -55,6 +55,8 @@ pub fn python(limit: Positive) -> Format {
   }
 }
 
+const python_field = Interpolation { open: `{`, close: "}", spec_mark: ':' }
+
 fn python_literal(prefix: Str, quote: Str) -> Literal {
   is_raw = prefix.has('r')
   is_formatted = prefix.has('f') or prefix.has('t')
@@ -76,7 +78,7 @@ fn python_literal(prefix: Str, quote: Str) -> Literal {
     open: prefix + quote,
     close: quote,
     escapes,
-    interpolation: if is_formatted { Interpolation { open: `{`, close: "}" } } else { none },
+    interpolation: if is_formatted { python_field } else { none },
     split: :reopened(Join { text: " ", is_continued: not is_raw }),
 
     // A raw string goes on after a backslash and a line ending too, and keeps them both.

@@ -26,7 +26,7 @@ test "Python" {
 }
 
 test "an odd quote in an f-string doesn't hide its end" {
-  line = each(`f"{x:'^9} it's"`, `f'{"""a"b"""}'`)
+  line = each(`f"{x:'^9} it's"`, `f'{"""a"b"""}'`, `f"{d:'%y} it's"`, `f"{d[1:'<3}']}"`)
   expect folded(python(20), "{line}|\{1}, aaaa, bbbb, cccc")
     == "{line}|\{1}, aaaa, bbbb, \\|    cccc"
 }

@@ -124,7 +124,14 @@ pub data Join {
 
 // Code inside a literal, such as `${…}`. It's never broken. Each `open` in it needs a `close` of
 // its own, and what it has in quotes is passed over.
-pub data Interpolation { open: Mark, close: Mark }
+pub data Interpolation {
+  open: Mark,
+  close: Mark,
+
+  // What ends the code and begins a format spec, outside any brackets, as `:` does in Python's
+  // `{day:%b '%y}`. A quote in a format spec is only text.
+  spec_mark: Ascii? = none,
+}
 
 // A sequence that's never broken. If several match at one place, the longest wins.
 pub type Escape =

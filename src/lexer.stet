@@ -7,11 +7,11 @@ pub const blanks = ascii_set(" \t")
 pub const byte_order_mark = "\u{feff}"
 
 // What a place in the text is inside. An index is into the format's literals or comments.
-pub type Context =
-  | code
-  | literal(Size)
-  | interpolation(Size, Size)  // The literal's index, and how many brackets are open.
-  | comment(Size)
+pub type Context = code | literal(Size) | interpolation(Size, Nesting) | comment(Size)
+
+// How many format specs a place is in, and how many brackets are open within the innermost,
+// counting the interpolation's own. With no brackets, it's in the spec's text.
+pub data Nesting { specs: Size = 0, brackets: Size = 0 }
 
 pub type Kind = blank | word | separator | open_bracket | close_bracket | operator | other
 
@@ -101,7 +101,7 @@ pub fn Lexer.step(self, text: [u8], cursor: Cursor) -> Cursor {
   match cursor.context {
     :code => @step_in_code(text, cursor)
     :literal(index) => @step_in_literal(text, cursor.at, index)
-    :interpolation(index, depth) => @step_in_interpolation(text, cursor.at, index, depth)
+    :interpolation(index, nesting) => @step_in_interpolation(text, cursor.at, index, nesting)
     :comment(index) => {
       if @format.comments[index].close is some(close) and text[cursor.at..].starts_with(close) {
         return Cursor { at: cursor.at + close.size }
@@ -226,39 +226,55 @@ fn Lexer.step_in_literal(self, text: [u8], at: Size, index: Size) -> Cursor {
 
   if rest.starts_with(literal.close) { return Cursor { at: at + literal.close.size } }
   if literal.interpolation is some(inner) and rest.starts_with(inner.open) {
-    return Cursor { at: at + inner.open.size, context: :interpolation(index, 1) }
+    return Cursor {
+      at: at + inner.open.size,
+      context: :interpolation(index, Nesting { brackets: 1 }),
+    }
   }
 
   @step_over_char(text, at, :literal(index))
 }
 
-fn Lexer.step_in_interpolation(self, text: [u8], at: Size, index: Size, depth: Size) -> Cursor {
+fn Lexer.step_in_interpolation(
+  self,
+  text: [u8],
+  at: Size,
+  index: Size,
+  nesting: Nesting,
+) -> Cursor {
   require at < text.size
   claim at < result.at <= text.size
 
   inner = @format.literals[index].interpolation else panic("only such a literal opens one")
   rest = text[at..]
+  var specs = nesting.specs, brackets = nesting.brackets, end = char_end(text, at)
   if rest.starts_with(inner.close) {
-    context: Context = if depth > 1 { :interpolation(index, depth - 1) } else { :literal(index) }
-    return Cursor { at: at + inner.close.size, context }
+    end = at + inner.close.size
+    if brackets > 0 { brackets -= 1 } else { specs -= 1 }
+    if specs == 0 and brackets == 0 { return Cursor { at: end, context: :literal(index) } }
+  } else if rest[0] == inner.open[inner.open.size - 1] {
+    brackets += 1  // The bracket that ends `${` nests without its dollar sign too.
+  } else if brackets > 0 {
+    match rest[0] {
+      '(' | '[' if inner.spec_mark is not none => brackets += 1
+      ')' | ']' if inner.spec_mark is not none and brackets > 1 => brackets -= 1
+      byte if brackets == 1 and inner.spec_mark is some(mark) and byte == mark => {
+        (specs, brackets) = (specs + 1, 0)
+      }
+      else => if may_open_quotes(inner, text, at) and quoted_size(rest) is some(size) {
+        end = at + size
+      }
+    }
   }
 
-  // The bracket that ends `${` nests without its dollar sign too.
-  if rest[0] == inner.open[inner.open.size - 1] {
-    return @step_over_char(text, at, :interpolation(index, depth + 1))
-  }
-
-  context = Context.interpolation(index, depth)
-  if may_open_quotes(text, at) and quoted_size(rest) is some(size) {
-    return Cursor { at: at + size, context }
-  }
-
-  @step_over_char(text, at, context)
+  Cursor { at: end, context: :interpolation(index, Nesting { specs, brackets }) }
 }
 
-// An escaped quote opens nothing, and nor does one that a format pads with, as in `{title:'^20}`.
-fn may_open_quotes(text: [u8], at: Size) -> Bool {
-  is_padding = text.get(at - 1) == ':'
+// An escaped quote opens nothing. If format specs aren't declared, nor does one that looks like
+// padding, as in `{title:'^20}`.
+fn may_open_quotes(inner: Interpolation, text: [u8], at: Size) -> Bool {
+  is_padding = inner.spec_mark is none
+    and text.get(at - 1) == ':'
     and text.get(at + 1) is some('<' | '>' | '^' | '=')
     and text.get(at + 2) is some('0'..='9' | '{')
   not is_padding and text.get(at - 1) != '\\'

@@ -56,7 +56,8 @@ fn last_context(text: Str) -> Context { cursors(text).last()?.context else panic
 test last_context {
   `"a\"`        => :literal(0)
   `"a\\"`       => :code
-  `f'${{a}'`    => :interpolation(3, 1)
+  `f'${{a}'`    => :interpolation(3, Nesting { specs: 0, brackets: 1 })
+  `f'${a:'^9}'` => :code
   `f'${{a}}`    => :literal(3)
   `"#" /* '`    => :comment(0)
   "a #"         => :comment(1)

@@ -1,0 +1,95 @@
+#!/usr/bin/env python3
+"""Has Python judge drawn programs that are continued by hand, once folded and once rejoined.
+
+To search further than the gate does, pass a first seed and a count."""
+
+import ast, io, random, sys, tokenize, warnings
+from support.filter import fold, rejoin
+
+warnings.simplefilter("ignore")  # Drawn strings have escapes that Python frowns on.
+
+names = ["a", "f", "rb", "total", "1", "1.5e-3"]
+contents = ["a", "word ", " ", "2", "é", "#", '"', '""', "'", "''", "\n", "\\\n"]
+escapes = ["\\\\", '\\"', "\\'", "\\1", "\\x41", "\\N{EM DASH}"]
+fields = ["{{", "}}", "{a}", "{a!r:>{f}}", "{a['}']}", "{a[1:'<3']}", "{a:'^9}", "{a:%b '%y}"]
+
+
+def tree(text):
+    try:
+        return ast.dump(ast.parse(text))
+    except (SyntaxError, ValueError):
+        return None
+
+
+def tokens(text):
+    return tokenize.generate_tokens(io.StringIO(text).readline)
+
+
+def can_be_folded(text):
+    """Whether it's valid, and no stray quote has made a long comment of a string's end."""
+    comments = (token.string for token in tokens(text) if token.type == tokenize.COMMENT)
+    return tree(text) and all(len(comment) <= 2 for comment in comments)
+
+
+def draw_string(rng):
+    while True:
+        prefix = rng.choice(["", "", "", "f", "f", "r", "B", "Rf"])
+        quote = rng.choice(['"', "'", '"""', "'''"])
+
+        # With a few kinds of part at a time, rare neighbors come up often.
+        kinds = rng.sample(contents + escapes + (fields if "f" in prefix else []), 4)
+        string = prefix + quote + "".join(rng.choices(kinds, k=rng.choice([0, 1, 3, 25]))) + quote
+        if tree(string) and next(tokens(string)).string == string:
+            return string
+
+
+def draw_expression(rng, depth):
+    shape = rng.choice(["f(@, @)", "[@,@]", "{@: @}", "@+@", "@ ** -@", "@ if @ else @", "(@).a"])
+    if depth == 0 or rng.random() < 0.3:
+        shape = rng.choice(["N", "S", "S", "SS", "S S", "S \\\n    S"])
+    draw = {
+        "@": lambda: draw_expression(rng, depth - 1),
+        "N": lambda: rng.choice(names),
+        "S": lambda: draw_string(rng),
+    }
+    return "".join(draw[char]() if char in draw else char for char in shape)
+
+
+def draw_statement(rng):
+    while True:
+        start = rng.choice(["x = ", "x+=", "assert "])
+        statement = start + draw_expression(rng, 2) + rng.choice(["", "", " #'", " #\\"])
+        if can_be_folded(statement):
+            return statement
+
+
+def continue_by_hand(rng, text):
+    """Puts marks wherever Python takes them, and most often beside a quote."""
+    for _ in range(rng.randrange(12)):
+        quotes = [at for at, char in enumerate(text) if char in "'\""]
+        at = rng.choice(quotes if quotes and rng.random() < 0.7 else range(len(text)))
+        at += rng.randrange(2)
+        continued = text[:at] + "\\\n" + rng.choice(["", "", "", "  ", " " * 6]) + text[at:]
+        if can_be_folded(continued):
+            text = continued
+    return text
+
+
+def check(text, limit):
+    folded = fold("python", limit, text)
+    assert tree(text) and tree(folded) == tree(text), (limit, text, folded)
+    rejoined = rejoin("python", limit, folded)
+    assert tree(rejoined) == tree(text), (limit, text, rejoined)
+
+
+# A misreading shows in how a later line is folded.
+last_line = 'y = f(aaaaaaaaaa, bbbbbbbbbbb, "cccccccccc cccccc", ddddddddddd, eeeeeeeeeeee)\n'
+check('x = """say "hi"\\\n"""\n' + last_line, 30)
+check('x = "\\\n""a"\n' + last_line, 30)
+
+first, count = map(int, sys.argv[1:] or [0, 1500])
+for seed in range(first, first + count):
+    rng = random.Random(seed)
+    text = f"if a:\n  {draw_statement(rng)}\n  {draw_statement(rng)}\n"
+    text = continue_by_hand(rng, text + last_line)
+    check(text.replace("\n", rng.choice(["\n", "\r\n"])), rng.randrange(46, 60))
