@@ -25,6 +25,10 @@ test "Python" {
   expect folded(python(20), "x = 1  # a comment that's too long") fails :too_long(_)
 }
 
+test "an operator isn't split after a name that ends like a number's exponent" {
+  expect folded(python(9), "abcstep+=ab") == `abcstep\|    +=ab`
+}
+
 test "an odd quote in an f-string doesn't hide its end" {
   line = each(`f"{x:'^9} it's"`, `f'{"""a"b"""}'`, `f"{d:'%y} it's"`, `f"{d[1:'<3}']}"`)
   expect folded(python(20), "{line}|\{1}, aaaa, bbbb, cccc")

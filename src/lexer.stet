@@ -6,6 +6,9 @@ import ./declarations { Comment, Escape, Format, Interpolation, Literal }
 pub const blanks = ascii_set(" \t")
 pub const byte_order_mark = "\u{feff}"
 
+const decimal_chars = ascii_set("0123456789._")
+const hex_chars = ascii_set("0123456789abcdefABCDEF._")
+
 // What a place in the text is inside. An index is into the format's literals or comments.
 pub type Context = code | literal(Size) | interpolation(Size, Nesting) | comment(Size)
 
@@ -202,14 +205,23 @@ fn may_start(comment: Comment, text: [u8], cursor: Cursor) -> Bool {
   }
 }
 
-// The sign in `1.5e-3` or `0x1fp+2` is part of the number, and not an operator.
+// The sign in `1.5e-3` or `0x1fp+2` is part of the number. After a name such as `step` or `size2d`,
+// it's an operator.
 fn is_exponent_sign(text: [u8], at: Size) -> Bool {
-  if at < 2 or text[at] is not '+' | '-' { return false }
+  if at < 2 or text[at] is not '+' | '-' or text.get(at + 1) is not some('0'..='9') { return false }
+
+  before = text[..at - 1]
   match text[at - 1].lower_ascii() {
-    'e' | 'd' | 'q' => text[at - 2] is '0'..='9' | '.'
-    'p' => text[at - 2].lower_ascii() is '0'..='9' | 'a'..='f' | '.'
+    'e' | 'd' | 'q' => ends_with_decimal(before)
+    'p' => before.trim_end_chars(hex_chars).last_items(2).equals_no_case_ascii("0x")
     else => false
   }
+}
+
+fn ends_with_decimal(text: [u8]) -> Bool {
+  start = text.trim_end_chars(decimal_chars).size
+  is_after_letter = text.get(start - 1) is some(byte) and byte.is_letter()
+  text[start..].any(byte => byte.is_digit()) and (not is_after_letter or text[start] == '.')
 }
 
 fn Lexer.step_in_literal(self, text: [u8], at: Size, index: Size) -> Cursor {

@@ -79,9 +79,12 @@ fn gaps(text: Str) -> Text {
 }
 
 test gaps {
-  "f(ab,d.e) g"    => "f(|ab|,|d.e|)| |g"
-  "a**=b+1.5e-3-e" => "a|**=|b|+|1.5e-3|-|e"
-  "0x1fp+2+size-1" => "0x1fp+2|+|size|-|1"
+  "f(ab,d.e) g"        => "f(|ab|,|d.e|)| |g"
+  "a**=b+1.5e-3-e"     => "a|**=|b|+|1.5e-3|-|e"
+  "0x1fp+2+size-1"     => "0x1fp+2|+|size|-|1"
+  "step+=x2d-=1"       => "step|+=|x2d|-=|1"
+  "step+1+x2d-1+a.e-1" => "step|+|1|+|x2d|-|1|+|a.e|-|1"
+  "a.eq.1d-5+1_0.e+2"  => "a.eq.1d-5|+|1_0.e+2"
 }
 
 test "only multiline literals and closed comments outlast their line" {

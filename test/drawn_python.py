@@ -57,7 +57,7 @@ def draw_expression(rng, depth):
 
 def draw_statement(rng):
     while True:
-        start = rng.choice(["x = ", "x+=", "assert "])
+        start = rng.choice(["x = ", "step+=", "size2d-=", "assert "])
         statement = start + draw_expression(rng, 2) + rng.choice(["", "", " #'", " #\\"])
         if can_be_folded(statement):
             return statement
@@ -86,6 +86,7 @@ def check(text, limit):
 last_line = 'y = f(aaaaaaaaaa, bbbbbbbbbbb, "cccccccccc cccccc", ddddddddddd, eeeeeeeeeeee)\n'
 check('x = """say "hi"\\\n"""\n' + last_line, 30)
 check('x = "\\\n""a"\n' + last_line, 30)
+check("abcstep+=ab", 9)
 
 first, count = map(int, sys.argv[1:] or [0, 1500])
 for seed in range(first, first + count):
