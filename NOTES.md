@@ -28,8 +28,9 @@
 - Where a break stands for a blank, rejoining puts a space in only if two tokens might run together.
 - Rejoining merges two literals only if they're split exactly as the format declares, and merging
   can't change a value. Folding never puts a break between two literals in a way that looks like that.
-- Where a break stands for a blank, rejoining leaves it in, with its mark, if taking it out would
-  change the text. That's so in indentation, and between quotes that would add up to a triple quote.
+- Rejoining leaves a hand-written break in, with its mark, if taking it out would change the text.
+  That's so in Python's indentation, between quotes that would add up to a triple quote, and where a
+  C comment would be left ending with a backslash.
 - A trailing mark with no line after it is kept as text. An empty line is never continued by a
   leading space or a column's mark.
 - Where short lines are padded, as in fixed-form Fortran, a string is refused if no layout keeps its

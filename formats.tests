@@ -60,6 +60,10 @@ test "a break in Python's indentation stays" {
   expect folded(python(20), `  \|        a`) == `  \|        a`
 }
 
+test "rejoining doesn't leave a backslash to comment out the next line of C" {
+  expect folded(c(10), `// a\\||b`) == `// a\\||b`
+}
+
 test "a C comment is known even if its opener is spread over three lines" {
   comment = "/\\\n\\\n* a\n'*/ '\"' "
   expect fold(comment + `"a\x00041"`, c(10)) == comment + "\\\n" + `"a\x00041"`
@@ -70,6 +74,10 @@ test "free-form Fortran" {
   expect folded(fortran_free(24), "call solve(a(1, 2), b(3, 4), 'it''s') ! ok")
     == "call solve(a(1, 2), &|    &b(3, 4), &|    &'it''s') ! ok"
   expect folded(fortran_free(24), "INCLUDE 'a very long file name.inc'") fails :too_long(_)
+}
+
+test "a line of Fortran is never left with only an ampersand" {
+  expect fold("x = &\n          abcdefgh", fortran_free(14)) == "x = &\n          abc&\n    &defgh"
 }
 
 test "fixed-form Fortran" {

@@ -1,9 +1,9 @@
 // Finds the places where a logical line may be broken, and says what each would cost a reader.
 
 import ./declarations { Format }
-import ./lexer { Context, Cursor, Kind, Lexer, byte_order_mark, is_gap }
+import ./lexer { Context, Cursor, Kind, Lexer, blanks, byte_order_mark, is_gap }
 import ./planner { Cost }
-import ./reader { LogicalLine }
+import ./reader { LogicalLine, Piece }
 import ./reopened { Extent }
 
 pub data Candidate { at: Size, context: Context, cost: Cost }
@@ -20,6 +20,9 @@ pub type Finder {
 
   // The kind of the last unit that wasn't a blank.
   last_solid: Kind = :other,
+
+  // The first offset at which the current physical line may be broken.
+  earliest: Size = 0,
 }
 
 // The offsets at which code may be broken, including both of these.
@@ -60,6 +63,15 @@ fn allows_blank_lines(format: Format) -> Bool {
   }
 }
 
+// Moves on to a physical line, which has `margin` before its piece.
+pub fn Finder.enter(edit self, piece: Piece, margin: Str) {
+  // A mark that's alone on a line could be the one that resumes, so Fortran forbids it.
+  could_be_alone = @lexer.format.continuation is :trailing(trailing)
+    and trailing.resume == trailing.mark
+    and margin.is_blank()
+  @earliest = if could_be_alone { @text[..piece.end()].skip(piece.at, blanks) + 1 } else { 0 }
+}
+
 // Returns the next candidate that's strictly between two offsets.
 pub fn Finder.next_between(edit self, from: Size, to: Size) -> Candidate? {
   require to <= @text.size
@@ -96,6 +108,7 @@ fn Finder.pass(edit self, next: Cursor) {
 // Returns the cost of a break at `here`, or none if there can't be one. `next` is one unit later.
 fn Finder.cost_between(self, here: Cursor, next: Cursor) -> Cost? {
   format = @lexer.format
+  if here.at < @earliest { return none }
   if not @context_allows(here) or not marks_can_go(format, here, next) { return none }
 
   // A carriage return just before the break would be read as part of the line ending.

@@ -63,6 +63,8 @@ test "a column's mark counts only after blanks" {
 
 test "a short line is padded only if it ends inside a literal" {
   expect joined(padded, "   x|  +='ab|  +c'") == "   x='ab     c'"
+  expect joined(padded, "   'abcdefg'|  +'h'") == "   'abcdefg''h'"
+  expect joined(padded, "   'abcde'|  +'h'") == "   'abcde'  'h'"
 }
 
 test "comments between continued lines move in front of the logical line" {

@@ -112,6 +112,28 @@ fn Scan.advance(edit self, lexer: Lexer, text: [u8], until: Size) {
   }
 }
 
+// Supposes that `following` came at the cursor, and finds the unit that reaches `distance` bytes
+// past it. Returns the context that the unit begins in, and the place where it ends.
+fn Scan.unit_reaching(
+  self,
+  lexer: Lexer,
+  text: [u8],
+  following: [u8],
+  distance: Size,
+) -> (Context, Cursor) {
+  // The byte before is there so that the first unit isn't taken to be in the first column.
+  start = max(@unsettled.at - 1, 0)
+  trial = concat([text[start..@cursor.at], following])
+
+  var context = @unsettled.context, end = Cursor { ..@unsettled, at: @unsettled.at - start }
+  while start + end.at < @cursor.at + distance {
+    context = end.context
+    end = lexer.step(trial, end)
+  }
+
+  (context, Cursor { ..end, at: start + end.at })
+}
+
 // Adds a physical line to the logical one, up to its end.
 fn Reader.append(
   self,
@@ -144,17 +166,24 @@ fn Reader.may_run_together(self, text: Str, place: Cursor) -> Bool {
   0 < place.at < text.size and not is_gap(place.previous, @lexer.step(text, place).previous)
 }
 
-// Where a break can't split a token, it can't split an escape or a delimiter either. So in Python
-// `\1` and `2` mustn't become `\12`, nor `"` and `""` a triple quote. This returns what can stand
-// in for the break that the scan has reached, before `rest`, or none if the break has to stay.
-fn Reader.divider(self, logical: LogicalLine, scan: Scan, rest: [u8]) -> Text? {
+// Returns what can stand in for the trailing mark that the scan has reached, if `rest` follows it.
+// It's none if taking the break out would change the text, so that it has to stay.
+fn Reader.divider(self, logical: LogicalLine, scan: Scan, rest: [u8], trailing: Trailing) -> Text? {
   text = logical.text.bytes
+  if trailing.splits_tokens {
+    // What looks like a mark would be left at the end of the line, and continue it.
+    leaves_mark = rest.is_empty() and text[..scan.cursor.at].ends_with(trailing.mark)
+    return if leaves_mark and not trailing.can_be_escaped { none } else { "" }
+  }
+
   if scan.cursor.context == :code {
     // The next line's blanks would become part of the indentation.
     is_indentation = logical.pieces.size == 1 and text.skip(0, blanks) >= scan.cursor.at
     return if is_indentation { none } else { "" }
   }
 
+  // A break that can't split a token can't split an escape or a delimiter either. So in Python `\1`
+  // and `2` mustn't become `\12`, nor `"` and `""` a triple quote.
   if @stays_apart(text, scan, "", rest) { return "" }
 
   :literal(index) = scan.cursor.context else return none
@@ -166,18 +195,11 @@ fn Reader.divider(self, logical: LogicalLine, scan: Scan, rest: [u8]) -> Text? {
 
 // Whether `divider` would begin and end between units, in the context that the scan has reached.
 fn Reader.stays_apart(self, text: [u8], scan: Scan, divider: [u8], rest: [u8]) -> Bool {
-  // The byte before is there so that the first unit isn't taken to be in the first column.
-  start = max(scan.unsettled.at - 1, 0)
-  before = text[start..scan.cursor.at]
-  trial = concat([before, divider, rest.first_items(@lexer.longest_delimiter)])
-
-  var cursor = Cursor { ..scan.unsettled, at: scan.unsettled.at - start }
-  for edge in [before.size, before.size + divider.size] {
-    while cursor.at < edge { cursor = @lexer.step(trial, cursor) }
-    if cursor.at != edge or cursor.context != scan.cursor.context { return false }
-  }
-
-  true
+  following = concat([divider, rest.first_items(@lexer.longest_delimiter)])
+  [0, divider.size].all(distance => {
+    (_, end) = scan.unit_reaching(@lexer, text, following, distance)
+    end.at == scan.cursor.at + distance and end.context == scan.cursor.context
+  })
 }
 
 // Returns the index of the line that may continue the one at `index`.
@@ -250,11 +272,9 @@ fn Reader.continue_at(
     :trailing(trailing) => {
       mark_at = try @find_mark(logical, code_end, edit scan, trailing)
       var resumed = @after_trailing_mark(next, trailing, scan.cursor.context)
-      if not trailing.splits_tokens {
-        resumed.divider = @divider(logical, scan, @source[resumed.from..next.end]) else {
-          scan.kept_break = scan.cursor.context
-          return none
-        }
+      resumed.divider = @divider(logical, scan, @source[resumed.from..next.end], trailing) else {
+        scan.kept_break = scan.cursor.context
+        return none
       }
 
       logical.cut(mark_at, code_end)
@@ -280,8 +300,18 @@ fn Reader.continue_at(
   if not @lexer.honors_marks(scan.cursor.context) { return none }
 
   logical.cut(code_end, code_end)
-  if scan.cursor.context is :literal(_) and @lexer.format.pads_literals() { @pad(edit logical) }
+  if @lexer.format.pads_literals()
+      and @is_in_literal(logical.text, scan, @source[resumption.from..next.end]) {
+    @pad(edit logical)
+  }
+
   Resumption { ..resumption, is_spliced: resumption.is_spliced or scan.cursor.context != :code }
+}
+
+// A line that ends halfway through a doubled quote is inside its literal too.
+fn Reader.is_in_literal(self, text: [u8], scan: Scan, rest: [u8]) -> Bool {
+  (context, end) = scan.unit_reaching(@lexer, text, rest.first_items(@lexer.longest_delimiter), 0)
+  scan.cursor.context is :literal(_) or (context is :literal(_) and end.at > scan.cursor.at)
 }
 
 fn Reader.pad(self, edit logical: LogicalLine) {

@@ -106,6 +106,7 @@ fn Writer.plan(self, edit finder: Finder, piece: Piece) -> List<Break> {
   last = Break { at: piece.end(), tail: line.end - piece.to, must_fill: piece.is_padded }
 
   var planner = Planner(@lexer.format.limit, first, fills_lines: @lexer.format.pads_literals())
+  finder.enter(piece, @source[line.start..piece.from])
   while finder.next_between(first.at, last.at) is some(candidate) {
     seam = seam_index(candidate.context)
     marks = @seams[seam]

@@ -128,6 +128,7 @@ test "where short lines are padded, a literal is broken only at the limit" {
 
 test "an overlong line that's continued inside a literal doesn't gain padding" {
   expect folded(padded, "   x='abcdefgh|  +i'") == "   x=|  +'abcdefgh|  +i'"
+  expect folded(padded, "   a, b+'cdefg'|  +'h'") == "   a, |  +b+'cdefg'|  +'h'"
 }
 
 test "comments between continued lines stay in place, and have to fit" {

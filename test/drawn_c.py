@@ -1,0 +1,39 @@
+#!/usr/bin/env python3
+"""Has gcc's preprocessor judge drawn C that's continued by hand, once folded and once rejoined.
+
+To search further than the gate does, pass a first seed and a count."""
+
+import os, random, re, shutil, sys
+from support.filter import fold, rejoin, run
+
+if not shutil.which("gcc"):
+    with open(os.environ["SKIP_FILE"], "w") as reason:
+        reason.write("There's no gcc.")
+    sys.exit()
+
+code = ["name ", "1.5e-3 ", "<<= ", "a->b ", "(x)", ",", " ", "'\"'", "'\\''", "/* \"\n' **/"]
+contents = ["a", " ", "  ", "é", "'", "//", "/*", '\\"', "\\\\", "\\101", "\\x41z", "\\u00e9"]
+comments = ["", "", "// it's a \"long one", "// ends with a backslash \\\\\n"]
+
+
+def tokens(text):
+    printed = run(["gcc", "-E", "-P", "-xc", "-"], text)
+    return re.findall(r""""(?:\\.|[^"])*"|'(?:\\.|[^'])*'|[\w.]+|[-<>=]+|\S""", printed)
+
+
+def draw_line(rng):
+    strings = ['"' + "".join(rng.choices(contents, k=rng.randrange(12))) + '"' for _ in range(3)]
+    line = "".join(rng.choices(code + strings, k=rng.randrange(12))) + rng.choice(comments)
+    return rng.choice([f"{line}\n", f"#undef M\n#define M {line}\nM\n"])
+
+
+first, count = map(int, sys.argv[1:] or [0, 200])
+for seed in range(first, first + count):
+    rng = random.Random(seed)
+    plain = "".join(draw_line(rng) for _ in range(4))
+    text = re.sub(r"\\\n|.", lambda found: "\\\n" * rng.choice([0] * 30 + [1, 2]) + found[0], plain)
+    limit = rng.randrange(7, 30)
+    folded = fold("c", limit, text)
+    expected = tokens(text)
+    assert tokens(folded) == expected, (limit, text, folded)
+    assert tokens(rejoin("c", limit, folded)) == expected, (limit, text)
