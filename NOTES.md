@@ -25,6 +25,8 @@
   continuation line gets the format's `indent`, whatever the statement's own is.
 - Unless a break simply vanishes, as in C or iCalendar, it needs code on both sides of it. So a
   comment that can't be continued has to fit on one line with the token before it.
+- A mail header is broken before the first of several blanks, since an editor or a relay may strip
+  those at the end of a line. Some stay behind only if the line can't be made to fit otherwise.
 - Where a break stands for a blank, rejoining puts a space in only if two tokens might run together.
 - Rejoining merges two literals only if they're split exactly as the format declares, and merging
   can't change a value. Folding never puts a break between two literals in a way that looks like that.

@@ -97,3 +97,12 @@ test "mail headers" {
     == `To: a@example.org,| "B C" <b@example.org>`
   expect folded(mail_headers(10), "To: someone@example.org") fails :too_long(_)
 }
+
+test "a mail header never gets a line of blanks" {
+  expect folded(mail_headers(8), "To: abcd     | e") fails :too_long(_)
+  expect fold("To: abcd   \n e", mail_headers(8)) == "To:\n abcd   \n e"
+}
+
+test "some of a header's blanks stay behind if they don't fit on the next line" {
+  expect folded(mail_headers(8), "To:   abcdefg") == "To:  | abcdefg"
+}

@@ -23,9 +23,12 @@ pub type Finder {
 
   // The first offset at which the current physical line may be broken.
   earliest: Size = 0,
+
+  // Where it may be broken, in rising order, if a break has to fall before a blank.
+  leading_blanks: List<Size> = [],
 }
 
-// The offsets at which code may be broken, including both of these.
+// The offsets at which a break may fall, including both of these.
 data Reach { first: Size, last: Size }
 
 pub fn Finder.new(lexer: Lexer, logical: LogicalLine) -> Finder {
@@ -70,6 +73,43 @@ pub fn Finder.enter(edit self, piece: Piece, margin: Str) {
     and trailing.resume == trailing.mark
     and margin.is_blank()
   @earliest = if could_be_alone { @text[..piece.end()].skip(piece.at, blanks) + 1 } else { 0 }
+  if @lexer.format.continuation is :leading_space(:kept) {
+    @leading_blanks = @blanks_to_lead(piece)
+  }
+}
+
+// Chooses one place in each run of blanks, since two breaks would leave a blank line between them.
+// It's the run's start, unless some blanks have to stay behind for the rest of the line to fit.
+fn Finder.blanks_to_lead(self, piece: Piece) -> List<Size> {
+  var places = List<Size>(), end = piece.end()
+  for run in reverse @inner_runs_of_blanks(piece) {
+    end = (end - @lexer.format.limit).clamp(run.first, run.last)
+    places.push(end)
+  }
+
+  places.reversed()
+}
+
+fn Finder.inner_runs_of_blanks(self, piece: Piece) -> List<Reach> {
+  text = @text[..piece.end()]
+  (start, end) =
+    (text.skip(piece.at, blanks), piece.at + text[piece.at..].trim_end_chars(blanks).size)
+
+  var runs = List<Reach>(), cursor = @cursor
+  while cursor.at < end {
+    at = cursor.at
+    may_break = start < at and text[at - 1] != '\r' and @lexer.honors_marks(cursor.context)
+    cursor = @lexer.step(@text, cursor)
+    if not may_break or cursor.previous != :blank { continue }
+
+    if edit runs.last() is some(run) and run.last + 1 == at {
+      run.last = at
+    } else {
+      runs.push(Reach { first: at, last: at })
+    }
+  }
+
+  runs
 }
 
 // Returns the next candidate that's strictly between two offsets.
@@ -109,7 +149,7 @@ fn Finder.pass(edit self, next: Cursor) {
 fn Finder.cost_between(self, here: Cursor, next: Cursor) -> Cost? {
   format = @lexer.format
   if here.at < @earliest { return none }
-  if not @context_allows(here) or not marks_can_go(format, here, next) { return none }
+  if not @context_allows(here) or not @marks_can_go(here.at) { return none }
 
   // A carriage return just before the break would be read as part of the line ending.
   if @text[here.at - 1] == '\r' and format.continuation is not :trailing(_) { return none }
@@ -167,13 +207,14 @@ fn Finder.can_reopen(self, at: Size) -> Bool {
   extent.content < at and reopened.stays_whole(@lexer, @text, @last_unit, at, close)
 }
 
-fn marks_can_go(format: Format, here: Cursor, next: Cursor) -> Bool {
-  match format.continuation {
+fn Finder.marks_can_go(self, at: Size) -> Bool {
+  match @lexer.format.continuation {
     :trailing(_) | :leading_space(:added) => true
-    :leading_space(:kept) => here.previous != :blank and next.previous == :blank
+    :leading_space(:kept) =>
+      @leading_blanks.get(@leading_blanks.partition_point(place => place < at)) == at
 
     // The columns up to the mark's are a field of their own, such as Fortran's label.
-    :column(column) => here.at >= column.number
+    :column(column) => at >= column.number
   }
 }
 
