@@ -1,0 +1,171 @@
+// Draws lines from parts, and records each place where the format lets a break fall. So what the
+// tests know of a line doesn't come from the package's lexer.
+
+import random { Rng }
+import ../formats
+import ../linefold { Column, Format, Literal }
+import ../src/samples
+import ./drawing { one_of, some_of }
+
+// What a break falls in, from the best to the worst.
+pub type Site = gap | string | token
+
+// What goes before and after the line ending of a break.
+pub data Marks { tail: Text = "", head: Text = "", is_at_margin: Bool = false }
+
+pub data Place { at: Size, site: Site = :gap, marks: Marks = Marks {} }
+pub data Draft { text: Text, places: List<Place> = [] }
+
+// A kind of string. Its `units` are separated by |, and it has no marks if it can't be split.
+pub data Quoting { open: Text, close: Text, units: Text, marks: Marks? }
+
+pub data Dialect {
+  format: Format,
+  marks: Marks,
+  start: Text = "x",
+  word_units: Text = "z|z|_|é",
+  splits_tokens: Bool = false,
+  has_operators: Bool = false,
+  quotings: List<Quoting> = [],
+}
+
+const plain = "z|z| |,|(|é|😀"
+const backslashed = plain + `|\"|\\|\101|\x7f|\u00e9`
+const fields = `{x}|{a, b}|{d['}']}|{x:>{w}}|{x:'^9}|{{|}}`
+
+fn python_string(open: Str, close: Str, units: Str) -> Quoting {
+  Quoting { open, close, units, marks: Marks { tail: close + ` \`, head: "    " + open } }
+}
+
+fn doubling(quote: Str, marks: Marks) -> Quoting {
+  Quoting { open: quote, close: quote, units: "{plain}|!|&|{quote}{quote}|{quote}{quote}", marks }
+}
+
+const splice = Marks { tail: `\` }
+const ampersands = Marks { tail: "&", head: "    &" }
+
+// Like SPICE, where a column's mark stands for a blank.
+const netlist = Format {
+  limit: 80,
+  continuation: :column(Column { number: 1, mark: '+' }),
+  literals: [Literal { open: "'", close: "'" }],
+}
+
+pub fn dialects(limit: Size) -> List<Dialect> {
+  [
+    Dialect {
+      format: formats.c(limit),
+      marks: splice,
+      word_units: `z|z|_|é|\u00e9`,
+      splits_tokens: true,
+      has_operators: true,
+      quotings: [Quoting { open: `"`, close: `"`, units: backslashed, marks: splice }],
+    },
+    Dialect {
+      format: formats.python(limit),
+      marks: Marks { tail: `\`, head: "    " },
+      word_units: "z|_|é|step|x2d",
+      has_operators: true,
+      quotings: [
+        python_string(`"`, `"`, backslashed + `|\N{EM DASH}`),
+        python_string(`f"`, `"`, "{backslashed}|{fields}|{fields}"),
+        python_string("rb'''", "'''", `z| |"|\'|\\|\d`),
+      ],
+    },
+    Dialect {
+      format: formats.fortran_free(limit),
+      marks: ampersands,
+      splits_tokens: true,
+      has_operators: true,
+      quotings: [doubling("'", ampersands), doubling(`"`, ampersands)],
+    },
+    Dialect {
+      format: formats.fortran_fixed(limit),
+      marks: Marks { head: "     &" },
+      start: "      x",
+      splits_tokens: true,
+      has_operators: true,
+      quotings: [doubling("'", Marks { head: "     &", is_at_margin: true })],
+    },
+    Dialect {
+      format: Format { ..samples.columned, limit },
+      marks: Marks { head: "  +" },
+      start: "1 x",
+      splits_tokens: true,
+      quotings: [doubling("'", Marks { head: "  +" })],
+    },
+    Dialect {
+      format: Format { ..netlist, limit },
+      marks: Marks { head: "+" },
+      quotings: [Quoting { open: "'", close: "'", units: "z| |,", marks: none }],
+    },
+    Dialect {
+      format: formats.icalendar(limit),
+      marks: Marks { head: " " },
+      word_units: `z|é|😀|\,|\;|\\|\n|^n|^^|^'`,
+      splits_tokens: true,
+    },
+    Dialect {
+      format: Format { ..samples.concatenating, limit },
+      marks: Marks { tail: " _" },
+      quotings: [doubling(`"`, Marks { tail: `" & _`, head: `"` })],
+    },
+  ]
+}
+
+fn Draft.allow_in_code(edit self, dialect: Dialect, site: Site) {
+  if site == :gap or dialect.splits_tokens {
+    @places.push(Place { at: @text.size, site, marks: dialect.marks })
+  }
+}
+
+// In a pattern, | is a gap and ~ is a place that splits a token.
+fn Draft.add_code(edit self, dialect: Dialect, pattern: Str) {
+  for char in pattern.chars {
+    match char {
+      '|' => @allow_in_code(dialect, :gap)
+      '~' => @allow_in_code(dialect, :token)
+      else => @text.push_char(char)
+    }
+  }
+}
+
+fn Draft.add_string(edit self, quoting: Quoting, units: [Text]) {
+  @text.add(quoting.open)
+  for index in 0..=units.size {
+    // A string isn't closed and reopened so as to leave an empty one.
+    if quoting.marks is some(marks)
+        and (0 < index < units.size or not marks.tail.starts_with(quoting.close)) {
+      @places.push(Place { at: @text.size, site: :string, marks })
+    }
+
+    @text.add(units.get(index) else quoting.close)
+  }
+}
+
+pub fn draw(edit rng: Rng, dialect: Dialect) -> Draft {
+  links = [
+    "| |",
+    "| |",
+    "|,|",
+    "|,| |",
+    "~(|",
+    "|)|,|",
+    if dialect.has_operators { "|+~=|" } else { "|,|" },
+  ]
+  var draft = Draft { text: dialect.start }
+  for _ in 0..rng.below(5) {
+    if rng.below(2) == 0 and rng.choice(dialect.quotings) is some(quoting) {
+      draft.add_code(dialect, links[rng.below(links.size)])
+      draft.add_string(quoting, some_of(edit rng, quoting.units, 16))
+    }
+
+    draft.add_code(dialect, links[rng.below(links.size)])
+    draft.add_code(
+      dialect,
+      "z" + some_of(edit rng, dialect.word_units, 7).map(unit => "~" + unit).join(""),
+    )
+  }
+
+  draft
+}

@@ -1,0 +1,76 @@
+// Compares `fold` with a plain search over the places where a drawn line may be broken.
+
+import random
+import ../linefold { Format, Position, fold }
+import ./drafts { Draft, Place, Site }
+
+// Returns the offsets at which a physical line can end, if no break is at a site worse than
+// `worst`.
+fn reachable(draft: Draft, limit: Int, worst: Site) -> List<Size> {
+  var reached: List<Place> = [Place { at: 0 }]
+  for to in draft.places + [Place { at: draft.text.size }] {
+    can_end = reached.any(from => {
+      size = from.marks.head.size + (to.at - from.at) + to.marks.tail.size
+      if to.marks.is_at_margin { size == limit } else { size <= limit }
+    })
+
+    if can_end and Int(to.site) <= Int(worst) { reached.push(to) }
+  }
+
+  reached.map(place => place.at)
+}
+
+// Returns the worst site that the line needs a break at, or none if it can't be made to fit.
+fn needed_site(draft: Draft, limit: Int) -> Site? {
+  Site.all.first_where(worst => reachable(draft, limit, worst).has(draft.text.size))
+}
+
+// Returns the place at which each physical line begins. They have to be the draft's text, broken at
+// the draft's places with those places' marks.
+fn starts_of(folded: Str, draft: Draft) -> List<Place> {
+  var starts: List<Place> = [Place { at: 0 }]
+  ends = draft.places + [Place { at: draft.text.size }]
+  for line in folded.lines() {
+    from = starts[starts.size - 1]
+    to = ends.first_where(
+      end => from.at < end.at
+        and line == from.marks.head + draft.text[from.at..end.at] + end.marks.tail
+    )
+    starts.push(to else panic("{[line]} in {[folded]} doesn't end at a place of {[draft.text]}"))
+  }
+
+  expect starts.pop()?.at == draft.text.size
+  starts
+}
+
+test "a line is refused, or a token or string split, only if it has to be" (seed: u64) {
+  var rng = random.new(seed)
+  limit = 4 + rng.below(28)
+  for dialect in drafts.dialects(limit) {
+    for _ in 0..4 {
+      draft = drafts.draw(edit rng, dialect)
+      folded = fold(draft.text, dialect.format) catch e {
+        expect needed_site(draft, limit) is none
+        stuck = reachable(draft, limit, :token).max() else panic("the start is reached")
+        expect e == :too_long(Position { line: 1, column: stuck + 1, offset: stuck })
+        continue
+      }
+
+      expect starts_of(folded, draft).max_by(place => Int(place.site))?.site
+        == needed_site(draft, limit)
+    }
+  }
+}
+
+// Trying each limit brings each character, escape and interpolation up against the margin.
+test "every break is between units, and has the format's marks" (seed: u64) {
+  var rng = random.new(seed)
+  for dialect in drafts.dialects(1) {
+    draft = drafts.draw(edit rng, dialect)
+    for limit in 4..min(draft.text.size, 32) {
+      if needed_site(draft, limit) is none { continue }
+      folded = fold(draft.text, Format { ..dialect.format, limit })
+      expect starts_of(folded, draft).size > 1
+    }
+  }
+}
