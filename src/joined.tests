@@ -1,5 +1,7 @@
 import ./declarations { Column, Trailing }
-import ./samples { added_space, columned, kept_space, padded, resumed, separated, spliced }
+import ./samples {
+  added_space, adjoining, columned, concatenating, kept_space, padded, resumed, separated, spliced,
+}
 
 // In these tests, | stands for a line ending.
 fn joined(format: Format, source: Str) -> Text {
@@ -120,15 +122,32 @@ table Part    | text: Str {
   backslash   | "\\\n"
   ampersands  | "&\n &"
   column      | "\n  +"
+  string      | `"a"`
+  adjoined    | "\"a\" \\\n  \"é\""
+  tripled     | "a''' \\\r\n  '''"
+  added       | "\"a\" & _\n\"é\""
 }
 
 test "each byte leads back to itself, unless it's a blank that was put in" (parts: List<Part>) {
   source = parts.map(part => "{part.text}").join("")
-  for format in [spliced, separated, resumed, added_space, kept_space, columned, padded] {
+  for format in [
+    spliced,
+    separated,
+    resumed,
+    added_space,
+    kept_space,
+    columned,
+    padded,
+    adjoining,
+    concatenating,
+  ] {
     rejoined = rejoin(source, format)
     var used = Set<Int>()
     for offset, byte in rejoined.text.bytes {
       position = rejoined.position_at(offset) else panic("it's in range")
+      above = rejoined.text.bytes[..offset].split('\n').list()
+      expect rejoined.position_of(above.size, above[above.size - 1].size + 1) == position
+
       before = source.bytes[..position.offset]
       expect position.line == before.count(each => each == '\n') + 1
       expect position.column == before.size - (before.find_last('\n') else -1)

@@ -48,3 +48,9 @@ test "positions pass over the quotes that a merge took out" {
   places = [1, 2, 3, 4].filter_map(at => rejoined.position_at(at)).map(at => (at.line, at.column))
   expect places == [(1, 2), (2, 4), (3, 4), (3, 5)]
 }
+
+test "quotes that rejoining put in are placed at the break that they stand for" {
+  rejoined = rejoin("\"\\1\\\n2\"", adjoining)
+  places = [3, 4, 5, 6, 7].filter_map(column => rejoined.position_of(1, column))
+  expect places.map(at => (at.line, at.column)) == [(1, 3), (1, 4), (1, 4), (1, 4), (2, 1)]
+}

@@ -1,8 +1,9 @@
 // Compares `fold` with a plain search over the places where a drawn line may be broken.
 
 import random
-import ../linefold { Format, Position, fold }
+import ../linefold { Format, Position, fold, rejoin }
 import ./drafts { Draft, Place, Site }
+import ./drawing { one_of }
 
 // Returns the offsets at which a physical line can end, if no break is at a site worse than
 // `worst`.
@@ -71,6 +72,51 @@ test "every break is between units, and has the format's marks" (seed: u64) {
       if needed_site(draft, limit) is none { continue }
       folded = fold(draft.text, Format { ..dialect.format, limit })
       expect starts_of(folded, draft).size > 1
+    }
+  }
+}
+
+// Returns where each byte of a draft and its ending is, if it's folded and comes after `before`.
+fn positions_after(before: Str, folded: Str, draft: Draft, ending: Str) -> List<Position> {
+  starts = starts_of(folded, draft)
+  var positions = List<Position>(), line_start = before.size
+  for index, line in folded.split_inclusive('\n') {
+    from = starts[index]
+    for at in from.at..(starts.get(index + 1)?.at else (draft.text.size + ending.size)) {
+      distance = from.marks.head.size + (at - from.at)
+      number = before.count("\n") + index + 1
+      positions.push(Position { line: number, column: distance + 1, offset: line_start + distance })
+    }
+
+    line_start += line.size
+  }
+
+  positions
+}
+
+test "each byte of a rejoined line leads to where folding put it" (seed: u64) {
+  var rng = random.new(seed)
+  limit = 12 + rng.below(20)
+  for dialect in drafts.dialects(limit) {
+    var source = "", folded = "", expected = List<List<Position>>()
+    for _ in 0..3 {
+      draft = drafts.draw(edit rng, dialect)
+      if needed_site(draft, limit) is none { continue }
+
+      ending = one_of(edit rng, "\n|\r\n")
+      lines = fold(draft.text + ending, dialect.format)
+      expected.push(positions_after(folded, lines, draft, ending))
+      source.add(draft.text + ending)
+      folded.add(lines)
+    }
+
+    joined = rejoin(folded, dialect.format)
+    expect joined.text == source
+    for offset, position in expected.join([]) { expect joined.position_at(offset) == position }
+    for index, line in expected {
+      for column in 0..=line.size + 1 {
+        expect joined.position_of(index + 1, column) == line.get(column - 1)
+      }
     }
   }
 }
