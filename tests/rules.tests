@@ -3,7 +3,7 @@
 
 import random
 import ../formats
-import ../linefold { Format, fold, rejoin }
+import ../linefold { Format, Position, fold, rejoin }
 import ../src/samples
 
 fn every_format(limit: Size) -> List<Format> {
@@ -22,7 +22,7 @@ fn every_format(limit: Size) -> List<Format> {
 // Pieces of every format's syntax, which make mostly invalid programs when they're mixed.
 const scraps: List<Text> = [
   "a|bc|1|e|C|é|😀| | | |  |\t|, |,|(|)|+|*|.|#|!|/|&| &",
-  `"|"|'|'|"""|f"|r'|{|}|\|\x4|\1`,
+  `"|"|'|'|"""|f"|r'|{|:|}|\|\x4|\1`,
   "\n|\r\n|\r|\\\n|\" \\\n    \"|&\n  &|\n     &|\n | _\n|\" & _\n\"",
 ].flat_map(row => row.split('|').map(scrap => "{scrap}"))
 
@@ -31,12 +31,34 @@ fn size_without_ending(line: Str) -> Int {
   (line.strip_suffix("\r\n") else line.trim_suffix("\n")).size
 }
 
+// Nothing says just where scraps may be broken, but some refusals are plainly needless.
+fn check_refusal(source: Str, format: Format, at: Position) {
+  rest = source[at.offset..].cut('\n').0
+  if format == formats.c(format.limit) {
+    expect rest.starts_with(`\x`)  // No other unit is long.
+  } else if format.continuation is :leading_space(:added) {
+    expect rest.first_bytes(format.limit).has('\r')
+  } else if source.find_in(ascii_set(`"'#!*Cc`)) is none {
+    // With no string or comment, there's a gap after each word that another follows. Marks take at
+    // most 6 bytes, and so does a label.
+    for gap in max(1, 7 - at.column)..=min(format.limit - 6, rest.size - 2) {
+      expect not (rest[gap - 1].is_letter() and rest[gap] == ' ' and rest[gap + 1].is_letter())
+    }
+  }
+
+  // What fits a narrower limit fits this one, unless strings have to end at the margin.
+  if not format.pads_literals() {
+    expect fold(source, Format { ..format, limit: format.limit - 1 }) fails :too_long(_)
+  }
+}
+
 fn check_rules(source: Str, format: Format) {
   lines = source.split_inclusive('\n')
   folded = fold(source, format) catch e {
     :too_long(at) =
       e else panic("{e}, at {format.limit} bytes with {format.continuation}: {[source]}")
     expect size_without_ending(lines[at.line - 1]) > format.limit
+    check_refusal(source, format, at)
     return
   }
 
