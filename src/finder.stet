@@ -14,7 +14,7 @@ pub type Finder {
   text: Str,
   reach: Reach,
   extents: List<Extent>,
-  cursor: Cursor,
+  pub readonly cursor: Cursor,
   last_unit: Cursor,
   depth: Size = 0,
 
@@ -115,7 +115,9 @@ fn Finder.inner_runs_of_blanks(self, piece: Piece) -> List<Reach> {
 // Returns the next candidate that's strictly between two offsets.
 pub fn Finder.next_between(edit self, from: Size, to: Size) -> Candidate? {
   require to <= @text.size
-  claim if result is some(found) { from < found.at < to }
+  claim if result is some(found) {
+    from < found.at < to and old @cursor.at <= found.at < @cursor.at
+  }
 
   while @cursor.at < to {
     decreases to - @cursor.at

@@ -108,6 +108,10 @@ fn Writer.plan(self, edit finder: Finder, piece: Piece) -> List<Break> {
   var planner = Planner(@lexer.format.limit, first, fills_lines: @lexer.format.pads_literals())
   finder.enter(piece, @source[line.start..piece.from])
   while finder.next_between(first.at, last.at) is some(candidate) {
+    invariant every earlier in planner.offered {
+      earlier.at == first.at or earlier.at < finder.cursor.at
+    }
+
     seam = seam_index(candidate.context)
     marks = @seams[seam]
     (tail, head) = (marks.tail.size, marks.head.size)
