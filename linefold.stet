@@ -41,7 +41,6 @@ pub fn fold(text: Str, format: Format) -> Text fails Refusal {
   if fits(text, format.limit) { return text }
 
   folded = writer.with_breaks(text, format)
-  if not fits(folded, format.limit) { panic("the planned breaks left a line too long") }
 
   // A format is the caller's to declare, so its marks may clash in ways that no rule foresaw.
   before = rejoin(text, format)
@@ -56,7 +55,7 @@ pub fn fold(text: Str, format: Format) -> Text fails Refusal {
 
 // Whether every line has at most `limit` bytes, not counting its LF or CR LF.
 pub fn fits(text: Str, limit: Size) -> Bool {
-  claim result == every at in 0..text.size { not runs_past(text, at, limit) }
+  claim result == physical.all_fit(text, limit)
 
   var start: Size = 0
   for at, byte in text.bytes {
@@ -71,14 +70,6 @@ pub fn fits(text: Str, limit: Size) -> Bool {
   }
 
   true
-}
-
-// Whether the byte at `at` isn't part of a line ending, and has `limit` others before it on its
-// line.
-spec fn runs_past(text: [u8], at: Int, limit: Int) -> Bool {
-  limit <= at < text.size
-    and (every i in at - limit..=at { text[i] != '\n' })
-    and not (text[at] == '\r' and at + 1 < text.size and text[at + 1] == '\n')
 }
 
 // Takes out the continuation marks, so that each logical line is on one line. The result also maps

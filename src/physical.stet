@@ -11,8 +11,15 @@ pub data Position { line: Size, column: Size, offset: Size }
 
 // There's always one more line than there are endings, so the last line may be empty.
 pub fn lines(text: Str) -> List<Line> {
+  claim are_lines(result, text)
+
   var found = List<Line>(), start: Size = 0
   while text.bytes[start..].find('\n') is some(size) {
+    invariant start == (found.last()?.next else 0)
+    invariant every i in 0..found.size {
+      is_line_at(found, i, text) and found[i].end < found[i].next
+    }
+
     feed = start + size
     end = if size > 0 and text[feed - 1] == '\r' { feed - 1 } else { feed }
     found.push(Line { start, end, next: feed + 1 })
@@ -21,6 +28,40 @@ pub fn lines(text: Str) -> List<Line> {
 
   found.push(Line { start, end: text.size, next: text.size })
   found
+}
+
+// Whether these are the text's lines, in order. Each but the last has an ending.
+pub spec fn are_lines(lines: [Line], text: [u8]) -> Bool {
+  lines.size > 0 and lines[lines.size - 1].end == text.size and every i in 0..lines.size {
+    is_line_at(lines, i, text) and (i == lines.size - 1 or lines[i].end < lines[i].next)
+  }
+}
+
+spec fn is_line_at(lines: [Line], index: Int, text: [u8]) -> Bool {
+  line = lines.get(index) else return false
+  line.start == (if index == 0 { 0 } else { lines[index - 1].next })
+    and is_ending(text, line.end, line.next)
+    and (every at in line.start..line.end { text[at] != '\n' })
+    and not (line.start < line.end < line.next and is_ending(text, line.end - 1, line.next))
+}
+
+// Whether the bytes from..to are nothing, LF or CR LF.
+pub spec fn is_ending(text: [u8], from: Int, to: Int) -> Bool {
+  0 <= from <= to <= min(from + 2, text.size)
+    and (to == from or text[to - 1] == '\n')
+    and (to < from + 2 or text[from] == '\r')
+}
+
+pub spec fn all_fit(text: [u8], limit: Int) -> Bool {
+  every at in 0..text.size { not runs_past(text, at, limit) }
+}
+
+// Whether the byte at `at` isn't part of a line ending, and has `limit` others before it on its
+// line.
+spec fn runs_past(text: [u8], at: Int, limit: Int) -> Bool {
+  limit <= at < text.size
+    and (every i in at - limit..=at { text[i] != '\n' })
+    and not (text[at] == '\r' and at + 1 < text.size and text[at + 1] == '\n')
 }
 
 // Returns the position of an offset that's on the line at `index`.

@@ -3,6 +3,7 @@
 import ./declarations { Ending, Format }
 import ./finder { Finder }
 import ./lexer { Context, Lexer }
+import ./output { Output, Seam, counts_marks }
 import ./physical { Line, Position }
 import ./planner { Break, Planner }
 import ./reader { LogicalLine, Piece, Reader }
@@ -23,28 +24,19 @@ pub Refusal is Shown {
   }
 }
 
-// The marks that go before and after the line ending of a break.
-data Seam { tail: Text = "", head: Text = "", must_fill: Bool = false }
-
-type Writer {
-  source: Str,
-  lines: [Line],
-  lexer: read Lexer,
-  seams: List<Seam>,
-  output: Text = "",
-
-  // How much of the source is in the output.
-  copied: Size = 0,
-}
+type Writer { lexer: read Lexer, seams: List<Seam> }
 
 pub fn with_breaks(source: Str, format: Format) -> Text {
+  claim if succeeds { physical.all_fit(result, format.limit) }
+
   lexer = Lexer(format)
   lines = physical.lines(source)
-  var writer = Writer { source, lines, lexer, seams: seams_of(format) }
-  for logical in Reader(source, lines, lexer) { writer.break_line(logical) }
+  writer = Writer { lexer, seams: seams_of(format) }
+  var output = Output(source, lines, format.limit)
+  for logical in Reader(source, lines, lexer) { writer.break_lines(edit output, logical) }
 
-  writer.copy_to(source.size)
-  take writer.output
+  keep_lines(edit output, lines.size)
+  output.text
 }
 
 // Returns the seams in the order that `seam_index` gives.
@@ -75,66 +67,80 @@ table seam_index(context: Context) -> Size {
   else            => 1
 }
 
-fn Writer.break_line(edit self, logical: LogicalLine) {
-  for aside in logical.asides {
-    line = @lines[aside.line]
-    if aside.from == line.start and line.size() > @lexer.format.limit {
-      fail Refusal.too_long(physical.position(@lines, aside.line, line.start))
-    }
-  }
+// Writes the lines before the one at `until`. Any of them that's overlong has no piece to break,
+// since it's a comment or blank line between continued lines.
+fn keep_lines(edit output: Output, until: Size) {
+  require output.done <= until <= output.lines.size
+  claim if succeeds { output.done == until }
 
-  overlong = logical.pieces.filter(piece => @lines[piece.line].size() > @lexer.format.limit)
+  for index in output.done..until {
+    invariant output.done == index
+
+    line = output.lines[index]
+    if line.size() > output.limit {
+      fail Refusal.too_long(physical.position(output.lines, index, line.start))
+    }
+
+    output.keep_line()
+  }
+}
+
+// Writes as far as the last overlong physical line of a logical one.
+fn Writer.break_lines(self, edit output: Output, logical: LogicalLine) {
+  overlong = logical.pieces.filter(piece => output.lines[piece.line].size() > output.limit)
   if overlong.is_empty() { return }
 
   var finder = Finder(@lexer, logical)
   for piece in overlong {
-    plan = @plan(edit finder, piece)
-    ending = @ending_for(piece.line)
-    for place in plan[1..plan.size - 1] {
-      @copy_to(piece.from + (place.at - piece.at))
-      @output.add(@seams[place.seam].tail)
-      @output.add(ending.bytes)
-      @output.add(@seams[place.seam].head)
+    keep_lines(edit output, piece.line)
+    line = output.lines[piece.line]
+    finder.enter(piece, output.source[line.start..piece.from])
+    planner = @offer_breaks(edit finder, piece, line, output.limit)
+    plan = planner.finish(Break { at: line.end, must_fill: piece.is_padded }) else {
+      stuck_at = max(planner.farthest(), piece.from)
+      fail Refusal.too_long(physical.position(output.lines, piece.line, stuck_at))
     }
+
+    output.break_line(plan, @seams, @ending_for(output.lines, piece.line))
   }
 }
 
-// The marks that the physical line has already count toward its first and last parts.
-fn Writer.plan(self, edit finder: Finder, piece: Piece) -> List<Break> {
-  line = @lines[piece.line]
-  first = Break { at: piece.at, head: piece.from - line.start }
-  last = Break { at: piece.end(), tail: line.end - piece.to, must_fill: piece.is_padded }
+// The plan is in offsets of the source, so the marks that the line has already count as its text.
+fn Writer.offer_breaks(
+  self,
+  edit finder: Finder,
+  piece: Piece,
+  line: Line,
+  limit: Size,
+) -> Planner {
+  require line.start <= piece.from
+  claim result.limit == limit and result.offered[0].at == line.start
+  claim every place in result.offered { place.at == line.start or counts_marks(place, @seams) }
+  claim every place in result.offered { place.at >= line.start }
 
-  var planner = Planner(@lexer.format.limit, first, fills_lines: @lexer.format.pads_literals())
-  finder.enter(piece, @source[line.start..piece.from])
-  while finder.next_between(first.at, last.at) is some(candidate) {
-    invariant every earlier in planner.offered {
-      earlier.at == first.at or earlier.at < finder.cursor.at
+  var planner = Planner(limit, Break { at: line.start }, fills_lines: @lexer.format.pads_literals())
+  while finder.next_between(piece.at, piece.end()) is some(candidate) {
+    invariant planner.offered[0].at == line.start
+    invariant every place in planner.offered {
+      place.at == line.start
+        or (counts_marks(place, @seams)
+          and line.start < place.at < piece.from + (finder.cursor.at - piece.at))
     }
 
     seam = seam_index(candidate.context)
     marks = @seams[seam]
-    (tail, head) = (marks.tail.size, marks.head.size)
-    place = Break { at: candidate.at, tail, head, seam, must_fill: marks.must_fill }
-    planner.offer(place, candidate.cost)
+    (at, tail, head) = (piece.from + (candidate.at - piece.at), marks.tail.size, marks.head.size)
+    planner.offer(Break { at, tail, head, seam, must_fill: marks.must_fill }, candidate.cost)
   }
 
-  planner.finish(last) else {
-    stuck_at = piece.from + (planner.farthest() - piece.at)
-    fail Refusal.too_long(physical.position(@lines, piece.line, stuck_at))
-  }
+  planner
 }
 
 // A break ends its line as the line itself ends. The last line has no ending, so it follows the one
 // before it, if there is one.
-fn Writer.ending_for(self, index: Size) -> Ending {
-  if @lines.size == 1 { return @lexer.format.ending }
+fn Writer.ending_for(self, lines: [Line], index: Size) -> Ending {
+  if lines.size == 1 { return @lexer.format.ending }
 
-  line = @lines[min(index, @lines.size - 2)]
+  line = lines[min(index, lines.size - 2)]
   if line.next - line.end == 2 { :cr_lf } else { :lf }
-}
-
-fn Writer.copy_to(edit self, offset: Size) {
-  @output.add(@source[@copied..offset])
-  @copied = offset
 }

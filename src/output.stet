@@ -1,0 +1,104 @@
+// The folded text, which is written one line of the source at a time. Nothing else can add to it,
+// so what's claimed here holds however the source is read.
+
+import ./declarations { Ending }
+import ./physical { Line, all_fit, are_lines }
+import ./planner { Break, fits }
+
+// The marks that go before and after the line ending of a break.
+pub data Seam { tail: Text = "", head: Text = "", must_fill: Bool = false }
+
+pub type Output {
+  pub readonly source: Str,
+  pub readonly lines: [Line],
+  pub readonly limit: Size,
+  pub readonly text: Text = "",
+
+  // How many of the source's lines are written.
+  pub readonly done: Size = 0,
+}
+  claim are_lines(@lines, @source) and @done <= @lines.size
+  claim all_fit(@text, @limit)
+  claim @done == @lines.size or begins_line(@text, @text.size)
+
+spec fn begins_line(text: [u8], at: Int) -> Bool {
+  at == 0 or (0 < at <= text.size and text[at - 1] == '\n')
+}
+
+pub fn Output.new(source: Str, lines: [Line], limit: Size) -> Output {
+  proved require are_lines(lines, source)
+
+  Output { source, lines, limit }
+}
+
+// Writes the next line as it is.
+pub fn Output.keep_line(edit self) {
+  proved require @done < @lines.size and @lines[@done].size() <= @limit
+
+  line = @lines[@done]
+  spec before = @text
+  @text.add(@source[line.start..line.next])
+  proof short_line_fits(before, @text, line.next - line.end, @limit)
+  @done += 1
+}
+
+// Whether a plan covers the line in parts that fit, and has counted the marks that it will get.
+pub spec fn is_plan_for(line: Line, plan: [Break], seams: [Seam], limit: Int) -> Bool {
+  plan.size >= 2
+    and plan[0].at == line.start
+    and plan[plan.size - 1].at == line.end
+    and (every i in 1..plan.size { fits(plan[i - 1], plan[i], limit) })
+    and every i in 1..plan.size - 1 { counts_marks(plan[i], seams) }
+}
+
+pub spec fn counts_marks(place: Break, seams: [Seam]) -> Bool {
+  place.seam < seams.size
+    and place.tail == seams[place.seam].tail.size
+    and place.head == seams[place.seam].head.size
+}
+
+// Writes the next line with the planned breaks.
+pub fn Output.break_line(edit self, plan: [Break], seams: [Seam], ending: Ending) {
+  proved require @done < @lines.size and is_plan_for(@lines[@done], plan, seams, @limit)
+
+  line = @lines[@done]
+  var head: Str = ""
+  for i in 1..plan.size - 1 {
+    invariant head.size <= plan[i - 1].head
+    invariant all_fit(@text, @limit) and begins_line(@text, @text.size)
+
+    seam = seams[plan[i].seam]
+    add_line(edit @text, head, @source[plan[i - 1].at..plan[i].at], seam.tail, ending.bytes, @limit)
+    head = seam.head
+  }
+
+  add_line(
+    edit @text,
+    head,
+    @source[plan[plan.size - 2].at..line.end],
+    "",
+    @source[line.end..line.next],
+    @limit,
+  )
+  @done += 1
+}
+
+fn add_line(edit text: Text, head: Str, body: Str, tail: Str, ending: Str, limit: Size) {
+  proved require head.size + body.size + tail.size <= limit
+  proved require all_fit(text, limit) and begins_line(text, text.size)
+  proved require physical.is_ending(ending, 0, ending.size)
+  claim all_fit(text, limit) and (ending.size == 0 or begins_line(text, text.size))
+
+  text.add(head)
+  text.add(body)
+  text.add(tail)
+  text.add(ending)
+  proof short_line_fits(old text, text, ending.size, limit)
+}
+
+proof fn short_line_fits(before: [u8], after: [u8], ending_size: Int, limit: Int) {
+  require before.is_prefix_of(after), begins_line(before, before.size), all_fit(before, limit)
+  require physical.is_ending(after, after.size - ending_size, after.size)
+  require 0 <= after.size - ending_size - before.size <= limit
+  claim all_fit(after, limit)
+}
