@@ -4,6 +4,7 @@ pub module
 
 import ./src/declarations
 import ./src/joined
+import ./src/output
 import ./src/physical
 import ./src/writer
 
@@ -36,6 +37,10 @@ pub fn fold(text: Str, format: Format) -> Text fails Refusal {
   claim terminates
   claim if fits(text, format.limit) { succeeds and result == text }
   claim if succeeds { fits(result, format.limit) }
+  claim if succeeds {
+    result == text or output.keeps_short_lines(text, result, format.limit)
+  }
+
   claim if succeeds { rejoin(result, format).text == rejoin(text, format).text }
 
   if fits(text, format.limit) { return text }

@@ -12,14 +12,43 @@ pub type Output {
   pub readonly source: Str,
   pub readonly lines: [Line],
   pub readonly limit: Size,
-  pub readonly text: Text = "",
+  text: Text = "",
 
   // How many of the source's lines are written.
   pub readonly done: Size = 0,
+
+  // Where each of those begins in `text`, and then where the next will.
+  starts: ProofOnly<List<Size>> = proof_only([0]),
 }
   claim are_lines(@lines, @source) and @done <= @lines.size
   claim all_fit(@text, @limit)
   claim @done == @lines.size or begins_line(@text, @text.size)
+  claim @starts.size == @done + 1 and keeps(@source, @lines, @text, @starts, @limit)
+
+// Whether `folded` is made of one stretch for each line of `source`, in order, where each stretch
+// begins a line, and that of a line that fits is just that line with its ending.
+pub spec fn keeps_short_lines(source: [u8], folded: [u8], limit: Int) -> Bool {
+  any split: Stretches {
+    are_lines(split.lines, source)
+      and split.starts.size == split.lines.size + 1
+      and keeps(source, split.lines, folded, split.starts, limit)
+  }
+}
+
+spec data Stretches { lines: List<Line>, starts: List<Size> }
+
+spec fn keeps(source: [u8], lines: [Line], folded: [u8], starts: [Size], limit: Int) -> Bool {
+  0 < starts.size <= lines.size + 1
+    and starts[0] == 0
+    and starts[starts.size - 1] == folded.size
+    and every i in 0..starts.size - 1 {
+      starts[i] <= starts[i + 1] <= folded.size
+        and lines[i].next <= source.size
+        and begins_line(folded, starts[i])
+        and (lines[i].end - lines[i].start > limit
+          or folded[starts[i]..starts[i + 1]] == source[lines[i].start..lines[i].next])
+    }
+}
 
 spec fn begins_line(text: [u8], at: Int) -> Bool {
   at == 0 or (0 < at <= text.size and text[at - 1] == '\n')
@@ -40,6 +69,7 @@ pub fn Output.keep_line(edit self) {
   @text.add(@source[line.start..line.next])
   proof short_line_fits(before, @text, line.next - line.end, @limit)
   @done += 1
+  @starts = proof_only(@starts + [@text.size])
 }
 
 // Whether a plan covers the line in parts that fit, and has counted the marks that it will get.
@@ -59,12 +89,14 @@ pub spec fn counts_marks(place: Break, seams: [Seam]) -> Bool {
 
 // Writes the next line with the planned breaks.
 pub fn Output.break_line(edit self, plan: [Break], seams: [Seam], ending: Ending) {
-  proved require @done < @lines.size and is_plan_for(@lines[@done], plan, seams, @limit)
+  proved require @done < @lines.size and @lines[@done].size() > @limit
+  proved require is_plan_for(@lines[@done], plan, seams, @limit)
 
   line = @lines[@done]
   var head: Str = ""
   for i in 1..plan.size - 1 {
     invariant head.size <= plan[i - 1].head
+    invariant (old @text).bytes.is_prefix_of(@text)
     invariant all_fit(@text, @limit) and begins_line(@text, @text.size)
 
     seam = seams[plan[i].seam]
@@ -81,12 +113,22 @@ pub fn Output.break_line(edit self, plan: [Break], seams: [Seam], ending: Ending
     @limit,
   )
   @done += 1
+  @starts = proof_only(@starts + [@text.size])
+}
+
+pub fn Output.finish(take self) -> Text {
+  proved require @done == @lines.size
+  claim all_fit(result, @limit) and keeps_short_lines(@source, result, @limit)
+
+  proof shows_lines_kept(Stretches { lines: @lines, starts: @starts }, @source, @text, @limit)
+  take @text
 }
 
 fn add_line(edit text: Text, head: Str, body: Str, tail: Str, ending: Str, limit: Size) {
   proved require head.size + body.size + tail.size <= limit
   proved require all_fit(text, limit) and begins_line(text, text.size)
   proved require physical.is_ending(ending, 0, ending.size)
+  claim (old text).bytes.is_prefix_of(text)
   claim all_fit(text, limit) and (ending.size == 0 or begins_line(text, text.size))
 
   text.add(head)
@@ -101,4 +143,10 @@ proof fn short_line_fits(before: [u8], after: [u8], ending_size: Int, limit: Int
   require physical.is_ending(after, after.size - ending_size, after.size)
   require 0 <= after.size - ending_size - before.size <= limit
   claim all_fit(after, limit)
+}
+
+proof fn shows_lines_kept(split: Stretches, source: [u8], folded: [u8], limit: Int) {
+  require are_lines(split.lines, source), split.starts.size == split.lines.size + 1
+  require keeps(source, split.lines, folded, split.starts, limit)
+  claim keeps_short_lines(source, folded, limit)
 }

@@ -3,7 +3,7 @@
 import ./declarations { Ending, Format }
 import ./finder { Finder }
 import ./lexer { Context, Lexer }
-import ./output { Output, Seam, counts_marks }
+import ./output { Output, Seam, counts_marks, keeps_short_lines }
 import ./physical { Line, Position }
 import ./planner { Break, Planner }
 import ./reader { LogicalLine, Piece, Reader }
@@ -28,6 +28,7 @@ type Writer { lexer: read Lexer, seams: List<Seam> }
 
 pub fn with_breaks(source: Str, format: Format) -> Text {
   claim if succeeds { physical.all_fit(result, format.limit) }
+  claim if succeeds { keeps_short_lines(source, result, format.limit) }
 
   lexer = Lexer(format)
   lines = physical.lines(source)
@@ -36,7 +37,7 @@ pub fn with_breaks(source: Str, format: Format) -> Text {
   for logical in Reader(source, lines, lexer) { writer.break_lines(edit output, logical) }
 
   keep_lines(edit output, lines.size)
-  output.text
+  output.finish()
 }
 
 // Returns the seams in the order that `seam_index` gives.
