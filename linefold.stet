@@ -41,6 +41,10 @@ pub fn fold(text: Str, format: Format) -> Text fails Refusal {
     result == text or output.keeps_short_lines(text, result, format.limit)
   }
 
+  claim if fails Refusal.too_long(at) {
+    physical.is_overlong(physical.lines(text), at.line, format.limit)
+  }
+
   claim if succeeds { rejoin(result, format).text == rejoin(text, format).text }
 
   if fits(text, format.limit) { return text }

@@ -52,6 +52,11 @@ pub spec fn is_ending(text: [u8], from: Int, to: Int) -> Bool {
     and (to < from + 2 or text[from] == '\r')
 }
 
+// Whether there's a line with this number, counting from 1, that's over the limit.
+pub spec fn is_overlong(lines: [Line], number: Int, limit: Int) -> Bool {
+  lines.get(number - 1) is some(line) and line.end - line.start > limit
+}
+
 pub spec fn all_fit(text: [u8], limit: Int) -> Bool {
   every at in 0..text.size { not runs_past(text, at, limit) }
 }

@@ -4,7 +4,7 @@ import ./declarations { Ending, Format }
 import ./finder { Finder }
 import ./lexer { Context, Lexer }
 import ./output { Output, Seam, counts_marks, keeps_short_lines }
-import ./physical { Line, Position }
+import ./physical { Line, Position, is_overlong }
 import ./planner { Break, Planner }
 import ./reader { LogicalLine, Piece, Reader }
 
@@ -29,6 +29,9 @@ type Writer { lexer: read Lexer, seams: List<Seam> }
 pub fn with_breaks(source: Str, format: Format) -> Text {
   claim if succeeds { physical.all_fit(result, format.limit) }
   claim if succeeds { keeps_short_lines(source, result, format.limit) }
+  claim if fails {
+    fails Refusal.too_long(at) and is_overlong(physical.lines(source), at.line, format.limit)
+  }
 
   lexer = Lexer(format)
   lines = physical.lines(source)
@@ -73,6 +76,9 @@ table seam_index(context: Context) -> Size {
 fn keep_lines(edit output: Output, until: Size) {
   require output.done <= until <= output.lines.size
   claim if succeeds { output.done == until }
+  claim if fails {
+    fails Refusal.too_long(at) and is_overlong(output.lines, at.line, output.limit)
+  }
 
   for index in output.done..until {
     invariant output.done == index
@@ -88,6 +94,10 @@ fn keep_lines(edit output: Output, until: Size) {
 
 // Writes as far as the last overlong physical line of a logical one.
 fn Writer.break_lines(self, edit output: Output, logical: LogicalLine) {
+  claim if fails {
+    fails Refusal.too_long(at) and is_overlong(output.lines, at.line, output.limit)
+  }
+
   overlong = logical.pieces.filter(piece => output.lines[piece.line].size() > output.limit)
   if overlong.is_empty() { return }
 
