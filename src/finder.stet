@@ -24,7 +24,7 @@ pub type Finder {
   // The first offset at which the current physical line may be broken.
   earliest: Size = 0,
 
-  // Where it may be broken, in rising order, if a break has to fall before a blank.
+  // Where it may yet be broken, with the nearest last, if a break has to fall before a blank.
   leading_blanks: List<Size> = [],
 }
 
@@ -87,7 +87,7 @@ fn Finder.blanks_to_lead(self, piece: Piece) -> List<Size> {
     places.push(end)
   }
 
-  places.reversed()
+  places
 }
 
 fn Finder.inner_runs_of_blanks(self, piece: Piece) -> List<Reach> {
@@ -125,6 +125,7 @@ pub fn Finder.next_between(edit self, from: Size, to: Size) -> Candidate? {
     here = @cursor
     next = @lexer.step(@text, here)
     cost = if here.at > from { @cost_between(here, next) } else { none }
+    if @leading_blanks.last() == here.at { _ = @leading_blanks.pop() }
     @pass(next)
     if cost is some(price) {
       return Candidate { at: here.at, context: here.context, cost: price }
@@ -151,7 +152,7 @@ fn Finder.pass(edit self, next: Cursor) {
 fn Finder.cost_between(self, here: Cursor, next: Cursor) -> Cost? {
   format = @lexer.format
   if here.at < @earliest { return none }
-  if not @context_allows(here) or not @marks_can_go(here.at) { return none }
+  if not @marks_can_go(here.at) or not @context_allows(here) { return none }
 
   // A carriage return just before the break would be read as part of the line ending.
   if @text[here.at - 1] == '\r' and format.continuation is not :trailing(_) { return none }
@@ -212,8 +213,7 @@ fn Finder.can_reopen(self, at: Size) -> Bool {
 fn Finder.marks_can_go(self, at: Size) -> Bool {
   match @lexer.format.continuation {
     :trailing(_) | :leading_space(:added) => true
-    :leading_space(:kept) =>
-      @leading_blanks.get(@leading_blanks.partition_point(place => place < at)) == at
+    :leading_space(:kept) => @leading_blanks.last() == at
 
     // The columns up to the mark's are a field of their own, such as Fortran's label.
     :column(column) => at >= column.number

@@ -134,6 +134,12 @@ fn Scan.unit_reaching(
   (context, Cursor { ..end, at: start + end.at })
 }
 
+// Whether that unit ends just there, in the cursor's context.
+fn Scan.has_edge(self, lexer: Lexer, text: [u8], following: [u8], distance: Size) -> Bool {
+  (_, end) = @unit_reaching(lexer, text, following, distance)
+  end.at == @cursor.at + distance and end.context == @cursor.context
+}
+
 // Adds a physical line to the logical one, up to its end.
 fn Reader.append(
   self,
@@ -182,6 +188,9 @@ fn Reader.divider(self, logical: LogicalLine, scan: Scan, rest: [u8], trailing: 
     return if is_indentation { none } else { "" }
   }
 
+  // A line with only a mark adds nothing. Reading a long escape again for each would be quadratic.
+  if rest == trailing.mark.bytes { return "" }
+
   // A break that can't split a token can't split an escape or a delimiter either. So in Python `\1`
   // and `2` mustn't become `\12`, nor `"` and `""` a triple quote.
   if @stays_apart(text, scan, "", rest) { return "" }
@@ -195,11 +204,11 @@ fn Reader.divider(self, logical: LogicalLine, scan: Scan, rest: [u8], trailing: 
 
 // Whether `divider` would begin and end between units, in the context that the scan has reached.
 fn Reader.stays_apart(self, text: [u8], scan: Scan, divider: [u8], rest: [u8]) -> Bool {
-  following = concat([divider, rest.first_items(@lexer.longest_delimiter)])
-  [0, divider.size].all(distance => {
-    (_, end) = scan.unit_reaching(@lexer, text, following, distance)
-    end.at == scan.cursor.at + distance and end.context == scan.cursor.context
-  })
+  ahead = rest.first_items(@lexer.longest_delimiter)
+  if divider.is_empty() { return scan.has_edge(@lexer, text, ahead, 0) }
+
+  following = concat([divider, ahead])
+  scan.has_edge(@lexer, text, following, 0) and scan.has_edge(@lexer, text, following, divider.size)
 }
 
 // Returns the index of the line that may continue the one at `index`.
@@ -310,8 +319,10 @@ fn Reader.continue_at(
 
 // A line that ends halfway through a doubled quote is inside its literal too.
 fn Reader.is_in_literal(self, text: [u8], scan: Scan, rest: [u8]) -> Bool {
+  if scan.cursor.context is :literal(_) { return true }
+
   (context, end) = scan.unit_reaching(@lexer, text, rest.first_items(@lexer.longest_delimiter), 0)
-  scan.cursor.context is :literal(_) or (context is :literal(_) and end.at > scan.cursor.at)
+  context is :literal(_) and end.at > scan.cursor.at
 }
 
 fn Reader.pad(self, edit logical: LogicalLine) {
