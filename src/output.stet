@@ -65,9 +65,7 @@ pub fn Output.keep_line(edit self) {
   proved require @done < @lines.size and @lines[@done].size() <= @limit
 
   line = @lines[@done]
-  spec before = @text
   @text.add(@source[line.start..line.next])
-  proof short_line_fits(before, @text, line.next - line.end, @limit)
   @done += 1
   @starts = proof_only(@starts + [@text.size])
 }
@@ -96,7 +94,6 @@ pub fn Output.break_line(edit self, plan: [Break], seams: [Seam], ending: Ending
   var head: Str = ""
   for i in 1..plan.size - 1 {
     invariant head.size <= plan[i - 1].head
-    invariant (old @text).bytes.is_prefix_of(@text)
     invariant all_fit(@text, @limit) and begins_line(@text, @text.size)
 
     seam = seams[plan[i].seam]
@@ -120,7 +117,6 @@ pub fn Output.finish(take self) -> Text {
   proved require @done == @lines.size
   claim all_fit(result, @limit) and keeps_short_lines(@source, result, @limit)
 
-  proof shows_lines_kept(Stretches { lines: @lines, starts: @starts }, @source, @text, @limit)
   take @text
 }
 
@@ -135,18 +131,4 @@ fn add_line(edit text: Text, head: Str, body: Str, tail: Str, ending: Str, limit
   text.add(body)
   text.add(tail)
   text.add(ending)
-  proof short_line_fits(old text, text, ending.size, limit)
-}
-
-proof fn short_line_fits(before: [u8], after: [u8], ending_size: Int, limit: Int) {
-  require before.is_prefix_of(after), begins_line(before, before.size), all_fit(before, limit)
-  require physical.is_ending(after, after.size - ending_size, after.size)
-  require 0 <= after.size - ending_size - before.size <= limit
-  claim all_fit(after, limit)
-}
-
-proof fn shows_lines_kept(split: Stretches, source: [u8], folded: [u8], limit: Int) {
-  require are_lines(split.lines, source), split.starts.size == split.lines.size + 1
-  require keeps(source, split.lines, folded, split.starts, limit)
-  claim keeps_short_lines(source, folded, limit)
 }

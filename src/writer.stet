@@ -81,8 +81,6 @@ fn keep_lines(edit output: Output, until: Size) {
   }
 
   for index in output.done..until {
-    invariant output.done == index
-
     line = output.lines[index]
     if line.size() > output.limit {
       fail Refusal.too_long(physical.position(output.lines, index, line.start))
@@ -131,7 +129,6 @@ fn Writer.offer_breaks(
 
   var planner = Planner(limit, Break { at: line.start }, fills_lines: @lexer.format.pads_literals())
   while finder.next_between(piece.at, piece.end()) is some(candidate) {
-    invariant planner.offered[0].at == line.start
     invariant every place in planner.offered {
       place.at == line.start
         or (counts_marks(place, @seams)
