@@ -1,4 +1,4 @@
-import ./declarations { Column, Trailing }
+import ./declarations { Column, Comment, Literal, Trailing }
 import ./samples {
   added_space, adjoining, columned, concatenating, kept_space, padded, resumed, separated, spliced,
 }
@@ -23,6 +23,17 @@ test "a mark that stands for a blank never runs two tokens together" {
 
 test "a line that's continued inside a literal keeps its blanks" {
   expect joined(separated, `"a\|  b"`) == `"a  b"`
+}
+
+test "a break stays if its two sides would make a delimiter, and nothing can stand in for it" {
+  format = Format {
+    ..separated,
+    literals: [Literal { open: "[[", close: "]]", split: :in_place }],
+    comments: [Comment { open: "/*", close: "*/", is_continued: true }],
+  }
+
+  expect joined(format, `[[a]\|]b\|c]]`) == `[[a]\|]bc]]`
+  expect joined(format, `/*a*\|/b\|c*/`) == `/*a*\|/bc*/`
 }
 
 test "a mark that's escaped, or where marks don't count, is only text" {
