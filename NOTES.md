@@ -5,6 +5,9 @@
   comment is broken only where the format continues comments, and is refused otherwise.
 - Is "a character" a code point or what a person sees? It's taken to be a UTF-8 code point. A break
   may fall before a combining accent, which rejoining puts back.
+- In rule 5, is "the format" the real language or its declaration? It's taken to be the declaration.
+  Python allows a break in `a.b`, in `f(` and between two strings that touch, but no gap is declared
+  there, so a stretch of those that's longer than a line is refused.
 
 ## Rules that must always hold
 1. No line that I get back is longer than my limit, marks included. If that can't be done, I'm
@@ -19,6 +22,7 @@
 ## Other rules
 - The input may have continued lines already. Their marks stay, and only the overlong physical lines
   get more breaks.
+- If several lines can't be made to fit, the refusal names the first.
 - A break copies its line's ending, or that of the line before. A text with no ending at all gets
   the format's `ending`. A byte order mark counts toward the first line.
 - Folding only inserts. It never trims indentation or trailing blanks to make a line fit, and a
@@ -26,7 +30,8 @@
 - Unless a break simply vanishes, as in C or iCalendar, it needs code on both sides of it. So a
   comment that can't be continued has to fit on one line with the token before it.
 - A mail header is broken before the first of several blanks, since an editor or a relay may strip
-  those at the end of a line. Some stay behind only if the line can't be made to fit otherwise.
+  those at the end of a line. Some stay behind only if the line can't be made to fit otherwise, even
+  by a break in a quoted string.
 - Where a break stands for a blank, rejoining puts a space in only if two tokens might run together.
 - Rejoining merges two literals only if they're split exactly as the format declares, and merging
   can't change a value. Folding never puts a break between two literals in a way that looks like that.

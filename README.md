@@ -27,7 +27,7 @@ Ann is at 3:23
 | Call | What it does |
 |-|-|
 | `fold(text, format)` | Breaks the lines that are over the limit. If one can't be made to fit, it fails with a `Refusal` that says where. |
-| `rejoin(text, format)` | Returns a `Joined`, whose `text` has one line for each logical line. |
+| `rejoin(text, format)` | Returns a `Joined`, whose `text` has one line for each logical line. A hand-written break stays if taking it out would change the text's meaning. |
 | `joined.position_at(offset)` | The physical line, column and offset of a byte of `joined.text`. |
 | `joined.position_of(line, column)` | The same, from a line and column of `joined.text`. |
 | `fits(text, limit)` | Whether no line is over the limit. |
@@ -79,21 +79,41 @@ your generator writes. src/declarations.stet explains each field. demo/main.stet
 above, and demo/filter folds or rejoins standard input.
 
 ## How sure it is
-**Proved**
-- If every line fits, `fold` returns the text unchanged.
+**Proved,** for any text and any format
+- Every line that `fold` returns fits, marks included. This follows from how lines are planned and
+  written, with no check at run time.
+- Each line that fits comes back unchanged, with its ending and in its place among the others.
+- A refusal as `:too_long` names a line that's over the limit.
+- Given the places where a line may be broken, the search gives up only if no choice of them fits.
+  Finding those places is only tested.
 - `fits` is false exactly when some line is over the limit.
 - `fold` and `rejoin` never loop forever.
 - `position_at` returns none only for an offset outside the text. That its answer is right is only
   tested.
 
-**Checked on every call of `fold`**
-- Every line of the result fits.
-- The result rejoins to exactly the same bytes as the input does. This uses the package's own
-  `rejoin`, so it can't notice a format that's declared wrongly.
+Nothing proves that a call never panics. Many indexes and slices are checked at run time.
+
+**Checked on every call of `fold` that breaks a line**
+- The result rejoins to exactly the same bytes as the input does, or else it's refused. This uses
+  the package's own `rejoin`, so it can't notice a format that's declared wrongly, or text that the
+  package misreads. The readers below test for that.
+- No break falls inside a character, since cutting a text there would panic.
 
 **Only tested**
-- No break falls inside a character or an escape, and lines that fit are untouched when others
-  don't fit.
-- The cheapest breaks are chosen, and a line isn't refused while the format has a way to break it.
-- Python, gcc and Python's mail parser read folded text as they read the original. Fortran and
-  iCalendar haven't been tried on anyone else's reader.
+- Folded and rejoined text keeps its tokens and string values. These readers judge drawn text that's
+  already continued by hand:
+
+  | Format | Reader |
+  |-|-|
+  | Python | Python's own parser. The tests use no syntax newer than 3.11's |
+  | C | gcc's preprocessor |
+  | Both Fortrans, iCalendar, mail | Small ones in tests/, written from the standards. Python's mail parser also reads one sample |
+  | A join by an operator | A small Basic in tests/, which works out each expression's value |
+
+  Fortran and iCalendar haven't been tried on anyone else's reader.
+- No break falls inside an escape, a doubled quote or an interpolation.
+- A line is refused only if it can't be made to fit, and a string or a token is split only if gaps
+  won't do. Drawn lines are compared with a plain search over the places that their format allows.
+  For mail only the refusals are compared, and only there are the lines continued already.
+- The cheapest breaks are chosen.
+- `position_at` and `position_of` lead each byte back to its line and column, in every kind of format.

@@ -81,8 +81,9 @@ pub fn fits(text: Str, limit: Size) -> Bool {
   true
 }
 
-// Takes out the continuation marks, so that each logical line is on one line. The result also maps
-// its positions back to the physical lines.
+// Takes out the continuation marks, so that each logical line is on one line. A break stays only if
+// the text would mean something else without it. The result also maps its positions back to the
+// physical lines.
 pub fn rejoin(text: Str, format: Format) -> Joined {
   claim terminates
 
