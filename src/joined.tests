@@ -21,6 +21,12 @@ test "a mark that stands for a blank never runs two tokens together" {
   expect joined(separated, `f(a,\|  b \|   c)`) == "f(a,b  c)"
 }
 
+test "taking out a break that stands for a blank neither opens a comment nor loses one" {
+  comments = [Comment { open: "(*", close: "*)" }, Comment { open: "#", starts: :after_blank }]
+  expect joined(Format { ..separated, comments }, `f(\|  *p)`) == "f( *p)"
+  expect joined(Format { ..separated, comments }, `a,\|  # note`) == "a, # note"
+}
+
 test "a line that's continued inside a literal keeps its blanks" {
   expect joined(separated, `"a\|  b"`) == `"a  b"`
 }

@@ -1,3 +1,4 @@
+import ./declarations { Comment }
 import ./samples {
   added_space, adjoining, columned, concatenating, kept_space, padded, resumed, separated, spliced,
 }
@@ -63,6 +64,11 @@ test "a comment is broken only if the format continues comments" {
   expect folded(separated, "aa, bb # cc d") == `aa, \|  bb # cc d`
   expect folded(separated, "a # one two three") fails :too_long(_)
   expect folded(columned, "* one two three") fails :too_long(_)
+}
+
+test "a break doesn't supply the blank that a comment needs" {
+  format = Format { ..separated, comments: [Comment { open: "#", starts: :after_blank }] }
+  expect folded(format, "border=#ffffff") == `border\|  =#ffffff`
 }
 
 test "no break falls in indentation, in trailing blanks or before a mark's column" {
