@@ -32,7 +32,8 @@
 - A mail header is broken before the first of several blanks, since an editor or a relay may strip
   those at the end of a line. Some stay behind only if the line can't be made to fit otherwise, even
   by a break in a quoted string.
-- Where a break stands for a blank, rejoining puts a space in only if two tokens might run together.
+- Where a break stands for a blank, rejoining puts a space in only if two tokens might run together,
+  or a comment needs it. No such break is put where a blank would open a comment.
 - Rejoining merges two literals only if they're split exactly as the format declares, and merging
   can't change a value. Folding never puts a break between two literals in a way that looks like that.
 - Rejoining leaves a hand-written break in, with its mark, if taking it out would change the text.

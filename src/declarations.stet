@@ -154,4 +154,5 @@ pub data Comment {
   is_continued: Bool = false,
 }
 
+// The first column is that of a logical line, or of any line if the format continues past comments.
 pub type CommentStart = anywhere | after_blank | in_first_column

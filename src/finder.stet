@@ -189,7 +189,11 @@ fn is_reopened(format: Format, context: Context) -> Bool {
 }
 
 fn Finder.context_allows(self, here: Cursor) -> Bool {
-  if here.context == :code { return not @would_merge(here.at) }
+  if here.context == :code {
+    return not @would_merge(here.at)
+      and (splits_tokens(@lexer.format) or not @lexer.blank_opens_comment(@text, here))
+  }
+
   if is_reopened(@lexer.format, here.context) { return @can_reopen(here.at) }
   @lexer.honors_marks(here.context)
 }

@@ -25,6 +25,9 @@ test "taking out a break that stands for a blank neither opens a comment nor los
   comments = [Comment { open: "(*", close: "*)" }, Comment { open: "#", starts: :after_blank }]
   expect joined(Format { ..separated, comments }, `f(\|  *p)`) == "f( *p)"
   expect joined(Format { ..separated, comments }, `a,\|  # note`) == "a, # note"
+
+  long = Format { ..separated, comments: [Comment { open: "+#+" }] }
+  expect joined(long, `a#+\|#\|+`) == "a#+# +"
 }
 
 test "a line that's continued inside a literal keeps its blanks" {

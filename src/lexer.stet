@@ -115,6 +115,24 @@ pub fn Lexer.step(self, text: [u8], cursor: Cursor) -> Cursor {
   }
 }
 
+// Returns the first place between units, from the cursor on, that isn't before `offset`.
+pub fn Lexer.step_to(self, text: [u8], cursor: Cursor, offset: Size) -> Cursor {
+  require offset <= text.size
+
+  var place = cursor
+  while place.at < offset { place = @step(text, place) }
+  place
+}
+
+// Whether a blank at this place in code would make a comment of what follows, as in `color=#fff`.
+pub fn Lexer.blank_opens_comment(self, text: [u8], cursor: Cursor) -> Bool {
+  @format.comments.any(comment => {
+    comment.starts == :after_blank
+      and not may_start(comment, text, cursor)
+      and @opens(text[cursor.at..], comment.open)
+  })
+}
+
 // Whether a continuation mark counts as one in this context.
 pub fn Lexer.honors_marks(self, context: Context) -> Bool {
   match context {

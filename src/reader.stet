@@ -152,24 +152,26 @@ fn Reader.append(
   break_at = logical.text.size
   logical.text.add(@source[from..to])
 
-  needs_blank = not resumption.is_spliced and @may_run_together(logical.text, scan.cursor)
+  // An escape or a delimiter may lie across the break, so the last units are read again. One that
+  // has run on over many lines isn't, since that would take quadratic time.
+  is_recent =
+    logical.pieces.last() is some(last) and scan.unsettled.at + @lexer.longest_delimiter >= last.at
+  settled = if is_recent { scan.unsettled } else { scan.cursor }
+
+  needs_blank = not resumption.is_spliced and @blank_matters(logical.text, settled, scan.cursor)
   filler: Str = if needs_blank { " " } else { resumption.divider }
   logical.text.insert(break_at, filler)
-
-  // Another writer may have broken an escape or a delimiter, so the last units are read again. One
-  // that has run on over many lines isn't, since that would take quadratic time.
-  if resumption.is_spliced
-      and logical.pieces.last() is some(last)
-      and scan.unsettled.at + @lexer.longest_delimiter >= last.at {
-    scan.cursor = scan.unsettled
-  }
-
+  scan.cursor = settled
   logical.pieces.push(Piece { line: index, from, to, at: break_at + filler.size })
 }
 
-// Whether the code on the two sides of a place could be read as one token.
-fn Reader.may_run_together(self, text: Str, place: Cursor) -> Bool {
-  0 < place.at < text.size and not is_gap(place.previous, @lexer.step(text, place).previous)
+// Whether the code from `start` on could be read differently with a blank at `place`.
+fn Reader.blank_matters(self, text: Str, start: Cursor, place: Cursor) -> Bool {
+  if not (0 < place.at < text.size) { return false }
+
+  not is_gap(place.previous, @lexer.step(text, place).previous)
+    or @lexer.step_to(text, start, place.at).at != place.at
+    or @lexer.blank_opens_comment(text, place)
 }
 
 // Returns what can stand in for the trailing mark that the scan has reached, if `rest` follows it.
