@@ -1,6 +1,7 @@
-import ./declarations { Format, Join, Literal }
+import ./declarations { Format, Join, Literal, Split }
 import ./joined { rejoin }
 import ./samples { adjoining, concatenating }
+import ./writer { with_breaks }
 
 // In these tests, | stands for a line ending.
 fn joined(format: Format, source: Str) -> Text {
@@ -26,6 +27,20 @@ test "rejoining never lengthens an escape" {
   expect joined(adjoining, `"\1" \|"8"`) == `"\18"`
   expect joined(adjoining, `"\1\|2"`) == `"\1" "2"`
   expect joined(adjoining, `"\1\|8"`) == `"\18"`
+}
+
+test "a delimiter of three bytes isn't made by a merge, or by a closing quote" {
+  split = Split.reopened(Join { text: " +" })
+  format = Format {
+    ..concatenating,
+    literals: [
+      Literal { open: "<[", close: "]]>", split },
+      Literal { open: "'", close: "'", escapes: [:exact("??'")], split },
+    ],
+  }
+
+  expect joined(format, "<[a]]]]> + _|<[>b]]>") == "<[a]]]]> + <[>b]]>"
+  expect with_breaks("'abcd??efghi'", format) == "'abcd?' + _\n'?efghi'"
 }
 
 test "a merge never changes what a tighter operator applies to" {
