@@ -15,8 +15,10 @@ pub type Finder {
   reach: Reach,
   extents: List<Extent>,
   pub readonly cursor: Cursor,
-  last_unit: Cursor,
   depth: Size = 0,
+
+  // The starts of a literal's last few units, which a closing quote at the cursor could run into.
+  recent: Deque<Cursor> = Deque(),
 
   // The kind of the last unit that wasn't a blank.
   last_solid: Kind = :other,
@@ -35,7 +37,7 @@ pub fn Finder.new(lexer: Lexer, logical: LogicalLine) -> Finder {
   cursor = Cursor { context: logical.context }
   reach = reach_of(lexer, logical)
   extents = reopened.extents(lexer, logical)
-  Finder { lexer, text: logical.text, reach, extents, cursor, last_unit: cursor }
+  Finder { lexer, text: logical.text, reach, extents, cursor }
 }
 
 // A break has to have code on both sides of it. In Python's indentation it would change the block,
@@ -144,7 +146,12 @@ fn Finder.pass(edit self, next: Cursor) {
   }
 
   if next.previous != :blank { @last_solid = next.previous }
-  @last_unit = @cursor
+  if is_reopened(@lexer.format, next.context) {
+    if @cursor.context is not :literal(_) { @recent.clear() }
+    @recent.push_back(@cursor)
+    if @recent.size > @lexer.longest_delimiter { _ = @recent.pop_front() }
+  }
+
   @cursor = next
 }
 
@@ -211,7 +218,7 @@ fn Finder.would_merge(self, at: Size) -> Bool {
 fn Finder.can_reopen(self, at: Size) -> Bool {
   extent = @extents.get(@extents.partition_point(each => each.close <= at)) else return false
   close = @lexer.format.literals[extent.literal].close
-  extent.content < at and reopened.stays_whole(@lexer, @text, @last_unit, at, close)
+  extent.content < at and reopened.stay_whole(@lexer, @text, @recent[0], at, close)
 }
 
 fn Finder.marks_can_go(self, at: Size) -> Bool {

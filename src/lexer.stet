@@ -46,18 +46,22 @@ pub fn Lexer.new(format: Format) -> Lexer {
 }
 
 fn longest_delimiter(format: Format) -> Size {
-  var sizes: List<Size> = format.escapes.map(escape => lead_of(escape).size)
+  var sizes: List<Size> = format.escapes.map(longest_end)
   for comment in format.comments {
     sizes.extend([comment.open.size, comment.close?.size else 0])
   }
 
   for literal in format.literals {
     sizes.extend([literal.open.size, literal.close.size])
-    for escape in literal.escapes { sizes.push(lead_of(escape).size) }
+    for escape in literal.escapes { sizes.push(longest_end(escape)) }
     if literal.interpolation is some(inner) { sizes.extend([inner.open.size, inner.close.size]) }
   }
 
   sizes.max() else 0
+}
+
+fn longest_end(escape: Escape) -> Size {
+  if escape is :run(run) { max(run.lead.size, run.close.size) } else { lead_of(escape).size }
 }
 
 fn lead_of(escape: Escape) -> Str {

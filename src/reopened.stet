@@ -13,8 +13,8 @@ pub data Extent {
   close: Size,
   end: Size,
 
-  // The start of its last unit of content, if it has any.
-  last_unit: Cursor?,
+  // What `start` is inside.
+  context: Context,
 }
 
 // Returns the literals of a line that may be split, which are also those that may be merged.
@@ -25,19 +25,18 @@ pub fn extents(lexer: Lexer, logical: LogicalLine) -> List<Extent> {
   text = logical.text
   var cursor = Cursor { context: logical.context }
   while cursor.at < text.size {
-    start = cursor.at
+    (start, context) = (cursor.at, cursor.context)
     if literal_of(cursor.context) is none { cursor = lexer.step(text, cursor) }
     literal = literal_of(cursor.context) else continue
 
     content = cursor.at
-    var close = content, last_unit: Cursor? = none
+    var close = content
     while cursor.at < text.size and cursor.context != :code {
-      next = lexer.step(text, cursor)
-      if next.context != :code { (close, last_unit) = (next.at, cursor) }
-      cursor = next
+      cursor = lexer.step(text, cursor)
+      if cursor.context != :code { close = cursor.at }
     }
 
-    extent = Extent { literal, start, content, close, end: cursor.at, last_unit }
+    extent = Extent { literal, start, content, close, end: cursor.at, context }
     if may_split(lexer, logical, extent) { found.push(extent) }
   }
 
@@ -75,11 +74,11 @@ pub fn is_join(lexer: Lexer, text: Str, left: Extent, right: Extent, at: Size) -
     and text.slice(left.end, at) == join.text[..]
 }
 
-// Whether the unit from `unit` to `end` still ends there if `following` comes right after it. It
-// doesn't if `1` follows `\x4`, or a closing quote follows a lone backslash.
-pub fn stays_whole(lexer: Lexer, text: [u8], unit: Cursor, end: Size, following: [u8]) -> Bool {
-  trial = concat([text[unit.at..end], following])
-  lexer.step(trial, Cursor { ..unit, at: 0 }).at == end - unit.at
+// Whether the units from `start` to `end` still end there if `following` comes right after them.
+// They don't if `1` follows `\x4`, or `>` follows `]]` in a literal that `]]>` closes.
+pub fn stay_whole(lexer: Lexer, text: [u8], start: Cursor, end: Size, following: [u8]) -> Bool {
+  units = text[start.at..end]
+  lexer.step_to(concat([units, following]), Cursor { ..start, at: 0 }, units.size).at == units.size
 }
 
 // Makes one literal of each two that are closed and reopened around a break, exactly as the format
@@ -88,11 +87,22 @@ pub fn merge(lexer: Lexer, edit logical: LogicalLine) {
   if logical.pieces.size == 1 { return }
 
   literals = extents(lexer, logical)
-  var seams = List<(Size, Size)>()
-  for i in 1..literals.size {
+  var seams = List<(Size, Size)>(), ahead = List<u8>()
+
+  // This goes backward, so that `ahead` can be how `right` begins once later literals are merged
+  // in.
+  for i in reverse 1..literals.size {
     (left, right) = (literals[i - 1], literals[i])
     index = logical.pieces.partition_point(piece => piece.at <= right.start) - 1
     if index == 0 or not is_seam(lexer, logical, index, left, right) { continue }
+
+    text = logical.text.bytes
+    is_merged = seams.last() is some((from, _)) and from == right.close
+    beyond = if is_merged { ahead[..] } else { text[right.close..right.end] }
+    ahead = concat([text[right.content..right.close], beyond])
+    ahead.truncate(lexer.longest_delimiter)
+    start = Cursor { at: left.start, context: left.context }
+    if not stay_whole(lexer, text, start, left.close, ahead) { continue }
 
     logical.pieces[index - 1].to -= logical.pieces[index - 1].end() - left.close
     logical.pieces[index].from += right.content - right.start
@@ -100,19 +110,17 @@ pub fn merge(lexer: Lexer, edit logical: LogicalLine) {
     seams.push((left.close, right.content))
   }
 
-  remove_all(edit logical, seams)
+  remove_all(edit logical, seams.reversed())
 }
 
 // Whether the break before the piece at `index` splits one literal into `left` and `right`.
 fn is_seam(lexer: Lexer, logical: LogicalLine, index: Size, left: Extent, right: Extent) -> Bool {
   (earlier, later) = (logical.pieces[index - 1], logical.pieces[index])
-  text = logical.text
   earlier.at <= left.close
     and later.at == right.start
     and right.content <= later.end()
-    and is_join(lexer, text, left, right, earlier.end())
-    and left.last_unit is some(unit)
-    and stays_whole(lexer, text, unit, left.close, text[right.content..right.end])
+    and is_join(lexer, logical.text, left, right, earlier.end())
+    and left.content < left.close
 }
 
 // Takes out ranges of the text, which are in order and lie between its pieces.
