@@ -119,6 +119,13 @@ test "a literal isn't split beside a tighter operator, or if it's never closed" 
   ) fails :too_long(_)
 }
 
+test "a comment doesn't hide a tighter operator" {
+  format = Format { ..concatenating, comments: [Comment { open: "[", close: "]" }] }
+  source =
+    each(`"abcdefghijkl"[].x`, `2*[]"abcdefghijkl"`, `"abcdefghijkl"[|].x`, `2*[|]"abcdefghijkl"`)
+  expect folded(format, source) fails :too_long(_)
+}
+
 test "a literal that's split already can be split further" {
   expect folded(adjoining, `"abcdefghij" \|  "k"`) == `"abcdefgh" \|  "ij" \|  "k"`
 }
