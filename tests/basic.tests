@@ -1,17 +1,20 @@
 // A small Basic, whose strings are joined by an operator, judges drawn expressions by their values.
 // `2 * s` repeats a string and `s.Length` measures it, and both bind tighter than `&`.
+// Comments are in square brackets.
 
 import random { Rng }
-import ../linefold { Format }
+import ../linefold { Comment, Format }
 import ../src/samples
 import ./drawing { check_meaning, one_of, some_of, tokens_of }
+
+const basic = Format { ..samples.concatenating, comments: [Comment { open: "[", close: "]" }] }
 
 fn values(text: Str) -> List<Text>? {
   // A mark doesn't work inside a string.
   if text.lines().any(line => line.count(`"`) % 2 == 1) { return none }
 
   var found = List<Text>()
-  for line in text.replace(" _\n", " ").lines() {
+  for line in text.replace(" _\n", " ").replace("[]", " ").replace("[\n]", " ").lines() {
     var value = ""
     for term in tokens_of(line).split_where(token => token == "&") { value.add(try value_of(term)) }
     found.push(value)
@@ -38,7 +41,9 @@ fn draw_string(edit rng: Rng, count: Int) -> Text {
   "\"{some_of(edit rng, `a|bc| |é|""| _|&|.|*`, count).join("")}\""
 }
 
-fn draw_gap(edit rng: Rng) -> Text { one_of(edit rng, "| | | | | _\n| _\n   |  _\n") }
+fn draw_gap(edit rng: Rng) -> Text {
+  one_of(edit rng, "| | | | | _\n| _\n   |  _\n| [] | [] _\n[] | [\n] ")
+}
 
 // A string beside a tighter operator can't be split, so it has to be short enough for a line.
 fn draw_term(edit rng: Rng) -> Text {
@@ -59,6 +64,6 @@ test "strings that are joined by an operator keep their values" (seed: u64) {
     }
 
     // The longest stretch with no gap is `&"ééé".Length`, which has 18 bytes with its mark.
-    check_meaning(source, Format { ..samples.concatenating, limit: 18 + rng.below(10) }, values)
+    check_meaning(source, Format { ..basic, limit: 18 + rng.below(10) }, values)
   }
 }
