@@ -36,6 +36,8 @@
   or a comment needs it. No such break is put where a blank would open a comment.
 - Rejoining merges two literals only if they're split exactly as the format declares, and merging
   can't change a value. Folding never puts a break between two literals in a way that looks like that.
+- `not_after` and `not_before` look past blanks and comments, but only within the logical line. If a
+  literal or a comment runs on past its edge, the unseen neighbor is taken to bind tightly.
 - Rejoining leaves a hand-written break in, with its mark, if taking it out would change the text.
   That's so in Python's indentation, between quotes that would add up to a triple quote, and where a
   C comment would be left ending with a backslash.

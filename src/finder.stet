@@ -1,7 +1,7 @@
 // Finds the places where a logical line may be broken, and says what each would cost a reader.
 
 import ./declarations { Format }
-import ./lexer { Context, Cursor, Kind, Lexer, blanks, byte_order_mark, is_gap }
+import ./lexer { Context, Cursor, Kind, Lexer, blanks, byte_order_mark, is_gap, is_spacing }
 import ./planner { Cost }
 import ./reader { LogicalLine, Piece }
 import ./reopened { Extent }
@@ -49,8 +49,7 @@ fn reach_of(lexer: Lexer, logical: LogicalLine) -> Reach {
   var cursor = Cursor { context: logical.context }, reach = Reach { first: text.size, last: 0 }
   while cursor.at < text.size {
     next = lexer.step(text, cursor)
-    is_comment = cursor.context is :comment(_) or next.context is :comment(_)
-    if next.previous != :blank and not is_comment {
+    if not is_spacing(cursor.context, next) {
       reach = Reach { first: min(reach.first, next.at), last: cursor.at }
     }
 

@@ -100,6 +100,11 @@ pub table is_gap(before: Kind, after: Kind) -> Bool {
   _                                     | _                                      => false
 }
 
+// Whether the unit that begins in `context` and ends at `end` is a blank or part of a comment.
+pub fn is_spacing(context: Context, end: Cursor) -> Bool {
+  end.previous == :blank or context is :comment(_) or end.context is :comment(_)
+}
+
 // Returns the place after the unit that begins at the cursor.
 pub fn Lexer.step(self, text: [u8], cursor: Cursor) -> Cursor {
   require cursor.at < text.size

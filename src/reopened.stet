@@ -1,7 +1,7 @@
 // Deals with the literals that are split by closing and reopening them.
 
 import ./declarations { Join }
-import ./lexer { Context, Cursor, Lexer, blanks }
+import ./lexer { Context, Cursor, Lexer, is_spacing }
 import ./reader { LogicalLine, Piece }
 
 // Where a literal is in a logical line. Its opener is start..content and its closer is close..end,
@@ -17,6 +17,10 @@ pub data Extent {
   context: Context,
 }
 
+// The nearest code on one side of a literal. It's unseen if it may be on another logical line,
+// beyond a literal or a comment that spans lines.
+type Neighbor = nothing | unseen | byte(u8)
+
 // Returns the literals of a line that may be split, which are also those that may be merged.
 pub fn extents(lexer: Lexer, logical: LogicalLine) -> List<Extent> {
   var found = List<Extent>()
@@ -24,10 +28,14 @@ pub fn extents(lexer: Lexer, logical: LogicalLine) -> List<Extent> {
 
   text = logical.text
   var cursor = Cursor { context: logical.context }
+  var before: Neighbor = if logical.context == :code { :nothing } else { :unseen }
   while cursor.at < text.size {
     (start, context) = (cursor.at, cursor.context)
     if literal_of(cursor.context) is none { cursor = lexer.step(text, cursor) }
-    literal = literal_of(cursor.context) else continue
+    literal = literal_of(cursor.context) else {
+      if not is_spacing(context, cursor) { before = :byte(text[cursor.at - 1]) }
+      continue
+    }
 
     content = cursor.at
     var close = content
@@ -37,7 +45,8 @@ pub fn extents(lexer: Lexer, logical: LogicalLine) -> List<Extent> {
     }
 
     extent = Extent { literal, start, content, close, end: cursor.at, context }
-    if may_split(lexer, logical, extent) { found.push(extent) }
+    if may_split(lexer, logical, extent, before) { found.push(extent) }
+    before = :byte(text[cursor.at - 1])
   }
 
   found
@@ -47,8 +56,7 @@ fn literal_of(context: Context) -> Size? {
   if context is :literal(index) | :interpolation(index, _) { index } else { none }
 }
 
-fn may_split(lexer: Lexer, logical: LogicalLine, extent: Extent) -> Bool {
-  text = logical.text
+fn may_split(lexer: Lexer, logical: LogicalLine, extent: Extent, before: Neighbor) -> Bool {
   literal = lexer.format.literals[extent.literal]
   :reopened(join) = literal.split else return false
 
@@ -56,16 +64,28 @@ fn may_split(lexer: Lexer, logical: LogicalLine, extent: Extent) -> Bool {
   is_closed = extent.close < extent.end
   if not is_closed and logical.next_context == :code { return false }
 
-  // A neighbor on another line can't be seen, so it's taken to be one of those that bind tightly.
-  if extent.start == extent.content and not join.not_after.is_empty() { return false }
-  if not is_closed and not join.not_before.is_empty() { return false }
-
-  before = text[..extent.start].trim_end_chars(blanks).bytes.last()
-  after = text[extent.end..].trim_start_chars(blanks).bytes.first()
-  not is_among(before, join.not_after) and not is_among(after, join.not_before)
+  not may_be_among(before, join.not_after)
+    and not may_be_among(neighbor_after(lexer, logical, extent), join.not_before)
 }
 
-fn is_among(byte: u8?, chars: Str) -> Bool { byte is some(found) and chars.has(found) }
+fn neighbor_after(lexer: Lexer, logical: LogicalLine, extent: Extent) -> Neighbor {
+  var cursor = Cursor { at: extent.end }
+  while cursor.at < logical.text.size {
+    next = lexer.step(logical.text, cursor)
+    if not is_spacing(cursor.context, next) { return :byte(logical.text[cursor.at]) }
+    cursor = next
+  }
+
+  if logical.next_context == :code { :nothing } else { :unseen }
+}
+
+fn may_be_among(neighbor: Neighbor, chars: Str) -> Bool {
+  match neighbor {
+    :nothing => false
+    :unseen => not chars.is_empty()
+    :byte(byte) => chars.bytes.has(byte)
+  }
+}
 
 // Whether the text from the end of `left` up to `at` is just what joins it to `right`.
 pub fn is_join(lexer: Lexer, text: Str, left: Extent, right: Extent, at: Size) -> Bool {
