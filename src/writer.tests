@@ -1,4 +1,4 @@
-import ./declarations { Comment }
+import ./declarations { Comment, Interpolation, Literal, Mark }
 import ./samples {
   added_space, adjoining, columned, concatenating, kept_space, padded, resumed, separated, spliced,
 }
@@ -100,6 +100,22 @@ test "a literal is closed and reopened, with its prefix and its joining text" {
 test "an interpolation is never broken" {
   expect folded(adjoining, `f"abc{d, e}f"`) == `f"abc" \|  f"{d, e}f"`
   expect folded(adjoining, `f"{one, two, three}"`) fails :too_long(_)
+}
+
+fn interpolating(open: Mark, close: Mark) -> Format {
+  literal = Literal { ..adjoining.literals[0], interpolation: Interpolation { open, close } }
+  Format { ..adjoining, literals: [literal] }
+}
+
+test "an interpolation may open like an escape" {
+  expect folded(interpolating(`\(`, ")"), `"abc\(d + e)"`) == `"abc" \|  "\(d + e)"`
+}
+
+test "an interpolation ends even if its code has the last byte of its opener" {
+  (open, close) = each(("<%=", "%>"), (`{{`, "}}"))
+  line = "\"{open}\{a=b} {close}\""
+  expect folded(interpolating(open, close), "{line}|aaaaaaaa, bbbbbbbb", 14)
+    == "{line}|aaaaaaaa, \\|  bbbbbbbb"
 }
 
 test "a closing quote never follows what would swallow it" {
