@@ -3,7 +3,7 @@
 
 import random { Rng }
 import ../formats
-import ../linefold { Column, Format, Literal }
+import ../linefold { Column, Format, Interpolation, Literal, Mark }
 import ../src/samples
 import ./drawing { one_of, some_of }
 
@@ -42,6 +42,7 @@ fn doubling(quote: Str, marks: Marks) -> Quoting {
 }
 
 const splice = Marks { tail: `\` }
+const concatenation = Marks { tail: `" & _`, head: `"` }
 const ampersands = Marks { tail: "&", head: "    &" }
 
 // Like SPICE, where a column's mark stands for a blank.
@@ -49,6 +50,23 @@ const netlist = Format {
   limit: 80,
   continuation: :column(Column { number: 1, mark: '+' }),
   literals: [Literal { open: "'", close: "'" }],
+}
+
+// A Basic with backslashed escapes, whose strings hold code between these delimiters.
+fn templating(open: Mark, close: Mark, limit: Size) -> Dialect {
+  literal = Literal {
+    ..samples.concatenating.literals[0],
+    escapes: [:before_char(`\`)],
+    interpolation: Interpolation { open, close },
+  }
+
+  codes: List<Text> = ["a, b", "a=b", "(a) b", "[a] b", `{a} b`, `{{a}} b`, "{open}a{close} b"]
+  units = `z| |\"|\\|` + codes.map(code => open + code + close).join("|")
+  Dialect {
+    format: Format { ..samples.concatenating, limit, literals: [literal] },
+    marks: Marks { tail: " _" },
+    quotings: [Quoting { open: `"`, close: `"`, units, marks: concatenation }],
+  }
 }
 
 pub fn dialects(limit: Size) -> List<Dialect> {
@@ -108,8 +126,15 @@ pub fn dialects(limit: Size) -> List<Dialect> {
     Dialect {
       format: Format { ..samples.concatenating, limit },
       marks: Marks { tail: " _" },
-      quotings: [doubling(`"`, Marks { tail: `" & _`, head: `"` })],
+      quotings: [doubling(`"`, concatenation)],
     },
+    templating(`\(`, ")", limit),
+    templating(`\{`, "}", limit),
+    templating(`${`, "}", limit),
+    templating(`{{`, "}}", limit),
+    templating("$((", "))", limit),
+    templating("<%=", "%>", limit),
+    templating("«", "»", limit),
   ]
 }
 
