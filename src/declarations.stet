@@ -123,7 +123,8 @@ pub data Join {
 } where text.bytes.all(byte => not not_after.has(byte) and not not_before.has(byte))
 
 // Code inside a literal, such as `${…}`. It's never broken. Each `open` in it needs a `close` of
-// its own, and what it has in quotes is passed over.
+// its own, as does each bracket of their kind, and what it has in quotes is passed over. An escape
+// keeps it from opening only by being longer than `open`.
 pub data Interpolation {
   open: Mark,
   close: Mark,

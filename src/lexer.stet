@@ -257,20 +257,22 @@ fn Lexer.step_in_literal(self, text: [u8], at: Size, index: Size) -> Cursor {
 
   literal = @format.literals[index]
   rest = text[at..]
+  escape = @escape_size(literal.escapes, rest)
 
-  // Escapes come first, since a doubled quote begins like the end of the literal.
-  if @escape_size(literal.escapes, rest) is some(size) {
-    return Cursor { at: at + size, context: :literal(index) }
-  }
-
-  if rest.starts_with(literal.close) { return Cursor { at: at + literal.close.size } }
-  if literal.interpolation is some(inner) and rest.starts_with(inner.open) {
+  // Only a longer escape hides an opener, so `{{` is an escape but `\(` isn't.
+  if literal.interpolation is some(inner)
+      and rest.starts_with(inner.open)
+      and (escape else 0) <= inner.open.size
+      and not rest.starts_with(literal.close) {
     return Cursor {
       at: at + inner.open.size,
       context: :interpolation(index, Nesting { brackets: 1 }),
     }
   }
 
+  // A doubled quote begins like the end of the literal, so it's tried first.
+  if escape is some(size) { return Cursor { at: at + size, context: :literal(index) } }
+  if rest.starts_with(literal.close) { return Cursor { at: at + literal.close.size } }
   @step_over_char(text, at, :literal(index))
 }
 
@@ -287,12 +289,14 @@ fn Lexer.step_in_interpolation(
   inner = @format.literals[index].interpolation else panic("only such a literal opens one")
   rest = text[at..]
   var specs = nesting.specs, brackets = nesting.brackets, end = char_end(text, at)
-  if rest.starts_with(inner.close) {
-    end = at + inner.close.size
+  (open, nested_close) = nesting_pair(inner)
+  close = if specs + brackets == 1 { inner.close[..] } else { nested_close }
+  if rest.starts_with(close) {
+    end = at + close.size
     if brackets > 0 { brackets -= 1 } else { specs -= 1 }
     if specs == 0 and brackets == 0 { return Cursor { at: end, context: :literal(index) } }
-  } else if rest[0] == inner.open[inner.open.size - 1] {
-    brackets += 1  // The bracket that ends `${` nests without its dollar sign too.
+  } else if rest.starts_with(open) {
+    (end, brackets) = (at + open.size, brackets + 1)
   } else if brackets > 0 {
     match rest[0] {
       '(' | '[' if inner.spec_mark is not none => brackets += 1
@@ -307,6 +311,19 @@ fn Lexer.step_in_interpolation(
   }
 
   Cursor { at: end, context: :interpolation(index, Nesting { specs, brackets }) }
+}
+
+// Returns what nests inside an interpolation. With `${…}` or `{{…}}`, that's a single bracket.
+fn nesting_pair(inner: Interpolation) -> (Str, Str) {
+  claim result.0.size > 0 and result.1.size > 0
+
+  match inner.close[0] {
+    ')' if inner.open.has('(') => ("(", ")")
+    ']' if inner.open.has('[') => ("[", "]")
+    '}' if inner.open.has('{') => (`{`, "}")
+    '>' if inner.open.has('<') => ("<", ">")
+    else => (inner.open, inner.close)
+  }
 }
 
 // An escaped quote opens nothing. If format specs aren't declared, nor does one that looks like
