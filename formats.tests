@@ -35,6 +35,16 @@ test "an odd quote in an f-string doesn't hide its end" {
     == "{line}|\{1}, aaaa, bbbb, \\|    cccc"
 }
 
+test "an f-string's field may hold any string or comment" {
+  field = each(`{'''a|} b'''}`, `{f"{": ".join(a)}"}`, `{a # }"""|+ b}`, `{'a\|}"""'}`)
+  expect folded(python(34), `f"""` + field + `"""|f(aaaaaaaa, "bbbb bbbb", cccccccccc)`)
+    == `f"""` + field + `"""|f(aaaaaaaa, "bbbb bbbb", \|    cccccccccc)`
+}
+
+test "a string inside an f-string's field isn't split" {
+  expect folded(python(20), `f"""{'''a|} one two three four'''}"""`) fails :too_long(_)
+}
+
 test "Python's raw strings keep a backslash at the end of a line" {
   expect folded(python(20), `r"a\|b c d e f g h i j k l"`)
     == `r"a\|b c d e f g h i " \|    r"j k l"`
