@@ -31,13 +31,22 @@ def can_be_folded(text):
     return tree(text) and all(len(comment) <= 2 for comment in comments)
 
 
+def draw_field(rng):
+    """Returns a field that holds a string of several lines."""
+    quote = rng.choice(['"""', "'''"])
+    signs = ["{", "}", ":", "(", "'", '"', "#", "{a}"]
+    lines = ["".join(rng.choices(signs, k=2)) for _ in range(3)]
+    return "{" + rng.choice(["", "f"]) + quote + "\n".join(lines) + quote + "}"
+
+
 def draw_string(rng):
     while True:
         prefix = rng.choice(["", "", "", "f", "f", "r", "B", "Rf"])
         quote = rng.choice(['"', "'", '"""', "'''"])
 
         # With a few kinds of part at a time, rare neighbors come up often.
-        kinds = rng.sample(contents + escapes + (fields if "f" in prefix else []), 4)
+        more = fields + [draw_field(rng) for _ in range(8)] if "f" in prefix else []
+        kinds = rng.sample(contents + escapes + more, 4)
         string = prefix + quote + "".join(rng.choices(kinds, k=rng.choice([0, 1, 3, 25]))) + quote
         if tree(string) and next(tokens(string)).string == string:
             return string

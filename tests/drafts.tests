@@ -33,6 +33,20 @@ const plain = "z|z| |,|(|é|😀"
 const backslashed = plain + `|\"|\\|\101|\x7f|\u00e9`
 const fields = `{x}|{a, b}|{d['}']}|{x:>{w}}|{x:'^9}|{{|}}`
 
+// Python 3.12's fields, which hold f-strings with any quotes, down to a string of one awkward sign.
+const nested_fields = fields_of_depth(3).join("|")
+
+fn fields_of_depth(depth: Size) -> List<Text> {
+  var found = List<Text>(), strings = `:{}('#`.char_list().map(sign => "\"{sign}\"")
+  for _ in 0..depth {
+    level = strings.flat_map(string => ["\{{string}}", "\{x:\{{string}}}"])
+    strings = level.flat_map(field => ["f\"{field} \"", "rf'{field}\{\{'"])
+    found.extend(level)
+  }
+
+  found
+}
+
 fn python_string(open: Str, close: Str, units: Str) -> Quoting {
   Quoting { open, close, units, marks: Marks { tail: close + ` \`, head: "    " + open } }
 }
@@ -87,6 +101,7 @@ pub fn dialects(limit: Size) -> List<Dialect> {
       quotings: [
         python_string(`"`, `"`, backslashed + `|\N{EM DASH}`),
         python_string(`f"`, `"`, "{backslashed}|{fields}|{fields}"),
+        python_string(`f"`, `"`, "z| |".repeat(99) + nested_fields),
         python_string("rb'''", "'''", `z| |"|\'|\\|\d`),
       ],
     },
