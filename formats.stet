@@ -55,7 +55,7 @@ pub fn python(limit: Positive) -> Format {
   }
 }
 
-const python_field = Interpolation { open: `{`, close: "}", spec_mark: ':' }
+const python_field = Interpolation { open: `{`, close: "}", spec_mark: ':', is_ordinary_code: true }
 
 fn python_literal(prefix: Str, quote: Str) -> Literal {
   is_raw = prefix.has('r')

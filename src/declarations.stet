@@ -132,6 +132,10 @@ pub data Interpolation {
   // What ends the code and begins a format spec, outside any brackets, as `:` does in Python's
   // `{day:%b '%y}`. A quote in a format spec is only text.
   spec_mark: Ascii? = none,
+
+  // Whether the format's own literals and comments count inside it, as in Python or JavaScript.
+  // Otherwise it's known to hold only ' and " quotes that close on the same line.
+  is_ordinary_code: Bool = false,
 }
 
 // A sequence that's never broken. If several match at one place, the longest wins.

@@ -10,7 +10,20 @@ const decimal_chars = ascii_set("0123456789._")
 const hex_chars = ascii_set("0123456789abcdefABCDEF._")
 
 // What a place in the text is inside. An index is into the format's literals or comments.
-pub type Context = code | literal(Size) | interpolation(Size, Nesting) | comment(Size)
+pub type Context =
+  | code
+  | literal(Size)
+  | interpolation(Size, Nesting)
+  | comment(Size)
+  // In a literal or a comment that's within an interpolation. The index is the outermost literal's.
+  | enclosed(Size, Frozen<Enclosed>)
+
+// `inner` is what the place would be inside without the interpolation. `outer` resumes after that.
+pub data Enclosed { inner: Context, outer: Context }
+
+fn enclosed(index: Size, inner: Context, outer: Context) -> Context {
+  if inner == :code { outer } else { :enclosed(index, Frozen.of(Enclosed { inner, outer })) }
+}
 
 // How many format specs a place is in, and how many brackets are open within the innermost,
 // counting the interpolation's own. With no brackets, it's in the spec's text.
@@ -113,14 +126,9 @@ pub fn Lexer.step(self, text: [u8], cursor: Cursor) -> Cursor {
   match cursor.context {
     :code => @step_in_code(text, cursor)
     :literal(index) => @step_in_literal(text, cursor.at, index)
-    :interpolation(index, nesting) => @step_in_interpolation(text, cursor.at, index, nesting)
-    :comment(index) => {
-      if @format.comments[index].close is some(close) and text[cursor.at..].starts_with(close) {
-        return Cursor { at: cursor.at + close.size }
-      }
-
-      @step_over_char(text, cursor.at, cursor.context)
-    }
+    :interpolation(index, nesting) => @step_in_interpolation(text, cursor, index, nesting)
+    :comment(index) => @step_in_comment(text, cursor.at, index)
+    :enclosed(index, parts) => @step_enclosed(text, cursor, index, parts.value)
   }
 }
 
@@ -151,7 +159,7 @@ pub fn Lexer.honors_marks(self, context: Context) -> Bool {
       :in_place => true
       :reopened(join) => join.is_continued
     }
-    :interpolation(_, _) => false
+    :interpolation(_, _) | :enclosed(_, _) => false
     :comment(index) => @format.comments[index].is_continued
   }
 }
@@ -170,6 +178,10 @@ pub fn Lexer.after_line_end(self, context: Context) -> Context {
     :literal(index) => @format.literals[index].is_multiline
     :interpolation(_, _) => true
     :comment(index) => @format.comments[index].close is not none
+    :enclosed(_, parts) => {
+      ends = parts.inner is :comment(index) and @format.comments[index].close is none
+      return if ends { parts.outer } else { context }
+    }
   }
 
   if goes_on { context } else { :code }
@@ -279,13 +291,14 @@ fn Lexer.step_in_literal(self, text: [u8], at: Size, index: Size) -> Cursor {
 fn Lexer.step_in_interpolation(
   self,
   text: [u8],
-  at: Size,
+  cursor: Cursor,
   index: Size,
   nesting: Nesting,
 ) -> Cursor {
-  require at < text.size
-  claim at < result.at <= text.size
+  require cursor.at < text.size
+  claim cursor.at < result.at <= text.size
 
+  at = cursor.at
   inner = @format.literals[index].interpolation else panic("only such a literal opens one")
   rest = text[at..]
   var specs = nesting.specs, brackets = nesting.brackets, end = char_end(text, at)
@@ -298,6 +311,10 @@ fn Lexer.step_in_interpolation(
   } else if rest.starts_with(open) {
     (end, brackets) = (at + open.size, brackets + 1)
   } else if brackets > 0 {
+    if inner.is_ordinary_code and @step_over_opener(text, cursor) is some(opened) {
+      return Cursor { at: opened.at, context: enclosed(index, opened.context, cursor.context) }
+    }
+
     match rest[0] {
       '(' | '[' if inner.spec_mark is not none => brackets += 1
       ')' | ']' if inner.spec_mark is not none and brackets > 1 => brackets -= 1
@@ -310,7 +327,42 @@ fn Lexer.step_in_interpolation(
     }
   }
 
-  Cursor { at: end, context: :interpolation(index, Nesting { specs, brackets }) }
+  Cursor {
+    at: end,
+    context: :interpolation(index, Nesting { specs, brackets }),
+    previous: @kinds[rest[0]],
+  }
+}
+
+fn Lexer.step_enclosed(self, text: [u8], cursor: Cursor, index: Size, parts: Enclosed) -> Cursor {
+  require cursor.at < text.size
+  claim cursor.at < result.at <= text.size
+
+  next = match parts.inner {
+    :literal(inner) => @step_in_literal(text, cursor.at, inner)
+    :interpolation(inner, nesting) => @step_in_interpolation(text, cursor, inner, nesting)
+    :comment(inner) => @step_in_comment(text, cursor.at, inner)
+    :code | :enclosed(_, _) => panic("only a literal or a comment is enclosed")
+  }
+
+  context = match next.context {
+    // What has just opened is enclosed by the cursor's whole context already.
+    :enclosed(_, opened) => Context.enclosed(index, opened)
+    else => enclosed(index, next.context, parts.outer)
+  }
+
+  Cursor { ..next, context }
+}
+
+fn Lexer.step_in_comment(self, text: [u8], at: Size, index: Size) -> Cursor {
+  require at < text.size
+  claim at < result.at <= text.size
+
+  if @format.comments[index].close is some(close) and text[at..].starts_with(close) {
+    return Cursor { at: at + close.size }
+  }
+
+  @step_over_char(text, at, :comment(index))
 }
 
 // Returns what nests inside an interpolation. With `${…}` or `{{…}}`, that's a single bracket.
@@ -353,7 +405,7 @@ fn quoted_size(rest: [u8]) -> Size? {
   none
 }
 
-fn Lexer.step_over_char(self, text: [u8], at: Size, context: Context) -> Cursor {
+fn Lexer.step_over_char(self, text: [u8], at: Size, take context: Context) -> Cursor {
   require at < text.size
   claim at < result.at <= text.size
 

@@ -53,7 +53,11 @@ pub fn extents(lexer: Lexer, logical: LogicalLine) -> List<Extent> {
 }
 
 fn literal_of(context: Context) -> Size? {
-  if context is :literal(index) | :interpolation(index, _) { index } else { none }
+  if context is :literal(index) | :interpolation(index, _) | :enclosed(index, _) {
+    index
+  } else {
+    none
+  }
 }
 
 fn may_split(lexer: Lexer, logical: LogicalLine, extent: Extent, before: Neighbor) -> Bool {

@@ -16,6 +16,8 @@ cases = [
     ("python", 79, 'f"{' + "\\'" * count + '}"' + long_line, "refused"),
     ("python", 3 * count, 'b"\\N{' + "a" * 2 * count + "\\\n" * 2 * count + '"\n' + "y, " * 2 * count),
     ("python", 79, '"' + "a b\\\n" * count + '"' + long_line),
+    ("python", 79, 'f"{\n' * count + '}"\n' * count + long_line),
+    ("python", 79, 'f"{' * count + long_line, "refused"),
     ("mail", 78, "To:" + "  a@b" * count),
     ("f90", 79, "! note\n" * count + long_line),
     ("f77", 72, "      x='" + "abcd" * count + "'"),
