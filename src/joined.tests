@@ -96,6 +96,17 @@ test "comments between continued lines move in front of the logical line" {
   expect joined(columned, "   a ! one|* two|  +b") == "! one|* two|   a b"
 }
 
+test "a comment that's moved stays out of a literal, and behind a byte order mark" {
+  format = Format { ..separated, continues_past_comments: true }
+  expect joined(format, `'a|b', \ # c|d`) == "# c|'a|b', d"
+  expect joined(resumed, "\u{feff}a, & ! b|&c") == "\u{feff}! b|a, c"
+}
+
+test "the last line of a literal is continued even if it looks like a comment" {
+  format = Format { ..separated, continues_past_comments: true }
+  expect joined(format, `'a|# b', \|# c|d`) == "# c|'a|# b', d"
+}
+
 test "comments around lines that aren't continued stay where they are" {
   expect joined(resumed, "a ! b &|! c|d &|! e") == "a ! b &|! c|d &|! e"
   expect joined(columned, "* a|  +b|   c|* d|   e") == "* a|  +b|   c|* d|   e"
