@@ -20,7 +20,8 @@ pub data Format {
   comments: List<Comment> = [],
 
   // Whether a continued line may end with a comment, and be followed by comment lines and blank
-  // lines, as in Fortran. Rejoining puts those on lines of their own, before the logical line.
+  // lines, as in Fortran. Rejoining puts those on lines of their own, before the logical line and
+  // any earlier ones that a literal or a comment ties to it.
   continues_past_comments: Bool = false,
 
   // The escape sequences that count outside literals, as in iCalendar or a shell.

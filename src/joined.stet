@@ -1,9 +1,9 @@
 // Rejoins the continued lines of a text, and remembers where each byte came from.
 
 import ./declarations { Format }
-import ./lexer { Lexer }
+import ./lexer { Lexer, byte_order_mark }
 import ./physical { Line, Position }
-import ./reader { Piece, Reader }
+import ./reader { LogicalLine, Piece, Reader }
 
 // A text with one line for each logical line.
 pub type Joined { pub readonly text: Text, line_starts: List<Size>, origins: List<Origin> }
@@ -15,22 +15,48 @@ data Origin { at: Size, size: Size, start: Position }
 pub fn rejoin(source: Str, format: Format) -> Joined {
   lexer = Lexer(format)
   lines = physical.lines(source)
-  var joined = Joined { text: "", line_starts: [], origins: [] }
-  for logical in Reader(source, lines, lexer) {
-    for aside in logical.asides {
-      piece = Piece { line: aside.line, from: aside.from, to: lines[aside.line].end, at: 0 }
-      joined.add_line(source, lines, source[piece.from..piece.to], [piece])
-    }
+  var joined = Joined { text: "", line_starts: [0], origins: [] }
 
-    joined.add_line(source, lines, logical.text, logical.pieces)
+  // A comment can't be moved into a literal, so lines that share one are held back together.
+  var group = List<LogicalLine>()
+  for logical in Reader(source, lines, lexer) {
+    is_held = format.continues_past_comments and logical.next_context != :code
+    group.push(logical)
+    if not is_held { joined.add_group(source, lines, edit group) }
   }
 
+  joined.add_group(source, lines, edit group)
   joined
+}
+
+// Adds logical lines, with all of their asides in front of the first, and empties the group.
+fn Joined.add_group(edit self, source: Str, lines: [Line], edit group: List<LogicalLine>) {
+  if @text.is_empty() and edit group.first() is some(first) { @move_byte_order_mark(edit first) }
+  for logical in group {
+    for aside in logical.asides {
+      piece = Piece { line: aside.line, from: aside.from, to: lines[aside.line].end, at: 0 }
+      @add_line(source, lines, source[piece.from..piece.to], [piece])
+    }
+  }
+
+  for logical in group { @add_line(source, lines, logical.text, logical.pieces) }
+  group.clear()
+}
+
+// Moves any byte order mark from the first logical line to the text, so that no aside precedes it.
+fn Joined.move_byte_order_mark(edit self, edit first: LogicalLine) {
+  if not first.text[..first.pieces[0].end()].starts_with(byte_order_mark) { return }
+
+  size = byte_order_mark.size
+  @text.add(byte_order_mark)
+  @origins.push(Origin { at: 0, size, start: Position { line: 1, column: 1, offset: 0 } })
+  first.text = first.text[size..]
+  first.pieces[0].from = size
+  for edit piece in first.pieces[1..] { piece.at -= size }
 }
 
 // Adds a line, with the ending that its last piece has in the source.
 fn Joined.add_line(edit self, source: Str, lines: [Line], text: Str, pieces: [Piece]) {
-  @line_starts.push(@text.size)
   for piece in pieces {
     start = physical.position(lines, piece.line, piece.from)
     @origins.push(Origin { at: @text.size + piece.at, size: piece.to - piece.from, start })
@@ -40,6 +66,7 @@ fn Joined.add_line(edit self, source: Str, lines: [Line], text: Str, pieces: [Pi
   @origins[@origins.size - 1].size += last.next - last.end
   @text.add(text)
   @text.add(source[last.end..last.next])
+  if last.end < last.next { @line_starts.push(@text.size) }
 }
 
 // Returns where the byte at this offset of `text` was in the physical lines. The end of the text

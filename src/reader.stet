@@ -45,6 +45,9 @@ pub type Reader {
   lexer: read Lexer,
   next_line: Size = 0,
   context: Context = :code,
+
+  // Where the last search past comment lines ended, so that no line is searched twice.
+  comments_end: Size = 0,
 }
 
 // Where a continuation line's content begins, and whether it may finish a token of the line before.
@@ -69,7 +72,7 @@ pub Reader is Iterator {
       decreases @lines.size - index
 
       @append(edit logical, edit scan, index, resumption)
-      following = @past_comment_lines(index)
+      following = @past_comment_lines(index, logical.context)
       resumption = @continue_at(edit logical, edit scan, following) else break
       for line in index + 1..following {
         logical.asides.push(Aside { line, from: @lines[line].start })
@@ -213,13 +216,17 @@ fn Reader.stays_apart(self, text: [u8], scan: Scan, divider: [u8], rest: [u8]) -
   scan.has_edge(@lexer, text, following, 0) and scan.has_edge(@lexer, text, following, divider.size)
 }
 
-// Returns the index of the line that may continue the one at `index`.
-fn Reader.past_comment_lines(self, index: Size) -> Size {
+// Returns the index of the line that may continue the one at `index`, whose logical line begins in
+// `context`. Inside a literal, a line may only look like a comment.
+fn Reader.past_comment_lines(edit self, index: Size, context: Context) -> Size {
   claim result > index
 
-  var following = index + 1
-  if not @lexer.format.continues_past_comments or @is_comment_line(index) { return following }
+  if not @lexer.format.continues_past_comments { return index + 1 }
+  if context == :code and @is_comment_line(index) { return index + 1 }
+
+  var following = max(index + 1, @comments_end)
   while following < @lines.size and @is_comment_line(following) { following += 1 }
+  @comments_end = following
   following
 }
 

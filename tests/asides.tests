@@ -43,3 +43,8 @@ test "rejoining moves comments to where they're still comments, and moves nothin
     }
   }
 }
+
+test "a long string of lines that look like comments takes no quadratic time" {
+  source = "'{"#\n".repeat(50_000)}'"
+  expect rejoin(source, format).text == source
+}
