@@ -97,6 +97,10 @@ test "fixed-form Fortran" {
     == "c note\n      A=B\n     0C"
 }
 
+test "a statement stays out of the margin if its first card has only a label" {
+  expect rejoin("   10\n     &CONTINUE", fortran_fixed()).text == "   10 CONTINUE"
+}
+
 test "iCalendar" {
   line = "SUMMARY:{"é".repeat(40)}"
   expect fold(line, icalendar()) == "SUMMARY:{"é".repeat(33)}\r\n {"é".repeat(7)}"
