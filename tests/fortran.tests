@@ -113,6 +113,10 @@ fn draw_free_form(edit rng: Rng) -> Text {
 
 fn draw_fixed_form(edit rng: Rng) -> Text {
   var text = one_of(edit rng, "      |   10 |     0"), statement = ""
+  if rng.below(4) == 0 {
+    text = one_of(edit rng, "1|10 |   10|   10 |1 ! a|     0") + "\n     &"
+  }
+
   rarity = 3 + rng.below(40)
   for char in draw_parts(edit rng).join("").chars {
     while statement.size > 0 and rng.below(rarity) == 0 {
