@@ -321,6 +321,11 @@ fn Reader.continue_at(
   if @lexer.format.pads_literals()
       and @is_in_literal(logical.text, scan, @source[resumption.from..next.end]) {
     @pad(edit logical)
+  } else if @lexer.format.continuation is :column(column)
+      and logical.context == :code
+      and scan.cursor.context == :code {
+    // What follows a short label has to stay beyond the mark's column.
+    logical.text.add(" ".repeat(max(column.number - logical.text.size, 0)))
   }
 
   Resumption { ..resumption, is_spliced: resumption.is_spliced or scan.cursor.context != :code }

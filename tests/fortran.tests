@@ -59,7 +59,7 @@ fn read_fixed_form(text: Str, width: Int) -> List<Text>? {
 
     if card[5] is ' ' | '0' {
       if quote is not none { return none }
-      statements.push(card[..5] + ":")
+      statements.push(card[..5].cut('!').0 + ":")
     } else if not card[..5].is_blank() {
       return none
     }
