@@ -86,6 +86,11 @@ test "free-form Fortran" {
   expect folded(fortran_free(24), "INCLUDE 'a very long file name.inc'") fails :too_long(_)
 }
 
+test "a line that isn't a Fortran statement is never continued" {
+  line = each("include  'a very long file name.inc'", "#define AREA(width, height) 1")
+  expect folded(fortran_free(24), line) fails :too_long(_)
+}
+
 test "a line of Fortran is never left with only an ampersand" {
   expect fold("x = &\n          abcdefgh", fortran_free(14)) == "x = &\n          abc&\n    &defgh"
 }
