@@ -2,6 +2,7 @@
 
 import random { Rng }
 import ../formats
+import ../linefold { fold }
 import ./drawing { check_meaning, one_of, some_of, tokens_of }
 
 // Returns a line without its comment. `quote` is that of the string that's open, if one is.
@@ -155,4 +156,22 @@ test "fixed-form Fortran stays valid and keeps its statements" (seed: u64) {
       expect e is :too_long(_)
     }
   }
+}
+
+// Fortran 2018, 6.4. Blanks count for nothing in fixed form, even inside a keyword.
+test "however an INCLUDE or # line is spelled, it's refused, unlike a statement" (seed: u64) {
+  var rng = random.new(seed)
+  is_fixed = rng.below(2) == 0
+  format = if is_fixed { formats.fortran_fixed(40) } else { formats.fortran_free(40) }
+  margin = one_of(edit rng, "|\u{feff}|      x=1\n") + " ".repeat(6 + rng.below(3))
+  keyword = one_of(edit rng, if is_fixed { "INCLUDE|in clude" } else { "include|Include" })
+  gap = some_of(edit rng, " |\t", 4).join("")
+  quote = one_of(edit rng, `'|"`)
+  name = quote + "a long name ".repeat(4) + quote
+
+  for start in [keyword, "#{gap}include"] {
+    expect fold(margin + start + gap + name, format) fails :too_long(_)
+  }
+
+  expect fold("{margin}{keyword}{gap}={name}", format) succeeds
 }
