@@ -86,25 +86,21 @@ fn python_literal(prefix: Str, quote: Str) -> Literal {
   }
 }
 
-// Free-form Fortran, as in a .f90 file. Preprocessor lines and Hollerith constants aren't known.
+// Free-form Fortran, as in a .f90 file. Hollerith constants aren't known, nor is a preprocessor
+// line that's continued or stands inside a statement. Continuation lines aren't counted.
 pub fn fortran_free(limit: Positive = 132) -> Format {
-  var literals = List<Literal>()
-  for quote in ["'", `"`] {
-    escapes: List<Escape> = [:exact(quote + quote)]
-    literals.push(Literal { open: quote, close: quote, escapes, split: :in_place })
-
-    // An INCLUDE line isn't a statement, and can't be continued.
-    for keyword in ["include", "include "] {
-      literals.push(Literal { open: keyword + quote, close: quote, escapes })
-    }
-  }
-
   Format {
     limit,
     continuation: :trailing(Trailing { mark: "&", resume: "&", indent: 4, splits_tokens: true }),
-    literals,
+    literals: ["'", `"`].map(quote => Literal {
+      open: quote,
+      close: quote,
+      escapes: [:exact(quote + quote)],
+      split: :in_place,
+    }),
     comments: [Comment { open: "!" }],
     continues_past_comments: true,
+    unbroken_starts: ["include '", `include "`, "#"],  // These lines aren't statements.
     separators: ascii_set(",;"),
     operators: ascii_set("+-*/<>=:"),
     ignores_case: true,
@@ -113,7 +109,7 @@ pub fn fortran_free(limit: Positive = 132) -> Format {
 
 // Fixed-form Fortran, as in a .f file. `limit` has to be the compiler's own line length, since
 // that's where it takes a continued string to end. Tabs in the margin and sequence numbers aren't
-// known.
+// known either, and an END statement is continued like any other.
 pub fn fortran_fixed(limit: Positive = 72) -> Format {
   other_marks = ascii_set_where(byte => byte > ' ' and byte != '0')
   column = Column { number: 6, mark: '&', other_marks, splits_tokens: true, pads_literals: true }

@@ -24,6 +24,10 @@ pub data Format {
   // any earlier ones that a literal or a comment ties to it.
   continues_past_comments: Bool = false,
 
+  // A line is never broken if it begins with one of these, as Fortran's `include "` lines do.
+  // Blanks are ignored, both in the line and here.
+  unbroken_starts: List<Mark> = [],
+
   // The escape sequences that count outside literals, as in iCalendar or a shell.
   escapes: List<Escape> = [],
 
@@ -35,7 +39,7 @@ pub data Format {
   separators: AsciiSet = ascii_set(","),
   operators: AsciiSet = ascii_set(""),
 
-  // Whether the letters that open a literal or a comment may be in either case.
+  // Whether the letters that open a literal, a comment or an unbroken line may be in either case.
   ignores_case: Bool = false,
 }
 

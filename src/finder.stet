@@ -12,6 +12,7 @@ pub data Candidate { at: Size, context: Context, cost: Cost }
 pub type Finder {
   lexer: read Lexer,
   text: Str,
+  is_unbroken: Bool,
   reach: Reach,
   extents: List<Extent>,
   pub readonly cursor: Cursor,
@@ -37,7 +38,8 @@ pub fn Finder.new(lexer: Lexer, logical: LogicalLine) -> Finder {
   cursor = Cursor { context: logical.context }
   reach = reach_of(lexer, logical)
   extents = reopened.extents(lexer, logical)
-  Finder { lexer, text: logical.text, reach, extents, cursor }
+  is_unbroken = logical.context == :code and lexer.is_unbroken(logical.text)
+  Finder { lexer, text: logical.text, is_unbroken, reach, extents, cursor }
 }
 
 // A break has to have code on both sides of it. In Python's indentation it would change the block,
@@ -157,7 +159,7 @@ fn Finder.pass(edit self, next: Cursor) {
 // Returns the cost of a break at `here`, or none if there can't be one. `next` is one unit later.
 fn Finder.cost_between(self, here: Cursor, next: Cursor) -> Cost? {
   format = @lexer.format
-  if here.at < @earliest { return none }
+  if @is_unbroken or here.at < @earliest { return none }
   if not @marks_can_go(here.at) or not @context_allows(here) { return none }
 
   // A carriage return just before the break would be read as part of the line ending.

@@ -150,6 +150,22 @@ pub fn Lexer.blank_opens_comment(self, text: [u8], cursor: Cursor) -> Bool {
   })
 }
 
+// Whether a line of code has one of the format's `unbroken_starts`.
+pub fn Lexer.is_unbroken(self, line: Str) -> Bool {
+  @format.unbroken_starts.any(start => {
+    var rest = line.trim_prefix(byte_order_mark).bytes
+    for byte in start.bytes {
+      if blanks.has(byte) { continue }
+
+      rest = rest.trim_start_chars(blanks)
+      if not @opens(rest, [byte]) { return false }
+      rest = rest[1..]
+    }
+
+    true
+  })
+}
+
 // Whether a continuation mark counts as one in this context.
 pub fn Lexer.honors_marks(self, context: Context) -> Bool {
   match context {
