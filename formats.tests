@@ -15,6 +15,12 @@ test "C" {
   expect rejoin("// a\\\\\nb", c(80)).text == `// a\b`
 }
 
+test "a trigraph isn't broken" { expect folded(c(10), `"abcdef??!"`) == `"abcdef\|??!"` }
+
+test "Python's bytes have no escapes for Unicode" {
+  expect folded(python(16), `b"\N{aaaa bbbb cccc}"`) == `b"\N{aaaa " \|    b"bbbb " \|    b"cccc}"`
+}
+
 test "Python" {
   expect folded(python(24), "total = price(item, 2) + tax(region, rate)")
     == `total = price(item, 2) \|    + tax(region, rate)`
