@@ -31,6 +31,7 @@ pub data Dialect {
 
 const plain = "z|z| |,|(|é|😀"
 const backslashed = plain + `|\"|\\|\101|\x7f|\u00e9`
+const trigraphs = "??=|??/|??'|??(|??)|??!|??<|??>|??-"
 const fields = `{x}|{a, b}|{d['}']}|{x:>{w}}|{x:'^9}|{{|}}`
 
 // Python 3.12's fields, which hold f-strings with any quotes, down to a string of one awkward sign.
@@ -91,7 +92,10 @@ pub fn dialects(limit: Size) -> List<Dialect> {
       word_units: `z|z|_|é|\u00e9`,
       splits_tokens: true,
       has_operators: true,
-      quotings: [Quoting { open: `"`, close: `"`, units: backslashed, marks: splice }],
+      quotings: [
+        Quoting { open: `"`, close: `"`, units: backslashed, marks: splice },
+        Quoting { open: `"`, close: `"`, units: "z|?|{trigraphs}", marks: splice },
+      ],
     },
     Dialect {
       format: formats.python(limit),
@@ -102,6 +106,7 @@ pub fn dialects(limit: Size) -> List<Dialect> {
         python_string(`"`, `"`, backslashed + `|\N{EM DASH}`),
         python_string(`f"`, `"`, "{backslashed}|{fields}|{fields}"),
         python_string(`f"`, `"`, "z| |".repeat(99) + nested_fields),
+        python_string(`b"`, `"`, `z|\\|\101|\x7f|\N|{|\u|\U|e|e`),
         python_string("rb'''", "'''", `z| |"|\'|\\|\d`),
       ],
     },
