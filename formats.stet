@@ -14,10 +14,12 @@ fn hex(lead: Str, max: Size?) -> Escape {
 }
 
 // A backslash and a line ending vanish anywhere in C, so a string is continued in place. That works
-// even where adjacent literals wouldn't, as in `#include`. C++'s raw strings aren't known.
+// even where adjacent literals wouldn't, as in `#include`. C++'s raw strings and the `'` between
+// digits aren't known. A trigraph is kept whole outside comments, but isn't read as its character.
 pub fn c(limit: Positive) -> Format {
-  named_chars = [hex(`\u`, 4), hex(`\U`, 8)]
-  escapes: List<Escape> = [backslashed, octal, hex(`\x`, none), named_chars[0], named_chars[1]]
+  trigraphs = "=/'()!<>-".char_list().map(last => Escape.exact("??{last}"))
+  named_chars = trigraphs + [hex(`\u`, 4), hex(`\U`, 8)]
+  escapes = named_chars + [backslashed, octal, hex(`\x`, none)]
   Format {
     limit,
     continuation: :trailing(Trailing { mark: `\`, splits_tokens: true, can_be_escaped: false }),
@@ -68,9 +70,10 @@ fn python_literal(prefix: Str, quote: Str) -> Literal {
     escapes = [:run(Run { lead: `\`, chars: escapable, max: 1 }), :exact(`{{`), :exact("}}")]
   }
 
-  if not is_raw {
+  if not is_raw { escapes.extend([octal, hex(`\x`, 2)]) }
+  if not is_raw and not prefix.has('b') {
     name = ascii_set_where(byte => byte.is_letter() or byte.is_digit() or byte is ' ' | '-')
-    escapes.extend([octal, hex(`\x`, 2), hex(`\u`, 4), hex(`\U`, 8)])
+    escapes.extend([hex(`\u`, 4), hex(`\U`, 8)])
     escapes.push(:run(Run { lead: `\N{`, chars: name, close: "}" }))
   }
 

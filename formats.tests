@@ -18,7 +18,7 @@ test "C" {
 test "a trigraph isn't broken" { expect folded(c(10), `"abcdef??!"`) == `"abcdef\|??!"` }
 
 test "Python's bytes have no escapes for Unicode" {
-  expect folded(python(16), `b"\N{aaaa bbbb cccc}"`) == `b"\N{aaaa " \|    b"bbbb " \|    b"cccc}"`
+  expect folded(python(16), `b"\N{aaaa bbbb cccc}"`) == `b"\N{aaaa bbb" \|    b"b cccc}"`
 }
 
 test "Python" {

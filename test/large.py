@@ -14,7 +14,7 @@ cases = [
     ("python", 79, '"' + "a b\\n" * count + '"'),
     ("python", 79, '"a" ' * count + "z"),
     ("python", 79, 'f"{' + "\\'" * count + '}"' + long_line, "refused"),
-    ("python", 3 * count, 'b"\\N{' + "a" * 2 * count + "\\\n" * 2 * count + '"\n' + "y, " * 2 * count),
+    ("python", 3 * count, '"\\N{' + "a" * 2 * count + "\\\n" * 2 * count + '"\n' + "y, " * 2 * count),
     ("python", 79, '"' + "a b\\\n" * count + '"' + long_line),
     ("python", 79, 'f"{\n' * count + '}"\n' * count + long_line),
     ("python", 79, 'f"{' * count + long_line, "refused"),
