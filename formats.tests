@@ -76,6 +76,11 @@ test "a break in Python's indentation stays" {
   expect folded(python(20), `  \|        a`) == `  \|        a`
 }
 
+test "a form feed is part of Python's indentation" {
+  expect fold("\u{c}        abcdefghijk", python(16)) fails :too_long(_)
+  expect rejoin("\u{c}  \\\n    a", python(16)).text == "\u{c}  \\\n    a"
+}
+
 test "rejoining doesn't leave a backslash to comment out the next line of C" {
   expect folded(c(10), `// a\\||b`) == `// a\\||b`
 }
