@@ -100,6 +100,7 @@ check("abcstep+=ab", 9)
 first, count = map(int, sys.argv[1:] or [0, 1500])
 for seed in range(first, first + count):
     rng = random.Random(seed)
-    text = f"if a:\n  {draw_statement(rng)}\n  {draw_statement(rng)}\n"
+    indent = rng.choice(["  ", "  ", "\t", "\f  ", " \f "])
+    text = f"if a:\n{indent}{draw_statement(rng)}\n{indent}{draw_statement(rng)}\n"
     text = continue_by_hand(rng, text + last_line)
     check(text.replace("\n", rng.choice(["\n", "\r\n"])), rng.randrange(46, 60))
