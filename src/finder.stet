@@ -1,7 +1,9 @@
 // Finds the places where a logical line may be broken, and says what each would cost a reader.
 
 import ./declarations { Format }
-import ./lexer { Context, Cursor, Kind, Lexer, blanks, byte_order_mark, is_gap, is_spacing }
+import ./lexer {
+  Context, Cursor, Kind, Lexer, blanks, byte_order_mark, indentation, is_gap, is_spacing,
+}
 import ./planner { Cost }
 import ./reader { LogicalLine, Piece }
 import ./reopened { Extent }
@@ -51,7 +53,7 @@ fn reach_of(lexer: Lexer, logical: LogicalLine) -> Reach {
   var cursor = Cursor { context: logical.context }, reach = Reach { first: text.size, last: 0 }
   while cursor.at < text.size {
     next = lexer.step(text, cursor)
-    if not is_spacing(cursor.context, next) {
+    if not is_spacing(cursor.context, next) and not indentation.has(text[cursor.at]) {
       reach = Reach { first: min(reach.first, next.at), last: cursor.at }
     }
 

@@ -4,6 +4,7 @@
 import ./declarations { Comment, Escape, Format, Interpolation, Literal }
 
 pub const blanks = ascii_set(" \t")
+pub const indentation = ascii_set(" \t\u{c}")  // Python allows a form feed in it.
 pub const byte_order_mark = "\u{feff}"
 
 const decimal_chars = ascii_set("0123456789._")

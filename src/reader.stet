@@ -1,7 +1,7 @@
 // Reads physical lines as logical ones, by taking out the continuation marks.
 
 import ./declarations { Column, Trailing }
-import ./lexer { Context, Cursor, Lexer, blanks, is_gap }
+import ./lexer { Context, Cursor, Lexer, blanks, indentation, is_gap }
 import ./physical { Line }
 import ./reopened
 
@@ -189,7 +189,7 @@ fn Reader.divider(self, logical: LogicalLine, scan: Scan, rest: [u8], trailing: 
 
   if scan.cursor.context == :code {
     // The next line's blanks would become part of the indentation.
-    is_indentation = logical.pieces.size == 1 and text.skip(0, blanks) >= scan.cursor.at
+    is_indentation = logical.pieces.size == 1 and text.skip(0, indentation) >= scan.cursor.at
     return if is_indentation { none } else { "" }
   }
 
