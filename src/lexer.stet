@@ -45,6 +45,9 @@ pub type Lexer {
   kinds: [Kind; 256],
   may_open: [Bool; 256],
   may_escape: [Bool; 256],
+
+  // The indexes of the literals whose openers begin with each byte, in lower case.
+  literals_by_byte: List<List<Size>>,
 }
 
 pub fn Lexer.new(format: Format) -> Lexer {
@@ -56,7 +59,20 @@ pub fn Lexer.new(format: Format) -> Lexer {
   var may_escape = [false; 256]
   allow_escapes(edit may_escape, format.escapes)
   for literal in format.literals { allow_escapes(edit may_escape, literal.escapes) }
-  Lexer { format, longest_delimiter: longest_delimiter(format), kinds, may_open, may_escape }
+
+  var literals_by_byte = List.filled(256, List<Size>())
+  for index, literal in format.literals {
+    literals_by_byte[literal.open[0].lower_ascii()].push(index)
+  }
+
+  Lexer {
+    format,
+    longest_delimiter: longest_delimiter(format),
+    kinds,
+    may_open,
+    may_escape,
+    literals_by_byte,
+  }
 }
 
 fn longest_delimiter(format: Format) -> Size {
@@ -226,7 +242,8 @@ fn Lexer.step_over_opener(self, text: [u8], cursor: Cursor) -> Cursor? {
 
   rest = text[cursor.at..]
   var size = 0, context = Context.code
-  for index, literal in @format.literals {
+  for index in @literals_by_byte[rest[0].lower_ascii()] {
+    literal = @format.literals[index]
     if literal.open.size > size and @opens(rest, literal.open) {
       (size, context) = (literal.open.size, :literal(index))
     }
