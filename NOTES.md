@@ -8,6 +8,16 @@
 - In rule 5, is "the format" the real language or its declaration? It's taken to be the declaration.
   Python allows a break in `a.b`, in `f(` and between two strings that touch, but no gap is declared
   there, so a stretch of those that's longer than a line is refused.
+- Should Fortran's other limits on continuing a line lead to a refusal? A fixed-form END statement is
+  continued like any other, a first card may be left with only `END`, and continuation lines aren't
+  counted. The standard forbids the first two and caps the count, but a refusal would stop users of
+  compilers that don't mind.
+- Should a line with a Hollerith constant be refused? They aren't known, so a fixed-form break inside
+  one pads its value. Telling them from other code would take a new kind of declaration.
+- Should a `:reopened` literal be split in a `:leading_space(:kept)` format? That would take a blank
+  that isn't in the text, so a literal that's too long for a line is refused there.
+- Should a comment after a mark be moved to a line of its own? Rejoining does that, so in Fortran one
+  that begins with `!$` becomes an OpenMP line. The alternative is to keep the break.
 
 ## Rules that must always hold
 1. No line that I get back is longer than my limit, marks included. If that can't be done, I'm
@@ -21,7 +31,8 @@
 
 ## Other rules
 - The input may have continued lines already. Their marks stay, and only the overlong physical lines
-  get more breaks.
+  get more breaks. The quotes and joining text of a split literal count as marks, so no break goes
+  among them, even if the string has to be split again instead.
 - If several lines can't be made to fit, the refusal names the first.
 - A break copies its line's ending, or that of the line before. A text with no ending at all gets
   the format's `ending`. A byte order mark counts toward the first line.
@@ -43,6 +54,7 @@
   C comment would be left ending with a backslash.
 - A trailing mark with no line after it is kept as text. An empty line is never continued by a
   leading space or a column's mark.
+- Rejoining pads a first line that ends before a mark's column, such as a lone Fortran label.
 - Where short lines are padded, as in fixed-form Fortran, a string is refused if no layout keeps its
   doubled quotes and multibyte characters off the margin.
 - If a format's marks combine with its other syntax, as a mark `-` would with comments that open

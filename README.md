@@ -37,8 +37,8 @@ marks, but not the LF or CR LF.
 
 Breaks go in gaps between tokens, at shallow nesting, and best of all after a comma. A string is
 split only if gaps won't do, and a token only as a last resort, where the format allows it. Time
-grows in step with the text. Memory is about ten times the text, plus 50 to 100 bytes for each byte
-of its longest line.
+grows in step with the text. Memory is about ten times the text, plus up to 200 bytes for each line
+and 50 to 100 for each byte of the longest.
 
 ## Formats
 formats.stet has `c`, `python`, `fortran_free`, `fortran_fixed`, `icalendar` and `mail_headers`, and
@@ -91,7 +91,8 @@ above, and demo/filter folds or rejoins standard input.
 - `position_at` returns none only for an offset outside the text. That its answer is right is only
   tested.
 
-Nothing proves that a call never panics. Many indexes and slices are checked at run time.
+Nothing proves that a text with an overlong line is ever accepted, that `rejoin` reads a text rightly,
+or that a call never panics. Many indexes and slices are checked at run time.
 
 **Checked on every call of `fold` that breaks a line**
 - The result rejoins to exactly the same bytes as the input does, or else it's refused. This uses
@@ -105,15 +106,17 @@ Nothing proves that a call never panics. Many indexes and slices are checked at 
 
   | Format | Reader |
   |-|-|
-  | Python | Python's own parser. The tests use no syntax newer than 3.11's |
+  | Python | Python's own parser, on syntax no newer than 3.11's |
   | C | gcc's preprocessor |
   | Both Fortrans, iCalendar, mail | Small ones in tests/, written from the standards. Python's mail parser also reads one sample |
   | A join by an operator | A small Basic in tests/, which works out each expression's value |
+  | Drawn comment openers, closers and escapes | Small ones in tests/ |
 
-  Fortran and iCalendar haven't been tried on anyone else's reader.
+  Fortran, iCalendar and Python 3.12's nested f-strings haven't been tried on anyone else's reader.
 - No break falls inside an escape, a doubled quote or an interpolation.
 - A line is refused only if it can't be made to fit, and a string or a token is split only if gaps
   won't do. Drawn lines are compared with a plain search over the places that their format allows.
   For mail only the refusals are compared, and only there are the lines continued already.
 - The cheapest breaks are chosen.
 - `position_at` and `position_of` lead each byte back to its line and column, in every kind of format.
+- No call panics, even on drawn formats whose marks clash.

@@ -120,6 +120,7 @@ pub data Join {
 
   // A literal isn't split if it comes after, or before, one of these characters. They're for what
   // binds tighter than the join, since in `"ab" + "cd".size` the `.size` gets only the last part.
+  // Only the literal's own logical line is searched for them.
   not_after: Fragment = "",
   not_before: Fragment = "",
 
