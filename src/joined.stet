@@ -50,7 +50,7 @@ fn Joined.move_byte_order_mark(edit self, edit first: LogicalLine) {
   size = byte_order_mark.size
   @text.add(byte_order_mark)
   @origins.push(Origin { at: 0, size, start: Position { line: 1, column: 1, offset: 0 } })
-  first.text = first.text[size..]
+  first.text = copy first.text[size..]
   first.pieces[0].from = size
   for edit piece in first.pieces[1..] { piece.at -= size }
 }

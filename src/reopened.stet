@@ -30,6 +30,8 @@ pub fn extents(lexer: Lexer, logical: LogicalLine) -> List<Extent> {
   var cursor = Cursor { context: logical.context }
   var before: Neighbor = if logical.context == :code { :nothing } else { :unseen }
   while cursor.at < text.size {
+    decreases text.size - cursor.at
+
     (start, context) = (cursor.at, cursor.context)
     if literal_of(cursor.context) is none { cursor = lexer.step(text, cursor) }
     literal = literal_of(cursor.context) else {
@@ -113,8 +115,7 @@ pub fn merge(lexer: Lexer, edit logical: LogicalLine) {
   literals = extents(lexer, logical)
   var seams = List<(Size, Size)>(), ahead = List<u8>()
 
-  // This goes backward, so that `ahead` can be how `right` begins once later literals are merged
-  // in.
+  // This goes backward, so that `ahead` is how `right` begins with later literals merged in.
   for i in reverse 1..literals.size {
     (left, right) = (literals[i - 1], literals[i])
     index = logical.pieces.partition_point(piece => piece.at <= right.start) - 1
