@@ -94,6 +94,8 @@ pub fn Output.break_line(edit self, plan: [Break], seams: [Seam], ending: Ending
   var head: Str = ""
   for i in 1..plan.size - 1 {
     invariant head.size <= plan[i - 1].head
+
+    // Each part is written as a whole line, so the next one starts with all of the limit.
     invariant all_fit(@text, @limit) and begins_line(@text, @text.size)
 
     seam = seams[plan[i].seam]
