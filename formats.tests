@@ -1,4 +1,4 @@
-import ./linefold { fold, rejoin }
+import ./linefold { Position, fold, rejoin }
 
 // In these tests, | stands for a line ending. Each folded text also has to rejoin to its source.
 fn folded(format: Format, source: Str) -> Text {
@@ -6,6 +6,10 @@ fn folded(format: Format, source: Str) -> Text {
   result = fold(text, format)
   if rejoin(result, format).text != text { panic("it didn't rejoin") }
   result.replace("\r\n", "|").replace("\n", "|")
+}
+
+fn rejoined(format: Format, source: Str) -> Text {
+  rejoin(source.replace("|", "\n"), format).text.replace("\n", "|")
 }
 
 test "C" {
@@ -115,6 +119,36 @@ test "fixed-form Fortran" {
 
 test "a statement stays out of the margin if its first card has only a label" {
   expect rejoin("   10\n     &CONTINUE", fortran_fixed()).text == "   10 CONTINUE"
+}
+
+test "a break stays if it has an OpenMP comment in it" {
+  free = each("x = a + &|!$ & n + &|  b|", "x = a + & !$ cost|  b|")
+  expect rejoined(fortran_free(), free) == free
+
+  fixed = "      x = a +|{each("C", "c", "*", "!")}$   &  n +|     &  b|"
+  expect rejoined(fortran_fixed(), fixed) == fixed
+  expect rejoined(fortran_free(), "x = a + & ! cost|  b|") == "! cost|x = a + b|"
+}
+
+test "a break stays if it has a preprocessor line in it, and the others go" {
+  joined = rejoin("call f(a, &\n#ifdef X\n  b, &\n  c, &\n#endif\n  d)\n", fortran_free())
+  expect joined.text == "call f(a, &\n#ifdef X\n  b, c, &\n#endif\n  d)\n"
+  expect joined.position_of(3, 6) is some(at) and (at.line, at.column) == (4, 3)
+
+  fixed = "      call f(a,|#ifdef X|     &  b,|#endif|     &  c)|"
+  expect rejoined(fortran_fixed(), fixed) == fixed
+}
+
+test "a # in column 6 is a mark" {
+  expect rejoined(fortran_fixed(), "      x = a +|     #b|") == "      x = a +b|"
+}
+
+test "a preprocessor line includes the lines that its backslashes add" {
+  define = `#define F(a) \|  a + first_term + second_term + c|`
+  expect folded(fortran_free(30), define) fails :too_long(Position { line: 2, .. })
+
+  source = `#define F \|     & a &|     & b|`
+  expect rejoined(each(fortran_free(), fortran_fixed()), source) == source
 }
 
 test "iCalendar" {
