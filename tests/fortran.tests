@@ -24,7 +24,7 @@ fn ends_in_string(statement: Str) -> Bool {
 fn is_commentary(text: Str) -> Bool { text.is_blank() or text.trim().starts_with("!") }
 
 // Fortran 2018, 6.3.2.4. It returns the tokens, with a ; after each statement.
-fn read_free_form(text: Str) -> List<Text>? {
+pub fn read_free_form(text: Str) -> List<Text>? {
   var tokens = List<Text>(), statement = "", quote: u8? = none, is_continued = false
   for line in text.lines() {
     if is_commentary(line) { continue }
@@ -52,7 +52,7 @@ fn read_free_form(text: Str) -> List<Text>? {
 
 // Fortran 2018, 6.3.3. It returns each statement with its label, and with no blanks outside
 // strings.
-fn read_fixed_form(text: Str, width: Int) -> List<Text>? {
+pub fn read_fixed_form(text: Str, width: Int) -> List<Text>? {
   var statements = List<Text>(), quote: u8? = none
   for line in text.lines() {
     card = line + " ".repeat(width - line.size)

@@ -1,0 +1,191 @@
+// Draws Fortran with preprocessor lines and OpenMP comments, in and around its statements.
+
+import random { Rng }
+import ../formats
+import ../linefold { Format, fold, rejoin }
+import ./drawing { check_meaning, one_of, some_of }
+import ./fortran { read_fixed_form, read_free_form }
+
+// Returns what a compiler's first pass leaves, if the macros that are defined are these letters.
+fn preprocessed(text: Str, macros: Str, has_openmp: Bool, is_fixed: Bool) -> Text {
+  var left = "", branches = List<Bool>(), is_added = false
+  for line in text.lines() {
+    start = line.trim()
+    is_directive = start.starts_with("#") and not (is_fixed and line.find('#') == 5)
+    if is_directive and not is_added {
+      match start[1..].words().list() {
+        ["ifdef", name] => branches.push(macros.contains(name))
+        ["else"] => branches[branches.size - 1] = not branches[branches.size - 1]
+        ["endif"] => _ = branches.pop()
+        else => {}
+      }
+    }
+
+    if is_directive or is_added {
+      is_added = start.ends_with(`\`)
+    } else if not branches.has(false) {
+      code = if is_fixed { line } else { line.trim_start() }
+      is_enabled = has_openmp and code.first_bytes(2) is "!$" | "C$" | "c$" | "*$"
+      left.add(if is_enabled { "  {code[2..]}\n" } else { "{line}\n" })
+    }
+  }
+
+  left
+}
+
+// What a line begins or ends in.
+type Spot = between_statements | code | string
+
+type Program {
+  is_fixed: Bool,
+  width: Size,
+  rng: Rng,
+  text: Text = "",
+
+  // Where the last code ended, and whether there has been a directive since.
+  code_end: Size = 0,
+  has_directive: Bool = false,
+
+  // What rejoining has to leave: these breaks, and this many lines of code.
+  kept_breaks: List<Text> = [],
+  joined_lines: Size = 0,
+}
+
+fn Program.format(self) -> Format {
+  if @is_fixed { formats.fortran_fixed(@width) } else { formats.fortran_free(@width) }
+}
+
+fn Program.pick(edit self, choices: Str) -> Text { one_of(edit @rng, choices) }
+
+fn Program.draw_margin(edit self, from: Spot) -> Text {
+  @pick(match (@is_fixed, from) {
+    (_, :between_statements) => "      "
+    (true, _) => "     &|     #|     !|     '"
+    (false, :code) => "  |  &|      "
+    (false, :string) => "&|  &"
+  })
+}
+
+fn Program.draw_code(edit self, from: Spot, to: Spot) -> Text {
+  content = "s" + some_of(edit @rng, `a|bc| |!|!$|#|&s|"`, 20).join("")
+  if from == :string and to == :string and @rng.below(2) == 0 { return content }
+
+  start = match from {
+    :between_statements => "x = "
+    :code => ""
+    :string => content + "', "
+  }
+
+  terms = some_of(edit @rng, "a, |a_long_name, |15 + |'a!b', ", 6).join("")
+  start + terms + (if to == :string { "'" + content } else { "z," })
+}
+
+fn Program.add_code(edit self, from: Spot, to: Spot) {
+  @text.add(@draw_margin(from))
+  if @has_directive and from != :between_statements { @kept_breaks.push(@text[@code_end..]) }
+  if @has_directive or from == :between_statements { @joined_lines += 1 }
+
+  @text.add(@draw_code(from, to))
+  @code_end = @text.size
+  if not @is_fixed and to != :between_statements { @text.add(@pick("&|& ")) }
+
+  comment = if to == :string { "" } else { @pick("||||! $'|!$ c") }
+  @has_directive = comment.starts_with("!$")
+  @text.add(comment + @pick("\n|\n|\r\n|\n\n|\n ! it's &\n"))
+}
+
+// Each line that a backslash adds has an @, so that it can be told from code.
+const definitions =
+  "#undef A|  # error it's &|#define A \\\n     &@ &|#define A \\ \n! @\\\n @ '|#define A \\\n"
+
+fn Program.add_directive(edit self, line: Str) {
+  @text.add(line + @pick("\n|\r\n"))
+  @has_directive = true
+}
+
+fn Program.add_openmp(edit self, spot: Spot) {
+  sentinel = @pick(if @is_fixed { "!$|C$|c$|*$" } else { "!$|  !$" })
+  code = if spot == :between_statements { " y = 1" } else if @is_fixed { "&n," } else { "&n,&" }
+  @add_directive("{sentinel}   {code}")
+}
+
+fn Program.add_lines(edit self, from: Spot, to: Spot, depth: Size) {
+  if depth == 0 or @rng.below(5) == 0 {
+    if @rng.below(6) == 0 { @add_directive(@pick(definitions)) }
+    if @rng.below(6) == 0 { @add_openmp(from) }
+    @add_code(from, to)
+  } else if from == to and @rng.below(3) == 0 {
+    @add_directive("#ifdef " + @pick("X|Y"))
+    @add_lines(from, to, depth - 1)
+    if @rng.below(2) == 0 {
+      @add_directive("#else")
+      @add_lines(from, to, depth - 1)
+    }
+
+    @add_directive("#endif")
+  } else {
+    middle = Spot.all[@rng.below(Spot.all.size)]
+    @add_lines(from, middle, depth - 1)
+    @add_lines(middle, to, depth - 1)
+  }
+}
+
+fn Program.new(seed: u64, is_fixed: Bool) -> Program {
+  var rng = random.new(seed)
+  var program = Program { is_fixed, width: 20 + rng.below(20), rng }
+  program.add_lines(:between_statements, :between_statements, 5)
+  program
+}
+
+// Returns the statements of each way to build a text, one way after another.
+fn Program.builds_of(self, text: Str) -> List<Text>? {
+  var builds = List<Text>()
+  for macros in ["", "X", "Y", "XY"] {
+    for has_openmp in [false, true] {
+      code = preprocessed(text, macros, has_openmp, @is_fixed)
+      statements = if @is_fixed { read_fixed_form(code, @width) } else { read_free_form(code) }
+      builds.push((try statements).join(" "))
+    }
+  }
+
+  builds
+}
+
+test "Fortran keeps its statements with any macros, and OpenMP on or off" (seed: u64) {
+  program = Program(seed, each(false, true))
+  check_meaning(program.text, program.format(), text => program.builds_of(text))
+}
+
+test "rejoining leaves each break that has a directive as written, and no other" (seed: u64) {
+  program = Program(seed, each(false, true))
+  joined = rejoin(program.text, program.format())
+  for kept in program.kept_breaks { expect joined.text.contains(kept) }
+
+  code = joined.text.lines().filter(line => {
+    is_card = program.is_fixed and line.skip(0, " ") == 5
+    is_aside = line.trim().get(0) is none | some('#' | '!' | 'C' | 'c' | '*')
+    not line.has('@') and (is_card or not is_aside)
+  })
+
+  expect code.size == program.joined_lines
+  for offset, byte in joined.text.bytes {
+    expect joined.position_at(offset) is some(at)
+      and (byte == ' ' or program.text[at.offset] == byte)
+  }
+}
+
+test "an overlong preprocessor line is refused wherever it stands" (seed: u64) {
+  program = Program(seed, each(false, true))
+  long = " a,".repeat(20)
+  for sign in ["@", " A"] {
+    text = program.text.replace(sign, sign + long)
+    if text.lines().find_where(line => line.contains(long)) is some(index) {
+      _ = fold(text, program.format()) catch e {
+        expect e is :too_long(at) and at.line == index + 1
+        continue
+      }
+
+      panic("it was folded: {[text]}")
+    }
+  }
+}
