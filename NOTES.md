@@ -16,8 +16,6 @@
   one pads its value. Telling them from other code would take a new kind of declaration.
 - Should a `:reopened` literal be split in a `:leading_space(:kept)` format? That would take a blank
   that isn't in the text, so a literal that's too long for a line is refused there.
-- Should a comment after a mark be moved to a line of its own? Rejoining does that, so in Fortran one
-  that begins with `!$` becomes an OpenMP line. The alternative is to keep the break.
 
 ## Rules that must always hold
 1. No line that I get back is longer than my limit, marks included. If that can't be done, I'm
@@ -52,6 +50,11 @@
 - Rejoining leaves a hand-written break in, with its mark, if taking it out would change the text.
   That's so in Python's indentation, between quotes that would add up to a triple quote, and where a
   C comment would be left ending with a backslash.
+- Rejoining leaves a Fortran break as written if it has an OpenMP comment in it, on its own line or
+  after code. That's one that begins with `!$`, or in fixed form `C$`, `c$` or `*$`. The comments of
+  the other breaks move in front of the whole statement.
+- If a fixed-form string runs into a break that stays, and its card is joined to the one before,
+  rejoining writes out the blanks that padded the card.
 - A trailing mark with no line after it is kept as text. An empty line is never continued by a
   leading space or a column's mark.
 - Rejoining pads a first line that ends before a mark's column, such as a lone Fortran label.

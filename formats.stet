@@ -3,7 +3,8 @@
 pub module
 
 import ./linefold {
-  Column, Comment, Escape, Format, Interpolation, Join, Literal, Positive, Run, Trailing,
+  Column, Comment, CommentStart, Escape, Format, Interpolation, Join, Literal, Positive, Run,
+  Trailing,
 }
 
 const backslashed = Escape.before_char(`\`)
@@ -101,7 +102,7 @@ pub fn fortran_free(limit: Positive = 132) -> Format {
       escapes: [:exact(quote + quote)],
       split: :in_place,
     }),
-    comments: [Comment { open: "!" }],
+    comments: fortran_comments("!", :anywhere),
     continues_past_comments: true,
     unbroken_starts: ["include '", `include "`, "#"],  // These lines aren't statements.
     separators: ascii_set(",;"),
@@ -119,12 +120,15 @@ pub fn fortran_fixed(limit: Positive = 72) -> Format {
   Format {
     ..fortran_free(limit),
     continuation: :column(column),
-    comments: [
-      Comment { open: "C", starts: :in_first_column },
-      Comment { open: "*", starts: :in_first_column },
-      Comment { open: "!" },
-    ],
+    comments: fortran_comments("C", :in_first_column)
+      + fortran_comments("*", :in_first_column)
+      + fortran_comments("!", :anywhere),
   }
+}
+
+// Returns an ordinary comment, and OpenMP's form of it.
+fn fortran_comments(open: Str, starts: CommentStart) -> List<Comment> {
+  [Comment { open, starts }, Comment { open: open + "$", starts, is_directive: true }]
 }
 
 // iCalendar (RFC 5545) and vCard (RFC 6350).

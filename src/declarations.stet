@@ -163,6 +163,10 @@ pub data Comment {
 
   // Whether the format's marks work inside it. If they don't, it's never broken.
   is_continued: Bool = false,
+
+  // Whether it may mean something where it stands, as OpenMP's `!$` does. Rejoining never moves it,
+  // and so leaves a break that has one in it as written.
+  is_directive: Bool = false,
 }
 
 // The first column is that of a logical line, or of any line if the format continues past comments.

@@ -3,7 +3,7 @@
 import ./declarations { Format }
 import ./lexer { Lexer, byte_order_mark }
 import ./physical { Line, Position }
-import ./reader { LogicalLine, Piece, Reader }
+import ./reader { LogicalLine, Reader }
 
 // A text with one line for each logical line.
 pub type Joined { pub readonly text: Text, line_starts: List<Size>, origins: List<Origin> }
@@ -34,12 +34,11 @@ fn Joined.add_group(edit self, source: Str, lines: [Line], edit group: List<Logi
   if @text.is_empty() and edit group.first() is some(first) { @move_byte_order_mark(edit first) }
   for logical in group {
     for aside in logical.asides {
-      piece = Piece { line: aside.line, from: aside.from, to: lines[aside.line].end, at: 0 }
-      @add_line(source, lines, source[piece.from..piece.to], [piece])
+      @add_source(source, lines, aside.line, aside.from, lines[aside.line].next)
     }
   }
 
-  for logical in group { @add_line(source, lines, logical.text, logical.pieces) }
+  for logical in group { @add_line(source, lines, logical) }
   group.clear()
 }
 
@@ -56,17 +55,45 @@ fn Joined.move_byte_order_mark(edit self, edit first: LogicalLine) {
 }
 
 // Adds a line, with the ending that its last piece has in the source.
-fn Joined.add_line(edit self, source: Str, lines: [Line], text: Str, pieces: [Piece]) {
-  for piece in pieces {
-    start = physical.position(lines, piece.line, piece.from)
-    @origins.push(Origin { at: @text.size + piece.at, size: piece.to - piece.from, start })
+fn Joined.add_line(edit self, source: Str, lines: [Line], logical: LogicalLine) {
+  for index, piece in logical.pieces {
+    line = lines[piece.line]
+    @add_source(source, lines, piece.line, piece.from, piece.to)
+    next = logical.pieces.get(index + 1) else {
+      @add_source(source, lines, piece.line, line.end, line.next)
+      return
+    }
+
+    if not next.keeps_break {
+      @text.add(logical.text[piece.end()..next.at])
+      continue
+    }
+
+    // A piece that has left its columns would be padded differently, so its padding is written out.
+    has_moved = index > 0 and not piece.keeps_break
+    if has_moved and piece.padding is some(size) { @text.add(" ".repeat(size)) }
+
+    for number in piece.line..=next.line {
+      (from, to) = (max(lines[number].start, piece.to), min(lines[number].next, next.from))
+      @add_source(source, lines, number, from, to)
+    }
+  }
+}
+
+// Adds the source's bytes from..to, which are on one line and may include its ending.
+fn Joined.add_source(edit self, source: Str, lines: [Line], line: Size, from: Size, to: Size) {
+  start = physical.position(lines, line, from)
+  if edit @origins.last() is some(last)
+      and last.start.line == start.line
+      and last.start.offset + last.size == from
+      and last.at + last.size == @text.size {
+    last.size += to - from
+  } else {
+    @origins.push(Origin { at: @text.size, size: to - from, start })
   }
 
-  last = lines[pieces[pieces.size - 1].line]
-  @origins[@origins.size - 1].size += last.next - last.end
-  @text.add(text)
-  @text.add(source[last.end..last.next])
-  if last.end < last.next { @line_starts.push(@text.size) }
+  @text.add(source[from..to])
+  if source[from..to].ends_with("\n") { @line_starts.push(@text.size) }
 }
 
 // Returns where the byte at this offset of `text` was in the physical lines. The end of the text

@@ -204,6 +204,14 @@ pub fn Lexer.is_line_comment(self, context: Context) -> Bool {
     and not @format.comments[index].is_continued
 }
 
+// Whether a comment, which may have blanks before it, is one that mustn't be moved.
+pub fn Lexer.is_directive(self, comment: Str) -> Bool {
+  start = comment.skip(0, blanks)
+  start < comment.size
+    and @step_to(comment, Cursor {}, start + 1).context is :comment(index)
+    and @format.comments[index].is_directive
+}
+
 // Returns the context that the next logical line begins in, if this one ends in `context`.
 pub fn Lexer.after_line_end(self, context: Context) -> Context {
   goes_on = match context {

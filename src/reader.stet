@@ -13,8 +13,11 @@ pub data Piece {
   to: Size,
   at: Size,
 
-  // Whether it's read as running to the limit, with spaces for any bytes that it lacks.
-  is_padded: Bool = false,
+  // If it's read as running to the limit, how many spaces it lacks.
+  padding: Size? = none,
+
+  // Whether rejoining leaves the break before it as written, with its marks and any other lines.
+  keeps_break: Bool = false,
 } where from <= to
 
 // Where the piece ends in the logical line.
@@ -27,7 +30,7 @@ pub data LogicalLine {
   text: Text = "",
   pieces: List<Piece> = [],
 
-  // The comments and blank lines that stood between the pieces, and aren't in `text`.
+  // The comments and blank lines that stood in the breaks that go. They aren't in `text`.
   asides: List<Aside> = [],
 
   // What the line begins inside, such as a literal that an earlier line opened.
@@ -67,15 +70,22 @@ pub Reader is Iterator {
   fn next(edit self) -> LogicalLine? {
     first = try @lines.get(@next_line)
     var logical = LogicalLine { context: @context }, scan = Scan(@context)
-    var index = @next_line, resumption = Resumption { from: first.start, is_spliced: true }
+    var index = @next_line
+    @append(edit logical, edit scan, index, Resumption { from: first.start, is_spliced: true })
     loop {
       decreases @lines.size - index
 
-      @append(edit logical, edit scan, index, resumption)
       following = @past_comment_lines(index, logical.context)
+      earlier_asides = logical.asides.size
       resumption = @continue_at(edit logical, edit scan, following) else break
       for line in index + 1..following {
         logical.asides.push(Aside { line, from: @lines[line].start })
+      }
+
+      @append(edit logical, edit scan, following, resumption)
+      if logical.asides[earlier_asides..].any(aside => @is_directive(aside)) {
+        logical.asides.truncate(earlier_asides)
+        logical.pieces[logical.pieces.size - 1].keeps_break = true
       }
 
       index = following
@@ -246,6 +256,10 @@ fn Reader.is_comment_line(self, index: Size) -> Bool {
   true
 }
 
+fn Reader.is_directive(self, aside: Aside) -> Bool {
+  @lexer.is_directive(@source[aside.from..@lines[aside.line].end])
+}
+
 // Returns where the logical line ends, leaving out a last comment that it may be continued past.
 fn Reader.code_end(self, logical: LogicalLine, scan: Scan) -> Size {
   text = logical.text
@@ -341,9 +355,9 @@ fn Reader.is_in_literal(self, text: [u8], scan: Scan, rest: [u8]) -> Bool {
 
 fn Reader.pad(self, edit logical: LogicalLine) {
   edit piece = logical.pieces[logical.pieces.size - 1]
-  piece.is_padded = true
-  missing = @lexer.format.limit - @lines[piece.line].size()
-  if missing > 0 { logical.text.add(" ".repeat(missing)) }
+  missing = max(@lexer.format.limit - @lines[piece.line].size(), 0)
+  piece.padding = missing
+  logical.text.add(" ".repeat(missing))
 }
 
 // Returns where the mark that continues the logical line begins, and lexes up to there.

@@ -141,7 +141,8 @@ pub fn merge(lexer: Lexer, edit logical: LogicalLine) {
 // Whether the break before the piece at `index` splits one literal into `left` and `right`.
 fn is_seam(lexer: Lexer, logical: LogicalLine, index: Size, left: Extent, right: Extent) -> Bool {
   (earlier, later) = (logical.pieces[index - 1], logical.pieces[index])
-  earlier.at <= left.close
+  not later.keeps_break
+    and earlier.at <= left.close
     and later.at == right.start
     and right.content <= later.end()
     and is_join(lexer, logical.text, left, right, earlier.end())

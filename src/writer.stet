@@ -105,7 +105,7 @@ fn Writer.break_lines(self, edit output: Output, logical: LogicalLine) {
     line = output.lines[piece.line]
     finder.enter(piece, output.source[line.start..piece.from])
     planner = @offer_breaks(edit finder, piece, line, output.limit)
-    plan = planner.finish(Break { at: line.end, must_fill: piece.is_padded }) else {
+    plan = planner.finish(Break { at: line.end, must_fill: piece.padding is not none }) else {
       stuck_at = max(planner.farthest(), piece.from)
       fail Refusal.too_long(physical.position(output.lines, piece.line, stuck_at))
     }
