@@ -26,6 +26,8 @@
 5. I'm refused only if the format gives no way to break the line, and a token or a string is split
    only if breaks between tokens won't do.
 6. A position in rejoined text leads me to the physical line and column that its byte came from.
+7. Folded or rejoined Fortran gives me the same statements as before, whichever macros I define, and
+   with OpenMP on or off.
 
 ## Other rules
 - The input may have continued lines already. Their marks stay, and only the overlong physical lines
@@ -50,9 +52,12 @@
 - Rejoining leaves a hand-written break in, with its mark, if taking it out would change the text.
   That's so in Python's indentation, between quotes that would add up to a triple quote, and where a
   C comment would be left ending with a backslash.
-- Rejoining leaves a Fortran break as written if it has an OpenMP comment in it, on its own line or
-  after code. That's one that begins with `!$`, or in fixed form `C$`, `c$` or `*$`. The comments of
-  the other breaks move in front of the whole statement.
+- A Fortran line is the preprocessor's if its first nonblank character is a `#` that isn't fixed
+  form's mark. So is each line that a trailing backslash adds to it, even if blanks follow the
+  backslash. Those are never broken, moved or joined, so an overlong one is refused.
+- Rejoining leaves a Fortran break as written if it has a preprocessor line or an OpenMP comment in
+  it. That comment begins with `!$`, or in fixed form `C$`, `c$` or `*$`, and may follow code. The
+  comments of the other breaks move in front of the whole statement.
 - If a fixed-form string runs into a break that stays, and its card is joined to the one before,
   rejoining writes out the blanks that padded the card.
 - A trailing mark with no line after it is kept as text. An empty line is never continued by a

@@ -90,8 +90,8 @@ fn python_literal(prefix: Str, quote: Str) -> Literal {
   }
 }
 
-// Free-form Fortran, as in a .f90 file. Hollerith constants aren't known, nor is a preprocessor
-// line that's continued or stands inside a statement. Continuation lines aren't counted.
+// Free-form Fortran, as in a .f90 file. Hollerith constants aren't known, and continuation lines
+// aren't counted.
 pub fn fortran_free(limit: Positive = 132) -> Format {
   Format {
     limit,
@@ -104,7 +104,8 @@ pub fn fortran_free(limit: Positive = 132) -> Format {
     }),
     comments: fortran_comments("!", :anywhere),
     continues_past_comments: true,
-    unbroken_starts: ["include '", `include "`, "#"],  // These lines aren't statements.
+    unbroken_starts: ["include '", `include "`],  // These lines aren't statements.
+    has_preprocessor: true,
     separators: ascii_set(",;"),
     operators: ascii_set("+-*/<>=:"),
     ignores_case: true,

@@ -28,6 +28,11 @@ pub data Format {
   // Blanks are ignored, both in the line and here.
   unbroken_starts: List<Mark> = [],
 
+  // Whether a C preprocessor runs before the marks are read, as it may for Fortran. Its lines begin
+  // with a `#` that isn't a column's mark, and go on past trailing backslashes. They're never
+  // broken, moved or joined, and rejoining leaves a break that has one in it as written.
+  has_preprocessor: Bool = false,
+
   // The escape sequences that count outside literals, as in iCalendar or a shell.
   escapes: List<Escape> = [],
 

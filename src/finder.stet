@@ -40,7 +40,8 @@ pub fn Finder.new(lexer: Lexer, logical: LogicalLine) -> Finder {
   cursor = Cursor { context: logical.context }
   reach = reach_of(lexer, logical)
   extents = reopened.extents(lexer, logical)
-  is_unbroken = logical.context == :code and lexer.is_unbroken(logical.text)
+  is_unbroken =
+    logical.is_unbroken or (logical.context == :code and lexer.is_unbroken(logical.text))
   Finder { lexer, text: logical.text, is_unbroken, reach, extents, cursor }
 }
 

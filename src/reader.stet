@@ -3,6 +3,7 @@
 import ./declarations { Column, Trailing }
 import ./lexer { Context, Cursor, Lexer, blanks, indentation, is_gap }
 import ./physical { Line }
+import ./preprocessor
 import ./reopened
 
 // What one physical line gives to a logical line: the bytes from..to of the source, which are at
@@ -38,6 +39,9 @@ pub data LogicalLine {
 
   // What it leaves open for the next line.
   next_context: Context = :code,
+
+  // Whether no break may be added to it.
+  is_unbroken: Bool = false,
 }
 
 pub fn LogicalLine.last_piece(self) -> Piece { @pieces[@pieces.size - 1] }
@@ -46,11 +50,12 @@ pub type Reader {
   source: Str,
   lines: [Line],
   lexer: read Lexer,
+  directives: List<Bool>,
   next_line: Size = 0,
   context: Context = :code,
 
-  // Where the last search past comment lines ended, so that no line is searched twice.
-  comments_end: Size = 0,
+  // Where the last search past asides ended, so that no line is searched twice.
+  asides_end: Size = 0,
 }
 
 // Where a continuation line's content begins, and whether it may finish a token of the line before.
@@ -63,7 +68,7 @@ data Resumption {
 }
 
 pub fn Reader.new(source: Str, lines: [Line], lexer: Lexer) -> Reader {
-  Reader { source, lines, lexer }
+  Reader { source, lines, lexer, directives: preprocessor.directives(source, lines, lexer.format) }
 }
 
 pub Reader is Iterator {
@@ -72,10 +77,15 @@ pub Reader is Iterator {
     var logical = LogicalLine { context: @context }, scan = Scan(@context)
     var index = @next_line
     @append(edit logical, edit scan, index, Resumption { from: first.start, is_spliced: true })
+    if @is_preprocessor_line(index) {
+      @next_line += 1
+      return LogicalLine { ..logical, next_context: @context, is_unbroken: true }
+    }
+
     loop {
       decreases @lines.size - index
 
-      following = @past_comment_lines(index, logical.context)
+      following = @past_asides(index, logical.context)
       earlier_asides = logical.asides.size
       resumption = @continue_at(edit logical, edit scan, following) else break
       for line in index + 1..following {
@@ -228,17 +238,23 @@ fn Reader.stays_apart(self, text: [u8], scan: Scan, divider: [u8], rest: [u8]) -
 
 // Returns the index of the line that may continue the one at `index`, whose logical line begins in
 // `context`. Inside a literal, a line may only look like a comment.
-fn Reader.past_comment_lines(edit self, index: Size, context: Context) -> Size {
+fn Reader.past_asides(edit self, index: Size, context: Context) -> Size {
   claim result > index
 
-  if not @lexer.format.continues_past_comments { return index + 1 }
-  if context == :code and @is_comment_line(index) { return index + 1 }
+  passes_comments = @lexer.format.continues_past_comments
+  if passes_comments and context == :code and @is_comment_line(index) { return index + 1 }
 
-  var following = max(index + 1, @comments_end)
-  while following < @lines.size and @is_comment_line(following) { following += 1 }
-  @comments_end = following
+  var following = max(index + 1, @asides_end)
+  while following < @lines.size
+      and (@is_preprocessor_line(following) or (passes_comments and @is_comment_line(following))) {
+    following += 1
+  }
+
+  @asides_end = following
   following
 }
+
+fn Reader.is_preprocessor_line(self, index: Size) -> Bool { @directives[index] }
 
 // Whether a line has nothing but blanks and a comment.
 fn Reader.is_comment_line(self, index: Size) -> Bool {
@@ -257,7 +273,8 @@ fn Reader.is_comment_line(self, index: Size) -> Bool {
 }
 
 fn Reader.is_directive(self, aside: Aside) -> Bool {
-  @lexer.is_directive(@source[aside.from..@lines[aside.line].end])
+  @is_preprocessor_line(aside.line)
+    or @lexer.is_directive(@source[aside.from..@lines[aside.line].end])
 }
 
 // Returns where the logical line ends, leaving out a last comment that it may be continued past.
@@ -298,6 +315,7 @@ fn Reader.continue_at(
 
   next = try @lines.get(index)
   if next.start == @source.size { return none }  // What follows the last ending isn't a line.
+  if @is_preprocessor_line(index) { return none }
 
   code_end = @code_end(logical, scan)
   resumption = match @lexer.format.continuation {
@@ -406,7 +424,7 @@ fn Reader.after_trailing_mark(
   Resumption { from: line.start + indent, is_spliced: false }
 }
 
-fn has_column_mark(line: Str, column: Column) -> Bool {
+pub fn has_column_mark(line: Str, column: Column) -> Bool {
   mark = line.get(column.number - 1) else return false
   (mark == column.mark or column.other_marks.has(mark))
     and line.bytes[..column.number - 1].all(byte => byte == ' ')

@@ -71,6 +71,7 @@ fn draw_comment(edit rng: Rng) -> Comment {
     close: if toss(edit rng) { draw_mark(edit rng) } else { none },
     starts: CommentStart.all[rng.below(CommentStart.all.size)],
     is_continued: toss(edit rng),
+    is_directive: toss(edit rng),
   }
 }
 
@@ -82,6 +83,7 @@ fn draw_format(edit rng: Rng) -> Format {
     comments: List.filled_by(rng.below(3), _ => draw_comment(edit rng)),
     continues_past_comments: toss(edit rng),
     unbroken_starts: [draw_mark(edit rng) + "#"],
+    has_preprocessor: toss(edit rng),
     escapes: draw_escapes(edit rng),
   }
 }

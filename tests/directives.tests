@@ -49,6 +49,10 @@ type Program {
   // What rejoining has to leave: these breaks, and this many lines of code.
   kept_breaks: List<Text> = [],
   joined_lines: Size = 0,
+
+  // The numbers of the cards that end in a string. It has to stay at the margin, so some have no
+  // layout.
+  open_cards: List<Size> = [],
 }
 
 fn Program.format(self) -> Format {
@@ -87,6 +91,7 @@ fn Program.add_code(edit self, from: Spot, to: Spot) {
 
   @text.add(@draw_code(from, to))
   @code_end = @text.size
+  if @is_fixed and to == :string { @open_cards.push(@text.count("\n") + 1) }
   if not @is_fixed and to != :between_statements { @text.add(@pick("&|& ")) }
 
   comment = if to == :string { "" } else { @pick("||||! $'|!$ c") }
@@ -153,7 +158,12 @@ fn Program.builds_of(self, text: Str) -> List<Text>? {
 
 test "Fortran keeps its statements with any macros, and OpenMP on or off" (seed: u64) {
   program = Program(seed, each(false, true))
-  check_meaning(program.text, program.format(), text => program.builds_of(text))
+  joined = rejoin(program.text, program.format())
+  expect program.builds_of(joined.text) == program.builds_of(program.text)
+
+  check_meaning(program.text, program.format(), text => program.builds_of(text)) catch e {
+    expect e is :too_long(at) and program.open_cards.has(at.line)
+  }
 }
 
 test "rejoining leaves each break that has a directive as written, and no other" (seed: u64) {
@@ -176,11 +186,12 @@ test "rejoining leaves each break that has a directive as written, and no other"
 
 test "an overlong preprocessor line is refused wherever it stands" (seed: u64) {
   program = Program(seed, each(false, true))
-  long = " a,".repeat(20)
+  format = Format { ..program.format(), limit: 200 }  // Every line of code fits.
+  long = " a,".repeat(70)
   for sign in ["@", " A"] {
     text = program.text.replace(sign, sign + long)
     if text.lines().find_where(line => line.contains(long)) is some(index) {
-      _ = fold(text, program.format()) catch e {
+      _ = fold(text, format) catch e {
         expect e is :too_long(at) and at.line == index + 1
         continue
       }
