@@ -151,6 +151,31 @@ test "a preprocessor line includes the lines that its backslashes add" {
   expect rejoined(each(fortran_free(), fortran_fixed()), source) == source
 }
 
+test "each branch of a conditional goes on with the string that was open before it" {
+  start = "s = 'a&|#if X|&b'|#{each("else", "elif Y")}|"
+  expect folded(fortran_free(20), start + "&c', d, e ! a comment|#endif")
+    == start + "&c', d, &|    &e ! a comment|#endif"
+  expect rejoined(fortran_free(), start + "&c! &|&d' & ! e &|&, f|#endif")
+    == "! e &|" + start + "&c! d' , f|#endif"
+}
+
+test "each branch of a conditional may open the same string" {
+  cards = "#ifdef X|      s = 'abcdefghijk|#else|      s = 'ab cdefghij|#endif|     &z'"
+  expect folded(fortran_fixed(20), cards) == cards.replace("s ", "s |     &")
+}
+
+test "a statement is left alone if it depends on the macros where its strings are" {
+  start = "s = 'a&|#ifdef X|&b', &|#endif|#ifndef X|&c', &|#endif|"
+  expect rejoined(fortran_free(), start + "&d, &|&e") == start + "&d, &|&e"
+  expect folded(fortran_free(16), start + "&d, e ! a comment") fails :too_long(Position {
+    line: 8,
+    ..,
+  })
+
+  expect folded(fortran_free(16), start + "&d|x = aaaaa + bbbbb")
+    == start + "&d|x = aaaaa + &|    &bbbbb"
+}
+
 test "iCalendar" {
   line = "SUMMARY:{"é".repeat(40)}"
   expect fold(line, icalendar()) == "SUMMARY:{"é".repeat(33)}\r\n {"é".repeat(7)}"
