@@ -8,14 +8,16 @@ import ./fortran { read_fixed_form, read_free_form }
 
 // Returns what a compiler's first pass leaves, if the macros that are defined are these letters.
 fn preprocessed(text: Str, macros: Str, has_openmp: Bool, is_fixed: Bool) -> Text {
-  var left = "", branches = List<Bool>(), is_added = false
+  // `branches` has the conditions so far of each conditional that's open.
+  var left = "", branches = List<List<Bool>>(), is_added = false
   for line in text.lines() {
     start = line.trim()
     is_directive = start.starts_with("#") and not (is_fixed and line.find('#') == 5)
     if is_directive and not is_added {
       match start[1..].words().list() {
-        ["ifdef", name] => branches.push(macros.contains(name))
-        ["else"] => branches[branches.size - 1] = not branches[branches.size - 1]
+        ["ifdef" | "if", name] => branches.push([macros.contains(name)])
+        ["elif", name] => branches[branches.size - 1].push(macros.contains(name))
+        ["else"] => branches[branches.size - 1].push(true)
         ["endif"] => _ = branches.pop()
         else => {}
       }
@@ -23,7 +25,7 @@ fn preprocessed(text: Str, macros: Str, has_openmp: Bool, is_fixed: Bool) -> Tex
 
     if is_directive or is_added {
       is_added = start.ends_with(`\`)
-    } else if not branches.has(false) {
+    } else if branches.all(conditions => conditions.find(true) == conditions.size - 1) {
       code = if is_fixed { line } else { line.trim_start() }
       is_enabled = has_openmp and code.first_bytes(2) is "!$" | "C$" | "c$" | "*$"
       left.add(if is_enabled { "  {code[2..]}\n" } else { "{line}\n" })
@@ -119,10 +121,15 @@ fn Program.add_lines(edit self, from: Spot, to: Spot, depth: Size) {
     if @rng.below(6) == 0 { @add_directive(@pick(definitions)) }
     if @rng.below(6) == 0 { @add_openmp(from) }
     @add_code(from, to)
-  } else if from == to and @rng.below(3) == 0 {
-    @add_directive("#ifdef " + @pick("X|Y"))
+  } else if @rng.below(3) == 0 {
+    @add_directive(@pick("#ifdef |#if |# if ") + @pick("X|Y"))
     @add_lines(from, to, depth - 1)
-    if @rng.below(2) == 0 {
+    if @rng.below(4) == 0 {
+      @add_directive("#elif " + @pick("X|Y"))
+      @add_lines(from, to, depth - 1)
+    }
+
+    if from != to or @rng.below(2) == 0 {
       @add_directive("#else")
       @add_lines(from, to, depth - 1)
     }
