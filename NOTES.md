@@ -58,6 +58,9 @@
 - Rejoining leaves a Fortran break as written if it has a preprocessor line or an OpenMP comment in
   it. That comment begins with `!$`, or in fixed form `C$`, `c$` or `*$`, and may follow code. The
   comments of the other breaks move in front of the whole statement.
+- Each branch of an `#if` goes on from what was open before it. Conditions aren't evaluated, so if
+  some ways through leave a string open and others don't, the statement that goes on from there keeps
+  all of its breaks, and an overlong line of it is refused.
 - If a fixed-form string runs into a break that stays, and its card is joined to the one before,
   rejoining writes out the blanks that padded the card.
 - A trailing mark with no line after it is kept as text. An empty line is never continued by a

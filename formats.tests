@@ -164,6 +164,12 @@ test "each branch of a conditional may open the same string" {
   expect folded(fortran_fixed(20), cards) == cards.replace("s ", "s |     &")
 }
 
+test "a card that's joined to the one before keeps its string's padding" {
+  rest = each("|#undef X|     &z'", "|#else|      s = 'c|#endif|     &z'")
+  expect rejoined(fortran_fixed(12), "#if X|      s =|     &'ab" + rest)
+    == "#if X|      s ='ab   " + rest
+}
+
 test "a statement is left alone if it depends on the macros where its strings are" {
   start = "s = 'a&|#ifdef X|&b', &|#endif|#ifndef X|&c', &|#endif|"
   expect rejoined(fortran_free(), start + "&d, &|&e") == start + "&d, &|&e"

@@ -57,14 +57,9 @@ fn Joined.move_byte_order_mark(edit self, edit first: LogicalLine) {
 // Adds a line, with the ending that its last piece has in the source.
 fn Joined.add_line(edit self, source: Str, lines: [Line], logical: LogicalLine) {
   for index, piece in logical.pieces {
-    line = lines[piece.line]
     @add_source(source, lines, piece.line, piece.from, piece.to)
-    next = logical.pieces.get(index + 1) else {
-      @add_source(source, lines, piece.line, line.end, line.next)
-      return
-    }
-
-    if not next.keeps_break {
+    following = logical.pieces.get(index + 1)
+    if following is some(next) and not next.keeps_break {
       @text.add(logical.text[piece.end()..next.at])
       continue
     }
@@ -73,9 +68,13 @@ fn Joined.add_line(edit self, source: Str, lines: [Line], logical: LogicalLine) 
     has_moved = index > 0 and not piece.keeps_break
     if has_moved and piece.padding is some(size) { @text.add(" ".repeat(size)) }
 
-    for number in piece.line..=next.line {
-      (from, to) = (max(lines[number].start, piece.to), min(lines[number].next, next.from))
-      @add_source(source, lines, number, from, to)
+    if following is some(next) {
+      for line in piece.line..=next.line {
+        (from, to) = (max(lines[line].start, piece.to), min(lines[line].next, next.from))
+        @add_source(source, lines, line, from, to)
+      }
+    } else {
+      @add_source(source, lines, piece.line, lines[piece.line].end, lines[piece.line].next)
     }
   }
 }

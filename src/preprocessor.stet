@@ -1,21 +1,27 @@
-// Finds the lines that a C preprocessor takes out before a format's marks are read.
+// Finds the lines that a C preprocessor takes out before a format's marks are read, and follows its
+// conditionals.
 
 import ./declarations { Format }
-import ./lexer { blanks, byte_order_mark }
+import ./lexer { Context, blanks, byte_order_mark }
 import ./physical { Line }
 import ./reader { has_column_mark }
 
-// Returns whether each line is the preprocessor's.
-pub fn directives(source: Str, lines: [Line], format: Format) -> List<Bool> {
-  var found = List.filled(lines.size, false), is_added = false
+// The kinds of preprocessor line. The first four are `#if` and its like, `#elif`, `#else` and
+// `#endif`.
+pub type Directive = first_branch | next_branch | last_branch | end_of_branches | other
+
+// Returns the kind of each line, which is none if it isn't the preprocessor's.
+pub fn directives(source: Str, lines: [Line], format: Format) -> List<Directive?> {
+  var found: List<Directive?> = List.filled(lines.size, none), is_added = false
   if not format.has_preprocessor { return found }
 
   for index, line in lines {
     text = source[line.start..line.end]
-    found[index] = is_added or begins_directive(text, format)
+    if not is_added and not begins_directive(text, format) { continue }
+    found[index] = if is_added { :other } else { kind_of(text) }
 
     // gcc goes on to the next line even if blanks follow the backslash.
-    is_added = found[index] and text.trim_end_chars(blanks).ends_with(`\`)
+    is_added = text.trim_end_chars(blanks).ends_with(`\`)
   }
 
   found
@@ -24,4 +30,75 @@ pub fn directives(source: Str, lines: [Line], format: Format) -> List<Bool> {
 fn begins_directive(line: Str, format: Format) -> Bool {
   line.trim_prefix(byte_order_mark).trim_start_chars(blanks).starts_with("#")
     and not (format.continuation is :column(column) and has_column_mark(line, column))
+}
+
+fn kind_of(line: Str) -> Directive {
+  rest = (line.cut('#').1 else panic("a directive has one")).trim_start_chars(blanks)
+  match rest[..rest.skip(0, letters)] {
+    "if" | "ifdef" | "ifndef" => :first_branch
+    "elif" | "elifdef" | "elifndef" => :next_branch
+    "else" => :last_branch
+    "endif" => :end_of_branches
+    else => :other
+  }
+}
+
+const letters = ascii_set_where(byte => byte.is_letter())
+
+// Whether a compiler that reads one line of code has also read the one above it.
+pub type Link = certain | possible | impossible
+
+// Returns the link between two lines of code that have these lines between them.
+pub fn link_across(between: [Directive?]) -> Link {
+  var link = Link.certain, depth: Size = 0
+  for directive in between {
+    match directive else continue {
+      :first_branch => depth += 1
+      :next_branch | :last_branch => if depth == 0 { link = :impossible }
+      :end_of_branches => if depth == 0 { link = :possible } else { depth -= 1 }
+      :other => {}
+    }
+  }
+
+  link
+}
+
+// The conditionals that are open. Here a context is none if it isn't known, as when it depends on
+// the macros.
+pub type Conditionals { open: List<Conditional> }
+
+// What each branch begins in, and what the finished ones ended in.
+data Conditional { start: Context?, ends: List<Context?> = [], has_else: Bool = false }
+
+pub fn Conditionals.new() -> Conditionals { Conditionals { open: [] } }
+
+// Returns the context after these lines, given the one in which the code above them ends.
+pub fn Conditionals.follow(edit self, between: [Directive?], before: Context?) -> Context? {
+  var context = before
+  for line in between {
+    directive = line else continue
+    match directive {
+      :first_branch => @open.push(Conditional { start: context })
+      :next_branch | :last_branch => {
+        var conditional = @pop_innermost()
+        conditional.ends.push(context)
+        conditional.has_else = directive == :last_branch
+        context = conditional.start
+        @open.push(conditional)
+      }
+      :end_of_branches => {
+        var conditional = @pop_innermost()
+        if not conditional.has_else { conditional.ends.push(conditional.start) }
+        if conditional.ends.any(end => end != context) { context = none }
+      }
+      :other => {}
+    }
+  }
+
+  context
+}
+
+// One that hasn't been seen was opened before the first line of code.
+fn Conditionals.pop_innermost(edit self) -> Conditional {
+  @open.pop() else Conditional { start: :code }
 }

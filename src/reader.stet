@@ -3,7 +3,7 @@
 import ./declarations { Column, Trailing }
 import ./lexer { Context, Cursor, Lexer, blanks, indentation, is_gap }
 import ./physical { Line }
-import ./preprocessor
+import ./preprocessor { Conditionals, Directive }
 import ./reopened
 
 // What one physical line gives to a logical line: the bytes from..to of the source, which are at
@@ -46,11 +46,18 @@ pub data LogicalLine {
 
 pub fn LogicalLine.last_piece(self) -> Piece { @pieces[@pieces.size - 1] }
 
+fn LogicalLine.leave_as_written(edit self) {
+  @is_unbroken = true
+  @asides.clear()
+  for edit piece in @pieces[1..] { piece.keeps_break = true }
+}
+
 pub type Reader {
   source: Str,
   lines: [Line],
   lexer: read Lexer,
-  directives: List<Bool>,
+  directives: List<Directive?>,
+  conditionals: Conditionals = Conditionals(),
   next_line: Size = 0,
   context: Context = :code,
 
@@ -63,7 +70,7 @@ data Resumption {
   from: Size,
   is_spliced: Bool,
 
-  // What stands in for a break inside a literal, to keep its two sides apart.
+  // What stands in for the break, if its two sides have to be kept apart.
   divider: Text = "",
 }
 
@@ -85,9 +92,15 @@ pub Reader is Iterator {
     loop {
       decreases @lines.size - index
 
+      unsearched = max(index + 1, @asides_end)
       following = @past_asides(index, logical.context)
       earlier_asides = logical.asides.size
-      resumption = @continue_at(edit logical, edit scan, following) else break
+      var resumed = @continue_at(edit logical, edit scan, following)
+      if scan.is_in_doubt or @has_preprocessor_line(unsearched, following) {
+        resumed = @follow_branches(edit logical, edit scan, following, resumed)
+      }
+
+      resumption = resumed else break
       for line in index + 1..following {
         logical.asides.push(Aside { line, from: @lines[line].start })
       }
@@ -102,6 +115,7 @@ pub Reader is Iterator {
     }
 
     scan.advance(@lexer, logical.text, logical.text.size)
+    if scan.is_in_doubt { logical.leave_as_written() }
     @context = scan.kept_break else @lexer.after_line_end(scan.cursor.context)
     logical.next_context = @context
     @next_line = index + 1
@@ -120,6 +134,9 @@ data Scan {
 
   // The context of a break that ends the logical line because it can't be taken out.
   kept_break: Context? = none,
+
+  // Whether a compiler may find other literals in the line than the lexer does.
+  is_in_doubt: Bool = false,
 }
 
 fn Scan.new(context: Context) -> Scan {
@@ -254,7 +271,11 @@ fn Reader.past_asides(edit self, index: Size, context: Context) -> Size {
   following
 }
 
-fn Reader.is_preprocessor_line(self, index: Size) -> Bool { @directives[index] }
+fn Reader.is_preprocessor_line(self, index: Size) -> Bool { @directives[index] is not none }
+
+fn Reader.has_preprocessor_line(self, from: Size, to: Size) -> Bool {
+  from < to and @directives[from..to].any(directive => directive is not none)
+}
 
 // Whether a line has nothing but blanks and a comment.
 fn Reader.is_comment_line(self, index: Size) -> Bool {
@@ -363,6 +384,59 @@ fn Reader.continue_at(
   Resumption { ..resumption, is_spliced: resumption.is_spliced or scan.cursor.context != :code }
 }
 
+// Corrects what `continue_at` made of the line at `index`, which a compiler may reach from another
+// branch of a conditional than the line above it. The break stays, so its divider is only for the
+// lexer.
+fn Reader.follow_branches(
+  edit self,
+  edit logical: LogicalLine,
+  edit scan: Scan,
+  index: Size,
+  resumed: Resumption?,
+) -> Resumption? {
+  claim if result is not none { resumed is not none or index < @lines.size }
+
+  code_end = @code_end(logical, scan)
+  scan.advance(@lexer, logical.text, code_end)
+  ended_in = scan.cursor.context
+
+  // Only a trailing mark's absence shows that a line isn't continued beyond the other branches.
+  has_ended = resumed is none and @lexer.format.continuation is :trailing(_)
+  before = if has_ended { @lexer.after_line_end(ended_in) } else { ended_in }
+  between = @directives[logical.last_piece().line + 1..index]
+  link = preprocessor.link_across(between)
+  after = @conditionals.follow(between, if scan.is_in_doubt { none } else { before })
+
+  var resumption = resumed else {
+    if @lexer.format.pads_literals() and ended_in is :literal(_) { @pad(edit logical) }
+
+    // If one branch has ended the statement, the next may still go on with it.
+    from = try @after_resume_mark(try @lines.get(index))
+    logical.cut(code_end, code_end)
+    Resumption { from, is_spliced: true }
+  }
+
+  context = after else {
+    scan.is_in_doubt = true
+    return resumption
+  }
+
+  // A quote that ends one branch isn't doubled by one that begins the next.
+  if link == :impossible and ended_in == :code {
+    logical.pieces[logical.pieces.size - 1].padding = none
+  }
+
+  if link != :certain { resumption.divider = @transition(ended_in, context) }
+  resumption
+}
+
+// Returns a text that ends any token or literal in one context, and leads into another.
+fn Reader.transition(self, from: Context, to: Context) -> Text {
+  close: Str = if from is :literal(index) { @lexer.format.literals[index].close } else { "" }
+  open: Str = if to is :literal(index) { @lexer.format.literals[index].open } else { "" }
+  "{close} {open}"
+}
+
 // A line that ends halfway through a doubled quote is inside its literal too.
 fn Reader.is_in_literal(self, text: [u8], scan: Scan, rest: [u8]) -> Bool {
   if scan.cursor.context is :literal(_) { return true }
@@ -406,13 +480,8 @@ fn Reader.after_trailing_mark(
   trailing: Trailing,
   context: Context,
 ) -> Resumption {
-  text = @source[line.start..line.end]
-  if not trailing.resume.is_empty() {
-    rest = text.trim_start_chars(blanks).strip_prefix(trailing.resume)
-    if rest is some(content) {
-      is_spliced = trailing.splits_tokens or context != :code
-      return Resumption { from: line.end - content.size, is_spliced }
-    }
+  if @after_resume_mark(line) is some(from) {
+    return Resumption { from, is_spliced: trailing.splits_tokens or context != :code }
   }
 
   if context != :code or trailing.splices_unmarked_lines() {
@@ -420,8 +489,17 @@ fn Reader.after_trailing_mark(
   }
 
   // Blanks beyond the format's own indent may have been in the logical line, so they stay.
-  indent = text.bytes.first_items(trailing.indent).skip(0, " ")
+  indent = @source[line.start..line.end].bytes.first_items(trailing.indent).skip(0, " ")
   Resumption { from: line.start + indent, is_spliced: false }
+}
+
+// Returns where a line's content begins, if it begins with a trailing mark's second mark.
+fn Reader.after_resume_mark(self, line: Line) -> Size? {
+  :trailing(trailing) = @lexer.format.continuation else return none
+  if trailing.resume.is_empty() { return none }
+
+  marked = @source[line.start..line.end].trim_start_chars(blanks)
+  line.end - (try marked.strip_prefix(trailing.resume)).size
 }
 
 pub fn has_column_mark(line: Str, column: Column) -> Bool {

@@ -97,6 +97,12 @@ fn syntax_of(format: Format) -> Text {
   }
 
   var syntax = "{marks}|".repeat(6) + "\n|\r\n|\r|\u{feff}"
+  if format.has_preprocessor {
+    for word in ["if", "else", "endif"] {
+      syntax.add("|\n#{word}\n|" + marks.replace("\n", "\n#{word}\n"))
+    }
+  }
+
   for comment in format.comments { syntax.add("|{comment.open}") }
   for literal in format.literals {
     syntax.add("|{literal.open}|{literal.close}")

@@ -46,6 +46,7 @@ type Program {
 
   // Where the last code ended, and whether there has been a directive since.
   code_end: Size = 0,
+  spot: Spot = :between_statements,
   has_directive: Bool = false,
 
   // What rejoining has to leave: these breaks, and this many lines of code.
@@ -87,12 +88,16 @@ fn Program.draw_code(edit self, from: Spot, to: Spot) -> Text {
 }
 
 fn Program.add_code(edit self, from: Spot, to: Spot) {
-  @text.add(@draw_margin(from))
-  if @has_directive and from != :between_statements { @kept_breaks.push(@text[@code_end..]) }
+  margin = @draw_margin(from)
+  @text.add(margin)
+
+  // After a branch that ended the statement, there's a break only if this line has a mark.
+  is_break = from != :between_statements and (@spot != :between_statements or not margin.is_blank())
+  if @has_directive and is_break { @kept_breaks.push(@text[@code_end..]) }
   if @has_directive or from == :between_statements { @joined_lines += 1 }
 
   @text.add(@draw_code(from, to))
-  @code_end = @text.size
+  (@code_end, @spot) = (@text.size, to)
   if @is_fixed and to == :string { @open_cards.push(@text.count("\n") + 1) }
   if not @is_fixed and to != :between_statements { @text.add(@pick("&|& ")) }
 

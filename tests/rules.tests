@@ -24,6 +24,7 @@ const scraps: List<Text> = [
   "a|bc|1|e|C|é|😀| | | |  |\t|, |,|(|)|+|*|.|#|!|/|&| &",
   `"|"|'|'|"""|f"|r'|{|:|}|\|\x4|\1`,
   "\n|\r\n|\r|\\\n|\" \\\n    \"|&\n  &|\n     &|\n | _\n|\" & _\n\"",
+  "$|5H|\n#if\n|\n#else\n     &|&\n#endif\n     &",
 ].flat_map(row => row.split('|').map(scrap => "{scrap}"))
 
 // `Str.lines` won't do here, since it drops a byte order mark.
