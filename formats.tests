@@ -35,6 +35,40 @@ test "Python" {
   expect folded(python(20), "x = 1  # a comment that's too long") fails :too_long(_)
 }
 
+test "a long dotted name is broken before a dot" {
+  start = "from google.cloud.aiplatform_v1beta1.services"
+  rest = ".featurestore_online_serving_service.transports import base"
+  expect folded(python(79), start + rest) == start + `\|    ` + rest
+}
+
+test "a method chain is broken between calls" {
+  expect folded(
+    python(45),
+    "q = session.query(User).filter_by(name=x).order_by(User.id).limit(10).all()",
+  ) == `q = session.query(User).filter_by(name=x)\|    .order_by(User.id).limit(10).all()`
+}
+
+test "a dot after a name or a string is worse than a gap, and better than a split string" {
+  expect folded(python(40), "        self.assertEqual(first_one, second)")
+    == `        self.assertEqual(first_one, \|    second)`
+  expect folded(python(16), `"one two three".title`) == `"one two three"\|    .title`
+}
+
+test "no break falls at the dot of a number, an ellipsis or a field" {
+  expect folded(python(16), "x = v234567890.e100000") == `x = v234567890\|    .e100000`
+  line = each(
+    "x = 1234567890.e100000",
+    "\u{feff}1234567890.12345",
+    "....abcdefghijklm",
+    `f"{abcdefgh.ijklm}"`,
+  )
+  expect folded(python(16), line) fails :too_long(_)
+}
+
+test "rejoining doesn't make a dot part of a number" {
+  expect rejoined(python(16), `1\|    .real`) == "1 .real"
+}
+
 test "an operator isn't split after a name that ends like a number's exponent" {
   expect folded(python(9), "abcstep+=ab") == `abcstep\|    +=ab`
 }
