@@ -9,6 +9,8 @@ from support.filter import fold, rejoin
 warnings.simplefilter("ignore")  # Drawn strings have escapes that Python frowns on.
 
 names = ["a", "f", "rb", "total", "1", "1.5e-3"]
+names += ["a.b.e5", "v1.e5", "1.e5.real", "1..real.imag", "1 .real", ".5", "....a", "a._2d+1.5"]
+names += [".".join(["dotted_name"] * 6)]
 contents = ["a", "word ", " ", "2", "é", "#", '"', '""', "'", "''", "\n", "\\\n"]
 escapes = ["\\\\", '\\"', "\\'", "\\1", "\\x41", "\\N{EM DASH}"]
 fields = ["{{", "}}", "{a}", "{a!r:>{f}}", "{a['}']}", "{a[1:'<3']}", "{a:'^9}", "{a:%b '%y}"]
@@ -55,7 +57,7 @@ def draw_string(rng):
 def draw_expression(rng, depth):
     shape = rng.choice(["f(@, @)", "[@,@]", "{@: @}", "@+@", "@ ** -@", "@ if @ else @", "(@).a"])
     if depth == 0 or rng.random() < 0.3:
-        shape = rng.choice(["N", "S", "S", "SS", "S S", "S \\\n    S"])
+        shape = rng.choice(["N", "S", "S", "S.a", "SS", "S S", "S \\\n    S"])
     draw = {
         "@": lambda: draw_expression(rng, depth - 1),
         "N": lambda: rng.choice(names),

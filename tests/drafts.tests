@@ -8,7 +8,7 @@ import ../src/samples
 import ./drawing { one_of, some_of }
 
 // What a break falls in, from the best to the worst.
-pub type Site = gap | string | token
+pub type Site = gap | dot | string | token
 
 // What goes before and after the line ending of a break.
 pub data Marks { tail: Text = "", head: Text = "", is_at_margin: Bool = false }
@@ -27,6 +27,9 @@ pub data Dialect {
   splits_tokens: Bool = false,
   has_operators: Bool = false,
   quotings: List<Quoting> = [],
+
+  // More patterns that may stand between two words or strings.
+  links: List<Text> = [],
 }
 
 const plain = "z|z| |,|(|é|😀"
@@ -47,6 +50,10 @@ fn fields_of_depth(depth: Size) -> List<Text> {
 
   found
 }
+
+// Each way to come to an attribute's name. A name may end like a number, or begin like an exponent.
+const attributes: List<Text> = ["^.", "^.", "^.", "|)|.", "|]|.", "^.v1^.e5^.", "^...", "| |...."]
+  + "1. 1.5 .5 1_0.e5 1e5 1.5E-30 1.j 0xe".split(' ').list().flat_map(number => ["|,|{number}.", "|+|{number}.e5^."])
 
 fn python_string(open: Str, close: Str, units: Str) -> Quoting {
   Quoting { open, close, units, marks: Marks { tail: close + ` \`, head: "    " + open } }
@@ -102,6 +109,7 @@ pub fn dialects(limit: Size) -> List<Dialect> {
       marks: Marks { tail: `\`, head: "    " },
       word_units: "z|_|é|step|x2d",
       has_operators: true,
+      links: attributes,
       quotings: [
         python_string(`"`, `"`, backslashed + `|\N{EM DASH}`),
         python_string(`f"`, `"`, "{backslashed}|{fields}|{fields}"),
@@ -159,16 +167,17 @@ pub fn dialects(limit: Size) -> List<Dialect> {
 }
 
 fn Draft.allow_in_code(edit self, dialect: Dialect, site: Site) {
-  if site == :gap or dialect.splits_tokens {
+  if site != :token or dialect.splits_tokens {
     @places.push(Place { at: @text.size, site, marks: dialect.marks })
   }
 }
 
-// In a pattern, | is a gap and ~ is a place that splits a token.
+// In a pattern, | is a gap, ^ is between a name or a string and its dot, and ~ is a place that splits a token.
 fn Draft.add_code(edit self, dialect: Dialect, pattern: Str) {
   for char in pattern.chars {
     match char {
       '|' => @allow_in_code(dialect, :gap)
+      '^' => @allow_in_code(dialect, :dot)
       '~' => @allow_in_code(dialect, :token)
       else => @text.push_char(char)
     }
@@ -197,7 +206,7 @@ pub fn draw(edit rng: Rng, dialect: Dialect) -> Draft {
     "~(|",
     "|)|,|",
     if dialect.has_operators { "|+~=|" } else { "|,|" },
-  ]
+  ] + dialect.links
   var draft = Draft { text: dialect.start }
   for _ in 0..rng.below(5) {
     if rng.below(2) == 0 and rng.choice(dialect.quotings) is some(quoting) {
