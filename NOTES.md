@@ -5,9 +5,6 @@
   comment is broken only where the format continues comments, and is refused otherwise.
 - Is "a character" a code point or what a person sees? It's taken to be a UTF-8 code point. A break
   may fall before a combining accent, which rejoining puts back.
-- In rule 5, is "the format" the real language or its declaration? It's taken to be the declaration.
-  Python allows a break in `a.b`, in `f(` and between two strings that touch, but no gap is declared
-  there, so a stretch of those that's longer than a line is refused.
 - Should Fortran's other limits on continuing a line lead to a refusal? A fixed-form END statement is
   continued like any other, a first card may be left with only `END`, and continuation lines aren't
   counted. The standard forbids the first two and caps the count, but a refusal would stop users of
@@ -28,6 +25,7 @@
 6. A position in rejoined text leads me to the physical line and column that its byte came from.
 7. Folded or rejoined Fortran gives me the same statements as before, whichever macros I define, and
    with OpenMP on or off.
+8. A Python line isn't refused if breaks before the dots of its names would make it fit.
 
 ## Other rules
 - The input may have continued lines already. Their marks stay, and only the overlong physical lines
@@ -40,6 +38,10 @@
   continuation line gets the format's `indent`, whatever the statement's own is.
 - Unless a break simply vanishes, as in C or iCalendar, it needs code on both sides of it. So a
   comment that can't be continued has to fit on one line with the token before it.
+- In rule 5, "the format" is its declaration. Python allows a break in `f(` and between two strings
+  that touch, but no gap is declared there.
+- A Python line may be broken before a dot that directly follows a closing bracket, a name or a
+  string, but never in a number, `...` or an f-string's field. Rejoining puts no blank there.
 - A mail header is broken before the first of several blanks, since an editor or a relay may strip
   those at the end of a line. Some stay behind only if the line can't be made to fit otherwise, even
   by a break in a quoted string.

@@ -35,10 +35,13 @@ Ann is at 3:23
 Limits, columns and offsets are in bytes. Lines and columns count from 1. A limit includes the
 marks, but not the LF or CR LF.
 
-Breaks go in gaps between tokens, at shallow nesting, and best of all after a comma. A string is
-split only if gaps won't do, and a token only as a last resort, where the format allows it. Time
-grows in step with the text. Memory is about ten times the text, plus up to 200 bytes for each line
-and 50 to 100 for each byte of the longest.
+Breaks go in gaps between tokens, at shallow nesting, and best of all after a comma. In Python, or
+any format with `breaks_before_dots`, there's a gap between a closing bracket and a dot, and if gaps
+won't do, a break goes before the dot after a name or a string. A string is split only if none of
+those will do, and a token only as a last resort, where the format allows it.
+
+Time grows in step with the text. Memory is about ten times the text, plus up to 200 bytes for each
+line and 50 to 100 for each byte of the longest.
 
 ## Formats
 formats.stet has `c`, `python`, `fortran_free`, `fortran_fixed`, `icalendar` and `mail_headers`, and

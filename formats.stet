@@ -54,6 +54,7 @@ pub fn python(limit: Positive) -> Format {
     comments: [Comment { open: "#" }],
     separators: ascii_set(",;"),
     operators: ascii_set("+-*/%@&|^~<>=!:"),
+    breaks_before_dots: true,
     ignores_case: true,
   }
 }

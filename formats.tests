@@ -52,6 +52,7 @@ test "a dot after a name or a string is worse than a gap, and better than a spli
   expect folded(python(40), "        self.assertEqual(first_one, second)")
     == `        self.assertEqual(first_one, \|    second)`
   expect folded(python(16), `"one two three".title`) == `"one two three"\|    .title`
+  expect folded(python(16), `"one two threes".title`) == `"one two thre" \|    "es".title`
 }
 
 test "no break falls at the dot of a number, an ellipsis or a field" {

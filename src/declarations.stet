@@ -44,6 +44,11 @@ pub data Format {
   separators: AsciiSet = ascii_set(","),
   operators: AsciiSet = ascii_set(""),
 
+  // Whether a break may fall before a `.` that directly follows a closing bracket, a name or a
+  // literal. After a bracket that's a gap. Otherwise it's used only if gaps won't do, but sooner
+  // than splitting a literal. The dot of a number doesn't count, and nor does one after a number.
+  breaks_before_dots: Bool = false,
+
   // Whether the letters that open a literal, a comment or an unbroken line may be in either case.
   ignores_case: Bool = false,
 }

@@ -2,7 +2,8 @@
 
 import ./declarations { Format }
 import ./lexer {
-  Context, Cursor, Kind, Lexer, blanks, byte_order_mark, indentation, is_gap, is_spacing,
+  Context, Cursor, Kind, Lexer, blanks, byte_order_mark, indentation, is_gap, is_lesser_gap,
+  is_spacing,
 }
 import ./planner { Cost }
 import ./reader { LogicalLine, Piece }
@@ -186,6 +187,12 @@ fn Finder.cost_between(self, here: Cursor, next: Cursor) -> Cost? {
   if not (@reach.first <= here.at <= @reach.last) { return none }
   if is_gap(here.previous, next.previous) {
     return Cost { style: style + @awkwardness(here.previous, next.previous) }
+  }
+
+  if is_lesser_gap(here.previous, next.previous) {
+    // After a literal it's half a split, or it would be taken just to move a split between words.
+    split_literals = if here.previous == :close_quote { 1 } else { 0 }
+    return Cost { split_literals, lesser_gaps: 1, style }
   }
 
   if splits_tokens(format) { Cost { split_tokens: 1, style } } else { none }

@@ -30,7 +30,18 @@ fn enclosed(index: Size, inner: Context, outer: Context) -> Context {
 // counting the interpolation's own. With no brackets, it's in the spec's text.
 pub data Nesting { specs: Size = 0, brackets: Size = 0 }
 
-pub type Kind = blank | word | separator | open_bracket | close_bracket | operator | other
+pub type Kind =
+  | blank
+  | word
+  | separator
+  | open_bracket
+  | close_bracket
+  | close_quote
+  | operator
+  | dot      // Only in a format that breaks before dots.
+  | integer  // A number so far, which may yet get its point. Most formats read it as a word.
+  | number   // The rest of a number.
+  | other
 
 // A place between two units. `previous` is the kind of the unit before it.
 pub data Cursor { at: Size = 0, context: Context = :code, previous: Kind = :other }
@@ -116,6 +127,7 @@ fn kind_of(byte: u8, format: Format) -> Kind {
   if format.open_brackets.has(byte) { return :open_bracket }
   if format.close_brackets.has(byte) { return :close_bracket }
   if format.operators.has(byte) { return :operator }
+  if format.breaks_before_dots and byte == '.' { return :dot }
   if byte.is_letter() or byte.is_digit() or byte == '_' or byte >= 128 { :word } else { :other }
 }
 
@@ -124,10 +136,16 @@ fn kind_of(byte: u8, format: Format) -> Kind {
 pub table is_gap(before: Kind, after: Kind) -> Bool {
   :blank or :separator or :open_bracket | _                                      => true
   _                                     | :blank or :separator or :close_bracket => true
+  :close_bracket                        | :dot                                   => true
   :operator                             | :operator                              => false
   :operator                             | _                                      => true
   _                                     | :operator                              => true
   _                                     | _                                      => false
+}
+
+// Whether this is the place between a name or a literal and its dot, where a blank could go too.
+pub fn is_lesser_gap(before: Kind, after: Kind) -> Bool {
+  after == :dot and before is :word | :close_quote
 }
 
 // Whether the unit that begins in `context` and ends at `end` is a blank or part of a comment.
@@ -234,11 +252,38 @@ fn Lexer.step_in_code(self, text: [u8], cursor: Cursor) -> Cursor {
 
   at = cursor.at
   if @escape_size(@format.escapes, text[at..]) is some(size) { return Cursor { at: at + size } }
+
+  reads_numbers = @format.breaks_before_dots
+  if reads_numbers and @kind_in_number(text, cursor) is some(kind) {
+    return Cursor { at: at + 1, previous: kind }
+  }
+
   if @may_open[text[at]] and @step_over_opener(text, cursor) is some(opened) { return opened }
 
   next = @step_over_char(text, at, :code)
   if at == 0 and text.starts_with(byte_order_mark) { return Cursor { ..next, previous: :blank } }
-  if is_exponent_sign(text, at) { Cursor { ..next, previous: :word } } else { next }
+  if not reads_numbers and is_exponent_sign(text, at) {
+    Cursor { ..next, previous: :word }
+  } else {
+    next
+  }
+}
+
+// Returns the kind of the byte at the cursor, if it begins a number or goes on with one.
+fn Lexer.kind_in_number(self, text: [u8], cursor: Cursor) -> Kind? {
+  (at, byte) = (cursor.at, text[cursor.at])
+  if cursor.previous is not :integer | :number {
+    if cursor.previous == :word or not byte.is_digit() { return none }
+    return if cursor.previous == :dot { :number } else { :integer }
+  }
+
+  match byte {
+    '0'..='9' | '_' => cursor.previous
+    'a'..='z' | 'A'..='Z' => :number
+    '.' if cursor.previous == :integer => :number
+    '+' | '-' if is_exponent_sign(text, at) => :number
+    else => none
+  }
 }
 
 fn Lexer.step_over_opener(self, text: [u8], cursor: Cursor) -> Cursor? {
@@ -326,7 +371,10 @@ fn Lexer.step_in_literal(self, text: [u8], at: Size, index: Size) -> Cursor {
 
   // A doubled quote begins like the end of the literal, so it's tried first.
   if escape is some(size) { return Cursor { at: at + size, context: :literal(index) } }
-  if rest.starts_with(literal.close) { return Cursor { at: at + literal.close.size } }
+  if rest.starts_with(literal.close) {
+    return Cursor { at: at + literal.close.size, previous: :close_quote }
+  }
+
   @step_over_char(text, at, :literal(index))
 }
 

@@ -16,7 +16,12 @@ pub data Break {
 }
 
 // What breaks cost a reader. Any saving in an earlier field outweighs those after it.
-pub data Cost { split_tokens: Int = 0, split_literals: Int = 0, style: i128 = 0 }
+pub data Cost {
+  split_tokens: Int = 0,
+  split_literals: Int = 0,
+  lesser_gaps: Int = 0,
+  style: i128 = 0,
+}
 
 pub Cost is Ordered
 
@@ -24,6 +29,7 @@ pub fn Cost.plus(self, other: Cost) -> Cost {
   Cost {
     split_tokens: @split_tokens + other.split_tokens,
     split_literals: @split_literals + other.split_literals,
+    lesser_gaps: @lesser_gaps + other.lesser_gaps,
     style: @style + other.style,
   }
 }

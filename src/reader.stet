@@ -1,7 +1,7 @@
 // Reads physical lines as logical ones, by taking out the continuation marks.
 
 import ./declarations { Column, Trailing }
-import ./lexer { Context, Cursor, Lexer, blanks, indentation, is_gap }
+import ./lexer { Context, Cursor, Lexer, blanks, indentation, is_gap, is_lesser_gap }
 import ./physical { Line }
 import ./preprocessor { Conditionals, Directive }
 import ./reopened
@@ -209,7 +209,8 @@ fn Reader.append(
 fn Reader.blank_matters(self, text: Str, start: Cursor, place: Cursor) -> Bool {
   if not (0 < place.at < text.size) { return false }
 
-  not is_gap(place.previous, @lexer.step(text, place).previous)
+  (before, after) = (place.previous, @lexer.step(text, place).previous)
+  not (is_gap(before, after) or is_lesser_gap(before, after))
     or @lexer.step_to(text, start, place.at).at != place.at
     or @lexer.blank_opens_comment(text, place)
 }

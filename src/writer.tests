@@ -34,6 +34,13 @@ test "a gap is chosen over a literal, and a literal over a token" {
   expect folded(spliced, "abcdefghijklm") == `abcdefghijk\|lm`
 }
 
+test "a break falls before a dot only if the format asks" {
+  dotted = Format { ..separated, breaks_before_dots: true }
+  start = each("abcdefgh", "abcdef()", "'abcdef'")
+  expect folded(dotted, start + ".ijklmnopq") == start + `\|  .ijklmnopq`
+  expect folded(separated, start + ".ijklmnopq") fails :too_long(_)
+}
+
 test "a literal is broken between words, and gets no indent" {
   expect folded(separated, `"one two three"`) == `"one two \|three"`
 }

@@ -8,7 +8,7 @@ import ../linefold {
 }
 import ./drawing { one_of, some_of }
 
-const chars = `a|"|"|\|&| |é|(|)|,|#`
+const chars = `a|"|"|\|&| |é|(|)|,|#|.|1`
 
 fn toss(edit rng: Rng) -> Bool { rng.below(2) == 0 }
 
@@ -84,6 +84,7 @@ fn draw_format(edit rng: Rng) -> Format {
     continues_past_comments: toss(edit rng),
     unbroken_starts: [draw_mark(edit rng) + "#"],
     has_preprocessor: toss(edit rng),
+    breaks_before_dots: toss(edit rng),
     escapes: draw_escapes(edit rng),
   }
 }

@@ -52,8 +52,10 @@ fn fields_of_depth(depth: Size) -> List<Text> {
 }
 
 // Each way to come to an attribute's name. A name may end like a number, or begin like an exponent.
-const attributes: List<Text> = ["^.", "^.", "^.", "|)|.", "|]|.", "^.v1^.e5^.", "^...", "| |...."]
-  + "1. 1.5 .5 1_0.e5 1e5 1.5E-30 1.j 0xe".split(' ').list().flat_map(number => ["|,|{number}.", "|+|{number}.e5^."])
+const attributes: List<Text> = ["·.", "·.", "·.", "|)|.", "|]|.", "·.v1·.e5·.", "·...", "| |...."]
+  + "1. 1.5 .5 1_0.e5 1e5 1.5E-30 1.j 0xe".split(' ')
+    .list()
+    .flat_map(number => ["|,|{number}.", "|+|{number}.e5·."])
 
 fn python_string(open: Str, close: Str, units: Str) -> Quoting {
   Quoting { open, close, units, marks: Marks { tail: close + ` \`, head: "    " + open } }
@@ -172,12 +174,13 @@ fn Draft.allow_in_code(edit self, dialect: Dialect, site: Site) {
   }
 }
 
-// In a pattern, | is a gap, ^ is between a name or a string and its dot, and ~ is a place that splits a token.
+// In a pattern, | is a gap, · is between a name or a string and its dot, and ~ is a place that
+// splits a token.
 fn Draft.add_code(edit self, dialect: Dialect, pattern: Str) {
   for char in pattern.chars {
     match char {
       '|' => @allow_in_code(dialect, :gap)
-      '^' => @allow_in_code(dialect, :dot)
+      '·' => @allow_in_code(dialect, :dot)
       '~' => @allow_in_code(dialect, :token)
       else => @text.push_char(char)
     }
