@@ -217,6 +217,29 @@ test "a statement is left alone if it depends on the macros where its strings ar
     == start + "&d|x = aaaaa + &|    &bbbbb"
 }
 
+test "a fixed-form statement with a Hollerith constant is neither folded nor rejoined" {
+  constant = "58HTHE QUICK BROWN FOX JUMPS OVER THE LAZY DOG, AND RUNS HOME"
+  expect folded(fortran_fixed(), "  100 FORMAT(1X, I5, {constant}, F10.3)|") fails :too_long(
+    Position { line: 1, .. }
+  )
+
+  cards = each("      CALL F(4HA!'|C a|     &, B)", "      REAL*8HEIGHT,|     & B")
+  expect rejoined(fortran_fixed(), cards) == cards
+}
+
+test "a name, a string or a margin isn't taken for a Hollerith constant" {
+  expect folded(fortran_fixed(30), "      RATE = C2H6 + K2H * F('24H') + 1|")
+    == "      RATE = C2H6 + K2H *|     & F('24H') + 1|"
+
+  start = each("", "\u{feff}")
+  expect rejoined(fortran_fixed(), start + "     0H =|     1H") == start + "     0H =H"
+}
+
+test "a Hollerith constant is found in any branch of a conditional" {
+  cards = "      F(|     &A,|#if X|     &B|#else|     &3HA B|#endif|     &)"
+  expect rejoined(fortran_fixed(), cards) == cards
+}
+
 test "iCalendar" {
   line = "SUMMARY:{"é".repeat(40)}"
   expect fold(line, icalendar()) == "SUMMARY:{"é".repeat(33)}\r\n {"é".repeat(7)}"
