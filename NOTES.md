@@ -9,8 +9,6 @@
   continued like any other, a first card may be left with only `END`, and continuation lines aren't
   counted. The standard forbids the first two and caps the count, but a refusal would stop users of
   compilers that don't mind.
-- Should a line with a Hollerith constant be refused? They aren't known, so a fixed-form break inside
-  one pads its value. Telling them from other code would take a new kind of declaration.
 - Should a `:reopened` literal be split in a `:leading_space(:kept)` format? That would take a blank
   that isn't in the text, so a literal that's too long for a line is refused there.
 
@@ -18,7 +16,7 @@
 1. No line that I get back is longer than my limit, marks included. If that can't be done, I'm
    refused and told where.
 2. Rejoining the folded text gives me the same tokens and string values that I put in.
-3. No break falls inside a character or an escape sequence.
+3. No break falls inside a character or an escape sequence, or changes a Hollerith constant.
 4. A line that already fits is left exactly as it was.
 5. I'm refused only if the format gives no way to break the line, and a token or a string is split
    only if breaks between tokens won't do.

@@ -81,6 +81,15 @@ The package knows only what you declare, so declare every kind of literal, escap
 your generator writes. src/declarations.stet explains each field. demo/main.stet uses the format
 above, and demo/filter folds or rejoins standard input.
 
+### Fortran
+A preprocessor line is never broken, moved or joined. Rejoining leaves a break as written if it has
+such a line or an OpenMP comment in it.
+
+A fixed-form statement is taken to have a Hollerith constant if, outside its margin, strings and
+comments, a word begins with digits that are directly followed by `H` or `h`. An overlong line of
+such a statement is refused as too long, and rejoining leaves its breaks as written. The rule also
+catches the likes of `REAL*8HEIGHT`.
+
 ## How sure it is
 **Proved,** for any text and any format
 - Every line that `fold` returns fits, marks included. This follows from how lines are planned and

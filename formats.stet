@@ -118,7 +118,15 @@ pub fn fortran_free(limit: Positive = 132) -> Format {
 // known either, and an END statement is continued like any other.
 pub fn fortran_fixed(limit: Positive = 72) -> Format {
   other_marks = ascii_set_where(byte => byte > ' ' and byte != '0')
-  column = Column { number: 6, mark: '&', other_marks, splits_tokens: true, pads_literals: true }
+  column = Column {
+    number: 6,
+    mark: '&',
+    other_marks,
+    splits_tokens: true,
+    pads_literals: true,
+    has_hollerith_constants: true,
+  }
+
   Format {
     ..fortran_free(limit),
     continuation: :column(column),

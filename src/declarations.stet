@@ -103,6 +103,10 @@ pub data Column {
   // True if a line that ends inside a literal is read as padded with spaces up to the limit, as a
   // punched card was. A break inside a literal then has to fall exactly at the limit.
   pads_literals: Bool = false,
+
+  // True if a word of code that begins with digits and an H, past this column, is taken for one of
+  // Fortran's Hollerith constants. Its logical line gets no new breaks, and loses none.
+  has_hollerith_constants: Bool = false,
 } where mark > ' '
 
 // A kind of string literal. If several could open at one place, the longest opener wins.

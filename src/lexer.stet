@@ -7,6 +7,7 @@ pub const blanks = ascii_set(" \t")
 pub const indentation = ascii_set(" \t\u{c}")  // Python allows a form feed in it.
 pub const byte_order_mark = "\u{feff}"
 
+const digits = ascii_set("0123456789")
 const decimal_chars = ascii_set("0123456789._")
 const hex_chars = ascii_set("0123456789abcdefABCDEF._")
 
@@ -199,6 +200,20 @@ pub fn Lexer.is_unbroken(self, line: Str) -> Bool {
 
     true
   })
+}
+
+// Whether the cursor is at the H of a Hollerith constant.
+pub inline fn Lexer.is_at_hollerith(self, text: [u8], cursor: Cursor) -> Bool {
+  if text[cursor.at] is not 'H' | 'h' or cursor.context != :code { return false }
+  :column(column) = @format.continuation else return false
+
+  margin =
+    column.number + (if text.starts_with(byte_order_mark) { byte_order_mark.size } else { 0 })
+  if not column.has_hollerith_constants or cursor.at < margin { return false }
+
+  code = text[margin..cursor.at]
+  before = code.trim_end_chars(digits)
+  before.size < code.size and not (before.last() is some(byte) and @kinds[byte] == :word)
 }
 
 // Whether a continuation mark counts as one in this context.

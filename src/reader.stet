@@ -148,6 +148,7 @@ fn Scan.advance(edit self, lexer: Lexer, text: [u8], until: Size) {
 
   while @cursor.at < until {
     if @unsettled.at + lexer.longest_delimiter <= until { @unsettled = @cursor }
+    if lexer.is_at_hollerith(text, @cursor) { @is_in_doubt = true }
     @cursor = lexer.step(text, @cursor)
   }
 }

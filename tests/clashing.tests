@@ -8,7 +8,7 @@ import ../linefold {
 }
 import ./drawing { one_of, some_of }
 
-const chars = `a|"|"|\|&| |é|(|)|,|#|.|1`
+const chars = `a|"|"|\|&| |é|(|)|,|#|.|1|H`
 
 fn toss(edit rng: Rng) -> Bool { rng.below(2) == 0 }
 
@@ -34,7 +34,13 @@ fn draw_continuation(edit rng: Rng) -> Continuation {
   splits_tokens = toss(edit rng)
   match rng.below(4) {
     0 => :leading_space(if splits_tokens { :added } else { :kept })
-    1 => :column(Column { number: 2, mark: '&', splits_tokens, pads_literals: toss(edit rng) })
+    1 => :column(Column {
+      number: 2,
+      mark: '&',
+      splits_tokens,
+      pads_literals: toss(edit rng),
+      has_hollerith_constants: toss(edit rng),
+    })
     else => :trailing(Trailing {
       mark: draw_mark(edit rng),
       resume: draw_fragment(edit rng),
