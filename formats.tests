@@ -21,6 +21,17 @@ test "C" {
 
 test "a trigraph isn't broken" { expect folded(c(10), `"abcdef??!"`) == `"abcdef\|??!"` }
 
+test "a ' inside a number of C opens nothing, unlike one after a prefix" {
+  first = each("10000", "1'000", "0xa'b", "u8'a'", "+L'a'", "1' ' ")
+  expect folded(c(28), "f({first}," + `"it's\x41\x41\x41\x41\x41\x41\x41\x41");`)
+    == "f({first}," + `"it's\x41\x41\x41\|\x41\x41\x41\x41\x41");`
+}
+
+test "a ' is inside a number even if a break follows it" {
+  expect fold(`1'\|0,"it's\x41\x41"`.replace("|", "\n"), c(14)).replace("\n", "|")
+    == `1'\|0,\|"it's\x41\x41"`
+}
+
 test "Python's bytes have no escapes for Unicode" {
   expect folded(python(16), `b"\N{aaaa bbbb cccc}"`) == `b"\N{aaaa bbb" \|    b"b cccc}"`
 }
