@@ -12,13 +12,14 @@ if not shutil.which("gcc"):
     sys.exit()
 
 code = ["name ", "1.5e-3 ", "<<= ", "a->b ", "(x)", ",", " ", "'\"'", "'\\''", "/* \"\n' **/"]
+code += ["1'000 ", "0xa'b ", "u8'a' ", "L'a' "]
 contents = ["a", " ", "  ", "é", "'", "//", "/*", '\\"', "\\\\", "\\101", "\\x41z", "\\u00e9"]
 comments = ["", "", "// it's a \"long one", "// ends with a backslash \\\\\n"]
 
 
 def tokens(text):
-    printed = run(["gcc", "-E", "-P", "-xc", "-"], text)
-    return re.findall(r""""(?:\\.|[^"])*"|'(?:\\.|[^'])*'|[\w.]+|[-<>=]+|\S""", printed)
+    printed = run(["gcc", "-E", "-P", "-xc", "-std=c2x", "-"], text)
+    return re.findall(r""""(?:\\.|[^"])*"|'(?:\\.|[^'])*'|\d(?:'?[\w.])*|[\w.]+|[-<>=]+|\S""", printed)
 
 
 def draw_line(rng):

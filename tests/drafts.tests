@@ -57,6 +57,12 @@ const attributes: List<Text> = ["·.", "·.", "·.", "|)|.", "|]|.", "·.v1·.e5
     .list()
     .flat_map(number => ["|,|{number}.", "|+|{number}.e5·."])
 
+// Numbers with separators in each of their parts, and then names that a quote may follow.
+const c_tokens = "1'000 1'2'3'4 0xa'b 0b1'0u .1'5 1.5e+1'0 0x1.a'bp1 0x1'0p-1'0".split(' ').map(number => "|,|{splittable(number)}|,|")
+  + "u8 L x1 a.b1".split(' ').map(name => "| |{splittable(name)}~")
+
+fn splittable(token: Str) -> Text { token.char_list().map(char => "{char}").join("~") }
+
 fn python_string(open: Str, close: Str, units: Str) -> Quoting {
   Quoting { open, close, units, marks: Marks { tail: close + ` \`, head: "    " + open } }
 }
@@ -101,8 +107,10 @@ pub fn dialects(limit: Size) -> List<Dialect> {
       word_units: `z|z|_|é|\u00e9`,
       splits_tokens: true,
       has_operators: true,
+      links: c_tokens,
       quotings: [
-        Quoting { open: `"`, close: `"`, units: backslashed, marks: splice },
+        Quoting { open: `"`, close: `"`, units: backslashed + "|'", marks: splice },
+        Quoting { open: "'", close: "'", units: backslashed + `|"|1`, marks: splice },
         Quoting { open: `"`, close: `"`, units: "z|?|{trigraphs}", marks: splice },
       ],
     },
