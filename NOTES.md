@@ -16,7 +16,8 @@
 1. No line that I get back is longer than my limit, marks included. If that can't be done, I'm
    refused and told where.
 2. Rejoining the folded text gives me the same tokens and string values that I put in.
-3. No break falls inside a character or an escape sequence, or changes a Hollerith constant.
+3. No break falls inside a character or an escape sequence, or changes a number or a Hollerith
+   constant.
 4. A line that already fits is left exactly as it was.
 5. I'm refused only if the format gives no way to break the line, and a token or a string is split
    only if breaks between tokens won't do.
@@ -40,6 +41,7 @@
   that touch, but no gap is declared there.
 - A Python line may be broken before a dot that directly follows a closing bracket, a name or a
   string, but never in a number, `...` or an f-string's field. Rejoining puts no blank there.
+- In C, a `'` inside a number, with a digit or a letter after it, is part of that number.
 - A mail header is broken before the first of several blanks, since an editor or a relay may strip
   those at the end of a line. Some stay behind only if the line can't be made to fit otherwise, even
   by a break in a quoted string.

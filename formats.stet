@@ -15,8 +15,8 @@ fn hex(lead: Str, max: Size?) -> Escape {
 }
 
 // A backslash and a line ending vanish anywhere in C, so a string is continued in place. That works
-// even where adjacent literals wouldn't, as in `#include`. C++'s raw strings and the `'` between
-// digits aren't known. A trigraph is kept whole outside comments, but isn't read as its character.
+// even where adjacent literals wouldn't, as in `#include`. A trigraph is kept whole outside
+// comments.
 pub fn c(limit: Positive) -> Format {
   trigraphs = "=/'()!<>-".char_list().map(last => Escape.exact("??{last}"))
   named_chars = trigraphs + [hex(`\u`, 4), hex(`\U`, 8)]
@@ -37,6 +37,7 @@ pub fn c(limit: Positive) -> Format {
     escapes: named_chars,
     separators: ascii_set(",;"),
     operators: ascii_set("+-*/%&|^~<>=!?:"),
+    digit_separator: '\'',
   }
 }
 

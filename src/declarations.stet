@@ -49,6 +49,10 @@ pub data Format {
   // than splitting a literal. The dot of a number doesn't count, and nor does one after a number.
   breaks_before_dots: Bool = false,
 
+  // This is part of a number, and opens nothing, if it's inside one and a digit or a letter
+  // follows.
+  digit_separator: Ascii? = none,
+
   // Whether the letters that open a literal, a comment or an unbroken line may be in either case.
   ignores_case: Bool = false,
 }

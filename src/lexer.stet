@@ -53,6 +53,9 @@ pub type Lexer {
   // The size of the longest text that opens or closes anything, or begins an escape.
   pub readonly longest_delimiter: Size,
 
+  // Whether the format has to tell numbers from words.
+  reads_numbers: Bool,
+
   // These are looked up by a unit's first byte, so that most units are compared with nothing.
   kinds: [Kind; 256],
   may_open: [Bool; 256],
@@ -80,6 +83,7 @@ pub fn Lexer.new(format: Format) -> Lexer {
   Lexer {
     format,
     longest_delimiter: longest_delimiter(format),
+    reads_numbers: format.breaks_before_dots or format.digit_separator is not none,
     kinds,
     may_open,
     may_escape,
@@ -267,9 +271,7 @@ fn Lexer.step_in_code(self, text: [u8], cursor: Cursor) -> Cursor {
 
   at = cursor.at
   if @escape_size(@format.escapes, text[at..]) is some(size) { return Cursor { at: at + size } }
-
-  reads_numbers = @format.breaks_before_dots
-  if reads_numbers and @kind_in_number(text, cursor) is some(kind) {
+  if @reads_numbers and @kind_in_number(text, cursor) is some(kind) {
     return Cursor { at: at + 1, previous: kind }
   }
 
@@ -277,7 +279,7 @@ fn Lexer.step_in_code(self, text: [u8], cursor: Cursor) -> Cursor {
 
   next = @step_over_char(text, at, :code)
   if at == 0 and text.starts_with(byte_order_mark) { return Cursor { ..next, previous: :blank } }
-  if not reads_numbers and is_exponent_sign(text, at) {
+  if not @reads_numbers and is_exponent_sign(text, at) {
     Cursor { ..next, previous: :word }
   } else {
     next
@@ -292,11 +294,19 @@ fn Lexer.kind_in_number(self, text: [u8], cursor: Cursor) -> Kind? {
     return if cursor.previous == :dot { :number } else { :integer }
   }
 
+  if @format.digit_separator is some(separator)
+      and byte == separator
+      and text.get(at + 1) is some('0'..='9' | 'a'..='z' | 'A'..='Z') {
+    return cursor.previous
+  }
+
   match byte {
     '0'..='9' | '_' => cursor.previous
     'a'..='z' | 'A'..='Z' => :number
-    '.' if cursor.previous == :integer => :number
-    '+' | '-' if is_exponent_sign(text, at) => :number
+    '+' | '-' if is_exponent_sign(text, at) or text.get(at - 1) is some('p' | 'P') => :number
+
+    // C's `0x1.ap0` is one number, but Python's `0x1.real` isn't.
+    '.' if cursor.previous == :integer or not @format.breaks_before_dots => :number
     else => none
   }
 }

@@ -91,6 +91,7 @@ fn draw_format(edit rng: Rng) -> Format {
     unbroken_starts: [draw_mark(edit rng) + "#"],
     has_preprocessor: toss(edit rng),
     breaks_before_dots: toss(edit rng),
+    digit_separator: if toss(edit rng) { '"' } else { none },
     escapes: draw_escapes(edit rng),
   }
 }

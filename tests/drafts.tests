@@ -58,7 +58,8 @@ const attributes: List<Text> = ["·.", "·.", "·.", "|)|.", "|]|.", "·.v1·.e5
     .flat_map(number => ["|,|{number}.", "|+|{number}.e5·."])
 
 // Numbers with separators in each of their parts, and then names that a quote may follow.
-const c_tokens = "1'000 1'2'3'4 0xa'b 0b1'0u .1'5 1.5e+1'0 0x1.a'bp1 0x1'0p-1'0".split(' ').map(number => "|,|{splittable(number)}|,|")
+const c_tokens = "1'000 1'2'3'4 0xa'b 0b1'0u .1'5 1.5e+1'0 0x1.a'bp1 0x1'0p-1'0".split(' ')
+    .map(number => "|,|{splittable(number)}|,|")
   + "u8 L x1 a.b1".split(' ').map(name => "| |{splittable(name)}~")
 
 fn splittable(token: Str) -> Text { token.char_list().map(char => "{char}").join("~") }
