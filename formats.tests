@@ -32,6 +32,10 @@ test "a ' is inside a number even if a break follows it" {
     == `1'\|0,\|"it's\x41\x41"`
 }
 
+test "a sign after a number's p is an operator unless a digit follows" {
+  expect folded(c(10), "12p+abcdefgh") == `12p+\|abcdefgh`
+}
+
 test "Python's bytes have no escapes for Unicode" {
   expect folded(python(16), `b"\N{aaaa bbbb cccc}"`) == `b"\N{aaaa bbb" \|    b"b cccc}"`
 }

@@ -9,7 +9,7 @@ pub const byte_order_mark = "\u{feff}"
 
 const digits = ascii_set("0123456789")
 const decimal_chars = ascii_set("0123456789._")
-const hex_chars = ascii_set("0123456789abcdefABCDEF._")
+const hex_chars = ascii_set("0123456789abcdefABCDEF._'")
 
 // What a place in the text is inside. An index is into the format's literals or comments.
 pub type Context =
@@ -303,7 +303,7 @@ fn Lexer.kind_in_number(self, text: [u8], cursor: Cursor) -> Kind? {
   match byte {
     '0'..='9' | '_' => cursor.previous
     'a'..='z' | 'A'..='Z' => :number
-    '+' | '-' if is_exponent_sign(text, at) or text.get(at - 1) is some('p' | 'P') => :number
+    '+' | '-' if is_exponent_sign(text, at) => :number
 
     // C's `0x1.ap0` is one number, but Python's `0x1.real` isn't.
     '.' if cursor.previous == :integer or not @format.breaks_before_dots => :number
