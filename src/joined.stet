@@ -80,7 +80,14 @@ fn Joined.add_line(edit self, source: Str, lines: [Line], logical: LogicalLine) 
 }
 
 // Adds the source's bytes from..to, which are on one line and may include its ending.
-fn Joined.add_source(edit self, source: Str, lines: [Line], line: Size, from: Size, to: Size) {
+inline fn Joined.add_source(
+  edit self,
+  source: Str,
+  lines: [Line],
+  line: Size,
+  from: Size,
+  to: Size,
+) {
   start = physical.position(lines, line, from)
   if edit @origins.last() is some(last)
       and last.start.line == start.line

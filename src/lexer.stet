@@ -358,7 +358,7 @@ fn may_start(comment: Comment, text: [u8], cursor: Cursor) -> Bool {
 
 // The sign in `1.5e-3` or `0x1fp+2` is part of the number. After a name such as `step` or `size2d`,
 // it's an operator.
-fn is_exponent_sign(text: [u8], at: Size) -> Bool {
+inline fn is_exponent_sign(text: [u8], at: Size) -> Bool {
   if at < 2 or text[at] is not '+' | '-' or text.get(at + 1) is not some('0'..='9') { return false }
 
   before = text[..at - 1]

@@ -86,7 +86,9 @@ pub Reader is Iterator {
     @append(edit logical, edit scan, index, Resumption { from: first.start, is_spliced: true })
     if @is_preprocessor_line(index) {
       @next_line += 1
-      return LogicalLine { ..logical, next_context: @context, is_unbroken: true }
+      logical.next_context = @context
+      logical.is_unbroken = true
+      return logical
     }
 
     loop {

@@ -21,6 +21,11 @@ cases = [
     ("mail", 78, "To:" + "  a@b" * count),
     ("f90", 79, "! note\n" * count + long_line),
     ("f77", 72, "      x='" + "abcd" * count + "'"),
+    ("f77", 72, "      x=\n" + "#if A\n     &a\n" * count + "#else\n     &b\n#endif\n" * count + long_line),
+    ("f77", 72, "      x=1Ha" + "\n     &,a" * count + long_line),
+    ("f90", 79, "x=&\n#define A" + " \\\n" * count + "\n" + "!$ a\nb&\n" * count + long_line),
+    ("python", 79, "a1." * count + "z"),
+    ("c", 79, "1'" * count + "0"),
 ]
 for name, limit, text, *refused in cases:
     command = [program, "fold", name, str(limit)]
