@@ -1,16 +1,11 @@
 # Notes
 
 ## Open questions about the spec
-- May a long comment be split into several comments? The spec only closes and reopens strings, so a
-  comment is broken only where the format continues comments, and is refused otherwise.
-- Is "a character" a code point or what a person sees? It's taken to be a UTF-8 code point. A break
-  may fall before a combining accent, which rejoining puts back.
-- Should Fortran's other limits on continuing a line lead to a refusal? A fixed-form END statement is
-  continued like any other, a first card may be left with only `END`, and continuation lines aren't
-  counted. The standard forbids the first two and caps the count, but a refusal would stop users of
-  compilers that don't mind.
-- Should a `:reopened` literal be split in a `:leading_space(:kept)` format? That would take a blank
-  that isn't in the text, so a literal that's too long for a line is refused there.
+- Should rule 7 cover the use of a macro in a statement? A macro can't be told from another name, so
+  a break may still fall in its name or among its arguments, where the preprocessor sees the marks.
+  The rule is taken to be about which lines the macros select. README.md lists its other limits.
+- Should the rule for Hollerith constants be wider? It's applied as the owner gave it, so it misses
+  `5 HHELLO` and `1X5HHELLO`, and rule 3 doesn't hold for those.
 
 ## Rules that must always hold
 1. No line that I get back is longer than my limit, marks included. If that can't be done, I'm
@@ -27,6 +22,7 @@
 8. A Python line isn't refused if breaks before the dots of its names would make it fit.
 
 ## Other rules
+- A character is a UTF-8 code point, so a break may fall before a combining accent.
 - The input may have continued lines already. Their marks stay, and only the overlong physical lines
   get more breaks. The quotes and joining text of a split literal count as marks, so no break goes
   among them, even if the string has to be split again instead.
@@ -36,7 +32,9 @@
 - Folding only inserts. It never trims indentation or trailing blanks to make a line fit, and a
   continuation line gets the format's `indent`, whatever the statement's own is.
 - Unless a break simply vanishes, as in C or iCalendar, it needs code on both sides of it. So a
-  comment that can't be continued has to fit on one line with the token before it.
+  comment that can't be continued has to fit on one line with the token before it, or it's refused.
+- A `:reopened` literal isn't split in a `:leading_space(:kept)` format, so one that's too long for a
+  line is refused.
 - In rule 5, "the format" is its declaration. Python allows a break in `f(` and between two strings
   that touch, but no gap is declared there.
 - A Python line may be broken before a dot that directly follows a closing bracket, a name or a
@@ -59,12 +57,14 @@
   backslash. Those are never broken, moved or joined, so an overlong one is refused.
 - Rejoining leaves a Fortran break as written if it has a preprocessor line or an OpenMP comment in
   it. That comment begins with `!$`, or in fixed form `C$`, `c$` or `*$`, and may follow code. The
-  comments of the other breaks move in front of the whole statement.
+  comments of the other breaks move in front of the statement.
 - Each branch of an `#if` goes on from what was open before it. Conditions aren't evaluated, so if
   some ways through leave a string open and others don't, the statement that goes on from there keeps
   all of its breaks, and an overlong line of it is refused.
 - If a fixed-form string runs into a break that stays, and its card is joined to the one before,
   rejoining writes out the blanks that padded the card.
+- The rule for Hollerith constants reads a word across breaks, so `5` and `HHELLO` on two cards make
+  one, and `C` and `2H6` don't.
 - A trailing mark with no line after it is kept as text. An empty line is never continued by a
   leading space or a column's mark.
 - Rejoining pads a first line that ends before a mark's column, such as a lone Fortran label.

@@ -44,8 +44,8 @@ Time grows in step with the text. Memory is about ten times the text, plus up to
 line and 50 to 100 for each byte of the longest.
 
 ## Formats
-formats.stet has `c`, `python`, `fortran_free`, `fortran_fixed`, `icalendar` and `mail_headers`, and
-says what each doesn't know. To declare your own, give a limit, a continuation and the literals:
+formats.stet has `c`, `python`, `fortran_free`, `fortran_fixed`, `icalendar` and `mail_headers`.
+To declare your own, give a limit, a continuation and the literals:
 
 ```stet
 import local/linefold { Comment, Format, Join, Literal, Trailing }
@@ -90,6 +90,33 @@ comments, a word begins with digits that are directly followed by `H` or `h`. An
 such a statement is refused as too long, and rejoining leaves its breaks as written. The rule also
 catches the likes of `REAL*8HEIGHT`.
 
+### What the ready-made formats don't know
+**These can change a text's meaning, or make it invalid, without a refusal.**
+
+| Format | It doesn't know | What can happen |
+|-|-|-|
+| C | C++'s raw strings | A break inside one becomes part of its value |
+| C | What a trigraph stands for | One is kept whole, unless it's in a comment or split already. But `??/` isn't read as a backslash, so a break can fall in its escape |
+| Both Fortrans | Macros, `/* */` comments and included files | A break in a macro's name or arguments changes how it's expanded |
+| Both Fortrans | Directives that aren't OpenMP's, such as `!DIR$` | Rejoining moves one out of a break, or makes one of a remark |
+| Both Fortrans | The code on an OpenMP line | A string is misread if just one of its quotes is there |
+| Both Fortrans | Backslash escapes, which some compilers allow | A break can fall in one, and `\'` is taken to end a string |
+| Free form | Hollerith constants | A quote or a `!` in one is taken to open a string or a comment |
+| Fixed form | Hollerith constants that the rule misses, such as `5 HHELLO` and `1X5HHELLO` | A break changes the value |
+| Fixed form | Sequence numbers past the limit | They become code |
+| Fixed form | Tabs in the margin, and `D` for a debugging line | A mark after a tab is missed, and a new card gets no `D` |
+| Fixed form | That a preprocessor joins any line that ends with `\` to the next | A string can be broken just after one |
+| Fixed form | A doubled quote with an `#else` or `#elif` between its halves | Folding the first card can part them |
+| Mail | Where the headers end | A body is folded and rejoined like headers |
+
+**These can't change its meaning.**
+
+| Format | It doesn't know | What can happen |
+|-|-|-|
+| Both Fortrans | The cap on continuation lines, and that fixed form's END mustn't be continued | A strict compiler rejects the result |
+| Both Fortrans | The conditions of `#if` | If only some ways through leave a string open, the statement is neither folded nor rejoined |
+| Python | That a break may fall in `f(`, after a dot, or between two strings that touch | A line is refused that could have fit |
+
 ## How sure it is
 **Proved,** for any text and any format
 - Every line that `fold` returns fits, marks included. This follows from how lines are planned and
@@ -126,9 +153,13 @@ or that a call never panics. Many indexes and slices are checked at run time.
 
   Fortran, iCalendar and Python 3.12's nested f-strings haven't been tried on anyone else's reader.
 - No break falls inside an escape, a doubled quote or an interpolation.
-- A line is refused only if it can't be made to fit, and a string or a token is split only if gaps
-  won't do. Drawn lines are compared with a plain search over the places that their format allows.
-  For mail only the refusals are compared, and only there are the lines continued already.
+- Drawn Fortran keeps its statements in every branch of its `#if`s, with OpenMP on and off, as a small
+  preprocessor in tests/ judges. Rejoining leaves just the breaks that have directives in them.
+- No break changes a number, or a Hollerith constant that the rule finds.
+- A line is refused only if it can't be made to fit, and a dotted name, a string or a token is split
+  only if no better breaks will do. Drawn lines are compared with a plain search over the places that
+  their format allows. For mail only the refusals are compared, and only there are the lines
+  continued already.
 - The cheapest breaks are chosen.
 - `position_at` and `position_of` lead each byte back to its line and column, in every kind of format.
 - No call panics, even on drawn formats whose marks clash.

@@ -1,4 +1,5 @@
 // Declarations of some common formats. They also serve as examples for declaring your own.
+// README.md lists what they don't know.
 
 pub module
 
@@ -92,8 +93,7 @@ fn python_literal(prefix: Str, quote: Str) -> Literal {
   }
 }
 
-// Free-form Fortran, as in a .f90 file. Hollerith constants aren't known, and continuation lines
-// aren't counted.
+// Free-form Fortran, as in a .f90 file.
 pub fn fortran_free(limit: Positive = 132) -> Format {
   Format {
     limit,
@@ -115,8 +115,7 @@ pub fn fortran_free(limit: Positive = 132) -> Format {
 }
 
 // Fixed-form Fortran, as in a .f file. `limit` has to be the compiler's own line length, since
-// that's where it takes a continued string to end. Tabs in the margin and sequence numbers aren't
-// known either, and an END statement is continued like any other.
+// that's where it takes a continued string to end.
 pub fn fortran_fixed(limit: Positive = 72) -> Format {
   other_marks = ascii_set_where(byte => byte > ' ' and byte != '0')
   column = Column {
