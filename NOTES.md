@@ -1,25 +1,29 @@
 # Notes
 
 ## Open questions about the spec
-- Should rule 7 cover the use of a macro in a statement? A macro can't be told from another name, so
-  a break may still fall in its name or among its arguments, where the preprocessor sees the marks.
-  The rule is taken to be about which lines the macros select. README.md lists its other limits.
-- Should the rule for Hollerith constants be wider? It's applied as the owner gave it, so it misses
-  `5 HHELLO` and `1X5HHELLO`, and rule 3 doesn't hold for those.
+- A remark goes below its line "where no comment can stand above, as ... inside a string". Fortran
+  does allow a comment between the lines of a string. Should it go above there? It goes below.
+- Moving a remark can put a comment into a directive's break, or take one out, and so change whether
+  rejoining keeps that break. Is that what's wanted? "Apart from remarks" in rule 2 is taken to mean
+  that the remarks are left out before the two texts are rejoined.
 
 ## Rules that must always hold
 1. No line that I get back is longer than my limit, marks included. If that can't be done, I'm
-   refused and told where.
-2. Rejoining the folded text gives me the same tokens and string values that I put in.
+   refused and told where in my input.
+2. Rejoining the folded text gives me the same tokens and string values that I put in. Apart from
+   remarks, it rejoins to exactly what my input does.
 3. No break falls inside a character or an escape sequence, or changes a number or a Hollerith
-   constant.
+   constant that README.md's rule finds.
 4. A line that already fits is left exactly as it was.
 5. I'm refused only if the format gives no way to break the line, and a token or a string is split
    only if breaks between tokens won't do.
 6. A position in rejoined text leads me to the physical line and column that its byte came from.
 7. Folded or rejoined Fortran gives me the same statements as before, whichever macros I define, and
-   with OpenMP on or off.
+   with OpenMP on or off. That's about which lines the macros select, and not how they're expanded.
 8. A Python line isn't refused if breaks before the dots of its names would make it fit.
+9. Every nonblank character of my comments comes back once, in order, and still in a comment.
+10. Wrapping never changes my code, and never makes, loses or changes a directive or a tool's
+    comment.
 
 ## Other rules
 - A character is a UTF-8 code point, so a break may fall before a combining accent.
@@ -29,10 +33,11 @@
 - If several lines can't be made to fit, the refusal names the first.
 - A break copies its line's ending, or that of the line before. A text with no ending at all gets
   the format's `ending`. A byte order mark counts toward the first line.
-- Folding only inserts. It never trims indentation or trailing blanks to make a line fit, and a
-  continuation line gets the format's `indent`, whatever the statement's own is.
+- Apart from remarks, folding only inserts. It never trims indentation or trailing blanks to make a
+  line fit, and a continuation line gets the format's `indent`, whatever the statement's own is.
 - Unless a break simply vanishes, as in C or iCalendar, it needs code on both sides of it. So a
-  comment that can't be continued has to fit on one line with the token before it, or it's refused.
+  comment that can't be continued or moved has to fit on one line with the token before it, or it's
+  refused.
 - A `:reopened` literal isn't split in a `:leading_space(:kept)` format, so one that's too long for a
   line is refused.
 - In rule 5, "the format" is its declaration. Python allows a break in `f(` and between two strings
@@ -72,3 +77,37 @@
   doubled quotes and multibyte characters off the margin.
 - If a format's marks combine with its other syntax, as a mark `-` would with comments that open
   with `--`, a break that would be misread is refused as `:ambiguous`. No other layout is tried.
+
+### Remarks
+- An overlong remark on its own line is wrapped between words, with as many on each line as fit.
+  Blanks at a break or at its end go. Rejoining never merges remarks.
+- Each new line repeats the indentation, the opener as written, and the blanks after that, or one
+  space if there are none.
+- A word that's too long for a new line still starts one, unless it's the first. It's split at the
+  last character that fits. With no room for a character, the line is refused as too long.
+- A break that would make a tool's comment falls earlier, between words if it can. If it can't fall
+  earlier at all, it falls inside the next word.
+- A remark after code stays if breaks in the code will do. Otherwise it moves to just above its
+  physical line, with that line's indentation (none in fixed form), and is wrapped there. The blanks
+  before it go, and the code is folded as if it had never had it.
+- It goes just below if its line begins after Python's backslash or inside a string, or has an
+  earlier comment. One in an f-string's field is left alone.
+- A remark isn't moved if that would change how the code is read. That's so where a Python line would
+  be left ending with a backslash, where two quotes would meet at fixed form's margin, and in a
+  statement that keeps all of its breaks, since there a `!` may not open a comment.
+- A remark is neither wrapped nor moved if its line has a stray carriage return, which Python takes
+  for a line ending.
+
+### Directives
+- A directive is broken only at gaps between its tokens, chosen as in code. In free form the line
+  ends with `&`. In both forms the next repeats the indentation and the sentinel of its physical
+  line, and adds `&`. A remark after a directive is like one after code.
+- In free form, a sentinel that runs on into a name, as in `!$ompx`, begins no directive.
+- Rejoining takes out a directive's breaks, hand-written ones too. In free form, all goes from the
+  first `&` through the sentinel, or through a second `&` if one comes next after any blanks. In
+  fixed form, any mark in column 6 counts.
+- A break stays if it has a comment, a string or another line in it, or its sentinels are of
+  different kinds.
+- A directive keeps all of its breaks, and an overlong line of it is refused, if one of its strings
+  is never closed, or runs into a preprocessor line or the other kind of sentinel. From there on, so
+  does any directive whose first line has a continuation's mark.
