@@ -6,6 +6,7 @@ import ./src/declarations
 import ./src/joined
 import ./src/output
 import ./src/physical
+import ./src/remarks { without_remarks }
 import ./src/writer
 
 // The types that describe a format. src/declarations.stet explains each field.
@@ -45,21 +46,44 @@ pub fn fold(text: Str, format: Format) -> Text fails Refusal {
     physical.is_overlong(physical.lines(text), at.line, format.limit)
   }
 
-  claim if succeeds { rejoin(result, format).text == rejoin(text, format).text }
+  claim if succeeds {
+    rejoin(result, format).text == rejoin(text, format).text
+      or (format.has_remarks() and has_same_code(text, result, format))
+  }
 
   if fits(text, format.limit) { return text }
 
   folded = writer.with_breaks(text, format)
 
   // A format is the caller's to declare, so its marks may clash in ways that no rule foresaw.
-  before = rejoin(text, format)
-  after = rejoin(folded, format)
-  if after.text != before.text {
-    same = before.text.common_prefix(after.text)
-    fail Refusal.ambiguous(before.position_at(same.size) else panic("a prefix is in range"))
+  if not format.has_remarks() or folded.wrapped.is_empty() {
+    if first_change(text, folded.text, format) is some(at) { fail Refusal.ambiguous(at) }
+  } else {
+    bare = without_remarks(text, format)
+    if first_change(bare.text, without_remarks(folded.text, format).text, format) is some(at) {
+      offset = bare.source_offset(at.offset)
+      fail Refusal.ambiguous(physical.position_at(physical.lines(text), offset))
+    }
   }
 
-  folded
+  folded.text
+}
+
+// Whether two texts rejoin alike once their remarks are left out.
+spec fn has_same_code(text: Str, folded: Str, format: Format) -> Bool {
+  rejoin(without_remarks(folded, format).text, format).text
+    == rejoin(without_remarks(text, format).text, format).text
+}
+
+// Returns the first place in `text` at which `folded` rejoins to something else.
+fn first_change(text: Str, folded: Str, format: Format) -> Position? {
+  claim (result is none) == (rejoin(folded, format).text == rejoin(text, format).text)
+
+  (before, after) = (rejoin(text, format), rejoin(folded, format))
+  if after.text == before.text { return none }
+
+  same = before.text.common_prefix(after.text)
+  before.position_at(same.size) else panic("a prefix is in range")
 }
 
 // Whether every line has at most `limit` bytes, not counting its LF or CR LF.

@@ -61,6 +61,8 @@ pub fn Format.pads_literals(self) -> Bool {
   @continuation is :column(column) and column.pads_literals
 }
 
+pub fn Format.has_remarks(self) -> Bool { @comments.any(comment => comment.is_remark) }
+
 pub table Ending | bytes: Str {
   lf             | "\n"
   cr_lf          | "\r\n"
@@ -185,7 +187,13 @@ pub data Comment {
   // Whether it may mean something where it stands, as OpenMP's `!$` does. Rejoining never moves it,
   // and so leaves a break that has one in it as written.
   is_directive: Bool = false,
+
+  // Whether it's a remark, which folding wraps if it's overlong. Each new line repeats the opener,
+  // so declare one such as `#:` as a comment of its own.
+  is_remark: Bool = false,
 }
+  where not is_remark or (close is none and not is_continued and not is_directive),
+    "a remark is an ordinary comment that runs to the end of its line"
 
 // The first column is that of a logical line, or of any line if the format continues past comments.
 pub type CommentStart = anywhere | after_blank | in_first_column

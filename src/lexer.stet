@@ -249,6 +249,15 @@ pub fn Lexer.is_directive(self, comment: Str) -> Bool {
     and @format.comments[index].is_directive
 }
 
+// Returns where a remark's opener ends, if one opens at this offset of a physical line.
+pub fn Lexer.past_remark_opener(self, line: Str, at: Size) -> Size? {
+  if at >= line.size { return none }
+
+  opened = @step(line, Cursor { at, previous: :blank })
+  :comment(index) = opened.context else return none
+  if @format.comments[index].is_remark { opened.at } else { none }
+}
+
 // Returns the context that the next logical line begins in, if this one ends in `context`.
 pub fn Lexer.after_line_end(self, context: Context) -> Context {
   goes_on = match context {

@@ -115,11 +115,38 @@ pub fn Output.break_line(edit self, plan: [Break], seams: [Seam], ending: Ending
   @starts = proof_only(@starts + [@text.size])
 }
 
+// Writes these rows in place of the next line.
+pub fn Output.replace_line(edit self, rows: [Text], ending: Ending) {
+  proved require @done < @lines.size and @lines[@done].size() > @limit
+  proved require rows.size > 0 and every row in rows { row.size <= @limit }
+
+  line = @lines[@done]
+  add_rows(edit @text, rows, ending, @source[line.end..line.next], @limit)
+  @done += 1
+  @starts = proof_only(@starts + [@text.size])
+}
+
 pub fn Output.finish(take self) -> Text {
   proved require @done == @lines.size
   claim all_fit(result, @limit) and keeps_short_lines(@source, result, @limit)
 
   take @text
+}
+
+fn add_rows(edit text: Text, rows: [Text], ending: Ending, last_ending: Str, limit: Size) {
+  proved require rows.size > 0 and every row in rows { row.size <= limit }
+  proved require all_fit(text, limit) and begins_line(text, text.size)
+  proved require physical.is_ending(last_ending, 0, last_ending.size)
+  claim (old text).bytes.is_prefix_of(text)
+  claim all_fit(text, limit) and (last_ending.size == 0 or begins_line(text, text.size))
+
+  for row in rows[..rows.size - 1] {
+    invariant all_fit(text, limit) and begins_line(text, text.size)
+
+    add_line(edit text, "", row, "", ending.bytes, limit)
+  }
+
+  add_line(edit text, "", rows[rows.size - 1], "", last_ending, limit)
 }
 
 fn add_line(edit text: Text, head: Str, body: Str, tail: Str, ending: Str, limit: Size) {

@@ -69,6 +69,10 @@ spec fn runs_past(text: [u8], at: Int, limit: Int) -> Bool {
     and not (text[at] == '\r' and at + 1 < text.size and text[at + 1] == '\n')
 }
 
+pub fn position_at(lines: [Line], offset: Size) -> Position {
+  position(lines, lines.partition_point(line => line.start <= offset) - 1, offset)
+}
+
 // Returns the position of an offset that's on the line at `index`.
 pub fn position(lines: [Line], index: Size, offset: Size) -> Position {
   Position { line: index + 1, column: offset - lines[index].start + 1, offset }

@@ -37,6 +37,9 @@ pub data LogicalLine {
   // What the line begins inside, such as a literal that an earlier line opened.
   context: Context,
 
+  // Whether the line before it ends with a mark, which stays.
+  follows_mark: Bool = false,
+
   // What it leaves open for the next line.
   next_context: Context = :code,
 
@@ -60,6 +63,7 @@ pub type Reader {
   conditionals: Conditionals = Conditionals(),
   next_line: Size = 0,
   context: Context = :code,
+  follows_mark: Bool = false,
 
   // Where the last search past asides ended, so that no line is searched twice.
   asides_end: Size = 0,
@@ -81,8 +85,8 @@ pub fn Reader.new(source: Str, lines: [Line], lexer: Lexer) -> Reader {
 pub Reader is Iterator {
   fn next(edit self) -> LogicalLine? {
     first = try @lines.get(@next_line)
-    var logical = LogicalLine { context: @context }, scan = Scan(@context)
-    var index = @next_line
+    var logical = LogicalLine { context: @context, follows_mark: @follows_mark }
+    var scan = Scan(@context), index = @next_line
     @append(edit logical, edit scan, index, Resumption { from: first.start, is_spliced: true })
     if @is_preprocessor_line(index) {
       @next_line += 1
@@ -119,6 +123,7 @@ pub Reader is Iterator {
     scan.advance(@lexer, logical.text, logical.text.size)
     if scan.is_in_doubt { logical.leave_as_written() }
     @context = scan.kept_break else @lexer.after_line_end(scan.cursor.context)
+    @follows_mark = scan.kept_break is not none
     logical.next_context = @context
     @next_line = index + 1
     reopened.merge(@lexer, edit logical)

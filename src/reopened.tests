@@ -40,7 +40,7 @@ test "a delimiter of three bytes isn't made by a merge, or by a closing quote" {
   }
 
   expect joined(format, "<[a]]]]> + _|<[>b]]>") == "<[a]]]]> + <[>b]]>"
-  expect with_breaks("'abcd??efghi'", format) == "'abcd?' + _\n'?efghi'"
+  expect with_breaks("'abcd??efghi'", format).text == "'abcd?' + _\n'?efghi'"
 }
 
 test "a merge never changes what a tighter operator applies to" {

@@ -92,3 +92,14 @@ pub const concatenating = Format {
     },
   ],
 }
+
+// Like a shell, whose comments are wrapped.
+pub const remarking = Format {
+  ..separated,
+  continuation: :trailing(Trailing { mark: `\`, splits_tokens: true }),
+  comments: [
+    Comment { open: "#", starts: :after_blank, is_remark: true },
+    Comment { open: "##", starts: :after_blank, is_remark: true },
+    Comment { open: "#@", starts: :after_blank },
+  ],
+}

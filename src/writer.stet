@@ -1,4 +1,4 @@
-// Writes a text with breaks in its overlong lines. It only ever inserts bytes, and only in those.
+// Writes a text with breaks in its overlong lines. Apart from their remarks, it only inserts bytes.
 
 import ./declarations { Ending, Format }
 import ./finder { Finder }
@@ -7,6 +7,8 @@ import ./output { Output, Seam, counts_marks, keeps_short_lines }
 import ./physical { Line, Position, is_overlong }
 import ./planner { Break, Planner }
 import ./reader { LogicalLine, Piece, Reader }
+import ./remarks { Remark }
+import ./wrapper
 
 pub type Refusal =
   // No break can follow this position soon enough, as when a token is longer than a line.
@@ -24,23 +26,33 @@ pub Refusal is Shown {
   }
 }
 
-type Writer { lexer: read Lexer, seams: List<Seam> }
+// `wrapped` has the indexes of the source's lines whose remarks were wrapped, in order.
+pub data Folded { text: Text, wrapped: List<Size> }
 
-pub fn with_breaks(source: Str, format: Format) -> Text {
-  claim if succeeds { physical.all_fit(result, format.limit) }
-  claim if succeeds { keeps_short_lines(source, result, format.limit) }
+type Writer {
+  lexer: read Lexer,
+  seams: List<Seam>,
+
+  // These aren't searched for until a line needs them.
+  remarks: List<Remark>? = none,
+  wrapped: List<Size> = [],
+}
+
+pub fn with_breaks(source: Str, format: Format) -> Folded {
+  claim if succeeds { physical.all_fit(result.text, format.limit) }
+  claim if succeeds { keeps_short_lines(source, result.text, format.limit) }
   claim if fails {
     fails Refusal.too_long(at) and is_overlong(physical.lines(source), at.line, format.limit)
   }
 
   lexer = Lexer(format)
   lines = physical.lines(source)
-  writer = Writer { lexer, seams: seams_of(format) }
+  var writer = Writer { lexer, seams: seams_of(format) }
   var output = Output(source, lines, format.limit)
   for logical in Reader(source, lines, lexer) { writer.break_lines(edit output, logical) }
 
-  keep_lines(edit output, lines.size)
-  output.finish()
+  writer.keep_lines(edit output, lines.size)
+  Folded { text: output.finish(), wrapped: writer.wrapped }
 }
 
 // Returns the seams in the order that `seam_index` gives.
@@ -73,7 +85,7 @@ table seam_index(context: Context) -> Size {
 
 // Writes the lines before the one at `until`. Any of them that's overlong has no piece to break,
 // since it's a comment or blank line between continued lines.
-fn keep_lines(edit output: Output, until: Size) {
+fn Writer.keep_lines(edit self, edit output: Output, until: Size) {
   require output.done <= until <= output.lines.size
   claim if succeeds { output.done == until }
   claim if fails {
@@ -82,16 +94,39 @@ fn keep_lines(edit output: Output, until: Size) {
 
   for index in output.done..until {
     line = output.lines[index]
-    if line.size() > output.limit {
+    if line.size() <= output.limit {
+      output.keep_line()
+    } else if not @wrap_line(edit output) {
       fail Refusal.too_long(physical.position(output.lines, index, line.start))
     }
-
-    output.keep_line()
   }
 }
 
+// Writes the next line wrapped, if it's a remark on its own that can be made to fit.
+fn Writer.wrap_line(edit self, edit output: Output) -> Bool {
+  proved require output.done < output.lines.size and output.lines[output.done].size() > output.limit
+  claim output.done == old output.done + (if result { 1 } else { 0 })
+
+  (index, line) = (output.done, output.lines[output.done])
+  if not remarks.may_be_alone(output.source[line.start..line.end], @lexer) { return false }
+
+  remark = @remark_on(output, index) else return false
+  rows = wrapper.wrap(output.source, line, remark, output.limit) else return false
+  output.replace_line(rows, @ending_for(output.lines, index))
+  @wrapped.push(index)
+  true
+}
+
+fn Writer.remark_on(edit self, output: Output, index: Size) -> Remark? {
+  if @remarks is none { @remarks = remarks.find(output.source, output.lines, @lexer) }
+
+  found = try @remarks
+  remark = try found.get(found.partition_point(each => each.line < index))
+  if remark.line == index { remark } else { none }
+}
+
 // Writes as far as the last overlong physical line of a logical one.
-fn Writer.break_lines(self, edit output: Output, logical: LogicalLine) {
+fn Writer.break_lines(edit self, edit output: Output, logical: LogicalLine) {
   claim if fails {
     fails Refusal.too_long(at) and is_overlong(output.lines, at.line, output.limit)
   }
@@ -101,7 +136,9 @@ fn Writer.break_lines(self, edit output: Output, logical: LogicalLine) {
 
   var finder = Finder(@lexer, logical)
   for piece in overlong {
-    keep_lines(edit output, piece.line)
+    @keep_lines(edit output, piece.line)
+    if @wrap_line(edit output) { continue }
+
     line = output.lines[piece.line]
     finder.enter(piece, output.source[line.start..piece.from])
     planner = @offer_breaks(edit finder, piece, line, output.limit)

@@ -5,7 +5,7 @@ import ./samples {
 
 // In these tests, | stands for a line ending.
 fn folded(format: Format, source: Str, limit: Size = 12) -> Text {
-  with_breaks(source.replace("|", "\n"), Format { ..format, limit }).replace("\n", "|")
+  with_breaks(source.replace("|", "\n"), Format { ..format, limit }).text.replace("\n", "|")
 }
 
 test "each kind of continuation writes its own marks" {
@@ -92,9 +92,9 @@ test "in a line that's continued already, only the overlong parts change" {
 
 test "a break ends its line as the text does" {
   narrow = Format { ..added_space, limit: 2 }
-  expect with_breaks("abc\nabc\r\nabc", narrow) == "ab\n c\nab\r\n c\r\nab\r\n c"
-  expect with_breaks("abc", narrow) == "ab\n c"
-  expect with_breaks("abc", Format { ..narrow, ending: :cr_lf }) == "ab\r\n c"
+  expect with_breaks("abc\nabc\r\nabc", narrow).text == "ab\n c\nab\r\n c\r\nab\r\n c"
+  expect with_breaks("abc", narrow).text == "ab\n c"
+  expect with_breaks("abc", Format { ..narrow, ending: :cr_lf }).text == "ab\r\n c"
 }
 
 test "a literal is closed and reopened, with its prefix and its joining text" {

@@ -1,0 +1,73 @@
+import ../linefold { Comment, Format, Position, Trailing, fold }
+import ./samples { columned, remarking, resumed }
+
+// Here a break can't fall among the blanks before a comment.
+const spaced = Format { ..remarking, continuation: samples.separated.continuation }
+
+// In these tests, | stands for a line ending.
+fn folded(source: Str, format: Format = remarking) -> Text {
+  fold(source.replace("|", "\n"), format).replace("\n", "|")
+}
+
+test "a remark is wrapped with as many words on each line as fit" {
+  expect folded("a|# one two three four five|b") == "a|# one two|# three four|# five|b"
+}
+
+test "blanks go at a break and at the end, and stay elsewhere" {
+  expect folded("# a  b \t    c \t d      ") == "# a  b|# c \t d"
+  expect folded("# abc          ") == "# abc"
+  expect folded("  #            |") == "  #|"
+}
+
+test "each new line repeats the indentation, the opener and its blanks" {
+  expect folded("\t ##\t one two three") == "\t ##\t one|\t ##\t two|\t ##\t three"
+  expect folded("#abcdefghijk l") == "#abcdefghijk|# l"
+}
+
+test "a long word starts a line unless it's the first, and is split between characters" {
+  expect folded("# a bcdefghijé k") == "# a|# bcdefghij|# é k"
+  expect folded("#abcdefghijklmnopqrstuvw") == "#abcdefghijk|# lmnopqrstu|# vw"
+}
+
+test "a remark with no room for a character is refused" {
+  expect folded("         # ab") == "         # a|         # b"
+  line = each("          # ab", "         # aé", "          #ab", "#           a", "            #")
+  expect folded("# one two three|" + line, spaced) fails :too_long(Position { line: 2, .. })
+}
+
+test "a remark's lines end as the text's do, and only the first has a byte order mark" {
+  expect fold("\u{feff}# one two three\r\n", remarking) == "\u{feff}# one two\r\n# three\r\n"
+  expect fold("# one two three", Format { ..remarking, ending: :cr_lf }) == "# one two\r\n# three"
+}
+
+test "other comments, and lines of a literal, aren't wrapped" {
+  expect folded(each("#@ one two three", "'|# one two three|'")) fails :too_long(_)
+}
+
+test "a remark with a stray carriage return isn't wrapped" {
+  expect folded("# one two\r three") fails :too_long(_)
+}
+
+test "a remark is wrapped after a mark, and between continued lines" {
+  expect folded(`a \|# one two three|b`) == `a \|# one two|# three|b`
+
+  comments = [Comment { open: "!", is_remark: true }]
+  expect folded("'a&|! one two three|&b'", Format { ..resumed, comments })
+    == "'a&|! one two|! three|&b'"
+  expect folded("   a|! one two three|  +b", Format { ..columned, comments })
+    == "   a|! one two|! three|  +b"
+}
+
+test "an ambiguous break is placed in the input, whatever was wrapped before it" {
+  clashing = Format {
+    limit: 4,
+    continuation: :trailing(Trailing { mark: "-", splits_tokens: true }),
+    comments: [Comment { open: "--", is_remark: true }],
+  }
+
+  expect folded("-- a b|ab-cdef", clashing) fails :ambiguous(Position {
+    line: 2,
+    column: 4,
+    offset: 10,
+  })
+}
