@@ -4,8 +4,8 @@
 pub module
 
 import ./linefold {
-  Column, Comment, CommentStart, Escape, Format, Interpolation, Join, Literal, Positive, Run,
-  Trailing,
+  Column, Comment, CommentStart, Escape, Format, Heading, Interpolation, Join, Literal, Positive,
+  Run, Tag, ToolComment, Trailing,
 }
 
 const backslashed = Escape.before_char(`\`)
@@ -53,13 +53,20 @@ pub fn python(limit: Positive) -> Format {
     limit,
     continuation: :trailing(Trailing { mark: `\`, indent: 4 }),
     literals,
-    comments: [Comment { open: "#" }],
+    comments: ["#", "#:"].map(open => Comment { open, is_remark: true }),
+    tool_comments: python_tool_comments,
     separators: ascii_set(",;"),
     operators: ascii_set("+-*/%@&|^~<>=!:"),
     breaks_before_dots: true,
     ignores_case: true,
   }
 }
+
+const python_tool_comments = [ToolComment.begins_with("#!")]
+  + ["type:", "noqa", "pragma:", "pylint:", "fmt:"].map(word => {
+    ToolComment.tagged(Tag { lead: "#", word })
+  })
+  + ["coding:", "coding="].map(text => ToolComment.heading(Heading { lines: 2, text }))
 
 const python_field = Interpolation { open: `{`, close: "}", spec_mark: ':', is_ordinary_code: true }
 
@@ -104,7 +111,9 @@ pub fn fortran_free(limit: Positive = 132) -> Format {
       escapes: [:exact(quote + quote)],
       split: :in_place,
     }),
-    comments: fortran_comments("!", :anywhere),
+    comments: fortran_comments("!", :anywhere)
+      + ["!>", "!!"].map(open => Comment { open, is_remark: true }),
+    tool_comments: [:letters_then("$")],
     continues_past_comments: true,
     unbroken_starts: ["include '", `include "`],  // These lines aren't statements.
     has_preprocessor: true,
@@ -127,18 +136,22 @@ pub fn fortran_fixed(limit: Positive = 72) -> Format {
     has_hollerith_constants: true,
   }
 
+  free = fortran_free(limit)
   Format {
-    ..fortran_free(limit),
+    ..free,
     continuation: :column(column),
     comments: fortran_comments("C", :in_first_column)
       + fortran_comments("*", :in_first_column)
-      + fortran_comments("!", :anywhere),
+      + free.comments,
   }
 }
 
-// Returns an ordinary comment, and OpenMP's form of it.
+// Returns a remark, and OpenMP's form of it.
 fn fortran_comments(open: Str, starts: CommentStart) -> List<Comment> {
-  [Comment { open, starts }, Comment { open: open + "$", starts, is_directive: true }]
+  [
+    Comment { open, starts, is_remark: true },
+    Comment { open: open + "$", starts, is_directive: true },
+  ]
 }
 
 // iCalendar (RFC 5545) and vCard (RFC 6350).

@@ -255,6 +255,73 @@ test "a Hollerith constant is found in any branch of a conditional" {
   expect rejoined(fortran_fixed(), cards) == cards
 }
 
+// Folds a text that needn't rejoin to itself.
+fn wrapped(format: Format, source: Str) -> Text {
+  fold(source.replace("|", "\n"), format).replace("\n", "|")
+}
+
+const news = "the north pump has stopped, so call Ann"
+
+test "a remark on its own line is wrapped, and stays so" {
+  lines = "if x:|    # the north pump has|    # stopped, so call Ann|    y = 1|"
+  expect wrapped(python(30), "if x:|    # {news}|    y = 1|") == lines
+  expect rejoined(python(30), lines) == lines
+  expect wrapped(fortran_fixed(30), "c     {news}|")
+    == "c     the north pump has|c     stopped, so call Ann|"
+
+  (format, open) = each((fortran_free(24), "!>"), (fortran_fixed(24), "!!"), (python(24), "#:"))
+  expect wrapped(format, "{open} {news}|")
+    == "{open} the north pump has|{open} stopped, so call Ann|"
+}
+
+test "a word that's too long for a line is split, if there's room for a character" {
+  remark = "# see docs/kitchens/café/menu now|"
+  expect wrapped(python(20), remark) == "# see|# docs/kitchens/caf|# é/menu now|"
+  expect wrapped(python(20), " ".repeat(18) + remark) fails :too_long(Position { line: 1, .. })
+}
+
+test "a ! in column 6, or on a preprocessor line, opens no remark" {
+  source = each("     ! {news}|", "\u{feff}     ! {news}|", "x=|#define A \\|! {news}|")
+  expect wrapped(fortran_fixed(30), source) fails :too_long(_)
+}
+
+test "a break that would make a tool's comment falls earlier" {
+  expect wrapped(python(24), "# this gives the return type: int or none|")
+    == "# this gives the|# return type: int or|# none|"
+  expect wrapped(python(17), "# one two NoQA fmt: x") == "# one|# two NoQA fmt: x"
+  expect wrapped(python(12), "# abcdefghij noqa") == "# abcdefghi|# j noqa"
+  expect wrapped(python(12), "# abcdefghijnoqa") == "# abcdefghi|# jnoqa"
+}
+
+test "if it can't fall earlier, it falls in the next word" {
+  expect wrapped(python(12), "# a pylint:disable") == "# a pylint:d|# isable"
+  expect wrapped(python(12), "# a           noqa") fails :too_long(_)
+}
+
+test "a tool's comment is refused" {
+  python_comment = each(
+    "# type: (int, str, bytes) -> None|",
+    "#!/usr/bin/env python3 -X dev|",
+    "# {news} #\t{each("NOQA", "Pragma:", "pylint:", "fmt:")}|",
+    "# the north pump has stopped|# coding: latin-1|",
+    "# vim: set fileencoding=latin-1|",
+  )
+  expect wrapped(python(24), python_comment) fails :too_long(Position { line: 1, column: 1, .. })
+}
+
+test "a Fortran tool's comment is refused" {
+  line = each("!DIR$ ATTRIBUTES ALIGN : 64 :: a|", "!$ n = omp_get_num_threads()|")
+  expect wrapped(each(fortran_free(24), fortran_fixed(24)), line) fails :too_long(_)
+  expect wrapped(fortran_fixed(24), each("Cdec$", "*$") + " {news}") fails :too_long(_)
+}
+
+test "what only looks like a tool's comment is wrapped" {
+  expect wrapped(python(24), "||# coding: {news}") succeeds
+  expect wrapped(python(24), "# {news}|s = '# coding: latin-1'|# coding: latin-1") succeeds
+  expect wrapped(python(24), each("# !", "#: type:", "# type", "# mypy:") + " {news}") succeeds
+  expect wrapped(fortran_free(24), each("!!$", "! $", "!a1$") + " {news}") succeeds
+}
+
 test "iCalendar" {
   line = "SUMMARY:{"é".repeat(40)}"
   expect fold(line, icalendar()) == "SUMMARY:{"é".repeat(33)}\r\n {"é".repeat(7)}"

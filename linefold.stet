@@ -24,6 +24,9 @@ pub type Escape = declarations.Escape
 pub type Run = declarations.Run
 pub type Comment = declarations.Comment
 pub type CommentStart = declarations.CommentStart
+pub type ToolComment = declarations.ToolComment
+pub type Tag = declarations.Tag
+pub type Heading = declarations.Heading
 pub type Mark = declarations.Mark
 pub type Fragment = declarations.Fragment
 pub type Positive = declarations.Positive

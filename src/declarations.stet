@@ -19,6 +19,9 @@ pub data Format {
   literals: List<Literal> = [],
   comments: List<Comment> = [],
 
+  // These look like remarks, but are never wrapped or moved by folding, and no break makes one.
+  tool_comments: List<ToolComment> = [],
+
   // Whether a continued line may end with a comment, and be followed by comment lines and blank
   // lines, as in Fortran. Rejoining puts those on lines of their own, before the logical line and
   // any earlier ones that a literal or a comment ties to it.
@@ -197,3 +200,16 @@ pub data Comment {
 
 // The first column is that of a logical line, or of any line if the format continues past comments.
 pub type CommentStart = anywhere | after_blank | in_first_column
+
+// A way to tell that a comment is for a tool to read.
+pub type ToolComment =
+  | begins_with(Mark)   // This text, which includes the opener.
+  | letters_then(Mark)  // Its first character is followed by any letters, or none, and then this.
+  | tagged(Tag)
+  | heading(Heading)
+
+// Anywhere in the comment, `lead` is followed by any blanks and then `word`, in either case.
+pub data Tag { lead: Mark, word: Mark }
+
+// Every remark in a text's first `lines` lines is a tool's, if one of them has `text`.
+pub data Heading { lines: Positive, text: Mark }

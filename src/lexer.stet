@@ -5,6 +5,7 @@ import ./declarations { Comment, Escape, Format, Interpolation, Literal }
 
 pub const blanks = ascii_set(" \t")
 pub const indentation = ascii_set(" \t\u{c}")  // Python allows a form feed in it.
+pub const letters = ascii_set_where(byte => byte.is_letter())
 pub const byte_order_mark = "\u{feff}"
 
 const digits = ascii_set("0123456789")

@@ -2,7 +2,7 @@
 // conditionals.
 
 import ./declarations { Format }
-import ./lexer { Context, blanks, byte_order_mark }
+import ./lexer { Context, blanks, byte_order_mark, letters }
 import ./physical { Line }
 import ./reader { has_column_mark }
 
@@ -42,8 +42,6 @@ fn kind_of(line: Str) -> Directive {
     else => :other
   }
 }
-
-const letters = ascii_set_where(byte => byte.is_letter())
 
 // Whether a compiler that reads one line of code has also read the one above it.
 pub type Link = certain | possible | impossible

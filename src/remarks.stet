@@ -5,6 +5,7 @@ import ./lexer { Cursor, Lexer, byte_order_mark, indentation }
 import ./physical { Line }
 import ./preprocessor
 import ./reader { LogicalLine, Reader, has_column_mark }
+import ./tool_comments
 
 // The offsets are in the source. The opener is start..content, and the rest of the line follows it.
 pub data Remark {
@@ -18,17 +19,29 @@ pub data Remark {
   // Whether a line of comment just above this one would leave the code as it is.
   may_stand_above: Bool,
 
-  // Whether it has to be left as it is.
+  // Whether it has to be left as it is, as a tool's comment does.
   is_pinned: Bool,
 }
 
-type Search { source: Str, lines: [Line], lexer: read Lexer, found: List<Remark> = [] }
+type Search {
+  source: Str,
+  lines: [Line],
+  lexer: read Lexer,
+  found: List<Remark> = [],
+
+  // How many of the first lines have only a tool's comments.
+  heading_size: Size = 0,
+}
 
 // Returns the remarks in order.
 pub fn find(source: Str, lines: [Line], lexer: Lexer) -> List<Remark> {
   var search = Search { source, lines, lexer }
   directives = preprocessor.directives(source, lines, lexer.format)
   for logical in Reader(source, lines, lexer) { search.add_all(logical, directives) }
+  for edit remark in search.found {
+    if remark.line < search.heading_size { remark.is_pinned = true }
+  }
+
   search.found
 }
 
@@ -57,6 +70,8 @@ fn Search.add(edit self, index: Size, may_stand_above: Bool) {
 
   (margin, start) = (line.end - text.size, text.skip(0, indentation))
   content = @lexer.past_remark_opener(text, start) else return
+  comment = text[start..]
+  @heading_size = max(@heading_size, tool_comments.heading_size(comment, index, @lexer.format))
   @found.push(Remark {
     line: index,
     margin,
@@ -65,7 +80,7 @@ fn Search.add(edit self, index: Size, may_stand_above: Bool) {
     may_stand_above,
 
     // Python ends a line at a carriage return, and so would one that a break came right after.
-    is_pinned: text.has('\r'),
+    is_pinned: text.has('\r') or tool_comments.is_for_tool(comment, @lexer.format),
   })
 }
 

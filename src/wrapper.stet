@@ -1,14 +1,27 @@
 // Wraps a remark between its words.
 
-import ./lexer { blanks }
+import ./lexer { Lexer, blanks }
 import ./physical { Line }
 import ./remarks { Remark }
+import ./tool_comments
 
 // The bytes from..to of a remark's words, which go on one line.
 data Span { from: Size, to: Size } where from <= to
 
+type Wrapper {
+  lexer: read Lexer,
+
+  // What follows the remark's opener, without blanks at either end.
+  words: Str,
+
+  // A new line begins with these, after its indentation, and then has this much room.
+  opener: Str,
+  gap: Str,
+  room: Int,
+}
+
 // Returns the lines of a remark, without their endings, or none if it can't be made to fit.
-pub fn wrap(source: Str, line: Line, remark: Remark, limit: Size) -> List<Text>? {
+pub fn wrap(source: Str, line: Line, remark: Remark, lexer: Lexer, limit: Size) -> List<Text>? {
   claim if result is some(rows) {
     rows.size > 0 and every row in rows { row.size <= limit }
   }
@@ -16,47 +29,72 @@ pub fn wrap(source: Str, line: Line, remark: Remark, limit: Size) -> List<Text>?
   if remark.is_pinned { return none }
 
   rest = source[remark.content..line.end].trim_end_chars(blanks)
-  gap = rest[..rest.skip(0, blanks)]
-  words = rest[gap.size..]
-  opening = source[remark.margin..remark.content]
-  first_head = source[line.start..remark.margin] + opening + gap
-  head = opening + (if gap.is_empty() { " " } else { gap })
+  first_gap = rest[..rest.skip(0, blanks)]
+  words = rest[first_gap.size..]
+  gap = if first_gap.is_empty() { " " } else { first_gap }
 
+  (indent, opener) = (source[remark.margin..remark.start], source[remark.start..remark.content])
+  first_head = source[line.start..remark.margin] + indent + opener + first_gap
+  head = indent + opener + gap
+
+  wrapper = Wrapper { lexer, words, opener, gap, room: limit - head.size }
   var rows = List<Text>()
-  for span in try spans_of(words, limit - first_head.size, limit - head.size) {
+  for span in try wrapper.spans(limit - first_head.size) {
     rows.push((if rows.is_empty() { first_head } else { head }) + words[span.from..span.to])
   }
 
   rows
 }
 
-// Divides words among lines that have this much room, with as many on each as fit.
-fn spans_of(words: Str, first_room: Int, later_room: Int) -> List<Span>? {
+// Divides the words among lines, with as many on each as fit.
+fn Wrapper.spans(self, first_room: Int) -> List<Span>? {
   var spans = List<Span>(), from: Size = 0, room = first_room
-  while words.size - from > room {
-    decreases words.size - from
+  while @words.size - from > room {
+    decreases @words.size - from
 
-    to = try break_after(words, from, room)
+    to = try @break_after(from, room)
     spans.push(Span { from, to })
-    (from, room) = (words.skip(to, blanks), later_room)
+    (from, room) = (@words.skip(to, blanks), @room)
   }
 
-  spans.push(Span { from, to: words.size })
+  spans.push(Span { from, to: @words.size })
   spans
 }
 
 // Returns where to end the line that begins at `from`, if the rest of the words don't fit on it.
-fn break_after(words: Str, from: Size, room: Int) -> Size? {
-  require from + room < words.size
+fn Wrapper.break_after(self, from: Size, room: Int) -> Size? {
+  require from + room < @words.size
   claim if result is some(to) { from < to <= from + room }
 
+  var last_gap: Size? = none
   for to in reverse from + 1..=from + room {
-    if not blanks.has(words[to - 1]) and blanks.has(words[to]) { return to }
+    if blanks.has(@words[to - 1]) or not blanks.has(@words[to]) { continue }
+    if @may_begin_line(@words.skip(to, blanks)) { return to }
+    if last_gap is none { last_gap = to }
   }
 
-  for to in reverse from + 1..=from + room {
-    if words.is_boundary(to) { return to }
+  // A break that would make a tool's comment falls earlier, if there's anywhere for it to fall.
+  @last_split(from, last_gap else (from + room)) else @last_split(from, from + room)
+}
+
+// Returns the last place after `from`, up to and including `until`, where a word may be split.
+fn Wrapper.last_split(self, from: Size, until: Int) -> Size? {
+  require until < @words.size
+  claim if result is some(to) { from < to <= until }
+
+  for to in reverse from + 1..=until {
+    is_in_word = not blanks.has(@words[to - 1]) and not blanks.has(@words[to])
+    if is_in_word and @words.is_boundary(to) and @may_begin_line(to) { return to }
   }
 
   none
+}
+
+// Whether a new line that began at this offset would be a remark, and no tool's comment. Only its
+// start needs looking at, since the rest was in a remark already.
+fn Wrapper.may_begin_line(self, at: Size) -> Bool {
+  reach = max(tool_comments.longest_sign(@lexer.format), @lexer.longest_delimiter)
+  start = @opener + @gap.first_bytes(reach) + @words[at..].first_bytes(min(reach, @room))
+  @lexer.past_remark_opener(start, 0) == @opener.size
+    and not tool_comments.is_for_tool(start, @lexer.format)
 }

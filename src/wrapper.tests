@@ -44,6 +44,11 @@ test "other comments, and lines of a literal, aren't wrapped" {
   expect folded(each("#@ one two three", "'|# one two three|'")) fails :too_long(_)
 }
 
+test "no break makes another kind of comment" {
+  format = Format { ..remarking, comments: remarking.comments + [Comment { open: "# @" }] }
+  expect folded("# one two @three", format) == "# one|# two @three"
+}
+
 test "a remark with a stray carriage return isn't wrapped" {
   expect folded("# one two\r three") fails :too_long(_)
 }

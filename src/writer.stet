@@ -111,7 +111,7 @@ fn Writer.wrap_line(edit self, edit output: Output) -> Bool {
   if not remarks.may_be_alone(output.source[line.start..line.end], @lexer) { return false }
 
   remark = @remark_on(output, index) else return false
-  rows = wrapper.wrap(output.source, line, remark, output.limit) else return false
+  rows = wrapper.wrap(output.source, line, remark, @lexer, output.limit) else return false
   output.replace_line(rows, @ending_for(output.lines, index))
   @wrapped.push(index)
   true

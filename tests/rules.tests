@@ -3,7 +3,7 @@
 
 import random
 import ../formats
-import ../linefold { Format, Position, fold, rejoin }
+import ../linefold { Comment, Format, Position, fold, rejoin }
 import ../src/samples
 
 fn every_format(limit: Size) -> List<Format> {
@@ -53,6 +53,25 @@ fn check_refusal(source: Str, format: Format, at: Position) {
   }
 }
 
+// Returns the bytes of a rejoined text that wrapping can neither add nor drop, in any order.
+fn content_of(text: Str, format: Format) -> List<u8> {
+  repeated = ascii_set(" \t\r\n#:!Cc*")
+  rejoin(text, format).text.bytes.filter(byte => not repeated.has(byte)).sorted()
+}
+
+// Wrapping is only for what would be refused without it. Nothing says which scraps are remarks, so
+// tests/remarks.tests looks closer at what's wrapped.
+fn check_rejoining(source: Str, folded: Str, format: Format) {
+  comments = format.comments.map(comment => Comment { ..comment, is_remark: false })
+  unwrapped = fold(source, Format { ..format, comments }) catch e {
+    expect e is :too_long(_) and content_of(folded, format) == content_of(source, format)
+    return
+  }
+
+  expect folded == unwrapped
+  expect rejoin(folded, format).text == rejoin(source, format).text
+}
+
 fn check_rules(source: Str, format: Format) {
   lines = source.split_inclusive('\n')
   folded = fold(source, format) catch e {
@@ -64,7 +83,7 @@ fn check_rules(source: Str, format: Format) {
   }
 
   expect folded.split_inclusive('\n').all(line => size_without_ending(line) <= format.limit)
-  expect rejoin(folded, format).text == rejoin(source, format).text
+  check_rejoining(source, folded, format)
 
   // The lines that fit are all there, in order, with their endings.
   var rest = folded.split_inclusive('\n')
