@@ -47,7 +47,8 @@ test "Python" {
   expect folded(python(20), `"abcdefghij\N{EM DASH}"`) == `"abcdefghij" \|    "\N{EM DASH}"`
   expect folded(python(20), `f"{{abcdefghij}}{x!r:>{w}}"`)
     == `f"{{abcdefghij}}" \|    f"{x!r:>{w}}"`
-  expect folded(python(20), "x = 1  # a comment that's too long") fails :too_long(_)
+  expect wrapped(python(20), "x = 1  # a comment that's too long")
+    == "# a comment that's|# too long|x = 1"
 }
 
 test "a long dotted name is broken before a dot" {
@@ -320,6 +321,69 @@ test "what only looks like a tool's comment is wrapped" {
   expect wrapped(python(24), "# {news}|s = '# coding: latin-1'|# coding: latin-1") succeeds
   expect wrapped(python(24), each("# !", "#: type:", "# type", "# mypy:") + " {news}") succeeds
   expect wrapped(fortran_free(24), each("!!$", "! $", "!a1$") + " {news}") succeeds
+}
+
+test "a remark after code moves above it, unless breaks in the code will do" {
+  expect wrapped(python(30), "    x = 1  # {news}|")
+    == "    # the north pump has|    # stopped, so call Ann|    x = 1|"
+  expect folded(python(40), "    x = f(a, b)  # the north pump has stopped|")
+    == `    x = f(a, \|    b)  # the north pump has stopped|`
+  expect wrapped(fortran_free(24), "x = &|  &aaaaaaaa + bbbbbbbb + c  & !> {news}|d|")
+    == "x = &|  !> the north pump has|  !> stopped, so call|  !> Ann|"
+      + "  &aaaaaaaa + bbbbbbbb &|    &+ c  &|d|"
+}
+
+test "a remark goes below a line that begins after a backslash or in a string" {
+  code = each(`x = a + \|    b`, `  \|    b`, "x = '''|    '''", `x = f'''{|    b}'''`)
+  ending = each("|", "")
+  expect wrapped(python(30), "{code}  # {news}{ending}")
+    == "{code}|    # the north pump has|    # stopped, so call Ann{ending}"
+}
+
+test "a Fortran remark goes below a line that begins in a string" {
+  expect wrapped(fortran_free(30), "x = 'a&|&b' ! {news}|")
+    == "x = 'a&|&b'|! the north pump has stopped,|! so call Ann|"
+}
+
+test "a remark moves above its own card, with no indentation" {
+  remark = "! the north pump has stopped,|! so call Ann|"
+  cards = wrapped(fortran_fixed(30), "      x = a +|     & b ! {news}|")
+  expect cards == "      x = a +|{remark}     & b|"
+  expect rejoined(fortran_fixed(30), cards) == "{remark}      x = a + b|"
+}
+
+test "a remark that moves above the first line takes the byte order mark" {
+  expect wrapped(python(12), "\u{feff}abcde = fghi # one two three|")
+    == "\u{feff}# one two|# three|abcde = fghi|"
+  expect wrapped(fortran_fixed(12), "\u{feff}      s='abcdefgh' ! one two three|")
+    == "\u{feff}! one two|! three|      s='abc|     &defgh'|"
+}
+
+test "a remark moves off an INCLUDE line" {
+  expect wrapped(fortran_free(20), "include 'a.inc' ! one two|") == "! one two|include 'a.inc'|"
+}
+
+test "a comment after code stays if it's a tool's or in a field, or if moving it changes the code" {
+  (format, source) = each(
+    (python(24), "x = 1  # {news} # noqa|"),
+    (python(24), "x = 1  # {news}|y = 2 # coding=latin-1|"),
+    (python(24), "f'''\{a  # {news}|}'''|"),
+    (python(24), `x = 1 \ # ` + "{news}|y|"),
+    (fortran_free(24), "x = 1 !DIR$ {news}|"),
+    (fortran_fixed(24), "      CALL F(1H!) ! {news}|"),
+    (fortran_fixed(24), "      FORMAT('abcdefghi' ! {news}|     &'j')|"),
+  )
+  expect wrapped(format, source) fails :too_long(Position { line: 1, .. })
+}
+
+test "a refusal names the input's line, whatever has moved before it" {
+  source = "# {news}|x = 1 # {news}|y = {"z".repeat(30)} # a|"
+  expect wrapped(python(24), source) fails :too_long(Position { line: 3, column: 5, offset: 94 })
+}
+
+test "a remark that stays after a break among its blanks isn't taken for a change" {
+  expect wrapped(fortran_fixed(16), "! one two three four|      x = a      ! abcdef|     &+ b|")
+    == "! one two three|! four|      x = a     |     & ! abcdef|     &+ b|"
 }
 
 test "iCalendar" {

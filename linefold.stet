@@ -36,7 +36,8 @@ pub type Position = physical.Position
 pub type Refusal = writer.Refusal
 
 // Breaks each line that's longer than the format's limit, and leaves the others as they are. The
-// text may have continued lines already.
+// text may have continued lines already. A remark is wrapped, and moved if it doesn't fit after its
+// code.
 pub fn fold(text: Str, format: Format) -> Text fails Refusal {
   claim terminates
   claim if fits(text, format.limit) { succeeds and result == text }
@@ -51,7 +52,10 @@ pub fn fold(text: Str, format: Format) -> Text fails Refusal {
 
   claim if succeeds {
     rejoin(result, format).text == rejoin(text, format).text
-      or (format.has_remarks() and has_same_code(text, result, format))
+      or (format.has_remarks() and any moved: Set<Size> {
+        rejoin(without_remarks(result, format).text, format).text
+          == rejoin(without_remarks(text, format, moved).text, format).text
+      })
   }
 
   if fits(text, format.limit) { return text }
@@ -62,7 +66,7 @@ pub fn fold(text: Str, format: Format) -> Text fails Refusal {
   if not format.has_remarks() or folded.wrapped.is_empty() {
     if first_change(text, folded.text, format) is some(at) { fail Refusal.ambiguous(at) }
   } else {
-    bare = without_remarks(text, format)
+    bare = without_remarks(text, format, folded.wrapped)
     if first_change(bare.text, without_remarks(folded.text, format).text, format) is some(at) {
       offset = bare.source_offset(at.offset)
       fail Refusal.ambiguous(physical.position_at(physical.lines(text), offset))
@@ -70,12 +74,6 @@ pub fn fold(text: Str, format: Format) -> Text fails Refusal {
   }
 
   folded.text
-}
-
-// Whether two texts rejoin alike once their remarks are left out.
-spec fn has_same_code(text: Str, folded: Str, format: Format) -> Bool {
-  rejoin(without_remarks(folded, format).text, format).text
-    == rejoin(without_remarks(text, format).text, format).text
 }
 
 // Returns the first place in `text` at which `folded` rejoins to something else.

@@ -70,13 +70,15 @@ pub fn Output.keep_line(edit self) {
   @starts = proof_only(@starts + [@text.size])
 }
 
-// Whether a plan covers the line in parts that fit, and has counted the marks that it will get.
-pub spec fn is_plan_for(line: Line, plan: [Break], seams: [Seam], limit: Int) -> Bool {
+// Whether a plan's parts all fit, and it has counted the marks that it will get.
+pub spec fn is_plan(plan: [Break], seams: [Seam], limit: Int) -> Bool {
   plan.size >= 2
-    and plan[0].at == line.start
-    and plan[plan.size - 1].at == line.end
     and (every i in 1..plan.size { fits(plan[i - 1], plan[i], limit) })
     and every i in 1..plan.size - 1 { counts_marks(plan[i], seams) }
+}
+
+pub spec fn rows_fit(rows: [Text], limit: Int) -> Bool {
+  every row in rows { row.size <= limit }
 }
 
 pub spec fn counts_marks(place: Break, seams: [Seam]) -> Bool {
@@ -85,43 +87,32 @@ pub spec fn counts_marks(place: Break, seams: [Seam]) -> Bool {
     and place.head == seams[place.seam].head.size
 }
 
-// Writes the next line with the planned breaks.
-pub fn Output.break_line(edit self, plan: [Break], seams: [Seam], ending: Ending) {
+// What takes the place of an overlong line: its code with the planned breaks, if it has any, and
+// the rows of a remark above or below that.
+pub data Layout { above: List<Text> = [], plan: List<Break> = [], below: List<Text> = [] }
+
+// Writes the next line in a new layout. The last row gets the line's own ending.
+pub fn Output.break_line(edit self, layout: Layout, seams: [Seam], ending: Ending) {
   proved require @done < @lines.size and @lines[@done].size() > @limit
-  proved require is_plan_for(@lines[@done], plan, seams, @limit)
+  proved require rows_fit(layout.above, @limit) and rows_fit(layout.below, @limit)
+  proved require is_plan(layout.plan, seams, @limit)
+    or (layout.plan.size == 0 and layout.below.size > 0)
 
   line = @lines[@done]
-  var head: Str = ""
-  for i in 1..plan.size - 1 {
-    invariant head.size <= plan[i - 1].head
-
-    // Each part is written as a whole line, so the next one starts with all of the limit.
-    invariant all_fit(@text, @limit) and begins_line(@text, @text.size)
-
-    seam = seams[plan[i].seam]
-    add_line(edit @text, head, @source[plan[i - 1].at..plan[i].at], seam.tail, ending.bytes, @limit)
-    head = seam.head
+  last_ending = @source[line.end..line.next]
+  if not layout.above.is_empty() {
+    add_rows(edit @text, layout.above, ending, ending.bytes, @limit)
   }
 
-  add_line(
-    edit @text,
-    head,
-    @source[plan[plan.size - 2].at..line.end],
-    "",
-    @source[line.end..line.next],
-    @limit,
-  )
-  @done += 1
-  @starts = proof_only(@starts + [@text.size])
-}
+  if not layout.plan.is_empty() {
+    after_code = if layout.below.is_empty() { last_ending } else { ending.bytes }
+    add_parts(edit @text, @source, layout.plan, seams, ending, after_code, @limit)
+  }
 
-// Writes these rows in place of the next line.
-pub fn Output.replace_line(edit self, rows: [Text], ending: Ending) {
-  proved require @done < @lines.size and @lines[@done].size() > @limit
-  proved require rows.size > 0 and every row in rows { row.size <= @limit }
+  if not layout.below.is_empty() {
+    add_rows(edit @text, layout.below, ending, last_ending, @limit)
+  }
 
-  line = @lines[@done]
-  add_rows(edit @text, rows, ending, @source[line.end..line.next], @limit)
   @done += 1
   @starts = proof_only(@starts + [@text.size])
 }
@@ -133,8 +124,39 @@ pub fn Output.finish(take self) -> Text {
   take @text
 }
 
+fn add_parts(
+  edit text: Text,
+  source: Str,
+  plan: [Break],
+  seams: [Seam],
+  ending: Ending,
+  last_ending: Str,
+  limit: Size,
+) {
+  proved require is_plan(plan, seams, limit)
+  proved require all_fit(text, limit) and begins_line(text, text.size)
+  proved require physical.is_ending(last_ending, 0, last_ending.size)
+  claim (old text).bytes.is_prefix_of(text)
+  claim all_fit(text, limit) and (last_ending.size == 0 or begins_line(text, text.size))
+
+  var head: Str = ""
+  for i in 1..plan.size - 1 {
+    invariant head.size <= plan[i - 1].head
+
+    // Each part is written as a whole line, so the next one starts with all of the limit.
+    invariant all_fit(text, limit) and begins_line(text, text.size)
+
+    seam = seams[plan[i].seam]
+    add_line(edit text, head, source[plan[i - 1].at..plan[i].at], seam.tail, ending.bytes, limit)
+    head = seam.head
+  }
+
+  last_part = source[plan[plan.size - 2].at..plan[plan.size - 1].at]
+  add_line(edit text, head, last_part, "", last_ending, limit)
+}
+
 fn add_rows(edit text: Text, rows: [Text], ending: Ending, last_ending: Str, limit: Size) {
-  proved require rows.size > 0 and every row in rows { row.size <= limit }
+  proved require rows.size > 0 and rows_fit(rows, limit)
   proved require all_fit(text, limit) and begins_line(text, text.size)
   proved require physical.is_ending(last_ending, 0, last_ending.size)
   claim (old text).bytes.is_prefix_of(text)

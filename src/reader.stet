@@ -17,6 +17,9 @@ pub data Piece {
   // If it's read as running to the limit, how many spaces it lacks.
   padding: Size? = none,
 
+  // Where a comment begins in the source, if the line is continued past one.
+  comment: Size? = none,
+
   // Whether rejoining leaves the break before it as written, with its marks and any other lines.
   keeps_break: Bool = false,
 } where from <= to
@@ -326,7 +329,9 @@ fn Reader.code_end(self, logical: LogicalLine, scan: Scan) -> Size {
 fn LogicalLine.cut(edit self, end: Size, code_end: Size) {
   edit piece = @pieces[@pieces.size - 1]
   if code_end < @text.size {
-    @asides.push(Aside { line: piece.line, from: piece.from + (code_end - piece.at) })
+    from = piece.from + (code_end - piece.at)
+    piece.comment = from
+    @asides.push(Aside { line: piece.line, from })
   }
 
   piece.to -= @text.size - end

@@ -1,23 +1,33 @@
 // Finds the remarks of a text, which are the comments that its format lets folding wrap.
 
 import ./declarations { Format }
-import ./lexer { Cursor, Lexer, byte_order_mark, indentation }
+import ./lexer { Cursor, Lexer, blanks, byte_order_mark, indentation }
 import ./physical { Line }
 import ./preprocessor
-import ./reader { LogicalLine, Reader, has_column_mark }
+import ./reader { LogicalLine, Piece, Reader, has_column_mark }
 import ./tool_comments
 
-// The offsets are in the source. The opener is start..content, and the rest of the line follows it.
-pub data Remark {
-  line: Size,
-
+// Where a comment is on its line, in offsets of the source.
+pub data Site {
   // Where the line begins, past any byte order mark.
   margin: Size,
-  start: Size,
-  content: Size,
 
-  // Whether a line of comment just above this one would leave the code as it is.
+  // Where the code and marks before the comment end. With none, it's the margin.
+  code_end: Size,
+  start: Size,
+
+  // Whether a line of comment may go just above this one.
   may_stand_above: Bool,
+}
+
+pub fn Site.is_alone(self) -> Bool { @code_end == @margin }
+
+pub data Remark {
+  line: Size,
+  site: Site,
+
+  // Where its opener ends.
+  content: Size,
 
   // Whether it has to be left as it is, as a tool's comment does.
   is_pinned: Bool,
@@ -50,38 +60,104 @@ fn Search.add_all(edit self, logical: LogicalLine, directives: [preprocessor.Dir
   for number, piece in logical.pieces {
     // The lines in a break are blank, comments or the preprocessor's.
     for index in unseen..piece.line {
-      if directives[index] is none { @add(index, may_stand_above: true) }
+      if directives[index] is not none { continue }
+
+      margin = @past_byte_order_mark(index)
+      start = @source[..@lines[index].end].skip(margin, indentation)
+      @add(index, Site { margin, code_end: margin, start, may_stand_above: true })
     }
 
     unseen = piece.line + 1
-    cursor = @lexer.step_to(logical.text, cursor, piece.at)
-    if logical.is_unbroken or cursor.context != :code { continue }
 
-    follows_mark = number > 0 or logical.follows_mark
-    @add(piece.line, @lexer.format.continues_past_comments or not follows_mark)
+    // This is the preprocessor's line, or one where an opener may be in a literal after all.
+    if logical.is_unbroken { continue }
+
+    if @site_on(logical, number, edit cursor) is some(site) {
+      @add(piece.line, site, logical.pieces.get(number + 1))
+    }
   }
 }
 
-// Adds the remark that a line begins with, if there's one.
-fn Search.add(edit self, index: Size, may_stand_above: Bool) {
+fn Search.past_byte_order_mark(self, index: Size) -> Size {
   line = @lines[index]
-  text = @source[line.start..line.end].trim_prefix(byte_order_mark)
-  if @lexer.format.continuation is :column(column) and has_column_mark(text, column) { return }
+  line.end - @source[line.start..line.end].trim_prefix(byte_order_mark).size
+}
 
-  (margin, start) = (line.end - text.size, text.skip(0, indentation))
-  content = @lexer.past_remark_opener(text, start) else return
-  comment = text[start..]
-  @heading_size = max(@heading_size, tool_comments.heading_size(comment, index, @lexer.format))
-  @found.push(Remark {
-    line: index,
-    margin,
-    start: margin + start,
-    content: margin + content,
-    may_stand_above,
+// Lexes as far as the end of a piece, and returns the site of the comment that ends its line.
+fn Search.site_on(self, logical: LogicalLine, number: Size, edit cursor: Cursor) -> Site? {
+  piece = logical.pieces[number]
+  cursor = @lexer.step_to(logical.text, cursor, piece.at)
+  follows_mark = number > 0 or logical.follows_mark
+  var may_stand_above =
+    cursor.context == :code and (@lexer.format.continues_past_comments or not follows_mark)
 
-    // Python ends a line at a carriage return, and so would one that a break came right after.
-    is_pinned: text.has('\r') or tool_comments.is_for_tool(comment, @lexer.format),
-  })
+  var comment = piece.comment, code_end = piece.from
+  while cursor.at < piece.end() and not @lexer.is_line_comment(cursor.context) {
+    at = piece.from + (cursor.at - piece.at)
+    cursor = @lexer.step(logical.text, cursor)
+    if @lexer.is_line_comment(cursor.context) {
+      comment = at
+    } else if cursor.previous != :blank {
+      code_end = piece.from + (cursor.at - piece.at)
+
+      // Comments have to stay in order.
+      if cursor.context is :comment(_) { may_stand_above = false }
+    }
+  }
+
+  start = try comment
+  margin = if number == 0 { @past_byte_order_mark(piece.line) } else { @lines[piece.line].start }
+  before = @source[margin..start]
+  code_end = if before.trim_start_chars(indentation).is_empty() {
+    margin
+  } else {
+    max(code_end, margin + before.trim_end_chars(blanks).size)  // It takes in any marks.
+  }
+
+  Site { margin, code_end, start, may_stand_above }
+}
+
+// Adds a comment if it's a remark. `next` is the piece that continues its line.
+fn Search.add(edit self, index: Size, site: Site, next: Piece? = none) {
+  format = @lexer.format
+  text = @source[site.margin..@lines[index].end]
+  content = @lexer.past_remark_opener(text, site.start - site.margin) else return
+  if site.is_alone() and format.continuation is :column(column) and has_column_mark(text, column) {
+    return
+  }
+
+  comment = @source[site.start..@lines[index].end]
+  @heading_size = max(@heading_size, tool_comments.heading_size(comment, index, format))
+
+  // Python ends a line at a carriage return, and so would one that a break came right after.
+  is_pinned = text.has('\r')
+    or tool_comments.is_for_tool(comment, format)
+    or (not site.is_alone() and @would_run_on(index, site.code_end, next))
+  @found.push(Remark { line: index, site, content: site.margin + content, is_pinned })
+}
+
+// Whether a line's code would run into the next line's if nothing came after it.
+fn Search.would_run_on(self, index: Size, code_end: Size, next: Piece?) -> Bool {
+  format = @lexer.format
+  code = @source[@lines[index].start..code_end]
+  if not format.continues_past_comments {
+    below = if @lines.get(index + 1) is some(line) { @source[line.start..line.end] } else { "" }
+    return match format.continuation {
+      :trailing(trailing) => code.ends_with(trailing.mark)
+      :leading_space(_) => below.skip(0, blanks) > 0
+      :column(column) => has_column_mark(below, column)
+    }
+  }
+
+  piece = next else return false
+  rest = @source[piece.from..piece.to]
+  if not format.pads_literals() {
+    return format.continuation is not :trailing(_) and rest.skip(0, blanks) == 0
+  }
+
+  // On a card, blanks at the end matter only to keep two quotes apart, and padding does that.
+  code.size >= format.limit
+    and format.literals.any(each => code.ends_with(each.close) and rest.starts_with(each.close))
 }
 
 // Whether a line looks like a remark on its own, which it isn't if it's inside a literal.
@@ -94,14 +170,18 @@ pub fn may_be_alone(line: Str, lexer: Lexer) -> Bool {
 // bytes were left out there.
 pub data Bare { text: Text = "", cuts: List<(Size, Size)> = [] }
 
-// Leaves out whatever wrapping may change. If a remark ends a continued line, its opener stays.
-pub fn without_remarks(source: Str, format: Format) -> Bare {
+// Leaves out whatever wrapping may change. A remark after code or a mark keeps its opener, unless
+// it's on one of the lines that remarks have `moved` from.
+pub fn without_remarks(source: Str, format: Format, moved: Set<Size> = Set()) -> Bare {
   lines = physical.lines(source)
   var bare = Bare {}, kept_from: Size = 0
   for remark in find(source, lines, Lexer(format)) {
     line = lines[remark.line]
-    (from, to) = if remark.may_stand_above {
-      (remark.margin, line.next)
+    site = remark.site
+    (from, to) = if site.is_alone() and site.may_stand_above {
+      (site.margin, line.next)
+    } else if not site.is_alone() and moved.has(remark.line) {
+      (site.code_end, line.end)
     } else {
       (remark.content, line.end)
     }

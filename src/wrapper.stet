@@ -1,6 +1,6 @@
 // Wraps a remark between its words.
 
-import ./lexer { Lexer, blanks }
+import ./lexer { Lexer, blanks, indentation }
 import ./physical { Line }
 import ./remarks { Remark }
 import ./tool_comments
@@ -33,8 +33,17 @@ pub fn wrap(source: Str, line: Line, remark: Remark, lexer: Lexer, limit: Size) 
   words = rest[first_gap.size..]
   gap = if first_gap.is_empty() { " " } else { first_gap }
 
-  (indent, opener) = (source[remark.margin..remark.start], source[remark.start..remark.content])
-  first_head = source[line.start..remark.margin] + indent + opener + first_gap
+  // Unless marks trail, an indent could make a continuation line of a remark that has moved.
+  site = remark.site
+  is_indented = site.is_alone() or lexer.format.continuation is :trailing(_)
+  before = source[site.margin..site.start]
+  indent = if is_indented { before[..before.skip(0, indentation)] } else { "" }
+  opener = source[site.start..remark.content]
+
+  // A byte order mark goes to whichever line comes first.
+  comes_first = site.is_alone() or site.may_stand_above
+  lead = if comes_first { source[line.start..site.margin] } else { "" }
+  first_head = lead + indent + opener + first_gap
   head = indent + opener + gap
 
   wrapper = Wrapper { lexer, words, opener, gap, room: limit - head.size }

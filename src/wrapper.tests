@@ -76,3 +76,29 @@ test "an ambiguous break is placed in the input, whatever was wrapped before it"
     offset: 10,
   })
 }
+
+test "a remark that a break has left on its own isn't taken for a change" {
+  expect folded("# one two three|aaaa # one two") == `# one two|# three|aaaa \|# one two`
+}
+
+test "a remark doesn't move past another comment, and leaves an escaped blank behind" {
+  format = Format {
+    ..spaced,
+    comments: spaced.comments + [Comment { open: "[", close: "]" }],
+    escapes: [:exact("^ ")],
+  }
+
+  expect folded("[a] b # one two three", format) == "[a] b|# one two|# three"
+  expect folded("a^  # one two three", format) == "# one two|# three|a^ "
+}
+
+test "a remark stays if it alone keeps its line apart from the next" {
+  comments = [Comment { open: "!", is_remark: true }]
+  (format, below) = each(
+    (Format { ..samples.kept_space, comments }, " b"),
+    (Format { ..columned, comments }, "  +b"),
+    (Format { ..columned, comments, continues_past_comments: false }, "  +b"),
+  )
+  expect folded("   a ! one two three|" + below, format) fails :too_long(_)
+  expect folded("   a ! one two three|b", format) == "! one two|! three|   a|b"
+}

@@ -3,7 +3,7 @@
 import ./declarations { Ending, Format }
 import ./finder { Finder }
 import ./lexer { Context, Lexer }
-import ./output { Output, Seam, counts_marks, keeps_short_lines }
+import ./output { Layout, Output, Seam, counts_marks, keeps_short_lines }
 import ./physical { Line, Position, is_overlong }
 import ./planner { Break, Planner }
 import ./reader { LogicalLine, Piece, Reader }
@@ -26,8 +26,8 @@ pub Refusal is Shown {
   }
 }
 
-// `wrapped` has the indexes of the source's lines whose remarks were wrapped, in order.
-pub data Folded { text: Text, wrapped: List<Size> }
+// `wrapped` has the indexes of the source's lines whose remarks were wrapped or moved.
+pub data Folded { text: Text, wrapped: Set<Size> }
 
 type Writer {
   lexer: read Lexer,
@@ -35,7 +35,7 @@ type Writer {
 
   // These aren't searched for until a line needs them.
   remarks: List<Remark>? = none,
-  wrapped: List<Size> = [],
+  wrapped: Set<Size> = Set(),
 }
 
 pub fn with_breaks(source: Str, format: Format) -> Folded {
@@ -111,9 +111,11 @@ fn Writer.wrap_line(edit self, edit output: Output) -> Bool {
   if not remarks.may_be_alone(output.source[line.start..line.end], @lexer) { return false }
 
   remark = @remark_on(output, index) else return false
+  if not remark.site.is_alone() { return false }
+
   rows = wrapper.wrap(output.source, line, remark, @lexer, output.limit) else return false
-  output.replace_line(rows, @ending_for(output.lines, index))
-  @wrapped.push(index)
+  output.break_line(Layout { below: rows }, @seams, @ending_for(output.lines, index))
+  @wrapped.add(index)
   true
 }
 
@@ -141,14 +143,44 @@ fn Writer.break_lines(edit self, edit output: Output, logical: LogicalLine) {
 
     line = output.lines[piece.line]
     finder.enter(piece, output.source[line.start..piece.from])
-    planner = @offer_breaks(edit finder, piece, line, output.limit)
-    plan = planner.finish(Break { at: line.end, must_fill: piece.padding is not none }) else {
+    planner = @offer_breaks(edit finder, piece, line.start, output.limit)
+    last = Break { at: line.end, must_fill: piece.padding is not none }
+    in_place = planner.finish(last).map(plan => Layout { plan })
+    layout = in_place else @move_remark(output, logical, planner) else {
       stuck_at = max(planner.farthest(), piece.from)
       fail Refusal.too_long(physical.position(output.lines, piece.line, stuck_at))
     }
 
-    output.break_line(plan, @seams, @ending_for(output.lines, piece.line))
+    output.break_line(layout, @seams, @ending_for(output.lines, piece.line))
   }
+}
+
+// Lays out the next line with its remark above or below it. `planner` has the line's breaks.
+fn Writer.move_remark(
+  edit self,
+  output: Output,
+  logical: LogicalLine,
+  planner: Planner,
+) -> Layout? {
+  (index, line) = (output.done, output.lines[output.done])
+  remark = try @remark_on(output, index)
+  rows = try wrapper.wrap(output.source, line, remark, @lexer, output.limit)
+
+  // A break in the blanks before the remark would only add to the cost, so none is chosen.
+  site = remark.site
+  last = Break { at: site.code_end }
+  plan = if site.may_stand_above and site.margin > line.start {
+    // The remark takes the byte order mark with it, which gives the code more room.
+    piece = Piece { ..logical.pieces[0], from: site.margin, at: site.margin - line.start }
+    var finder = Finder(@lexer, logical)
+    finder.enter(piece, "")
+    try @offer_breaks(edit finder, piece, site.margin, output.limit).finish(last)
+  } else {
+    try planner.finish(last)
+  }
+
+  @wrapped.add(index)
+  if site.may_stand_above { Layout { above: rows, plan } } else { Layout { plan, below: rows } }
 }
 
 // The plan is in offsets of the source, so the marks that the line has already count as its text.
@@ -156,20 +188,20 @@ fn Writer.offer_breaks(
   self,
   edit finder: Finder,
   piece: Piece,
-  line: Line,
+  start: Size,
   limit: Size,
 ) -> Planner {
-  require line.start <= piece.from
-  claim result.limit == limit and result.offered[0].at == line.start
-  claim every place in result.offered { place.at == line.start or counts_marks(place, @seams) }
-  claim every place in result.offered { place.at >= line.start }
+  require start <= piece.from
+  claim result.limit == limit and result.offered[0].at == start
+  claim every place in result.offered { place.at == start or counts_marks(place, @seams) }
+  claim every place in result.offered { place.at >= start }
 
-  var planner = Planner(limit, Break { at: line.start }, fills_lines: @lexer.format.pads_literals())
+  var planner = Planner(limit, Break { at: start }, fills_lines: @lexer.format.pads_literals())
   while finder.next_between(piece.at, piece.end()) is some(candidate) {
     invariant every place in planner.offered {
-      place.at == line.start
+      place.at == start
         or (counts_marks(place, @seams)
-          and line.start < place.at < piece.from + (finder.cursor.at - piece.at))
+          and start < place.at < piece.from + (finder.cursor.at - piece.at))
     }
 
     seam = seam_index(candidate.context)
