@@ -6,7 +6,7 @@ import ../linefold { fold }
 import ./drawing { check_meaning, one_of, some_of, tokens_of }
 
 // Returns a line without its comment. `quote` is that of the string that's open, if one is.
-fn code_of(line: Str, edit quote: u8?) -> Text {
+pub fn code_of(line: Str, edit quote: u8?) -> Text {
   for at, byte in line.bytes {
     if quote is none and byte == '!' { return line[..at] }
     if quote == byte { quote = none } else if quote is none and byte is '"' | '\'' { quote = byte }
