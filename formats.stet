@@ -115,6 +115,7 @@ pub fn fortran_free(limit: Positive = 132) -> Format {
       + ["!>", "!!"].map(open => Comment { open, is_remark: true }),
     tool_comments: [:letters_then("$")],
     continues_past_comments: true,
+    directive_names: ["omp", "acc"],
     unbroken_starts: ["include '", `include "`],  // These lines aren't statements.
     has_preprocessor: true,
     separators: ascii_set(",;"),

@@ -386,6 +386,55 @@ test "a remark that stays after a break among its blanks isn't taken for a chang
     == "! one two three|! four|      x = a     |     & ! abcdef|     &+ b|"
 }
 
+test "a directive's breaks are taken out" {
+  source = "!$omp parallel do &\n!$OMP   private(i) &\n!$omp & shared(a)\n"
+  joined = rejoin(source, fortran_free())
+  expect joined.text == "!$omp parallel do    private(i)  shared(a)\n"
+  expect joined.position_of(1, 34) is some(at) and (at.line, at.column) == (3, 9)
+
+  expect rejoined(fortran_free(), " !$acc ker&  |\t!$ACC&nels ! a|") == " !$acc kernels ! a|"
+  expect rejoined(fortran_fixed(), "C$OMP0DO|*$omp+ A(2H)|!$OMP!,B|C$OMP0C|C$OMP D|")
+    == "C$OMP0DO A(2H),B|C$OMP0C|C$OMP D|"
+  expect rejoined(fortran_fixed(), "\u{feff}C$OMP|C$OMP&DO") == "\u{feff}C$OMP DO"
+}
+
+test "a directive's break stays if it has a comment in it, and the next one goes" {
+  expect rejoined(
+    fortran_free(),
+    "!$omp parallel do & ! why|!$OMP   private(i) &|!$omp & shared(a)|",
+  ) == "!$omp parallel do & ! why|!$OMP   private(i)  shared(a)|"
+}
+
+test "a directive's break stays if it has a string or another line in it, or two kinds of sentinel" {
+  free = each("a('b&|!$omp&! c')", "a('b'&|!$omp&'c')", "a &|!$acc b &|!$omp c", "a &||!$omp b")
+  expect rejoined(fortran_free(), "!$omp {free} &|!$omp&d|") == "!$omp {free} d|"
+
+  fixed = each("A ! B|C$OMP&C", "A('B|C$OMP&! C')", "A|C$ACC&B", "A|C|C$OMP&B", "A|#if X|C$OMP&B")
+  expect rejoined(fortran_fixed(), "C$OMP {fixed}|") == "C$OMP {fixed}|"
+}
+
+test "a directive's card that's joined to the one before keeps its string's padding" {
+  expect rejoined(fortran_fixed(12), "C$OMP A|C$OMP&('B|C$OMP&C')") == "C$OMP A('B   |C$OMP&C')"
+}
+
+test "only a directive between statements is rejoined" {
+  free = each(
+    "x = &|!$omp a &|!$omp b|1",
+    "!$ompx a &|!$ompx b",
+    "!$omp a &|x|!$omp b",
+    "!$omp a|!$omp& b",
+  )
+  expect rejoined(fortran_free(), free) == free
+
+  fixed = each("      X =|C$OMP A|C$OMP&B|     &1", " !$OMP A| !$OMP&B", "C$OMP A|     &B")
+  expect rejoined(fortran_fixed(), fixed) == fixed
+}
+
+test "a directive is left alone if it depends on the macros where its strings are" {
+  source = "!$omp a &|!$omp b('&|#if X|!$omp&')|#else|!$omp&! &|!$omp&')|#endif|"
+  expect rejoined(fortran_free(), source) == source
+}
+
 test "iCalendar" {
   line = "SUMMARY:{"é".repeat(40)}"
   expect fold(line, icalendar()) == "SUMMARY:{"é".repeat(33)}\r\n {"é".repeat(7)}"

@@ -27,6 +27,12 @@ pub data Format {
   // any earlier ones that a literal or a comment ties to it.
   continues_past_comments: Bool = false,
 
+  // The opener of a comment that `is_directive` makes a sentinel with each of these, as in `!$omp`.
+  // A line between statements that begins with one is continued as code is, with a sentinel on each
+  // of its lines. That takes a trailing mark, or a column's mark that comes just after the
+  // sentinel.
+  directive_names: List<Mark> = [],
+
   // A line is never broken if it begins with one of these, as Fortran's `include "` lines do.
   // Blanks are ignored, both in the line and here.
   unbroken_starts: List<Mark> = [],
@@ -56,7 +62,8 @@ pub data Format {
   // follows.
   digit_separator: Ascii? = none,
 
-  // Whether the letters that open a literal, a comment or an unbroken line may be in either case.
+  // Whether the letters that open a literal, a comment, a directive or an unbroken line may be in
+  // either case.
   ignores_case: Bool = false,
 }
 

@@ -250,6 +250,27 @@ pub fn Lexer.is_directive(self, comment: Str) -> Bool {
     and @format.comments[index].is_directive
 }
 
+// If a physical line begins with a directive's sentinel, this returns where that ends, and the
+// index of its name.
+pub fn Lexer.sentinel_of(self, line: Str) -> (Size, Size)? {
+  start = line.skip(0, blanks)
+  if start == line.size or not @may_open[line[start]] { return none }
+
+  opened = @step(line, Cursor { at: start, previous: :blank })
+  :comment(index) = opened.context else return none
+  if not @format.comments[index].is_directive { return none }
+
+  name = try @format.directive_names.find_where(each => @opens(line.bytes[opened.at..], each))
+  end = opened.at + @format.directive_names[name].size
+  is_in_place = match @format.continuation {
+    :trailing(_) => true
+    :leading_space(_) => false
+    :column(column) => start == 0 and end == column.number - 1
+  }
+
+  if is_in_place { (end, name) } else { none }
+}
+
 // Returns where a remark's opener ends, if one opens at this offset of a physical line.
 pub fn Lexer.past_remark_opener(self, line: Str, at: Size) -> Size? {
   if at >= line.size { return none }

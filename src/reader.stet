@@ -1,7 +1,11 @@
 // Reads physical lines as logical ones, by taking out the continuation marks.
 
+part sentinels
+
 import ./declarations { Column, Trailing }
-import ./lexer { Context, Cursor, Lexer, blanks, indentation, is_gap, is_lesser_gap }
+import ./lexer {
+  Context, Cursor, Lexer, blanks, byte_order_mark, indentation, is_gap, is_lesser_gap,
+}
 import ./physical { Line }
 import ./preprocessor { Conditionals, Directive }
 import ./reopened
@@ -48,6 +52,9 @@ pub data LogicalLine {
 
   // Whether no break may be added to it.
   is_unbroken: Bool = false,
+
+  // If it's a directive, where its code begins in `text`, past the first sentinel.
+  directive_start: Size? = none,
 }
 
 pub fn LogicalLine.last_piece(self) -> Piece { @pieces[@pieces.size - 1] }
@@ -70,6 +77,9 @@ pub type Reader {
 
   // Where the last search past asides ended, so that no line is searched twice.
   asides_end: Size = 0,
+
+  // Whether it has been unclear where a directive's string ends.
+  has_doubted_directive: Bool = false,
 }
 
 // Where a continuation line's content begins, and whether it may finish a token of the line before.
@@ -88,6 +98,10 @@ pub fn Reader.new(source: Str, lines: [Line], lexer: Lexer) -> Reader {
 pub Reader is Iterator {
   fn next(edit self) -> LogicalLine? {
     first = try @lines.get(@next_line)
+    if not @lexer.format.directive_names.is_empty() and @read_directive() is some(directive) {
+      return directive
+    }
+
     var logical = LogicalLine { context: @context, follows_mark: @follows_mark }
     var scan = Scan(@context), index = @next_line
     @append(edit logical, edit scan, index, Resumption { from: first.start, is_spliced: true })
