@@ -435,6 +435,56 @@ test "a directive is left alone if it depends on the macros where its strings ar
   expect rejoined(fortran_free(), source) == source
 }
 
+test "a directive is continued with its own indentation and sentinel" {
+  expect folded(fortran_free(40), "  !$omp parallel do private(i, j) shared(a, b)|")
+    == "  !$omp parallel do private(i, j) &|  !$omp&shared(a, b)|"
+  expect folded(fortran_fixed(40), "C$OMP PARALLEL DO PRIVATE(I, J) SHARED(A, B)|")
+    == "C$OMP PARALLEL DO PRIVATE(I, J)|C$OMP& SHARED(A, B)|"
+  expect folded(fortran_fixed(20), "\u{feff}*$acc kernels copy(a)")
+    == "\u{feff}*$acc kernels|*$acc& copy(a)"
+  expect wrapped(fortran_free(16), "!$omp a &| !$OMP bbbb cccc dddd|")
+    == "!$omp a &| !$OMP bbbb &| !$OMP&cccc dddd|"
+}
+
+test "a directive is refused if it would have to be broken in a token or a string" {
+  format = each(fortran_free(20), fortran_fixed(20))
+  code = each("a_very_long_name_indeed", "m('one two three four')", "           abcdefgh")
+  expect wrapped(format, "|!$omp {code}") fails :too_long(Position { line: 2, .. })
+}
+
+test "a line of a directive is never left with only an ampersand" {
+  expect wrapped(fortran_free(16), "!$omp a &|!$omp      bcdefgh|") fails :too_long(_)
+}
+
+test "only a directive between statements is continued" {
+  clauses = "parallel do private(i, j)"
+  free = each("x = &|!$omp {clauses}|1", "!$ompx {clauses}", "x = 1 !$omp {clauses}")
+  expect wrapped(fortran_free(20), free) fails :too_long(_)
+
+  fixed = each("      x =|!$omp {clauses}|     &1", " !$omp {clauses}")
+  expect wrapped(fortran_fixed(20), fixed) fails :too_long(_)
+}
+
+test "a directive's string goes on after a break that stays, or in another branch" {
+  expect folded(fortran_free(20), "!$omp m('a&|!$omp&b ! c') nowait x|")
+    == "!$omp m('a&|!$omp&b ! c') &|!$omp&nowait x|"
+
+  branches = "!$omp m('a&|#if X|!$omp&b')|x = 1|#else|!$omp&c d e f g h ! i j')|#endif|"
+  expect wrapped(fortran_free(20), branches) fails :too_long(Position { line: 6, .. })
+}
+
+test "a remark after a directive is like one after code" {
+  remark = "  ! the north pump has|  ! stopped, so call Ann|"
+  expect folded(fortran_free(24), "  !$omp parallel do ! one two|")
+    == "  !$omp parallel &|  !$omp&do ! one two|"
+  expect wrapped(fortran_free(24), "  !$omp do ! {news}|") == "{remark}  !$omp do|"
+  expect wrapped(fortran_free(24), "  !$omp do & ! {news}|  !$omp nowait ! {news}|")
+    == "{remark}  !$omp do &|{remark}  !$omp nowait|"
+  expect wrapped(fortran_fixed(30), "C$OMP DO ! {news}|")
+    == "! the north pump has stopped,|! so call Ann|C$OMP DO|"
+  expect wrapped(fortran_free(24), "!$omp do !DIR$ {news}|") fails :too_long(_)
+}
+
 test "iCalendar" {
   line = "SUMMARY:{"é".repeat(40)}"
   expect fold(line, icalendar()) == "SUMMARY:{"é".repeat(33)}\r\n {"é".repeat(7)}"

@@ -16,6 +16,7 @@ pub type Finder {
   lexer: read Lexer,
   text: Str,
   is_unbroken: Bool,
+  is_directive: Bool,
   reach: Reach,
   extents: List<Extent>,
   pub readonly cursor: Cursor,
@@ -38,21 +39,23 @@ pub type Finder {
 data Reach { first: Size, last: Size }
 
 pub fn Finder.new(lexer: Lexer, logical: LogicalLine) -> Finder {
-  cursor = Cursor { context: logical.context }
+  (cursor, is_directive) = (logical.start(), logical.is_directive())
   reach = reach_of(lexer, logical)
   extents = reopened.extents(lexer, logical)
   is_unbroken =
     logical.is_unbroken or (logical.context == :code and lexer.is_unbroken(logical.text))
-  Finder { lexer, text: logical.text, is_unbroken, reach, extents, cursor }
+  Finder { lexer, text: logical.text, is_unbroken, is_directive, reach, extents, cursor }
 }
 
 // A break has to have code on both sides of it. In Python's indentation it would change the block,
 // and Fortran and mail forbid a line that has only a mark, blanks or a comment.
 fn reach_of(lexer: Lexer, logical: LogicalLine) -> Reach {
   text = logical.text
-  if allows_blank_lines(lexer.format) { return Reach { first: 0, last: text.size } }
+  if allows_blank_lines(lexer.format) and not logical.is_directive() {
+    return Reach { first: 0, last: text.size }
+  }
 
-  var cursor = Cursor { context: logical.context }, reach = Reach { first: text.size, last: 0 }
+  var cursor = logical.start(), reach = Reach { first: text.size, last: 0 }
   while cursor.at < text.size {
     next = lexer.step(text, cursor)
     if not is_spacing(cursor.context, next) and not indentation.has(text[cursor.at]) {
@@ -78,7 +81,7 @@ pub fn Finder.enter(edit self, piece: Piece, margin: Str) {
   // A mark that's alone on a line could be the one that resumes, so Fortran forbids it.
   could_be_alone = @lexer.format.continuation is :trailing(trailing)
     and trailing.resume == trailing.mark
-    and margin.is_blank()
+    and (margin.is_blank() or (@is_directive and not margin.ends_with(trailing.resume)))
   @earliest = if could_be_alone { @text[..piece.end()].skip(piece.at, blanks) + 1 } else { 0 }
   if @lexer.format.continuation is :leading_space(:kept) {
     @leading_blanks = @blanks_to_lead(piece)
@@ -174,6 +177,8 @@ fn Finder.cost_between(self, here: Cursor, next: Cursor) -> Cost? {
 
   style = style_at(@depth)
   if here.context != :code {
+    if @is_directive { return none }
+
     // Keeping a literal's words whole is worth up to half as many splits again.
     is_between_words = if is_reopened(format, here.context) {
       here.previous == :blank and next.previous != :blank
@@ -195,7 +200,7 @@ fn Finder.cost_between(self, here: Cursor, next: Cursor) -> Cost? {
     return Cost { split_literals, lesser_gaps: 1, style }
   }
 
-  if splits_tokens(format) { Cost { split_tokens: 1, style } } else { none }
+  if splits_tokens(format) and not @is_directive { Cost { split_tokens: 1, style } } else { none }
 }
 
 // Every break costs something, so that there are no needless lines. The square makes an extra line

@@ -57,6 +57,13 @@ pub data LogicalLine {
   directive_start: Size? = none,
 }
 
+// Returns the place from which the text is lexed.
+pub fn LogicalLine.start(self) -> Cursor {
+  Cursor { at: @directive_start else 0, context: @context }
+}
+
+pub fn LogicalLine.is_directive(self) -> Bool { @directive_start is not none }
+
 pub fn LogicalLine.last_piece(self) -> Piece { @pieces[@pieces.size - 1] }
 
 fn LogicalLine.leave_as_written(edit self) {

@@ -56,7 +56,7 @@ pub fn find(source: Str, lines: [Line], lexer: Lexer) -> List<Remark> {
 }
 
 fn Search.add_all(edit self, logical: LogicalLine, directives: [preprocessor.Directive?]) {
-  var cursor = Cursor { context: logical.context }, unseen = logical.pieces[0].line
+  var cursor = logical.start(), unseen = logical.pieces[0].line
   for number, piece in logical.pieces {
     // The lines in a break are blank, comments or the preprocessor's.
     for index in unseen..piece.line {

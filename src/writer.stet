@@ -2,7 +2,7 @@
 
 import ./declarations { Ending, Format }
 import ./finder { Finder }
-import ./lexer { Context, Lexer }
+import ./lexer { Context, Lexer, byte_order_mark }
 import ./output { Layout, Output, Seam, counts_marks, keeps_short_lines }
 import ./physical { Line, Position, is_overlong }
 import ./planner { Break, Planner }
@@ -31,7 +31,6 @@ pub data Folded { text: Text, wrapped: Set<Size> }
 
 type Writer {
   lexer: read Lexer,
-  seams: List<Seam>,
 
   // These aren't searched for until a line needs them.
   remarks: List<Remark>? = none,
@@ -47,9 +46,10 @@ pub fn with_breaks(source: Str, format: Format) -> Folded {
 
   lexer = Lexer(format)
   lines = physical.lines(source)
-  var writer = Writer { lexer, seams: seams_of(format) }
+  seams = seams_of(format)
+  var writer = Writer { lexer }
   var output = Output(source, lines, format.limit)
-  for logical in Reader(source, lines, lexer) { writer.break_lines(edit output, logical) }
+  for logical in Reader(source, lines, lexer) { writer.break_lines(edit output, logical, seams) }
 
   writer.keep_lines(edit output, lines.size)
   Folded { text: output.finish(), wrapped: writer.wrapped }
@@ -75,6 +75,17 @@ fn seams_of(format: Format) -> List<Seam> {
   })
 
   [in_code, in_place] + in_literals
+}
+
+// Returns the only seam of a directive's line, which repeats the line as far as its sentinel.
+fn directive_seam(line: Str, lexer: Lexer) -> Seam {
+  text = line.trim_prefix(byte_order_mark)
+  (end, _) = lexer.sentinel_of(text) else panic("each line of a directive has one")
+  match lexer.format.continuation {
+    :trailing(marks) => Seam { tail: marks.mark, head: text[..end] + marks.resume }
+    :column(column) => Seam { head: "{text[..end]}{Char(column.mark)}" }
+    :leading_space(_) => panic("no sentinel is found in such a format")
+  }
 }
 
 table seam_index(context: Context) -> Size {
@@ -114,7 +125,7 @@ fn Writer.wrap_line(edit self, edit output: Output) -> Bool {
   if not remark.site.is_alone() { return false }
 
   rows = wrapper.wrap(output.source, line, remark, @lexer, output.limit) else return false
-  output.break_line(Layout { below: rows }, @seams, @ending_for(output.lines, index))
+  output.break_line(Layout { below: rows }, [], @ending_for(output.lines, index))
   @wrapped.add(index)
   true
 }
@@ -128,7 +139,7 @@ fn Writer.remark_on(edit self, output: Output, index: Size) -> Remark? {
 }
 
 // Writes as far as the last overlong physical line of a logical one.
-fn Writer.break_lines(edit self, edit output: Output, logical: LogicalLine) {
+fn Writer.break_lines(edit self, edit output: Output, logical: LogicalLine, usual: [Seam]) {
   claim if fails {
     fails Refusal.too_long(at) and is_overlong(output.lines, at.line, output.limit)
   }
@@ -142,16 +153,25 @@ fn Writer.break_lines(edit self, edit output: Output, logical: LogicalLine) {
     if @wrap_line(edit output) { continue }
 
     line = output.lines[piece.line]
-    finder.enter(piece, output.source[line.start..piece.from])
-    planner = @offer_breaks(edit finder, piece, line.start, output.limit)
-    last = Break { at: line.end, must_fill: piece.padding is not none }
-    in_place = planner.finish(last).map(plan => Layout { plan })
-    layout = in_place else @move_remark(output, logical, planner) else {
-      stuck_at = max(planner.farthest(), piece.from)
-      fail Refusal.too_long(physical.position(output.lines, piece.line, stuck_at))
+    var own = List<Seam>()
+    if logical.is_directive() {
+      own.push(directive_seam(output.source[line.start..line.end], @lexer))
     }
 
-    output.break_line(layout, @seams, @ending_for(output.lines, piece.line))
+    seams = if own.is_empty() { usual } else { own[..] }
+
+    finder.enter(piece, output.source[line.start..piece.from])
+    planner = @offer_breaks(edit finder, piece, line.start, seams, output.limit)
+    last = Break { at: line.end, must_fill: piece.padding is not none }
+    layout = match planner.finish(last) {
+      some(plan) => Layout { plan }
+      none => @move_remark(output, logical, planner, seams) else {
+        stuck_at = max(planner.farthest(), piece.from)
+        fail Refusal.too_long(physical.position(output.lines, piece.line, stuck_at))
+      }
+    }
+
+    output.break_line(layout, seams, @ending_for(output.lines, piece.line))
   }
 }
 
@@ -161,6 +181,7 @@ fn Writer.move_remark(
   output: Output,
   logical: LogicalLine,
   planner: Planner,
+  seams: [Seam],
 ) -> Layout? {
   (index, line) = (output.done, output.lines[output.done])
   remark = try @remark_on(output, index)
@@ -174,7 +195,7 @@ fn Writer.move_remark(
     piece = Piece { ..logical.pieces[0], from: site.margin, at: site.margin - line.start }
     var finder = Finder(@lexer, logical)
     finder.enter(piece, "")
-    try @offer_breaks(edit finder, piece, site.margin, output.limit).finish(last)
+    try @offer_breaks(edit finder, piece, site.margin, seams, output.limit).finish(last)
   } else {
     try planner.finish(last)
   }
@@ -189,23 +210,24 @@ fn Writer.offer_breaks(
   edit finder: Finder,
   piece: Piece,
   start: Size,
+  seams: [Seam],
   limit: Size,
 ) -> Planner {
   require start <= piece.from
   claim result.limit == limit and result.offered[0].at == start
-  claim every place in result.offered { place.at == start or counts_marks(place, @seams) }
+  claim every place in result.offered { place.at == start or counts_marks(place, seams) }
   claim every place in result.offered { place.at >= start }
 
   var planner = Planner(limit, Break { at: start }, fills_lines: @lexer.format.pads_literals())
   while finder.next_between(piece.at, piece.end()) is some(candidate) {
     invariant every place in planner.offered {
       place.at == start
-        or (counts_marks(place, @seams)
+        or (counts_marks(place, seams)
           and start < place.at < piece.from + (finder.cursor.at - piece.at))
     }
 
     seam = seam_index(candidate.context)
-    marks = @seams[seam]
+    marks = seams[seam]
     (at, tail, head) = (piece.from + (candidate.at - piece.at), marks.tail.size, marks.head.size)
     planner.offer(Break { at, tail, head, seam, must_fill: marks.must_fill }, candidate.cost)
   }
