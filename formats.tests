@@ -359,6 +359,11 @@ test "a remark that moves above the first line takes the byte order mark" {
     == "\u{feff}! one two|! three|      s='abc|     &defgh'|"
 }
 
+test "a remark doesn't part a text's first card from the comment that it's taken to continue" {
+  expect wrapped(fortran_fixed(12), " ! a|     &b ! one two three|")
+    == " ! a|     &b|! one two|! three|"
+}
+
 test "a remark moves off an INCLUDE line" {
   expect wrapped(fortran_free(20), "include 'a.inc' ! one two|") == "! one two|include 'a.inc'|"
 }

@@ -87,9 +87,7 @@ fn Search.past_byte_order_mark(self, index: Size) -> Size {
 fn Search.site_on(self, logical: LogicalLine, number: Size, edit cursor: Cursor) -> Site? {
   piece = logical.pieces[number]
   cursor = @lexer.step_to(logical.text, cursor, piece.at)
-  follows_mark = number > 0 or logical.follows_mark
-  var may_stand_above =
-    cursor.context == :code and (@lexer.format.continues_past_comments or not follows_mark)
+  var may_stand_above = cursor.context == :code and @lets_comment_precede(logical, number)
 
   var comment = piece.comment, code_end = piece.from
   while cursor.at < piece.end() and not @lexer.is_line_comment(cursor.context) {
@@ -115,6 +113,17 @@ fn Search.site_on(self, logical: LogicalLine, number: Size, edit cursor: Cursor)
   }
 
   Site { margin, code_end, start, may_stand_above }
+}
+
+// Whether a line of comment may go before a piece that begins in code.
+fn Search.lets_comment_precede(self, logical: LogicalLine, number: Size) -> Bool {
+  if not @lexer.format.continues_past_comments { return number == 0 and not logical.follows_mark }
+
+  // A first line that has no code is continued only by the very next one.
+  first = logical.pieces[0]
+  number != 1
+    or not @source[first.from..first.to].trim_prefix(byte_order_mark).is_blank()
+    or @lexer.format.continuation is :trailing(_)
 }
 
 // Adds a comment if it's a remark. `next` is the piece that continues its line.

@@ -3,8 +3,8 @@
 
 import random { Rng }
 import ../linefold {
-  Column, Comment, CommentStart, Continuation, Escape, Format, Interpolation, Join, Literal, Run,
-  Split, Trailing, fold, rejoin,
+  Column, Comment, CommentStart, Continuation, Escape, Format, Heading, Interpolation, Join,
+  Literal, Mark, Run, Split, Tag, ToolComment, Trailing, fold, rejoin,
 }
 import ./drawing { one_of, some_of }
 
@@ -12,7 +12,7 @@ const chars = `a|"|"|\|&| |é|(|)|,|#|.|1|H`
 
 fn toss(edit rng: Rng) -> Bool { rng.below(2) == 0 }
 
-fn draw_mark(edit rng: Rng) -> Text {
+fn draw_mark(edit rng: Rng) -> Mark {
   List.filled_by(1 + rng.below(2) * rng.below(3), _ => one_of(edit rng, chars)).join("")
 }
 
@@ -35,7 +35,7 @@ fn draw_continuation(edit rng: Rng) -> Continuation {
   match rng.below(4) {
     0 => :leading_space(if splits_tokens { :added } else { :kept })
     1 => :column(Column {
-      number: 2,
+      number: 2 + rng.below(2),
       mark: '&',
       splits_tokens,
       pads_literals: toss(edit rng),
@@ -72,12 +72,25 @@ fn draw_literal(edit rng: Rng) -> Literal {
 }
 
 fn draw_comment(edit rng: Rng) -> Comment {
+  (open, starts) = (draw_mark(edit rng), CommentStart.all[rng.below(CommentStart.all.size)])
+  if rng.below(3) == 0 { return Comment { open, starts, is_remark: true } }
+
   Comment {
-    open: draw_mark(edit rng),
+    open,
     close: if toss(edit rng) { draw_mark(edit rng) } else { none },
-    starts: CommentStart.all[rng.below(CommentStart.all.size)],
+    starts,
     is_continued: toss(edit rng),
     is_directive: toss(edit rng),
+  }
+}
+
+fn draw_tool_comment(edit rng: Rng) -> ToolComment {
+  sign = draw_mark(edit rng)
+  match rng.below(4) {
+    0 => :begins_with(sign)
+    1 => :letters_then(sign)
+    2 => :tagged(Tag { lead: draw_mark(edit rng), word: sign })
+    else => :heading(Heading { lines: 2, text: sign })
   }
 }
 
@@ -87,7 +100,9 @@ fn draw_format(edit rng: Rng) -> Format {
     continuation: draw_continuation(edit rng),
     literals: List.filled_by(rng.below(3), _ => draw_literal(edit rng)),
     comments: List.filled_by(rng.below(3), _ => draw_comment(edit rng)),
+    tool_comments: List.filled_by(rng.below(2), _ => draw_tool_comment(edit rng)),
     continues_past_comments: toss(edit rng),
+    directive_names: List.filled_by(rng.below(3), _ => draw_mark(edit rng)),
     unbroken_starts: [draw_mark(edit rng) + "#"],
     has_preprocessor: toss(edit rng),
     breaks_before_dots: toss(edit rng),
@@ -101,7 +116,7 @@ fn syntax_of(format: Format) -> Text {
   marks = match format.continuation {
     :trailing(trailing) => "{trailing.mark}\n{trailing.resume}"
     :leading_space(_) => "\n "
-    :column(_) => "\n &"
+    :column(column) => "\n{" ".repeat(column.number - 1)}&"
   }
 
   var syntax = "{marks}|".repeat(6) + "\n|\r\n|\r|\u{feff}"
@@ -111,7 +126,14 @@ fn syntax_of(format: Format) -> Text {
     }
   }
 
-  for comment in format.comments { syntax.add("|{comment.open}") }
+  for comment in format.comments {
+    syntax.add("|{comment.open}")
+    for name in format.directive_names {
+      start = "\n{comment.open}{name}"
+      syntax.add("|{start}|" + marks.replace("\n ", "\n").replace("\n", start))
+    }
+  }
+
   for literal in format.literals {
     syntax.add("|{literal.open}|{literal.close}")
     if literal.interpolation is some(inner) {

@@ -100,6 +100,11 @@ fn templating(open: Mark, close: Mark, limit: Size) -> Dialect {
   }
 }
 
+fn directive(format: Format, start: Str, marks: Marks) -> Dialect {
+  string = Quoting { ..doubling("'", marks), marks: none }
+  Dialect { format, marks, start, has_operators: true, quotings: [string] }
+}
+
 pub fn dialects(limit: Size) -> List<Dialect> {
   [
     Dialect {
@@ -144,6 +149,8 @@ pub fn dialects(limit: Size) -> List<Dialect> {
       has_operators: true,
       quotings: [doubling("'", Marks { head: "     &", is_at_margin: true })],
     },
+    directive(formats.fortran_free(limit), " !$omp x", Marks { tail: "&", head: " !$omp&" }),
+    directive(formats.fortran_fixed(limit), "c$ACC x", Marks { head: "c$ACC&" }),
     Dialect {
       format: Format { ..samples.columned, limit },
       marks: Marks { head: "  +" },

@@ -20,12 +20,15 @@ data Row {
 
 fn Row.written(self) -> Text { @code + @blanks + @opener + @text }
 
+const free_directive = " !$omp do @&|!$OMP & @z"
+const fixed_directive = "C$ACC DO @|!$acc+@z"
+
 // In these statements | ends a line, and @ stands for some terms. A line that begins with ^ has no
 // room for a comment above it, and one that ends with $ has none after it.
 table statements(language: Language) -> [Str] {
   :python     => ["x = @z", "    f(@|  @z)", `x = @\$|^    @z`, "s = '''# a$|^  b''', @z", "\tx", ""]
-  :free_form  => ["x = @z", "  f(@ &|  @z,&|   &z)", "s = 'a!&$|^ &b', @z", "x = &||  @z", ""]
-  :fixed_form => ["      x = @z", "   10 f(@z|     !,@z||     &)", "      s = '!$|^     1b', @z", ""]
+  :free_form  => ["x = @z", "  f(@ &|  @z,&|   &z)", "s = 'a!&$|^ &b', @z", "x = &||  @z", "", free_directive]
+  :fixed_form => ["      x = @z", "   10 f(@z|     !,@z||     &)", "      s = '!$|^     1b', @z", "", fixed_directive]
 }
 
 table openers(language: Language, is_first_column: Bool) -> Str {
@@ -174,12 +177,13 @@ fn comments_of(text: Str, language: Language) -> List<Text> {
   var found = List<Text>(), quote: u8? = none
   for line in text.lines() {
     is_card = language == :fixed_form and line.skip(0, " ") == 5
-    if not is_card and line.trim().get(0) is some('!' | 'c' | 'C' | '*') {
+    is_directive = line.trim().lower_ascii().first_bytes(5) is "!$omp" | "!$acc" | "c$acc"
+    if not is_card and not is_directive and line.trim().get(0) is some('!' | 'c' | 'C' | '*') {
       found.push(line.trim())
     } else {
-      rest = if is_card { line[6..] } else { line }
+      rest = if is_card { line[6..] } else if is_directive { line.trim()[5..] } else { line }
       comment = rest[code_of(rest, edit quote).size..]
-      if not comment.is_empty() { found.push(comment) }
+      if not comment.is_empty() { found.push(comment.trim()) }
     }
   }
 

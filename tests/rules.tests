@@ -25,6 +25,7 @@ const scraps: List<Text> = [
   `"|"|'|'|"""|f"|r'|{|:|}|\|\x4|\1`,
   "\n|\r\n|\r|\\\n|\" \\\n    \"|&\n  &|\n     &|\n | _\n|\" & _\n\"",
   "$|5H|\n#if\n|\n#else\n     &|&\n#endif\n     &",
+  "\n!$omp |\n!$omp&|&\n!$acc|\nC$omp+| ! a b| # a b",
 ].flat_map(row => row.split('|').map(scrap => "{scrap}"))
 
 // `Str.lines` won't do here, since it drops a byte order mark.
@@ -39,9 +40,10 @@ fn check_refusal(source: Str, format: Format, at: Position) {
     expect rest.starts_with(`\x`)  // No other unit is long.
   } else if format.continuation is :leading_space(:added) {
     expect rest.first_bytes(format.limit).has('\r')
-  } else if source.find_in(ascii_set(`"'#!*Cc`)) is none {
-    // With no string or comment, there's a gap after each word that another follows. Marks take at
-    // most 6 bytes, and so does a label.
+  } else if source.find_in(ascii_set(`"'#!*Cc`)) is none
+      and not (format.pads_literals() and source.contains("5H")) {
+    // With no string, comment or Hollerith constant, there's a gap after each word that another
+    // follows. Marks take at most 6 bytes, and so does a label.
     for gap in max(1, 7 - at.column)..=min(format.limit - 6, rest.size - 2) {
       expect not (rest[gap - 1].is_letter() and rest[gap] == ' ' and rest[gap + 1].is_letter())
     }
@@ -56,7 +58,16 @@ fn check_refusal(source: Str, format: Format, at: Position) {
 // Returns the bytes of a rejoined text that wrapping can neither add nor drop, in any order.
 fn content_of(text: Str, format: Format) -> List<u8> {
   repeated = ascii_set(" \t\r\n#:!Cc*")
-  rejoin(text, format).text.bytes.filter(byte => not repeated.has(byte)).sorted()
+  var content = List<u8>(), has_directive = false
+  for line in rejoin(text, format).text.bytes.split('\n') {
+    // A remark that moves can make a directive's break stay or go, with its sentinel and marks.
+    (start, margin) = if format.pads_literals() { (line, 6) } else { (line.trim_start(), 5) }
+    is_directive = start.slice(1, 5)?.utf8() is some("$omp" | "$acc") and start[0] is '!' | 'C'
+    content.extend(if is_directive { start[min(margin, start.size)..] } else { line })
+    has_directive = has_directive or is_directive
+  }
+
+  content.filter(byte => not repeated.has(byte) and not (has_directive and byte == '&')).sorted()
 }
 
 // Wrapping is only for what would be refused without it. Nothing says which scraps are remarks, so
