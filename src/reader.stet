@@ -104,6 +104,9 @@ pub fn Reader.new(source: Str, lines: [Line], lexer: Lexer) -> Reader {
 
 pub Reader is Iterator {
   fn next(edit self) -> LogicalLine? {
+    claim @lines.size == old @lines.size
+    claim if result is not none { old @next_line < @next_line <= @lines.size }
+
     first = try @lines.get(@next_line)
     if not @lexer.format.directive_names.is_empty() and @read_directive() is some(directive) {
       return directive

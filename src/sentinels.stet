@@ -15,6 +15,10 @@ fn Reader.sentinel_on(self, index: Size) -> Sentinel? {
 
 // Reads the directive that begins on the next line, if one does.
 fn Reader.read_directive(edit self) -> LogicalLine? {
+  claim identical(@lines, old @lines)
+  claim if result is none { @next_line == old @next_line }
+  claim if result is not none { old @next_line < @next_line <= @lines.size }
+
   if @context != :code or @follows_mark or @is_preprocessor_line(@next_line) { return none }
 
   first = try @sentinel_on(@next_line)
@@ -28,6 +32,7 @@ fn Reader.read_directive(edit self) -> LogicalLine? {
   var is_in_doubt = @has_doubted_directive and @past_mark(first) is not none
   while @sentinel_after(sentinel.line) is some(next) {
     decreases @lines.size - sentinel.line
+    invariant @next_line <= sentinel.line < @lines.size
 
     code_end = @code_end(logical, scan)
     end = @end_before(next, logical, code_end, edit scan) else break

@@ -47,19 +47,45 @@ pub fn wrap(source: Str, line: Line, remark: Remark, lexer: Lexer, limit: Size) 
   head = indent + opener + gap
 
   wrapper = Wrapper { lexer, words, opener, gap, room: limit - head.size }
+  spans = try wrapper.spans(limit - first_head.size)
   var rows = List<Text>()
-  for span in try wrapper.spans(limit - first_head.size) {
-    rows.push((if rows.is_empty() { first_head } else { head }) + words[span.from..span.to])
+  for index, span in spans {
+    invariant rows.size == index and every row in rows { row.size <= limit }
+
+    rows.push((if index == 0 { first_head } else { head }) + words[span.from..span.to])
   }
 
   rows
 }
 
+spec fn all_fit(spans: [Span], first_room: Int, later_room: Int) -> Bool {
+  every i in 0..spans.size {
+    spans[i].to - spans[i].from <= (if i == 0 { first_room } else { later_room })
+  }
+}
+
+// Whether the spans are in order, don't overlap, and leave out only blanks before `end`.
+spec fn covers(spans: [Span], words: [u8], end: Int) -> Bool {
+  are_blanks(words, spans.last()?.to else 0, end) and every i in 0..spans.size {
+    are_blanks(words, if i == 0 { 0 } else { spans[i - 1].to }, spans[i].from)
+  }
+}
+
+spec fn are_blanks(words: [u8], from: Int, to: Int) -> Bool {
+  0 <= from <= to <= words.size and every at in from..to { words[at] is ' ' | '\t' }
+}
+
 // Divides the words among lines, with as many on each as fit.
 fn Wrapper.spans(self, first_room: Int) -> List<Span>? {
+  claim if result is some(spans) {
+    spans.size > 0 and all_fit(spans, first_room, @room) and covers(spans, @words, @words.size)
+  }
+
   var spans = List<Span>(), from: Size = 0, room = first_room
   while @words.size - from > room {
     decreases @words.size - from
+    invariant from <= @words.size and room == (if spans.size == 0 { first_room } else { @room })
+    invariant all_fit(spans, first_room, @room) and covers(spans, @words, from)
 
     to = try @break_after(from, room)
     spans.push(Span { from, to })
