@@ -250,11 +250,22 @@ pub fn Lexer.is_directive(self, comment: Str) -> Bool {
     and @format.comments[index].is_directive
 }
 
+// A quick test that rules out most lines of code.
+pub inline fn Lexer.may_have_sentinel(self, line: [u8]) -> Bool {
+  if @format.directive_names.is_empty() { return false }
+
+  for byte in line {
+    if not blanks.has(byte) { return @may_open[byte] or byte == byte_order_mark[0] }
+  }
+
+  false
+}
+
 // If a physical line begins with a directive's sentinel, this returns where that ends, and the
 // index of its name.
 pub fn Lexer.sentinel_of(self, line: Str) -> (Size, Size)? {
   start = line.skip(0, blanks)
-  if start == line.size or not @may_open[line[start]] { return none }
+  if start == line.size { return none }
 
   opened = @step(line, Cursor { at: start, previous: :blank })
   :comment(index) = opened.context else return none

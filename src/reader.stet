@@ -108,7 +108,8 @@ pub Reader is Iterator {
     claim if result is not none { old @next_line < @next_line <= @lines.size }
 
     first = try @lines.get(@next_line)
-    if not @lexer.format.directive_names.is_empty() and @read_directive() is some(directive) {
+    if @lexer.may_have_sentinel(@source.bytes[first.start..first.end])
+        and @read_directive() is some(directive) {
       return directive
     }
 

@@ -29,7 +29,7 @@ pub data Remark {
   // Where its opener ends.
   content: Size,
 
-  // Whether it has to be left as it is, as a tool's comment does.
+  // Whether it has to be left as it is, as it does if its line fits or it's a tool's comment.
   is_pinned: Bool,
 }
 
@@ -139,7 +139,8 @@ fn Search.add(edit self, index: Size, site: Site, next: Piece? = none) {
   @heading_size = max(@heading_size, tool_comments.heading_size(comment, index, format))
 
   // Python ends a line at a carriage return, and so would one that a break came right after.
-  is_pinned = text.has('\r')
+  is_pinned = @lines[index].size() <= format.limit
+    or text.has('\r')
     or tool_comments.is_for_tool(comment, format)
     or (not site.is_alone() and @would_run_on(index, site.code_end, next))
   @found.push(Remark { line: index, site, content: site.margin + content, is_pinned })
