@@ -3,8 +3,8 @@
 
 To search further than the gate does, pass a first seed and a count."""
 
-import ast, io, random, sys, tokenize, warnings
-from support.filter import fold, rejoin
+import ast, io, random, re, sys, tokenize, warnings
+from support.filter import fold, rejoin, wrap
 
 warnings.simplefilter("ignore")  # Drawn strings have escapes that Python frowns on.
 
@@ -93,6 +93,30 @@ def check(text, limit):
     assert tree(rejoined) == tree(text), (limit, text, rejoined)
 
 
+def comments(text):
+    return [token.string for token in tokens(text) if token.type == tokenize.COMMENT]
+
+
+def add_remarks(rng, text):
+    """Puts remarks at the ends of lines, wherever they leave the program as it is."""
+    words = ["a", "north", "é", "'", '"""', "\\", "type:", "noqa", "fmt:off", "path/" * 15]
+    lines = text.split("\n")
+    for index, line in enumerate(lines):
+        remark = rng.choice(["#", "  # ", " #: "]) + " ".join(["see"] + rng.choices(words, k=12))
+        marked = lines[:index] + [line + remark] + lines[index + 1 :]
+        if "#" not in line and tree("\n".join(marked)) == tree(text):
+            lines = marked
+    return "\n".join(lines)
+
+
+def check_remarks(text, limit):
+    folded = wrap("python", limit, text)
+    assert tree(folded) == tree(text), (limit, text, folded)
+    said = [re.sub(r"^#:?|\s", "", comment) for comment in comments(text)]
+    assert "".join(re.sub(r"^#:?|\s", "", each) for each in comments(folded)) == "".join(said)
+    assert not any(re.match(r"#\s*(type:|noqa|fmt:)", each) for each in comments(folded)), folded
+
+
 # A misreading shows in how a later line is folded.
 last_line = 'y = f(aaaaaaaaaa, bbbbbbbbbbb, "cccccccccc cccccc", ddddddddddd, eeeeeeeeeeee)\n'
 check('x = """say "hi"\\\n"""\n' + last_line, 30)
@@ -106,3 +130,4 @@ for seed in range(first, first + count):
     text = f"if a:\n{indent}{draw_statement(rng)}\n{indent}{draw_statement(rng)}\n"
     text = continue_by_hand(rng, text + last_line)
     check(text.replace("\n", rng.choice(["\n", "\r\n"])), rng.randrange(46, 60))
+    check_remarks(add_remarks(rng, text), rng.randrange(46, 60))

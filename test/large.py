@@ -26,6 +26,14 @@ cases = [
     ("f90", 79, "x=&\n#define A" + " \\\n" * count + "\n" + "!$ a\nb&\n" * count + long_line),
     ("python", 79, "a1." * count + "z"),
     ("c", 79, "1'" * count + "0"),
+    ("python", 79, "# " + "word " * count),
+    ("python", 100_000, "# " + "x" * 4 * count),
+    ("python", 100_000, "# a " + "noqa " * count),
+    ("python", 20, "x = 1  # one two three four\n" * count),
+    ("f90", 20, "x = &\n" + "a, & ! one two three four\n" * count + "z"),
+    ("f90", 79, "!$omp parallel" + " private(a)" * count),
+    ("f90", 79, "!$omp a &\n!\n" * count + "!$omp " + "y, " * 40),
+    ("f77", 20, "C$OMP A\n" + "C$OMP&B, C, D, E, F, G, H ! one two three four\n" * count),
 ]
 for name, limit, text, *refused in cases:
     command = [program, "fold", name, str(limit)]

@@ -17,8 +17,14 @@ def rejoin(name, limit, text):
     return run([program, "rejoin", name, str(limit)], text)
 
 
-def fold(name, limit, text):
+def wrap(name, limit, text):
+    """Folds a text that needn't rejoin exactly, since its remarks may be wrapped."""
     folded = run([program, "fold", name, str(limit)], text)
     assert all(len(line) <= limit for line in folded.encode().splitlines())
+    return folded
+
+
+def fold(name, limit, text):
+    folded = wrap(name, limit, text)
     assert rejoin(name, limit, folded) == rejoin(name, limit, text)
     return folded
