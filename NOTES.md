@@ -38,8 +38,8 @@
 - Unless a break simply vanishes, as in C or iCalendar, it needs code on both sides of it. So a
   comment that can't be continued or moved has to fit on one line with the token before it, or it's
   refused.
-- A `:reopened` literal isn't split in a `:leading_space(:kept)` format, so one that's too long for a
-  line is refused.
+- A `:reopened` literal isn't split in a `:leading_space(:kept)` format, so one that's too long for
+  a line is refused.
 - In rule 5, "the format" is its declaration. Python allows a break in `f(` and between two strings
   that touch, but no gap is declared there.
 - A Python line may be broken before a dot that directly follows a closing bracket, a name or a
@@ -51,7 +51,8 @@
 - Where a break stands for a blank, rejoining puts a space in only if two tokens might run together,
   or a comment needs it. No such break is put where a blank would open a comment.
 - Rejoining merges two literals only if they're split exactly as the format declares, and merging
-  can't change a value. Folding never puts a break between two literals in a way that looks like that.
+  can't change a value. Folding never puts a break between two literals in a way that looks like
+  that.
 - `not_after` and `not_before` look past blanks and comments, but only within the logical line. If a
   literal or a comment runs on past its edge, the unseen neighbor is taken to bind tightly.
 - Rejoining leaves a hand-written break in, with its mark, if taking it out would change the text.
@@ -60,12 +61,12 @@
 - A Fortran line is the preprocessor's if its first nonblank character is a `#` that isn't fixed
   form's mark. So is each line that a trailing backslash adds to it, even if blanks follow the
   backslash. Those are never broken, moved or joined, so an overlong one is refused.
-- Rejoining leaves a Fortran break as written if it has a preprocessor line or an OpenMP comment in
-  it. That comment begins with `!$`, or in fixed form `C$`, `c$` or `*$`, and may follow code. The
-  comments of the other breaks move in front of the statement.
+- Rejoining leaves a Fortran statement's break as written if it has a preprocessor line or an OpenMP
+  comment in it. That comment begins with `!$`, or in fixed form `C$`, `c$` or `*$`, and may follow
+  code. The comments of the other breaks move in front of the statement.
 - Each branch of an `#if` goes on from what was open before it. Conditions aren't evaluated, so if
-  some ways through leave a string open and others don't, the statement that goes on from there keeps
-  all of its breaks, and an overlong line of it is refused.
+  some ways through leave a string open and others don't, the statement that goes on from there
+  keeps all of its breaks, and an overlong line of it is refused.
 - If a fixed-form string runs into a break that stays, and its card is joined to the one before,
   rejoining writes out the blanks that padded the card.
 - The rule for Hollerith constants reads a word across breaks, so `5` and `HHELLO` on two cards make
@@ -91,10 +92,11 @@
   physical line, with that line's indentation (none in fixed form), and is wrapped there. The blanks
   before it go, and the code is folded as if it had never had it.
 - It goes just below if its line begins after Python's backslash or inside a string, or has an
-  earlier comment. One in an f-string's field is left alone.
-- A remark isn't moved if that would change how the code is read. That's so where a Python line would
-  be left ending with a backslash, where two quotes would meet at fixed form's margin, and in a
-  statement that keeps all of its breaks, since there a `!` may not open a comment.
+  earlier comment. So does one on a text's first card, if that has a mark and comes just after an
+  indented comment, which it's taken to continue. One in an f-string's field is left alone.
+- A remark isn't moved if that would change how the code is read. That's so where a Python line
+  would be left ending with a backslash, where two quotes would meet at fixed form's margin, and in
+  a statement that keeps all of its breaks, since there a `!` may not open a comment.
 - A remark is neither wrapped nor moved if its line has a stray carriage return, which Python takes
   for a line ending.
 

@@ -2,7 +2,7 @@
 
 A Stet package for generators whose target format caps the length of a line. It breaks overlong
 lines with the format's own continuation marks, closes and reopens string literals where it has to,
-and rejoins continued lines. Add it to a project with `stet add DIR local/linefold`.
+wraps long comments, and rejoins continued lines. Add it to a project with `stet add DIR local/linefold`.
 
 ```stet
 import local/linefold
@@ -26,7 +26,7 @@ Ann is at 3:23
 
 | Call | What it does |
 |-|-|
-| `fold(text, format)` | Breaks the lines that are over the limit. If one can't be made to fit, it fails with a `Refusal` that says where. |
+| `fold(text, format)` | Breaks the lines that are over the limit, and wraps their remarks. If one can't be made to fit, it fails with a `Refusal` that says where. |
 | `rejoin(text, format)` | Returns a `Joined`, whose `text` has one line for each logical line. A hand-written break stays if taking it out would change the text's meaning. |
 | `joined.position_at(offset)` | The physical line, column and offset of a byte of `joined.text`. |
 | `joined.position_of(line, column)` | The same, from a line and column of `joined.text`. |
@@ -40,8 +40,8 @@ any format with `breaks_before_dots`, there's a gap between a closing bracket an
 won't do, a break goes before the dot after a name or a string. A string is split only if none of
 those will do, and a token only as a last resort, where the format allows it.
 
-Time grows in step with the text. Memory is about ten times the text, plus up to 200 bytes for each
-line and 50 to 100 for each byte of the longest.
+Time grows in step with the text and its result. Memory is about ten times the larger of those, plus
+up to 200 bytes for each line and 50 to 100 for each byte of the longest.
 
 ## Formats
 formats.stet has `c`, `python`, `fortran_free`, `fortran_fixed`, `icalendar` and `mail_headers`.
@@ -81,9 +81,32 @@ The package knows only what you declare, so declare every kind of literal, escap
 your generator writes. src/declarations.stet explains each field. demo/main.stet uses the format
 above, and demo/filter folds or rejoins standard input.
 
+### Remarks
+A remark is an ordinary comment that runs to the end of its line, in Python or either Fortran. `#:`,
+`!>` and `!!` count as openers too. In a format of your own, give the `Comment` `is_remark: true`, and
+list any `tool_comments`.
+
+An overlong remark is wrapped between words. One that follows code stays there if breaks in the code
+will do. Otherwise it moves above its line, or below if that line begins after Python's backslash or
+inside a string. Rejoining never merges remarks. NOTES.md has the details.
+
+A tool's comment is never wrapped or moved by folding, so its line is refused unless breaks in the
+code will do. No break makes one. These are:
+- In Python, one that begins with `#!`, or has a `#` followed, after any blanks, by `type:`, `noqa`,
+  `pragma:`, `pylint:` or `fmt:`, in either case.
+- Any comment in Python's first two lines, if one there has `coding:` or `coding=`.
+- In Fortran, one whose first character is followed by any letters, or none, and then `$`.
+
+**Other tools' comments are wrapped** and moved like any remark, such as `# mypy:` and `!f2py`.
+
 ### Fortran
-A preprocessor line is never broken, moved or joined. Rejoining leaves a break as written if it has
-such a line or an OpenMP comment in it.
+A line between statements that begins with `!$omp` or `!$acc`, in either case, is a directive. In
+fixed form that sentinel fills columns 1 to 5, and may begin with `C` or `*`. A directive is broken
+only between tokens, and each new line repeats the sentinel and adds `&`. Rejoining takes out such
+breaks, hand-written ones too.
+
+A preprocessor line is never broken, moved or joined. Rejoining leaves a statement's break as written
+if it has such a line or an OpenMP comment in it.
 
 A fixed-form statement is taken to have a Hollerith constant if, outside its margin, strings and
 comments, a word begins with digits that are directly followed by `H` or `h`. An overlong line of
@@ -99,8 +122,9 @@ catches the likes of `REAL*8HEIGHT`.
 | C | What a trigraph stands for | One is kept whole, unless it's in a comment or split already. But `??/` isn't read as a backslash, so a break can fall in its escape |
 | Both Fortrans | Macros, `/* */` comments and included files | A break in a macro's name or arguments changes how it's expanded |
 | Both Fortrans | Directives that aren't OpenMP's, such as `!DIR$` | Rejoining moves one out of a break, or makes one of a remark |
-| Both Fortrans | The code on an OpenMP line | A string is misread if just one of its quotes is there |
+| Both Fortrans | The code on a `!$` line that's compiled only with OpenMP | A string is misread if just one of its quotes is there |
 | Both Fortrans | Backslash escapes, which some compilers allow | A break can fall in one, and `\'` is taken to end a string |
+| Both Fortrans | That a preprocessor joins a comment that ends with `\` to the next line | A remark that moves above its code hides that code instead |
 | Free form | Hollerith constants | A quote or a `!` in one is taken to open a string or a comment |
 | Fixed form | Hollerith constants that the rule misses, such as `5 HHELLO` and `1X5HHELLO` | A break changes the value |
 | Fixed form | Sequence numbers past the limit | They become code |
@@ -122,7 +146,9 @@ catches the likes of `REAL*8HEIGHT`.
 - Every line that `fold` returns fits, marks included. This follows from how lines are planned and
   written, with no check at run time.
 - Each line that fits comes back unchanged, with its ending and in its place among the others.
-- A refusal as `:too_long` names a line that's over the limit.
+- A refusal as `:too_long` names a line of the input that's over the limit.
+- Dividing a remark's words among lines leaves out only blanks, repeats nothing and keeps their
+  order. Finding the remarks, and writing each line's opener and words, is only tested.
 - Given the places where a line may be broken, the search gives up only if no choice of them fits.
   Finding those places is only tested.
 - `fits` is false exactly when some line is over the limit.
@@ -134,9 +160,11 @@ Nothing proves that a text with an overlong line is ever accepted, that `rejoin`
 or that a call never panics. Many indexes and slices are checked at run time.
 
 **Checked on every call of `fold` that breaks a line**
-- The result rejoins to exactly the same bytes as the input does, or else it's refused. This uses
-  the package's own `rejoin`, so it can't notice a format that's declared wrongly, or text that the
-  package misreads. The readers below test for that.
+- The result rejoins to exactly the same bytes as the input does, or else it's refused. If a remark
+  was wrapped or moved, both are compared without their remarks, their tools' comments that open
+  like remarks, and their last line endings. This uses the package's own `rejoin`, so it can't
+  notice a format that's declared wrongly, or text that the package misreads. The readers below test
+  for that.
 - No break falls inside a character, since cutting a text there would panic.
 
 **Only tested**
@@ -153,13 +181,20 @@ or that a call never panics. Many indexes and slices are checked at run time.
 
   Fortran, iCalendar and Python 3.12's nested f-strings haven't been tried on anyone else's reader.
 - No break falls inside an escape, a doubled quote or an interpolation.
-- Drawn Fortran keeps its statements in every branch of its `#if`s, with OpenMP on and off, as a small
-  preprocessor in tests/ judges. Rejoining leaves just the breaks that have directives in them.
+- Drawn Fortran keeps its statements in every branch of its `#if`s, with OpenMP on and off, as a
+  small preprocessor in tests/ judges. Rejoining leaves just the breaks that have directives in
+  them.
+- Drawn remarks are wrapped and moved as a plain model in tests/ says. Their characters all come
+  back in comments, the code stays the same, and no tool's comment is made or lost. Python's own
+  parser and tokenizer, and the small Fortran readers, judge that.
+- Drawn directives keep their tokens, as a small reader written from OpenMP's standard judges, and
+  get the breaks that code would. Rejoining leaves just the breaks that have something in them.
 - No break changes a number, or a Hollerith constant that the rule finds.
 - A line is refused only if it can't be made to fit, and a dotted name, a string or a token is split
-  only if no better breaks will do. Drawn lines are compared with a plain search over the places that
-  their format allows. For mail only the refusals are compared, and only there are the lines
+  only if no better breaks will do. Drawn lines are compared with a plain search over the places
+  that their format allows. For mail only the refusals are compared, and only there are the lines
   continued already.
 - The cheapest breaks are chosen.
-- `position_at` and `position_of` lead each byte back to its line and column, in every kind of format.
+- `position_at` and `position_of` lead each byte back to its line and column, in every kind of
+  format.
 - No call panics, even on drawn formats whose marks clash.
