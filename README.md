@@ -2,7 +2,8 @@
 
 A Stet package for generators whose target format caps the length of a line. It breaks overlong
 lines with the format's own continuation marks, closes and reopens string literals where it has to,
-wraps long comments, and rejoins continued lines. Add it to a project with `stet add DIR local/linefold`.
+wraps long comments, and rejoins continued lines. Add it to a project with
+`stet add DIR local/linefold`.
 
 ```stet
 import local/linefold
@@ -83,8 +84,8 @@ above, and demo/filter folds or rejoins standard input.
 
 ### Remarks
 A remark is an ordinary comment that runs to the end of its line, in Python or either Fortran. `#:`,
-`!>` and `!!` count as openers too. In a format of your own, give the `Comment` `is_remark: true`, and
-list any `tool_comments`.
+`!>` and `!!` count as openers too. In a format of your own, give the `Comment` `is_remark: true`,
+and list any `tool_comments`.
 
 An overlong remark is wrapped between words. One that follows code stays there if breaks in the code
 will do. Otherwise it moves above its line, or below if that line begins after Python's backslash or
@@ -105,8 +106,8 @@ fixed form that sentinel fills columns 1 to 5, and may begin with `C` or `*`. A 
 only between tokens, and each new line repeats the sentinel and adds `&`. Rejoining takes out such
 breaks, hand-written ones too.
 
-A preprocessor line is never broken, moved or joined. Rejoining leaves a statement's break as written
-if it has such a line or an OpenMP comment in it.
+A preprocessor line is never broken, moved or joined. Rejoining leaves a statement's break as
+written if it has such a line or an OpenMP comment in it.
 
 A fixed-form statement is taken to have a Hollerith constant if, outside its margin, strings and
 comments, a word begins with digits that are directly followed by `H` or `h`. An overlong line of

@@ -141,8 +141,6 @@ fn add_parts(
 
   var head: Str = ""
   for i in 1..plan.size - 1 {
-    invariant head.size <= plan[i - 1].head
-
     // Each part is written as a whole line, so the next one starts with all of the limit.
     invariant all_fit(text, limit) and begins_line(text, text.size)
 
@@ -162,11 +160,7 @@ fn add_rows(edit text: Text, rows: [Text], ending: Ending, last_ending: Str, lim
   claim (old text).bytes.is_prefix_of(text)
   claim all_fit(text, limit) and (last_ending.size == 0 or begins_line(text, text.size))
 
-  for row in rows[..rows.size - 1] {
-    invariant all_fit(text, limit) and begins_line(text, text.size)
-
-    add_line(edit text, "", row, "", ending.bytes, limit)
-  }
+  for row in rows[..rows.size - 1] { add_line(edit text, "", row, "", ending.bytes, limit) }
 
   add_line(edit text, "", rows[rows.size - 1], "", last_ending, limit)
 }

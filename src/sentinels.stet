@@ -32,7 +32,6 @@ fn Reader.read_directive(edit self) -> LogicalLine? {
   var is_in_doubt = @has_doubted_directive and @past_mark(first) is not none
   while @sentinel_after(sentinel.line) is some(next) {
     decreases @lines.size - sentinel.line
-    invariant @next_line <= sentinel.line < @lines.size
 
     code_end = @code_end(logical, scan)
     end = @end_before(next, logical, code_end, edit scan) else break

@@ -84,7 +84,8 @@ fn Wrapper.spans(self, first_room: Int) -> List<Span>? {
   var spans = List<Span>(), from: Size = 0, room = first_room
   while @words.size - from > room {
     decreases @words.size - from
-    invariant from <= @words.size and room == (if spans.size == 0 { first_room } else { @room })
+
+    // Everything before `from` is on a line that fits, or is a blank at a break.
     invariant all_fit(spans, first_room, @room) and covers(spans, @words, from)
 
     to = try @break_after(from, room)
