@@ -1,17 +1,16 @@
 # Notes
 
 ## Open questions about the spec
-- A remark goes below its line "where no comment can stand above, as ... inside a string". Fortran
-  does allow a comment between the lines of a string. Should it go above there? It goes below.
-- Moving a remark can put a comment into a directive's break, or take one out, and so change whether
-  rejoining keeps that break. Is that what's wanted? "Apart from remarks" in rule 2 is taken to mean
-  that the remarks are left out before the two texts are rejoined.
+- A statement's indentation can leave too little room, so that a line would be refused, or a string
+  or a token split, where the format's own indent wouldn't need that. Rules 5 and 8 forbid it, so
+  all of that line's new lines go without the statement's indentation. Is that what's wanted, or
+  should a string be split to keep the indentation?
 
 ## Rules that must always hold
 1. No line that I get back is longer than my limit, marks included. If that can't be done, I'm
    refused and told where in my input.
 2. Rejoining the folded text gives me the same tokens and string values that I put in. Apart from
-   remarks, it rejoins to exactly what my input does.
+   remarks, which are left out before rejoining, it rejoins to exactly what my input does.
 3. No break falls inside a character or an escape sequence, or changes a number or a Hollerith
    constant that README.md's rule finds.
 4. A line that already fits is left exactly as it was.
@@ -24,6 +23,7 @@
 9. Every nonblank character of my comments comes back once, in order, and still in a comment.
 10. Wrapping never changes my code, and never makes, loses or changes a directive or a tool's
     comment.
+11. The indentation that folding adds never becomes part of a token or of a string's value.
 
 ## Other rules
 - A character is a UTF-8 code point, so a break may fall before a combining accent.
@@ -34,7 +34,7 @@
 - A break copies its line's ending, or that of the line before. A text with no ending at all gets
   the format's `ending`. A byte order mark counts toward the first line.
 - Apart from remarks, folding only inserts. It never trims indentation or trailing blanks to make a
-  line fit, and a continuation line gets the format's `indent`, whatever the statement's own is.
+  line fit.
 - Unless a break simply vanishes, as in C or iCalendar, it needs code on both sides of it. So a
   comment that can't be continued or moved has to fit on one line with the token before it, or it's
   refused.
@@ -78,6 +78,18 @@
   doubled quotes and multibyte characters off the margin.
 - If a format's marks combine with its other syntax, as a mark `-` would with comments that open
   with `--`, a break that would be misread is refused as `:ambiguous`. No other layout is tried.
+
+### Indentation
+- If a format has a trailing mark and an `indent` above zero, a new continuation line begins with
+  its statement's indentation, and then that indent. One that goes on inside a string, with no
+  second mark or new quote, gets neither.
+- A statement's indentation is the spaces and tabs that begin its first line, past any byte order
+  mark and up to any form feed. Only continuation marks tie lines into a statement, even those whose
+  breaks stay. A backslash that's part of a raw string isn't one.
+- An overlong line is folded without it if it would otherwise be refused, or have a string or a
+  token split where breaks between tokens would do, or a token where splitting a string would do.
+- Where rejoining takes out the format's indent, it takes out the statement's indentation too, if
+  the line begins with both in full.
 
 ### Remarks
 - An overlong remark on its own line is wrapped between words, with as many on each line as fit.
