@@ -162,10 +162,9 @@ or that a call never panics. Many indexes and slices are checked at run time.
 
 **Checked on every call of `fold` that breaks a line**
 - The result rejoins to exactly the same bytes as the input does, or else it's refused. If a remark
-  was wrapped or moved, both are compared without their remarks, their tools' comments that open
-  like remarks, and their last line endings. This uses the package's own `rejoin`, so it can't
-  notice a format that's declared wrongly, or text that the package misreads. The readers below test
-  for that.
+  was wrapped or moved, both are compared without their remarks and their last line ending. Tools'
+  comments are compared in full. This uses the package's own `rejoin`, so it can't notice a format
+  that's declared wrongly, or text that the package misreads. The readers below test for that.
 - No break falls inside a character, since cutting a text there would panic.
 
 **Only tested**

@@ -310,6 +310,12 @@ test "a tool's comment is refused" {
   expect wrapped(python(24), python_comment) fails :too_long(Position { line: 1, column: 1, .. })
 }
 
+test "a comment that a break pushes out of the first two lines isn't taken for a change" {
+  expect wrapped(python(24), "x = f(first, second, third) # a|# coding: latin-1|# {news}|")
+    == `x = f(first, second, \|    third) # a|# coding: latin-1|`
+      + "# the north pump has|# stopped, so call Ann|"
+}
+
 test "a Fortran tool's comment is refused" {
   line = each("!DIR$ ATTRIBUTES ALIGN : 64 :: a|", "!$ n = omp_get_num_threads()|")
   expect wrapped(each(fortran_free(24), fortran_fixed(24)), line) fails :too_long(_)

@@ -53,8 +53,9 @@ pub fn fold(text: Str, format: Format) -> Text fails Refusal {
   claim if succeeds {
     rejoin(result, format).text == rejoin(text, format).text
       or (format.has_remarks() and any moved: Set<Size> {
-        rejoin(without_remarks(result, format).text, format).text
-          == rejoin(without_remarks(text, format, moved).text, format).text
+        bare = without_remarks(text, format, moved)
+        bare_result = without_remarks(result, format, heading_comments: bare.heading_comments)
+        rejoin(bare_result.text, format).text == rejoin(bare.text, format).text
       })
   }
 
@@ -67,7 +68,8 @@ pub fn fold(text: Str, format: Format) -> Text fails Refusal {
     if first_change(text, folded.text, format) is some(at) { fail Refusal.ambiguous(at) }
   } else {
     bare = without_remarks(text, format, folded.wrapped)
-    if first_change(bare.text, without_remarks(folded.text, format).text, format) is some(at) {
+    bare_folded = without_remarks(folded.text, format, heading_comments: bare.heading_comments)
+    if first_change(bare.text, bare_folded.text, format) is some(at) {
       offset = bare.source_offset(at.offset)
       fail Refusal.ambiguous(physical.position_at(physical.lines(text), offset))
     }

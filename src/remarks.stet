@@ -31,6 +31,10 @@ pub data Remark {
 
   // Whether it has to be left as it is, as it does if its line fits or it's a tool's comment.
   is_pinned: Bool,
+
+  // Whether it's a tool's comment because of what it says, or because of the lines that it's among.
+  is_for_tool: Bool,
+  is_in_heading: Bool = false,
 }
 
 type Search {
@@ -49,7 +53,8 @@ pub fn find(source: Str, lines: [Line], lexer: Lexer) -> List<Remark> {
   directives = preprocessor.directives(source, lines, lexer.format)
   for logical in Reader(source, lines, lexer) { search.add_all(logical, directives) }
   for edit remark in search.found {
-    if remark.line < search.heading_size { remark.is_pinned = true }
+    remark.is_in_heading = remark.line < search.heading_size
+    if remark.is_in_heading { remark.is_pinned = true }
   }
 
   search.found
@@ -137,13 +142,14 @@ fn Search.add(edit self, index: Size, site: Site, next: Piece? = none) {
 
   comment = @source[site.start..@lines[index].end]
   @heading_size = max(@heading_size, tool_comments.heading_size(comment, index, format))
+  is_for_tool = tool_comments.is_for_tool(comment, format)
 
   // Python ends a line at a carriage return, and so would one that a break came right after.
   is_pinned = @lines[index].size() <= format.limit
     or text.has('\r')
-    or tool_comments.is_for_tool(comment, format)
+    or is_for_tool
     or (not site.is_alone() and @would_run_on(index, site.code_end, next))
-  @found.push(Remark { line: index, site, content: site.margin + content, is_pinned })
+  @found.push(Remark { line: index, site, content: site.margin + content, is_pinned, is_for_tool })
 }
 
 // Whether a line's code would run into the next line's if nothing came after it.
@@ -178,14 +184,31 @@ pub fn may_be_alone(line: Str, lexer: Lexer) -> Bool {
 
 // A text without its remarks. Each of `cuts` has an offset in it, and how many of the source's
 // bytes were left out there.
-pub data Bare { text: Text = "", cuts: List<(Size, Size)> = [] }
+pub data Bare {
+  text: Text = "",
+  cuts: List<(Size, Size)> = [],
 
-// Leaves out whatever wrapping may change. A remark after code or a mark keeps its opener, unless
-// it's on one of the lines that remarks have `moved` from.
-pub fn without_remarks(source: Str, format: Format, moved: Set<Size> = Set()) -> Bare {
+  // How many comments were kept for being in the text's heading.
+  heading_comments: Size = 0,
+}
+
+// Leaves out the remarks and the last line ending, but no tool's comment. A remark after code or a
+// mark keeps its opener, unless it's on one of the lines that remarks have `moved` from.
+//
+// A break in the code can push a comment out of the heading. So a folded text is told how many
+// `heading_comments` its source had, and keeps that many of its first ones wherever they are.
+pub fn without_remarks(
+  source: Str,
+  format: Format,
+  moved: Set<Size> = Set(),
+  heading_comments: Size = 0,
+) -> Bare {
   lines = physical.lines(source)
   var bare = Bare {}, kept_from: Size = 0
-  for remark in find(source, lines, Lexer(format)) {
+  for number, remark in find(source, lines, Lexer(format)) {
+    if remark.is_in_heading { bare.heading_comments += 1 }
+    if remark.is_for_tool or remark.is_in_heading or number < heading_comments { continue }
+
     line = lines[remark.line]
     site = remark.site
     (from, to) = if site.is_alone() and site.may_stand_above {
@@ -203,7 +226,7 @@ pub fn without_remarks(source: Str, format: Format, moved: Set<Size> = Set()) ->
 
   // A last line has no ending, unless a remark has been wrapped onto a line after it.
   bare.text.add(source[kept_from..])
-  bare.text.truncate(bare.text.trim_end_chars(ascii_set("\r\n")).size)
+  bare.text.truncate((bare.text.strip_suffix("\r\n") else bare.text.trim_suffix("\n")).size)
   bare
 }
 
