@@ -102,7 +102,8 @@
   earlier at all, it falls inside the next word.
 - A remark after code stays if breaks in the code will do. Otherwise it moves to just above its
   physical line, with that line's indentation (none in fixed form), and is wrapped there. The blanks
-  before it go, and the code is folded as if it had never had it.
+  before it go, and the code is folded as if it had never had it. It also moves if only that lets
+  the code's new lines have their statement's indentation.
 - It goes just below if its line begins after Python's backslash or inside a string, or has an
   earlier comment. So does one on a text's first card, if that has a mark and comes just after an
   indented comment, which it's taken to continue. One in an f-string's field is left alone.

@@ -66,7 +66,7 @@ test "a method chain is broken between calls" {
 
 test "a dot after a name or a string is worse than a gap, and better than a split string" {
   expect folded(python(40), "        self.assertEqual(first_one, second)")
-    == `        self.assertEqual(first_one, \|    second)`
+    == `        self.assertEqual(first_one, \|            second)`
   expect folded(python(16), `"one two three".title`) == `"one two three"\|    .title`
   expect folded(python(16), `"one two threes".title`) == `"one two thre" \|    "es".title`
 }
@@ -333,7 +333,7 @@ test "a remark after code moves above it, unless breaks in the code will do" {
   expect wrapped(python(30), "    x = 1  # {news}|")
     == "    # the north pump has|    # stopped, so call Ann|    x = 1|"
   expect folded(python(40), "    x = f(a, b)  # the north pump has stopped|")
-    == `    x = f(a, \|    b)  # the north pump has stopped|`
+    == `    x = f(a, \|        b)  # the north pump has stopped|`
   expect wrapped(fortran_free(24), "x = &|  &aaaaaaaa + bbbbbbbb + c  & !> {news}|d|")
     == "x = &|  !> the north pump has|  !> stopped, so call|  !> Ann|"
       + "  &aaaaaaaa + bbbbbbbb &|    &+ c  &|d|"
@@ -494,6 +494,82 @@ test "a remark after a directive is like one after code" {
   expect wrapped(fortran_fixed(30), "C$OMP DO ! {news}|")
     == "! the north pump has stopped,|! so call Ann|C$OMP DO|"
   expect wrapped(fortran_free(24), "!$omp do !DIR$ {news}|") fails :too_long(_)
+}
+
+test "a new line begins with its statement's indentation" {
+  call = "        y = g(alpha_value, beta_value, gamma_value, delta_value, epsilon)|"
+  expect folded(python(40), call)
+    == `        y = g(alpha_value, beta_value, \|`
+      + `            gamma_value, delta_value, \|`
+      + "            epsilon)|"
+  expect folded(python(36), `    warn("the north pump has stopped, so call Ann")|`)
+    == `    warn("the north pump has " \|        "stopped, so call Ann")|`
+  expect folded(fortran_free(50), "      jac(i, 2) = -k1*y(2)*exp(-ea/(r*t)) + k2*y(3)**2|")
+    == "      jac(i, 2) = -k1*y(2)*exp(-ea/(r*t)) + &|          &k2*y(3)**2|"
+  expect folded(python(36), "\t\ty = g(alpha_value, beta_value, gamma_value)|")
+    == "\t\ty = g(alpha_value, beta_value, \\|\t\t    gamma_value)|"
+}
+
+test "a statement that's continued by hand has its first line's indentation" {
+  expect wrapped(python(32), `    y = a + \|  g(alpha_value, beta_value, gamma_value)|`)
+    == `    y = a + \|  g(alpha_value, beta_value, \|        gamma_value)|`
+  expect wrapped(fortran_free(16), "  x = &|! a|#undef A|aaaa + bbbb + cccc|")
+    == "  x = &|! a|#undef A|aaaa + bbbb + &|      &cccc|"
+  expect folded(python(16), `  x = '''a'\|''', aaaa, bbbb, cccc|`)
+    == `  x = '''a'\|''', aaaa, \|      bbbb, cccc|`
+}
+
+test "a line inside Python's brackets or triple quotes has its own indentation" {
+  expect folded(python(20), "    f(|  aaaa, bbbb, cccccccc)|")
+    == `    f(|  aaaa, bbbb, \|      cccccccc)|`
+  expect folded(python(20), "    '''|  one two three four'''|")
+    == `    '''|  one two three''' \|      ''' four'''|`
+}
+
+test "C, fixed form and directives get no statement's indentation" {
+  expect folded(c(30), "    warn(level, pump_name, reason);|")
+    == `    warn(level, pump_name, \|reason);|`
+  expect folded(fortran_fixed(30), "        call warn(level, pump, reason)|")
+    == "        call warn(level, pump,|     & reason)|"
+  expect folded(fortran_free(40), "  !$omp parallel do private(i, j) shared(a, b)|")
+    == "  !$omp parallel do private(i, j) &|  !$omp&shared(a, b)|"
+}
+
+test "a line goes without the indentation sooner than be refused, and the next one has it" {
+  expect folded(python(24), "        x = a_name_of_18_bytes|        f(first, second_one)|")
+    == `        x = \|    a_name_of_18_bytes|        f(first, \|            second_one)|`
+  expect folded(python(24), "        first.a_name_of_18_bytes|")
+    == `        first\|    .a_name_of_18_bytes|`
+}
+
+test "it also goes without sooner than have a string or a token split" {
+  expect folded(python(24), "        x = 'one two three'|") == `        x = \|    'one two three'|`
+  expect folded(fortran_free(24), "        x = a_long_name_too|")
+    == "        x = &|    &a_long_name_too|"
+  expect folded(fortran_free(24), "        x = a_long_name_too // 'one two three four five'|")
+    == "        x = &|    &a_long_name_too &|    &// 'one two three &|    &four five'|"
+}
+
+test "but it keeps the indentation if that takes only a break before a dot" {
+  expect folded(python(24), "        x = first_1.second|")
+    == `        x = first_1\|            .second|`
+}
+
+test "a remark moves if that lets its code keep the indentation" {
+  expect wrapped(python(24), "        f(a, b)  # one two three|")
+    == "        # one two three|        f(a, b)|"
+  expect folded(python(24), "        x = a_long_name_too # a|")
+    == `        x = \|    a_long_name_too # a|`
+  expect wrapped(python(24), "\u{feff}  f(aaaaaa, bbbbbb, cccccc) # one two three four|")
+    == "\u{feff}  # one two three|  # four|  f(aaaaaa, bbbbbb, \\|      cccccc)|"
+}
+
+test "rejoining takes out a statement's indentation only along with the whole indent" {
+  joined = rejoin("if x:\n    y = f(a, \\\n        b, \\\n      c, \\\n    d)\n", python(79))
+  expect joined.text == "if x:\n    y = f(a, b,   c, d)\n"
+  expect joined.position_of(2, 14) is some(at) and (at.line, at.column) == (3, 9)
+
+  expect rejoined(fortran_free(), "  x = a&|      b + &|     c|") == "  x = a b +  c|"
 }
 
 test "iCalendar" {

@@ -12,3 +12,10 @@ test "the demo folds its line, rejoins it and finds the word" {
     "The engineer is at line 3, column 25.",
   ]
 }
+
+test "a new line of Basic begins with its statement's indentation" {
+  (line, format) = ("    Call Warn(level, pump_name, reason)\n", Format { ..basic, limit: 30 })
+  folded = linefold.fold(line, format)
+  expect folded == "    Call Warn(level, _\n       pump_name, reason)\n"
+  expect linefold.rejoin(folded, format).text == line
+}

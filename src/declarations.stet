@@ -90,7 +90,8 @@ pub data Trailing {
   // True if a break vanishes, as in C, and false if it stands for a blank, as in Python.
   splits_tokens: Bool = false,
 
-  // How many spaces begin a continuation line.
+  // How many spaces begin a continuation line. Unless it's 0, they come after the indentation of
+  // the line's statement.
   indent: Size = 0,
 
   // False if the mark counts even at the end of an escape such as `\\`, as in C.

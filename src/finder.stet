@@ -14,7 +14,7 @@ pub data Candidate { at: Size, context: Context, cost: Cost }
 // Walks a logical line once, from left to right.
 pub type Finder {
   lexer: read Lexer,
-  text: Str,
+  pub readonly text: Str,
   is_unbroken: Bool,
   is_directive: Bool,
   reach: Reach,

@@ -21,6 +21,30 @@ test "a mark that stands for a blank never runs two tokens together" {
   expect joined(separated, `f(a,\|  b \|   c)`) == "f(a,b  c)"
 }
 
+test "a statement's indentation goes with the format's indent, if the line has both in full" {
+  expect joined(separated, `   f(a,\|     b,\|       c,\|    d,\| e)`) == "   f(a,b,  c,  d,e)"
+  expect joined(separated, "\ta,\\|\t  b,\\|\t c,\\|  \td") == "\ta,b,\t c,\td"
+  expect joined(separated, "\u{feff} not\\|   x") == "\u{feff} not x"
+  expect joined(resumed, "  a,&|! b|   c,&|    d") == "! b|  a,c, d"
+}
+
+test "a statement's indentation stays in a literal, and in a format with no indent" {
+  expect joined(separated, ` "a\|   b"`) == ` "a   b"`
+  expect joined(concatenating, " a, _| b") == " a, b"
+  expect joined(spliced, ` a\| b`) == " a b"
+}
+
+test "only marks tie lines into a statement, even if their breaks stay" {
+  expect joined(separated, ` f(|   a,\|     b)`) == " f(|   a,b)"
+  expect joined(separated, ` '|   a',\|     b`) == " '|   a',b"
+  expect joined(separated, ` \|\|   a,\|   b|c,\|   d`) == ` \|\|   a,b|c, d`
+}
+
+test "a mark's own blank isn't taken for a statement's indentation" {
+  format = Format { ..separated, continuation: :trailing(Trailing { mark: " _", indent: 2 }) }
+  expect joined(format, "  a, _|    _|    b") == "  a, b"
+}
+
 test "taking out a break that stands for a blank neither opens a comment nor loses one" {
   comments = [Comment { open: "(*", close: "*)" }, Comment { open: "#", starts: :after_blank }]
   expect joined(Format { ..separated, comments }, `f(\|  *p)`) == "f( *p)"

@@ -6,7 +6,14 @@ import ./physical { Line, all_fit, are_lines }
 import ./planner { Break, fits }
 
 // The marks that go before and after the line ending of a break.
-pub data Seam { tail: Text = "", head: Text = "", must_fill: Bool = false }
+pub data Seam {
+  tail: Text = "",
+  head: Text = "",
+  must_fill: Bool = false,
+
+  // Whether a statement's indentation may go before the head.
+  is_indented: Bool = false,
+}
 
 pub type Output {
   pub readonly source: Str,
@@ -71,20 +78,22 @@ pub fn Output.keep_line(edit self) {
 }
 
 // Whether a plan's parts all fit, and it has counted the marks that it will get.
-pub spec fn is_plan(plan: [Break], seams: [Seam], limit: Int) -> Bool {
+pub spec fn is_plan(plan: [Break], seams: [Seam], indentation: Str, limit: Int) -> Bool {
   plan.size >= 2
     and (every i in 1..plan.size { fits(plan[i - 1], plan[i], limit) })
-    and every i in 1..plan.size - 1 { counts_marks(plan[i], seams) }
+    and every i in 1..plan.size - 1 { counts_marks(plan[i], seams, indentation) }
 }
 
 pub spec fn rows_fit(rows: [Text], limit: Int) -> Bool {
   every row in rows { row.size <= limit }
 }
 
-pub spec fn counts_marks(place: Break, seams: [Seam]) -> Bool {
+// A break's head is its seam's, with or without the statement's indentation.
+pub spec fn counts_marks(place: Break, seams: [Seam], indentation: Str) -> Bool {
   place.seam < seams.size
     and place.tail == seams[place.seam].tail.size
-    and place.head == seams[place.seam].head.size
+    and (place.head == seams[place.seam].head.size
+      or place.head == indentation.size + seams[place.seam].head.size)
 }
 
 // What takes the place of an overlong line: its code with the planned breaks, if it has any, and
@@ -92,10 +101,16 @@ pub spec fn counts_marks(place: Break, seams: [Seam]) -> Bool {
 pub data Layout { above: List<Text> = [], plan: List<Break> = [], below: List<Text> = [] }
 
 // Writes the next line in a new layout. The last row gets the line's own ending.
-pub fn Output.break_line(edit self, layout: Layout, seams: [Seam], ending: Ending) {
+pub fn Output.break_line(
+  edit self,
+  layout: Layout,
+  seams: [Seam],
+  indentation: Str,
+  ending: Ending,
+) {
   proved require @done < @lines.size and @lines[@done].size() > @limit
   proved require rows_fit(layout.above, @limit) and rows_fit(layout.below, @limit)
-  proved require is_plan(layout.plan, seams, @limit)
+  proved require is_plan(layout.plan, seams, indentation, @limit)
     or (layout.plan.size == 0 and layout.below.size > 0)
 
   line = @lines[@done]
@@ -106,7 +121,7 @@ pub fn Output.break_line(edit self, layout: Layout, seams: [Seam], ending: Endin
 
   if not layout.plan.is_empty() {
     after_code = if layout.below.is_empty() { last_ending } else { ending.bytes }
-    add_parts(edit @text, @source, layout.plan, seams, ending, after_code, @limit)
+    add_parts(edit @text, @source, layout.plan, seams, indentation, ending, after_code, @limit)
   }
 
   if not layout.below.is_empty() {
@@ -129,24 +144,27 @@ fn add_parts(
   source: Str,
   plan: [Break],
   seams: [Seam],
+  indentation: Str,
   ending: Ending,
   last_ending: Str,
   limit: Size,
 ) {
-  proved require is_plan(plan, seams, limit)
+  proved require is_plan(plan, seams, indentation, limit)
   proved require all_fit(text, limit) and begins_line(text, text.size)
   proved require physical.is_ending(last_ending, 0, last_ending.size)
   claim (old text).bytes.is_prefix_of(text)
   claim all_fit(text, limit) and (last_ending.size == 0 or begins_line(text, text.size))
 
-  var head: Str = ""
+  var head = ""
   for i in 1..plan.size - 1 {
     // Each part is written as a whole line, so the next one starts with all of the limit.
     invariant all_fit(text, limit) and begins_line(text, text.size)
 
     seam = seams[plan[i].seam]
     add_line(edit text, head, source[plan[i - 1].at..plan[i].at], seam.tail, ending.bytes, limit)
-    head = seam.head
+    head.clear()
+    if plan[i].head > seam.head.size { head.add(indentation) }
+    head.add(seam.head)
   }
 
   last_part = source[plan[plan.size - 2].at..plan[plan.size - 1].at]

@@ -225,5 +225,8 @@ proof fn layout_is_reached(planner: Planner, plan: [Break], last: Break, index: 
   if index > 0 { layout_is_reached(planner, plan, last, index - 1) }
 }
 
+// Returns what the breaks that `finish` chooses would cost.
+pub fn Planner.cost_to(self, last: Break) -> Cost? { @cheapest_start(last)?.cost }
+
 // The offset of the last break that can be reached, which is where a line that can't fit is stuck.
 pub fn Planner.farthest(self) -> Size { @nodes[@nodes.size - 1].place.at }

@@ -34,6 +34,12 @@ pub fn Piece.end(self) -> Size { @at + (@to - @from) }
 // The rest of a physical line, from this offset of the source on.
 pub data Aside { line: Size, from: Size }
 
+// The bytes from..to of the source, which are the blanks that begin a statement's first line. There
+// are none if the format's continuation lines don't repeat them.
+pub data Indentation { from: Size = 0, to: Size = 0 } where from <= to
+
+pub fn Indentation.text(self, source: Str) -> Str { source[@from..@to] }
+
 pub data LogicalLine {
   text: Text = "",
   pieces: List<Piece> = [],
@@ -46,6 +52,9 @@ pub data LogicalLine {
 
   // Whether the line before it ends with a mark, which stays.
   follows_mark: Bool = false,
+
+  // Its statement's, which began on an earlier logical line if a break had to stay.
+  indentation: Indentation = Indentation {},
 
   // What it leaves open for the next line.
   next_context: Context = :code,
@@ -81,6 +90,9 @@ pub type Reader {
   next_line: Size = 0,
   context: Context = :code,
   follows_mark: Bool = false,
+
+  // The line that comes after the last break that had to stay, and its statement's indentation.
+  carried: (Size, Indentation)? = none,
 
   // Where the last search past asides ended, so that no line is searched twice.
   asides_end: Size = 0,
@@ -123,6 +135,7 @@ pub Reader is Iterator {
       return logical
     }
 
+    logical.indentation = @indentation_of(index)
     loop {
       decreases @lines.size - index
 
@@ -133,6 +146,8 @@ pub Reader is Iterator {
       if scan.is_in_doubt or @has_preprocessor_line(unsearched, following) {
         resumed = @follow_branches(edit logical, edit scan, following, resumed)
       }
+
+      if scan.kept_break is not none { @carried = (following, logical.indentation) }
 
       resumption = resumed else break
       for line in index + 1..following {
@@ -157,6 +172,19 @@ pub Reader is Iterator {
     reopened.merge(@lexer, edit logical)
     logical
   }
+}
+
+// Returns the indentation of the logical line that begins on the line at `index`.
+fn Reader.indentation_of(self, index: Size) -> Indentation {
+  :trailing(trailing) = @lexer.format.continuation else return Indentation {}
+  if trailing.indent == 0 { return Indentation {} }
+  if @carried is some((next, carried)) and next == index { return carried }
+
+  line = @lines[index]
+  text = @source[line.start..line.end]
+  code = if index == 0 { text.trim_prefix(byte_order_mark) } else { text }
+  from = line.end - code.size
+  Indentation { from, to: from + code.skip(0, blanks) }
 }
 
 // How far a logical line has been lexed, while it's still growing.
@@ -381,7 +409,7 @@ fn Reader.continue_at(
   resumption = match @lexer.format.continuation {
     :trailing(trailing) => {
       mark_at = try @find_mark(logical, code_end, edit scan, trailing)
-      var resumed = @after_trailing_mark(next, trailing, scan.cursor.context)
+      var resumed = @after_trailing_mark(next, trailing, scan.cursor.context, logical.indentation)
       resumed.divider = @divider(logical, scan, @source[resumed.from..next.end], trailing) else {
         scan.kept_break = scan.cursor.context
         return none
@@ -518,6 +546,7 @@ fn Reader.after_trailing_mark(
   line: Line,
   trailing: Trailing,
   context: Context,
+  statement: Indentation,
 ) -> Resumption {
   if @after_resume_mark(line) is some(from) {
     return Resumption { from, is_spliced: trailing.splits_tokens or context != :code }
@@ -527,9 +556,24 @@ fn Reader.after_trailing_mark(
     return Resumption { from: line.start, is_spliced: true }
   }
 
-  // Blanks beyond the format's own indent may have been in the logical line, so they stay.
-  indent = @source[line.start..line.end].bytes.first_items(trailing.indent).skip(0, " ")
-  Resumption { from: line.start + indent, is_spliced: false }
+  size = margin_size(@source[line.start..line.end], statement.text(@source), trailing)
+  Resumption { from: line.start + size, is_spliced: false }
+}
+
+// Returns how many blanks go from the start of a continuation line that has no second mark. Any
+// beyond the statement's indentation and the format's indent may have been in the logical line.
+fn margin_size(line: Str, statement: Str, trailing: Trailing) -> Size {
+  // A mark that begins with a blank would be no mark without it.
+  if line.trim_suffix(trailing.mark).strip_prefix(statement) is some(rest)
+      and indent_size(rest, trailing) == trailing.indent {
+    return statement.size + trailing.indent
+  }
+
+  indent_size(line, trailing)
+}
+
+fn indent_size(line: [u8], trailing: Trailing) -> Size {
+  line.first_items(trailing.indent).skip(0, " ")
 }
 
 // Returns where a line's content begins, if it begins with a trailing mark's second mark.

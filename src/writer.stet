@@ -2,10 +2,11 @@
 
 import ./declarations { Ending, Format }
 import ./finder { Finder }
-import ./lexer { Context, Lexer, byte_order_mark }
-import ./output { Layout, Output, Seam, counts_marks, keeps_short_lines }
+import ./lexer { Context, Lexer, blanks, byte_order_mark }
+import ./output { Layout, Output, Seam, keeps_short_lines }
 import ./physical { Line, Position, is_overlong }
-import ./planner { Break, Planner }
+import ./planner { Break }
+import ./planners { Margin, Planners }
 import ./reader { LogicalLine, Piece, Reader }
 import ./remarks { Remark }
 import ./wrapper
@@ -58,7 +59,11 @@ pub fn with_breaks(source: Str, format: Format) -> Folded {
 // Returns the seams in the order that `seam_index` gives.
 fn seams_of(format: Format) -> List<Seam> {
   in_code = match format.continuation {
-    :trailing(marks) => Seam { tail: marks.mark, head: " ".repeat(marks.indent) + marks.resume }
+    :trailing(marks) => Seam {
+      tail: marks.mark,
+      head: " ".repeat(marks.indent) + marks.resume,
+      is_indented: true,
+    }
     :leading_space(:added) => Seam { head: " " }
     :leading_space(:kept) => Seam {}
     :column(column) => Seam { head: "{" ".repeat(column.number - 1)}{Char(column.mark)}" }
@@ -71,7 +76,11 @@ fn seams_of(format: Format) -> List<Seam> {
     :reopened(join) = literal.split
       else return Seam { ..in_place, must_fill: format.pads_literals() }
 
-    Seam { tail: literal.close + join.text + in_code.tail, head: in_code.head + literal.open }
+    Seam {
+      ..in_code,
+      tail: literal.close + join.text + in_code.tail,
+      head: in_code.head + literal.open,
+    }
   })
 
   [in_code, in_place] + in_literals
@@ -125,7 +134,7 @@ fn Writer.wrap_line(edit self, edit output: Output) -> Bool {
   if not remark.site.is_alone() { return false }
 
   rows = wrapper.wrap(output.source, line, remark, @lexer, output.limit) else return false
-  output.break_line(Layout { below: rows }, [], @ending_for(output.lines, index))
+  output.break_line(Layout { below: rows }, [], "", @ending_for(output.lines, index))
   @wrapped.add(index)
   true
 }
@@ -147,6 +156,7 @@ fn Writer.break_lines(edit self, edit output: Output, logical: LogicalLine, usua
   overlong = logical.pieces.filter(piece => output.lines[piece.line].size() > output.limit)
   if overlong.is_empty() { return }
 
+  indentation = logical.indentation.text(output.source)
   var finder = Finder(@lexer, logical)
   for piece in overlong {
     @keep_lines(edit output, piece.line)
@@ -161,27 +171,50 @@ fn Writer.break_lines(edit self, edit output: Output, logical: LogicalLine, usua
     seams = if own.is_empty() { usual } else { own[..] }
 
     finder.enter(piece, output.source[line.start..piece.from])
-    planner = @offer_breaks(edit finder, piece, line.start, seams, output.limit)
-    last = Break { at: line.end, must_fill: piece.padding is not none }
-    layout = match planner.finish(last) {
-      some(plan) => Layout { plan }
-      none => @move_remark(output, logical, planner, seams) else {
-        stuck_at = max(planner.farthest(), piece.from)
-        fail Refusal.too_long(physical.position(output.lines, piece.line, stuck_at))
-      }
+    planners = @offer_breaks(edit finder, piece, line.start, seams, indentation, output.limit)
+
+    // A remark moves sooner than its code goes without the statement's indentation.
+    indented = if indentation.is_empty() {
+      none
+    } else {
+      @lay_out(output, logical, piece, planners, seams, :indented)
     }
 
-    output.break_line(layout, seams, @ending_for(output.lines, piece.line))
+    layout = indented else @lay_out(output, logical, piece, planners, seams, :flush) else {
+      stuck_at = max(planners.farthest(), piece.from)
+      fail Refusal.too_long(physical.position(output.lines, piece.line, stuck_at))
+    }
+
+    output.break_line(layout, seams, indentation, @ending_for(output.lines, piece.line))
   }
 }
 
-// Lays out the next line with its remark above or below it. `planner` has the line's breaks.
+// Lays out the next line, with any remark where it is if breaks in the code will do. `planners`
+// have the line's breaks.
+fn Writer.lay_out(
+  edit self,
+  output: Output,
+  logical: LogicalLine,
+  piece: Piece,
+  planners: Planners,
+  seams: [Seam],
+  margin: Margin,
+) -> Layout? {
+  last = Break { at: output.lines[piece.line].end, must_fill: piece.padding is not none }
+  match planners.finish(last, margin) {
+    some(plan) => Layout { plan }
+    none => @move_remark(output, logical, planners, seams, margin)
+  }
+}
+
+// Lays out the next line with its remark above or below it.
 fn Writer.move_remark(
   edit self,
   output: Output,
   logical: LogicalLine,
-  planner: Planner,
+  planners: Planners,
   seams: [Seam],
+  margin: Margin,
 ) -> Layout? {
   (index, line) = (output.done, output.lines[output.done])
   remark = try @remark_on(output, index)
@@ -195,9 +228,11 @@ fn Writer.move_remark(
     piece = Piece { ..logical.pieces[0], from: site.margin, at: site.margin - line.start }
     var finder = Finder(@lexer, logical)
     finder.enter(piece, "")
-    try @offer_breaks(edit finder, piece, site.margin, seams, output.limit).finish(last)
+    indentation = logical.indentation.text(output.source)
+    roomier = @offer_breaks(edit finder, piece, site.margin, seams, indentation, output.limit)
+    try roomier.finish(last, margin)
   } else {
-    try planner.finish(last)
+    try planners.finish(last, margin)
   }
 
   @wrapped.add(index)
@@ -211,28 +246,40 @@ fn Writer.offer_breaks(
   piece: Piece,
   start: Size,
   seams: [Seam],
+  indentation: Str,
   limit: Size,
-) -> Planner {
+) -> Planners {
   require start <= piece.from
-  claim result.limit == limit and result.offered[0].at == start
-  claim every place in result.offered { place.at == start or counts_marks(place, seams) }
-  claim every place in result.offered { place.at >= start }
+  claim result.are_for(start, seams, indentation, limit)
 
-  var planner = Planner(limit, Break { at: start }, fills_lines: @lexer.format.pads_literals())
+  var planners = Planners(limit, start, not indentation.is_empty(), @lexer.format.pads_literals())
+  var blanks_end: Size = 0
   while finder.next_between(piece.at, piece.end()) is some(candidate) {
-    invariant every place in planner.offered {
-      place.at == start
-        or (counts_marks(place, seams)
-          and start < place.at < piece.from + (finder.cursor.at - piece.at))
-    }
+    invariant planners.are_for(start, seams, indentation, limit)
+    invariant planners.are_before(max(start + 1, piece.from + (finder.cursor.at - piece.at)))
 
     seam = seam_index(candidate.context)
     marks = seams[seam]
     (at, tail, head) = (piece.from + (candidate.at - piece.at), marks.tail.size, marks.head.size)
-    planner.offer(Break { at, tail, head, seam, must_fill: marks.must_fill }, candidate.cost)
+    flush = Break { at, tail, head, seam, must_fill: marks.must_fill }
+    indented = if marks.is_indented {
+      Break { ..flush, head: indentation.size + head }
+    } else {
+      flush
+    }
+
+    // After only the format's indent, the text's own blanks could pass for the statement's
+    // indentation, and rejoining would take them out.
+    var could_mislead = false
+    if indentation.starts_with(" ") and marks.head.is_blank() {
+      blanks_end = finder.text[..piece.end()].skip(max(blanks_end, candidate.at), blanks)
+      could_mislead = blanks_end - candidate.at >= indentation.size
+    }
+
+    planners.offer(indented, if could_mislead { indented } else { flush }, candidate.cost)
   }
 
-  planner
+  planners
 }
 
 // A break ends its line as the line itself ends. The last line has no ending, so it follows the one

@@ -1,4 +1,4 @@
-import ./declarations { Comment, Interpolation, Literal, Mark }
+import ./declarations { Comment, Interpolation, Literal, Mark, Trailing }
 import ./samples {
   added_space, adjoining, columned, concatenating, kept_space, padded, resumed, separated, spliced,
 }
@@ -43,6 +43,22 @@ test "a break falls before a dot only if the format asks" {
 
 test "a literal is broken between words, and gets no indent" {
   expect folded(separated, `"one two three"`) == `"one two \|three"`
+}
+
+test "a literal gets its statement's indentation only before a second mark or a new quote" {
+  expect folded(separated, ` "one two three"`) == ` "one two \|three"`
+  expect folded(resumed, " 'one two three'") == " 'one two &|  &three'"
+  expect folded(adjoining, ` "one two three"`, 13) == ` "one two " \|   "three"`
+}
+
+test "a format with no indent gets no statement's indentation" {
+  expect folded(concatenating, "  alpha beta gamma") == "  alpha _| beta gamma"
+}
+
+test "a line's own blanks never pass for its statement's indentation" {
+  format = Format { ..separated, continuation: :trailing(Trailing { mark: " _", indent: 2 }) }
+  expect folded(format, " aa bbbbbbbbbb") == " aa  _|  bbbbbbbbbb"
+  expect folded(format, " aaaaaaaaa b cccccccccc") == " aaaaaaaaa _|    b  _|  cccccccccc"
 }
 
 test "a character or an escape is never broken" {

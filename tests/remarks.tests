@@ -13,6 +13,9 @@ type Language = python | free_form | fixed_form
 data Row {
   code: Text,
   goes_below: Bool = false,
+
+  // What its new lines repeat of its statement.
+  indentation: Text = "",
   blanks: Text = "",
   opener: Text = "",
   text: Text = "",
@@ -44,10 +47,14 @@ fn draw_rows(edit rng: Rng, language: Language) -> List<Row> {
   var rows = List<Row>()
   for _ in 0..1 + rng.below(3) {
     statement = rng.choice(statements(language)) else panic("there are some")
+    is_indented = language != :fixed_form and statement != free_directive
+    var indentation = "", is_continued = false
     for line in statement.split('|') {
       terms = some_of(edit rng, "a, |a_name, |g(1, 2) + |'b c', ", 5).join("")
       code = line.trim_prefix("^").trim_suffix("$").replace("@", terms)
-      var row = Row { code, goes_below: line.starts_with("^") }
+      if is_indented and not is_continued { indentation = code.trim_suffix(code.trim_start()) }
+      is_continued = language != :python or code.ends_with(`\`)
+      var row = Row { code, goes_below: line.starts_with("^"), indentation }
       if not line.ends_with("$") and rng.below(3) > 0 {
         row.code = code.trim_end()
         row.blanks = one_of(edit rng, "|| |  |       ")
@@ -113,7 +120,7 @@ fn rearranged(rows: [Row], plain: Format, language: Language) -> Text {
     is_kept = row.opener.is_empty()
       or (has_coding and index < 2)
       or is_for_tool(row.opener + row.text, language)
-      or can_stay(rows, index, plain)
+      or (can_stay(rows, index, plain) and not moves_for_indentation(rows, index, plain))
     indent: Str = if row.code.is_empty() {
       row.blanks
     } else if language == :fixed_form {
@@ -138,6 +145,21 @@ fn can_stay(rows: [Row], index: Int, plain: Format) -> Bool {
   lines = List.filled_by(rows.size, i => if i == index { rows[i].written() } else { rows[i].code })
   _ = fold(lines.join("\n") + "\n", plain) catch _ { return false }
   true
+}
+
+// Whether this row's code gets its statement's indentation only without its remark.
+fn moves_for_indentation(rows: [Row], index: Int, plain: Format) -> Bool {
+  row = rows[index]
+  if row.indentation.is_empty() or row.code.is_empty() { return false }
+
+  before = rows[..index].map(each => each.code + "\n").join("")
+  not keeps_indentation(before, row.written(), row.indentation, plain)
+    and keeps_indentation(before, row.code, row.indentation, plain)
+}
+
+fn keeps_indentation(before: Str, line: Str, indentation: Str, plain: Format) -> Bool {
+  lines = (outcome("{before}{line}\nz", plain) else return false).lines()
+  line.size <= plain.limit or lines[lines.size - 2].starts_with(indentation + "    ")
 }
 
 fn format_for(language: Language, limit: Size) -> Format {

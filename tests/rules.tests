@@ -70,8 +70,15 @@ fn content_of(text: Str, format: Format) -> List<u8> {
   content.filter(byte => not repeated.has(byte) and not (has_directive and byte == '&')).sorted()
 }
 
-// Wrapping is only for what would be refused without it. Nothing says which scraps are remarks, so
-// tests/remarks.tests looks closer at what's wrapped.
+// Whether a line that may have a remark may also have an indentation to keep.
+fn may_be_indented(source: Str, format: Format) -> Bool {
+  format.has_remarks()
+    and format.continuation is :trailing(_)
+    and source.lines().any(line => line.get(0) is some(' ' | '\t') and not line.is_blank())
+}
+
+// Wrapping is only for what would be refused without it, or lose its indentation. Nothing says
+// which scraps are remarks, so tests/remarks.tests looks closer at what's wrapped.
 fn check_rejoining(source: Str, folded: Str, format: Format) {
   comments = format.comments.map(comment => Comment { ..comment, is_remark: false })
   unwrapped = fold(source, Format { ..format, comments }) catch e {
@@ -79,8 +86,11 @@ fn check_rejoining(source: Str, folded: Str, format: Format) {
     return
   }
 
-  expect folded == unwrapped
-  expect rejoin(folded, format).text == rejoin(source, format).text
+  expect rejoin(unwrapped, format).text == rejoin(source, format).text
+  if folded != unwrapped {
+    expect may_be_indented(source, format)
+    expect content_of(folded, format) == content_of(source, format)
+  }
 }
 
 fn check_rules(source: Str, format: Format) {

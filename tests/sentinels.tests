@@ -127,9 +127,10 @@ test "a directive's breaks are the ones that code with marks of the same size wo
   limit = 20 + rng.below(20)
 
   // Free form's `!$omp&` is a byte longer than the `    &` of code, so that gets one more space.
+  // The form feed leaves its statement with no indentation to add to that.
   format = format_for(is_fixed, limit)
   wider = Trailing { mark: "&", resume: "&", indent: 5, splits_tokens: true }
   as_code = if is_fixed { format } else { Format { ..format, continuation: :trailing(wider) } }
   expect fold("!$omp {clauses}", format).replace("!$omp", "     ")
-    == fold("      {clauses}", as_code)
+    == fold("\u{c}     {clauses}", as_code).replace("\u{c}", " ")
 }

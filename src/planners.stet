@@ -1,0 +1,86 @@
+// Plans a line's breaks both with its statement's indentation and without, since the indentation is
+// never worth a refusal, or a split that the line wouldn't otherwise need.
+
+import ./output { Seam, counts_marks }
+import ./planner { Break, Cost, Planner }
+
+// Whether a line's new lines begin with its statement's indentation, or only with their marks.
+pub type Margin = indented | flush
+
+// A statement with no indentation needs only one of them.
+pub type Planners { flush: Planner, indented: Planner? }
+
+// The worst that a plan splits, from the best to the worst.
+type Damage = nothing | literal | token
+
+// Whether both plan a line that begins at `start`, from breaks that count their marks.
+pub spec fn Planners.are_for(
+  self,
+  start: Size,
+  seams: [Seam],
+  indentation: Str,
+  limit: Size,
+) -> Bool {
+  is_for(@flush, start, seams, indentation, limit)
+    and (if @indented is some(planner) { is_for(planner, start, seams, indentation, limit) })
+}
+
+spec fn is_for(
+  planner: Planner,
+  start: Size,
+  seams: [Seam],
+  indentation: Str,
+  limit: Size,
+) -> Bool {
+  planner.limit == limit and planner.offered[0].at == start and every place in planner.offered {
+    place.at == start or (place.at > start and counts_marks(place, seams, indentation))
+  }
+}
+
+pub spec fn Planners.are_before(self, at: Int) -> Bool {
+  (every place in @flush.offered { place.at < at })
+    and (if @indented is some(planner) {
+      every place in planner.offered { place.at < at }
+    })
+}
+
+pub fn Planners.new(
+  limit: Size,
+  start: Size,
+  has_indentation: Bool,
+  fills_lines: Bool,
+) -> Planners {
+  flush = Planner(limit, Break { at: start }, fills_lines)
+  Planners { flush, indented: if has_indentation { flush } else { none } }
+}
+
+// Considers one place, as a break for each margin.
+pub fn Planners.offer(edit self, indented: Break, flush: Break, cost: Cost) {
+  proved require indented.at == flush.at and @are_before(flush.at)
+
+  @flush.offer(flush, cost)
+  if edit @indented is some(planner) { planner.offer(indented, cost) }
+}
+
+// Returns the chosen breaks, or none if this margin won't do.
+pub fn Planners.finish(self, last: Break, margin: Margin) -> List<Break>? {
+  if margin == :flush { return @flush.finish(last) }
+
+  planner = try @indented
+  plan = try planner.finish(last)
+  done = damage(planner, plan)
+  is_needless = done != :nothing
+    and @flush.finish(last) is some(other)
+    and Int(damage(@flush, other)) < Int(done)
+  if is_needless { none } else { plan }
+}
+
+// Only the first seam is for code.
+fn damage(planner: Planner, plan: [Break]) -> Damage {
+  cost = planner.cost_to(plan[plan.size - 1]) else panic("the plan reaches its end")
+  if cost.split_tokens > 0 { return :token }
+  if plan.any(place => place.seam != 0) { :literal } else { :nothing }
+}
+
+// Where a line that can't fit is stuck, even without the indentation.
+pub fn Planners.farthest(self) -> Size { @flush.farthest() }
