@@ -88,6 +88,9 @@
   breaks stay. A backslash that's part of a raw string isn't one.
 - An overlong line is folded without it if it would otherwise be refused, or have a string or a
   token split where breaks between tokens would do, or a token where splitting a string would do.
+- If a continued line has the indentation already, and its first token is too long for that, a break
+  goes before the token and leaves the line with only a mark. That's not done in Fortran, or before
+  the second part of a split literal. No break goes inside the indentation.
 - Where rejoining takes out the format's indent, it takes out the statement's indentation too, if
   the line begins with both in full.
 

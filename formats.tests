@@ -550,6 +550,13 @@ test "it also goes without sooner than have a string or a token split" {
     == "        x = &|    &a_long_name_too &|    &// 'one two three &|    &four five'|"
 }
 
+test "a line that has the indentation already can still give it up" {
+  (first, second) =
+    each(("x = ", "a_name_of_18_bytes"), ("x", ".a_name_of_18_bytes"), ("'a'", "'one two three'"))
+  start = "        {first}\\|            "
+  expect wrapped(python(24), start + second) == start + `\|    ` + second
+}
+
 test "but it keeps the indentation if that takes only a break before a dot" {
   expect folded(python(24), "        x = first_1.second|")
     == `        x = first_1\|            .second|`

@@ -28,7 +28,8 @@ pub type Finder {
   // The kind of the last unit that wasn't a blank.
   last_solid: Kind = :other,
 
-  // The first offset at which the current physical line may be broken.
+  // Where the current physical line's piece begins, and the first offset at which it may be broken.
+  piece_start: Size = 0,
   earliest: Size = 0,
 
   // Where it may yet be broken, with the nearest last, if a break has to fall before a blank.
@@ -78,6 +79,8 @@ fn allows_blank_lines(format: Format) -> Bool {
 
 // Moves on to a physical line, which has `margin` before its piece.
 pub fn Finder.enter(edit self, piece: Piece, margin: Str) {
+  @piece_start = piece.at
+
   // A mark that's alone on a line could be the one that resumes, so Fortran forbids it.
   could_be_alone = @lexer.format.continuation is :trailing(trailing)
     and trailing.resume == trailing.mark
@@ -221,10 +224,12 @@ fn Finder.context_allows(self, here: Cursor) -> Bool {
   @lexer.honors_marks(here.context)
 }
 
-// Whether a break here would make two literals look like one that was split.
+// Whether a break here would make two literals look like one that was split. One at the start of a
+// piece wouldn't, since it leaves a line between them.
 fn Finder.would_merge(self, at: Size) -> Bool {
   index = @extents.partition_point(extent => extent.start < at)
   index > 0
+    and at != @piece_start
     and @extents.get(index) is some(right)
     and right.start == at
     and reopened.is_join(@lexer, @text, @extents[index - 1], right, at)

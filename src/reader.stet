@@ -556,8 +556,12 @@ fn Reader.after_trailing_mark(
     return Resumption { from: line.start, is_spliced: true }
   }
 
-  size = margin_size(@source[line.start..line.end], statement.text(@source), trailing)
-  Resumption { from: line.start + size, is_spliced: false }
+  text = @source[line.start..line.end]
+  size = margin_size(text, statement.text(@source), trailing)
+
+  // Folding may leave only a mark after the statement's indentation, and that needs no blank.
+  is_empty = size > trailing.indent and not trailing.splits_tokens and text[size..] == trailing.mark
+  Resumption { from: line.start + size, is_spliced: is_empty }
 }
 
 // Returns how many blanks go from the start of a continuation line that has no second mark. Any

@@ -170,8 +170,8 @@ fn Writer.break_lines(edit self, edit output: Output, logical: LogicalLine, usua
 
     seams = if own.is_empty() { usual } else { own[..] }
 
-    finder.enter(piece, output.source[line.start..piece.from])
-    planners = @offer_breaks(edit finder, piece, line.start, seams, indentation, output.limit)
+    marks = output.source[line.start..piece.from]
+    planners = @offer_breaks(edit finder, piece, marks, seams, indentation, output.limit)
 
     // A remark moves sooner than its code goes without the statement's indentation.
     indented = if indentation.is_empty() {
@@ -227,9 +227,8 @@ fn Writer.move_remark(
     // The remark takes the byte order mark with it, which gives the code more room.
     piece = Piece { ..logical.pieces[0], from: site.margin, at: site.margin - line.start }
     var finder = Finder(@lexer, logical)
-    finder.enter(piece, "")
     indentation = logical.indentation.text(output.source)
-    roomier = @offer_breaks(edit finder, piece, site.margin, seams, indentation, output.limit)
+    roomier = @offer_breaks(edit finder, piece, "", seams, indentation, output.limit)
     try roomier.finish(last, margin)
   } else {
     try planners.finish(last, margin)
@@ -240,21 +239,33 @@ fn Writer.move_remark(
 }
 
 // The plan is in offsets of the source, so the marks that the line has already count as its text.
+// Those `before` the piece begin the line.
 fn Writer.offer_breaks(
   self,
   edit finder: Finder,
   piece: Piece,
-  start: Size,
+  before: Str,
   seams: [Seam],
   indentation: Str,
   limit: Size,
 ) -> Planners {
-  require start <= piece.from
-  claim result.are_for(start, seams, indentation, limit)
+  require before.size <= piece.from
+  claim result.are_for(piece.from - before.size, seams, indentation, limit)
+
+  start = piece.from - before.size
+  finder.enter(piece, before)
+
+  // A line that has its statement's indentation already may need a break just after that, so that
+  // its first token can go without.
+  is_indented = @lexer.format.continuation is :trailing(trailing)
+    and not trailing.splits_tokens
+    and before.size > trailing.indent
+    and before.is_blank()
+  from = if is_indented and piece.at > 0 { piece.at - 1 } else { piece.at }
 
   var planners = Planners(limit, start, not indentation.is_empty(), @lexer.format.pads_literals())
   var blanks_end: Size = 0
-  while finder.next_between(piece.at, piece.end()) is some(candidate) {
+  while finder.next_between(from, piece.end()) is some(candidate) {
     invariant planners.are_for(start, seams, indentation, limit)
     invariant planners.are_before(max(start + 1, piece.from + (finder.cursor.at - piece.at)))
 
@@ -271,7 +282,7 @@ fn Writer.offer_breaks(
     // After only the format's indent, the text's own blanks could pass for the statement's
     // indentation, and rejoining would take them out.
     var could_mislead = false
-    if indentation.starts_with(" ") and marks.head.is_blank() {
+    if indentation.starts_with(" ") and marks.head.is_blank() and indented.head < limit {
       blanks_end = finder.text[..piece.end()].skip(max(blanks_end, candidate.at), blanks)
       could_mislead = blanks_end - candidate.at >= indentation.size
     }

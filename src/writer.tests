@@ -61,6 +61,10 @@ test "a line's own blanks never pass for its statement's indentation" {
   expect folded(format, " aaaaaaaaa b cccccccccc") == " aaaaaaaaa _|    b  _|  cccccccccc"
 }
 
+test "blanks can't pass for an indentation that no line has room for" {
+  expect folded(separated, "      a        b", 8) == `      a\|       \|     b`
+}
+
 test "a character or an escape is never broken" {
   expect folded(added_space, "aé😀😀", 6) == "aé| 😀| 😀"
   expect folded(added_space, `abc\,d`, 4) == `abc| \,d`
