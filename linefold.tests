@@ -33,6 +33,16 @@ test "a break whose mark would open a comment is refused" {
   expect fold("ab-cdef", clashing) fails :ambiguous(Position { line: 1, column: 4, offset: 3 })
 }
 
+test "a break after a literal's first blanks doesn't change its line's indentation" {
+  format = Format {
+    limit: 8,
+    continuation: :trailing(Trailing { mark: " _", indent: 2 }),
+    literals: [Literal { open: "'", close: "'", split: :in_place, is_multiline: true }],
+  }
+
+  expect fold("'\n    'abcd _\n      b", format) == "'\n     _\n'abcd _\n      b"
+}
+
 test "a refusal's message says where" {
   at = Position { line: 3, column: 7, offset: 40 }
   expect "{Refusal.too_long(at)}" == "line 3 can't be broken to fit, from column 7 on"

@@ -184,7 +184,10 @@ fn Reader.indentation_of(self, index: Size) -> Indentation {
   text = @source[line.start..line.end]
   code = if index == 0 { text.trim_prefix(byte_order_mark) } else { text }
   from = line.end - code.size
-  Indentation { from, to: from + code.skip(0, blanks) }
+
+  // A break among a literal's first blanks mustn't add its mark's own blank to them.
+  unmarked = if @context == :code { code } else { code.trim_suffix(trailing.mark) }
+  Indentation { from, to: from + unmarked.skip(0, blanks) }
 }
 
 // How far a logical line has been lexed, while it's still growing.
