@@ -62,6 +62,11 @@ pub fn Planners.offer(edit self, indented: Break, flush: Break, cost: Cost) {
   if edit @indented is some(planner) { planner.offer(indented, cost) }
 }
 
+// Returns the margins to try, with the better one first.
+pub fn Planners.margins(self) -> [Margin] {
+  if @indented is none { Margin.all[1..] } else { Margin.all[..] }
+}
+
 // Returns the chosen breaks, or none if this margin won't do.
 pub fn Planners.finish(self, last: Break, margin: Margin) -> List<Break>? {
   if margin == :flush { return @flush.finish(last) }

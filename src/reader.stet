@@ -175,14 +175,15 @@ pub Reader is Iterator {
 }
 
 // Returns the indentation of the logical line that begins on the line at `index`.
-fn Reader.indentation_of(self, index: Size) -> Indentation {
+inline fn Reader.indentation_of(self, index: Size) -> Indentation {
   :trailing(trailing) = @lexer.format.continuation else return Indentation {}
   if trailing.indent == 0 { return Indentation {} }
   if @carried is some((next, carried)) and next == index { return carried }
 
   line = @lines[index]
-  text = @source[line.start..line.end]
-  code = if index == 0 { text.trim_prefix(byte_order_mark) } else { text }
+  code = @source[line.start..line.end].trim_prefix(byte_order_mark)
+  if code.is_empty() or not blanks.has(code[0]) { return Indentation {} }
+
   from = line.end - code.size
 
   // A break among a literal's first blanks mustn't add its mark's own blank to them.

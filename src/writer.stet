@@ -170,17 +170,10 @@ fn Writer.break_lines(edit self, edit output: Output, logical: LogicalLine, usua
 
     seams = if own.is_empty() { usual } else { own[..] }
 
-    marks = output.source[line.start..piece.from]
-    planners = @offer_breaks(edit finder, piece, marks, seams, indentation, output.limit)
-
-    // A remark moves sooner than its code goes without the statement's indentation.
-    indented = if indentation.is_empty() {
-      none
-    } else {
-      @lay_out(output, logical, piece, planners, seams, :indented)
-    }
-
-    layout = indented else @lay_out(output, logical, piece, planners, seams, :flush) else {
+    before = output.source[line.start..piece.from]
+    planners = @offer_breaks(edit finder, piece, before, seams, indentation, output.limit)
+    has_comment = piece.comment is not none or @lexer.is_line_comment(finder.cursor.context)
+    layout = @lay_out(output, logical, piece, has_comment, planners, seams) else {
       stuck_at = max(planners.farthest(), piece.from)
       fail Refusal.too_long(physical.position(output.lines, piece.line, stuck_at))
     }
@@ -189,22 +182,26 @@ fn Writer.break_lines(edit self, edit output: Output, logical: LogicalLine, usua
   }
 }
 
-// Lays out the next line, with any remark where it is if breaks in the code will do. `planners`
-// have the line's breaks.
+// Lays out the next line, whose breaks `planners` have. A remark stays if breaks in the code will
+// do, but moves sooner than the code goes without its statement's indentation.
 fn Writer.lay_out(
   edit self,
   output: Output,
   logical: LogicalLine,
   piece: Piece,
+  has_comment: Bool,
   planners: Planners,
   seams: [Seam],
-  margin: Margin,
 ) -> Layout? {
   last = Break { at: output.lines[piece.line].end, must_fill: piece.padding is not none }
-  match planners.finish(last, margin) {
-    some(plan) => Layout { plan }
-    none => @move_remark(output, logical, planners, seams, margin)
+  for margin in planners.margins() {
+    if planners.finish(last, margin) is some(plan) { return Layout { plan } }
+    if has_comment and @move_remark(output, logical, planners, seams, margin) is some(layout) {
+      return layout
+    }
   }
+
+  none
 }
 
 // Lays out the next line with its remark above or below it.
