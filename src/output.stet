@@ -78,22 +78,22 @@ pub fn Output.keep_line(edit self) {
 }
 
 // Whether a plan's parts all fit, and it has counted the marks that it will get.
-pub spec fn is_plan(plan: [Break], seams: [Seam], indentation: Str, limit: Int) -> Bool {
+pub spec fn is_plan(plan: [Break], seams: [Seam], limit: Int) -> Bool {
   plan.size >= 2
     and (every i in 1..plan.size { fits(plan[i - 1], plan[i], limit) })
-    and every i in 1..plan.size - 1 { counts_marks(plan[i], seams, indentation) }
+    and every i in 1..plan.size - 1 { counts_marks(plan[i], seams) }
 }
 
 pub spec fn rows_fit(rows: [Text], limit: Int) -> Bool {
   every row in rows { row.size <= limit }
 }
 
-// A break's head is its seam's, with or without the statement's indentation.
-pub spec fn counts_marks(place: Break, seams: [Seam], indentation: Str) -> Bool {
+// A break may leave more room than its seam's head takes. It gets the statement's indentation if
+// there's room for all of that.
+pub spec fn counts_marks(place: Break, seams: [Seam]) -> Bool {
   place.seam < seams.size
     and place.tail == seams[place.seam].tail.size
-    and (place.head == seams[place.seam].head.size
-      or place.head == indentation.size + seams[place.seam].head.size)
+    and place.head >= seams[place.seam].head.size
 }
 
 // What takes the place of an overlong line: its code with the planned breaks, if it has any, and
@@ -110,7 +110,7 @@ pub fn Output.break_line(
 ) {
   proved require @done < @lines.size and @lines[@done].size() > @limit
   proved require rows_fit(layout.above, @limit) and rows_fit(layout.below, @limit)
-  proved require is_plan(layout.plan, seams, indentation, @limit)
+  proved require is_plan(layout.plan, seams, @limit)
     or (layout.plan.size == 0 and layout.below.size > 0)
 
   line = @lines[@done]
@@ -149,7 +149,7 @@ fn add_parts(
   last_ending: Str,
   limit: Size,
 ) {
-  proved require is_plan(plan, seams, indentation, limit)
+  proved require is_plan(plan, seams, limit)
   proved require all_fit(text, limit) and begins_line(text, text.size)
   proved require physical.is_ending(last_ending, 0, last_ending.size)
   claim (old text).bytes.is_prefix_of(text)
@@ -163,7 +163,7 @@ fn add_parts(
     seam = seams[plan[i].seam]
     add_line(edit text, head, source[plan[i - 1].at..plan[i].at], seam.tail, ending.bytes, limit)
     head.clear()
-    if plan[i].head > seam.head.size { head.add(indentation) }
+    if plan[i].head >= indentation.size + seam.head.size { head.add(indentation) }
     head.add(seam.head)
   }
 

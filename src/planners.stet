@@ -14,26 +14,14 @@ pub type Planners { flush: Planner, indented: Planner? }
 type Damage = nothing | literal | token
 
 // Whether both plan a line that begins at `start`, from breaks that count their marks.
-pub spec fn Planners.are_for(
-  self,
-  start: Size,
-  seams: [Seam],
-  indentation: Str,
-  limit: Size,
-) -> Bool {
-  is_for(@flush, start, seams, indentation, limit)
-    and (if @indented is some(planner) { is_for(planner, start, seams, indentation, limit) })
+pub spec fn Planners.are_for(self, start: Size, seams: [Seam], limit: Size) -> Bool {
+  is_for(@flush, start, seams, limit)
+    and (if @indented is some(planner) { is_for(planner, start, seams, limit) })
 }
 
-spec fn is_for(
-  planner: Planner,
-  start: Size,
-  seams: [Seam],
-  indentation: Str,
-  limit: Size,
-) -> Bool {
+spec fn is_for(planner: Planner, start: Size, seams: [Seam], limit: Size) -> Bool {
   planner.limit == limit and planner.offered[0].at == start and every place in planner.offered {
-    place.at == start or (place.at > start and counts_marks(place, seams, indentation))
+    place.at == start or (place.at > start and counts_marks(place, seams))
   }
 }
 
@@ -54,12 +42,12 @@ pub fn Planners.new(
   Planners { flush, indented: if has_indentation { flush } else { none } }
 }
 
-// Considers one place, as a break for each margin.
-pub fn Planners.offer(edit self, indented: Break, flush: Break, cost: Cost) {
-  proved require indented.at == flush.at and @are_before(flush.at)
+// Considers a break, whose head is `indented_head` with the statement's indentation.
+pub fn Planners.offer(edit self, place: Break, indented_head: Size, cost: Cost) {
+  proved require @are_before(place.at)
 
-  @flush.offer(flush, cost)
-  if edit @indented is some(planner) { planner.offer(indented, cost) }
+  @flush.offer(place, cost)
+  if edit @indented is some(planner) { planner.offer(Break { ..place, head: indented_head }, cost) }
 }
 
 // Returns the margins to try, with the better one first.

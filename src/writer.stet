@@ -247,7 +247,7 @@ fn Writer.offer_breaks(
   limit: Size,
 ) -> Planners {
   require before.size <= piece.from
-  claim result.are_for(piece.from - before.size, seams, indentation, limit)
+  claim result.are_for(piece.from - before.size, seams, limit)
 
   start = piece.from - before.size
   finder.enter(piece, before)
@@ -263,28 +263,26 @@ fn Writer.offer_breaks(
   var planners = Planners(limit, start, not indentation.is_empty(), @lexer.format.pads_literals())
   var blanks_end: Size = 0
   while finder.next_between(from, piece.end()) is some(candidate) {
-    invariant planners.are_for(start, seams, indentation, limit)
+    invariant planners.are_for(start, seams, limit)
     invariant planners.are_before(max(start + 1, piece.from + (finder.cursor.at - piece.at)))
 
     seam = seam_index(candidate.context)
     marks = seams[seam]
     (at, tail, head) = (piece.from + (candidate.at - piece.at), marks.tail.size, marks.head.size)
-    flush = Break { at, tail, head, seam, must_fill: marks.must_fill }
-    indented = if marks.is_indented {
-      Break { ..flush, head: indentation.size + head }
-    } else {
-      flush
-    }
+    indented_head = if marks.is_indented { indentation.size + head } else { head }
 
-    // After only the format's indent, the text's own blanks could pass for the statement's
-    // indentation, and rejoining would take them out.
-    var could_mislead = false
-    if indentation.starts_with(" ") and marks.head.is_blank() and indented.head < limit {
+    // After only the format's indent, as many blanks as the statement's indentation could pass for
+    // it, and rejoining would take them out. So such a line has room for fewer, or is indented.
+    var flush_head = head
+    if indentation.starts_with(" ") and marks.head.is_blank() {
       blanks_end = finder.text[..piece.end()].skip(max(blanks_end, candidate.at), blanks)
-      could_mislead = blanks_end - candidate.at >= indentation.size
+      if blanks_end - candidate.at >= indentation.size {
+        flush_head = (limit - indentation.size).clamp(head, indented_head)
+      }
     }
 
-    planners.offer(indented, if could_mislead { indented } else { flush }, candidate.cost)
+    place = Break { at, tail, head: flush_head, seam, must_fill: marks.must_fill }
+    planners.offer(place, indented_head, candidate.cost)
   }
 
   planners

@@ -61,7 +61,8 @@ test "a line's own blanks never pass for its statement's indentation" {
   expect folded(format, " aaaaaaaaa b cccccccccc") == " aaaaaaaaa _|    b  _|  cccccccccc"
 }
 
-test "blanks can't pass for an indentation that no line has room for" {
+test "where the indentation leaves no room, a line takes too few blanks to pass for it" {
+  expect folded(separated, "    a,         b", 7) == `    a,\|     \|     \|     b`
   expect folded(separated, "      a        b", 8) == `      a\|       \|     b`
 }
 
