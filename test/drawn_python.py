@@ -74,13 +74,13 @@ def draw_statement(rng):
             return statement
 
 
-def continue_by_hand(rng, text):
+def continue_by_hand(rng, text, indent):
     """Puts marks wherever Python takes them, and most often beside a quote."""
     for _ in range(rng.randrange(12)):
         quotes = [at for at, char in enumerate(text) if char in "'\""]
         at = rng.choice(quotes if quotes and rng.random() < 0.7 else range(len(text)))
         at += rng.randrange(2)
-        continued = text[:at] + "\\\n" + rng.choice(["", "", "", "  ", " " * 6]) + text[at:]
+        continued = text[:at] + "\\\n" + rng.choice(["", "", "", "  ", " " * 6, indent + "    "]) + text[at:]
         if can_be_folded(continued):
             text = continued
     return text
@@ -126,8 +126,8 @@ check("abcstep+=ab", 9)
 first, count = map(int, sys.argv[1:] or [0, 1500])
 for seed in range(first, first + count):
     rng = random.Random(seed)
-    indent = rng.choice(["  ", "  ", "\t", "\f  ", " \f "])
+    indent = rng.choice(["  ", "  ", "\t", "\f  ", " \f ", " ", " " * 12])
     text = f"if a:\n{indent}{draw_statement(rng)}\n{indent}{draw_statement(rng)}\n"
-    text = continue_by_hand(rng, text + last_line)
+    text = continue_by_hand(rng, text + last_line, indent)
     check(text.replace("\n", rng.choice(["\n", "\r\n"])), rng.randrange(46, 60))
     check_remarks(add_remarks(rng, text), rng.randrange(46, 60))

@@ -34,6 +34,11 @@ cases = [
     ("f90", 79, "!$omp parallel" + " private(a)" * count),
     ("f90", 79, "!$omp a &\n!\n" * count + "!$omp " + "y, " * 40),
     ("f77", 20, "C$OMP A\n" + "C$OMP&B, C, D, E, F, G, H ! one two three four\n" * count),
+    ("python", 79, " " * 40 + "y, " * count + "z"),
+    ("f90", 79, " " * 40 + "y, " * count + "z" * 60),
+    ("python", 79, "    x = \\\n" + ("        " + "y" * 72 + ", \\\n") * (count // 10) + "z"),
+    ("python", 100_000, " " * 90_000 + "a" + " " * 4 * count + "z" * 20_000),
+    ("python", 79, "'''\n" + " " * count + "a'\\\n" + "''\\\n'" * count + "z'''" + long_line),
 ]
 for name, limit, text, *refused in cases:
     command = [program, "fold", name, str(limit)]

@@ -3,7 +3,7 @@
 
 import random { Rng }
 import ../formats
-import ../linefold { Column, Format, Interpolation, Literal, Mark }
+import ../linefold { Column, Format, Interpolation, Literal, Mark, Trailing }
 import ../src/samples
 import ./drawing { one_of, some_of }
 
@@ -14,7 +14,9 @@ pub type Site = gap | dot | string | token
 pub data Marks { tail: Text = "", head: Text = "", is_at_margin: Bool = false }
 
 pub data Place { at: Size, site: Site = :gap, marks: Marks = Marks {} }
-pub data Draft { text: Text, places: List<Place> = [] }
+
+// `indentation` is what the new lines should repeat. It isn't in the places' marks.
+pub data Draft { text: Text, places: List<Place> = [], indentation: Text = "" }
 
 // A kind of string. Its `units` are separated by |, and it has no marks if it can't be split.
 pub data Quoting { open: Text, close: Text, units: Text, marks: Marks? }
@@ -23,6 +25,7 @@ pub data Dialect {
   format: Format,
   marks: Marks,
   start: Text = "x",
+  is_indented: Bool = false,
   word_units: Text = "z|z|_|é",
   splits_tokens: Bool = false,
   has_operators: Bool = false,
@@ -123,6 +126,7 @@ pub fn dialects(limit: Size) -> List<Dialect> {
     Dialect {
       format: formats.python(limit),
       marks: Marks { tail: `\`, head: "    " },
+      is_indented: true,
       word_units: "z|_|é|step|x2d",
       has_operators: true,
       links: attributes,
@@ -137,6 +141,7 @@ pub fn dialects(limit: Size) -> List<Dialect> {
     Dialect {
       format: formats.fortran_free(limit),
       marks: ampersands,
+      is_indented: true,
       splits_tokens: true,
       has_operators: true,
       quotings: [doubling("'", ampersands), doubling(`"`, ampersands)],
@@ -173,6 +178,16 @@ pub fn dialects(limit: Size) -> List<Dialect> {
       format: Format { ..samples.concatenating, limit },
       marks: Marks { tail: " _" },
       quotings: [doubling(`"`, concatenation)],
+    },
+    Dialect {
+      format: Format {
+        ..samples.concatenating,
+        limit,
+        continuation: :trailing(Trailing { mark: " _", indent: 2 }),
+      },
+      marks: Marks { tail: " _", head: "  " },
+      is_indented: true,
+      quotings: [doubling(`"`, Marks { ..concatenation, head: `  "` })],
     },
     templating(`\(`, ")", limit),
     templating(`\{`, "}", limit),
@@ -226,7 +241,10 @@ pub fn draw(edit rng: Rng, dialect: Dialect) -> Draft {
     "|)|,|",
     if dialect.has_operators { "|+~=|" } else { "|,|" },
   ] + dialect.links
-  var draft = Draft { text: dialect.start }
+
+  // One space is left to other tests, since a blank after a break could pass for it.
+  indentation = if dialect.is_indented { one_of(edit rng, "|||  |\t| \t|        ") } else { "" }
+  var draft = Draft { text: indentation + dialect.start, indentation }
   for _ in 0..rng.below(5) {
     if rng.below(2) == 0 and rng.choice(dialect.quotings) is some(quoting) {
       draft.add_code(dialect, links[rng.below(links.size)])

@@ -93,7 +93,7 @@ fn draw_parts(edit rng: Rng) -> List<Text> {
 }
 
 fn draw_free_form(edit rng: Rng) -> Text {
-  var text = "", statement = ""
+  var text = one_of(edit rng, "|| |  |\t|      "), statement = ""
   rarity = 3 + rng.below(30)
   for part in draw_parts(edit rng) {
     for index, char in part.char_list() {

@@ -26,6 +26,16 @@ fn needed_site(draft: Draft, limit: Int) -> Site? {
   Site.all.first_where(worst => reachable(draft, limit, worst).has(draft.text.size))
 }
 
+// Returns the draft with the marks that its breaks should get at this limit. They begin with its
+// indentation, unless that means a refusal or a worse split.
+fn fitted(draft: Draft, limit: Int) -> Draft {
+  var indented = copy draft
+  for edit place in indented.places { place.marks.head.insert(0, draft.indentation) }
+
+  site = needed_site(indented, limit) else return draft
+  if site is :gap | :dot or site == needed_site(draft, limit) { indented } else { draft }
+}
+
 // Returns the place at which each physical line begins. They have to be the draft's text, broken at
 // the draft's places with those places' marks.
 fn starts_of(folded: Str, draft: Draft) -> List<Place> {
@@ -49,7 +59,7 @@ test "a line is refused, or a token or string split, only if it has to be" (seed
   limit = 4 + rng.below(28)
   for dialect in drafts.dialects(limit) {
     for _ in 0..4 {
-      draft = drafts.draw(edit rng, dialect)
+      draft = fitted(drafts.draw(edit rng, dialect), limit)
       folded = fold(draft.text, dialect.format) catch e {
         expect needed_site(draft, limit) is none
         stuck = reachable(draft, limit, :token).max() else panic("the start is reached")
@@ -71,7 +81,7 @@ test "every break is between units, and has the format's marks" (seed: u64) {
     for limit in 4..min(draft.text.size, 32) {
       if needed_site(draft, limit) is none { continue }
       folded = fold(draft.text, Format { ..dialect.format, limit })
-      expect starts_of(folded, draft).size > 1
+      expect starts_of(folded, fitted(draft, limit)).size > 1
     }
   }
 }
@@ -100,7 +110,7 @@ test "each byte of a rejoined line leads to where folding put it" (seed: u64) {
   for dialect in drafts.dialects(limit) {
     var source = "", folded = "", expected = List<List<Position>>()
     for _ in 0..3 {
-      draft = drafts.draw(edit rng, dialect)
+      draft = fitted(drafts.draw(edit rng, dialect), limit)
       if needed_site(draft, limit) is none { continue }
 
       ending = one_of(edit rng, "\n|\r\n")

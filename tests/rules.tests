@@ -24,6 +24,7 @@ const scraps: List<Text> = [
   "a|bc|1|e|C|é|😀| | | |  |\t|, |,|(|)|+|*|.|#|!|/|&| &",
   `"|"|'|'|"""|f"|r'|{|:|}|\|\x4|\1`,
   "\n|\r\n|\r|\\\n|\" \\\n    \"|&\n  &|\n     &|\n | _\n|\" & _\n\"",
+  "\n  |\n\t|\\\n      |\\\n\t    ",
   "$|5H|\n#if\n|\n#else\n     &|&\n#endif\n     &",
   "\n!$omp |\n!$omp&|&\n!$acc|\nC$omp+| ! a b| # a b",
 ].flat_map(row => row.split('|').map(scrap => "{scrap}"))
