@@ -100,6 +100,12 @@ pub spec fn counts_marks(place: Break, seams: [Seam]) -> Bool {
 // the rows of a remark above or below that.
 pub data Layout { above: List<Text> = [], plan: List<Break> = [], below: List<Text> = [] }
 
+pub spec fn Layout.fits(self, seams: [Seam], limit: Int) -> Bool {
+  rows_fit(@above, limit)
+    and rows_fit(@below, limit)
+    and (is_plan(@plan, seams, limit) or (@plan.size == 0 and @below.size > 0))
+}
+
 // Writes the next line in a new layout. The last row gets the line's own ending.
 pub fn Output.break_line(
   edit self,
@@ -109,9 +115,7 @@ pub fn Output.break_line(
   ending: Ending,
 ) {
   proved require @done < @lines.size and @lines[@done].size() > @limit
-  proved require rows_fit(layout.above, @limit) and rows_fit(layout.below, @limit)
-  proved require is_plan(layout.plan, seams, @limit)
-    or (layout.plan.size == 0 and layout.below.size > 0)
+  proved require layout.fits(seams, @limit)
 
   line = @lines[@done]
   last_ending = @source[line.end..line.next]

@@ -1,7 +1,7 @@
 // Plans a line's breaks both with its statement's indentation and without, since the indentation is
 // never worth a refusal, or a split that the line wouldn't otherwise need.
 
-import ./output { Seam, counts_marks }
+import ./output { Seam, counts_marks, is_plan }
 import ./planner { Break, Cost, Planner }
 
 // Whether a line's new lines begin with its statement's indentation, or only with their marks.
@@ -13,14 +13,14 @@ pub type Planners { flush: Planner, indented: Planner? }
 // The worst that a plan splits, from the best to the worst.
 type Damage = nothing | literal | token
 
-// Whether both plan a line that begins at `start`, from breaks that count their marks.
-pub spec fn Planners.are_for(self, start: Size, seams: [Seam], limit: Size) -> Bool {
-  is_for(@flush, start, seams, limit)
-    and (if @indented is some(planner) { is_for(planner, start, seams, limit) })
+// Whether both plan for this limit, from breaks that count their marks.
+pub spec fn Planners.are_for(self, seams: [Seam], limit: Size) -> Bool {
+  is_for(@flush, seams, limit) and (if @indented is some(planner) { is_for(planner, seams, limit) })
 }
 
-spec fn is_for(planner: Planner, start: Size, seams: [Seam], limit: Size) -> Bool {
-  planner.limit == limit and planner.offered[0].at == start and every place in planner.offered {
+spec fn is_for(planner: Planner, seams: [Seam], limit: Size) -> Bool {
+  start = planner.offered[0].at
+  planner.limit == limit and every place in planner.offered {
     place.at == start or (place.at > start and counts_marks(place, seams))
   }
 }
@@ -57,6 +57,10 @@ pub fn Planners.margins(self) -> [Margin] {
 
 // Returns the chosen breaks, or none if this margin won't do.
 pub fn Planners.finish(self, last: Break, margin: Margin) -> List<Break>? {
+  claim every seams: [Seam], limit: Size {
+    if result is some(plan) and @are_for(seams, limit) { is_plan(plan, seams, limit) }
+  }
+
   if margin == :flush { return @flush.finish(last) }
 
   planner = try @indented

@@ -193,6 +193,9 @@ fn Writer.lay_out(
   planners: Planners,
   seams: [Seam],
 ) -> Layout? {
+  proved require planners.are_for(seams, output.limit)
+  claim if result is some(layout) { layout.fits(seams, output.limit) }
+
   last = Break { at: output.lines[piece.line].end, must_fill: piece.padding is not none }
   for margin in planners.margins() {
     if planners.finish(last, margin) is some(plan) { return Layout { plan } }
@@ -213,6 +216,9 @@ fn Writer.move_remark(
   seams: [Seam],
   margin: Margin,
 ) -> Layout? {
+  proved require planners.are_for(seams, output.limit)
+  claim if result is some(layout) { layout.fits(seams, output.limit) }
+
   (index, line) = (output.done, output.lines[output.done])
   remark = try @remark_on(output, index)
   rows = try wrapper.wrap(output.source, line, remark, @lexer, output.limit)
@@ -247,7 +253,7 @@ fn Writer.offer_breaks(
   limit: Size,
 ) -> Planners {
   require before.size <= piece.from
-  claim result.are_for(piece.from - before.size, seams, limit)
+  claim result.are_for(seams, limit)
 
   start = piece.from - before.size
   finder.enter(piece, before)
@@ -263,7 +269,8 @@ fn Writer.offer_breaks(
   var planners = Planners(limit, start, not indentation.is_empty(), @lexer.format.pads_literals())
   var blanks_end: Size = 0
   while finder.next_between(from, piece.end()) is some(candidate) {
-    invariant planners.are_for(start, seams, limit)
+    decreases piece.end() - finder.cursor.at
+    invariant planners.are_for(seams, limit)
     invariant planners.are_before(max(start + 1, piece.from + (finder.cursor.at - piece.at)))
 
     seam = seam_index(candidate.context)
