@@ -270,7 +270,6 @@ fn Writer.offer_breaks(
   var blanks_end: Size = 0
   while finder.next_between(from, piece.end()) is some(candidate) {
     decreases piece.end() - finder.cursor.at
-    invariant planners.are_for(seams, limit)
     invariant planners.are_before(max(start + 1, piece.from + (finder.cursor.at - piece.at)))
 
     seam = seam_index(candidate.context)
