@@ -92,7 +92,9 @@
   goes before the token and leaves the line with only a mark. That's not done in Fortran, or before
   the second part of a split literal. No break goes inside the indentation.
 - Where rejoining takes out the format's indent, it takes out the statement's indentation too, if
-  the line begins with both in full.
+  the line begins with both in full. The blank of a mark such as Basic's ` _` doesn't count.
+- So a line that goes without the indentation never begins with enough of the text's own blanks to
+  pass for it. It's broken elsewhere, or gets the indentation after all.
 
 ### Remarks
 - An overlong remark on its own line is wrapped between words, with as many on each line as fit.

@@ -42,7 +42,8 @@ won't do, a break goes before the dot after a name or a string. A string is spli
 those will do, and a token only as a last resort, where the format allows it.
 
 Time grows in step with the text and its result. Memory is about ten times the larger of those, plus
-up to 200 bytes for each line and 50 to 100 for each byte of the longest.
+up to 200 bytes for each line and 50 to 100 for each byte of the longest, or twice that if it's
+indented.
 
 ## Formats
 formats.stet has `c`, `python`, `fortran_free`, `fortran_fixed`, `icalendar` and `mail_headers`.
@@ -82,6 +83,29 @@ The package knows only what you declare, so declare every kind of literal, escap
 your generator writes. src/declarations.stet explains each field. demo/main.stet uses the format
 above, and demo/filter folds or rejoins standard input.
 
+### Indentation
+In Python, free-form Fortran and any other format with a trailing mark and an `indent` above zero, a
+new continuation line begins with its statement's indentation, and then has the format's own indent
+and marks. Other formats, directives and wrapped remarks don't get it, and it never goes into a
+string's value.
+
+```text
+        y = g(alpha_value, beta_value, \
+            gamma_value, delta_value, \
+            epsilon)
+```
+
+A statement's indentation is the spaces and tabs that begin its first line, copied as written. Only
+continuation marks tie lines into a statement, so a line inside Python's brackets or triple quotes
+has its own.
+
+It counts toward the limit, so there may be more lines. **An overlong line is folded without it**
+if it would otherwise be refused, or have a string or a token split where better breaks would do.
+That line's new lines then get only the format's indent.
+
+Where rejoining takes out the format's indent, it takes out the statement's indentation too, if the
+line begins with both in full. From any other line it takes at most the format's indent.
+
 ### Remarks
 A remark is an ordinary comment that runs to the end of its line, in Python or either Fortran. `#:`,
 `!>` and `!!` count as openers too. In a format of your own, give the `Comment` `is_remark: true`,
@@ -89,7 +113,8 @@ and list any `tool_comments`.
 
 An overlong remark is wrapped between words. One that follows code stays there if breaks in the code
 will do. Otherwise it moves above its line, or below if that line begins after Python's backslash or
-inside a string. Rejoining never merges remarks. NOTES.md has the details.
+inside a string. It also moves if that lets the code keep its statement's indentation. Rejoining
+never merges remarks. NOTES.md has the details.
 
 A tool's comment is never wrapped or moved by folding, so its line is refused unless breaks in the
 code will do. No break makes one. These are:
@@ -144,14 +169,14 @@ catches the likes of `REAL*8HEIGHT`.
 
 ## How sure it is
 **Proved,** for any text and any format
-- Every line that `fold` returns fits, marks included. This follows from how lines are planned and
-  written, with no check at run time.
+- Every line that `fold` returns fits, marks and indentation included. This follows from how lines
+  are planned and written, with no check at run time.
 - Each line that fits comes back unchanged, with its ending and in its place among the others.
 - A refusal as `:too_long` names a line of the input that's over the limit.
 - Dividing a remark's words among lines leaves out only blanks, repeats nothing and keeps their
   order. Finding the remarks, and writing each line's opener and words, is only tested.
 - Given the places where a line may be broken, the search gives up only if no choice of them fits.
-  Finding those places is only tested.
+  Finding those places, and searching again without the indentation, is only tested.
 - `fits` is false exactly when some line is over the limit.
 - `fold` and `rejoin` never loop forever.
 - `position_at` returns none only for an offset outside the text. That its answer is right is only
@@ -194,6 +219,8 @@ or that a call never panics. Many indexes and slices are checked at run time.
   only if no better breaks will do. Drawn lines are compared with a plain search over the places
   that their format allows. For mail only the refusals are compared, and only there are the lines
   continued already.
+- New lines get their statement's indentation, and go without only to avoid a refusal or a worse
+  split. The same search judges that, on lines that aren't continued already.
 - The cheapest breaks are chosen.
 - `position_at` and `position_of` lead each byte back to its line and column, in every kind of
   format.
