@@ -171,16 +171,22 @@ catches the likes of `REAL*8HEIGHT`.
 **Proved,** for any text and any format
 - Every line that `fold` returns fits, marks and indentation included. This follows from how lines
   are planned and written, with no check at run time.
-- Each line that fits comes back unchanged, with its ending and in its place among the others.
+- Each line that fits comes back unchanged, with its ending and in its place among the others. A
+  text whose lines all fit is never refused.
 - A refusal as `:too_long` names a line of the input that's over the limit.
-- Dividing a remark's words among lines leaves out only blanks, repeats nothing and keeps their
-  order. Finding the remarks, and writing each line's opener and words, is only tested.
-- Given the places where a line may be broken, the search gives up only if no choice of them fits.
-  Finding those places, and searching again without the indentation, is only tested.
+- A line is refused as too long only if it can't be made to fit. Just one part of that is proved:
+  the search for breaks misses no choice that fits, among the places that it's given. Finding those
+  places, and trying again without the indentation or the remark, is only tested.
+- A wrapped remark keeps its words, once each and in order. Just one part of that is proved:
+  dividing the words among lines drops only blanks. Finding the remarks, and writing their new
+  lines, is only tested.
 - `fits` is false exactly when some line is over the limit.
 - `fold` and `rejoin` never loop forever.
 - `position_at` returns none only for an offset outside the text. That its answer is right is only
   tested.
+
+In all of these, a line ends only at LF or CR LF. Python also ends one at a lone CR, so folding a
+Python text that has one can change its meaning without a refusal.
 
 Nothing proves that a text with an overlong line is ever accepted, that `rejoin` reads a text rightly,
 or that a call never panics. Many indexes and slices are checked at run time.
