@@ -97,3 +97,82 @@ These are refusals, or only ugly:
   spaces of it at 79, a string of 50 bytes stays whole alone, but is split beside one of 80.
 - **A remark with many blanks after its opener is shredded.** At 79, `#`, 74 spaces and
   `right aligned` become `righ`, `t`, `alig` and `ned`.
+
+## 2027-01-08, a second look, at 1816894
+The code hasn't changed since the review above, so its three bugs stand.
+
+### What I tried
+- Had Python 3.13 judge 150,000 drawn programs with nested f-strings, and 151,000 statements of its
+  own library, each folded alone. No accepted fold changed a program, or lost a character of the
+  library's comments.
+- Folded 7,860 real C files at 20 and 79, the headers of Python's sample mails at 30 to 78, and a
+  real calendar at 5 to 75. All kept their content, apart from an mbox line (see below).
+- Folded 720,000 drawn texts, in the ready-made formats and declared ones for Basic, a shell, SPICE,
+  MATLAB, awk and LDIF. I compared each with a limit one higher, with CR LF, with no last ending, and
+  in Python and Fortran with the text given twice. That led to bugs 2 and 3.
+- Timed 33 shapes of up to 11 MB, at limits from 10 to a million. None took over 4 seconds. Memory
+  reached about twice README.md's estimate.
+- Tried backslashes in C, and strings in Fortran, on gcc's preprocessor. There's still no Fortran
+  compiler to ask.
+
+### Bugs
+**1. In C, a backslash that has only blanks after it can lose or change code, with no refusal.** gcc
+continues such a line, though standard C doesn't. NOTES.md allows for that in Fortran's preprocessor
+lines, and README.md lists no such gap for C. Rejoin this, whose second line is empty:
+```
+// \_\ \
+
+int b;
+```
+It declares `b` in both readings, so by rule 2 the break should stay, as it does after `// C:\\`.
+It gave `// \_\ `, with a last blank, directly above `int b;`. `gcc -E` then prints nothing, and
+gives no warning. `// C:\\` goes the same way if the line after it has only blanks.
+
+Folding parts such a backslash from its line ending. Put two spaces after this one, and fold at 24:
+```
+#define PUMP_SPEED_LIMIT (alpha + beta + gamma)\
+  * 2
+int y = PUMP_SPEED_LIMIT;
+```
+gcc reads `int y = (alpha + beta + gamma) * 2;`, and should after folding too. The break fell just
+after the backslash, and gcc reads a stray `* 2` and then `int y = (alpha + beta + gamma)\;`. It
+happens at any limit if the blanks are longer than a line.
+
+**2. A fixed-form fragment is refused if its first card's mark is `!`.** It's rare. Fold this at 72:
+```
+     !  level, pump, level, pump, level, pump, level, pump, level, pump, reason,
+```
+By rule 5 it should get a new card, `     & reason,`, as it does with `&` for its mark, or after a
+card `      call warn(`. It gave "line 1 can't be broken to fit". Below an overlong remark that's
+indented by six, the refusal is `:ambiguous` instead.
+
+**3. A Python remark that could be wrapped is refused.** It's rare too, since it takes a word of one
+character, a line's worth of blanks, and a word such as `type:` or `noqa`. Fold this at 20, where
+there are 17 spaces:
+```
+# x                 type: int
+```
+By rule 5, and NOTES.md's "it falls inside the next word", it should fold, as to `# x`, `# t` and
+`# ype: int`. It does fold with 16 spaces. It gave "line 1 can't be broken to fit". At 79 it takes 76.
+
+### For the owner to decide
+The review above doesn't list these. Each is allowed, or outside what's declared.
+- **Splitting a Fortran string exposes its second part to the preprocessor.** After `#define N 100`,
+  `print *, 'the solver gave up, since the size N is too small'` folds at 40, and
+  `gcc -E -traditional-cpp` then makes it `the size 100`. A `data/*.txt` in the second part opens a C
+  comment, which silently took out the statements up to a later `*/`. README.md warns only of a break
+  in a macro's name or arguments.
+- **Fortran has no gap beside `.and.` or `%`.** In free form at 40,
+  `if (pump_is_running.and.valve_is_open.and.tank_is_full) stop` is split as `.a&` and `&nd.`, and an
+  `!$omp parallel if(…)` with that condition is refused.
+- **A break in the code takes `# type: ignore` to a later line.** At 40, Python's parser finds that of
+  `total = add(alpha_value, beta_value, gamma)  # type: ignore` on line 2, though the call begins on
+  line 1. There was no type checker to ask whether it still applies.
+- **Python 2's `ur"…"` loses its prefix when it's split,** so a `\n` in its second part becomes a line
+  feed. README.md doesn't say that the format is only for Python 3.
+- **A mail's subject can gain a blank.** One that's all in quotes or parentheses is broken right after
+  `Subject:`, and Python 3.11's parser then reads a leading space. Unfolded, the header is the same.
+- **A backslash in a subject hides the blank after it,** so two Windows folders that each end with one
+  are refused if they don't fit on one line together.
+- **An mbox's `From ` line is folded like a header.** If the break falls right after `From`, as it did
+  with a long address, Python's parser finds no headers at all.
