@@ -339,6 +339,26 @@ test "a remark after code moves above it, unless breaks in the code will do" {
       + "  &aaaaaaaa + bbbbbbbb &|    &+ c  &|d|"
 }
 
+test "a remark moves sooner than have a name or a string split" {
+  (code, remark) =
+    ("speed = PUMP_SPEED", "! the speed of the north pump, in turns a minute, at 20 C")
+  expect wrapped(fortran_free(72), "  {code}  {remark}|") == "  {remark}|  {code}|"
+  expect wrapped(fortran_fixed(72), "      {code}  {remark}|") == "{remark}|      {code}|"
+  expect wrapped(python(40), `name = "north pump"  # as shown on the panel|`)
+    == `# as shown on the panel|name = "north pump"|`
+}
+
+test "it stays if it splits nothing, if it's a tool's, or if its code is split anyway" {
+  expect folded(python(41), `name = "north pump"  # as shown on the panel|`)
+    == `name = \|    "north pump"  # as shown on the panel|`
+  expect folded(python(24), `"north pump".title  # as shown|`)
+    == `"north pump"\|    .title  # as shown|`
+  expect folded(python(40), `name = "north pump"  # noqa: E501, W291, E71|`)
+    == `name = "north " \|    "pump"  # noqa: E501, W291, E71|`
+  expect folded(python(40), `warn("the north pump has stopped, so call Ann")  # why|`)
+    == `warn("the north pump has stopped, so " \|    "call Ann")  # why|`
+}
+
 test "a remark goes below a line that begins after a backslash or in a string" {
   code = each(`x = a + \|    b`, `  \|    b`, "x = '''|    '''", `x = f'''{|    b}'''`)
   ending = each("|", "")
