@@ -86,6 +86,34 @@ test "every break is between units, and has the format's marks" (seed: u64) {
   }
 }
 
+// A break before a dot is between tokens too.
+fn worst_split(site: Site?) -> Site? {
+  if site == :dot { :gap } else { site }
+}
+
+test "a remark stays just if its code is split no worse, and indented no less" (seed: u64) {
+  var rng = random.new(seed)
+  limit = 16 + rng.below(20)
+  for dialect in drafts.dialects(limit) {
+    opener = dialect.format.comments.last_where(comment => comment.is_remark)?.open else continue
+    for _ in 0..8 {
+      draft = drafts.draw(edit rng, dialect)
+      remarked = Draft { ..draft, text: "{draft.text} {opener}{" ab".repeat(rng.below(8))}" }
+      (alone, kept) = (fitted(draft, limit), fitted(remarked, limit))
+      needed = worst_split(needed_site(alone, limit)) else continue
+
+      loses_indentation = kept.places == draft.places and alone.places != draft.places
+      stays = worst_split(needed_site(kept, limit)) == needed and not loses_indentation
+      lines = fold(remarked.text, dialect.format).lines()
+      code = lines.filter(line => not line.trim().starts_with(opener))
+      expect (remarked.text, code.size == lines.size) == (remarked.text, stays)
+
+      starts = starts_of(code.join("\n"), if stays { kept } else { alone })
+      expect worst_split(starts.max_by(place => Int(place.site))?.site) == needed
+    }
+  }
+}
+
 // Returns where each byte of a draft and its ending is, if it's folded and comes after `before`.
 fn positions_after(before: Str, folded: Str, draft: Draft, ending: Str) -> List<Position> {
   starts = starts_of(folded, draft)

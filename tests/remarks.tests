@@ -120,7 +120,7 @@ fn rearranged(rows: [Row], plain: Format, language: Language) -> Text {
     is_kept = row.opener.is_empty()
       or (has_coding and index < 2)
       or is_for_tool(row.opener + row.text, language)
-      or (can_stay(rows, index, plain) and not moves_for_indentation(rows, index, plain))
+      or (can_stay(rows, index, plain) and not is_better_moved(rows, index, plain))
     indent: Str = if row.code.is_empty() {
       row.blanks
     } else if language == :fixed_form {
@@ -147,14 +147,32 @@ fn can_stay(rows: [Row], index: Int, plain: Format) -> Bool {
   true
 }
 
-// Whether this row's code gets its statement's indentation only without its remark.
-fn moves_for_indentation(rows: [Row], index: Int, plain: Format) -> Bool {
+// Whether this row's remark makes its code be split worse, or go without its statement's
+// indentation.
+fn is_better_moved(rows: [Row], index: Int, plain: Format) -> Bool {
   row = rows[index]
-  if row.indentation.is_empty() or row.code.is_empty() { return false }
+  if row.code.is_empty() { return false }
 
   before = rows[..index].map(each => each.code + "\n").join("")
-  not keeps_indentation(before, row.written(), row.indentation, plain)
+  if worst_split(before, row.written(), plain) != worst_split(before, row.code, plain) {
+    return true
+  }
+
+  not row.indentation.is_empty()
+    and not keeps_indentation(before, row.written(), row.indentation, plain)
     and keeps_indentation(before, row.code, row.indentation, plain)
+}
+
+// These are all that the statements have which a break can split. There's no gap in `f(`.
+const long_tokens: List<Text> = ["a_name", "f(", "g("]
+const strings: List<Text> = ["'b c'", "  b'''", "&b'", "1b'"]
+
+// Returns which of those lists has the worst thing that folding splits in a line, if any has.
+fn worst_split(before: Str, line: Str, plain: Format) -> List<Text>? {
+  (above, both) = (try outcome(before, plain), try outcome("{before}{line}\nz", plain))
+  [long_tokens, strings].first_where(kind => {
+    kind.any(part => both.count(part) - above.count(part) < line.count(part))
+  })
 }
 
 fn keeps_indentation(before: Str, line: Str, indentation: Str, plain: Format) -> Bool {

@@ -78,8 +78,21 @@ fn may_be_indented(source: Str, format: Format) -> Bool {
     and source.lines().any(line => line.get(0) is some(' ' | '\t') and not line.is_blank())
 }
 
-// Wrapping is only for what would be refused without it, or lose its indentation. Nothing says
-// which scraps are remarks, so tests/remarks.tests looks closer at what's wrapped.
+// Whether a folded text that may have a remark may also have a break in a string or a token.
+fn may_be_split(folded: Str, format: Format) -> Bool {
+  if not format.has_remarks() { return false }
+
+  joined = rejoin(folded, format)
+  for at in 1..joined.text.size {
+    is_break = joined.position_at(at)?.line != joined.position_at(at - 1)?.line
+    if is_break and not joined.text.bytes[at - 1..=at].any(byte => byte.is_space()) { return true }
+  }
+
+  folded.has('"') or folded.has('\'')
+}
+
+// Wrapping is only for what would be refused without it, be split or lose its indentation. Nothing
+// says which scraps are remarks, so tests/remarks.tests looks closer at what's wrapped.
 fn check_rejoining(source: Str, folded: Str, format: Format) {
   comments = format.comments.map(comment => Comment { ..comment, is_remark: false })
   unwrapped = fold(source, Format { ..format, comments }) catch e {
@@ -89,7 +102,7 @@ fn check_rejoining(source: Str, folded: Str, format: Format) {
 
   expect rejoin(unwrapped, format).text == rejoin(source, format).text
   if folded != unwrapped {
-    expect may_be_indented(source, format)
+    expect may_be_indented(source, format) or may_be_split(unwrapped, format)
     expect content_of(folded, format) == content_of(source, format)
   }
 }
