@@ -1,11 +1,5 @@
 # Notes
 
-## Open questions about the spec
-- A statement's indentation can leave too little room, so that a line would be refused, or a string
-  or a token split, where the format's own indent wouldn't need that. Rules 5 and 8 forbid it, so
-  all of that line's new lines go without the statement's indentation. Is that what's wanted, or
-  should a string be split to keep the indentation?
-
 ## Rules that must always hold
 1. No line that I get back is longer than my limit, marks included. If that can't be done, I'm
    refused and told where in my input.
@@ -24,6 +18,8 @@
 10. Wrapping never changes my code, and never makes, loses or changes a directive or a tool's
     comment.
 11. The indentation that folding adds never becomes part of a token or of a string's value.
+12. A remark that can move never causes a string or a token to be split in a line whose code alone
+    needs no such split.
 
 ## Other rules
 - A character is a UTF-8 code point, so a break may fall before a combining accent.
@@ -107,8 +103,10 @@
   earlier at all, it falls inside the next word.
 - A remark after code stays if breaks in the code will do. Otherwise it moves to just above its
   physical line, with that line's indentation (none in fixed form), and is wrapped there. The blanks
-  before it go, and the code is folded as if it had never had it. It also moves if only that lets
-  the code's new lines have their statement's indentation.
+  before it go, and the code is folded as if it had never had it.
+- It also moves if staying would split a string or a token where breaks between tokens would do, or
+  a token where splitting a string would do. A break before a dot is between tokens. If the splits
+  are no worse either way, it moves if only that lets the code have its statement's indentation.
 - It goes just below if its line begins after Python's backslash or inside a string, or has an
   earlier comment. So does one on a text's first card, if that has a mark and comes just after an
   indented comment, which it's taken to continue. One in an f-string's field is left alone.

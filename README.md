@@ -113,8 +113,9 @@ and list any `tool_comments`.
 
 An overlong remark is wrapped between words. One that follows code stays there if breaks in the code
 will do. Otherwise it moves above its line, or below if that line begins after Python's backslash or
-inside a string. It also moves if that lets the code keep its statement's indentation. Rejoining
-never merges remarks. NOTES.md has the details.
+inside a string. It also moves sooner than have a string or a token split where better breaks would
+do, or the code go without its statement's indentation. Rejoining never merges remarks. NOTES.md has
+the details.
 
 A tool's comment is never wrapped or moved by folding, so its line is refused unless breaks in the
 code will do. No break makes one. These are:
@@ -227,6 +228,7 @@ or that a call never panics. Many indexes and slices are checked at run time.
   continued already.
 - New lines get their statement's indentation, and go without only to avoid a refusal or a worse
   split. The same search judges that, on lines that aren't continued already.
+- A remark moves sooner than have its code split worse. That search judges this too.
 - The cheapest breaks are chosen.
 - `position_at` and `position_of` lead each byte back to its line and column, in every kind of
   format.

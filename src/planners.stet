@@ -4,14 +4,21 @@
 import ./output { Seam, counts_marks, is_plan }
 import ./planner { Break, Cost, Planner }
 
-// Whether a line's new lines begin with its statement's indentation, or only with their marks.
-pub type Margin = indented | flush
-
 // A statement with no indentation needs only one of them.
 pub type Planners { flush: Planner, indented: Planner? }
 
-// The worst that a plan splits, from the best to the worst.
-type Damage = nothing | literal | token
+// What a plan does to its line. Each field outweighs those after it, and less is better.
+pub data Damage {
+  splits_token: Bool = false,
+
+  // Whether it splits a literal, if it splits no token.
+  splits_literal: Bool = false,
+  loses_indentation: Bool = false,
+}
+
+pub Damage is Ordered
+
+pub data Choice { plan: List<Break>, damage: Damage }
 
 // Whether both plan for this limit, from breaks that count their marks.
 pub spec fn Planners.are_for(self, seams: [Seam], limit: Size) -> Bool {
@@ -50,33 +57,28 @@ pub fn Planners.offer(edit self, place: Break, indented_head: Size, cost: Cost) 
   if edit @indented is some(planner) { planner.offer(Break { ..place, head: indented_head }, cost) }
 }
 
-// Returns the margins to try, with the better one first.
-pub fn Planners.margins(self) -> [Margin] {
-  if @indented is none { Margin.all[1..] } else { Margin.all[..] }
-}
-
-// Returns the chosen breaks, or none if this margin won't do.
-pub fn Planners.finish(self, last: Break, margin: Margin) -> List<Break>? {
+// Returns the breaks that do the least damage, or none if the line can't be made to fit.
+pub fn Planners.finish(self, last: Break) -> Choice? {
   claim every seams: [Seam], limit: Size {
-    if result is some(plan) and @are_for(seams, limit) { is_plan(plan, seams, limit) }
+    if result is some(choice) and @are_for(seams, limit) { is_plan(choice.plan, seams, limit) }
   }
 
-  if margin == :flush { return @flush.finish(last) }
+  planner = @indented else return choose(@flush, last, loses_indentation: false)
+  indented = choose(planner, last, loses_indentation: false)
+  if indented?.damage == Damage {} { return indented }
 
-  planner = try @indented
-  plan = try planner.finish(last)
-  done = damage(planner, plan)
-  is_needless = done != :nothing
-    and @flush.finish(last) is some(other)
-    and Int(damage(@flush, other)) < Int(done)
-  if is_needless { none } else { plan }
+  flush = choose(@flush, last, loses_indentation: true) else return indented
+  if indented is some(choice) and choice.damage < flush.damage { choice } else { flush }
 }
 
-// Only the first seam is for code.
-fn damage(planner: Planner, plan: [Break]) -> Damage {
-  cost = planner.cost_to(plan[plan.size - 1]) else panic("the plan reaches its end")
-  if cost.split_tokens > 0 { return :token }
-  if plan.any(place => place.seam != 0) { :literal } else { :nothing }
+fn choose(planner: Planner, last: Break, loses_indentation: Bool) -> Choice? {
+  plan = try planner.finish(last)
+  cost = planner.cost_to(last) else panic("the plan reaches its end")
+  splits_token = cost.split_tokens > 0
+
+  // Only the first seam is for code.
+  splits_literal = not splits_token and plan.any(place => place.seam != 0)
+  Choice { plan, damage: Damage { splits_token, splits_literal, loses_indentation } }
 }
 
 // Where a line that can't fit is stuck, even without the indentation.

@@ -6,7 +6,7 @@ import ./lexer { Context, Lexer, blanks, byte_order_mark }
 import ./output { Layout, Output, Seam, keeps_short_lines }
 import ./physical { Line, Position, is_overlong }
 import ./planner { Break }
-import ./planners { Margin, Planners }
+import ./planners { Damage, Planners }
 import ./reader { LogicalLine, Piece, Reader }
 import ./remarks { Remark }
 import ./wrapper
@@ -183,7 +183,7 @@ fn Writer.break_lines(edit self, edit output: Output, logical: LogicalLine, usua
 }
 
 // Lays out the next line, whose breaks `planners` have. A remark stays if breaks in the code will
-// do, but moves sooner than the code goes without its statement's indentation.
+// do, unless the code would come to less damage without it.
 fn Writer.lay_out(
   edit self,
   output: Output,
@@ -197,24 +197,25 @@ fn Writer.lay_out(
   claim if result is some(layout) { layout.fits(seams, output.limit) }
 
   last = Break { at: output.lines[piece.line].end, must_fill: piece.padding is not none }
-  for margin in planners.margins() {
-    if planners.finish(last, margin) is some(plan) { return Layout { plan } }
-    if has_comment and @move_remark(output, logical, planners, seams, margin) is some(layout) {
-      return layout
-    }
+  kept = planners.finish(last)
+  if has_comment
+      and kept?.damage != Damage {}
+      and @move_remark(output, logical, planners, seams, kept?.damage) is some(layout) {
+    return layout
   }
 
-  none
+  Layout { plan: (try kept).plan }
 }
 
-// Lays out the next line with its remark above or below it.
+// Lays out the next line with its remark above or below it, if that does less damage than
+// `if_kept`.
 fn Writer.move_remark(
   edit self,
   output: Output,
   logical: LogicalLine,
   planners: Planners,
   seams: [Seam],
-  margin: Margin,
+  if_kept: Damage?,
 ) -> Layout? {
   proved require planners.are_for(seams, output.limit)
   claim if result is some(layout) { layout.fits(seams, output.limit) }
@@ -226,18 +227,21 @@ fn Writer.move_remark(
   // A break in the blanks before the remark would only add to the cost, so none is chosen.
   site = remark.site
   last = Break { at: site.code_end }
-  plan = if site.may_stand_above and site.margin > line.start {
+  choice = if site.may_stand_above and site.margin > line.start {
     // The remark takes the byte order mark with it, which gives the code more room.
     piece = Piece { ..logical.pieces[0], from: site.margin, at: site.margin - line.start }
     var finder = Finder(@lexer, logical)
     indentation = logical.indentation.text(output.source)
     roomier = @offer_breaks(edit finder, piece, "", seams, indentation, output.limit)
-    try roomier.finish(last, margin)
+    try roomier.finish(last)
   } else {
-    try planners.finish(last, margin)
+    try planners.finish(last)
   }
 
+  if if_kept is some(damage) and damage <= choice.damage { return none }
+
   @wrapped.add(index)
+  plan = choice.plan
   if site.may_stand_above { Layout { above: rows, plan } } else { Layout { plan, below: rows } }
 }
 
