@@ -221,8 +221,12 @@ fn Draft.add_code(edit self, dialect: Dialect, pattern: Str) {
 fn Draft.add_string(edit self, quoting: Quoting, units: [Text]) {
   @text.add(quoting.open)
   for index in 0..=units.size {
+    // Only C's strings are drawn with this digit, and there it goes on with a hexadecimal escape.
+    is_in_escape = units.get(index) == "1" and @text.trim_end_chars("1").ends_with(`\x7f`)
+
     // A string isn't closed and reopened so as to leave an empty one.
     if quoting.marks is some(marks)
+        and not is_in_escape
         and (0 < index < units.size or not marks.tail.starts_with(quoting.close)) {
       @places.push(Place { at: @text.size, site: :string, marks })
     }
