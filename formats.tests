@@ -140,6 +140,22 @@ test "rejoining doesn't leave a backslash to comment out the next line of C" {
   expect folded(c(10), `// a\\||b`) == `// a\\||b`
 }
 
+test "rejoining doesn't make a line of C end with a backslash and blanks" {
+  source = each(`// \_\ \||int b;|`, `// C:\\|  |int b;|`)
+  expect rejoined(c(79), source) == source
+}
+
+test "a line of C that ends with a backslash and blanks still does, and isn't joined" {
+  rest = `\  |  * 2|int y = PUMP_SPEED_LIMIT;|`
+  expect folded(c(24), "#define PUMP_SPEED_LIMIT (alpha + beta + gamma)" + rest)
+    == `#define \|PUMP_SPEED_LIMIT \|(alpha + beta + gamma)\|\  |  * 2|`
+      + `int y = \|PUMP_SPEED_LIMIT;|`
+  expect folded(c(24), `x = 1;\` + " ".repeat(30) + "|y;|") fails :too_long(Position {
+    line: 1,
+    ..,
+  })
+}
+
 test "a C comment is known even if its opener is spread over three lines" {
   comment = "/\\\n\\\n* a\n'*/ '\"' "
   expect fold(comment + `"a\x00041"`, c(10)) == comment + "\\\n" + `"a\x00041"`
