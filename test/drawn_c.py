@@ -15,6 +15,7 @@ code = ["name ", "1.5e-3 ", "<<= ", "a->b ", "(x)", ",", " ", "'\"'", "'\\''", "
 code += ["1'000 ", "0xa'b ", "u8'a' ", "L'a' "]
 contents = ["a", " ", "  ", "é", "'", "//", "/*", '\\"', "\\\\", "\\101", "\\x41z", "\\u00e9"]
 comments = ["", "", "// it's a \"long one", "// ends with a backslash \\\\\n"]
+comments += ["// and blanks \\ \\\n", "// and a blank line \\\\\n \t"]
 
 
 def tokens(text):
@@ -32,7 +33,8 @@ first, count = map(int, sys.argv[1:] or [0, 200])
 for seed in range(first, first + count):
     rng = random.Random(seed)
     plain = "".join(draw_line(rng) for _ in range(4))
-    text = re.sub(r"\\\n|.", lambda found: "\\\n" * rng.choice([0] * 30 + [1, 2]) + found[0], plain)
+    breaks = [""] * 30 + ["\\\n", "\\\n\\\n", "\\ \t\n"]
+    text = re.sub(r"\\\n|.", lambda found: rng.choice(breaks) + found[0], plain)
     limit = rng.randrange(7, 30)
     folded = fold("c", limit, text)
     expected = tokens(text)
