@@ -20,6 +20,7 @@
 11. The indentation that folding adds never becomes part of a token or of a string's value.
 12. A remark that can move never causes a string or a token to be split in a line whose code alone
     needs no such split.
+13. Folded or rejoined C means what it did, whether or not blanks may follow a continuing backslash.
 
 ## Other rules
 - A character is a UTF-8 code point, so a break may fall before a combining accent.
@@ -53,7 +54,10 @@
   literal or a comment runs on past its edge, the unseen neighbor is taken to bind tightly.
 - Rejoining leaves a hand-written break in, with its mark, if taking it out would change the text.
   That's so in Python's indentation, between quotes that would add up to a triple quote, and where a
-  C comment would be left ending with a backslash.
+  line of C would be left ending with a backslash, or with one and blanks. If several breaks are
+  among those blanks, the last stays.
+- As for gcc, the blanks after C's backslash include form feeds, vertical tabs and NULs. They're
+  kept with it on a last line that has no ending too.
 - A Fortran line is the preprocessor's if its first nonblank character is a `#` that isn't fixed
   form's mark. So is each line that a trailing backslash adds to it, even if blanks follow the
   backslash. Those are never broken, moved or joined, so an overlong one is refused.

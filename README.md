@@ -126,6 +126,13 @@ code will do. No break makes one. These are:
 
 **Other tools' comments are wrapped** and moved like any remark, such as `# mypy:` and `!f2py`.
 
+### C
+gcc continues a line whose backslash has only blanks after it, and standard C doesn't. The result
+means what the input does in both readings. Rejoining doesn't join such a line, and leaves a break
+as written if taking it out would make one. Folding keeps the backslash, its blanks and the line
+ending together, and refuses the line as too long if they can't fit. It also refuses an overlong
+line of blanks below a break that's left for that reason.
+
 ### Fortran
 A line between statements that begins with `!$omp` or `!$acc`, in either case, is a directive. In
 fixed form that sentinel fills columns 1 to 5, and may begin with `C` or `*`. A directive is broken
@@ -206,7 +213,7 @@ or that a call never panics. Many indexes and slices are checked at run time.
   | Format | Reader |
   |-|-|
   | Python | Python's own parser, on syntax no newer than 3.11's |
-  | C | gcc's preprocessor |
+  | C | gcc's preprocessor, and a small one in tests/ for both readings of a backslash and blanks |
   | Both Fortrans, iCalendar, mail | Small ones in tests/, written from the standards. Python's mail parser also reads one sample |
   | A join by an operator | A small Basic in tests/, which works out each expression's value |
   | Drawn comment openers, closers and escapes | Small ones in tests/ |

@@ -22,9 +22,16 @@ pub fn c(limit: Positive) -> Format {
   trigraphs = "=/'()!<>-".char_list().map(last => Escape.exact("??{last}"))
   named_chars = trigraphs + [hex(`\u`, 4), hex(`\U`, 8)]
   escapes = named_chars + [backslashed, octal, hex(`\x`, none)]
+  splice = Trailing {
+    mark: `\`,
+    splits_tokens: true,
+    can_be_escaped: false,
+    disputed_blanks: ascii_set(" \t\u{b}\u{c}\u{0}"),
+  }
+
   Format {
     limit,
-    continuation: :trailing(Trailing { mark: `\`, splits_tokens: true, can_be_escaped: false }),
+    continuation: :trailing(splice),
     literals: [`"`, "'"].map(quote => Literal {
       open: quote,
       close: quote,

@@ -148,12 +148,18 @@ test "rejoining doesn't make a line of C end with a backslash and blanks" {
 test "a line of C that ends with a backslash and blanks still does, and isn't joined" {
   rest = `\  |  * 2|int y = PUMP_SPEED_LIMIT;|`
   expect folded(c(24), "#define PUMP_SPEED_LIMIT (alpha + beta + gamma)" + rest)
-    == `#define \|PUMP_SPEED_LIMIT \|(alpha + beta + gamma)\|\  |  * 2|`
+    == `#define \|PUMP_SPEED_LIMIT (\|alpha + beta + gamma)\  |  * 2|`
       + `int y = \|PUMP_SPEED_LIMIT;|`
   expect folded(c(24), `x = 1;\` + " ".repeat(30) + "|y;|") fails :too_long(Position {
     line: 1,
     ..,
   })
+}
+
+test "a line of blanks isn't broken if they'd be joined to a backslash" {
+  lines = "|" + " ".repeat(30) + "|int b;|"
+  expect folded(c(24), `// C:\\` + lines) fails :too_long(Position { line: 2, .. })
+  expect wrapped(c(24), `// C:\` + lines) succeeds
 }
 
 test "a C comment is known even if its opener is spread over three lines" {

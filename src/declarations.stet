@@ -96,10 +96,19 @@ pub data Trailing {
 
   // False if the mark counts even at the end of an escape such as `\\`, as in C.
   can_be_escaped: Bool = true,
+
+  // What some readers pass over after such a mark, as gcc does, and others don't. A line that ends
+  // with a mark and these isn't joined, and no line is made to end so, or to stop ending so.
+  disputed_blanks: AsciiSet = ascii_set(""),
 } where indent == 0 or not splits_tokens or resume.size > 0, "an indent would land inside a token"
 
 // Whether the next line goes on from its very first byte.
 pub fn Trailing.splices_unmarked_lines(self) -> Bool { @splits_tokens and @resume.is_empty() }
+
+// Returns where a line's last mark begins, if some reader would take it to continue the line.
+pub fn Trailing.possible_mark(self, line: [u8]) -> Size? {
+  (try line.trim_end_chars(@disputed_blanks).strip_suffix(@mark)).size
+}
 
 // A line continues the one before if it begins with a space or a tab.
 pub type Space =

@@ -28,6 +28,9 @@ pub type Finder {
   // The kind of the last unit that wasn't a blank.
   last_solid: Kind = :other,
 
+  // The last offset at which the logical line may be broken.
+  latest: Size,
+
   // Where the current physical line's piece begins, and the first offset at which it may be broken.
   piece_start: Size = 0,
   earliest: Size = 0,
@@ -45,7 +48,22 @@ pub fn Finder.new(lexer: Lexer, logical: LogicalLine) -> Finder {
   extents = reopened.extents(lexer, logical)
   is_unbroken =
     logical.is_unbroken or (logical.context == :code and lexer.is_unbroken(logical.text))
-  Finder { lexer, text: logical.text, is_unbroken, is_directive, reach, extents, cursor }
+  latest = latest_break(lexer.format, logical)
+  Finder { lexer, text: logical.text, is_unbroken, is_directive, reach, extents, cursor, latest }
+}
+
+// A mark that only some readers see has to stay with its blanks and its line ending.
+fn latest_break(format: Format, logical: LogicalLine) -> Size {
+  text = logical.text
+  :trailing(trailing) = format.continuation else return text.size
+  code = text.trim_end_chars(trailing.disputed_blanks)
+  if code.size == text.size { return text.size }
+
+  // If the mark is above its blanks, rejoining leaves their last break in, so none may be added.
+  if logical.follows_mark and code.is_empty() { return 0 }
+
+  start = logical.last_piece().at
+  start + (trailing.possible_mark(text[start..]) else return text.size)
 }
 
 // A break has to have code on both sides of it. In Python's indentation it would change the block,
@@ -169,7 +187,7 @@ fn Finder.pass(edit self, next: Cursor) {
 // Returns the cost of a break at `here`, or none if there can't be one. `next` is one unit later.
 fn Finder.cost_between(self, here: Cursor, next: Cursor) -> Cost? {
   format = @lexer.format
-  if @is_unbroken or here.at < @earliest { return none }
+  if @is_unbroken or not (@earliest <= here.at <= @latest) { return none }
   if not @marks_can_go(here.at) or not @context_allows(here) { return none }
 
   // A carriage return just before the break would be read as part of the line ending.

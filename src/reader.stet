@@ -289,7 +289,8 @@ fn Reader.divider(self, logical: LogicalLine, scan: Scan, rest: [u8], trailing: 
   text = logical.text.bytes
   if trailing.splits_tokens {
     // What looks like a mark would be left at the end of the line, and continue it.
-    leaves_mark = rest.is_empty() and text[..scan.cursor.at].ends_with(trailing.mark)
+    leaves_mark = rest.skip(0, trailing.disputed_blanks) == rest.size
+      and trailing.possible_mark(text[..scan.cursor.at]) is not none
     return if leaves_mark and not trailing.can_be_escaped { none } else { "" }
   }
 

@@ -38,7 +38,9 @@ fn size_without_ending(line: Str) -> Int {
 fn check_refusal(source: Str, format: Format, at: Position) {
   rest = source[at.offset..].cut('\n').0
   if format == formats.c(format.limit) {
-    expect rest.starts_with(`\x`)  // No other unit is long.
+    // No other unit is long. tests/splices.tests looks closer at the blanks after a backslash.
+    expect rest.starts_with(`\x`)
+      or (rest.trim_end() is `\` | `\\` | "" and source[..at.offset + rest.size].has('\\'))
   } else if format.continuation is :leading_space(:added) {
     expect rest.first_bytes(format.limit).has('\r')
   } else if source.find_in(ascii_set(`"'#!*Cc`)) is none
