@@ -136,6 +136,27 @@ test "a form feed is part of Python's indentation" {
   expect rejoin("\u{c}  \\\n    a", python(16)).text == "\u{c}  \\\n    a"
 }
 
+test "Python with a lone carriage return is refused at the first, unless every line fits" {
+  (source, line, column, offset) = each(
+    ("# note\rs = \"\"\"\nalpha beta gamma delta epsilon\n\"\"\"\n", 1, 7, 6),
+    ("x = 0\rif x:\r    a = 1\r    b = 2\rprint(x)\r", 1, 6, 5),
+    ("{"a".repeat(30)}\r\nb\r\r\nc\r", 2, 2, 33),
+  )
+  expect fold(source, python(24)) fails e and e == :ambiguous(Position { line, column, offset })
+  expect fold("x = 0\ry = 1\n", python(24)) == "x = 0\ry = 1\n"
+}
+
+test "Python with a lone carriage return is rejoined to itself" {
+  source = "# note\rs = \"\"\"\na\\\nb\n\"\"\"\n"
+  joined = rejoin(source, python(24))
+  expect joined.text == source
+  expect joined.position_of(3, 1) == Position { line: 3, column: 1, offset: 18 }
+}
+
+test "a lone carriage return is only text in another format" {
+  expect folded(c(8), "a\rb, cccc, d") == "a\rb, \\|cccc, d"
+}
+
 test "rejoining doesn't leave a backslash to comment out the next line of C" {
   expect folded(c(10), `// a\\||b`) == `// a\\||b`
 }
