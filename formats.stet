@@ -59,6 +59,7 @@ pub fn python(limit: Positive) -> Format {
   Format {
     limit,
     continuation: :trailing(Trailing { mark: `\`, indent: 4 }),
+    ends_lines_at_cr: true,
     literals,
     comments: ["#", "#:"].map(open => Comment { open, is_remark: true }),
     tool_comments: python_tool_comments,

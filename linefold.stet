@@ -50,6 +50,15 @@ pub fn fold(text: Str, format: Format) -> Text fails Refusal {
     physical.is_overlong(physical.lines(text), at.line, format.limit)
   }
 
+  // No break is put in a text whose lines would be misread.
+  claim every at in 0..text.size {
+    if format.ends_lines_at_cr and physical.is_lone_cr(text, at) and not fits(text, format.limit) {
+      fails Refusal.ambiguous(first)
+        and first.offset <= at
+        and physical.is_lone_cr(text, first.offset)
+    }
+  }
+
   claim if succeeds {
     rejoin(result, format).text == rejoin(text, format).text
       or (format.has_remarks() and any moved: Set<Size> {
@@ -113,6 +122,9 @@ pub fn fits(text: Str, limit: Size) -> Bool {
 // physical lines.
 pub fn rejoin(text: Str, format: Format) -> Joined {
   claim terminates
+  claim every at in 0..text.size {
+    if format.ends_lines_at_cr and physical.is_lone_cr(text, at) { result.text == text }
+  }
 
   joined.rejoin(text, format)
 }

@@ -16,6 +16,10 @@ pub data Format {
   // A break copies the text's own line ending, and uses this one only if the text has none.
   ending: Ending = :lf,
 
+  // Whether the format also ends a line at a CR that no LF follows, as Python does. This package
+  // doesn't, so a text that has one is never changed.
+  ends_lines_at_cr: Bool = false,
+
   literals: List<Literal> = [],
   comments: List<Comment> = [],
 

@@ -69,6 +69,10 @@ spec fn runs_past(text: [u8], at: Int, limit: Int) -> Bool {
     and not (text[at] == '\r' and at + 1 < text.size and text[at + 1] == '\n')
 }
 
+pub spec fn is_lone_cr(text: [u8], at: Int) -> Bool {
+  text.get(at) == '\r' and text.get(at + 1) != '\n'
+}
+
 pub fn position_at(lines: [Line], offset: Size) -> Position {
   position(lines, lines.partition_point(line => line.start <= offset) - 1, offset)
 }

@@ -98,6 +98,7 @@ fn draw_format(edit rng: Rng) -> Format {
   Format {
     limit: 1 + rng.below(16),
     continuation: draw_continuation(edit rng),
+    ends_lines_at_cr: rng.below(4) == 0,
     literals: List.filled_by(rng.below(3), _ => draw_literal(edit rng)),
     comments: List.filled_by(rng.below(3), _ => draw_comment(edit rng)),
     tool_comments: List.filled_by(rng.below(2), _ => draw_tool_comment(edit rng)),
