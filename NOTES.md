@@ -117,8 +117,7 @@
 - A remark isn't moved if that would change how the code is read. That's so where a Python line
   would be left ending with a backslash, where two quotes would meet at fixed form's margin, and in
   a statement that keeps all of its breaks, since there a `!` may not open a comment.
-- A remark is neither wrapped nor moved if its line has a stray carriage return, which Python takes
-  for a line ending.
+- A remark is neither wrapped nor moved if its line has a stray carriage return.
 
 ### Directives
 - A directive is broken only at gaps between its tokens, chosen as in code. In free form the line

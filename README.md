@@ -126,6 +126,12 @@ code will do. No break makes one. These are:
 
 **Other tools' comments are wrapped** and moved like any remark, such as `# mypy:` and `!f2py`.
 
+### Python
+Python ends a line at a CR that no LF follows, and this package doesn't. So **a Python text with a
+lone CR anywhere is never changed.** Rejoining returns it as it is, and so does folding if every
+line fits. Otherwise it's refused as `:ambiguous` at the first such CR, before any other refusal.
+A format of your own gets this rule with `ends_lines_at_cr`.
+
 ### C
 gcc continues a line whose backslash has only blanks after it, and standard C doesn't. The result
 means what the input does in both readings. Rejoining doesn't join such a line, and leaves a break
@@ -188,13 +194,14 @@ catches the likes of `REAL*8HEIGHT`.
 - A wrapped remark keeps its words, once each and in order. Just one part of that is proved:
   dividing the words among lines drops only blanks. Finding the remarks, and writing their new
   lines, is only tested.
+- In a format with `ends_lines_at_cr`, a text with a lone CR is rejoined to itself. If it has an
+  overlong line, folding refuses it at the offset of the first such CR.
 - `fits` is false exactly when some line is over the limit.
 - `fold` and `rejoin` never loop forever.
 - `position_at` returns none only for an offset outside the text. That its answer is right is only
   tested.
 
-In all of these, a line ends only at LF or CR LF. Python also ends one at a lone CR, so folding a
-Python text that has one can change its meaning without a refusal.
+In all of these, a line ends only at LF or CR LF.
 
 Nothing proves that a text with an overlong line is ever accepted, that `rejoin` reads a text rightly,
 or that a call never panics. Many indexes and slices are checked at run time.

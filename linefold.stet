@@ -69,6 +69,9 @@ pub fn fold(text: Str, format: Format) -> Text fails Refusal {
   }
 
   if fits(text, format.limit) { return text }
+  if format.ends_lines_at_cr and physical.first_lone_cr(text) is some(offset) {
+    fail Refusal.ambiguous(physical.position_at(physical.lines(text), offset))
+  }
 
   folded = writer.with_breaks(text, format)
 

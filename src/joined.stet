@@ -13,8 +13,16 @@ pub type Joined { pub readonly text: Text, line_starts: List<Size>, origins: Lis
 data Origin { at: Size, size: Size, start: Position }
 
 pub fn rejoin(source: Str, format: Format) -> Joined {
-  lexer = Lexer(format)
+  claim every at in 0..source.size {
+    if format.ends_lines_at_cr and physical.is_lone_cr(source, at) { result.text == source }
+  }
+
   lines = physical.lines(source)
+  if format.ends_lines_at_cr and physical.first_lone_cr(source) is not none {
+    return unchanged(source, lines)
+  }
+
+  lexer = Lexer(format)
   var joined = Joined { text: "", line_starts: [0], origins: [] }
 
   // A comment can't be moved into a literal, so lines that share one are held back together.
@@ -27,6 +35,16 @@ pub fn rejoin(source: Str, format: Format) -> Joined {
 
   joined.add_group(source, lines, edit group)
   joined
+}
+
+fn unchanged(source: Str, lines: [Line]) -> Joined {
+  var origins = List<Origin>()
+  for index, line in lines {
+    start = physical.position(lines, index, line.start)
+    origins.push(Origin { at: line.start, size: line.next - line.start, start })
+  }
+
+  Joined { text: source, line_starts: lines.map(line => line.start), origins }
 }
 
 // Adds logical lines, with all of their asides in front of the first, and empties the group.

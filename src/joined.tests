@@ -174,6 +174,7 @@ table Part    | text: Str {
   comment     | "!"
   ending      | "\n"
   long_ending | "\r\n"
+  lone_cr     | "\r"
   backslash   | "\\\n"
   ampersands  | "&\n &"
   column      | "\n  +"
@@ -195,6 +196,7 @@ test "each byte leads back to itself, unless it's a blank that was put in" (part
     padded,
     adjoining,
     concatenating,
+    Format { ..adjoining, ends_lines_at_cr: true },
   ] {
     rejoined = rejoin(source, format)
     var used = Set<Int>()

@@ -73,6 +73,22 @@ pub spec fn is_lone_cr(text: [u8], at: Int) -> Bool {
   text.get(at) == '\r' and text.get(at + 1) != '\n'
 }
 
+// Returns the offset of the first CR that no LF follows.
+pub fn first_lone_cr(text: [u8]) -> Size? {
+  claim if result is some(found) { is_lone_cr(text, found) }
+  claim every at in 0..(result else text.size) { not is_lone_cr(text, at) }
+
+  var from: Size = 0
+  while text[from..].find('\r') is some(size) {
+    invariant every at in 0..from { not is_lone_cr(text, at) }
+
+    if text.get(from + size + 1) != '\n' { return from + size }
+    from += size + 1
+  }
+
+  none
+}
+
 pub fn position_at(lines: [Line], offset: Size) -> Position {
   position(lines, lines.partition_point(line => line.start <= offset) - 1, offset)
 }

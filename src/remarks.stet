@@ -144,7 +144,7 @@ fn Search.add(edit self, index: Size, site: Site, next: Piece? = none) {
   @heading_size = max(@heading_size, tool_comments.heading_size(comment, index, format))
   is_for_tool = tool_comments.is_for_tool(comment, format)
 
-  // Python ends a line at a carriage return, and so would one that a break came right after.
+  // A carriage return would become part of a line ending if a break came right after it.
   is_pinned = @lines[index].size() <= format.limit
     or text.has('\r')
     or is_for_tool

@@ -15,7 +15,8 @@ pub type Refusal =
   // No break can follow this position soon enough, as when a token is longer than a line.
   | too_long(Position)
   // The marks of a break near this position would be read as something else. That takes a format
-  // whose marks can combine with its other syntax.
+  // whose marks can combine with its other syntax. It's also for a CR with no LF, if the format
+  // ends a line there.
   | ambiguous(Position)
 
 pub Refusal is Shown {

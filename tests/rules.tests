@@ -111,6 +111,13 @@ fn check_rejoining(source: Str, folded: Str, format: Format) {
 
 fn check_rules(source: Str, format: Format) {
   lines = source.split_inclusive('\n')
+  if format == formats.python(format.limit)
+      and lines.any(line => size_without_ending(line) > format.limit)
+      and source.replace("\r\n", "  ").find('\r') is some(offset) {
+    expect fold(source, format) fails :ambiguous(at) and at.offset == offset
+    return
+  }
+
   folded = fold(source, format) catch e {
     :too_long(at) =
       e else panic("{e}, at {format.limit} bytes with {format.continuation}: {[source]}")
