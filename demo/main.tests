@@ -19,3 +19,15 @@ test "a new line of Basic begins with its statement's indentation" {
   expect folded == "    Call Warn(level, _\n       pump_name, reason)\n"
   expect linefold.rejoin(folded, format).text == line
 }
+
+test "a line of Basic that has only a mark is continued" {
+  source = "Call Warn(level, _\n{each(" ", "  ", "   ")}_\n  pump)\n"
+  expect linefold.rejoin(source, basic).text == "Call Warn(level,pump)\n"
+}
+
+test "so is one with a comment, if Basic continues past those" {
+  comments = [Comment { open: "'", is_remark: true }]
+  format = Format { ..basic, comments, continues_past_comments: true }
+  source = "    Call Warn(level, _\n      _ ' which pump\n      pump)\n"
+  expect linefold.rejoin(source, format).text == "' which pump\n    Call Warn(level,   pump)\n"
+}
