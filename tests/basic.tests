@@ -3,7 +3,7 @@
 // Comments are in square brackets.
 
 import random { Rng }
-import ../linefold { Comment, Format }
+import ../linefold { Comment, Format, Trailing, rejoin }
 import ../src/samples
 import ./drawing { check_meaning, one_of, some_of, tokens_of }
 
@@ -65,5 +65,32 @@ test "strings that are joined by an operator keep their values" (seed: u64) {
 
     // The longest stretch with no gap is `&"ééé".Length`, which has 18 bytes with its mark.
     check_meaning(source, Format { ..basic, limit: 18 + rng.below(10) }, values)
+  }
+}
+
+test "a line with only a mark adds no code, whatever its blanks and its comment" (seed: u64) {
+  var rng = random.new(seed)
+  (mark, continues_past_comments) = (one_of(edit rng, ` _|  _| ...|\`), rng.below(2) == 0)
+  format = Format {
+    ..basic,
+    continuation: :trailing(Trailing { mark, indent: rng.below(5) }),
+    comments: [Comment { open: "'" }],
+    continues_past_comments,
+  }
+
+  for _ in 0..10 {
+    indentation = one_of(edit rng, "| |    |\t")
+    var source = "{indentation}a,{mark}\n", plain = copy source, comments = ""
+    for _ in 0..1 + rng.below(3) {
+      line = one_of(edit rng, "|{indentation}") + " ".repeat(rng.below(7)) + mark
+      after = if continues_past_comments { one_of(edit rng, "| |'b| ' b _") } else { "" }
+      source.add("{line}{after}\n")
+      plain.add("{line}\n")
+      if not after.is_blank() { comments.add("{after.trim()}\n") }
+    }
+
+    joined = rejoin(source + "c", format).text
+    expect (source, joined) == (source, comments + rejoin(plain + "c", format).text)
+    expect (source, joined[comments.size..].replace(" ", "").replace("\t", "")) == (source, "a,c")
   }
 }
