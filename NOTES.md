@@ -1,5 +1,9 @@
 # Notes
 
+## Open questions about the spec
+- A line that has only a mark is continued. But Fortran forbids a line with only `&`, and there the
+  package takes it for the mark that resumes, so the statement ends. Should it go on instead?
+
 ## Rules that must always hold
 1. No line that I get back is longer than my limit, marks included. If that can't be done, I'm
    refused and told where in my input.
@@ -92,7 +96,9 @@
   goes before the token and leaves the line with only a mark. That's not done in Fortran, or before
   the second part of a split literal. No break goes inside the indentation.
 - Where rejoining takes out the format's indent, it takes out the statement's indentation too, if
-  the line begins with both in full. The blank of a mark such as Basic's ` _` doesn't count.
+  the line begins with both in full. The blank of a mark such as Basic's ` _` is never part of
+  either. So a line with only a mark is continued, however many blanks come first, and so is one
+  with a mark and a comment if the format continues past comments.
 - So a line that goes without the indentation never begins with enough of the text's own blanks to
   pass for it. It's broken elsewhere, or gets the indentation after all.
 

@@ -370,13 +370,17 @@ fn Reader.is_directive(self, aside: Aside) -> Bool {
 
 // Returns where the logical line ends, leaving out a last comment that it may be continued past.
 fn Reader.code_end(self, logical: LogicalLine, scan: Scan) -> Size {
-  text = logical.text
-  if not @lexer.format.continues_past_comments { return text.size }
+  if not @lexer.format.continues_past_comments { return logical.text.size }
 
-  var cursor = scan.cursor
+  max(@comment_start(logical.text, scan.cursor), logical.last_piece().at)
+}
+
+// Returns where a comment opens that runs to the end of the line, or else the text's end.
+fn Reader.comment_start(self, text: Str, from: Cursor) -> Size {
+  var cursor = from
   while cursor.at < text.size {
     next = @lexer.step(text, cursor)
-    if @lexer.is_line_comment(next.context) { return max(cursor.at, logical.last_piece().at) }
+    if @lexer.is_line_comment(next.context) { return cursor.at }
     cursor = next
   }
 
@@ -562,19 +566,26 @@ fn Reader.after_trailing_mark(
   }
 
   text = @source[line.start..line.end]
-  size = margin_size(text, statement.text(@source), trailing)
+  size = margin_size(@before_mark(text, trailing), statement.text(@source), trailing)
 
   // Folding may leave only a mark after the statement's indentation, and that needs no blank.
   is_empty = size > trailing.indent and not trailing.splits_tokens and text[size..] == trailing.mark
   Resumption { from: line.start + size, is_spliced: is_empty }
 }
 
+// Returns a line that begins in code, without its mark if that has a blank of its own. It would be
+// no mark without that, so it's no part of the line's margin.
+fn Reader.before_mark(self, line: Str, trailing: Trailing) -> Str {
+  if not blanks.has(trailing.mark[0]) { return line }
+  if not @lexer.format.continues_past_comments { return line.trim_suffix(trailing.mark) }
+
+  line[..@comment_start(line, Cursor {})].trim_end_chars(blanks).trim_suffix(trailing.mark)
+}
+
 // Returns how many blanks go from the start of a continuation line that has no second mark. Any
 // beyond the statement's indentation and the format's indent may have been in the logical line.
 fn margin_size(line: Str, statement: Str, trailing: Trailing) -> Size {
-  // A mark that begins with a blank would be no mark without it.
-  if line.trim_suffix(trailing.mark).strip_prefix(statement) is some(rest)
-      and indent_size(rest, trailing) == trailing.indent {
+  if line.strip_prefix(statement) is some(rest) and indent_size(rest, trailing) == trailing.indent {
     return statement.size + trailing.indent
   }
 
