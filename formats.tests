@@ -620,6 +620,29 @@ test "a line that has the indentation already can still give it up" {
   expect wrapped(python(24), start + second) == start + `\|    ` + second
 }
 
+test "so can one that begins with the second part of a split string" {
+  (limit, indentation, first, second) = each(
+    (40, 4, `y = f"a`, `f"{some_rather_long_name.attrib}"`),
+    (36, 23, `x = "a`, `"\N{EM DASH}"`),
+  )
+  margin = " ".repeat(indentation)
+  start = "{margin}{first}\" \\|{margin}    "
+  lines = wrapped(python(limit), "{start}{second}|")
+  expect lines == "{start}\\|    {second}|"
+  expect rejoined(python(limit), lines) == "{margin}{first}{second.cut('"').1 else ""}|"
+}
+
+test "but that string is split again if that will do" {
+  expect wrapped(python(21), `    x = "a" \|        "one two three"`)
+    == `    x = "a" \|        "one two " \|        "three"`
+}
+
+test "a continued line is refused if its own indentation leaves no room for a mark" {
+  source = `        x\|            .y`
+  expect wrapped(python(13), source) succeeds
+  expect wrapped(python(12), source) fails :too_long(Position { line: 2, .. })
+}
+
 test "but it keeps the indentation if that takes only a break before a dot" {
   expect folded(python(24), "        x = first_1.second|")
     == `        x = first_1\|            .second|`
