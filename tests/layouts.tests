@@ -1,7 +1,7 @@
 // Compares `fold` with a plain search over the places where a drawn line may be broken.
 
 import random
-import ../linefold { Format, Position, fold, rejoin }
+import ../linefold { Format, Join, Position, fold, rejoin }
 import ./drafts { Draft, Place, Site }
 import ./drawing { one_of }
 
@@ -82,6 +82,46 @@ test "every break is between units, and has the format's marks" (seed: u64) {
       if needed_site(draft, limit) is none { continue }
       folded = fold(draft.text, Format { ..dialect.format, limit })
       expect starts_of(folded, fitted(draft, limit)).size > 1
+    }
+  }
+}
+
+// Returns a format that takes the parts of this one's split strings for separate strings.
+fn with_other_join(format: Format) -> Format {
+  var other = copy format
+  for edit literal in other.literals {
+    :reopened(join) = literal.split else continue
+    literal.split = :reopened(Join { ..join, text: join.text.replace(" ", "\t") })
+  }
+
+  other
+}
+
+fn can_fold(text: Str, format: Format) -> Bool {
+  _ = fold(text, format) catch _ { return false }
+  true
+}
+
+test "a line that's been folded can be folded again, at any limit that it could at first" (
+  seed: u64,
+) {
+  var rng = random.new(seed)
+  for dialect in drafts.dialects(20 + rng.below(20)) {
+    if not dialect.is_indented or dialect.splits_tokens { continue }
+
+    draft = drafts.draw(edit rng, dialect)
+    if needed_site(draft, dialect.format.limit) is none { continue }
+
+    wide = fold(draft.text, dialect.format)
+    marks = draft.indentation + dialect.marks.head + dialect.marks.tail
+    for limit in max(marks.size, 8)..dialect.format.limit {
+      format = Format { ..dialect.format, limit }
+      if needed_site(draft, limit) is none and not can_fold(wide, with_other_join(format)) {
+        continue
+      }
+
+      expect (wide, limit, can_fold(wide, format)) == (wide, limit, true)
+      expect rejoin(fold(wide, format), format).text == draft.text
     }
   }
 }
