@@ -29,8 +29,9 @@
 ## Other rules
 - A character is a UTF-8 code point, so a break may fall before a combining accent.
 - The input may have continued lines already. Their marks stay, and only the overlong physical lines
-  get more breaks. The quotes and joining text of a split literal count as marks, so no break goes
-  among them, even if the string has to be split again instead.
+  get more breaks. The quotes and joining text of a split literal count as marks, so the string is
+  split again sooner than have a break go among them. One goes there only to avoid a refusal, and
+  only where a trailing mark stands for a blank.
 - If several lines can't be made to fit, the refusal names the first.
 - A break copies its line's ending, or that of the line before. A text with no ending at all gets
   the format's `ending`. A byte order mark counts toward the first line.
@@ -52,8 +53,8 @@
 - Where a break stands for a blank, rejoining puts a space in only if two tokens might run together,
   or a comment needs it. No such break is put where a blank would open a comment.
 - Rejoining merges two literals only if they're split exactly as the format declares, and merging
-  can't change a value. Folding never puts a break between two literals in a way that looks like
-  that.
+  can't change a value. Lines with only a mark may come between them, and the joining text may be on
+  one of those. Folding never puts a break between two literals in a way that looks like that.
 - `not_after` and `not_before` look past blanks and comments, but only within the logical line. If a
   literal or a comment runs on past its edge, the unseen neighbor is taken to bind tightly.
 - Rejoining leaves a hand-written break in, with its mark, if taking it out would change the text.
@@ -93,8 +94,8 @@
 - An overlong line is folded without it if it would otherwise be refused, or have a string or a
   token split where breaks between tokens would do, or a token where splitting a string would do.
 - If a continued line has the indentation already, and its first token is too long for that, a break
-  goes before the token and leaves the line with only a mark. That's not done in Fortran, or before
-  the second part of a split literal. No break goes inside the indentation.
+  goes before the token and leaves the line with only a mark. That's not done in Fortran. No break
+  goes inside the indentation, so the line is refused if that leaves no room for a mark.
 - Where rejoining takes out the format's indent, it takes out the statement's indentation too, if
   the line begins with both in full. The blank of a mark such as Basic's ` _` is never part of
   either. So a line with only a mark is continued, however many blanks come first, and so is one

@@ -637,6 +637,12 @@ test "but that string is split again if that will do" {
     == `    x = "a" \|        "one two " \|        "three"`
 }
 
+test "and a remark doesn't get it split once it has given up the indentation" {
+  start = `    y = f"a" \|        `
+  expect wrapped(python(24), start + `f"{a_long_field}abc"  # d|`)
+    == start + `\|    f"{a_long_field}abc"|        # d|`
+}
+
 test "a continued line is refused if its own indentation leaves no room for a mark" {
   source = `        x\|            .y`
   expect wrapped(python(13), source) succeeds

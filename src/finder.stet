@@ -15,7 +15,7 @@ pub data Candidate { at: Size, context: Context, cost: Cost }
 pub type Finder {
   lexer: read Lexer,
   pub readonly text: Str,
-  is_unbroken: Bool,
+  pub readonly is_unbroken: Bool,
   is_directive: Bool,
   reach: Reach,
   extents: List<Extent>,
@@ -243,7 +243,7 @@ fn Finder.context_allows(self, here: Cursor) -> Bool {
 }
 
 // Whether a break here would make two literals look like one that was split. One at the start of a
-// piece wouldn't, since it leaves a line between them.
+// piece wouldn't, since there's a break there already.
 fn Finder.would_merge(self, at: Size) -> Bool {
   index = @extents.partition_point(extent => extent.start < at)
   index > 0

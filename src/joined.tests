@@ -180,6 +180,7 @@ table Part    | text: Str {
   column      | "\n  +"
   string      | `"a"`
   adjoined    | "\"a\" \\\n  \"é\""
+  spread      | "\"a\"\\\n   \\\n\\\n\"é\""
   tripled     | "a''' \\\r\n  '''"
   added       | "\"a\" & _\n\"é\""
 }

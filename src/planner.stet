@@ -17,6 +17,7 @@ pub data Break {
 
 // What breaks cost a reader. Any saving in an earlier field outweighs those after it.
 pub data Cost {
+  last_resorts: Int = 0,
   split_tokens: Int = 0,
   split_literals: Int = 0,
   lesser_gaps: Int = 0,
@@ -27,6 +28,7 @@ pub Cost is Ordered
 
 pub fn Cost.plus(self, other: Cost) -> Cost {
   Cost {
+    last_resorts: @last_resorts + other.last_resorts,
     split_tokens: @split_tokens + other.split_tokens,
     split_literals: @split_literals + other.split_literals,
     lesser_gaps: @lesser_gaps + other.lesser_gaps,

@@ -9,6 +9,7 @@ pub type Planners { flush: Planner, indented: Planner? }
 
 // What a plan does to its line. Each field outweighs those after it, and less is better.
 pub data Damage {
+  takes_last_resort: Bool = false,
   splits_token: Bool = false,
 
   // Whether it splits a literal, if it splits no token.
@@ -74,11 +75,16 @@ pub fn Planners.finish(self, last: Break) -> Choice? {
 fn choose(planner: Planner, last: Break, loses_indentation: Bool) -> Choice? {
   plan = try planner.finish(last)
   cost = planner.cost_to(last) else panic("the plan reaches its end")
-  splits_token = cost.split_tokens > 0
+  damage = Damage {
+    takes_last_resort: cost.last_resorts > 0,
+    splits_token: cost.split_tokens > 0,
 
-  // Only the first seam is for code.
-  splits_literal = not splits_token and plan.any(place => place.seam != 0)
-  Choice { plan, damage: Damage { splits_token, splits_literal, loses_indentation } }
+    // Only the first seam is for code.
+    splits_literal: cost.split_tokens == 0 and plan.any(place => place.seam != 0),
+    loses_indentation,
+  }
+
+  Choice { plan, damage }
 }
 
 // Where a line that can't fit is stuck, even without the indentation.

@@ -26,6 +26,11 @@ pub data Piece {
 
   // Whether rejoining leaves the break before it as written, with its marks and any other lines.
   keeps_break: Bool = false,
+
+  // If it's part of a merged literal, how many bytes the merge took from before `from`, and the
+  // size of the closing quote at `to` if a gap comes between that and the joining text.
+  opening: Size = 0,
+  closing: Size = 0,
 } where from <= to
 
 // Where the piece ends in the logical line.

@@ -1,7 +1,7 @@
 // Deals with the literals that are split by closing and reopening them.
 
 import ./declarations { Join }
-import ./lexer { Context, Cursor, Lexer, is_spacing }
+import ./lexer { Context, Cursor, Lexer, is_gap, is_spacing }
 import ./reader { LogicalLine, Piece }
 
 // Where a literal is in a logical line. Its opener is start..content and its closer is close..end,
@@ -118,8 +118,8 @@ pub fn merge(lexer: Lexer, edit logical: LogicalLine) {
   // This goes backward, so that `ahead` is how `right` begins with later literals merged in.
   for i in reverse 1..literals.size {
     (left, right) = (literals[i - 1], literals[i])
-    index = logical.pieces.partition_point(piece => piece.at <= right.start) - 1
-    if index == 0 or not is_seam(lexer, logical, index, left, right) { continue }
+    (first, last) = (piece_at(logical, left.close), piece_at(logical, right.start))
+    if not is_seam(lexer, logical.text, logical.pieces[first..=last], left, right) { continue }
 
     text = logical.text.bytes
     is_merged = seams.last() is some((from, _)) and from == right.close
@@ -129,24 +129,41 @@ pub fn merge(lexer: Lexer, edit logical: LogicalLine) {
     start = Cursor { at: left.start, context: left.context }
     if not stay_whole(lexer, text, start, left.close, ahead) { continue }
 
-    logical.pieces[index - 1].to -= logical.pieces[index - 1].end() - left.close
-    logical.pieces[index].from += right.content - right.start
-    logical.pieces[index].at = right.content
+    joining = lexer.step(text, Cursor { at: left.end, previous: :close_quote }).previous
+    edit closed = logical.pieces[first]
+    if left.end < closed.end() and is_gap(:close_quote, joining) {
+      closed.closing = left.end - left.close
+    }
+
+    closed.to -= closed.end() - left.close
+    for edit piece in logical.pieces[first + 1..=last] {
+      piece.opening = min(piece.end(), right.content) - piece.at
+      piece.from += piece.opening
+      piece.at = right.content
+    }
+
     seams.push((left.close, right.content))
   }
 
   remove_all(edit logical, seams.reversed())
 }
 
-// Whether the break before the piece at `index` splits one literal into `left` and `right`.
-fn is_seam(lexer: Lexer, logical: LogicalLine, index: Size, left: Extent, right: Extent) -> Bool {
-  (earlier, later) = (logical.pieces[index - 1], logical.pieces[index])
-  not later.keeps_break
-    and earlier.at <= left.close
-    and later.at == right.start
-    and right.content <= later.end()
-    and is_join(lexer, logical.text, left, right, earlier.end())
+fn piece_at(logical: LogicalLine, at: Size) -> Size {
+  logical.pieces.partition_point(piece => piece.at <= at) - 1
+}
+
+// Whether the breaks between these pieces split one literal into `left` and `right`. The pieces in
+// the middle may have only the joining text, or nothing.
+fn is_seam(lexer: Lexer, text: Str, pieces: [Piece], left: Extent, right: Extent) -> Bool {
+  [first, .., last] = pieces else return false
+  earlier = pieces[..pieces.size - 1]
+  last.at == right.start
+    and right.content <= last.end()
     and left.content < left.close
+    and left.end <= first.end()
+    and is_join(lexer, text, left, right, earlier[earlier.size - 1].end())
+    and earlier.sum(piece => piece.to - piece.from) == earlier[earlier.size - 1].end() - first.at
+    and not pieces[1..].any(piece => piece.keeps_break)
 }
 
 // Takes out ranges of the text, which are in order and lie between its pieces.

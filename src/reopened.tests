@@ -15,6 +15,22 @@ test "a literal that's closed and reopened around a break is merged" {
   expect joined(concatenating, `"a""" & _|"""b"`) == `"a""""b"`
 }
 
+test "it's merged across lines that have only a mark, or the joining text too" {
+  expect joined(adjoining, each(`"a" \|\|  \|  "b"`, `"a"\|   \|  "b"`)) == `"ab"`
+  expect joined(concatenating, `"a" _| & _| _|"b"`) == `"ab"`
+  expect joined(adjoining, `"a" \|   \|  "b"`) == `"a"  "b"`
+  expect joined(adjoining, `"a"\|\|"b"`) == `"a" "b"`
+}
+
+test "a break goes among a split literal's marks only if nothing else will do" {
+  source = `f"{abcdefg}" \|  f"h"`.replace("|", "\n")
+  expect with_breaks(source, Format { ..adjoining, limit: 13 }).text.replace("\n", "|")
+    == `f"{abcdefg}"\|   \|  f"h"`
+
+  unbroken = Format { ..adjoining, limit: 13, unbroken_starts: ["f"] }
+  expect with_breaks(source, unbroken) fails :too_long(_)
+}
+
 test "other neighboring literals stay apart" {
   expect joined(adjoining, `"a" "b" \|c`) == `"a" "b" c`
   expect joined(adjoining, `"a" \|f"b"`) == `"a" f"b"`

@@ -5,7 +5,7 @@ import ./finder { Finder }
 import ./lexer { Context, Lexer, blanks, byte_order_mark }
 import ./output { Layout, Output, Seam, keeps_short_lines }
 import ./physical { Line, Position, is_overlong }
-import ./planner { Break }
+import ./planner { Break, Cost }
 import ./planners { Damage, Planners }
 import ./reader { LogicalLine, Piece, Reader }
 import ./remarks { Remark }
@@ -171,8 +171,7 @@ fn Writer.break_lines(edit self, edit output: Output, logical: LogicalLine, usua
 
     seams = if own.is_empty() { usual } else { own[..] }
 
-    before = output.source[line.start..piece.from]
-    planners = @offer_breaks(edit finder, piece, before, seams, indentation, output.limit)
+    planners = @offer_breaks(edit finder, output, line.start, piece, seams, indentation)
     has_comment = piece.comment is not none or @lexer.is_line_comment(finder.cursor.context)
     layout = @lay_out(output, logical, piece, has_comment, planners, seams) else {
       stuck_at = max(planners.farthest(), piece.from)
@@ -233,7 +232,7 @@ fn Writer.move_remark(
     piece = Piece { ..logical.pieces[0], from: site.margin, at: site.margin - line.start }
     var finder = Finder(@lexer, logical)
     indentation = logical.indentation.text(output.source)
-    roomier = @offer_breaks(edit finder, piece, "", seams, indentation, output.limit)
+    roomier = @offer_breaks(edit finder, output, site.margin, piece, seams, indentation)
     try roomier.finish(last)
   } else {
     try planners.finish(last)
@@ -247,56 +246,93 @@ fn Writer.move_remark(
 }
 
 // The plan is in offsets of the source, so the marks that the line has already count as its text.
-// Those `before` the piece begin the line.
+// The line begins at `start`.
 fn Writer.offer_breaks(
   self,
   edit finder: Finder,
+  output: Output,
+  start: Size,
   piece: Piece,
-  before: Str,
   seams: [Seam],
   indentation: Str,
-  limit: Size,
 ) -> Planners {
-  require before.size <= piece.from
-  claim result.are_for(seams, limit)
+  require start <= piece.from - piece.opening
+  claim result.are_for(seams, output.limit)
 
-  start = piece.from - before.size
-  finder.enter(piece, before)
+  (source, limit) = (output.source, output.limit)
+  finder.enter(piece, source[start..piece.from])
+  var planners = Planners(limit, start, not indentation.is_empty(), @lexer.format.pads_literals())
 
   // A line that has its statement's indentation already may need a break just after that, so that
   // its first token can go without.
-  is_indented = @lexer.format.continuation is :trailing(trailing)
-    and not trailing.splits_tokens
-    and before.size > trailing.indent
-    and before.is_blank()
-  from = if is_indented and piece.at > 0 { piece.at - 1 } else { piece.at }
+  margin = source[start..piece.from - piece.opening]
+  (is_spaced, is_indented) = match @lexer.format.continuation {
+    :trailing(trailing) if not trailing.splits_tokens and not finder.is_unbroken => {
+      (true, margin.size > trailing.indent and margin.is_blank())
+    }
+    else => (false, false)
+  }
 
-  var planners = Planners(limit, start, not indentation.is_empty(), @lexer.format.pads_literals())
+  if is_indented and piece.opening > 0 {
+    offer_last_resort(edit planners, output, piece.from - piece.opening, seams, indentation)
+  }
+
+  from = if is_indented and piece.opening == 0 and piece.at > 0 { piece.at - 1 } else { piece.at }
   var blanks_end: Size = 0
   while finder.next_between(from, piece.end()) is some(candidate) {
     decreases piece.end() - finder.cursor.at
     invariant planners.are_before(max(start + 1, piece.from + (finder.cursor.at - piece.at)))
 
-    seam = seam_index(candidate.context)
-    marks = seams[seam]
-    (at, tail, head) = (piece.from + (candidate.at - piece.at), marks.tail.size, marks.head.size)
-    indented_head = if marks.is_indented { indentation.size + head } else { head }
+    (at, seam) = (piece.from + (candidate.at - piece.at), seam_index(candidate.context))
+    blanks_end = source[..piece.to].skip(max(blanks_end, at), blanks)
+    offer(edit planners, at, blanks_end - at, candidate.cost, seams, seam, indentation, limit)
+  }
 
-    // After only the format's indent, as many blanks as the statement's indentation could pass for
-    // it, and rejoining would take them out. So such a line has room for fewer, or is indented.
-    var flush_head = head
-    if indentation.starts_with(" ") and marks.head.is_blank() {
-      blanks_end = finder.text[..piece.end()].skip(max(blanks_end, candidate.at), blanks)
-      if blanks_end - candidate.at >= indentation.size {
-        flush_head = (limit - indentation.size).clamp(head, indented_head)
-      }
-    }
-
-    place = Break { at, tail, head: flush_head, seam, must_fill: marks.must_fill }
-    planners.offer(place, indented_head, candidate.cost)
+  if is_spaced and piece.closing > 0 {
+    offer_last_resort(edit planners, output, piece.to + piece.closing, seams, indentation)
   }
 
   planners
+}
+
+// Offers a break among the quotes and joining text of a literal that's split already. It leaves a
+// line with none of the literal, so it's only to avoid a refusal.
+fn offer_last_resort(
+  edit planners: Planners,
+  output: Output,
+  at: Size,
+  seams: [Seam],
+  indentation: Str,
+) {
+  proved require planners.are_before(at)
+
+  run = output.source.skip(at, blanks) - at
+  offer(edit planners, at, run, Cost { last_resorts: 1 }, seams, 0, indentation, output.limit)
+}
+
+// Offers a break that has a `run` of this many blanks after it.
+inline fn offer(
+  edit planners: Planners,
+  at: Size,
+  run: Size,
+  cost: Cost,
+  seams: [Seam],
+  seam: Size,
+  indentation: Str,
+  limit: Size,
+) {
+  proved require planners.are_before(at)
+
+  marks = seams[seam]
+  (tail, head) = (marks.tail.size, marks.head.size)
+  indented_head = if marks.is_indented { indentation.size + head } else { head }
+
+  // After only the format's indent, as many blanks as the statement's indentation could pass for
+  // it, and rejoining would take them out. So such a line has room for fewer, or is indented.
+  could_pass = run >= indentation.size and indentation.starts_with(" ") and marks.head.is_blank()
+  flush_head = if could_pass { (limit - indentation.size).clamp(head, indented_head) } else { head }
+  place = Break { at, tail, head: flush_head, seam, must_fill: marks.must_fill }
+  planners.offer(place, indented_head, cost)
 }
 
 // A break ends its line as the line itself ends. The last line has no ending, so it follows the one
