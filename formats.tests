@@ -589,6 +589,11 @@ test "a line inside Python's brackets or triple quotes has its own indentation" 
     == `    '''|  one two three''' \|      ''' four'''|`
 }
 
+test "a line inside triple quotes is folded even if a break falls among its first blanks" {
+  source = `y = """|` + " ".repeat(16) + `a"""` + " ".repeat(22) + "+ z|"
+  expect folded(python(20), source) succeeds
+}
+
 test "C, fixed form and directives get no statement's indentation" {
   expect folded(c(30), "    warn(level, pump_name, reason);|")
     == `    warn(level, pump_name, \|reason);|`

@@ -34,6 +34,11 @@ and is continued."""
 for limit in range(28, 60):
     check_python(python_sample, limit)
 
+# These lines begin with the second part of a split string, and with many blanks inside one.
+check_python('if a:\n    y = f"a" \\\n        f"{some_rather_long_name.attrib}"\n', 40)
+check_python("if a:\n" + " " * 23 + 'x = "a" \\\n' + " " * 27 + '"\\N{EM DASH}"\n', 36)
+check_python('y = """\n' + " " * 16 + 'a"""' + " " * 22 + "+ z\n", 20)
+
 # Unparsing a real module makes the long lines that a generator would.
 for module in [argparse, ast, string, textwrap]:
     with open(module.__file__, encoding="utf-8") as source:
