@@ -4,7 +4,7 @@
 To search further than the gate does, pass a first seed and a count."""
 
 import ast, io, random, re, sys, tokenize, warnings
-from support.filter import fold, rejoin, wrap
+from support.filter import rejoin, wrap
 
 warnings.simplefilter("ignore")  # Drawn strings have escapes that Python frowns on.
 
@@ -86,15 +86,32 @@ def continue_by_hand(rng, text, indent):
     return text
 
 
+def comments(text):
+    return [token.string for token in tokens(text) if token.type == tokenize.COMMENT]
+
+
+def without_comments(text):
+    lines = io.StringIO(text).readlines()
+    for token in tokens(text):
+        if token.type == tokenize.COMMENT:
+            row, start, end = token.start[0] - 1, token.start[1], token.end[1]
+            code = lines[row][:start].rstrip()
+            ends_statement = code or lines[row - 1].rstrip("\r\n").endswith("\\")
+            lines[row] = code + lines[row][end:] if ends_statement else ""
+    return "".join(lines)
+
+
 def check(text, limit):
-    folded = fold("python", limit, text)
+    folded = wrap("python", limit, text)
+    assert comments(folded) == comments(text), (limit, text, folded)
+
+    # A short remark stays whole, but may move to a line of its own to spare a string.
+    has_moved = any(line.strip() in comments(text) for line in folded.split("\n"))
+    before, after = map(without_comments, [text, folded]) if has_moved else (text, folded)
+    assert rejoin("python", limit, after) == rejoin("python", limit, before), (limit, text, folded)
     assert tree(text) and tree(folded) == tree(text), (limit, text, folded)
     rejoined = rejoin("python", limit, folded)
     assert tree(rejoined) == tree(text), (limit, text, rejoined)
-
-
-def comments(text):
-    return [token.string for token in tokens(text) if token.type == tokenize.COMMENT]
 
 
 def add_remarks(rng, text):
