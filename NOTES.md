@@ -91,6 +91,8 @@
 - A statement's indentation is the spaces and tabs that begin its first line, past any byte order
   mark and up to any form feed. Only continuation marks tie lines into a statement, even those whose
   breaks stay. A backslash that's part of a raw string isn't one.
+- If that line begins inside a string, and the string is broken among those blanks, the ones after
+  the break count too. So folding never changes a statement's indentation.
 - An overlong line is folded without it if it would otherwise be refused, or have a string or a
   token split where breaks between tokens would do, or a token where splitting a string would do.
 - If a continued line has the indentation already, and its first token is too long for that, a break

@@ -246,6 +246,7 @@ or that a call never panics. Many indexes and slices are checked at run time.
   split. The same search judges that, on lines that aren't continued already.
 - A drawn line of Python or Basic that's been folded can be folded again at any narrower limit that
   it could have been at first, if its indentation leaves room for a mark.
+- A statement that begins inside a string is folded, however many blanks begin it.
 - A remark moves sooner than have its code split worse. That search judges this too.
 - The cheapest breaks are chosen.
 - `position_at` and `position_of` lead each byte back to its line and column, in every kind of

@@ -41,9 +41,23 @@ pub data Aside { line: Size, from: Size }
 
 // The bytes from..to of the source, which are the blanks that begin a statement's first line. There
 // are none if the format's continuation lines don't repeat them.
-pub data Indentation { from: Size = 0, to: Size = 0 } where from <= to
+pub data Indentation {
+  from: Size = 0,
+  to: Size = 0,
 
-pub fn Indentation.text(self, source: Str) -> Str { source[@from..@to] }
+  // All of the blanks, if they go on past a break inside a literal or a comment.
+  gathered: Frozen<Text>? = none,
+} where from <= to
+
+pub fn Indentation.text(self, source: Str) -> Str {
+  if @gathered is some(all) { all.value } else { source[@from..@to] }
+}
+
+fn Indentation.add(edit self, source: Str, more: Str) {
+  var all = @gathered.take() else Frozen.of("{source[@from..@to]}")
+  all.edit_value(text => text.add(more))
+  @gathered = all
+}
 
 pub data LogicalLine {
   text: Text = "",
@@ -141,6 +155,13 @@ pub Reader is Iterator {
     }
 
     logical.indentation = @indentation_of(index)
+
+    // No break falls in the indentation of code, and an earlier line's can't go on here.
+    var blanks_end: Size? = none
+    if @context != :code and logical.indentation.to > first.start {
+      blanks_end = logical.indentation.to - first.start
+    }
+
     loop {
       decreases @lines.size - index
 
@@ -160,6 +181,7 @@ pub Reader is Iterator {
       }
 
       @append(edit logical, edit scan, following, resumption)
+      if blanks_end is some(end) { blanks_end = @extend_indentation(edit logical, end) }
       if logical.asides[earlier_asides..].any(aside => @is_directive(aside)) {
         logical.asides.truncate(earlier_asides)
         logical.pieces[logical.pieces.size - 1].keeps_break = true
@@ -194,6 +216,28 @@ inline fn Reader.indentation_of(self, index: Size) -> Indentation {
   // A break among a literal's first blanks mustn't add its mark's own blank to them.
   unmarked = if @context == :code { code } else { code.trim_suffix(trailing.mark) }
   Indentation { from, to: from + unmarked.skip(0, blanks) }
+}
+
+// A break among a literal's first blanks mustn't take any from them either. So if the last piece
+// goes on with those, which have come as far as `end`, this adds its own. Returns where they end.
+fn Reader.extend_indentation(self, edit logical: LogicalLine, end: Size) -> Size {
+  :trailing(trailing) = @lexer.format.continuation else panic("no other has an indentation")
+  [.., earlier, piece] = logical.pieces else panic("one has just been added")
+
+  var closing = "", open = ""
+  if logical.context is :literal(index) {
+    literal = @lexer.format.literals[index]
+    if literal.split is :reopened(join) {
+      (closing, open) = (literal.close + join.text, literal.open)
+    }
+  }
+
+  if logical.text.slice(end, earlier.end()) != closing[..] { return end }
+
+  rest = logical.text[piece.at..].strip_prefix(open) else return end
+  size = rest.trim_suffix(trailing.mark).skip(0, blanks)
+  logical.indentation.add(@source, rest[..size])
+  piece.at + open.size + size
 }
 
 // How far a logical line has been lexed, while it's still growing.
