@@ -281,7 +281,8 @@ fn Writer.offer_breaks(
   var blanks_end: Size = 0
   while finder.next_between(from, piece.end()) is some(candidate) {
     decreases piece.end() - finder.cursor.at
-    invariant planners.are_before(max(start + 1, piece.from + (finder.cursor.at - piece.at)))
+    invariant planners.are_before(piece.to + 1)
+    invariant planners.are_before(piece.from + (max(from + 1, finder.cursor.at) - piece.at))
 
     (at, seam) = (piece.from + (candidate.at - piece.at), seam_index(candidate.context))
     blanks_end = source[..piece.to].skip(max(blanks_end, at), blanks)
