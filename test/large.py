@@ -39,6 +39,13 @@ cases = [
     ("python", 79, "    x = \\\n" + ("        " + "y" * 72 + ", \\\n") * (count // 10) + "z"),
     ("python", 100_000, " " * 90_000 + "a" + " " * 4 * count + "z" * 20_000),
     ("python", 79, "'''\n" + " " * count + "a'\\\n" + "''\\\n'" * count + "z'''" + long_line),
+    ("python", 20, 'x = "one two"  # three four five\n' * count),
+    ("python", 79, "x = 1\r\n" * count + "\rz" + long_line, "refused"),
+    ("python", 79, '"a" \\\n' + "\\\n" * count + '"b"' + long_line),
+    ("python", 21, '    "a" \\\n' + '        f"{abcdefghijk}" \\\n' * (count // 5) + "z"),
+    ("python", 79, "'''\n" + " " * 4 * count + "a'''" + " " * count + "+ z"),
+    ("c", 79, "// \\" + " \\\n" * count + long_line),
+    ("c", 79, "// \\" + " " * 4 * count + "\n", "refused"),
 ]
 for name, limit, text, *refused in cases:
     command = [program, "fold", name, str(limit)]
