@@ -266,14 +266,11 @@ fn Writer.offer_breaks(
   // A line that has its statement's indentation already may need a break just after that, so that
   // its first token can go without.
   margin = source[start..piece.from - piece.opening]
-  (is_spaced, is_indented) = match @lexer.format.continuation {
-    :trailing(trailing) if not trailing.splits_tokens and not finder.is_unbroken => {
-      (true, margin.size > trailing.indent and margin.is_blank())
-    }
-    else => (false, false)
-  }
-
-  if is_indented and piece.opening > 0 {
+  is_indented = @lexer.format.continuation is :trailing(trailing)
+    and not trailing.splits_tokens
+    and margin.size > trailing.indent
+    and margin.is_blank()
+  if is_indented and piece.opening > 0 and not finder.is_unbroken {
     offer_last_resort(edit planners, output, piece.from - piece.opening, seams, indentation)
   }
 
@@ -285,11 +282,15 @@ fn Writer.offer_breaks(
     invariant planners.are_before(piece.from + (max(from + 1, finder.cursor.at) - piece.at))
 
     (at, seam) = (piece.from + (candidate.at - piece.at), seam_index(candidate.context))
-    blanks_end = source[..piece.to].skip(max(blanks_end, at), blanks)
+    blanks_end = max(blanks_end, at)
+    if not indentation.is_empty() { blanks_end = source[..piece.to].skip(blanks_end, blanks) }
     offer(edit planners, at, blanks_end - at, candidate.cost, seams, seam, indentation, limit)
   }
 
-  if is_spaced and piece.closing > 0 {
+  if piece.closing > 0
+      and not finder.is_unbroken
+      and @lexer.format.continuation is :trailing(trailing)
+      and not trailing.splits_tokens {
     offer_last_resort(edit planners, output, piece.to + piece.closing, seams, indentation)
   }
 

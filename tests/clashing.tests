@@ -47,6 +47,7 @@ fn draw_continuation(edit rng: Rng) -> Continuation {
       splits_tokens,
       indent: if splits_tokens { 0 } else { rng.below(3) },
       can_be_escaped: toss(edit rng),
+      disputed_blanks: ascii_set(if toss(edit rng) { " " } else { "" }),
     })
   }
 }
