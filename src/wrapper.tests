@@ -1,4 +1,4 @@
-import ../linefold { Comment, Format, Position, Trailing, fold }
+import ../linefold { Comment, Format, Position, Run, Trailing, fold }
 import ./samples { columned, remarking, resumed }
 
 // Here a break can't fall among the blanks before a comment.
@@ -101,4 +101,15 @@ test "a remark stays if it alone keeps its line apart from the next" {
   )
   expect folded("   a ! one two three|" + below, format) fails :too_long(_)
   expect folded("   a ! one two three|b", format) == "! one two|! three|   a|b"
+}
+
+test "a line's code ends before its remark, even if an escape goes on past the break" {
+  format = Format {
+    ..samples.kept_space,
+    comments: [Comment { open: "é", is_remark: true }],
+    continues_past_comments: true,
+    escapes: [:run(Run { lead: "^", chars: ascii_set(" ") })],
+  }
+
+  expect folded("a^é one two three| b", format) == "é one two|é three|a^| b"
 }
