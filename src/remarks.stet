@@ -101,7 +101,8 @@ fn Search.site_on(self, logical: LogicalLine, number: Size, edit cursor: Cursor)
     if @lexer.is_line_comment(cursor.context) {
       comment = at
     } else if cursor.previous != :blank {
-      code_end = piece.from + (cursor.at - piece.at)
+      // An escape may go on past the break.
+      code_end = piece.from + (min(cursor.at, piece.end()) - piece.at)
 
       // Comments have to stay in order.
       if cursor.context is :comment(_) { may_stand_above = false }
