@@ -3,6 +3,9 @@
 ## Open questions about the spec
 - A line that has only a mark is continued. But Fortran forbids a line with only `&`, and there the
   package takes it for the mark that resumes, so the statement ends. Should it go on instead?
+- In C, an overlong line of blanks is refused if it's below a break that keeps those blanks from a
+  backslash. A break in it would change what the text rejoins to, so rule 2 wins over rule 5 there.
+  Is that what's wanted?
 
 ## Rules that must always hold
 1. No line that I get back is longer than my limit, marks included. If that can't be done, I'm

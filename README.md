@@ -103,7 +103,8 @@ It counts toward the limit, so there may be more lines. **An overlong line is fo
 if it would otherwise be refused, or have a string or a token split where better breaks would do.
 That line's new lines then get only the format's indent. A line that's continued already can give it
 up too, by a break that leaves only a mark there. **A continued line may be refused if its own
-indentation leaves no room for a mark.**
+indentation leaves no room for a mark.** Rejoining merges a split string across a line that has only
+a mark.
 
 Where rejoining takes out the format's indent, it takes out the statement's indentation too, if the
 line begins with both in full. From any other line it takes at most the format's indent.
@@ -244,10 +245,10 @@ or that a call never panics. Many indexes and slices are checked at run time.
   continued already.
 - New lines get their statement's indentation, and go without only to avoid a refusal or a worse
   split. The same search judges that, on lines that aren't continued already.
-- A drawn line of Python or Basic that's been folded can be folded again at any narrower limit that
-  it could have been at first, if its indentation leaves room for a mark.
-- A statement that begins inside a string is folded, however many blanks begin it.
-- A remark moves sooner than have its code split worse. That search judges this too.
+- A remark moves sooner than have its code split worse. The same search judges that too.
+- A drawn line of Python or Basic that's been folded can be folded again, at any narrower limit that
+  the whole line could be folded at, if its indentation leaves room for a mark.
+- A drawn statement that begins inside a string is folded, however many blanks begin it.
 - The cheapest breaks are chosen.
 - `position_at` and `position_of` lead each byte back to its line and column, in every kind of
   format.
