@@ -168,6 +168,7 @@ catches the likes of `REAL*8HEIGHT`.
 | Both Fortrans | The code on a `!$` line that's compiled only with OpenMP | A string is misread if just one of its quotes is there |
 | Both Fortrans | Backslash escapes, which some compilers allow | A break can fall in one, and `\'` is taken to end a string |
 | Both Fortrans | That a preprocessor joins a comment that ends with `\` to the next line | A remark that moves above its code hides that code instead |
+| Free form | That a line may not have only `&` | It's taken for the mark that resumes, so its statement ends there |
 | Free form | Hollerith constants | A quote or a `!` in one is taken to open a string or a comment |
 | Fixed form | Hollerith constants that the rule misses, such as `5 HHELLO` and `1X5HHELLO` | A break changes the value |
 | Fixed form | Sequence numbers past the limit | They become code |
@@ -180,6 +181,7 @@ catches the likes of `REAL*8HEIGHT`.
 
 | Format | It doesn't know | What can happen |
 |-|-|-|
+| C | How to break a line of blanks below a break that keeps them from a backslash | It's refused if it's overlong |
 | Both Fortrans | The cap on continuation lines, and that fixed form's END mustn't be continued | A strict compiler rejects the result |
 | Both Fortrans | The conditions of `#if` | If only some ways through leave a string open, the statement is neither folded nor rejoined |
 | Python | That a break may fall in `f(`, after a dot, or between two strings that touch | A line is refused that could have fit |
