@@ -1,85 +1,78 @@
 import ./linefold { Position, fold, rejoin }
-
-// In these tests, | stands for a line ending. Each folded text also has to rejoin to its source.
-fn folded(format: Format, source: Str) -> Text {
-  text = source.replace("|", "\n")
-  result = fold(text, format)
-  if rejoin(result, format).text != text { panic("it didn't rejoin") }
-  result.replace("\r\n", "|").replace("\n", "|")
-}
-
-fn rejoined(format: Format, source: Str) -> Text {
-  rejoin(source.replace("|", "\n"), format).text.replace("\n", "|")
-}
+import ./src/bars { folded, folded_reversibly, rejoined }
 
 test "C" {
-  expect folded(c(20), "#define MAX(a, b) ((a) > (b) ? (a) : (b))")
+  expect folded_reversibly(c(20), "#define MAX(a, b) ((a) > (b) ? (a) : (b))")
     == `#define MAX(a, b) \|((a) > (b) ? (a) : \|(b))`
-  expect folded(c(10), `"abcde\x00041"`) == `"abcde\|\x00041"`
+  expect folded_reversibly(c(10), `"abcde\x00041"`) == `"abcde\|\x00041"`
   expect rejoin("// a\\\\\nb", c(80)).text == `// a\b`
 }
 
-test "a trigraph isn't broken" { expect folded(c(10), `"abcdef??!"`) == `"abcdef\|??!"` }
+test "a trigraph isn't broken" {
+  expect folded_reversibly(c(10), `"abcdef??!"`) == `"abcdef\|??!"`
+}
 
 test "a ' inside a number of C opens nothing, unlike one after a prefix" {
   first = each("10000", "1'000", "0xa'b", "u8'a'", "+L'a'", "1' ' ")
-  expect folded(c(28), "f({first}," + `"it's\x41\x41\x41\x41\x41\x41\x41\x41");`)
+  expect folded_reversibly(c(28), "f({first}," + `"it's\x41\x41\x41\x41\x41\x41\x41\x41");`)
     == "f({first}," + `"it's\x41\x41\x41\|\x41\x41\x41\x41\x41");`
 }
 
 test "a ' is inside a number even if a break follows it" {
-  expect fold(`1'\|0,"it's\x41\x41"`.replace("|", "\n"), c(14)).replace("\n", "|")
-    == `1'\|0,\|"it's\x41\x41"`
+  expect folded(c(14), `1'\|0,"it's\x41\x41"`) == `1'\|0,\|"it's\x41\x41"`
 }
 
 test "a sign after a number's p is an operator unless a digit follows" {
-  expect folded(c(10), "12p+abcdefgh") == `12p+\|abcdefgh`
+  expect folded_reversibly(c(10), "12p+abcdefgh") == `12p+\|abcdefgh`
 }
 
 test "Python's bytes have no escapes for Unicode" {
-  expect folded(python(16), `b"\N{aaaa bbbb cccc}"`) == `b"\N{aaaa bbb" \|    b"b cccc}"`
+  expect folded_reversibly(python(16), `b"\N{aaaa bbbb cccc}"`) == `b"\N{aaaa bbb" \|    b"b cccc}"`
 }
 
 test "Python" {
-  expect folded(python(24), "total = price(item, 2) + tax(region, rate)")
+  expect folded_reversibly(python(24), "total = price(item, 2) + tax(region, rate)")
     == `total = price(item, 2) \|    + tax(region, rate)`
-  expect folded(python(20), `Rb'one two three four'`) == `Rb'one two three ' \|    rb'four'`
-  expect folded(python(20), `"abcdefghij\N{EM DASH}"`) == `"abcdefghij" \|    "\N{EM DASH}"`
-  expect folded(python(20), `f"{{abcdefghij}}{x!r:>{w}}"`)
+  expect folded_reversibly(python(20), `Rb'one two three four'`)
+    == `Rb'one two three ' \|    rb'four'`
+  expect folded_reversibly(python(20), `"abcdefghij\N{EM DASH}"`)
+    == `"abcdefghij" \|    "\N{EM DASH}"`
+  expect folded_reversibly(python(20), `f"{{abcdefghij}}{x!r:>{w}}"`)
     == `f"{{abcdefghij}}" \|    f"{x!r:>{w}}"`
-  expect wrapped(python(20), "x = 1  # a comment that's too long")
+  expect folded(python(20), "x = 1  # a comment that's too long")
     == "# a comment that's|# too long|x = 1"
 }
 
 test "a long dotted name is broken before a dot" {
   start = "from google.cloud.aiplatform_v1beta1.services"
   rest = ".featurestore_online_serving_service.transports import base"
-  expect folded(python(79), start + rest) == start + `\|    ` + rest
+  expect folded_reversibly(python(79), start + rest) == start + `\|    ` + rest
 }
 
 test "a method chain is broken between calls" {
-  expect folded(
+  expect folded_reversibly(
     python(45),
     "q = session.query(User).filter_by(name=x).order_by(User.id).limit(10).all()",
   ) == `q = session.query(User).filter_by(name=x)\|    .order_by(User.id).limit(10).all()`
 }
 
 test "a dot after a name or a string is worse than a gap, and better than a split string" {
-  expect folded(python(40), "        self.assertEqual(first_one, second)")
+  expect folded_reversibly(python(40), "        self.assertEqual(first_one, second)")
     == `        self.assertEqual(first_one, \|            second)`
-  expect folded(python(16), `"one two three".title`) == `"one two three"\|    .title`
-  expect folded(python(16), `"one two threes".title`) == `"one two thre" \|    "es".title`
+  expect folded_reversibly(python(16), `"one two three".title`) == `"one two three"\|    .title`
+  expect folded_reversibly(python(16), `"one two threes".title`)
+    == `"one two thre" \|    "es".title`
 }
 
 test "no break falls at the dot of a number, an ellipsis or a field" {
-  expect folded(python(16), "x = v234567890.e100000") == `x = v234567890\|    .e100000`
+  expect folded_reversibly(python(16), "x = v234567890.e100000") == `x = v234567890\|    .e100000`
   line = each(
     "x = 1234567890.e100000",
     "\u{feff}1234567890.12345",
     "....abcdefghijklm",
     `f"{abcdefgh.ijklm}"`,
   )
-  expect folded(python(16), line) fails :too_long(_)
+  expect folded_reversibly(python(16), line) fails :too_long(_)
 }
 
 test "rejoining doesn't make a dot part of a number" {
@@ -87,34 +80,34 @@ test "rejoining doesn't make a dot part of a number" {
 }
 
 test "an operator isn't split after a name that ends like a number's exponent" {
-  expect folded(python(9), "abcstep+=ab") == `abcstep\|    +=ab`
+  expect folded_reversibly(python(9), "abcstep+=ab") == `abcstep\|    +=ab`
 }
 
 test "an odd quote in an f-string doesn't hide its end" {
   line = each(`f"{x:'^9} it's"`, `f'{"""a"b"""}'`, `f"{d:'%y} it's"`, `f"{d[1:'<3}']}"`)
-  expect folded(python(20), "{line}|\{1}, aaaa, bbbb, cccc")
+  expect folded_reversibly(python(20), "{line}|\{1}, aaaa, bbbb, cccc")
     == "{line}|\{1}, aaaa, bbbb, \\|    cccc"
 }
 
 test "an f-string's field may hold any string or comment" {
   field = each(`{'''a|} b'''}`, `{f"{": ".join(a)}"}`, `{a # }"""|+ b}`, `{'a\|}"""'}`)
-  expect folded(python(34), `f"""` + field + `"""|f(aaaaaaaa, "bbbb bbbb", cccccccccc)`)
+  expect folded_reversibly(python(34), `f"""` + field + `"""|f(aaaaaaaa, "bbbb bbbb", cccccccccc)`)
     == `f"""` + field + `"""|f(aaaaaaaa, "bbbb bbbb", \|    cccccccccc)`
 }
 
 test "a string inside an f-string's field isn't split" {
-  expect folded(python(20), `f"""{'''a|} one two three four'''}"""`) fails :too_long(_)
+  expect folded_reversibly(python(20), `f"""{'''a|} one two three four'''}"""`) fails :too_long(_)
 }
 
 test "Python's raw strings keep a backslash at the end of a line" {
-  expect folded(python(20), `r"a\|b c d e f g h i j k l"`)
+  expect folded_reversibly(python(20), `r"a\|b c d e f g h i j k l"`)
     == `r"a\|b c d e f g h i " \|    r"j k l"`
   expect rejoin("'a\\\nb'", python(20)).text == "'ab'"
 }
 
 test "a break stays in a Python string if quotes would run together without it" {
   continued = each(`x = """say "hi"\|"""`, `x = "\|""a"`, `x = """a""\|"b"""`, `x = f'\|''a'`)
-  expect folded(python(20), continued + `|f(aaaa, "b b b", cccc)`)
+  expect folded_reversibly(python(20), continued + `|f(aaaa, "b b b", cccc)`)
     == continued + `|f(aaaa, "b b b", \|    cccc)`
 }
 
@@ -123,12 +116,12 @@ test "quotes on three lines don't add up to the end of a Python string" {
 }
 
 test "a string can be split if its interpolation goes on to the next line" {
-  expect folded(python(20), `f"aaaa bbbb cccc dddd {x\|}"`)
+  expect folded_reversibly(python(20), `f"aaaa bbbb cccc dddd {x\|}"`)
     == `f"aaaa bbbb cccc " \|    f"dddd {x\|}"`
 }
 
 test "a break in Python's indentation stays" {
-  expect folded(python(20), `  \|        a`) == `  \|        a`
+  expect folded_reversibly(python(20), `  \|        a`) == `  \|        a`
 }
 
 test "a form feed is part of Python's indentation" {
@@ -154,11 +147,11 @@ test "Python with a lone carriage return is rejoined to itself" {
 }
 
 test "a lone carriage return is only text in another format" {
-  expect folded(c(8), "a\rb, cccc, d") == "a\rb, \\|cccc, d"
+  expect folded_reversibly(c(8), "a\rb, cccc, d") == "a\rb, \\|cccc, d"
 }
 
 test "rejoining doesn't leave a backslash to comment out the next line of C" {
-  expect folded(c(10), `// a\\||b`) == `// a\\||b`
+  expect folded_reversibly(c(10), `// a\\||b`) == `// a\\||b`
 }
 
 test "rejoining doesn't make a line of C end with a backslash and blanks" {
@@ -168,10 +161,10 @@ test "rejoining doesn't make a line of C end with a backslash and blanks" {
 
 test "a line of C that ends with a backslash and blanks still does, and isn't joined" {
   rest = `\  |  * 2|int y = PUMP_SPEED_LIMIT;|`
-  expect folded(c(24), "#define PUMP_SPEED_LIMIT (alpha + beta + gamma)" + rest)
+  expect folded_reversibly(c(24), "#define PUMP_SPEED_LIMIT (alpha + beta + gamma)" + rest)
     == `#define \|PUMP_SPEED_LIMIT (\|alpha + beta + gamma)\  |  * 2|`
       + `int y = \|PUMP_SPEED_LIMIT;|`
-  expect folded(c(24), `x = 1;\` + " ".repeat(30) + "|y;|") fails :too_long(Position {
+  expect folded_reversibly(c(24), `x = 1;\` + " ".repeat(30) + "|y;|") fails :too_long(Position {
     line: 1,
     ..,
   })
@@ -179,8 +172,8 @@ test "a line of C that ends with a backslash and blanks still does, and isn't jo
 
 test "a line of blanks isn't broken if they'd be joined to a backslash" {
   lines = "|" + " ".repeat(30) + "|int b;|"
-  expect folded(c(24), `// C:\\` + lines) fails :too_long(Position { line: 2, .. })
-  expect wrapped(c(24), `// C:\` + lines) succeeds
+  expect folded_reversibly(c(24), `// C:\\` + lines) fails :too_long(Position { line: 2, .. })
+  expect folded(c(24), `// C:\` + lines) succeeds
 }
 
 test "a C comment is known even if its opener is spread over three lines" {
@@ -190,14 +183,16 @@ test "a C comment is known even if its opener is spread over three lines" {
 }
 
 test "free-form Fortran" {
-  expect folded(fortran_free(24), "call solve(a(1, 2), b(3, 4), 'it''s') ! ok")
+  expect folded_reversibly(fortran_free(24), "call solve(a(1, 2), b(3, 4), 'it''s') ! ok")
     == "call solve(a(1, 2), &|    &b(3, 4), &|    &'it''s') ! ok"
-  expect folded(fortran_free(24), "INCLUDE 'a very long file name.inc'") fails :too_long(_)
+  expect folded_reversibly(fortran_free(24), "INCLUDE 'a very long file name.inc'") fails :too_long(
+    _
+  )
 }
 
 test "a line that isn't a Fortran statement is never continued" {
   line = each("include  'a very long file name.inc'", "#define AREA(width, height) 1")
-  expect folded(fortran_free(24), line) fails :too_long(_)
+  expect folded_reversibly(fortran_free(24), line) fails :too_long(_)
 }
 
 test "a line of Fortran is never left with only an ampersand" {
@@ -206,7 +201,8 @@ test "a line of Fortran is never left with only an ampersand" {
 
 test "fixed-form Fortran" {
   long = "x".repeat(70)
-  expect folded(fortran_fixed(), "   10 S='{long}'") == "   10 S='{long[..63]}|     &{long[63..]}'"
+  expect folded_reversibly(fortran_fixed(), "   10 S='{long}'")
+    == "   10 S='{long[..63]}|     &{long[63..]}'"
   expect rejoin("      A=\nc note\n     !B\n     0C", fortran_fixed()).text
     == "c note\n      A=B\n     0C"
 }
@@ -239,7 +235,7 @@ test "a # in column 6 is a mark" {
 
 test "a preprocessor line includes the lines that its backslashes add" {
   define = `#define F(a) \|  a + first_term + second_term + c|`
-  expect folded(fortran_free(30), define) fails :too_long(Position { line: 2, .. })
+  expect folded_reversibly(fortran_free(30), define) fails :too_long(Position { line: 2, .. })
 
   source = `#define F \|     & a &|     & b|`
   expect rejoined(each(fortran_free(), fortran_fixed()), source) == source
@@ -247,7 +243,7 @@ test "a preprocessor line includes the lines that its backslashes add" {
 
 test "each branch of a conditional goes on with the string that was open before it" {
   start = "s = 'a&|#if X|&b'|#{each("else", "elif Y")}|"
-  expect folded(fortran_free(20), start + "&c', d, e ! a comment|#endif")
+  expect folded_reversibly(fortran_free(20), start + "&c', d, e ! a comment|#endif")
     == start + "&c', d, &|    &e ! a comment|#endif"
   expect rejoined(fortran_free(), start + "&c! &|&d' & ! e &|&, f|#endif")
     == "! e &|" + start + "&c! d' , f|#endif"
@@ -255,7 +251,7 @@ test "each branch of a conditional goes on with the string that was open before 
 
 test "each branch of a conditional may open the same string" {
   cards = "#ifdef X|      s = 'abcdefghijk|#else|      s = 'ab cdefghij|#endif|     &z'"
-  expect folded(fortran_fixed(20), cards) == cards.replace("s ", "s |     &")
+  expect folded_reversibly(fortran_fixed(20), cards) == cards.replace("s ", "s |     &")
 }
 
 test "a card that's joined to the one before keeps its string's padding" {
@@ -267,27 +263,28 @@ test "a card that's joined to the one before keeps its string's padding" {
 test "a statement is left alone if it depends on the macros where its strings are" {
   start = "s = 'a&|#ifdef X|&b', &|#endif|#ifndef X|&c', &|#endif|"
   expect rejoined(fortran_free(), start + "&d, &|&e") == start + "&d, &|&e"
-  expect folded(fortran_free(16), start + "&d, e ! a comment") fails :too_long(Position {
+  expect folded_reversibly(fortran_free(16), start + "&d, e ! a comment") fails :too_long(Position {
     line: 8,
     ..,
   })
 
-  expect folded(fortran_free(16), start + "&d|x = aaaaa + bbbbb")
+  expect folded_reversibly(fortran_free(16), start + "&d|x = aaaaa + bbbbb")
     == start + "&d|x = aaaaa + &|    &bbbbb"
 }
 
 test "a fixed-form statement with a Hollerith constant is neither folded nor rejoined" {
   constant = "58HTHE QUICK BROWN FOX JUMPS OVER THE LAZY DOG, AND RUNS HOME"
-  expect folded(fortran_fixed(), "  100 FORMAT(1X, I5, {constant}, F10.3)|") fails :too_long(
-    Position { line: 1, .. }
-  )
+  expect folded_reversibly(
+    fortran_fixed(),
+    "  100 FORMAT(1X, I5, {constant}, F10.3)|",
+  ) fails :too_long(Position { line: 1, .. })
 
   cards = each("      CALL F(4HA!'|C a|     &, B)", "      REAL*8HEIGHT,|     & B")
   expect rejoined(fortran_fixed(), cards) == cards
 }
 
 test "a name, a string or a margin isn't taken for a Hollerith constant" {
-  expect folded(fortran_fixed(30), "      RATE = C2H6 + K2H * F('24H') + 1|")
+  expect folded_reversibly(fortran_fixed(30), "      RATE = C2H6 + K2H * F('24H') + 1|")
     == "      RATE = C2H6 + K2H *|     & F('24H') + 1|"
 
   start = each("", "\u{feff}")
@@ -299,47 +296,42 @@ test "a Hollerith constant is found in any branch of a conditional" {
   expect rejoined(fortran_fixed(), cards) == cards
 }
 
-// Folds a text that needn't rejoin to itself.
-fn wrapped(format: Format, source: Str) -> Text {
-  fold(source.replace("|", "\n"), format).replace("\n", "|")
-}
-
 const news = "the north pump has stopped, so call Ann"
 
 test "a remark on its own line is wrapped, and stays so" {
   lines = "if x:|    # the north pump has|    # stopped, so call Ann|    y = 1|"
-  expect wrapped(python(30), "if x:|    # {news}|    y = 1|") == lines
+  expect folded(python(30), "if x:|    # {news}|    y = 1|") == lines
   expect rejoined(python(30), lines) == lines
-  expect wrapped(fortran_fixed(30), "c     {news}|")
+  expect folded(fortran_fixed(30), "c     {news}|")
     == "c     the north pump has|c     stopped, so call Ann|"
 
   (format, open) = each((fortran_free(24), "!>"), (fortran_fixed(24), "!!"), (python(24), "#:"))
-  expect wrapped(format, "{open} {news}|")
+  expect folded(format, "{open} {news}|")
     == "{open} the north pump has|{open} stopped, so call Ann|"
 }
 
 test "a word that's too long for a line is split, if there's room for a character" {
   remark = "# see docs/kitchens/café/menu now|"
-  expect wrapped(python(20), remark) == "# see|# docs/kitchens/caf|# é/menu now|"
-  expect wrapped(python(20), " ".repeat(18) + remark) fails :too_long(Position { line: 1, .. })
+  expect folded(python(20), remark) == "# see|# docs/kitchens/caf|# é/menu now|"
+  expect folded(python(20), " ".repeat(18) + remark) fails :too_long(Position { line: 1, .. })
 }
 
 test "a ! in column 6, or on a preprocessor line, opens no remark" {
   source = each("     ! {news}|", "\u{feff}     ! {news}|", "x=|#define A \\|! {news}|")
-  expect wrapped(fortran_fixed(30), source) fails :too_long(_)
+  expect folded(fortran_fixed(30), source) fails :too_long(_)
 }
 
 test "a break that would make a tool's comment falls earlier" {
-  expect wrapped(python(24), "# this gives the return type: int or none|")
+  expect folded(python(24), "# this gives the return type: int or none|")
     == "# this gives the|# return type: int or|# none|"
-  expect wrapped(python(17), "# one two NoQA fmt: x") == "# one|# two NoQA fmt: x"
-  expect wrapped(python(12), "# abcdefghij noqa") == "# abcdefghi|# j noqa"
-  expect wrapped(python(12), "# abcdefghijnoqa") == "# abcdefghi|# jnoqa"
+  expect folded(python(17), "# one two NoQA fmt: x") == "# one|# two NoQA fmt: x"
+  expect folded(python(12), "# abcdefghij noqa") == "# abcdefghi|# j noqa"
+  expect folded(python(12), "# abcdefghijnoqa") == "# abcdefghi|# jnoqa"
 }
 
 test "if it can't fall earlier, it falls in the next word" {
-  expect wrapped(python(12), "# a pylint:disable") == "# a pylint:d|# isable"
-  expect wrapped(python(12), "# a           noqa") fails :too_long(_)
+  expect folded(python(12), "# a pylint:disable") == "# a pylint:d|# isable"
+  expect folded(python(12), "# a           noqa") fails :too_long(_)
 }
 
 test "a tool's comment is refused" {
@@ -350,34 +342,34 @@ test "a tool's comment is refused" {
     "# the north pump has stopped|# coding: latin-1|",
     "# vim: set fileencoding=latin-1|",
   )
-  expect wrapped(python(24), python_comment) fails :too_long(Position { line: 1, column: 1, .. })
+  expect folded(python(24), python_comment) fails :too_long(Position { line: 1, column: 1, .. })
 }
 
 test "a comment that a break pushes out of the first two lines isn't taken for a change" {
-  expect wrapped(python(24), "x = f(first, second, third) # a|# coding: latin-1|# {news}|")
+  expect folded(python(24), "x = f(first, second, third) # a|# coding: latin-1|# {news}|")
     == `x = f(first, second, \|    third) # a|# coding: latin-1|`
       + "# the north pump has|# stopped, so call Ann|"
 }
 
 test "a Fortran tool's comment is refused" {
   line = each("!DIR$ ATTRIBUTES ALIGN : 64 :: a|", "!$ n = omp_get_num_threads()|")
-  expect wrapped(each(fortran_free(24), fortran_fixed(24)), line) fails :too_long(_)
-  expect wrapped(fortran_fixed(24), each("Cdec$", "*$") + " {news}") fails :too_long(_)
+  expect folded(each(fortran_free(24), fortran_fixed(24)), line) fails :too_long(_)
+  expect folded(fortran_fixed(24), each("Cdec$", "*$") + " {news}") fails :too_long(_)
 }
 
 test "what only looks like a tool's comment is wrapped" {
-  expect wrapped(python(24), "||# coding: {news}") succeeds
-  expect wrapped(python(24), "# {news}|s = '# coding: latin-1'|# coding: latin-1") succeeds
-  expect wrapped(python(24), each("# !", "#: type:", "# type", "# mypy:") + " {news}") succeeds
-  expect wrapped(fortran_free(24), each("!!$", "! $", "!a1$") + " {news}") succeeds
+  expect folded(python(24), "||# coding: {news}") succeeds
+  expect folded(python(24), "# {news}|s = '# coding: latin-1'|# coding: latin-1") succeeds
+  expect folded(python(24), each("# !", "#: type:", "# type", "# mypy:") + " {news}") succeeds
+  expect folded(fortran_free(24), each("!!$", "! $", "!a1$") + " {news}") succeeds
 }
 
 test "a remark after code moves above it, unless breaks in the code will do" {
-  expect wrapped(python(30), "    x = 1  # {news}|")
+  expect folded(python(30), "    x = 1  # {news}|")
     == "    # the north pump has|    # stopped, so call Ann|    x = 1|"
-  expect folded(python(40), "    x = f(a, b)  # the north pump has stopped|")
+  expect folded_reversibly(python(40), "    x = f(a, b)  # the north pump has stopped|")
     == `    x = f(a, \|        b)  # the north pump has stopped|`
-  expect wrapped(fortran_free(24), "x = &|  &aaaaaaaa + bbbbbbbb + c  & !> {news}|d|")
+  expect folded(fortran_free(24), "x = &|  &aaaaaaaa + bbbbbbbb + c  & !> {news}|d|")
     == "x = &|  !> the north pump has|  !> stopped, so call|  !> Ann|"
       + "  &aaaaaaaa + bbbbbbbb &|    &+ c  &|d|"
 }
@@ -385,56 +377,56 @@ test "a remark after code moves above it, unless breaks in the code will do" {
 test "a remark moves sooner than have a name or a string split" {
   (code, remark) =
     ("speed = PUMP_SPEED", "! the speed of the north pump, in turns a minute, at 20 C")
-  expect wrapped(fortran_free(72), "  {code}  {remark}|") == "  {remark}|  {code}|"
-  expect wrapped(fortran_fixed(72), "      {code}  {remark}|") == "{remark}|      {code}|"
-  expect wrapped(python(40), `name = "north pump"  # as shown on the panel|`)
+  expect folded(fortran_free(72), "  {code}  {remark}|") == "  {remark}|  {code}|"
+  expect folded(fortran_fixed(72), "      {code}  {remark}|") == "{remark}|      {code}|"
+  expect folded(python(40), `name = "north pump"  # as shown on the panel|`)
     == `# as shown on the panel|name = "north pump"|`
 }
 
 test "it stays if it splits nothing, if it's a tool's, or if its code is split anyway" {
-  expect folded(python(41), `name = "north pump"  # as shown on the panel|`)
+  expect folded_reversibly(python(41), `name = "north pump"  # as shown on the panel|`)
     == `name = \|    "north pump"  # as shown on the panel|`
-  expect folded(python(24), `"north pump".title  # as shown|`)
+  expect folded_reversibly(python(24), `"north pump".title  # as shown|`)
     == `"north pump"\|    .title  # as shown|`
-  expect folded(python(40), `name = "north pump"  # noqa: E501, W291, E71|`)
+  expect folded_reversibly(python(40), `name = "north pump"  # noqa: E501, W291, E71|`)
     == `name = "north " \|    "pump"  # noqa: E501, W291, E71|`
-  expect folded(python(40), `warn("the north pump has stopped, so call Ann")  # why|`)
+  expect folded_reversibly(python(40), `warn("the north pump has stopped, so call Ann")  # why|`)
     == `warn("the north pump has stopped, so " \|    "call Ann")  # why|`
 }
 
 test "a remark goes below a line that begins after a backslash or in a string" {
   code = each(`x = a + \|    b`, `  \|    b`, "x = '''|    '''", `x = f'''{|    b}'''`)
   ending = each("|", "")
-  expect wrapped(python(30), "{code}  # {news}{ending}")
+  expect folded(python(30), "{code}  # {news}{ending}")
     == "{code}|    # the north pump has|    # stopped, so call Ann{ending}"
 }
 
 test "a Fortran remark goes below a line that begins in a string" {
-  expect wrapped(fortran_free(30), "x = 'a&|&b' ! {news}|")
+  expect folded(fortran_free(30), "x = 'a&|&b' ! {news}|")
     == "x = 'a&|&b'|! the north pump has stopped,|! so call Ann|"
 }
 
 test "a remark moves above its own card, with no indentation" {
   remark = "! the north pump has stopped,|! so call Ann|"
-  cards = wrapped(fortran_fixed(30), "      x = a +|     & b ! {news}|")
+  cards = folded(fortran_fixed(30), "      x = a +|     & b ! {news}|")
   expect cards == "      x = a +|{remark}     & b|"
   expect rejoined(fortran_fixed(30), cards) == "{remark}      x = a + b|"
 }
 
 test "a remark that moves above the first line takes the byte order mark" {
-  expect wrapped(python(12), "\u{feff}abcde = fghi # one two three|")
+  expect folded(python(12), "\u{feff}abcde = fghi # one two three|")
     == "\u{feff}# one two|# three|abcde = fghi|"
-  expect wrapped(fortran_fixed(12), "\u{feff}      s='abcdefgh' ! one two three|")
+  expect folded(fortran_fixed(12), "\u{feff}      s='abcdefgh' ! one two three|")
     == "\u{feff}! one two|! three|      s='abc|     &defgh'|"
 }
 
 test "a remark doesn't part a text's first card from the comment that it's taken to continue" {
-  expect wrapped(fortran_fixed(12), " ! a|     &b ! one two three|")
+  expect folded(fortran_fixed(12), " ! a|     &b ! one two three|")
     == " ! a|     &b|! one two|! three|"
 }
 
 test "a remark moves off an INCLUDE line" {
-  expect wrapped(fortran_free(20), "include 'a.inc' ! one two|") == "! one two|include 'a.inc'|"
+  expect folded(fortran_free(20), "include 'a.inc' ! one two|") == "! one two|include 'a.inc'|"
 }
 
 test "a comment after code stays if it's a tool's or in a field, or if moving it changes the code" {
@@ -447,16 +439,16 @@ test "a comment after code stays if it's a tool's or in a field, or if moving it
     (fortran_fixed(24), "      CALL F(1H!) ! {news}|"),
     (fortran_fixed(24), "      FORMAT('abcdefghi' ! {news}|     &'j')|"),
   )
-  expect wrapped(format, source) fails :too_long(Position { line: 1, .. })
+  expect folded(format, source) fails :too_long(Position { line: 1, .. })
 }
 
 test "a refusal names the input's line, whatever has moved before it" {
   source = "# {news}|x = 1 # {news}|y = {"z".repeat(30)} # a|"
-  expect wrapped(python(24), source) fails :too_long(Position { line: 3, column: 5, offset: 94 })
+  expect folded(python(24), source) fails :too_long(Position { line: 3, column: 5, offset: 94 })
 }
 
 test "a remark that stays after a break among its blanks isn't taken for a change" {
-  expect wrapped(fortran_fixed(16), "! one two three four|      x = a      ! abcdef|     &+ b|")
+  expect folded(fortran_fixed(16), "! one two three four|      x = a      ! abcdef|     &+ b|")
     == "! one two three|! four|      x = a     |     & ! abcdef|     &+ b|"
 }
 
@@ -510,119 +502,126 @@ test "a directive is left alone if it depends on the macros where its strings ar
 }
 
 test "a directive is continued with its own indentation and sentinel" {
-  expect folded(fortran_free(40), "  !$omp parallel do private(i, j) shared(a, b)|")
+  expect folded_reversibly(fortran_free(40), "  !$omp parallel do private(i, j) shared(a, b)|")
     == "  !$omp parallel do private(i, j) &|  !$omp&shared(a, b)|"
-  expect folded(fortran_fixed(40), "C$OMP PARALLEL DO PRIVATE(I, J) SHARED(A, B)|")
+  expect folded_reversibly(fortran_fixed(40), "C$OMP PARALLEL DO PRIVATE(I, J) SHARED(A, B)|")
     == "C$OMP PARALLEL DO PRIVATE(I, J)|C$OMP& SHARED(A, B)|"
-  expect folded(fortran_fixed(20), "\u{feff}*$acc kernels copy(a)")
+  expect folded_reversibly(fortran_fixed(20), "\u{feff}*$acc kernels copy(a)")
     == "\u{feff}*$acc kernels|*$acc& copy(a)"
-  expect wrapped(fortran_free(16), "!$omp a &| !$OMP bbbb cccc dddd|")
+  expect folded(fortran_free(16), "!$omp a &| !$OMP bbbb cccc dddd|")
     == "!$omp a &| !$OMP bbbb &| !$OMP&cccc dddd|"
 }
 
 test "a directive is refused if it would have to be broken in a token or a string" {
   format = each(fortran_free(20), fortran_fixed(20))
   code = each("a_very_long_name_indeed", "m('one two three four')", "           abcdefgh")
-  expect wrapped(format, "|!$omp {code}") fails :too_long(Position { line: 2, .. })
+  expect folded(format, "|!$omp {code}") fails :too_long(Position { line: 2, .. })
 }
 
 test "a line of a directive is never left with only an ampersand" {
-  expect wrapped(fortran_free(16), "!$omp a &|!$omp      bcdefgh|") fails :too_long(_)
+  expect folded(fortran_free(16), "!$omp a &|!$omp      bcdefgh|") fails :too_long(_)
 }
 
 test "only a directive between statements is continued" {
   clauses = "parallel do private(i, j)"
   free = each("x = &|!$omp {clauses}|1", "!$ompx {clauses}", "x = 1 !$omp {clauses}")
-  expect wrapped(fortran_free(20), free) fails :too_long(_)
+  expect folded(fortran_free(20), free) fails :too_long(_)
 
   fixed = each("      x =|!$omp {clauses}|     &1", " !$omp {clauses}")
-  expect wrapped(fortran_fixed(20), fixed) fails :too_long(_)
+  expect folded(fortran_fixed(20), fixed) fails :too_long(_)
 }
 
 test "a directive's string goes on after a break that stays, or in another branch" {
-  expect folded(fortran_free(20), "!$omp m('a&|!$omp&b ! c') nowait x|")
+  expect folded_reversibly(fortran_free(20), "!$omp m('a&|!$omp&b ! c') nowait x|")
     == "!$omp m('a&|!$omp&b ! c') &|!$omp&nowait x|"
 
   branches = "!$omp m('a&|#if X|!$omp&b')|x = 1|#else|!$omp&c d e f g h ! i j')|#endif|"
-  expect wrapped(fortran_free(20), branches) fails :too_long(Position { line: 6, .. })
+  expect folded(fortran_free(20), branches) fails :too_long(Position { line: 6, .. })
 }
 
 test "a remark after a directive is like one after code" {
   remark = "  ! the north pump has|  ! stopped, so call Ann|"
-  expect folded(fortran_free(24), "  !$omp parallel do ! one two|")
+  expect folded_reversibly(fortran_free(24), "  !$omp parallel do ! one two|")
     == "  !$omp parallel &|  !$omp&do ! one two|"
-  expect wrapped(fortran_free(24), "  !$omp do ! {news}|") == "{remark}  !$omp do|"
-  expect wrapped(fortran_free(24), "  !$omp do & ! {news}|  !$omp nowait ! {news}|")
+  expect folded(fortran_free(24), "  !$omp do ! {news}|") == "{remark}  !$omp do|"
+  expect folded(fortran_free(24), "  !$omp do & ! {news}|  !$omp nowait ! {news}|")
     == "{remark}  !$omp do &|{remark}  !$omp nowait|"
-  expect wrapped(fortran_fixed(30), "C$OMP DO ! {news}|")
+  expect folded(fortran_fixed(30), "C$OMP DO ! {news}|")
     == "! the north pump has stopped,|! so call Ann|C$OMP DO|"
-  expect wrapped(fortran_free(24), "!$omp do !DIR$ {news}|") fails :too_long(_)
+  expect folded(fortran_free(24), "!$omp do !DIR$ {news}|") fails :too_long(_)
 }
 
 test "a new line begins with its statement's indentation" {
   call = "        y = g(alpha_value, beta_value, gamma_value, delta_value, epsilon)|"
-  expect folded(python(40), call)
+  expect folded_reversibly(python(40), call)
     == `        y = g(alpha_value, beta_value, \|`
       + `            gamma_value, delta_value, \|`
       + "            epsilon)|"
-  expect folded(python(36), `    warn("the north pump has stopped, so call Ann")|`)
+  expect folded_reversibly(python(36), `    warn("the north pump has stopped, so call Ann")|`)
     == `    warn("the north pump has " \|        "stopped, so call Ann")|`
-  expect folded(fortran_free(50), "      jac(i, 2) = -k1*y(2)*exp(-ea/(r*t)) + k2*y(3)**2|")
-    == "      jac(i, 2) = -k1*y(2)*exp(-ea/(r*t)) + &|          &k2*y(3)**2|"
-  expect folded(python(36), "\t\ty = g(alpha_value, beta_value, gamma_value)|")
+  expect folded_reversibly(
+    fortran_free(50),
+    "      jac(i, 2) = -k1*y(2)*exp(-ea/(r*t)) + k2*y(3)**2|",
+  ) == "      jac(i, 2) = -k1*y(2)*exp(-ea/(r*t)) + &|          &k2*y(3)**2|"
+  expect folded_reversibly(python(36), "\t\ty = g(alpha_value, beta_value, gamma_value)|")
     == "\t\ty = g(alpha_value, beta_value, \\|\t\t    gamma_value)|"
 }
 
 test "a statement that's continued by hand has its first line's indentation" {
-  expect wrapped(python(32), `    y = a + \|  g(alpha_value, beta_value, gamma_value)|`)
+  expect folded(python(32), `    y = a + \|  g(alpha_value, beta_value, gamma_value)|`)
     == `    y = a + \|  g(alpha_value, beta_value, \|        gamma_value)|`
-  expect wrapped(fortran_free(16), "  x = &|! a|#undef A|aaaa + bbbb + cccc|")
+  expect folded(fortran_free(16), "  x = &|! a|#undef A|aaaa + bbbb + cccc|")
     == "  x = &|! a|#undef A|aaaa + bbbb + &|      &cccc|"
-  expect folded(python(16), `  x = '''a'\|''', aaaa, bbbb, cccc|`)
+  expect folded_reversibly(python(16), `  x = '''a'\|''', aaaa, bbbb, cccc|`)
     == `  x = '''a'\|''', aaaa, \|      bbbb, cccc|`
 }
 
 test "a line inside Python's brackets or triple quotes has its own indentation" {
-  expect folded(python(20), "    f(|  aaaa, bbbb, cccccccc)|")
+  expect folded_reversibly(python(20), "    f(|  aaaa, bbbb, cccccccc)|")
     == `    f(|  aaaa, bbbb, \|      cccccccc)|`
-  expect folded(python(20), "    '''|  one two three four'''|")
+  expect folded_reversibly(python(20), "    '''|  one two three four'''|")
     == `    '''|  one two three''' \|      ''' four'''|`
 }
 
 test "a line inside triple quotes is folded even if a break falls among its first blanks" {
   source = `y = """|` + " ".repeat(16) + `a"""` + " ".repeat(22) + "+ z|"
-  expect folded(python(20), source) succeeds
+  expect folded_reversibly(python(20), source) succeeds
 }
 
 test "C, fixed form and directives get no statement's indentation" {
-  expect folded(c(30), "    warn(level, pump_name, reason);|")
+  expect folded_reversibly(c(30), "    warn(level, pump_name, reason);|")
     == `    warn(level, pump_name, \|reason);|`
-  expect folded(fortran_fixed(30), "        call warn(level, pump, reason)|")
+  expect folded_reversibly(fortran_fixed(30), "        call warn(level, pump, reason)|")
     == "        call warn(level, pump,|     & reason)|"
-  expect folded(fortran_free(40), "  !$omp parallel do private(i, j) shared(a, b)|")
+  expect folded_reversibly(fortran_free(40), "  !$omp parallel do private(i, j) shared(a, b)|")
     == "  !$omp parallel do private(i, j) &|  !$omp&shared(a, b)|"
 }
 
 test "a line goes without the indentation sooner than be refused, and the next one has it" {
-  expect folded(python(24), "        x = a_name_of_18_bytes|        f(first, second_one)|")
-    == `        x = \|    a_name_of_18_bytes|        f(first, \|            second_one)|`
-  expect folded(python(24), "        first.a_name_of_18_bytes|")
+  expect folded_reversibly(
+    python(24),
+    "        x = a_name_of_18_bytes|        f(first, second_one)|",
+  ) == `        x = \|    a_name_of_18_bytes|        f(first, \|            second_one)|`
+  expect folded_reversibly(python(24), "        first.a_name_of_18_bytes|")
     == `        first\|    .a_name_of_18_bytes|`
 }
 
 test "it also goes without sooner than have a string or a token split" {
-  expect folded(python(24), "        x = 'one two three'|") == `        x = \|    'one two three'|`
-  expect folded(fortran_free(24), "        x = a_long_name_too|")
+  expect folded_reversibly(python(24), "        x = 'one two three'|")
+    == `        x = \|    'one two three'|`
+  expect folded_reversibly(fortran_free(24), "        x = a_long_name_too|")
     == "        x = &|    &a_long_name_too|"
-  expect folded(fortran_free(24), "        x = a_long_name_too // 'one two three four five'|")
-    == "        x = &|    &a_long_name_too &|    &// 'one two three &|    &four five'|"
+  expect folded_reversibly(
+    fortran_free(24),
+    "        x = a_long_name_too // 'one two three four five'|",
+  ) == "        x = &|    &a_long_name_too &|    &// 'one two three &|    &four five'|"
 }
 
 test "a line that has the indentation already can still give it up" {
   (first, second) =
     each(("x = ", "a_name_of_18_bytes"), ("x", ".a_name_of_18_bytes"), ("'a'", "'one two three'"))
   start = "        {first}\\|            "
-  expect wrapped(python(24), start + second) == start + `\|    ` + second
+  expect folded(python(24), start + second) == start + `\|    ` + second
 }
 
 test "so can one that begins with the second part of a split string" {
@@ -632,39 +631,39 @@ test "so can one that begins with the second part of a split string" {
   )
   margin = " ".repeat(indentation)
   start = "{margin}{first}\" \\|{margin}    "
-  lines = wrapped(python(limit), "{start}{second}|")
+  lines = folded(python(limit), "{start}{second}|")
   expect lines == "{start}\\|    {second}|"
   expect rejoined(python(limit), lines) == "{margin}{first}{second.cut('"').1 else ""}|"
 }
 
 test "but that string is split again if that will do" {
-  expect wrapped(python(21), `    x = "a" \|        "one two three"`)
+  expect folded(python(21), `    x = "a" \|        "one two three"`)
     == `    x = "a" \|        "one two " \|        "three"`
 }
 
 test "and a remark doesn't get it split once it has given up the indentation" {
   start = `    y = f"a" \|        `
-  expect wrapped(python(24), start + `f"{a_long_field}abc"  # d|`)
+  expect folded(python(24), start + `f"{a_long_field}abc"  # d|`)
     == start + `\|    f"{a_long_field}abc"|        # d|`
 }
 
 test "a continued line is refused if its own indentation leaves no room for a mark" {
   source = `        x\|            .y`
-  expect wrapped(python(13), source) succeeds
-  expect wrapped(python(12), source) fails :too_long(Position { line: 2, .. })
+  expect folded(python(13), source) succeeds
+  expect folded(python(12), source) fails :too_long(Position { line: 2, .. })
 }
 
 test "but it keeps the indentation if that takes only a break before a dot" {
-  expect folded(python(24), "        x = first_1.second|")
+  expect folded_reversibly(python(24), "        x = first_1.second|")
     == `        x = first_1\|            .second|`
 }
 
 test "a remark moves if that lets its code keep the indentation" {
-  expect wrapped(python(24), "        f(a, b)  # one two three|")
+  expect folded(python(24), "        f(a, b)  # one two three|")
     == "        # one two three|        f(a, b)|"
-  expect folded(python(24), "        x = a_long_name_too # a|")
+  expect folded_reversibly(python(24), "        x = a_long_name_too # a|")
     == `        x = \|    a_long_name_too # a|`
-  expect wrapped(python(24), "\u{feff}  f(aaaaaa, bbbbbb, cccccc) # one two three four|")
+  expect folded(python(24), "\u{feff}  f(aaaaaa, bbbbbb, cccccc) # one two three four|")
     == "\u{feff}  # one two three|  # four|  f(aaaaaa, bbbbbb, \\|      cccccc)|"
 }
 
@@ -682,16 +681,16 @@ test "iCalendar" {
 }
 
 test "mail headers" {
-  expect folded(mail_headers(30), `To: a@example.org, "B C" <b@example.org>`)
-    == `To: a@example.org,| "B C" <b@example.org>`
-  expect folded(mail_headers(10), "To: someone@example.org") fails :too_long(_)
+  expect folded_reversibly(mail_headers(30), `To: a@example.org, "B C" <b@example.org>`)
+    == "To: a@example.org,\r| \"B C\" <b@example.org>"
+  expect folded_reversibly(mail_headers(10), "To: someone@example.org") fails :too_long(_)
 }
 
 test "a mail header never gets a line of blanks" {
-  expect folded(mail_headers(8), "To: abcd     | e") fails :too_long(_)
+  expect folded_reversibly(mail_headers(8), "To: abcd     | e") fails :too_long(_)
   expect fold("To: abcd   \n e", mail_headers(8)) == "To:\n abcd   \n e"
 }
 
 test "some of a header's blanks stay behind if they don't fit on the next line" {
-  expect folded(mail_headers(8), "To:   abcdefg") == "To:  | abcdefg"
+  expect folded_reversibly(mail_headers(8), "To:   abcdefg") == "To:  \r| abcdefg"
 }

@@ -1,61 +1,57 @@
+import ./bars { rejoined }
 import ./declarations { Column, Comment, Literal, Trailing }
 import ./samples {
   added_space, adjoining, columned, concatenating, kept_space, padded, resumed, separated, spliced,
 }
 
-// In these tests, | stands for a line ending.
-fn joined(format: Format, source: Str) -> Text {
-  rejoin(source.replace("|", "\n"), format).text.replace("\n", "|")
-}
-
 test "a splice vanishes, even inside a token, an escape or a comment" {
-  expect joined(spliced, `ab\|cd\|\| e|f|`) == "abcd e|f|"
-  expect joined(spliced, `"a\\|"b" c`) == `"a\"b" c`
-  expect joined(spliced, `// a\|b|c`) == "// ab|c"
+  expect rejoined(spliced, `ab\|cd\|\| e|f|`) == "abcd e|f|"
+  expect rejoined(spliced, `"a\\|"b" c`) == `"a\"b" c`
+  expect rejoined(spliced, `// a\|b|c`) == "// ab|c"
 }
 
 test "a mark that stands for a blank never runs two tokens together" {
-  expect joined(separated, `not\|  x`) == "not x"
-  expect joined(separated, `a+\|+b`) == "a+ +b"
-  expect joined(separated, `1e\|+5`) == "1e +5"
-  expect joined(separated, `f(a,\|  b \|   c)`) == "f(a,b  c)"
+  expect rejoined(separated, `not\|  x`) == "not x"
+  expect rejoined(separated, `a+\|+b`) == "a+ +b"
+  expect rejoined(separated, `1e\|+5`) == "1e +5"
+  expect rejoined(separated, `f(a,\|  b \|   c)`) == "f(a,b  c)"
 }
 
 test "a statement's indentation goes with the format's indent, if the line has both in full" {
-  expect joined(separated, `   f(a,\|     b,\|       c,\|    d,\| e)`) == "   f(a,b,  c,  d,e)"
-  expect joined(separated, "\ta,\\|\t  b,\\|\t c,\\|  \td") == "\ta,b,\t c,\td"
-  expect joined(separated, "\u{feff} not\\|   x") == "\u{feff} not x"
-  expect joined(resumed, "  a,&|! b|   c,&|    d") == "! b|  a,c, d"
+  expect rejoined(separated, `   f(a,\|     b,\|       c,\|    d,\| e)`) == "   f(a,b,  c,  d,e)"
+  expect rejoined(separated, "\ta,\\|\t  b,\\|\t c,\\|  \td") == "\ta,b,\t c,\td"
+  expect rejoined(separated, "\u{feff} not\\|   x") == "\u{feff} not x"
+  expect rejoined(resumed, "  a,&|! b|   c,&|    d") == "! b|  a,c, d"
 }
 
 test "a statement's indentation stays in a literal, and in a format with no indent" {
-  expect joined(separated, ` "a\|   b"`) == ` "a   b"`
-  expect joined(concatenating, " a, _| b") == " a, b"
-  expect joined(spliced, ` a\| b`) == " a b"
+  expect rejoined(separated, ` "a\|   b"`) == ` "a   b"`
+  expect rejoined(concatenating, " a, _| b") == " a, b"
+  expect rejoined(spliced, ` a\| b`) == " a b"
 }
 
 test "only marks tie lines into a statement, even if their breaks stay" {
-  expect joined(separated, ` f(|   a,\|     b)`) == " f(|   a,b)"
-  expect joined(separated, ` '|   a',\|     b`) == " '|   a',b"
-  expect joined(separated, ` \|\|   a,\|   b|c,\|   d`) == ` \|\|   a,b|c, d`
+  expect rejoined(separated, ` f(|   a,\|     b)`) == " f(|   a,b)"
+  expect rejoined(separated, ` '|   a',\|     b`) == " '|   a',b"
+  expect rejoined(separated, ` \|\|   a,\|   b|c,\|   d`) == ` \|\|   a,b|c, d`
 }
 
 test "a mark's own blank isn't taken for a statement's indentation" {
   format = Format { ..separated, continuation: :trailing(Trailing { mark: " _", indent: 2 }) }
-  expect joined(format, "  a, _|    _|    b") == "  a, b"
+  expect rejoined(format, "  a, _|    _|    b") == "  a, b"
 }
 
 test "taking out a break that stands for a blank neither opens a comment nor loses one" {
   comments = [Comment { open: "(*", close: "*)" }, Comment { open: "#", starts: :after_blank }]
-  expect joined(Format { ..separated, comments }, `f(\|  *p)`) == "f( *p)"
-  expect joined(Format { ..separated, comments }, `a,\|  # note`) == "a, # note"
+  expect rejoined(Format { ..separated, comments }, `f(\|  *p)`) == "f( *p)"
+  expect rejoined(Format { ..separated, comments }, `a,\|  # note`) == "a, # note"
 
   long = Format { ..separated, comments: [Comment { open: "+#+" }] }
-  expect joined(long, `a#+\|#\|+`) == "a#+# +"
+  expect rejoined(long, `a#+\|#\|+`) == "a#+# +"
 }
 
 test "a line that's continued inside a literal keeps its blanks" {
-  expect joined(separated, `"a\|  b"`) == `"a  b"`
+  expect rejoined(separated, `"a\|  b"`) == `"a  b"`
 }
 
 test "a break stays if its two sides would make a delimiter, and nothing can stand in for it" {
@@ -65,75 +61,75 @@ test "a break stays if its two sides would make a delimiter, and nothing can sta
     comments: [Comment { open: "/*", close: "*/", is_continued: true }],
   }
 
-  expect joined(format, `[[a]\|]b\|c]]`) == `[[a]\|]bc]]`
-  expect joined(format, `/*a*\|/b\|c*/`) == `/*a*\|/bc*/`
+  expect rejoined(format, `[[a]\|]b\|c]]`) == `[[a]\|]bc]]`
+  expect rejoined(format, `/*a*\|/b\|c*/`) == `/*a*\|/bc*/`
 }
 
 test "a mark that's escaped, or where marks don't count, is only text" {
   source = each(`a # b\|c`, `'a|b\|c'`, `"a\\|b`)
-  expect joined(separated, source) == source
+  expect rejoined(separated, source) == source
 }
 
 test "a mark with no line after it stays" {
   source = each(`a\`, `a\|`, "", "|")
-  expect joined(spliced, source) == source
+  expect rejoined(spliced, source) == source
 }
 
 test "a token goes on only after the mark that resumes it" {
-  expect joined(resumed, "ab&|    &cd") == "abcd"
-  expect joined(resumed, "ab&|cd") == "ab cd"
-  expect joined(resumed, "'it'&| &'s &| & !'") == "'it''s  !'"
+  expect rejoined(resumed, "ab&|    &cd") == "abcd"
+  expect rejoined(resumed, "ab&|cd") == "ab cd"
+  expect rejoined(resumed, "'it'&| &'s &| & !'") == "'it''s  !'"
 }
 
 test "a second mark needn't mean that tokens are split" {
   format = Format { ..resumed, continuation: :trailing(Trailing { mark: "&", resume: "&" }) }
-  expect joined(format, "ab&| &cd 'e&| &f'") == "ab cd 'ef'"
+  expect rejoined(format, "ab&| &cd 'e&| &f'") == "ab cd 'ef'"
 }
 
 test "a column's mark doesn't continue a comment" {
   format = Format { ..columned, continues_past_comments: false }
-  expect joined(format, "   a ! b|  +c") == "   a ! b|  +c"
+  expect rejoined(format, "   a ! b|  +c") == "   a ! b|  +c"
 }
 
 test "a leading blank continues any line that isn't empty" {
-  expect joined(added_space, " a| b|\t c|| d") == " ab c|| d"
-  expect joined(kept_space, "To: a,| b,|\tc|| d") == "To: a, b,\tc|| d"
+  expect rejoined(added_space, " a| b|\t c|| d") == " ab c|| d"
+  expect rejoined(kept_space, "To: a,| b,|\tc|| d") == "To: a, b,\tc|| d"
 }
 
 test "a column's mark counts only after blanks" {
-  expect joined(columned, "   ab|  +c|  1d|  3e|9 +f") == "   abcd|  3e|9 +f"
+  expect rejoined(columned, "   ab|  +c|  1d|  3e|9 +f") == "   abcd|  3e|9 +f"
 
   netlist = Format { limit: 80, continuation: :column(Column { number: 1, mark: '+' }) }
-  expect joined(netlist, "R1 a|+b|+ 10k") == "R1 a b 10k"
+  expect rejoined(netlist, "R1 a|+b|+ 10k") == "R1 a b 10k"
 }
 
 test "a short line is padded only if it ends inside a literal" {
-  expect joined(padded, "   x|  +='ab|  +c'") == "   x='ab     c'"
-  expect joined(padded, "   'abcdefg'|  +'h'") == "   'abcdefg''h'"
-  expect joined(padded, "   'abcde'|  +'h'") == "   'abcde'  'h'"
+  expect rejoined(padded, "   x|  +='ab|  +c'") == "   x='ab     c'"
+  expect rejoined(padded, "   'abcdefg'|  +'h'") == "   'abcdefg''h'"
+  expect rejoined(padded, "   'abcde'|  +'h'") == "   'abcde'  'h'"
 }
 
 test "comments between continued lines move in front of the logical line" {
-  expect joined(resumed, "a, & ! one||  ! two &|  &b ! three|c")
+  expect rejoined(resumed, "a, & ! one||  ! two &|  &b ! three|c")
     == "! one||  ! two &|a, b ! three|c"
-  expect joined(resumed, "'a&  |! it's|&!b'") == "! it's|'a!b'"
-  expect joined(columned, "   a ! one|* two|  +b") == "! one|* two|   a b"
+  expect rejoined(resumed, "'a&  |! it's|&!b'") == "! it's|'a!b'"
+  expect rejoined(columned, "   a ! one|* two|  +b") == "! one|* two|   a b"
 }
 
 test "a comment that's moved stays out of a literal, and behind a byte order mark" {
   format = Format { ..separated, continues_past_comments: true }
-  expect joined(format, `'a|b', \ # c|d`) == "# c|'a|b', d"
-  expect joined(resumed, "\u{feff}a, & ! b|&c") == "\u{feff}! b|a, c"
+  expect rejoined(format, `'a|b', \ # c|d`) == "# c|'a|b', d"
+  expect rejoined(resumed, "\u{feff}a, & ! b|&c") == "\u{feff}! b|a, c"
 }
 
 test "the last line of a literal is continued even if it looks like a comment" {
   format = Format { ..separated, continues_past_comments: true }
-  expect joined(format, `'a|# b', \|# c|d`) == "# c|'a|# b', d"
+  expect rejoined(format, `'a|# b', \|# c|d`) == "# c|'a|# b', d"
 }
 
 test "comments around lines that aren't continued stay where they are" {
-  expect joined(resumed, "a ! b &|! c|d &|! e") == "a ! b &|! c|d &|! e"
-  expect joined(columned, "* a|  +b|   c|* d|   e") == "* a|  +b|   c|* d|   e"
+  expect rejoined(resumed, "a ! b &|! c|d &|! e") == "a ! b &|! c|d &|! e"
+  expect rejoined(columned, "* a|  +b|   c|* d|   e") == "* a|  +b|   c|* d|   e"
 }
 
 test "each logical line keeps the ending of its last physical line" {
@@ -199,12 +195,12 @@ test "each byte leads back to itself, unless it's a blank that was put in" (part
     concatenating,
     Format { ..adjoining, ends_lines_at_cr: true },
   ] {
-    rejoined = rejoin(source, format)
+    joined = rejoin(source, format)
     var used = Set<Int>()
-    for offset, byte in rejoined.text.bytes {
-      position = rejoined.position_at(offset) else panic("it's in range")
-      above = rejoined.text.bytes[..offset].split('\n').list()
-      expect rejoined.position_of(above.size, above[above.size - 1].size + 1) == position
+    for offset, byte in joined.text.bytes {
+      position = joined.position_at(offset) else panic("it's in range")
+      above = joined.text.bytes[..offset].split('\n').list()
+      expect joined.position_of(above.size, above[above.size - 1].size + 1) == position
 
       before = source.bytes[..position.offset]
       expect position.line == before.count(each => each == '\n') + 1

@@ -1,9 +1,8 @@
 import ../formats { fortran_fixed, fortran_free, python }
+import ./bars { with_bars, with_line_feeds }
 
-// In these tests, | stands for a line ending.
 fn bare(format: Format, source: Str, heading_comments: Size = 0) -> Text {
-  without_remarks(source.replace("|", "\n"), format, Set(), heading_comments).text
-    .replace("\n", "|")
+  with_bars(without_remarks(with_line_feeds(source), format, Set(), heading_comments).text)
 }
 
 test "a remark is left out, all but the opener of one after code" {

@@ -1,30 +1,26 @@
+import ./bars { rejoined, with_bars, with_line_feeds }
 import ./declarations { Format, Join, Literal, Split }
 import ./joined { rejoin }
 import ./samples { adjoining, concatenating }
 import ./writer { with_breaks }
 
-// In these tests, | stands for a line ending.
-fn joined(format: Format, source: Str) -> Text {
-  rejoin(source.replace("|", "\n"), format).text.replace("\n", "|")
-}
-
 test "a literal that's closed and reopened around a break is merged" {
-  expect joined(adjoining, `x = "a" \|  "b" \|  "c", "d"`) == `x = "abc", "d"`
-  expect joined(adjoining, `f"{a}" \|f"b"`) == `f"{a}b"`
-  expect joined(adjoining, `'''a|b''' \|'''c|d'''`) == "'''a|bc|d'''"
-  expect joined(concatenating, `"a""" & _|"""b"`) == `"a""""b"`
+  expect rejoined(adjoining, `x = "a" \|  "b" \|  "c", "d"`) == `x = "abc", "d"`
+  expect rejoined(adjoining, `f"{a}" \|f"b"`) == `f"{a}b"`
+  expect rejoined(adjoining, `'''a|b''' \|'''c|d'''`) == "'''a|bc|d'''"
+  expect rejoined(concatenating, `"a""" & _|"""b"`) == `"a""""b"`
 }
 
 test "it's merged across lines that have only a mark, or the joining text too" {
-  expect joined(adjoining, each(`"a" \|\|  \|  "b"`, `"a"\|   \|  "b"`)) == `"ab"`
-  expect joined(concatenating, `"a" _| & _| _|"b"`) == `"ab"`
-  expect joined(adjoining, `"a" \|   \|  "b"`) == `"a"  "b"`
-  expect joined(adjoining, `"a"\|\|"b"`) == `"a" "b"`
+  expect rejoined(adjoining, each(`"a" \|\|  \|  "b"`, `"a"\|   \|  "b"`)) == `"ab"`
+  expect rejoined(concatenating, `"a" _| & _| _|"b"`) == `"ab"`
+  expect rejoined(adjoining, `"a" \|   \|  "b"`) == `"a"  "b"`
+  expect rejoined(adjoining, `"a"\|\|"b"`) == `"a" "b"`
 }
 
 test "a break goes among a split literal's marks only if nothing else will do" {
-  source = `f"{abcdefg}" \|  f"h"`.replace("|", "\n")
-  expect with_breaks(source, Format { ..adjoining, limit: 13 }).text.replace("\n", "|")
+  source = with_line_feeds(`f"{abcdefg}" \|  f"h"`)
+  expect with_bars(with_breaks(source, Format { ..adjoining, limit: 13 }).text)
     == `f"{abcdefg}"\|   \|  f"h"`
 
   unbroken = Format { ..adjoining, limit: 13, unbroken_starts: ["f"] }
@@ -32,17 +28,17 @@ test "a break goes among a split literal's marks only if nothing else will do" {
 }
 
 test "other neighboring literals stay apart" {
-  expect joined(adjoining, `"a" "b" \|c`) == `"a" "b" c`
-  expect joined(adjoining, `"a" \|f"b"`) == `"a" f"b"`
-  expect joined(adjoining, `"a", \|"b"`) == `"a", "b"`
-  expect joined(adjoining, `"a"\|   "b"`) == `"a" "b"`
+  expect rejoined(adjoining, `"a" "b" \|c`) == `"a" "b" c`
+  expect rejoined(adjoining, `"a" \|f"b"`) == `"a" f"b"`
+  expect rejoined(adjoining, `"a", \|"b"`) == `"a", "b"`
+  expect rejoined(adjoining, `"a"\|   "b"`) == `"a" "b"`
 }
 
 test "rejoining never lengthens an escape" {
-  expect joined(adjoining, `"\1" \|"2"`) == `"\1" "2"`
-  expect joined(adjoining, `"\1" \|"8"`) == `"\18"`
-  expect joined(adjoining, `"\1\|2"`) == `"\1" "2"`
-  expect joined(adjoining, `"\1\|8"`) == `"\18"`
+  expect rejoined(adjoining, `"\1" \|"2"`) == `"\1" "2"`
+  expect rejoined(adjoining, `"\1" \|"8"`) == `"\18"`
+  expect rejoined(adjoining, `"\1\|2"`) == `"\1" "2"`
+  expect rejoined(adjoining, `"\1\|8"`) == `"\18"`
 }
 
 test "a delimiter of three bytes isn't made by a merge, or by a closing quote" {
@@ -55,33 +51,33 @@ test "a delimiter of three bytes isn't made by a merge, or by a closing quote" {
     ],
   }
 
-  expect joined(format, "<[a]]]]> + _|<[>b]]>") == "<[a]]]]> + <[>b]]>"
+  expect rejoined(format, "<[a]]]]> + _|<[>b]]>") == "<[a]]]]> + <[>b]]>"
   expect with_breaks("'abcd??efghi'", format).text == "'abcd?' + _\n'?efghi'"
 }
 
 test "a merge never changes what a tighter operator applies to" {
-  expect joined(concatenating, `"a" & _|"b" & _|"c" .Length`) == `"ab" & "c" .Length`
-  expect joined(concatenating, `2 * "1" & _|"0"`) == `2 * "1" & "0"`
+  expect rejoined(concatenating, `"a" & _|"b" & _|"c" .Length`) == `"ab" & "c" .Length`
+  expect rejoined(concatenating, `2 * "1" & _|"0"`) == `2 * "1" & "0"`
 }
 
 test "a literal isn't merged if a neighbor that matters is out of sight" {
   join = Join { text: " +", not_after: "*", not_before: "." }
   literal = Literal { open: "<", close: ">", split: :reopened(join), is_multiline: true }
   format = Format { ..concatenating, literals: [literal, Literal { open: "'", close: "'" }] }
-  expect joined(format, "<a> + _|<b>") == "<ab>"
-  expect joined(format, "<a|b> + _|<c>") == "<a|b> + <c>"
-  expect joined(format, "<a> + _|<b|c>") == "<a> + <b|c>"
-  expect joined(format, "'a' + _|'b'") == "'a' + 'b'"
+  expect rejoined(format, "<a> + _|<b>") == "<ab>"
+  expect rejoined(format, "<a|b> + _|<c>") == "<a|b> + <c>"
+  expect rejoined(format, "<a> + _|<b|c>") == "<a> + <b|c>"
+  expect rejoined(format, "'a' + _|'b'") == "'a' + 'b'"
 }
 
 test "positions pass over the quotes that a merge took out" {
-  rejoined = rejoin("\"a\" \\\n  \"b\" \\\n  \"c\"", adjoining)
-  places = [1, 2, 3, 4].filter_map(at => rejoined.position_at(at)).map(at => (at.line, at.column))
+  joined = rejoin("\"a\" \\\n  \"b\" \\\n  \"c\"", adjoining)
+  places = [1, 2, 3, 4].filter_map(at => joined.position_at(at)).map(at => (at.line, at.column))
   expect places == [(1, 2), (2, 4), (3, 4), (3, 5)]
 }
 
 test "quotes that rejoining put in are placed at the break that they stand for" {
-  rejoined = rejoin("\"\\1\\\n2\"", adjoining)
-  places = [3, 4, 5, 6, 7].filter_map(column => rejoined.position_of(1, column))
+  joined = rejoin("\"\\1\\\n2\"", adjoining)
+  places = [3, 4, 5, 6, 7].filter_map(column => joined.position_of(1, column))
   expect places.map(at => (at.line, at.column)) == [(1, 3), (1, 4), (1, 4), (1, 4), (2, 1)]
 }

@@ -1,38 +1,34 @@
 import ../linefold { Comment, Format, Position, Run, Trailing, fold }
+import ./bars { folded }
 import ./samples { columned, remarking, resumed }
 
 // Here a break can't fall among the blanks before a comment.
 const spaced = Format { ..remarking, continuation: samples.separated.continuation }
 
-// In these tests, | stands for a line ending.
-fn folded(source: Str, format: Format = remarking) -> Text {
-  fold(source.replace("|", "\n"), format).replace("\n", "|")
-}
-
 test "a remark is wrapped with as many words on each line as fit" {
-  expect folded("a|# one two three four five|b") == "a|# one two|# three four|# five|b"
+  expect folded(remarking, "a|# one two three four five|b") == "a|# one two|# three four|# five|b"
 }
 
 test "blanks go at a break and at the end, and stay elsewhere" {
-  expect folded("# a  b \t    c \t d      ") == "# a  b|# c \t d"
-  expect folded("# abc          ") == "# abc"
-  expect folded("  #            |") == "  #|"
+  expect folded(remarking, "# a  b \t    c \t d      ") == "# a  b|# c \t d"
+  expect folded(remarking, "# abc          ") == "# abc"
+  expect folded(remarking, "  #            |") == "  #|"
 }
 
 test "each new line repeats the indentation, the opener and its blanks" {
-  expect folded("\t ##\t one two three") == "\t ##\t one|\t ##\t two|\t ##\t three"
-  expect folded("#abcdefghijk l") == "#abcdefghijk|# l"
+  expect folded(remarking, "\t ##\t one two three") == "\t ##\t one|\t ##\t two|\t ##\t three"
+  expect folded(remarking, "#abcdefghijk l") == "#abcdefghijk|# l"
 }
 
 test "a long word starts a line unless it's the first, and is split between characters" {
-  expect folded("# a bcdefghijé k") == "# a|# bcdefghij|# é k"
-  expect folded("#abcdefghijklmnopqrstuvw") == "#abcdefghijk|# lmnopqrstu|# vw"
+  expect folded(remarking, "# a bcdefghijé k") == "# a|# bcdefghij|# é k"
+  expect folded(remarking, "#abcdefghijklmnopqrstuvw") == "#abcdefghijk|# lmnopqrstu|# vw"
 }
 
 test "a remark with no room for a character is refused" {
-  expect folded("         # ab") == "         # a|         # b"
+  expect folded(remarking, "         # ab") == "         # a|         # b"
   line = each("          # ab", "         # aé", "          #ab", "#           a", "            #")
-  expect folded("# one two three|" + line, spaced) fails :too_long(Position { line: 2, .. })
+  expect folded(spaced, "# one two three|" + line) fails :too_long(Position { line: 2, .. })
 }
 
 test "a remark's lines end as the text's do, and only the first has a byte order mark" {
@@ -41,25 +37,25 @@ test "a remark's lines end as the text's do, and only the first has a byte order
 }
 
 test "other comments, and lines of a literal, aren't wrapped" {
-  expect folded(each("#@ one two three", "'|# one two three|'")) fails :too_long(_)
+  expect folded(remarking, each("#@ one two three", "'|# one two three|'")) fails :too_long(_)
 }
 
 test "no break makes another kind of comment" {
   format = Format { ..remarking, comments: remarking.comments + [Comment { open: "# @" }] }
-  expect folded("# one two @three", format) == "# one|# two @three"
+  expect folded(format, "# one two @three") == "# one|# two @three"
 }
 
 test "a remark with a stray carriage return isn't wrapped" {
-  expect folded("# one two\r three") fails :too_long(_)
+  expect folded(remarking, "# one two\r three") fails :too_long(_)
 }
 
 test "a remark is wrapped after a mark, and between continued lines" {
-  expect folded(`a \|# one two three|b`) == `a \|# one two|# three|b`
+  expect folded(remarking, `a \|# one two three|b`) == `a \|# one two|# three|b`
 
   comments = [Comment { open: "!", is_remark: true }]
-  expect folded("'a&|! one two three|&b'", Format { ..resumed, comments })
+  expect folded(Format { ..resumed, comments }, "'a&|! one two three|&b'")
     == "'a&|! one two|! three|&b'"
-  expect folded("   a|! one two three|  +b", Format { ..columned, comments })
+  expect folded(Format { ..columned, comments }, "   a|! one two three|  +b")
     == "   a|! one two|! three|  +b"
 }
 
@@ -70,7 +66,7 @@ test "an ambiguous break is placed in the input, whatever was wrapped before it"
     comments: [Comment { open: "--", is_remark: true }],
   }
 
-  expect folded("-- a b|ab-cdef", clashing) fails :ambiguous(Position {
+  expect folded(clashing, "-- a b|ab-cdef") fails :ambiguous(Position {
     line: 2,
     column: 4,
     offset: 10,
@@ -78,7 +74,7 @@ test "an ambiguous break is placed in the input, whatever was wrapped before it"
 }
 
 test "a remark that a break has left on its own isn't taken for a change" {
-  expect folded("# one two three|aaaa # one two") == `# one two|# three|aaaa \|# one two`
+  expect folded(remarking, "# one two three|aaaa # one two") == `# one two|# three|aaaa \|# one two`
 }
 
 test "a remark doesn't move past another comment, and leaves an escaped blank behind" {
@@ -88,8 +84,8 @@ test "a remark doesn't move past another comment, and leaves an escaped blank be
     escapes: [:exact("^ ")],
   }
 
-  expect folded("[a] b # one two three", format) == "[a] b|# one two|# three"
-  expect folded("a^  # one two three", format) == "# one two|# three|a^ "
+  expect folded(format, "[a] b # one two three") == "[a] b|# one two|# three"
+  expect folded(format, "a^  # one two three") == "# one two|# three|a^ "
 }
 
 test "a remark stays if it alone keeps its line apart from the next" {
@@ -99,8 +95,8 @@ test "a remark stays if it alone keeps its line apart from the next" {
     (Format { ..columned, comments }, "  +b"),
     (Format { ..columned, comments, continues_past_comments: false }, "  +b"),
   )
-  expect folded("   a ! one two three|" + below, format) fails :too_long(_)
-  expect folded("   a ! one two three|b", format) == "! one two|! three|   a|b"
+  expect folded(format, "   a ! one two three|" + below) fails :too_long(_)
+  expect folded(format, "   a ! one two three|b") == "! one two|! three|   a|b"
 }
 
 test "a line's code ends before its remark, even if an escape goes on past the break" {
@@ -111,5 +107,5 @@ test "a line's code ends before its remark, even if an escape goes on past the b
     escapes: [:run(Run { lead: "^", chars: ascii_set(" ") })],
   }
 
-  expect folded("a^é one two three| b", format) == "é one two|é three|a^| b"
+  expect folded(format, "a^é one two three| b") == "é one two|é three|a^| b"
 }

@@ -4,7 +4,7 @@
 To search further than the gate does, pass a first seed and a count."""
 
 import os, random, re, shutil, sys
-from support.filter import fold, rejoin, run
+from support.filter import fold_reversibly, rejoin, run
 
 if not shutil.which("gcc"):
     with open(os.environ["SKIP_FILE"], "w") as reason:
@@ -36,7 +36,7 @@ for seed in range(first, first + count):
     breaks = [""] * 30 + ["\\\n", "\\\n\\\n", "\\ \t\n"]
     text = re.sub(r"\\\n|.", lambda found: rng.choice(breaks) + found[0], plain)
     limit = rng.randrange(7, 30)
-    folded = fold("c", limit, text)
+    folded = fold_reversibly("c", limit, text)
     expected = tokens(text)
     assert tokens(folded) == expected, (limit, text, folded)
     assert tokens(rejoin("c", limit, folded)) == expected, (limit, text)

@@ -4,7 +4,7 @@
 To search further than the gate does, pass a first seed and a count."""
 
 import ast, io, random, re, sys, tokenize, warnings
-from support.filter import rejoin, wrap
+from support.filter import fold, rejoin
 
 warnings.simplefilter("ignore")  # Drawn strings have escapes that Python frowns on.
 
@@ -102,7 +102,7 @@ def without_comments(text):
 
 
 def check(text, limit):
-    folded = wrap("python", limit, text)
+    folded = fold("python", limit, text)
     assert comments(folded) == comments(text), (limit, text, folded)
 
     # A short remark stays whole, but may move to a line of its own to spare a string.
@@ -127,7 +127,7 @@ def add_remarks(rng, text):
 
 
 def check_remarks(text, limit):
-    folded = wrap("python", limit, text)
+    folded = fold("python", limit, text)
     assert tree(folded) == tree(text), (limit, text, folded)
     said = [re.sub(r"^#:?|\s", "", comment) for comment in comments(text)]
     assert "".join(re.sub(r"^#:?|\s", "", each) for each in comments(folded)) == "".join(said)

@@ -2,19 +2,18 @@
 """Has other people's readers confirm that folding changes nothing: Python's, gcc's and email's."""
 
 import argparse, ast, email, email.policy, os, shutil, string, textwrap
-from support import filter
-from support.filter import rejoin, run
+from support.filter import fold_reversibly, rejoin, run
 
 
-def fold(name, limit, text):
-    folded = filter.fold(name, limit, text)
+def fold_overlong(name, limit, text):
+    folded = fold_reversibly(name, limit, text)
     assert folded != text
     return folded
 
 
 def check_python(text, limit):
     expected = ast.dump(ast.parse(text))
-    folded = fold("python", limit, text)
+    folded = fold_overlong("python", limit, text)
     assert ast.dump(ast.parse(folded)) == expected
     assert ast.dump(ast.parse(rejoin("python", limit, folded))) == expected
 
@@ -46,7 +45,8 @@ for module in [argparse, ast, string, textwrap]:
 
 header = 'To: "Last, First Middle" <first@example.org>, second@example.org (a long remark)\r\n'
 for limit in range(21, 60):
-    read = email.message_from_string(fold("mail", limit, header), policy=email.policy.default)
+    folded = fold_overlong("mail", limit, header)
+    read = email.message_from_string(folded, policy=email.policy.default)
     assert f"To: {read.values()[0]}" == "To: " + email.message_from_string(
         header, policy=email.policy.default
     ).values()[0]
@@ -62,7 +62,7 @@ if shutil.which("gcc"):
     preprocess = ["gcc", "-E", "-P", "-xc", "-"]
     expected = run(preprocess, c_sample).split()
     for limit in range(8, 50):
-        assert run(preprocess, fold("c", limit, c_sample)).split() == expected
+        assert run(preprocess, fold_overlong("c", limit, c_sample)).split() == expected
 else:
     with open(os.environ["SKIP_FILE"], "w") as reason:
         reason.write("There's no gcc, so C wasn't tried.")

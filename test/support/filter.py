@@ -17,14 +17,14 @@ def rejoin(name, limit, text):
     return run([program, "rejoin", name, str(limit)], text)
 
 
-def wrap(name, limit, text):
-    """Folds a text that needn't rejoin exactly, since its remarks may be wrapped."""
+def fold(name, limit, text):
     folded = run([program, "fold", name, str(limit)], text)
     assert all(len(line) <= limit for line in folded.encode().splitlines())
     return folded
 
 
-def fold(name, limit, text):
-    folded = wrap(name, limit, text)
+def fold_reversibly(name, limit, text):
+    """Folds a text, and expects the result to rejoin to what the text does."""
+    folded = fold(name, limit, text)
     assert rejoin(name, limit, folded) == rejoin(name, limit, text)
     return folded
