@@ -1,30 +1,6 @@
 import ./linefold { Position, fold, rejoin }
 import ./src/bars { folded, folded_reversibly, rejoined }
-
-test "C" {
-  expect folded_reversibly(c(20), "#define MAX(a, b) ((a) > (b) ? (a) : (b))")
-    == `#define MAX(a, b) \|((a) > (b) ? (a) : \|(b))`
-  expect folded_reversibly(c(10), `"abcde\x00041"`) == `"abcde\|\x00041"`
-  expect rejoin("// a\\\\\nb", c(80)).text == `// a\b`
-}
-
-test "a trigraph isn't broken" {
-  expect folded_reversibly(c(10), `"abcdef??!"`) == `"abcdef\|??!"`
-}
-
-test "a ' inside a number of C opens nothing, unlike one after a prefix" {
-  first = each("10000", "1'000", "0xa'b", "u8'a'", "+L'a'", "1' ' ")
-  expect folded_reversibly(c(28), "f({first}," + `"it's\x41\x41\x41\x41\x41\x41\x41\x41");`)
-    == "f({first}," + `"it's\x41\x41\x41\|\x41\x41\x41\x41\x41");`
-}
-
-test "a ' is inside a number even if a break follows it" {
-  expect folded(c(14), `1'\|0,"it's\x41\x41"`) == `1'\|0,\|"it's\x41\x41"`
-}
-
-test "a sign after a number's p is an operator unless a digit follows" {
-  expect folded_reversibly(c(10), "12p+abcdefgh") == `12p+\|abcdefgh`
-}
+import ./src/samples { news }
 
 test "Python's bytes have no escapes for Unicode" {
   expect folded_reversibly(python(16), `b"\N{aaaa bbbb cccc}"`) == `b"\N{aaaa bbb" \|    b"b cccc}"`
@@ -146,42 +122,6 @@ test "Python with a lone carriage return is rejoined to itself" {
   expect joined.position_of(3, 1) == Position { line: 3, column: 1, offset: 18 }
 }
 
-test "a lone carriage return is only text in another format" {
-  expect folded_reversibly(c(8), "a\rb, cccc, d") == "a\rb, \\|cccc, d"
-}
-
-test "rejoining doesn't leave a backslash to comment out the next line of C" {
-  expect folded_reversibly(c(10), `// a\\||b`) == `// a\\||b`
-}
-
-test "rejoining doesn't make a line of C end with a backslash and blanks" {
-  source = each(`// \_\ \||int b;|`, `// C:\\|  |int b;|`)
-  expect rejoined(c(79), source) == source
-}
-
-test "a line of C that ends with a backslash and blanks still does, and isn't joined" {
-  rest = `\  |  * 2|int y = PUMP_SPEED_LIMIT;|`
-  expect folded_reversibly(c(24), "#define PUMP_SPEED_LIMIT (alpha + beta + gamma)" + rest)
-    == `#define \|PUMP_SPEED_LIMIT (\|alpha + beta + gamma)\  |  * 2|`
-      + `int y = \|PUMP_SPEED_LIMIT;|`
-  expect folded_reversibly(c(24), `x = 1;\` + " ".repeat(30) + "|y;|") fails :too_long(Position {
-    line: 1,
-    ..,
-  })
-}
-
-test "a line of blanks isn't broken if they'd be joined to a backslash" {
-  lines = "|" + " ".repeat(30) + "|int b;|"
-  expect folded_reversibly(c(24), `// C:\\` + lines) fails :too_long(Position { line: 2, .. })
-  expect folded(c(24), `// C:\` + lines) succeeds
-}
-
-test "a C comment is known even if its opener is spread over three lines" {
-  comment = "/\\\n\\\n* a\n'*/ '\"' "
-  expect fold(comment + `"a\x00041"`, c(10)) == comment + "\\\n" + `"a\x00041"`
-  expect fold(comment + `"\x000000041"`, c(10)) fails :too_long(_)
-}
-
 test "free-form Fortran" {
   expect folded_reversibly(fortran_free(24), "call solve(a(1, 2), b(3, 4), 'it''s') ! ok")
     == "call solve(a(1, 2), &|    &b(3, 4), &|    &'it''s') ! ok"
@@ -295,8 +235,6 @@ test "a Hollerith constant is found in any branch of a conditional" {
   cards = "      F(|     &A,|#if X|     &B|#else|     &3HA B|#endif|     &)"
   expect rejoined(fortran_fixed(), cards) == cards
 }
-
-const news = "the north pump has stopped, so call Ann"
 
 test "a remark on its own line is wrapped, and stays so" {
   lines = "if x:|    # the north pump has|    # stopped, so call Ann|    y = 1|"
@@ -589,8 +527,6 @@ test "a line inside triple quotes is folded even if a break falls among its firs
 }
 
 test "C, fixed form and directives get no statement's indentation" {
-  expect folded_reversibly(c(30), "    warn(level, pump_name, reason);|")
-    == `    warn(level, pump_name, \|reason);|`
   expect folded_reversibly(fortran_fixed(30), "        call warn(level, pump, reason)|")
     == "        call warn(level, pump,|     & reason)|"
   expect folded_reversibly(fortran_free(40), "  !$omp parallel do private(i, j) shared(a, b)|")
@@ -673,24 +609,4 @@ test "rejoining takes out a statement's indentation only along with the whole in
   expect joined.position_of(2, 14) is some(at) and (at.line, at.column) == (3, 9)
 
   expect rejoined(fortran_free(), "  x = a&|      b + &|     c|") == "  x = a b +  c|"
-}
-
-test "iCalendar" {
-  line = "SUMMARY:{"é".repeat(40)}"
-  expect fold(line, icalendar()) == "SUMMARY:{"é".repeat(33)}\r\n {"é".repeat(7)}"
-}
-
-test "mail headers" {
-  expect folded_reversibly(mail_headers(30), `To: a@example.org, "B C" <b@example.org>`)
-    == "To: a@example.org,\r| \"B C\" <b@example.org>"
-  expect folded_reversibly(mail_headers(10), "To: someone@example.org") fails :too_long(_)
-}
-
-test "a mail header never gets a line of blanks" {
-  expect folded_reversibly(mail_headers(8), "To: abcd     | e") fails :too_long(_)
-  expect fold("To: abcd   \n e", mail_headers(8)) == "To:\n abcd   \n e"
-}
-
-test "some of a header's blanks stay behind if they don't fit on the next line" {
-  expect folded_reversibly(mail_headers(8), "To:   abcdefg") == "To:  \r| abcdefg"
 }

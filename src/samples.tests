@@ -1,8 +1,11 @@
-// Small formats that the tests share, with one for each way to continue a line.
+// What the tests share: a remark, and small formats with one for each way to continue a line.
 
 import ./declarations {
   Column, Comment, Escape, Format, Interpolation, Join, Literal, Run, Split, Trailing,
 }
+
+// The words of a remark that has to be wrapped.
+pub const news = "the north pump has stopped, so call Ann"
 
 // Like C, where a mark vanishes wherever it stands.
 pub const spliced = Format {
