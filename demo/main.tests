@@ -25,7 +25,7 @@ test "a line of Basic that has only a mark is continued" {
   expect linefold.rejoin(source, basic).text == "Call Warn(level,pump)\n"
 }
 
-test "so is one with a comment, if Basic continues past those" {
+test "a line with only a mark and a comment is continued, if Basic continues past comments" {
   comments = [Comment { open: "'", is_remark: true }]
   format = Format { ..basic, comments, continues_past_comments: true }
   source = "    Call Warn(level, _\n      _ ' which pump\n      pump)\n"
