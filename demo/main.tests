@@ -31,3 +31,12 @@ test "a line with only a mark and a comment is continued, if Basic continues pas
   source = "    Call Warn(level, _\n      _ ' which pump\n      pump)\n"
   expect linefold.rejoin(source, format).text == "' which pump\n    Call Warn(level,   pump)\n"
 }
+
+test "a string of Basic that's split by hand can be split again" {
+  format = Format { ..basic, limit: 24 }
+  source = "    s = \"north \" & _\n      \"pump has stopped now\"\n"
+  folded = linefold.fold(source, format)
+  expect folded == "    s = \"north \" & _\n      \"pump has \" & _\n      \"stopped now\"\n"
+  expect linefold.rejoin(each(source, folded), format).text
+    == "    s = \"north pump has stopped now\"\n"
+}

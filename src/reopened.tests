@@ -11,7 +11,7 @@ test "a literal that's closed and reopened around a break is merged" {
   expect rejoined(concatenating, `"a""" & _|"""b"`) == `"a""""b"`
 }
 
-test "it's merged across lines that have only a mark, or the joining text too" {
+test "a literal is merged across lines that have only a mark, or the joining text too" {
   expect rejoined(adjoining, each(`"a" \|\|  \|  "b"`, `"a"\|   \|  "b"`)) == `"ab"`
   expect rejoined(concatenating, `"a" _| & _| _|"b"`) == `"ab"`
   expect rejoined(adjoining, `"a" \|   \|  "b"`) == `"a"  "b"`
@@ -27,7 +27,7 @@ test "a break goes among a split literal's marks only if nothing else will do" {
   expect with_breaks(source, unbroken) fails :too_long(_)
 }
 
-test "other neighboring literals stay apart" {
+test "neighboring literals stay apart unless they're split just as declared" {
   expect rejoined(adjoining, `"a" "b" \|c`) == `"a" "b" c`
   expect rejoined(adjoining, `"a" \|f"b"`) == `"a" f"b"`
   expect rejoined(adjoining, `"a", \|"b"`) == `"a", "b"`

@@ -36,7 +36,7 @@ test "a remark's lines end as the text's do, and only the first has a byte order
   expect fold("# one two three", Format { ..remarking, ending: :cr_lf }) == "# one two\r\n# three"
 }
 
-test "other comments, and lines of a literal, aren't wrapped" {
+test "a comment that's no remark, or a line of a literal, isn't wrapped" {
   expect folded(remarking, each("#@ one two three", "'|# one two three|'")) fails :too_long(_)
 }
 

@@ -69,3 +69,8 @@ test "a C comment is known even if its opener is spread over three lines" {
   expect fold(comment + `"a\x00041"`, c(10)) == comment + "\\\n" + `"a\x00041"`
   expect fold(comment + `"\x000000041"`, c(10)) fails :too_long(_)
 }
+
+test "a backslash stays with the tab and the CR LF after it" {
+  expect folded_reversibly(c(16), "int x = alpha + beta\\\t\r|;\r|")
+    == "int x = alpha \\\r|+ beta\\\t\r|;\r|"
+}

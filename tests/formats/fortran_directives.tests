@@ -1,7 +1,7 @@
 // The directives of OpenMP and OpenACC.
 
 import ../../formats { fortran_fixed, fortran_free }
-import ../../linefold { Position, rejoin }
+import ../../linefold { Position, fold, rejoin }
 import ../../src/bars { folded, folded_reversibly, rejoined }
 import ../../src/samples { news }
 
@@ -107,4 +107,14 @@ test "a remark after a directive is like one after code" {
   expect folded(fortran_fixed(30), "C$OMP DO ! {news}|")
     == "! the north pump has stopped,|! so call Ann|C$OMP DO|"
   expect folded(fortran_free(24), "!$omp do !DIR$ {news}|") fails :too_long(_)
+}
+
+test "a byte of a rejoined directive leads to the card that folding put it on" {
+  source = "C$OMP PARALLEL DO PRIVATE(I) SHARED(A)\r\n"
+  cards = fold(source, fortran_fixed(30))
+  expect cards == "C$OMP PARALLEL DO PRIVATE(I)\r\nC$OMP& SHARED(A)\r\n"
+
+  joined = rejoin(cards, fortran_fixed(30))
+  expect joined.text == source
+  expect joined.position_of(1, 30) == Position { line: 2, column: 8, offset: 37 }
 }

@@ -81,3 +81,9 @@ test "a remark that stays after a break among its blanks isn't taken for a chang
   expect folded(fortran_fixed(16), "! one two three four|      x = a      ! abcdef|     &+ b|")
     == "! one two three|! four|      x = a     |     & ! abcdef|     &+ b|"
 }
+
+test "a remark that moves stays inside its branch" {
+  (above, below) = ("  x = a + &|#ifdef X|", "#endif|    c|")
+  expect folded(fortran_free(32), "{above}    b + &  ! only with the north pump|{below}")
+    == "{above}    ! only with the north pump|    b + &|{below}"
+}

@@ -1,7 +1,7 @@
 // Mail headers.
 
 import ../../formats { mail_headers }
-import ../../linefold { fold }
+import ../../linefold { Position, fold, rejoin }
 import ../../src/bars { folded_reversibly }
 
 test "a header is broken before a blank, or refused if it has none" {
@@ -17,4 +17,14 @@ test "a mail header never gets a line of blanks" {
 
 test "some of a header's blanks stay behind if they don't fit on the next line" {
   expect folded_reversibly(mail_headers(8), "To:   abcdefg") == "To:  \r| abcdefg"
+}
+
+test "a tab begins a header's next line, and rejoining leads back to it" {
+  source = "To: ann@example.org,\tbob@example.org"
+  lines = fold(source, mail_headers(30))
+  expect lines == "To: ann@example.org,\r\n\tbob@example.org"
+
+  joined = rejoin(lines, mail_headers(30))
+  expect joined.text == source
+  expect joined.position_at(20) == Position { line: 2, column: 1, offset: 22 }
 }

@@ -114,3 +114,8 @@ test "Python with a lone carriage return is rejoined to itself" {
   expect joined.text == source
   expect joined.position_of(3, 1) == Position { line: 3, column: 1, offset: 18 }
 }
+
+test "the column of a lone carriage return is in bytes" {
+  at = Position { line: 1, column: 10, offset: 9 }
+  expect fold("café = 1\rx = f(alpha, beta, gamma)\n", python(20)) fails e and e == :ambiguous(at)
+}

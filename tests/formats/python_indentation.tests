@@ -113,3 +113,13 @@ test "rejoining takes out a statement's indentation only along with the whole in
   expect joined.text == "if x:\n    y = f(a, b,   c, d)\n"
   expect joined.position_of(2, 14) is some(at) and (at.line, at.column) == (3, 9)
 }
+
+test "a statement's indentation begins after a byte order mark" {
+  expect folded_reversibly(python(30), "\u{feff}    y = g(alpha, beta, gamma, delta)\r|")
+    == "\u{feff}    y = g(alpha, beta, \\\r|        gamma, delta)\r|"
+}
+
+test "the tabs that begin a line inside triple quotes are its indentation" {
+  expect folded_reversibly(python(24), "s = \"\"\"|\t\tone two three four five\"\"\"|")
+    == "s = \"\"\"|\t\tone two three \"\"\" \\|\t\t    \"\"\"four five\"\"\"|"
+}
