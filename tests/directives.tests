@@ -1,10 +1,9 @@
 // Draws Fortran with preprocessor lines and OpenMP comments, in and around its statements.
 
 import random { Rng }
-import ../formats
-import ../linefold { Format, fold, rejoin }
-import ./drawing { check_meaning, one_of, some_of }
-import ./fortran { read_fixed_form, read_free_form }
+import ../linefold { Format, rejoin }
+import ./drawing { check_meaning, expect_too_long, one_of, some_of }
+import ./fortran { fortran_format, read_fortran }
 
 // Returns what a compiler's first pass leaves, if the macros that are defined are these letters.
 fn preprocessed(text: Str, macros: Str, has_openmp: Bool, is_fixed: Bool) -> Text {
@@ -58,9 +57,7 @@ type Program {
   open_cards: List<Size> = [],
 }
 
-fn Program.format(self) -> Format {
-  if @is_fixed { formats.fortran_fixed(@width) } else { formats.fortran_free(@width) }
-}
+fn Program.format(self) -> Format { fortran_format(@is_fixed, @width) }
 
 fn Program.pick(edit self, choices: Str) -> Text { one_of(edit @rng, choices) }
 
@@ -160,8 +157,7 @@ fn Program.builds_of(self, text: Str) -> List<Text>? {
   for macros in ["", "X", "Y", "XY"] {
     for has_openmp in [false, true] {
       code = preprocessed(text, macros, has_openmp, @is_fixed)
-      statements = if @is_fixed { read_fixed_form(code, @width) } else { read_free_form(code) }
-      builds.push((try statements).join(" "))
+      builds.push((try read_fortran(code, @is_fixed, @width)).join(" "))
     }
   }
 
@@ -203,12 +199,7 @@ test "an overlong preprocessor line is refused wherever it stands" (seed: u64) {
   for sign in ["@", " A"] {
     text = program.text.replace(sign, sign + long)
     if text.lines().find_where(line => line.contains(long)) is some(index) {
-      _ = fold(text, format) catch e {
-        expect e is :too_long(at) and at.line == index + 1
-        continue
-      }
-
-      panic("it was folded: {[text]}")
+      expect_too_long(text, format, index + 1)
     }
   }
 }

@@ -1,7 +1,7 @@
 // What the tests of drawn text share. None of it uses the package's lexer or reader.
 
 import random { Rng }
-import ../linefold { Format, fold, rejoin }
+import ../linefold { Comment, Format, fold, rejoin }
 
 // Returns one of the choices, which are separated by |.
 pub fn one_of(edit rng: Rng, choices: Str) -> Text {
@@ -42,4 +42,25 @@ pub fn check_meaning(source: Str, format: Format, meaning_of: fn(Str) -> List<Te
   for text in [folded, rejoin(folded, format).text] {
     expect (text, meaning_of(text)) == (text, expected)
   }
+}
+
+// Returns a format whose remarks are plain comments, which are never wrapped or moved.
+pub fn with_remarks_off(format: Format) -> Format {
+  Format { ..format, comments: format.comments.map(each => Comment { ..each, is_remark: false }) }
+}
+
+pub fn can_fold(source: Str, format: Format) -> Bool {
+  _ = fold(source, format) catch _ { return false }
+  true
+}
+
+// Lines count from 1. The source is compared too, so that a failure shows it.
+pub fn expect_too_long(source: Str, format: Format, line: Int) {
+  var refused: Int? = none
+  _ = fold(source, format) catch :too_long(at) {
+    refused = at.line
+    ""
+  }
+
+  expect (source, format.limit, refused) == (source, format.limit, line)
 }

@@ -2,8 +2,17 @@
 
 import random { Rng }
 import ../formats
-import ../linefold { fold }
+import ../linefold { Format, fold }
 import ./drawing { check_meaning, one_of, some_of, tokens_of }
+
+pub fn fortran_format(is_fixed: Bool, limit: Size) -> Format {
+  if is_fixed { formats.fortran_fixed(limit) } else { formats.fortran_free(limit) }
+}
+
+// Returns what a compiler makes of a text, or none if it's invalid. Only a card has a width.
+pub fn read_fortran(text: Str, is_fixed: Bool, width: Int) -> List<Text>? {
+  if is_fixed { read_fixed_form(text, width) } else { read_free_form(text) }
+}
 
 // Returns a line without its comment. `quote` is that of the string that's open, if one is.
 pub fn code_of(line: Str, edit quote: u8?) -> Text {
@@ -24,7 +33,7 @@ fn ends_in_string(statement: Str) -> Bool {
 fn is_commentary(text: Str) -> Bool { text.is_blank() or text.trim().starts_with("!") }
 
 // Fortran 2018, 6.3.2.4. It returns the tokens, with a ; after each statement.
-pub fn read_free_form(text: Str) -> List<Text>? {
+fn read_free_form(text: Str) -> List<Text>? {
   var tokens = List<Text>(), statement = "", quote: u8? = none, is_continued = false
   for line in text.lines() {
     if is_commentary(line) { continue }
@@ -52,7 +61,7 @@ pub fn read_free_form(text: Str) -> List<Text>? {
 
 // Fortran 2018, 6.3.3. It returns each statement with its label, and with no blanks outside
 // strings.
-pub fn read_fixed_form(text: Str, width: Int) -> List<Text>? {
+fn read_fixed_form(text: Str, width: Int) -> List<Text>? {
   var statements = List<Text>(), quote: u8? = none
   for line in text.lines() {
     card = line + " ".repeat(width - line.size)
@@ -162,7 +171,7 @@ test "fixed-form Fortran stays valid and keeps its statements" (seed: u64) {
 test "however an INCLUDE or # line is spelled, it's refused, unlike a statement" (seed: u64) {
   var rng = random.new(seed)
   is_fixed = rng.below(2) == 0
-  format = if is_fixed { formats.fortran_fixed(40) } else { formats.fortran_free(40) }
+  format = fortran_format(is_fixed, 40)
   margin = one_of(edit rng, "|\u{feff}|      x=1\n") + " ".repeat(6 + rng.below(3))
   keyword = one_of(edit rng, if is_fixed { "INCLUDE|in clude" } else { "include|Include" })
   gap = some_of(edit rng, " |\t", 4).join("")

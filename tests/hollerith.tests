@@ -3,7 +3,7 @@
 import random { Rng }
 import ../formats
 import ../linefold { fold, rejoin }
-import ./drawing { one_of, some_of }
+import ./drawing { expect_too_long, one_of, some_of }
 
 const lookalikes = "A, |C2H6, |K2h+|X_1H*|H, |12, |1E2H, |'24H', |\", 1h\"//"
 
@@ -55,10 +55,5 @@ test "only the statement with a Hollerith constant is refused or left as written
 
   overlong = "     &{", A".repeat(50)}\n"
   expect fold(with_constant + plain + overlong + with_constant, format) succeeds
-  _ = fold(with_constant + overlong, format) catch e {
-    expect e is :too_long(at) and at.line == with_constant.count("\n") + 1
-    return
-  }
-
-  panic("it was folded: {[with_constant]}")
+  expect_too_long(with_constant + overlong, format, with_constant.count("\n") + 1)
 }

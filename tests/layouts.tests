@@ -3,7 +3,7 @@
 import random
 import ../linefold { Format, Join, Position, fold, rejoin }
 import ./drafts { Draft, Place, Site }
-import ./drawing { one_of }
+import ./drawing { can_fold, one_of }
 
 // Returns the offsets at which a physical line can end, if no break is at a site worse than
 // `worst`.
@@ -97,11 +97,6 @@ fn with_other_join(format: Format) -> Format {
   other
 }
 
-fn can_fold(text: Str, format: Format) -> Bool {
-  _ = fold(text, format) catch _ { return false }
-  true
-}
-
 test "a line that's been folded can be folded again, at any limit that it could at first" (
   seed: u64,
 ) {
@@ -127,7 +122,7 @@ test "a line that's been folded can be folded again, at any limit that it could 
 }
 
 // A break before a dot is between tokens too.
-fn worst_split(site: Site?) -> Site? {
+fn dot_as_gap(site: Site?) -> Site? {
   if site == :dot { :gap } else { site }
 }
 
@@ -140,16 +135,16 @@ test "a remark stays just if its code is split no worse, and indented no less" (
       draft = drafts.draw(edit rng, dialect)
       remarked = Draft { ..draft, text: "{draft.text} {opener}{" ab".repeat(rng.below(8))}" }
       (alone, kept) = (fitted(draft, limit), fitted(remarked, limit))
-      needed = worst_split(needed_site(alone, limit)) else continue
+      needed = dot_as_gap(needed_site(alone, limit)) else continue
 
       loses_indentation = kept.places == draft.places and alone.places != draft.places
-      stays = worst_split(needed_site(kept, limit)) == needed and not loses_indentation
+      stays = dot_as_gap(needed_site(kept, limit)) == needed and not loses_indentation
       lines = fold(remarked.text, dialect.format).lines()
       code = lines.filter(line => not line.trim().starts_with(opener))
       expect (remarked.text, code.size == lines.size) == (remarked.text, stays)
 
       starts = starts_of(code.join("\n"), if stays { kept } else { alone })
-      expect worst_split(starts.max_by(place => Int(place.site))?.site) == needed
+      expect dot_as_gap(starts.max_by(place => Int(place.site))?.site) == needed
     }
   }
 }

@@ -2,8 +2,7 @@
 
 import random { Rng }
 import ../formats
-import ../linefold { fold }
-import ./drawing { check_meaning, one_of, some_of }
+import ./drawing { check_meaning, expect_too_long, one_of, some_of }
 
 // Section 2.2.3: a line ending before a blank is removed. Section 3.2.2 forbids a line of blanks.
 fn fields(text: Str) -> List<Text>? {
@@ -47,14 +46,9 @@ test "a header keeps its value, and is refused only at a line that can't fit" (s
 
     format = formats.mail_headers(6 + rng.below(20))
     if source.lines().find_where(line => not can_fit(line, format.limit)) is some(index) {
-      _ = fold(source, format) catch e {
-        expect e is :too_long(at) and at.line == index + 1
-        continue
-      }
-
-      panic("{[source]} can't fit in {format.limit} bytes")
+      expect_too_long(source, format, index + 1)
+    } else {
+      check_meaning(source, format, fields)
     }
-
-    check_meaning(source, format, fields)
   }
 }

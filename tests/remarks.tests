@@ -3,9 +3,9 @@
 
 import random { Rng }
 import ../formats
-import ../linefold { Comment, Format, fold }
-import ./drawing { one_of, some_of }
-import ./fortran { code_of, read_fixed_form, read_free_form }
+import ../linefold { Format, fold }
+import ./drawing { can_fold, one_of, some_of, with_remarks_off }
+import ./fortran { code_of, fortran_format, read_fortran }
 
 type Language = python | free_form | fixed_form
 
@@ -143,8 +143,7 @@ fn rearranged(rows: [Row], plain: Format, language: Language) -> Text {
 // Whether breaks in the code will do for this row. The other rows have no comments meanwhile.
 fn can_stay(rows: [Row], index: Int, plain: Format) -> Bool {
   lines = List.filled_by(rows.size, i => if i == index { rows[i].written() } else { rows[i].code })
-  _ = fold(lines.join("\n") + "\n", plain) catch _ { return false }
-  true
+  can_fold(lines.join("\n") + "\n", plain)
 }
 
 // Whether this row's remark makes its code be split worse, or go without its statement's
@@ -163,15 +162,18 @@ fn is_better_moved(rows: [Row], index: Int, plain: Format) -> Bool {
     and keeps_indentation(before, row.code, row.indentation, plain)
 }
 
-// These are all that the statements have which a break can split. There's no gap in `f(`.
-const long_tokens: List<Text> = ["a_name", "f(", "g("]
-const strings: List<Text> = ["'b c'", "  b'''", "&b'", "1b'"]
+// These are all that the statements have which a break can split, with the worst first. There's no
+// gap in `f(`.
+table Splittable | parts: [Str] {
+  token          | ["a_name", "f(", "g("]
+  string         | ["'b c'", "  b'''", "&b'", "1b'"]
+}
 
-// Returns which of those lists has the worst thing that folding splits in a line, if any has.
-fn worst_split(before: Str, line: Str, plain: Format) -> List<Text>? {
+// Returns the worst kind of thing that folding splits in a line, if it splits any.
+fn worst_split(before: Str, line: Str, plain: Format) -> Splittable? {
   (above, both) = (try outcome(before, plain), try outcome("{before}{line}\nz", plain))
-  [long_tokens, strings].first_where(kind => {
-    kind.any(part => both.count(part) - above.count(part) < line.count(part))
+  Splittable.all.first_where(kind => {
+    kind.parts.any(part => both.count(part) - above.count(part) < line.count(part))
   })
 }
 
@@ -181,15 +183,11 @@ fn keeps_indentation(before: Str, line: Str, indentation: Str, plain: Format) ->
 }
 
 fn format_for(language: Language, limit: Size) -> Format {
-  match language {
-    :python => formats.python(limit)
-    :free_form => formats.fortran_free(limit)
-    :fixed_form => formats.fortran_fixed(limit)
+  if language == :python {
+    formats.python(limit)
+  } else {
+    fortran_format(language == :fixed_form, limit)
   }
-}
-
-fn without_wrapping(format: Format) -> Format {
-  Format { ..format, comments: format.comments.map(each => Comment { ..each, is_remark: false }) }
 }
 
 fn outcome(source: Str, format: Format) -> Text? {
@@ -205,7 +203,7 @@ test "remarks are wrapped and moved as the model says" (seed: u64) {
     for _ in 0..4 {
       (rows, format) = (draw_rows(edit rng, language), format_for(language, 16 + rng.below(20)))
       source = rows.map(row => row.written() + "\n").join("")
-      plain = without_wrapping(format)
+      plain = with_remarks_off(format)
       expected = outcome(rearranged(rows, plain, language), plain)
       expect (source, outcome(source, format)) == (source, expected)
     }
@@ -240,16 +238,13 @@ fn said_by(comments: [Text]) -> Text {
 test "Fortran keeps its code, its tools' comments, and every character of its remarks" (seed: u64) {
   var rng = random.new(seed)
   language = each(Language.free_form, :fixed_form)
+  is_fixed = language == :fixed_form
   for _ in 0..4 {
     source = draw_rows(edit rng, language).map(row => row.written() + "\r\n").join("")
     limit = 16 + rng.below(20)
     folded = outcome(source, format_for(language, limit)) else continue
-    if language == :free_form {
-      expect read_free_form(source) is some(tokens) and read_free_form(folded) == tokens
-    } else {
-      expect read_fixed_form(source, limit) is some(cards)
-        and read_fixed_form(folded, limit) == cards
-    }
+    expect read_fortran(source, is_fixed, limit) is some(code)
+      and read_fortran(folded, is_fixed, limit) == code
 
     (before, after) = (comments_of(source, language), comments_of(folded, language))
     expect said_by(after) == said_by(before)

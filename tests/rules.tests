@@ -3,8 +3,9 @@
 
 import random
 import ../formats
-import ../linefold { Comment, Format, Position, fold, rejoin }
+import ../linefold { Format, Position, fold, rejoin }
 import ../src/samples
+import ./drawing { with_remarks_off }
 
 fn every_format(limit: Size) -> List<Format> {
   [
@@ -96,8 +97,7 @@ fn may_be_split(folded: Str, format: Format) -> Bool {
 // Wrapping is only for what would be refused without it, be split or lose its indentation. Nothing
 // says which scraps are remarks, so tests/remarks.tests looks closer at what's wrapped.
 fn check_rejoining(source: Str, folded: Str, format: Format) {
-  comments = format.comments.map(comment => Comment { ..comment, is_remark: false })
-  unwrapped = fold(source, Format { ..format, comments }) catch e {
+  unwrapped = fold(source, with_remarks_off(format)) catch e {
     expect e is :too_long(_) and content_of(folded, format) == content_of(source, format)
     return
   }

@@ -2,10 +2,9 @@
 // standard judges them.
 
 import random { Rng }
-import ../formats
 import ../linefold { Format, Trailing, fold, rejoin }
 import ./drawing { check_meaning, one_of, some_of, tokens_of }
-import ./fortran { code_of }
+import ./fortran { code_of, fortran_format }
 
 // OpenMP 5.2, 3.1.1 and 3.1.2. It returns the tokens of each directive that has this name.
 fn read_directives(text: Str, name: Str, format: Format) -> List<Text>? {
@@ -88,14 +87,10 @@ fn draw(edit rng: Rng, is_fixed: Bool) -> Drawn {
   drawn
 }
 
-fn format_for(is_fixed: Bool, limit: Size) -> Format {
-  if is_fixed { formats.fortran_fixed(limit) } else { formats.fortran_free(limit) }
-}
-
 test "folded and rejoined directives keep their tokens" (seed: u64) {
   var rng = random.new(seed)
   is_fixed = each(false, true)
-  (drawn, format) = (draw(edit rng, is_fixed), format_for(is_fixed, 22 + rng.below(20)))
+  (drawn, format) = (draw(edit rng, is_fixed), fortran_format(is_fixed, 22 + rng.below(20)))
   check_meaning(drawn.text, format, text => {
     (try read_directives(text, "omp", format)) + (try read_directives(text, "acc", format))
   }) catch e {
@@ -109,7 +104,7 @@ test "rejoining takes out just the breaks that have nothing in them" (seed: u64)
   is_fixed = each(false, true)
 
   // With so small a limit, no card has any padding to write out.
-  (drawn, format) = (draw(edit rng, is_fixed), format_for(is_fixed, 1))
+  (drawn, format) = (draw(edit rng, is_fixed), fortran_format(is_fixed, 1))
   joined = rejoin(drawn.text, format)
   expect joined.text == drawn.joined
   for offset, byte in joined.text.bytes {
@@ -128,7 +123,7 @@ test "a directive's breaks are the ones that code with marks of the same size wo
 
   // Free form's `!$omp&` is a byte longer than the `    &` of code, so that gets one more space.
   // The form feed leaves its statement with no indentation to add to that.
-  format = format_for(is_fixed, limit)
+  format = fortran_format(is_fixed, limit)
   wider = Trailing { mark: "&", resume: "&", indent: 5, splits_tokens: true }
   as_code = if is_fixed { format } else { Format { ..format, continuation: :trailing(wider) } }
   expect fold("!$omp {clauses}", format).replace("!$omp", "     ")
