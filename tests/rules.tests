@@ -7,19 +7,6 @@ import ../linefold { Format, Position, fold, rejoin }
 import ../src/samples
 import ./drawing { with_remarks_off }
 
-fn every_format(limit: Size) -> List<Format> {
-  [
-    formats.c(limit),
-    formats.python(limit),
-    formats.fortran_free(limit),
-    formats.fortran_fixed(limit),
-    formats.icalendar(limit),
-    formats.mail_headers(limit),
-    Format { ..samples.concatenating, limit },
-    Format { ..samples.separated, limit },
-  ]
-}
-
 // Pieces of every format's syntax, which make mostly invalid programs when they're mixed.
 const scraps: List<Text> = [
   "a|bc|1|e|C|é|😀| | | |  |\t|, |,|(|)|+|*|.|#|!|/|&| &",
@@ -30,33 +17,20 @@ const scraps: List<Text> = [
   "\n!$omp |\n!$omp&|&\n!$acc|\nC$omp+| ! a b| # a b",
 ].flat_map(row => row.split('|').map(scrap => "{scrap}"))
 
+// Returns texts of scraps, each with a limit.
+fn draw_texts(seed: u64) -> List<(Text, Size)> {
+  var rng = random.new(seed)
+  List.filled_by(5, _ => {
+    // With a few kinds of scrap at a time, rare neighbors come up often.
+    kinds = List.filled_by(3 + rng.below(8), _ => scraps[rng.below(scraps.size)])
+    source = List.filled_by(rng.below(30), _ => kinds[rng.below(kinds.size)]).join("")
+    (source, 6 + rng.below(16))
+  })
+}
+
 // `Str.lines` won't do here, since it drops a byte order mark.
 fn size_without_ending(line: Str) -> Int {
   (line.strip_suffix("\r\n") else line.trim_suffix("\n")).size
-}
-
-// Nothing says just where scraps may be broken, but some refusals are plainly needless.
-fn check_refusal(source: Str, format: Format, at: Position) {
-  rest = source[at.offset..].cut('\n').0
-  if format == formats.c(format.limit) {
-    // No other unit is long. tests/splices.tests looks closer at the blanks after a backslash.
-    expect rest.starts_with(`\x`)
-      or (rest.trim_end() is `\` | `\\` | "" and source[..at.offset + rest.size].has('\\'))
-  } else if format.continuation is :leading_space(:added) {
-    expect rest.first_bytes(format.limit).has('\r')
-  } else if source.find_in(ascii_set(`"'#!*Cc`)) is none
-      and not (format.pads_literals() and source.contains("5H")) {
-    // With no string, comment or Hollerith constant, there's a gap after each word that another
-    // follows. Marks take at most 6 bytes, and so does a label.
-    for gap in max(1, 7 - at.column)..=min(format.limit - 6, rest.size - 2) {
-      expect not (rest[gap - 1].is_letter() and rest[gap] == ' ' and rest[gap + 1].is_letter())
-    }
-  }
-
-  // What fits a narrower limit fits this one, unless strings have to end at the margin.
-  if not format.pads_literals() {
-    expect fold(source, Format { ..format, limit: format.limit - 1 }) fails :too_long(_)
-  }
 }
 
 // Returns the bytes of a rejoined text that wrapping can neither add nor drop, in any order.
@@ -74,25 +48,25 @@ fn content_of(text: Str, format: Format) -> List<u8> {
   content.filter(byte => not repeated.has(byte) and not (has_directive and byte == '&')).sorted()
 }
 
-// Whether a line that may have a remark may also have an indentation to keep.
-fn may_be_indented(source: Str, format: Format) -> Bool {
-  format.has_remarks()
-    and format.continuation is :trailing(_)
+// Whether some line has an indentation that its new lines would repeat.
+fn has_indentation(source: Str, format: Format) -> Bool {
+  format.continuation is :trailing(_)
     and source.lines().any(line => line.get(0) is some(' ' | '\t') and not line.is_blank())
 }
 
-// Whether a folded text that may have a remark may also have a break in a string or a token.
-fn may_be_split(folded: Str, format: Format) -> Bool {
-  if not format.has_remarks() { return false }
-
+// Whether some break has no blank beside it, as one that splits a token wouldn't.
+fn has_break_between_nonblanks(folded: Str, format: Format) -> Bool {
   joined = rejoin(folded, format)
   for at in 1..joined.text.size {
     is_break = joined.position_at(at)?.line != joined.position_at(at - 1)?.line
     if is_break and not joined.text.bytes[at - 1..=at].any(byte => byte.is_space()) { return true }
   }
 
-  folded.has('"') or folded.has('\'')
+  false
 }
+
+// Nothing says which scraps are strings, so any text with a quote may have one that's split.
+fn has_quote(text: Str) -> Bool { text.has('"') or text.has('\'') }
 
 // Wrapping is only for what would be refused without it, be split or lose its indentation. Nothing
 // says which scraps are remarks, so tests/remarks.tests looks closer at what's wrapped.
@@ -104,26 +78,23 @@ fn check_rejoining(source: Str, folded: Str, format: Format) {
 
   expect rejoin(unwrapped, format).text == rejoin(source, format).text
   if folded != unwrapped {
-    expect may_be_indented(source, format) or may_be_split(unwrapped, format)
+    expect format.has_remarks()
+    expect has_indentation(source, format)
+      or has_break_between_nonblanks(unwrapped, format)
+      or has_quote(unwrapped)
     expect content_of(folded, format) == content_of(source, format)
   }
 }
 
-fn check_rules(source: Str, format: Format) {
+// Checks what holds in every format. If the text is refused, this returns where. Nothing says just
+// where scraps may be broken, but each format's test knows some refusals to be plainly needless.
+fn check_rules(source: Str, format: Format) -> Position? {
   lines = source.split_inclusive('\n')
-  if format == formats.python(format.limit)
-      and lines.any(line => size_without_ending(line) > format.limit)
-      and source.replace("\r\n", "  ").find('\r') is some(offset) {
-    expect fold(source, format) fails :ambiguous(at) and at.offset == offset
-    return
-  }
-
   folded = fold(source, format) catch e {
     :too_long(at) =
       e else panic("{e}, at {format.limit} bytes with {format.continuation}: {[source]}")
     expect size_without_ending(lines[at.line - 1]) > format.limit
-    check_refusal(source, format, at)
-    return
+    return at
   }
 
   expect folded.split_inclusive('\n').all(line => size_without_ending(line) <= format.limit)
@@ -136,16 +107,88 @@ fn check_rules(source: Str, format: Format) {
     expect rest.has(line)
     rest.remove_range(0, (rest.find(line) else panic("it's there")) + 1)
   }
+
+  none
 }
 
-test "any text is folded by the rules, or refused at an overlong line" (seed: u64) {
-  var rng = random.new(seed)
-  for _ in 0..5 {
-    // With a few kinds of scrap at a time, rare neighbors come up often.
-    kinds = List.filled_by(3 + rng.below(8), _ => scraps[rng.below(scraps.size)])
-    source = List.filled_by(rng.below(30), _ => kinds[rng.below(kinds.size)]).join("")
-    for format in every_format(6 + rng.below(16)) { check_rules(source, format) }
+fn rest_of_line(source: Str, at: Position) -> Str { source[at.offset..].cut('\n').0 }
+
+// What fits a narrower limit would fit this one, unless strings have to end at the margin.
+fn expect_narrower_refusal(source: Str, format: Format) {
+  expect fold(source, Format { ..format, limit: format.limit - 1 }) fails :too_long(_)
+}
+
+// With no string or comment, there's a gap after each word that another follows. Marks take at most
+// 6 bytes, and so does a label.
+fn expect_no_gap_in_reach(source: Str, limit: Size, at: Position) {
+  if source.find_in(ascii_set(`"'#!*Cc`)) is not none { return }
+
+  rest = rest_of_line(source, at)
+  for gap in max(1, 7 - at.column)..=min(limit - 6, rest.size - 2) {
+    expect not (rest[gap - 1].is_letter() and rest[gap] == ' ' and rest[gap + 1].is_letter())
   }
+}
+
+fn check_format_with_gaps(source: Str, format: Format) {
+  at = check_rules(source, format) else return
+  expect_no_gap_in_reach(source, format.limit, at)
+  expect_narrower_refusal(source, format)
+}
+
+test "free form, mail and declared formats keep the rules, and miss no gap" (seed: u64) {
+  for (source, limit) in draw_texts(seed) {
+    for format in [
+      formats.fortran_free(limit),
+      formats.mail_headers(limit),
+      Format { ..samples.concatenating, limit },
+      Format { ..samples.separated, limit },
+    ] {
+      check_format_with_gaps(source, format)
+    }
+  }
+}
+
+test "Python keeps the rules and misses no gap, or is refused at its first lone CR" (seed: u64) {
+  for (source, limit) in draw_texts(seed) {
+    is_overlong = source.split_inclusive('\n').any(line => size_without_ending(line) > limit)
+    if is_overlong and source.replace("\r\n", "  ").find('\r') is some(offset) {
+      expect fold(source, formats.python(limit)) fails :ambiguous(at) and at.offset == offset
+    } else {
+      check_format_with_gaps(source, formats.python(limit))
+    }
+  }
+}
+
+test "fixed form keeps the rules, and misses no gap unless it has a Hollerith constant" (
+  seed: u64,
+) {
+  for (source, limit) in draw_texts(seed) {
+    at = check_rules(source, formats.fortran_fixed(limit)) else continue
+    if not source.contains("5H") { expect_no_gap_in_reach(source, limit, at) }
+  }
+}
+
+// No other unit is long. tests/splices.tests looks closer at the blanks after a backslash.
+test "C keeps the rules, and is refused only at a hexadecimal escape or a backslash's blanks" (
+  seed: u64,
+) {
+  for (source, limit) in draw_texts(seed) {
+    at = check_rules(source, formats.c(limit)) else continue
+    rest = rest_of_line(source, at)
+    expect rest.starts_with(`\x`)
+      or (rest.trim_end() is `\` | `\\` | "" and source[..at.offset + rest.size].has('\\'))
+    expect_narrower_refusal(source, formats.c(limit))
+  }
+}
+
+fn check_icalendar(source: Str, limit: Size) {
+  at = check_rules(source, formats.icalendar(limit)) else return
+  expect rest_of_line(source, at).first_bytes(limit).has('\r')
+  expect_narrower_refusal(source, formats.icalendar(limit))
+}
+
+test "iCalendar keeps the rules, and is refused only at a carriage return" (seed: u64) {
+  for (source, limit) in draw_texts(seed) { check_icalendar(source, limit) }
 }
 
 // Returns the offsets of `source` before which folding begins a new physical line.
@@ -214,13 +257,13 @@ test "nothing is split or refused when gaps will do" (tokens: List<Token>, spare
 }
 
 test "iCalendar takes any text that has no stray carriage return" (text: Text, spare: Spare) {
-  format = formats.icalendar(8 + spare)
-  if not text.replace("\r\n", "").has('\r') { expect fold(text, format) succeeds }
-  check_rules(text, format)
+  limit = 8 + spare
+  if not text.replace("\r\n", "").has('\r') { expect fold(text, formats.icalendar(limit)) succeeds }
+  check_icalendar(text, limit)
 }
 
 test "a byte order mark counts toward the first line" {
-  check_rules(each("\u{feff}", "\u{feff}abcd"), formats.icalendar(6))
+  check_icalendar(each("\u{feff}", "\u{feff}abcd"), 6)
   expect fold("\u{feff}abcd", formats.icalendar(6)) == "\u{feff}abc\r\n d"
 }
 
