@@ -169,16 +169,20 @@ test "fixed form keeps the rules, and misses no gap unless it has a Hollerith co
 }
 
 // No other unit is long. tests/splices.tests looks closer at the blanks after a backslash.
-test "C keeps the rules, and is refused only at a hexadecimal escape or a backslash's blanks" (
-  seed: u64,
-) {
-  for (source, limit) in draw_texts(seed) {
-    at = check_rules(source, formats.c(limit)) else continue
-    rest = rest_of_line(source, at)
-    expect rest.starts_with(`\x`)
-      or (rest.trim_end() is `\` | `\\` | "" and source[..at.offset + rest.size].has('\\'))
-    expect_narrower_refusal(source, formats.c(limit))
-  }
+fn check_c(source: Str, limit: Size) {
+  at = check_rules(source, formats.c(limit)) else return
+  rest = rest_of_line(source, at)
+  expect rest.starts_with(`\x`)
+    or (rest.trim_end() is `\` | `\\` | "" and source[..at.offset + rest.size].has('\\'))
+  expect_narrower_refusal(source, formats.c(limit))
+}
+
+test "C keeps the rules, and is refused only at a long escape or a backslash's blanks" (seed: u64) {
+  for (source, limit) in draw_texts(seed) { check_c(source, limit) }
+
+  // Scraps hardly ever make one of those.
+  check_c(`"\x41111111"`, 6)
+  check_c(`a\        `, 6)
 }
 
 fn check_icalendar(source: Str, limit: Size) {
