@@ -2,8 +2,8 @@
 
 import ./declarations { Format }
 import ./lexer {
-  Context, Cursor, Kind, Lexer, blanks, byte_order_mark, indentation, is_gap, is_lesser_gap,
-  is_spacing,
+  Context, Cursor, Kind, Lexer, blanks, blanks_and_form_feeds, byte_order_mark, is_gap,
+  is_lesser_gap, is_spacing,
 }
 import ./planner { Cost }
 import ./reader { LogicalLine, Piece }
@@ -77,7 +77,7 @@ fn reach_of(lexer: Lexer, logical: LogicalLine) -> Reach {
   var cursor = logical.start(), reach = Reach { first: text.size, last: 0 }
   while cursor.at < text.size {
     next = lexer.step(text, cursor)
-    if not is_spacing(cursor.context, next) and not indentation.has(text[cursor.at]) {
+    if not is_spacing(cursor.context, next) and not blanks_and_form_feeds.has(text[cursor.at]) {
       reach = Reach { first: min(reach.first, next.at), last: cursor.at }
     }
 

@@ -4,7 +4,7 @@
 import ./declarations { Comment, Escape, Format, Interpolation, Literal }
 
 pub const blanks = ascii_set(" \t")
-pub const indentation = ascii_set(" \t\u{c}")  // Python allows a form feed in it.
+pub const blanks_and_form_feeds = ascii_set(" \t\u{c}")  // Python may indent a line with these.
 pub const letters = ascii_set_where(byte => byte.is_letter())
 pub const byte_order_mark = "\u{feff}"
 
@@ -242,8 +242,9 @@ pub fn Lexer.is_line_comment(self, context: Context) -> Bool {
     and not @format.comments[index].is_continued
 }
 
-// Whether a comment, which may have blanks before it, is one that mustn't be moved.
-pub fn Lexer.is_directive(self, comment: Str) -> Bool {
+// Whether a comment, which may have blanks before it, mustn't be moved. That's so for any that
+// opens as a directive does, such as a line of `!$` code.
+pub fn Lexer.is_immovable_comment(self, comment: Str) -> Bool {
   start = comment.skip(0, blanks)
   start < comment.size
     and @step_to(comment, Cursor {}, start + 1).context is :comment(index)

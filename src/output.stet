@@ -12,7 +12,7 @@ pub data Seam {
   must_fill: Bool = false,
 
   // Whether a statement's indentation may go before the head.
-  is_indented: Bool = false,
+  takes_indentation: Bool = false,
 }
 
 pub type Output {

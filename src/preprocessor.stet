@@ -6,19 +6,19 @@ import ./lexer { Context, blanks, byte_order_mark, letters }
 import ./physical { Line }
 import ./reader { has_column_mark }
 
-// The kinds of preprocessor line. The first four are `#if` and its like, `#elif`, `#else` and
+// What a preprocessor line does. The first four are `#if` and its like, `#elif`, `#else` and
 // `#endif`.
-pub type Directive = first_branch | next_branch | last_branch | end_of_branches | other
+pub type Command = first_branch | next_branch | last_branch | end_of_branches | other
 
-// Returns the kind of each line, which is none if it isn't the preprocessor's.
-pub fn directives(source: Str, lines: [Line], format: Format) -> List<Directive?> {
-  var found: List<Directive?> = List.filled(lines.size, none), is_added = false
+// Returns the command of each line, which is none if it isn't the preprocessor's.
+pub fn commands(source: Str, lines: [Line], format: Format) -> List<Command?> {
+  var found: List<Command?> = List.filled(lines.size, none), is_added = false
   if not format.has_preprocessor { return found }
 
   for index, line in lines {
     text = source[line.start..line.end]
-    if not is_added and not begins_directive(text, format) { continue }
-    found[index] = if is_added { :other } else { kind_of(text) }
+    if not is_added and not begins_command(text, format) { continue }
+    found[index] = if is_added { :other } else { command_on(text) }
 
     // gcc goes on to the next line even if blanks follow the backslash.
     is_added = text.trim_end_chars(blanks).ends_with(`\`)
@@ -27,13 +27,13 @@ pub fn directives(source: Str, lines: [Line], format: Format) -> List<Directive?
   found
 }
 
-fn begins_directive(line: Str, format: Format) -> Bool {
+fn begins_command(line: Str, format: Format) -> Bool {
   line.trim_prefix(byte_order_mark).trim_start_chars(blanks).starts_with("#")
     and not (format.continuation is :column(column) and has_column_mark(line, column))
 }
 
-fn kind_of(line: Str) -> Directive {
-  rest = (line.cut('#').1 else panic("a directive has one")).trim_start_chars(blanks)
+fn command_on(line: Str) -> Command {
+  rest = (line.cut('#').1 else panic("a command has one")).trim_start_chars(blanks)
   match rest[..rest.skip(0, letters)] {
     "if" | "ifdef" | "ifndef" => :first_branch
     "elif" | "elifdef" | "elifndef" => :next_branch
@@ -47,10 +47,10 @@ fn kind_of(line: Str) -> Directive {
 pub type Link = certain | possible | impossible
 
 // Returns the link between two lines of code that have these lines between them.
-pub fn link_across(between: [Directive?]) -> Link {
+pub fn link_across(between: [Command?]) -> Link {
   var link = Link.certain, depth: Size = 0
-  for directive in between {
-    match directive else continue {
+  for command in between {
+    match command else continue {
       :first_branch => depth += 1
       :next_branch | :last_branch => if depth == 0 { link = :impossible }
       :end_of_branches => if depth == 0 { link = :possible } else { depth -= 1 }
@@ -71,16 +71,16 @@ data Conditional { start: Context?, ends: List<Context?> = [], has_else: Bool = 
 pub fn Conditionals.new() -> Conditionals { Conditionals { open: [] } }
 
 // Returns the context after these lines, given the one in which the code above them ends.
-pub fn Conditionals.follow(edit self, between: [Directive?], before: Context?) -> Context? {
+pub fn Conditionals.follow(edit self, between: [Command?], before: Context?) -> Context? {
   var context = before
   for line in between {
-    directive = line else continue
-    match directive {
+    command = line else continue
+    match command {
       :first_branch => @open.push(Conditional { start: context })
       :next_branch | :last_branch => {
         var conditional = @pop_innermost()
         conditional.ends.push(context)
-        conditional.has_else = directive == :last_branch
+        conditional.has_else = command == :last_branch
         context = conditional.start
         @open.push(conditional)
       }

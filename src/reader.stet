@@ -1,13 +1,13 @@
 // Reads physical lines as logical ones, by taking out the continuation marks.
 
-part sentinels
+part directives
 
 import ./declarations { Column, Trailing }
 import ./lexer {
-  Context, Cursor, Lexer, blanks, byte_order_mark, indentation, is_gap, is_lesser_gap,
+  Context, Cursor, Lexer, blanks, blanks_and_form_feeds, byte_order_mark, is_gap, is_lesser_gap,
 }
 import ./physical { Line }
-import ./preprocessor { Conditionals, Directive }
+import ./preprocessor { Command, Conditionals }
 import ./reopened
 
 // What one physical line gives to a logical line: the bytes from..to of the source, which are at
@@ -104,7 +104,9 @@ pub type Reader {
   source: Str,
   lines: [Line],
   lexer: read Lexer,
-  directives: List<Directive?>,
+
+  // What each line tells the preprocessor, if it's one of its lines.
+  commands: List<Command?>,
   conditionals: Conditionals = Conditionals(),
   next_line: Size = 0,
   context: Context = :code,
@@ -130,7 +132,7 @@ data Resumption {
 }
 
 pub fn Reader.new(source: Str, lines: [Line], lexer: Lexer) -> Reader {
-  Reader { source, lines, lexer, directives: preprocessor.directives(source, lines, lexer.format) }
+  Reader { source, lines, lexer, commands: preprocessor.commands(source, lines, lexer.format) }
 }
 
 pub Reader is Iterator {
@@ -182,7 +184,7 @@ pub Reader is Iterator {
 
       @append(edit logical, edit scan, following, resumption)
       if blanks_end is some(end) { blanks_end = @extend_indentation(edit logical, end) }
-      if logical.asides[earlier_asides..].any(aside => @is_directive(aside)) {
+      if logical.asides[earlier_asides..].any(aside => @must_stay(aside)) {
         logical.asides.truncate(earlier_asides)
         logical.pieces[logical.pieces.size - 1].keeps_break = true
       }
@@ -345,7 +347,8 @@ fn Reader.divider(self, logical: LogicalLine, scan: Scan, rest: [u8], trailing: 
 
   if scan.cursor.context == :code {
     // The next line's blanks would become part of the indentation.
-    is_indentation = logical.pieces.size == 1 and text.skip(0, indentation) >= scan.cursor.at
+    is_indentation =
+      logical.pieces.size == 1 and text.skip(0, blanks_and_form_feeds) >= scan.cursor.at
     return if is_indentation { none } else { "" }
   }
 
@@ -390,10 +393,10 @@ fn Reader.past_asides(edit self, index: Size, context: Context) -> Size {
   following
 }
 
-fn Reader.is_preprocessor_line(self, index: Size) -> Bool { @directives[index] is not none }
+fn Reader.is_preprocessor_line(self, index: Size) -> Bool { @commands[index] is not none }
 
 fn Reader.has_preprocessor_line(self, from: Size, to: Size) -> Bool {
-  from < to and @directives[from..to].any(directive => directive is not none)
+  from < to and @commands[from..to].any(command => command is not none)
 }
 
 // Whether a line has nothing but blanks and a comment.
@@ -412,9 +415,10 @@ fn Reader.is_comment_line(self, index: Size) -> Bool {
   true
 }
 
-fn Reader.is_directive(self, aside: Aside) -> Bool {
+// Whether an aside may mean something where it stands, so that its break has to stay too.
+fn Reader.must_stay(self, aside: Aside) -> Bool {
   @is_preprocessor_line(aside.line)
-    or @lexer.is_directive(@source[aside.from..@lines[aside.line].end])
+    or @lexer.is_immovable_comment(@source[aside.from..@lines[aside.line].end])
 }
 
 // Returns where the logical line ends, leaving out a last comment that it may be continued past.
@@ -528,7 +532,7 @@ fn Reader.follow_branches(
   // Only a trailing mark's absence shows that a line isn't continued beyond the other branches.
   has_ended = resumed is none and @lexer.format.continuation is :trailing(_)
   before = if has_ended { @lexer.after_line_end(ended_in) } else { ended_in }
-  between = @directives[logical.last_piece().line + 1..index]
+  between = @commands[logical.last_piece().line + 1..index]
   link = preprocessor.link_across(between)
   after = @conditionals.follow(between, if scan.is_in_doubt { none } else { before })
 

@@ -1,7 +1,7 @@
 // Finds the remarks of a text, which are the comments that its format lets folding wrap.
 
 import ./declarations { Format }
-import ./lexer { Cursor, Lexer, blanks, byte_order_mark, indentation }
+import ./lexer { Cursor, Lexer, blanks, blanks_and_form_feeds, byte_order_mark }
 import ./physical { Line }
 import ./preprocessor
 import ./reader { LogicalLine, Piece, Reader, has_column_mark }
@@ -50,8 +50,8 @@ type Search {
 // Returns the remarks in order.
 pub fn find(source: Str, lines: [Line], lexer: Lexer) -> List<Remark> {
   var search = Search { source, lines, lexer }
-  directives = preprocessor.directives(source, lines, lexer.format)
-  for logical in Reader(source, lines, lexer) { search.add_all(logical, directives) }
+  commands = preprocessor.commands(source, lines, lexer.format)
+  for logical in Reader(source, lines, lexer) { search.add_all(logical, commands) }
   for edit remark in search.found {
     remark.is_in_heading = remark.line < search.heading_size
     if remark.is_in_heading { remark.is_pinned = true }
@@ -60,15 +60,15 @@ pub fn find(source: Str, lines: [Line], lexer: Lexer) -> List<Remark> {
   search.found
 }
 
-fn Search.add_all(edit self, logical: LogicalLine, directives: [preprocessor.Directive?]) {
+fn Search.add_all(edit self, logical: LogicalLine, commands: [preprocessor.Command?]) {
   var cursor = logical.start(), unseen = logical.pieces[0].line
   for number, piece in logical.pieces {
     // The lines in a break are blank, comments or the preprocessor's.
     for index in unseen..piece.line {
-      if directives[index] is not none { continue }
+      if commands[index] is not none { continue }
 
       margin = @past_byte_order_mark(index)
-      start = @source[..@lines[index].end].skip(margin, indentation)
+      start = @source[..@lines[index].end].skip(margin, blanks_and_form_feeds)
       @add(index, Site { margin, code_end: margin, start, may_stand_above: true })
     }
 
@@ -112,7 +112,7 @@ fn Search.site_on(self, logical: LogicalLine, number: Size, edit cursor: Cursor)
   start = try comment
   margin = if number == 0 { @past_byte_order_mark(piece.line) } else { @lines[piece.line].start }
   before = @source[margin..start]
-  code_end = if before.trim_start_chars(indentation).is_empty() {
+  code_end = if before.trim_start_chars(blanks_and_form_feeds).is_empty() {
     margin
   } else {
     max(code_end, margin + before.trim_end_chars(blanks).size)  // It takes in any marks.
@@ -180,7 +180,7 @@ fn Search.would_run_on(self, index: Size, code_end: Size, next: Piece?) -> Bool 
 // Whether a line looks like a remark on its own, which it isn't if it's inside a literal.
 pub fn may_be_alone(line: Str, lexer: Lexer) -> Bool {
   text = line.trim_prefix(byte_order_mark)
-  lexer.past_remark_opener(text, text.skip(0, indentation)) is not none
+  lexer.past_remark_opener(text, text.skip(0, blanks_and_form_feeds)) is not none
 }
 
 // A text without its remarks. Each of `cuts` has an offset in it, and how many of the source's

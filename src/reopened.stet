@@ -113,16 +113,18 @@ pub fn merge(lexer: Lexer, edit logical: LogicalLine) {
   if logical.pieces.size == 1 { return }
 
   literals = extents(lexer, logical)
-  var seams = List<(Size, Size)>(), ahead = List<u8>()
+  var removed = List<(Size, Size)>(), ahead = List<u8>()
 
   // This goes backward, so that `ahead` is how `right` begins with later literals merged in.
   for i in reverse 1..literals.size {
     (left, right) = (literals[i - 1], literals[i])
     (first, last) = (piece_at(logical, left.close), piece_at(logical, right.start))
-    if not is_seam(lexer, logical.text, logical.pieces[first..=last], left, right) { continue }
+    if not splits_literal(lexer, logical.text, logical.pieces[first..=last], left, right) {
+      continue
+    }
 
     text = logical.text.bytes
-    is_merged = seams.last() is some((from, _)) and from == right.close
+    is_merged = removed.last() is some((from, _)) and from == right.close
     beyond = if is_merged { ahead[..] } else { text[right.close..right.end] }
     ahead = concat([text[right.content..right.close], beyond])
     ahead.truncate(lexer.longest_delimiter)
@@ -142,10 +144,10 @@ pub fn merge(lexer: Lexer, edit logical: LogicalLine) {
       piece.at = right.content
     }
 
-    seams.push((left.close, right.content))
+    removed.push((left.close, right.content))
   }
 
-  remove_all(edit logical, seams.reversed())
+  remove_all(edit logical, removed.reversed())
 }
 
 fn piece_at(logical: LogicalLine, at: Size) -> Size {
@@ -154,7 +156,7 @@ fn piece_at(logical: LogicalLine, at: Size) -> Size {
 
 // Whether the breaks between these pieces split one literal into `left` and `right`. The pieces in
 // the middle may have only the joining text, or nothing.
-fn is_seam(lexer: Lexer, text: Str, pieces: [Piece], left: Extent, right: Extent) -> Bool {
+fn splits_literal(lexer: Lexer, text: Str, pieces: [Piece], left: Extent, right: Extent) -> Bool {
   [first, .., last] = pieces else return false
   earlier = pieces[..pieces.size - 1]
   last.at == right.start

@@ -1,6 +1,6 @@
 // Wraps a remark between its words.
 
-import ./lexer { Lexer, blanks, indentation }
+import ./lexer { Lexer, blanks, blanks_and_form_feeds }
 import ./physical { Line }
 import ./remarks { Remark }
 import ./tool_comments
@@ -35,9 +35,9 @@ pub fn wrap(source: Str, line: Line, remark: Remark, lexer: Lexer, limit: Size) 
 
   // Unless marks trail, an indent could make a continuation line of a remark that has moved.
   site = remark.site
-  is_indented = site.is_alone() or lexer.format.continuation is :trailing(_)
+  repeats_blanks = site.is_alone() or lexer.format.continuation is :trailing(_)
   before = source[site.margin..site.start]
-  indent = if is_indented { before[..before.skip(0, indentation)] } else { "" }
+  indent = if repeats_blanks { before[..before.skip(0, blanks_and_form_feeds)] } else { "" }
   opener = source[site.start..remark.content]
 
   // A byte order mark goes to whichever line comes first.

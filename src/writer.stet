@@ -63,7 +63,7 @@ fn seams_of(format: Format) -> List<Seam> {
     :trailing(marks) => Seam {
       tail: marks.mark,
       head: " ".repeat(marks.indent) + marks.resume,
-      is_indented: true,
+      takes_indentation: true,
     }
     :leading_space(:added) => Seam { head: " " }
     :leading_space(:kept) => Seam {}
@@ -266,15 +266,20 @@ fn Writer.offer_breaks(
   // A line that has its statement's indentation already may need a break just after that, so that
   // its first token can go without.
   margin = source[start..piece.from - piece.opening]
-  is_indented = @lexer.format.continuation is :trailing(trailing)
+  has_blank_margin = @lexer.format.continuation is :trailing(trailing)
     and not trailing.splits_tokens
     and margin.size > trailing.indent
     and margin.is_blank()
-  if is_indented and piece.opening > 0 and not finder.is_unbroken {
+  if has_blank_margin and piece.opening > 0 and not finder.is_unbroken {
     offer_last_resort(edit planners, output, piece.from - piece.opening, seams, indentation)
   }
 
-  from = if is_indented and piece.opening == 0 and piece.at > 0 { piece.at - 1 } else { piece.at }
+  from = if has_blank_margin and piece.opening == 0 and piece.at > 0 {
+    piece.at - 1
+  } else {
+    piece.at
+  }
+
   var blanks_end: Size = 0
   while finder.next_between(from, piece.end()) is some(candidate) {
     decreases piece.end() - finder.cursor.at
@@ -327,7 +332,7 @@ inline fn offer(
 
   marks = seams[seam]
   (tail, head) = (marks.tail.size, marks.head.size)
-  indented_head = if marks.is_indented { indentation.size + head } else { head }
+  indented_head = if marks.takes_indentation { indentation.size + head } else { head }
 
   // After only the format's indent, as many blanks as the statement's indentation could pass for
   // it, and rejoining would take them out. So such a line has room for fewer, or is indented.

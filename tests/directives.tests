@@ -1,205 +1,131 @@
-// Draws Fortran with preprocessor lines and OpenMP comments, in and around its statements.
+// Draws OpenMP and OpenACC directives that are continued by hand. A reader written from OpenMP's
+// standard judges them.
 
 import random { Rng }
-import ../linefold { Format, rejoin }
-import ./drawing { check_meaning, expect_too_long, one_of, some_of }
-import ./fortran { fortran_format, read_fortran }
+import ../linefold { Format, Trailing, fold, rejoin }
+import ./drawing { check_meaning, one_of, some_of, tokens_of }
+import ./fortran { code_of, fortran_format }
 
-// Returns what a compiler's first pass leaves, if the macros that are defined are these letters.
-fn preprocessed(text: Str, macros: Str, has_openmp: Bool, is_fixed: Bool) -> Text {
-  // `branches` has the conditions so far of each conditional that's open.
-  var left = "", branches = List<List<Bool>>(), is_added = false
+// OpenMP 5.2, 3.1.1 and 3.1.2. It returns the tokens of each directive that has this name.
+fn read_directives(text: Str, name: Str, format: Format) -> List<Text>? {
+  var directives = List<Text>(), quote: u8? = none, is_continued = false
   for line in text.lines() {
-    start = line.trim()
-    is_directive = start.starts_with("#") and not (is_fixed and line.find('#') == 5)
-    if is_directive and not is_added {
-      match start[1..].words().list() {
-        ["ifdef" | "if", name] => branches.push([macros.contains(name)])
-        ["elif", name] => branches[branches.size - 1].push(macros.contains(name))
-        ["else"] => branches[branches.size - 1].push(true)
-        ["endif"] => _ = branches.pop()
-        else => {}
+    start = if format.pads_literals() { line } else { line.trim_start() }
+    if not start.lower_ascii()[min(1, start.size)..].starts_with("${name}") { continue }
+
+    var code = ""
+    if format.pads_literals() {
+      card = line + " ".repeat(format.limit - line.size)
+      if card[5] is ' ' | '0' { directives.push("") }
+      code = code_of(card[6..], edit quote)
+      if quote is none { code = code.trim_end() }
+    } else {
+      rest = start[5..]
+      if not is_continued { directives.push("") }
+      resumed = if is_continued { rest.trim_start().strip_prefix("&") else rest } else { rest }
+      marked = code_of(resumed, edit quote)
+      is_continued = marked.trim_end().ends_with("&")
+      code = marked.trim_end().trim_suffix("&")
+    }
+
+    directives[directives.size - 1].add(code)
+  }
+
+  if is_continued or quote is not none { return none }
+
+  // Blanks count for nothing in fixed form.
+  directives.map(code => tokens_of(code).join(if format.pads_literals() { "" } else { " " }))
+}
+
+// `joined` is what `text` has to rejoin to.
+data Drawn { text: Text = "", joined: Text = "" }
+
+fn Drawn.add(edit self, text: Str) {
+  @text.add(text)
+  @joined.add(text)
+}
+
+fn draw_sentinel(edit rng: Rng, name: Str, is_fixed: Bool) -> Text {
+  one_of(edit rng, if is_fixed { "!$|C$|c$|*$" } else { "!$|  !$|\t!$" })
+    + (if rng.below(2) == 0 { name.upper_ascii() } else { name })
+}
+
+fn Drawn.add_break(edit self, edit rng: Rng, name: Str, is_fixed: Bool, is_in_string: Bool) {
+  mark = if is_fixed { "" } else { one_of(edit rng, "&|&  ") }
+  comment = if is_in_string { "" } else { one_of(edit rng, "||||!'&") }
+  between = one_of(edit rng, "\n|\n|\n|\r\n|\n\n|\n! it's &\n|\n#undef A\n")
+  marks = if is_fixed { "&|+|!|'" } else if is_in_string { "&| &" } else { "&|  &|" }
+  written =
+    mark + comment + between + draw_sentinel(edit rng, name, is_fixed) + one_of(edit rng, marks)
+  if is_in_string and between.has('#') { return }
+
+  @text.add(written)
+  if is_in_string or not comment.is_empty() or between.count("\n") > 1 { @joined.add(written) }
+}
+
+fn draw(edit rng: Rng, is_fixed: Bool) -> Drawn {
+  var drawn = Drawn {}
+  for _ in 0..3 {
+    name = one_of(edit rng, "omp|acc")
+    drawn.add(draw_sentinel(edit rng, name, is_fixed) + " do ")
+    for part in some_of(edit rng, "a |nowait |private(|i, |j) |+:k |2H |'|'", 14) {
+      drawn.add(part)
+      if part == "'" {
+        if rng.below(3) == 0 { drawn.add_break(edit rng, name, is_fixed, true) }
+        drawn.add("a !', ")
+      }
+
+      if rng.below(5) == 0 {
+        drawn.add_break(edit rng, name, is_fixed, false)
+        drawn.add(one_of(edit rng, "b |  b "))
       }
     }
 
-    if is_directive or is_added {
-      is_added = start.ends_with(`\`)
-    } else if branches.all(conditions => conditions.find(true) == conditions.size - 1) {
-      code = if is_fixed { line } else { line.trim_start() }
-      is_enabled = has_openmp and code.first_bytes(2) is "!$" | "C$" | "c$" | "*$"
-      left.add(if is_enabled { "  {code[2..]}\n" } else { "{line}\n" })
-    }
+    drawn.add(one_of(edit rng, "z\n|z ! &\n|z\n      x = 1\n"))
   }
 
-  left
+  drawn
 }
 
-// What a line begins or ends in.
-type Spot = between_statements | code | string
-
-type Program {
-  is_fixed: Bool,
-  width: Size,
-  rng: Rng,
-  text: Text = "",
-
-  // Where the last code ended, and whether there has been a directive since.
-  code_end: Size = 0,
-  spot: Spot = :between_statements,
-  has_directive: Bool = false,
-
-  // What rejoining has to leave: these breaks, and this many lines of code.
-  kept_breaks: List<Text> = [],
-  joined_lines: Size = 0,
-
-  // The numbers of the cards that end in a string. It has to stay at the margin, so some have no
-  // layout.
-  open_cards: List<Size> = [],
-}
-
-fn Program.format(self) -> Format { fortran_format(@is_fixed, @width) }
-
-fn Program.pick(edit self, choices: Str) -> Text { one_of(edit @rng, choices) }
-
-fn Program.draw_margin(edit self, from: Spot) -> Text {
-  @pick(match (@is_fixed, from) {
-    (_, :between_statements) => "      "
-    (true, _) => "     &|     #|     !|     '"
-    (false, :code) => "  |  &|      "
-    (false, :string) => "&|  &"
-  })
-}
-
-fn Program.draw_code(edit self, from: Spot, to: Spot) -> Text {
-  content = "s" + some_of(edit @rng, `a|bc| |!|!$|#|&s|"`, 20).join("")
-  if from == :string and to == :string and @rng.below(2) == 0 { return content }
-
-  start = match from {
-    :between_statements => "x = "
-    :code => ""
-    :string => content + "', "
-  }
-
-  terms = some_of(edit @rng, "a, |a_long_name, |15 + |'a!b', ", 6).join("")
-  start + terms + (if to == :string { "'" + content } else { "z," })
-}
-
-fn Program.add_code(edit self, from: Spot, to: Spot) {
-  margin = @draw_margin(from)
-  @text.add(margin)
-
-  // After a branch that ended the statement, there's a break only if this line has a mark.
-  is_break = from != :between_statements and (@spot != :between_statements or not margin.is_blank())
-  if @has_directive and is_break { @kept_breaks.push(@text[@code_end..]) }
-  if @has_directive or from == :between_statements { @joined_lines += 1 }
-
-  @text.add(@draw_code(from, to))
-  (@code_end, @spot) = (@text.size, to)
-  if @is_fixed and to == :string { @open_cards.push(@text.count("\n") + 1) }
-  if not @is_fixed and to != :between_statements { @text.add(@pick("&|& ")) }
-
-  comment = if to == :string { "" } else { @pick("||||! $'|!$ c") }
-  @has_directive = comment.starts_with("!$")
-  @text.add(comment + @pick("\n|\n|\r\n|\n\n|\n ! it's &\n"))
-}
-
-// Each line that a backslash adds has an @, so that it can be told from code.
-const definitions =
-  "#undef A|  # error it's &|#define A \\\n     &@ &|#define A \\ \n! @\\\n @ '|#define A \\\n"
-
-fn Program.add_directive(edit self, line: Str) {
-  @text.add(line + @pick("\n|\r\n"))
-  @has_directive = true
-}
-
-fn Program.add_openmp(edit self, spot: Spot) {
-  sentinel = @pick(if @is_fixed { "!$|C$|c$|*$" } else { "!$|  !$" })
-  code = if spot == :between_statements { " y = 1" } else if @is_fixed { "&n," } else { "&n,&" }
-  @add_directive("{sentinel}   {code}")
-}
-
-fn Program.add_lines(edit self, from: Spot, to: Spot, depth: Size) {
-  if depth == 0 or @rng.below(5) == 0 {
-    if @rng.below(6) == 0 { @add_directive(@pick(definitions)) }
-    if @rng.below(6) == 0 { @add_openmp(from) }
-    @add_code(from, to)
-  } else if @rng.below(3) == 0 {
-    @add_directive(@pick("#ifdef |#if |# if ") + @pick("X|Y"))
-    @add_lines(from, to, depth - 1)
-    if @rng.below(4) == 0 {
-      @add_directive("#elif " + @pick("X|Y"))
-      @add_lines(from, to, depth - 1)
-    }
-
-    if from != to or @rng.below(2) == 0 {
-      @add_directive("#else")
-      @add_lines(from, to, depth - 1)
-    }
-
-    @add_directive("#endif")
-  } else {
-    middle = Spot.all[@rng.below(Spot.all.size)]
-    @add_lines(from, middle, depth - 1)
-    @add_lines(middle, to, depth - 1)
-  }
-}
-
-fn Program.new(seed: u64, is_fixed: Bool) -> Program {
+test "folded and rejoined directives keep their tokens" (seed: u64) {
   var rng = random.new(seed)
-  var program = Program { is_fixed, width: 20 + rng.below(20), rng }
-  program.add_lines(:between_statements, :between_statements, 5)
-  program
-}
-
-// Returns the statements of each way to build a text, one way after another.
-fn Program.builds_of(self, text: Str) -> List<Text>? {
-  var builds = List<Text>()
-  for macros in ["", "X", "Y", "XY"] {
-    for has_openmp in [false, true] {
-      code = preprocessed(text, macros, has_openmp, @is_fixed)
-      builds.push((try read_fortran(code, @is_fixed, @width)).join(" "))
-    }
-  }
-
-  builds
-}
-
-test "Fortran keeps its statements with any macros, and OpenMP on or off" (seed: u64) {
-  program = Program(seed, each(false, true))
-  joined = rejoin(program.text, program.format())
-  expect program.builds_of(joined.text) == program.builds_of(program.text)
-
-  check_meaning(program.text, program.format(), text => program.builds_of(text)) catch e {
-    expect e is :too_long(at) and program.open_cards.has(at.line)
+  is_fixed = each(false, true)
+  (drawn, format) = (draw(edit rng, is_fixed), fortran_format(is_fixed, 22 + rng.below(20)))
+  check_meaning(drawn.text, format, text => {
+    (try read_directives(text, "omp", format)) + (try read_directives(text, "acc", format))
+  }) catch e {
+    // A card that ends in a string has to go on ending at the margin.
+    expect is_fixed and e is :too_long(at) and drawn.text.lines()[at.line - 1].ends_with("'")
   }
 }
 
-test "rejoining leaves each break that has a directive as written, and no other" (seed: u64) {
-  program = Program(seed, each(false, true))
-  joined = rejoin(program.text, program.format())
-  for kept in program.kept_breaks { expect joined.text.contains(kept) }
+test "rejoining takes out just the breaks that have nothing in them" (seed: u64) {
+  var rng = random.new(seed)
+  is_fixed = each(false, true)
 
-  code = joined.text.lines().filter(line => {
-    is_card = program.is_fixed and line.skip(0, " ") == 5
-    is_aside = line.trim().get(0) is none | some('#' | '!' | 'C' | 'c' | '*')
-    not line.has('@') and (is_card or not is_aside)
-  })
-
-  expect code.size == program.joined_lines
+  // With so small a limit, no card has any padding to write out.
+  (drawn, format) = (draw(edit rng, is_fixed), fortran_format(is_fixed, 1))
+  joined = rejoin(drawn.text, format)
+  expect joined.text == drawn.joined
   for offset, byte in joined.text.bytes {
-    expect joined.position_at(offset) is some(at)
-      and (byte == ' ' or program.text[at.offset] == byte)
+    expect joined.position_at(offset) is some(at) and drawn.text[at.offset] == byte
   }
 }
 
-test "an overlong preprocessor line is refused wherever it stands" (seed: u64) {
-  program = Program(seed, each(false, true))
-  format = Format { ..program.format(), limit: 200 }  // Every line of code fits.
-  long = " a,".repeat(70)
-  for sign in ["@", " A"] {
-    text = program.text.replace(sign, sign + long)
-    if text.lines().find_where(line => line.contains(long)) is some(index) {
-      expect_too_long(text, format, index + 1)
-    }
-  }
+test "a directive's breaks are the ones that code with marks of the same size would get" (
+  seed: u64,
+) {
+  var rng = random.new(seed)
+  is_fixed = each(false, true)
+  clauses =
+    "do " + some_of(edit rng, "a |nowait |private(|i, |j,|k) |+:k |'a b' ", 30).join("") + "z"
+  limit = 20 + rng.below(20)
+
+  // Free form's `!$omp&` is a byte longer than the `    &` of code, so that gets one more space.
+  // The form feed leaves its statement with no indentation to add to that.
+  format = fortran_format(is_fixed, limit)
+  wider = Trailing { mark: "&", resume: "&", indent: 5, splits_tokens: true }
+  as_code = if is_fixed { format } else { Format { ..format, continuation: :trailing(wider) } }
+  expect fold("!$omp {clauses}", format).replace("!$omp", "     ")
+    == fold("\u{c}     {clauses}", as_code).replace("\u{c}", " ")
 }
