@@ -1,4 +1,4 @@
-// The types in which a user describes a format. They hold no logic.
+// The types in which a user describes a format, and the questions that a format answers alone.
 
 // Text that's written within one line, such as a joining operator.
 pub type Fragment = Text where not it.has('\n') and not it.has('\r')
@@ -77,6 +77,29 @@ pub fn Format.pads_literals(self) -> Bool {
 
 pub fn Format.has_remarks(self) -> Bool { @comments.any(comment => comment.is_remark) }
 
+// Whether a break vanishes, so that it may fall inside a token.
+internal fn Format.splits_tokens(self) -> Bool {
+  match @continuation {
+    :trailing(trailing) => trailing.splits_tokens
+    :leading_space(space) => space == :added
+    :column(column) => column.splits_tokens
+  }
+}
+
+// Whether a break may leave a physical line with no code on it.
+internal fn Format.allows_blank_lines(self) -> Bool {
+  match @continuation {
+    :trailing(trailing) => trailing.splices_unmarked_lines()
+    :leading_space(space) => space == :added
+    :column(_) => false
+  }
+}
+
+// Whether a line has a mark in the format's column, which then opens nothing else.
+internal fn Format.has_column_mark(self, line: Str) -> Bool {
+  @continuation is :column(column) and column.is_marked(line)
+}
+
 pub table Ending | bytes: Str {
   lf             | "\n"
   cr_lf          | "\r\n"
@@ -138,6 +161,11 @@ pub data Column {
   // Fortran's Hollerith constants. Its logical line gets no new breaks, and loses none.
   has_hollerith_constants: Bool = false,
 } where mark > ' '
+
+internal fn Column.is_marked(self, line: Str) -> Bool {
+  mark = line.get(@number - 1) else return false
+  (mark == @mark or @other_marks.has(mark)) and line.bytes[..@number - 1].all(byte => byte == ' ')
+}
 
 // A kind of string literal. If several could open at one place, the longest opener wins.
 pub data Literal {

@@ -117,6 +117,6 @@ fn Reader.past_mark(self, sentinel: Sentinel) -> Size? {
   rest = Line { ..@lines[sentinel.line], start: sentinel.end }
   :column(column) = @lexer.format.continuation else return @after_resume_mark(rest)
 
-  is_marked = has_column_mark(@source[rest.start..rest.end], Column { ..column, number: 1 })
+  is_marked = Column { ..column, number: 1 }.is_marked(@source[rest.start..rest.end])
   if is_marked { sentinel.end + 1 } else { none }
 }

@@ -70,7 +70,7 @@ fn latest_break(format: Format, logical: LogicalLine) -> Size {
 // and Fortran and mail forbid a line that has only a mark, blanks or a comment.
 fn reach_of(lexer: Lexer, logical: LogicalLine) -> Reach {
   text = logical.text
-  if allows_blank_lines(lexer.format) and not logical.is_directive() {
+  if lexer.format.allows_blank_lines() and not logical.is_directive() {
     return Reach { first: 0, last: text.size }
   }
 
@@ -85,14 +85,6 @@ fn reach_of(lexer: Lexer, logical: LogicalLine) -> Reach {
   }
 
   reach
-}
-
-fn allows_blank_lines(format: Format) -> Bool {
-  match format.continuation {
-    :trailing(trailing) => trailing.splices_unmarked_lines()
-    :leading_space(space) => space == :added
-    :column(_) => false
-  }
 }
 
 // Moves on to a physical line, which has `margin` before its piece.
@@ -221,7 +213,7 @@ fn Finder.cost_between(self, here: Cursor, next: Cursor) -> Cost? {
     return Cost { split_literals, lesser_gaps: 1, style }
   }
 
-  if splits_tokens(format) and not @is_directive { Cost { split_tokens: 1, style } } else { none }
+  if format.splits_tokens() and not @is_directive { Cost { split_tokens: 1, style } } else { none }
 }
 
 // Every break costs something, so that there are no needless lines. The square makes an extra line
@@ -235,7 +227,7 @@ fn is_reopened(format: Format, context: Context) -> Bool {
 fn Finder.context_allows(self, here: Cursor) -> Bool {
   if here.context == :code {
     return not @would_merge(here.at)
-      and (splits_tokens(@lexer.format) or not @lexer.blank_opens_comment(@text, here))
+      and (@lexer.format.splits_tokens() or not @lexer.blank_opens_comment(@text, here))
   }
 
   if is_reopened(@lexer.format, here.context) { return @can_reopen(here.at) }
@@ -267,14 +259,6 @@ fn Finder.marks_can_go(self, at: Size) -> Bool {
 
     // The columns up to the mark's are a field of their own, such as Fortran's label.
     :column(column) => at >= column.number
-  }
-}
-
-fn splits_tokens(format: Format) -> Bool {
-  match format.continuation {
-    :trailing(trailing) => trailing.splits_tokens
-    :leading_space(space) => space == :added
-    :column(column) => column.splits_tokens
   }
 }
 

@@ -4,7 +4,6 @@
 import ./declarations { Format }
 import ./lexer { Context, blanks, byte_order_mark, letters }
 import ./physical { Line }
-import ./reader { has_column_mark }
 
 // What a preprocessor line does. The first four are `#if` and its like, `#elif`, `#else` and
 // `#endif`.
@@ -29,7 +28,7 @@ pub fn commands(source: Str, lines: [Line], format: Format) -> List<Command?> {
 
 fn begins_command(line: Str, format: Format) -> Bool {
   line.trim_prefix(byte_order_mark).trim_start_chars(blanks).starts_with("#")
-    and not (format.continuation is :column(column) and has_column_mark(line, column))
+    and not format.has_column_mark(line)
 }
 
 fn command_on(line: Str) -> Command {

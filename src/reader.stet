@@ -402,9 +402,7 @@ fn Reader.has_preprocessor_line(self, from: Size, to: Size) -> Bool {
 // Whether a line has nothing but blanks and a comment.
 fn Reader.is_comment_line(self, index: Size) -> Bool {
   text = @source[@lines[index].start..@lines[index].end]
-  if @lexer.format.continuation is :column(column) and has_column_mark(text, column) {
-    return false
-  }
+  if @lexer.format.has_column_mark(text) { return false }
 
   var cursor = Cursor {}
   while cursor.at < text.size {
@@ -488,7 +486,7 @@ fn Reader.continue_at(
       }
     }
     :column(column) => {
-      if not has_column_mark(@source[next.start..next.end], column) { return none }
+      if not column.is_marked(@source[next.start..next.end]) { return none }
       Resumption { from: next.start + column.number, is_spliced: column.splits_tokens }
     }
   }
@@ -656,10 +654,4 @@ fn Reader.after_resume_mark(self, line: Line) -> Size? {
 
   marked = @source[line.start..line.end].trim_start_chars(blanks)
   line.end - (try marked.strip_prefix(trailing.resume)).size
-}
-
-pub fn has_column_mark(line: Str, column: Column) -> Bool {
-  mark = line.get(column.number - 1) else return false
-  (mark == column.mark or column.other_marks.has(mark))
-    and line.bytes[..column.number - 1].all(byte => byte == ' ')
 }

@@ -4,7 +4,7 @@ import ./declarations { Format }
 import ./lexer { Cursor, Lexer, blanks, blanks_and_form_feeds, byte_order_mark }
 import ./physical { Line }
 import ./preprocessor
-import ./reader { LogicalLine, Piece, Reader, has_column_mark }
+import ./reader { LogicalLine, Piece, Reader }
 import ./tool_comments
 
 // Where a comment is on its line, in offsets of the source.
@@ -137,9 +137,7 @@ fn Search.add(edit self, index: Size, site: Site, next: Piece? = none) {
   format = @lexer.format
   text = @source[site.margin..@lines[index].end]
   content = @lexer.past_remark_opener(text, site.start - site.margin) else return
-  if site.is_alone() and format.continuation is :column(column) and has_column_mark(text, column) {
-    return
-  }
+  if site.is_alone() and format.has_column_mark(text) { return }
 
   comment = @source[site.start..@lines[index].end]
   @heading_size = max(@heading_size, tool_comments.heading_size(comment, index, format))
@@ -162,7 +160,7 @@ fn Search.would_run_on(self, index: Size, code_end: Size, next: Piece?) -> Bool 
     return match format.continuation {
       :trailing(trailing) => code.ends_with(trailing.mark)
       :leading_space(_) => below.skip(0, blanks) > 0
-      :column(column) => has_column_mark(below, column)
+      :column(column) => column.is_marked(below)
     }
   }
 
