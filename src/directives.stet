@@ -7,10 +7,9 @@ part of reader
 data Sentinel { line: Size, end: Size, name: Size }
 
 fn Reader.sentinel_on(self, index: Size) -> Sentinel? {
-  line = @lines[index]
-  text = @source[line.start..line.end].trim_prefix(byte_order_mark)
-  (size, name) = try @lexer.sentinel_of(text)
-  Sentinel { line: index, end: line.end - text.size + size, name }
+  line = @lines[index].past_byte_order_mark(@source)
+  (size, name) = try @lexer.sentinel_of(line.text(@source))
+  Sentinel { line: index, end: line.start + size, name }
 }
 
 // Reads the directive that begins on the next line, if one does.
@@ -117,6 +116,6 @@ fn Reader.past_mark(self, sentinel: Sentinel) -> Size? {
   rest = Line { ..@lines[sentinel.line], start: sentinel.end }
   :column(column) = @lexer.format.continuation else return @after_resume_mark(rest)
 
-  is_marked = Column { ..column, number: 1 }.is_marked(@source[rest.start..rest.end])
+  is_marked = Column { ..column, number: 1 }.is_marked(rest.text(@source))
   if is_marked { sentinel.end + 1 } else { none }
 }

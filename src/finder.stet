@@ -1,9 +1,9 @@
 // Finds the places where a logical line may be broken, and says what each would cost a reader.
 
+import ./byte_order_mark
 import ./declarations { Format }
 import ./lexer {
-  Context, Cursor, Kind, Lexer, blanks, blanks_and_form_feeds, byte_order_mark, is_gap,
-  is_lesser_gap, is_spacing,
+  Context, Cursor, Kind, Lexer, blanks, blanks_and_form_feeds, is_gap, is_lesser_gap, is_spacing,
 }
 import ./planner { Cost }
 import ./reader { LogicalLine, Piece }
@@ -95,7 +95,10 @@ pub fn Finder.enter(edit self, piece: Piece, margin: Str) {
   could_be_alone = @lexer.format.continuation is :trailing(trailing)
     and trailing.resume == trailing.mark
     and (margin.is_blank() or (@is_directive and not margin.ends_with(trailing.resume)))
-  @earliest = if could_be_alone { @text[..piece.end()].skip(piece.at, blanks) + 1 } else { 0 }
+
+  // Nor may the first line be empty, even to a reader that drops its byte order mark.
+  empty_until = if could_be_alone { @text[..piece.end()].skip(piece.at, blanks) } else { 0 }
+  @earliest = max(empty_until, byte_order_mark.size_in(@text)) + 1
   if @lexer.format.continuation is :leading_space(:kept) {
     @leading_blanks = @blanks_to_lead(piece)
   }
@@ -184,9 +187,6 @@ fn Finder.cost_between(self, here: Cursor, next: Cursor) -> Cost? {
 
   // A carriage return just before the break would be read as part of the line ending.
   if @text[here.at - 1] == '\r' and format.continuation is not :trailing(_) { return none }
-
-  // A reader that drops the byte order mark would find the first line empty.
-  if here.at == byte_order_mark.size and @text.starts_with(byte_order_mark) { return none }
 
   style = style_at(@depth)
   if here.context != :code {

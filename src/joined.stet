@@ -1,7 +1,8 @@
 // Rejoins the continued lines of a text, and remembers where each byte came from.
 
+import ./byte_order_mark
 import ./declarations { Format }
-import ./lexer { Lexer, byte_order_mark }
+import ./lexer { Lexer }
 import ./physical { Line, Position }
 import ./reader { LogicalLine, Reader }
 
@@ -62,10 +63,10 @@ fn Joined.add_group(edit self, source: Str, lines: [Line], edit group: List<Logi
 
 // Moves any byte order mark from the first logical line to the text, so that no aside precedes it.
 fn Joined.move_byte_order_mark(edit self, edit first: LogicalLine) {
-  if not first.text[..first.pieces[0].end()].starts_with(byte_order_mark) { return }
+  size = byte_order_mark.size_in(first.text[..first.pieces[0].end()])
+  if size == 0 { return }
 
-  size = byte_order_mark.size
-  @text.add(byte_order_mark)
+  @text.add(first.text[..size])
   @origins.push(Origin { at: 0, size, start: Position { line: 1, column: 1, offset: 0 } })
   first.text = copy first.text[size..]
   first.pieces[0].from = size

@@ -1,12 +1,12 @@
 // Divides a logical line into units, which are the smallest parts that are never broken: a
 // character, an escape sequence, or the delimiter of a literal or a comment.
 
+import ./byte_order_mark
 import ./declarations { Comment, Escape, Format, Interpolation, Literal }
 
 pub const blanks = ascii_set(" \t")
 pub const blanks_and_form_feeds = ascii_set(" \t\u{c}")  // Python may indent a line with these.
 pub const letters = ascii_set_where(byte => byte.is_letter())
-pub const byte_order_mark = "\u{feff}"
 
 const digits = ascii_set("0123456789")
 const decimal_chars = ascii_set("0123456789._")
@@ -194,7 +194,7 @@ pub fn Lexer.blank_opens_comment(self, text: [u8], cursor: Cursor) -> Bool {
 // Whether a line of code has one of the format's `unbroken_starts`.
 pub fn Lexer.is_unbroken(self, line: Str) -> Bool {
   @format.unbroken_starts.any(start => {
-    var rest = line.trim_prefix(byte_order_mark).bytes
+    var rest = byte_order_mark.strip(line).bytes
     for byte in start.bytes {
       if blanks.has(byte) { continue }
 
@@ -212,8 +212,7 @@ pub inline fn Lexer.is_at_hollerith(self, text: [u8], cursor: Cursor) -> Bool {
   if text[cursor.at] is not 'H' | 'h' or cursor.context != :code { return false }
   :column(column) = @format.continuation else return false
 
-  margin =
-    column.number + (if text.starts_with(byte_order_mark) { byte_order_mark.size } else { 0 })
+  margin = byte_order_mark.size_in(text) + column.number
   if not column.has_hollerith_constants or cursor.at < margin { return false }
 
   code = text[margin..cursor.at]
@@ -255,8 +254,8 @@ pub fn Lexer.is_immovable_comment(self, comment: Str) -> Bool {
 pub inline fn Lexer.may_have_sentinel(self, line: [u8]) -> Bool {
   if @format.directive_names.is_empty() { return false }
 
-  for byte in line {
-    if not blanks.has(byte) { return @may_open[byte] or byte == byte_order_mark[0] }
+  for byte in line[byte_order_mark.size_in(line)..] {
+    if not blanks.has(byte) { return @may_open[byte] }
   }
 
   false
@@ -321,7 +320,7 @@ fn Lexer.step_in_code(self, text: [u8], cursor: Cursor) -> Cursor {
   if @may_open[text[at]] and @step_over_opener(text, cursor) is some(opened) { return opened }
 
   next = @step_over_char(text, at, :code)
-  if at == 0 and text.starts_with(byte_order_mark) { return Cursor { ..next, previous: :blank } }
+  if at == 0 and byte_order_mark.size_in(text) > 0 { return Cursor { ..next, previous: :blank } }
   if not @reads_numbers and is_exponent_sign(text, at) {
     Cursor { ..next, previous: :word }
   } else {
@@ -391,7 +390,7 @@ fn Lexer.opens(self, rest: [u8], open: [u8]) -> Bool {
 }
 
 fn may_start(comment: Comment, text: [u8], cursor: Cursor) -> Bool {
-  is_first = cursor.at == 0 or text[..cursor.at] == byte_order_mark.bytes
+  is_first = cursor.at == 0 or cursor.at == byte_order_mark.size_in(text)
   match comment.starts {
     :anywhere => true
     :after_blank => is_first or cursor.previous == :blank

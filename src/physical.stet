@@ -1,9 +1,17 @@
 // Finds the physical lines of a text.
 
+import ./byte_order_mark
+
 // A line's bytes are start..end, and its ending (LF, CR LF or nothing) is end..next.
 pub data Line { start: Size, end: Size, next: Size } where start <= end <= next
 
 pub fn Line.size(self) -> Size { @end - @start }
+
+pub inline fn Line.text(self, source: Str) -> Str { source[@start..@end] }
+
+pub inline fn Line.past_byte_order_mark(self, source: Str) -> Line {
+  Line { ..self, start: @start + byte_order_mark.size_in(source.bytes[@start..@end]) }
+}
 
 // A place in the physical lines. Lines and columns count from 1, and offsets from 0. Columns and
 // offsets are in bytes.

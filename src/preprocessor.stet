@@ -1,8 +1,9 @@
 // Finds the lines that a C preprocessor takes out before a format's marks are read, and follows its
 // conditionals.
 
+import ./byte_order_mark
 import ./declarations { Format }
-import ./lexer { Context, blanks, byte_order_mark, letters }
+import ./lexer { Context, blanks, letters }
 import ./physical { Line }
 
 // What a preprocessor line does. The first four are `#if` and its like, `#elif`, `#else` and
@@ -15,7 +16,7 @@ pub fn commands(source: Str, lines: [Line], format: Format) -> List<Command?> {
   if not format.has_preprocessor { return found }
 
   for index, line in lines {
-    text = source[line.start..line.end]
+    text = line.text(source)
     if not is_added and not begins_command(text, format) { continue }
     found[index] = if is_added { :other } else { command_on(text) }
 
@@ -27,7 +28,7 @@ pub fn commands(source: Str, lines: [Line], format: Format) -> List<Command?> {
 }
 
 fn begins_command(line: Str, format: Format) -> Bool {
-  line.trim_prefix(byte_order_mark).trim_start_chars(blanks).starts_with("#")
+  byte_order_mark.strip(line).trim_start_chars(blanks).starts_with("#")
     and not format.has_column_mark(line)
 }
 

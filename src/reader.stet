@@ -3,9 +3,7 @@
 part directives
 
 import ./declarations { Column, Trailing }
-import ./lexer {
-  Context, Cursor, Lexer, blanks, blanks_and_form_feeds, byte_order_mark, is_gap, is_lesser_gap,
-}
+import ./lexer { Context, Cursor, Lexer, blanks, blanks_and_form_feeds, is_gap, is_lesser_gap }
 import ./physical { Line }
 import ./preprocessor { Command, Conditionals }
 import ./reopened
@@ -141,8 +139,7 @@ pub Reader is Iterator {
     claim if result is not none { old @next_line < @next_line <= @lines.size }
 
     first = try @lines.get(@next_line)
-    if @lexer.may_have_sentinel(@source.bytes[first.start..first.end])
-        and @read_directive() is some(directive) {
+    if @lexer.may_have_sentinel(first.text(@source)) and @read_directive() is some(directive) {
       return directive
     }
 
@@ -209,15 +206,13 @@ inline fn Reader.indentation_of(self, index: Size) -> Indentation {
   if trailing.indent == 0 { return Indentation {} }
   if @carried is some((next, carried)) and next == index { return carried }
 
-  line = @lines[index]
-  code = @source[line.start..line.end].trim_prefix(byte_order_mark)
+  line = @lines[index].past_byte_order_mark(@source)
+  code = line.text(@source)
   if code.is_empty() or not blanks.has(code[0]) { return Indentation {} }
-
-  from = line.end - code.size
 
   // A break among a literal's first blanks mustn't add its mark's own blank to them.
   unmarked = if @context == :code { code } else { code.trim_suffix(trailing.mark) }
-  Indentation { from, to: from + unmarked.skip(0, blanks) }
+  Indentation { from: line.start, to: line.start + unmarked.skip(0, blanks) }
 }
 
 // A break among a literal's first blanks mustn't take any from them either. So if the last piece
@@ -401,7 +396,7 @@ fn Reader.has_preprocessor_line(self, from: Size, to: Size) -> Bool {
 
 // Whether a line has nothing but blanks and a comment.
 fn Reader.is_comment_line(self, index: Size) -> Bool {
-  text = @source[@lines[index].start..@lines[index].end]
+  text = @lines[index].text(@source)
   if @lexer.format.has_column_mark(text) { return false }
 
   var cursor = Cursor {}
@@ -486,7 +481,7 @@ fn Reader.continue_at(
       }
     }
     :column(column) => {
-      if not column.is_marked(@source[next.start..next.end]) { return none }
+      if not column.is_marked(next.text(@source)) { return none }
       Resumption { from: next.start + column.number, is_spliced: column.splits_tokens }
     }
   }
@@ -616,7 +611,7 @@ fn Reader.after_trailing_mark(
     return Resumption { from: line.start, is_spliced: true }
   }
 
-  text = @source[line.start..line.end]
+  text = line.text(@source)
   size = margin_size(@before_mark(text, trailing), statement.text(@source), trailing)
 
   // Folding may leave only a mark after the statement's indentation, and that needs no blank.
@@ -652,6 +647,6 @@ fn Reader.after_resume_mark(self, line: Line) -> Size? {
   :trailing(trailing) = @lexer.format.continuation else return none
   if trailing.resume.is_empty() { return none }
 
-  marked = @source[line.start..line.end].trim_start_chars(blanks)
+  marked = line.text(@source).trim_start_chars(blanks)
   line.end - (try marked.strip_prefix(trailing.resume)).size
 }

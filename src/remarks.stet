@@ -1,7 +1,8 @@
 // Finds the remarks of a text, which are the comments that its format lets folding wrap.
 
+import ./byte_order_mark
 import ./declarations { Format }
-import ./lexer { Cursor, Lexer, blanks, blanks_and_form_feeds, byte_order_mark }
+import ./lexer { Cursor, Lexer, blanks, blanks_and_form_feeds }
 import ./physical { Line }
 import ./preprocessor
 import ./reader { LogicalLine, Piece, Reader }
@@ -67,7 +68,7 @@ fn Search.add_all(edit self, logical: LogicalLine, commands: [preprocessor.Comma
     for index in unseen..piece.line {
       if commands[index] is not none { continue }
 
-      margin = @past_byte_order_mark(index)
+      margin = @lines[index].past_byte_order_mark(@source).start
       start = @source[..@lines[index].end].skip(margin, blanks_and_form_feeds)
       @add(index, Site { margin, code_end: margin, start, may_stand_above: true })
     }
@@ -81,11 +82,6 @@ fn Search.add_all(edit self, logical: LogicalLine, commands: [preprocessor.Comma
       @add(piece.line, site, logical.pieces.get(number + 1))
     }
   }
-}
-
-fn Search.past_byte_order_mark(self, index: Size) -> Size {
-  line = @lines[index]
-  line.end - @source[line.start..line.end].trim_prefix(byte_order_mark).size
 }
 
 // Lexes as far as the end of a piece, and returns the site of the comment that ends its line.
@@ -110,7 +106,8 @@ fn Search.site_on(self, logical: LogicalLine, number: Size, edit cursor: Cursor)
   }
 
   start = try comment
-  margin = if number == 0 { @past_byte_order_mark(piece.line) } else { @lines[piece.line].start }
+  line = @lines[piece.line]
+  margin = if number == 0 { line.past_byte_order_mark(@source).start } else { line.start }
   before = @source[margin..start]
   code_end = if before.trim_start_chars(blanks_and_form_feeds).is_empty() {
     margin
@@ -128,7 +125,7 @@ fn Search.lets_comment_precede(self, logical: LogicalLine, number: Size) -> Bool
   // A first line that has no code is continued only by the very next one.
   first = logical.pieces[0]
   number != 1
-    or not @source[first.from..first.to].trim_prefix(byte_order_mark).is_blank()
+    or not byte_order_mark.strip(@source[first.from..first.to]).is_blank()
     or @lexer.format.continuation is :trailing(_)
 }
 
@@ -156,7 +153,7 @@ fn Search.would_run_on(self, index: Size, code_end: Size, next: Piece?) -> Bool 
   format = @lexer.format
   code = @source[@lines[index].start..code_end]
   if not format.continues_past_comments {
-    below = if @lines.get(index + 1) is some(line) { @source[line.start..line.end] } else { "" }
+    below = if @lines.get(index + 1) is some(line) { line.text(@source) } else { "" }
     return match format.continuation {
       :trailing(trailing) => code.ends_with(trailing.mark)
       :leading_space(_) => below.skip(0, blanks) > 0
@@ -177,7 +174,7 @@ fn Search.would_run_on(self, index: Size, code_end: Size, next: Piece?) -> Bool 
 
 // Whether a line looks like a remark on its own, which it isn't if it's inside a literal.
 pub fn may_be_alone(line: Str, lexer: Lexer) -> Bool {
-  text = line.trim_prefix(byte_order_mark)
+  text = byte_order_mark.strip(line)
   lexer.past_remark_opener(text, text.skip(0, blanks_and_form_feeds)) is not none
 }
 

@@ -1,8 +1,9 @@
 // Writes a text with breaks in its overlong lines. Apart from their remarks, it only inserts bytes.
 
+import ./byte_order_mark
 import ./declarations { Ending, Format }
 import ./finder { Finder }
-import ./lexer { Context, Lexer, blanks, byte_order_mark }
+import ./lexer { Context, Lexer, blanks }
 import ./output { Layout, Output, Seam, keeps_short_lines }
 import ./physical { Line, Position, is_overlong }
 import ./planner { Break, Cost }
@@ -89,7 +90,7 @@ fn seams_of(format: Format) -> List<Seam> {
 
 // Returns the only seam of a directive's line, which repeats the line as far as its sentinel.
 fn directive_seam(line: Str, lexer: Lexer) -> Seam {
-  text = line.trim_prefix(byte_order_mark)
+  text = byte_order_mark.strip(line)
   (end, _) = lexer.sentinel_of(text) else panic("each line of a directive has one")
   match lexer.format.continuation {
     :trailing(marks) => Seam { tail: marks.mark, head: text[..end] + marks.resume }
@@ -129,7 +130,7 @@ fn Writer.wrap_line(edit self, edit output: Output) -> Bool {
   claim output.done == old output.done + (if result { 1 } else { 0 })
 
   (index, line) = (output.done, output.lines[output.done])
-  if not remarks.may_be_alone(output.source[line.start..line.end], @lexer) { return false }
+  if not remarks.may_be_alone(line.text(output.source), @lexer) { return false }
 
   remark = @remark_on(output, index) else return false
   if not remark.site.is_alone() { return false }
@@ -165,9 +166,7 @@ fn Writer.break_lines(edit self, edit output: Output, logical: LogicalLine, usua
 
     line = output.lines[piece.line]
     var own = List<Seam>()
-    if logical.is_directive() {
-      own.push(directive_seam(output.source[line.start..line.end], @lexer))
-    }
+    if logical.is_directive() { own.push(directive_seam(line.text(output.source), @lexer)) }
 
     seams = if own.is_empty() { usual } else { own[..] }
 
