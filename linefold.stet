@@ -69,8 +69,8 @@ pub fn fold(text: Str, format: Format) -> Text fails Refusal {
   }
 
   if fits(text, format.limit) { return text }
-  if format.ends_lines_at_cr and physical.first_lone_cr(text) is some(offset) {
-    fail Refusal.ambiguous(physical.position_at(physical.lines(text), offset))
+  if physical.first_missed_ending(text, format) is some(offset) {
+    fail Refusal.ambiguous(physical.position_at(text, offset))
   }
 
   folded = writer.with_breaks(text, format)
@@ -83,7 +83,7 @@ pub fn fold(text: Str, format: Format) -> Text fails Refusal {
     bare_folded = without_remarks(folded.text, format, heading_comments: bare.heading_comments)
     if first_change(bare.text, bare_folded.text, format) is some(at) {
       offset = bare.source_offset(at.offset)
-      fail Refusal.ambiguous(physical.position_at(physical.lines(text), offset))
+      fail Refusal.ambiguous(physical.position_at(text, offset))
     }
   }
 

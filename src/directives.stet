@@ -54,7 +54,7 @@ fn Reader.read_directive(edit self) -> LogicalLine? {
     }
 
     @append(edit logical, edit scan, next.line, Resumption { from, is_spliced: true })
-    logical.pieces[logical.pieces.size - 1].keeps_break = keeps_break
+    logical.last_piece().keeps_break = keeps_break
     sentinel = next
   }
 

@@ -19,9 +19,7 @@ pub fn rejoin(source: Str, format: Format) -> Joined {
   }
 
   lines = physical.lines(source)
-  if format.ends_lines_at_cr and physical.first_lone_cr(source) is not none {
-    return unchanged(source, lines)
-  }
+  if physical.first_missed_ending(source, format) is not none { return unchanged(source, lines) }
 
   lexer = Lexer(format)
   var joined = Joined { text: "", line_starts: [0], origins: [] }

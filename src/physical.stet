@@ -1,6 +1,7 @@
 // Finds the physical lines of a text.
 
 import ./byte_order_mark
+import ./declarations { Format }
 
 // A line's bytes are start..end, and its ending (LF, CR LF or nothing) is end..next.
 pub data Line { start: Size, end: Size, next: Size } where start <= end <= next
@@ -81,8 +82,14 @@ pub spec fn is_lone_cr(text: [u8], at: Int) -> Bool {
   text.get(at) == '\r' and text.get(at + 1) != '\n'
 }
 
+// Returns the offset of the first CR at which the format would end a line, though `lines` doesn't.
+// A text that has one is never changed.
+pub fn first_missed_ending(text: [u8], format: Format) -> Size? {
+  if format.ends_lines_at_cr { first_lone_cr(text) } else { none }
+}
+
 // Returns the offset of the first CR that no LF follows.
-pub fn first_lone_cr(text: [u8]) -> Size? {
+fn first_lone_cr(text: [u8]) -> Size? {
   claim if result is some(found) { is_lone_cr(text, found) }
   claim every at in 0..(result else text.size) { not is_lone_cr(text, at) }
 
@@ -97,8 +104,9 @@ pub fn first_lone_cr(text: [u8]) -> Size? {
   none
 }
 
-pub fn position_at(lines: [Line], offset: Size) -> Position {
-  position(lines, lines.partition_point(line => line.start <= offset) - 1, offset)
+pub fn position_at(text: Str, offset: Size) -> Position {
+  found = lines(text)
+  position(found, found.partition_point(line => line.start <= offset) - 1, offset)
 }
 
 // Returns the position of an offset that's on the line at `index`.

@@ -34,6 +34,9 @@ pub data Piece {
 // Where the piece ends in the logical line.
 pub fn Piece.end(self) -> Size { @at + (@to - @from) }
 
+// Returns where an offset of the logical line is in the source, if it's on this piece's line.
+pub fn Piece.source_offset(self, at: Int) -> Int { @from + (at - @at) }
+
 // The rest of a physical line, from this offset of the source on.
 pub data Aside { line: Size, from: Size }
 
@@ -90,7 +93,7 @@ pub fn LogicalLine.start(self) -> Cursor {
 
 pub fn LogicalLine.is_directive(self) -> Bool { @directive_start is not none }
 
-pub fn LogicalLine.last_piece(self) -> Piece { @pieces[@pieces.size - 1] }
+pub fn LogicalLine.last_piece(self) -> edit Piece { @pieces[@pieces.size - 1] }
 
 fn LogicalLine.leave_as_written(edit self) {
   @is_unbroken = true
@@ -183,7 +186,7 @@ pub Reader is Iterator {
       if blanks_end is some(end) { blanks_end = @extend_indentation(edit logical, end) }
       if logical.asides[earlier_asides..].any(aside => @must_stay(aside)) {
         logical.asides.truncate(earlier_asides)
-        logical.pieces[logical.pieces.size - 1].keeps_break = true
+        logical.last_piece().keeps_break = true
       }
 
       index = following
@@ -435,14 +438,14 @@ fn Reader.comment_start(self, text: Str, from: Cursor) -> Size {
 
 // Takes the marks at `end` and any comment at `code_end` off the logical line.
 fn LogicalLine.cut(edit self, end: Size, code_end: Size) {
-  edit piece = @pieces[@pieces.size - 1]
-  if code_end < @text.size {
-    from = piece.from + (code_end - piece.at)
-    piece.comment = from
+  (piece, size) = (@last_piece(), @text.size)
+  if code_end < size {
+    from = piece.source_offset(code_end)
+    @last_piece().comment = from
     @asides.push(Aside { line: piece.line, from })
   }
 
-  piece.to -= @text.size - end
+  @last_piece().to -= size - end
   @text.truncate(end)
 }
 
@@ -544,9 +547,7 @@ fn Reader.follow_branches(
   }
 
   // A quote that ends one branch isn't doubled by one that begins the next.
-  if link == :impossible and ended_in == :code {
-    logical.pieces[logical.pieces.size - 1].padding = none
-  }
+  if link == :impossible and ended_in == :code { logical.last_piece().padding = none }
 
   if link != :certain { resumption.divider = @transition(ended_in, context) }
   resumption
@@ -568,7 +569,7 @@ fn Reader.is_in_literal(self, text: [u8], scan: Scan, rest: [u8]) -> Bool {
 }
 
 fn Reader.pad(self, edit logical: LogicalLine) {
-  edit piece = logical.pieces[logical.pieces.size - 1]
+  edit piece = logical.last_piece()
   missing = max(@lexer.format.limit - @lines[piece.line].size(), 0)
   piece.padding = missing
   logical.text.add(" ".repeat(missing))

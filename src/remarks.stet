@@ -92,13 +92,13 @@ fn Search.site_on(self, logical: LogicalLine, number: Size, edit cursor: Cursor)
 
   var comment = piece.comment, code_end = piece.from
   while cursor.at < piece.end() and not @lexer.is_line_comment(cursor.context) {
-    at = piece.from + (cursor.at - piece.at)
+    at = piece.source_offset(cursor.at)
     cursor = @lexer.step(logical.text, cursor)
     if @lexer.is_line_comment(cursor.context) {
       comment = at
     } else if cursor.previous != :blank {
       // An escape may go on past the break.
-      code_end = piece.from + (min(cursor.at, piece.end()) - piece.at)
+      code_end = piece.source_offset(min(cursor.at, piece.end()))
 
       // Comments have to stay in order.
       if cursor.context is :comment(_) { may_stand_above = false }

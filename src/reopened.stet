@@ -159,12 +159,13 @@ fn piece_at(logical: LogicalLine, at: Size) -> Size {
 fn splits_literal(lexer: Lexer, text: Str, pieces: [Piece], left: Extent, right: Extent) -> Bool {
   [first, .., last] = pieces else return false
   earlier = pieces[..pieces.size - 1]
+  join_end = earlier[earlier.size - 1].end()
   last.at == right.start
     and right.content <= last.end()
     and left.content < left.close
     and left.end <= first.end()
-    and is_join(lexer, text, left, right, earlier[earlier.size - 1].end())
-    and earlier.sum(piece => piece.to - piece.from) == earlier[earlier.size - 1].end() - first.at
+    and is_join(lexer, text, left, right, join_end)
+    and earlier.sum(piece => piece.to - piece.from) == join_end - first.at
     and not pieces[1..].any(piece => piece.keeps_break)
 }
 

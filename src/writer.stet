@@ -283,9 +283,9 @@ fn Writer.offer_breaks(
   while finder.next_between(from, piece.end()) is some(candidate) {
     decreases piece.end() - finder.cursor.at
     invariant planners.are_before(piece.to + 1)
-    invariant planners.are_before(piece.from + (max(from + 1, finder.cursor.at) - piece.at))
+    invariant planners.are_before(piece.source_offset(max(from + 1, finder.cursor.at)))
 
-    (at, seam) = (piece.from + (candidate.at - piece.at), seam_index(candidate.context))
+    (at, seam) = (piece.source_offset(candidate.at), seam_index(candidate.context))
     blanks_end = max(blanks_end, at)
     if not indentation.is_empty() { blanks_end = source[..piece.to].skip(blanks_end, blanks) }
     offer(edit planners, at, blanks_end - at, candidate.cost, seams, seam, indentation, limit)
