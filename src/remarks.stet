@@ -23,19 +23,20 @@ pub data Site {
 
 pub fn Site.is_alone(self) -> Bool { @code_end == @margin }
 
+// What folding may do with a remark. Only a free one is wrapped or moved.
+pub type Standing =
+  | free
+  | pinned      // It's an ordinary one, but its line fits, or changing it could change the code.
+  | for_tool    // It's a tool's comment because of what it says.
+  | in_heading  // It's a tool's comment because of the lines that it's among, whatever it says.
+
 pub data Remark {
   line: Size,
   site: Site,
 
   // Where its opener ends.
   content: Size,
-
-  // Whether it has to be left as it is, as it does if its line fits or it's a tool's comment.
-  is_pinned: Bool,
-
-  // Whether it's a tool's comment because of what it says, or because of the lines that it's among.
-  is_for_tool: Bool,
-  is_in_heading: Bool = false,
+  standing: Standing,
 }
 
 type Search {
@@ -54,8 +55,7 @@ pub fn find(source: Str, lines: [Line], lexer: Lexer) -> List<Remark> {
   commands = preprocessor.commands(source, lines, lexer.format)
   for logical in Reader(source, lines, lexer) { search.add_all(logical, commands) }
   for edit remark in search.found {
-    remark.is_in_heading = remark.line < search.heading_size
-    if remark.is_in_heading { remark.is_pinned = true }
+    if remark.line < search.heading_size { remark.standing = :in_heading }
   }
 
   search.found
@@ -138,14 +138,22 @@ fn Search.add(edit self, index: Size, site: Site, next: Piece? = none) {
 
   comment = @source[site.start..@lines[index].end]
   @heading_size = max(@heading_size, tool_comments.heading_size(comment, index, format))
-  is_for_tool = tool_comments.is_for_tool(comment, format)
+  standing: Standing = if tool_comments.is_for_tool(comment, format) {
+    :for_tool
+  } else if @is_pinned(index, site, next) {
+    :pinned
+  } else {
+    :free
+  }
 
+  @found.push(Remark { line: index, site, content: site.margin + content, standing })
+}
+
+fn Search.is_pinned(self, index: Size, site: Site, next: Piece?) -> Bool {
   // A carriage return would become part of a line ending if a break came right after it.
-  is_pinned = @lines[index].size() <= format.limit
-    or text.has('\r')
-    or is_for_tool
+  @lines[index].size() <= @lexer.format.limit
+    or @lines[index].text(@source).has('\r')
     or (not site.is_alone() and @would_run_on(index, site.code_end, next))
-  @found.push(Remark { line: index, site, content: site.margin + content, is_pinned, is_for_tool })
 }
 
 // Whether a line's code would run into the next line's if nothing came after it.
@@ -202,8 +210,8 @@ pub fn without_remarks(
   lines = physical.lines(source)
   var bare = Bare {}, kept_from: Size = 0
   for number, remark in find(source, lines, Lexer(format)) {
-    if remark.is_in_heading { bare.heading_comments += 1 }
-    if remark.is_for_tool or remark.is_in_heading or number < heading_comments { continue }
+    if remark.standing == :in_heading { bare.heading_comments += 1 }
+    if remark.standing is :for_tool | :in_heading or number < heading_comments { continue }
 
     line = lines[remark.line]
     site = remark.site

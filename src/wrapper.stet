@@ -26,7 +26,7 @@ pub fn wrap(source: Str, line: Line, remark: Remark, lexer: Lexer, limit: Size) 
     rows.size > 0 and every row in rows { row.size <= limit }
   }
 
-  if remark.is_pinned { return none }
+  if remark.standing != :free { return none }
 
   rest = source[remark.content..line.end].trim_end_chars(blanks)
   first_gap = rest[..rest.skip(0, blanks)]
