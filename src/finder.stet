@@ -5,8 +5,8 @@ import ./declarations { Format }
 import ./lexer {
   Context, Cursor, Kind, Lexer, blanks, blanks_and_form_feeds, is_gap, is_lesser_gap, is_spacing,
 }
+import ./logical { LogicalLine, Piece }
 import ./planner { Cost }
-import ./reader { LogicalLine, Piece }
 import ./reopened { Extent }
 
 pub data Candidate { at: Size, context: Context, cost: Cost }

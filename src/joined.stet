@@ -3,8 +3,9 @@
 import ./byte_order_mark
 import ./declarations { Format }
 import ./lexer { Lexer }
+import ./logical { LogicalLine }
 import ./physical { Line, Position }
-import ./reader { LogicalLine, Reader }
+import ./reader { Reader }
 
 // A text with one line for each logical line.
 pub type Joined { pub readonly text: Text, line_starts: List<Size>, origins: List<Origin> }

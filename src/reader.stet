@@ -4,102 +4,11 @@ part directives
 
 import ./declarations { Column, Trailing }
 import ./lexer { Context, Cursor, Lexer, blanks, blanks_and_form_feeds, is_gap, is_lesser_gap }
+import ./logical { Aside, Indentation, LogicalLine, Piece }
 import ./physical { Line }
 import ./preprocessor { Command, Conditionals }
 import ./reopened
-
-// What one physical line gives to a logical line: the bytes from..to of the source, which are at
-// `at` in the logical line. The rest of the physical line is marks.
-pub data Piece {
-  line: Size,
-  from: Size,
-  to: Size,
-  at: Size,
-
-  // If it's read as running to the limit, how many spaces it lacks.
-  padding: Size? = none,
-
-  // Where a comment begins in the source, if the line is continued past one.
-  comment: Size? = none,
-
-  // Whether rejoining leaves the break before it as written, with its marks and any other lines.
-  keeps_break: Bool = false,
-
-  // If it's part of a merged literal, how many bytes the merge took from before `from`, and the
-  // size of the closing quote at `to` if a gap comes between that and the joining text.
-  opening: Size = 0,
-  closing: Size = 0,
-} where from <= to
-
-// Where the piece ends in the logical line.
-pub fn Piece.end(self) -> Size { @at + (@to - @from) }
-
-// Returns where an offset of the logical line is in the source, if it's on this piece's line.
-pub fn Piece.source_offset(self, at: Int) -> Int { @from + (at - @at) }
-
-// The rest of a physical line, from this offset of the source on.
-pub data Aside { line: Size, from: Size }
-
-// The bytes from..to of the source, which are the blanks that begin a statement's first line. There
-// are none if the format's continuation lines don't repeat them.
-pub data Indentation {
-  from: Size = 0,
-  to: Size = 0,
-
-  // All of the blanks, if they go on past a break inside a literal or a comment.
-  gathered: Frozen<Text>? = none,
-} where from <= to
-
-pub fn Indentation.text(self, source: Str) -> Str {
-  if @gathered is some(all) { all.value } else { source[@from..@to] }
-}
-
-fn Indentation.add(edit self, source: Str, more: Str) {
-  var all = @gathered.take() else Frozen.of("{source[@from..@to]}")
-  all.edit_value(text => text.add(more))
-  @gathered = all
-}
-
-pub data LogicalLine {
-  text: Text = "",
-  pieces: List<Piece> = [],
-
-  // The comments and blank lines that stood in the breaks that go. They aren't in `text`.
-  asides: List<Aside> = [],
-
-  // What the line begins inside, such as a literal that an earlier line opened.
-  context: Context,
-
-  // Whether the line before it ends with a mark, which stays.
-  follows_mark: Bool = false,
-
-  // Its statement's, which began on an earlier logical line if a break had to stay.
-  indentation: Indentation = Indentation {},
-
-  // What it leaves open for the next line.
-  next_context: Context = :code,
-
-  // Whether no break may be added to it.
-  is_unbroken: Bool = false,
-
-  // If it's a directive, where its code begins in `text`, past the first sentinel.
-  directive_start: Size? = none,
-}
-
-// Returns the place from which the text is lexed.
-pub fn LogicalLine.start(self) -> Cursor {
-  Cursor { at: @directive_start else 0, context: @context }
-}
-
-pub fn LogicalLine.is_directive(self) -> Bool { @directive_start is not none }
-
-pub fn LogicalLine.last_piece(self) -> edit Piece { @pieces[@pieces.size - 1] }
-
-fn LogicalLine.leave_as_written(edit self) {
-  @is_unbroken = true
-  @asides.clear()
-  for edit piece in @pieces[1..] { piece.keeps_break = true }
-}
+import ./scan { Scan }
 
 pub type Reader {
   source: Str,
@@ -240,63 +149,6 @@ fn Reader.extend_indentation(self, edit logical: LogicalLine, end: Size) -> Size
   piece.at + open.size + size
 }
 
-// How far a logical line has been lexed, while it's still growing.
-data Scan {
-  cursor: Cursor,
-
-  // The first unit that more text could change. That's the last one, or an earlier one that may
-  // turn out to begin a delimiter.
-  unsettled: Cursor,
-
-  // The context of a break that ends the logical line because it can't be taken out.
-  kept_break: Context? = none,
-
-  // Whether a compiler may find other literals in the line than the lexer does.
-  is_in_doubt: Bool = false,
-}
-
-fn Scan.new(context: Context) -> Scan {
-  Scan { cursor: Cursor { context }, unsettled: Cursor { context } }
-}
-
-fn Scan.advance(edit self, lexer: Lexer, text: [u8], until: Size) {
-  require until <= text.size
-
-  while @cursor.at < until {
-    if @unsettled.at + lexer.longest_delimiter <= until { @unsettled = @cursor }
-    if lexer.is_at_hollerith(text, @cursor) { @is_in_doubt = true }
-    @cursor = lexer.step(text, @cursor)
-  }
-}
-
-// Supposes that `following` came at the cursor, and finds the unit that reaches `distance` bytes
-// past it. Returns the context that the unit begins in, and the place where it ends.
-fn Scan.unit_reaching(
-  self,
-  lexer: Lexer,
-  text: [u8],
-  following: [u8],
-  distance: Size,
-) -> (Context, Cursor) {
-  // The byte before is there so that the first unit isn't taken to be in the first column.
-  start = max(@unsettled.at - 1, 0)
-  trial = concat([text[start..@cursor.at], following])
-
-  var context = @unsettled.context, end = Cursor { ..@unsettled, at: @unsettled.at - start }
-  while start + end.at < @cursor.at + distance {
-    context = end.context
-    end = lexer.step(trial, end)
-  }
-
-  (context, Cursor { ..end, at: start + end.at })
-}
-
-// Whether that unit ends just there, in the cursor's context.
-fn Scan.has_edge(self, lexer: Lexer, text: [u8], following: [u8], distance: Size) -> Bool {
-  (_, end) = @unit_reaching(lexer, text, following, distance)
-  end.at == @cursor.at + distance and end.context == @cursor.context
-}
-
 // Adds a physical line to the logical one, up to its end.
 fn Reader.append(
   self,
@@ -434,19 +286,6 @@ fn Reader.comment_start(self, text: Str, from: Cursor) -> Size {
   }
 
   text.size
-}
-
-// Takes the marks at `end` and any comment at `code_end` off the logical line.
-fn LogicalLine.cut(edit self, end: Size, code_end: Size) {
-  (piece, size) = (@last_piece(), @text.size)
-  if code_end < size {
-    from = piece.source_offset(code_end)
-    @last_piece().comment = from
-    @asides.push(Aside { line: piece.line, from })
-  }
-
-  @last_piece().to -= size - end
-  @text.truncate(end)
 }
 
 // If the physical line at `index` continues the logical line, this takes any mark or comment off

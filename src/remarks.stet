@@ -3,9 +3,10 @@
 import ./byte_order_mark
 import ./declarations { Format }
 import ./lexer { Cursor, Lexer, blanks, blanks_and_form_feeds }
+import ./logical { LogicalLine, Piece }
 import ./physical { Line }
 import ./preprocessor
-import ./reader { LogicalLine, Piece, Reader }
+import ./reader { Reader }
 import ./tool_comments
 
 // Where a comment is on its line, in offsets of the source.

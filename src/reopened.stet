@@ -2,7 +2,7 @@
 
 import ./declarations { Join }
 import ./lexer { Context, Cursor, Lexer, is_gap, is_spacing }
-import ./reader { LogicalLine, Piece }
+import ./logical { LogicalLine, Piece }
 
 // Where a literal is in a logical line. Its opener is start..content and its closer is close..end,
 // and either is empty if it's on another logical line.

@@ -4,11 +4,12 @@ import ./byte_order_mark
 import ./declarations { Ending, Format }
 import ./finder { Finder }
 import ./lexer { Context, Lexer, blanks }
+import ./logical { LogicalLine, Piece }
 import ./output { Layout, Output, Seam, keeps_short_lines }
 import ./physical { Line, Position, is_overlong }
 import ./planner { Break, Cost }
 import ./planners { Damage, Planners }
-import ./reader { LogicalLine, Piece, Reader }
+import ./reader { Reader }
 import ./remarks { Remark }
 import ./wrapper
 
