@@ -34,24 +34,23 @@ pub fn Piece.source_offset(self, at: Int) -> Int { @from + (at - @at) }
 // The rest of a physical line, from this offset of the source on.
 pub data Aside { line: Size, from: Size }
 
-// The bytes from..to of the source, which are the blanks that begin a statement's first line. There
-// are none if the format's continuation lines don't repeat them.
-pub data Indentation {
-  from: Size = 0,
-  to: Size = 0,
+// The blanks that begin a statement. Its logical lines share them, since it may have any number of
+// either.
+pub data Indentation { blanks: Frozen<Text>? = none }
 
-  // All of the blanks, if they go on past a break inside a literal or a comment.
-  gathered: Frozen<Text>? = none,
-} where from <= to
-
-pub fn Indentation.text(self, source: Str) -> Str {
-  if @gathered is some(all) { all.value } else { source[@from..@to] }
+pub fn Indentation.text(self) -> Str {
+  if @blanks is some(shared) { shared.value } else { "" }
 }
 
-pub fn Indentation.add(edit self, source: Str, more: Str) {
-  var all = @gathered.take() else Frozen.of("{source[@from..@to]}")
+// Most statements have the same blanks as the one before, and so need no copy of their own.
+pub fn Indentation.set(edit self, blanks: Str) {
+  if blanks != @text() { @blanks = Frozen.of(copy blanks) }
+}
+
+pub fn Indentation.add(edit self, more: Str) {
+  var all = @blanks.take() else Frozen.of("")
   all.edit_value(text => text.add(more))
-  @gathered = all
+  @blanks = all
 }
 
 pub data LogicalLine {

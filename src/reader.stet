@@ -3,8 +3,9 @@
 part directives
 
 import ./declarations { Column, Trailing }
+import ./indentation { Tracker }
 import ./lexer { Context, Cursor, Lexer, blanks, blanks_and_form_feeds, is_gap, is_lesser_gap }
-import ./logical { Aside, Indentation, LogicalLine, Piece }
+import ./logical { Aside, LogicalLine, Piece }
 import ./physical { Line }
 import ./preprocessor { Command, Conditionals }
 import ./reopened
@@ -21,9 +22,7 @@ pub type Reader {
   next_line: Size = 0,
   context: Context = :code,
   follows_mark: Bool = false,
-
-  // The line that comes after the last break that had to stay, and its statement's indentation.
-  carried: (Size, Indentation)? = none,
+  indentation: Tracker = Tracker(),
 
   // Where the last search past asides ended, so that no line is searched twice.
   asides_end: Size = 0,
@@ -65,14 +64,7 @@ pub Reader is Iterator {
       return logical
     }
 
-    logical.indentation = @indentation_of(index)
-
-    // No break falls in the indentation of code, and an earlier line's can't go on here.
-    var blanks_end: Size? = none
-    if @context != :code and logical.indentation.to > first.start {
-      blanks_end = logical.indentation.to - first.start
-    }
-
+    @indentation.begin(logical, @lexer.format)
     loop {
       decreases @lines.size - index
 
@@ -84,7 +76,7 @@ pub Reader is Iterator {
         resumed = @follow_branches(edit logical, edit scan, following, resumed)
       }
 
-      if scan.kept_break is not none { @carried = (following, logical.indentation) }
+      if scan.kept_break is not none { @indentation.carry_to(following) }
 
       resumption = resumed else break
       for line in index + 1..following {
@@ -92,7 +84,7 @@ pub Reader is Iterator {
       }
 
       @append(edit logical, edit scan, following, resumption)
-      if blanks_end is some(end) { blanks_end = @extend_indentation(edit logical, end) }
+      @indentation.extend(logical, @lexer.format)
       if logical.asides[earlier_asides..].any(aside => @must_stay(aside)) {
         logical.asides.truncate(earlier_asides)
         logical.last_piece().keeps_break = true
@@ -106,47 +98,11 @@ pub Reader is Iterator {
     @context = scan.kept_break else @lexer.after_line_end(scan.cursor.context)
     @follows_mark = scan.kept_break is not none
     logical.next_context = @context
+    logical.indentation = @indentation.current
     @next_line = index + 1
     reopened.merge(@lexer, edit logical)
     logical
   }
-}
-
-// Returns the indentation of the logical line that begins on the line at `index`.
-inline fn Reader.indentation_of(self, index: Size) -> Indentation {
-  :trailing(trailing) = @lexer.format.continuation else return Indentation {}
-  if trailing.indent == 0 { return Indentation {} }
-  if @carried is some((next, carried)) and next == index { return carried }
-
-  line = @lines[index].past_byte_order_mark(@source)
-  code = line.text(@source)
-  if code.is_empty() or not blanks.has(code[0]) { return Indentation {} }
-
-  // A break among a literal's first blanks mustn't add its mark's own blank to them.
-  unmarked = if @context == :code { code } else { code.trim_suffix(trailing.mark) }
-  Indentation { from: line.start, to: line.start + unmarked.skip(0, blanks) }
-}
-
-// A break among a literal's first blanks mustn't take any from them either. So if the last piece
-// goes on with those, which have come as far as `end`, this adds its own. Returns where they end.
-fn Reader.extend_indentation(self, edit logical: LogicalLine, end: Size) -> Size {
-  :trailing(trailing) = @lexer.format.continuation else panic("no other has an indentation")
-  [.., earlier, piece] = logical.pieces else panic("one has just been added")
-
-  var closing = "", open = ""
-  if logical.context is :literal(index) {
-    literal = @lexer.format.literals[index]
-    if literal.split is :reopened(join) {
-      (closing, open) = (literal.close + join.text, literal.open)
-    }
-  }
-
-  if logical.text.slice(end, earlier.end()) != closing[..] { return end }
-
-  rest = logical.text[piece.at..].strip_prefix(open) else return end
-  size = rest.trim_suffix(trailing.mark).skip(0, blanks)
-  logical.indentation.add(@source, rest[..size])
-  piece.at + open.size + size
 }
 
 // Adds a physical line to the logical one, up to its end.
@@ -306,7 +262,7 @@ fn Reader.continue_at(
   resumption = match @lexer.format.continuation {
     :trailing(trailing) => {
       mark_at = try @find_mark(logical, code_end, edit scan, trailing)
-      var resumed = @after_trailing_mark(next, trailing, scan.cursor.context, logical.indentation)
+      var resumed = @after_trailing_mark(next, trailing, scan.cursor.context)
       resumed.divider = @divider(logical, scan, @source[resumed.from..next.end], trailing) else {
         scan.kept_break = scan.cursor.context
         return none
@@ -441,7 +397,6 @@ fn Reader.after_trailing_mark(
   line: Line,
   trailing: Trailing,
   context: Context,
-  statement: Indentation,
 ) -> Resumption {
   if @after_resume_mark(line) is some(from) {
     return Resumption { from, is_spliced: trailing.splits_tokens or context != :code }
@@ -452,34 +407,18 @@ fn Reader.after_trailing_mark(
   }
 
   text = line.text(@source)
-  size = margin_size(@before_mark(text, trailing), statement.text(@source), trailing)
+  size = @indentation.margin_size(@before_comment(text, trailing), trailing)
 
   // Folding may leave only a mark after the statement's indentation, and that needs no blank.
   is_empty = size > trailing.indent and not trailing.splits_tokens and text[size..] == trailing.mark
   Resumption { from: line.start + size, is_spliced: is_empty }
 }
 
-// Returns a line that begins in code, without its mark if that has a blank of its own. It would be
-// no mark without that, so it's no part of the line's margin.
-fn Reader.before_mark(self, line: Str, trailing: Trailing) -> Str {
-  if not blanks.has(trailing.mark[0]) { return line }
-  if not @lexer.format.continues_past_comments { return line.trim_suffix(trailing.mark) }
+// Returns a line that begins in code, without any comment that could hide a mark such as ` _`.
+fn Reader.before_comment(self, line: Str, trailing: Trailing) -> Str {
+  if not @lexer.format.continues_past_comments or not blanks.has(trailing.mark[0]) { return line }
 
-  line[..@comment_start(line, Cursor {})].trim_end_chars(blanks).trim_suffix(trailing.mark)
-}
-
-// Returns how many blanks go from the start of a continuation line that has no second mark. Any
-// beyond the statement's indentation and the format's indent may have been in the logical line.
-fn margin_size(line: Str, statement: Str, trailing: Trailing) -> Size {
-  if line.strip_prefix(statement) is some(rest) and indent_size(rest, trailing) == trailing.indent {
-    return statement.size + trailing.indent
-  }
-
-  indent_size(line, trailing)
-}
-
-fn indent_size(line: [u8], trailing: Trailing) -> Size {
-  line.first_items(trailing.indent).skip(0, " ")
+  line[..@comment_start(line, Cursor {})].trim_end_chars(blanks)
 }
 
 // Returns where a line's content begins, if it begins with a trailing mark's second mark.

@@ -159,7 +159,7 @@ fn Writer.break_lines(edit self, edit output: Output, logical: LogicalLine, usua
   overlong = logical.pieces.filter(piece => output.lines[piece.line].size() > output.limit)
   if overlong.is_empty() { return }
 
-  indentation = logical.indentation.text(output.source)
+  indentation = logical.indentation.text()
   var finder = Finder(@lexer, logical)
   for piece in overlong {
     @keep_lines(edit output, piece.line)
@@ -231,7 +231,7 @@ fn Writer.move_remark(
     // The remark takes the byte order mark with it, which gives the code more room.
     piece = Piece { ..logical.pieces[0], from: site.margin, at: site.margin - line.start }
     var finder = Finder(@lexer, logical)
-    indentation = logical.indentation.text(output.source)
+    indentation = logical.indentation.text()
     roomier = @offer_breaks(edit finder, output, site.margin, piece, seams, indentation)
     try roomier.finish(last)
   } else {
