@@ -18,14 +18,13 @@ fn Reader.read_directive(edit self) -> LogicalLine? {
   claim if result is none { @next_line == old @next_line }
   claim if result is not none { old @next_line < @next_line <= @lines.size }
 
-  if @context != :code or @follows_mark or @is_preprocessor_line(@next_line) { return none }
+  if @context != :code or @follows_mark { return none }
 
   first = try @sentinel_on(@next_line)
   line = @lines[@next_line]
   start = Cursor { at: (try @code_start(first)) - line.start }
-  var logical = LogicalLine { context: :code, directive_start: start.at }
-  var scan = Scan { cursor: start, unsettled: start }, sentinel = first
-  @append(edit logical, edit scan, @next_line, Resumption { from: line.start, is_spliced: true })
+  var logical = @begin_line(), scan = Scan { cursor: start, unsettled: start }, sentinel = first
+  logical.directive_start = start.at
 
   // A line with a mark may go on with a string that another branch of a conditional left open.
   var is_in_doubt = @has_doubted_directive and @past_mark(first) is not none

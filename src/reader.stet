@@ -1,13 +1,13 @@
 // Reads physical lines as logical ones, by taking out the continuation marks.
 
-part directives, marks
+part branches, directives, marks
 
 import ./declarations { Column, Space, Trailing }
 import ./indentation { Tracker }
 import ./lexer { Context, Cursor, Lexer, blanks, blanks_and_form_feeds, is_gap, is_lesser_gap }
 import ./logical { Aside, LogicalLine, Piece }
 import ./physical { Line }
-import ./preprocessor { Command, Conditionals }
+import ./preprocessor { Command, Conditionals, Link }
 import ./reopened
 import ./scan { Scan }
 
@@ -50,62 +50,117 @@ pub Reader is Iterator {
     claim if result is not none { old @next_line < @next_line <= @lines.size }
 
     first = try @lines.get(@next_line)
+    if @is_preprocessor_line(@next_line) { return @read_preprocessor_line() }
     if @lexer.may_have_sentinel(first.text(@source)) and @read_directive() is some(directive) {
       return directive
     }
 
-    var logical = LogicalLine { context: @context, follows_mark: @follows_mark }
-    var scan = Scan(@context), index = @next_line
-    @append(edit logical, edit scan, index, Resumption { from: first.start, is_spliced: true })
-    if @is_preprocessor_line(index) {
-      @next_line += 1
-      logical.next_context = @context
-      logical.is_unbroken = true
-      return logical
-    }
-
-    @indentation.begin(logical, @lexer.format)
-    loop {
-      decreases @lines.size - index
-
-      unsearched = max(index + 1, @asides_end)
-      following = @past_asides(index, logical.context)
-      earlier_asides = logical.asides.size
-      var resumed = @take_marks(edit logical, edit scan, following)
-      if scan.is_in_doubt or @has_preprocessor_line(unsearched, following) {
-        resumed = @follow_branches(edit logical, edit scan, following, resumed)
-      }
-
-      if scan.kept_break is not none { @indentation.carry_to(following) }
-
-      resumption = resumed else break
-      for line in index + 1..following {
-        logical.asides.push(Aside { line, from: @lines[line].start })
-      }
-
-      @append(edit logical, edit scan, following, resumption)
-      @indentation.extend(logical, @lexer.format)
-      if logical.asides[earlier_asides..].any(aside => @must_stay(aside)) {
-        logical.asides.truncate(earlier_asides)
-        logical.last_piece().keeps_break = true
-      }
-
-      index = following
-    }
-
-    scan.advance(@lexer, logical.text, logical.text.size)
-    if scan.is_in_doubt { logical.leave_as_written() }
-    @context = scan.kept_break else @lexer.after_line_end(scan.cursor.context)
-    @follows_mark = scan.kept_break is not none
-    logical.next_context = @context
-    logical.indentation = @indentation.current
-    @next_line = index + 1
-    reopened.merge(@lexer, edit logical)
-    logical
+    @read_statement()
   }
 }
 
-// Adds a physical line to the logical one, up to its end.
+// Returns a logical line that has all of the next physical line, and no other yet.
+inline fn Reader.begin_line(self) -> LogicalLine {
+  line = @lines[@next_line]
+  LogicalLine {
+    text: line.text(@source),
+    pieces: [Piece { line: @next_line, from: line.start, to: line.end, at: 0 }],
+    context: @context,
+    follows_mark: @follows_mark,
+  }
+}
+
+fn Reader.read_preprocessor_line(edit self) -> LogicalLine {
+  claim @next_line == old @next_line + 1
+
+  var logical = @begin_line()
+  logical.next_context = @context
+  logical.is_unbroken = true
+  @next_line += 1
+  logical
+}
+
+// Reads a statement, up to any break that has to stay.
+inline fn Reader.read_statement(edit self) -> LogicalLine {
+  require @next_line < @lines.size
+  claim identical(@lines, old @lines) and old @next_line < @next_line <= @lines.size
+
+  var logical = @begin_line(), scan = Scan(@context), last = @next_line
+  @indentation.begin(logical, @lexer.format)
+  while @continue_after(last, edit logical, edit scan) is some(index) {
+    decreases @lines.size - last
+
+    last = index
+  }
+
+  scan.advance(@lexer, logical.text, logical.text.size)
+  if scan.is_in_doubt { logical.leave_as_written() }
+  @context = scan.kept_break else @lexer.after_line_end(scan.cursor.context)
+  @follows_mark = scan.kept_break is not none
+  @next_line = last + 1
+
+  logical.next_context = @context
+  logical.indentation = @indentation.current
+  reopened.merge(@lexer, edit logical)
+  logical
+}
+
+// Adds the physical line that continues the one at `last`, if one does, and returns its index.
+inline fn Reader.continue_after(
+  edit self,
+  last: Size,
+  edit logical: LogicalLine,
+  edit scan: Scan,
+) -> Size? {
+  claim identical(@lines, old @lines)
+  claim if result is some(index) { last < index < @lines.size }
+
+  (unsearched, earlier_asides) = (max(last + 1, @asides_end), logical.asides.size)
+  index = @past_asides(last, logical.context)
+  resumption = @resume_at(index, unsearched, edit logical, edit scan) else {
+    if scan.kept_break is not none { @indentation.carry_to(index) }
+    return none
+  }
+
+  @append(edit logical, edit scan, index, resumption)
+  @indentation.extend(logical, @lexer.format)
+
+  for line in last + 1..index {
+    logical.asides.push(Aside { line, from: @lines[line].start })
+  }
+
+  if logical.asides[earlier_asides..].any(aside => @must_stay(aside)) {
+    logical.asides.truncate(earlier_asides)
+    logical.last_piece().keeps_break = true
+  }
+
+  index
+}
+
+// Says how the line at `index` goes on with the logical line, if it does. The marks alone decide,
+// unless the lines from `unsearched` to there may have begun or ended a branch.
+inline fn Reader.resume_at(
+  edit self,
+  index: Size,
+  unsearched: Size,
+  edit logical: LogicalLine,
+  edit scan: Scan,
+) -> Resumption? {
+  claim identical(@lines, old @lines)
+  claim if result is not none { index < @lines.size }
+
+  marked = @take_marks(edit logical, edit scan, index)
+  if not scan.is_in_doubt and not @has_preprocessor_line(unsearched, index) { return marked }
+
+  crossing = @cross_to(index, logical, edit scan, is_marked: marked is not none)
+  resumption = marked else try @resume_in_next_branch(edit logical, index, crossing)
+  Resumption {
+    ..resumption,
+    divider: @bridge(edit logical, edit scan, crossing) else resumption.divider,
+  }
+}
+
+// Adds a continuation line to the logical one, up to its end.
 fn Reader.append(
   self,
   edit logical: LogicalLine,
@@ -119,8 +174,7 @@ fn Reader.append(
 
   // An escape or a delimiter may lie across the break, so the last units are read again. One that
   // has run on over many lines isn't, since that would take quadratic time.
-  is_recent =
-    logical.pieces.last() is some(last) and scan.unsettled.at + @lexer.longest_delimiter >= last.at
+  is_recent = scan.unsettled.at + @lexer.longest_delimiter >= logical.last_piece().at
   settled = if is_recent { scan.unsettled } else { scan.cursor }
 
   needs_blank = not resumption.is_spliced and @blank_matters(logical.text, settled, scan.cursor)
@@ -201,55 +255,4 @@ fn Reader.comment_start(self, text: Str, from: Cursor) -> Size {
   }
 
   text.size
-}
-
-// Corrects what `take_marks` made of the line at `index`, which a compiler may reach from another
-// branch of a conditional than the line above it. The break stays, so its divider is only for the
-// lexer.
-fn Reader.follow_branches(
-  edit self,
-  edit logical: LogicalLine,
-  edit scan: Scan,
-  index: Size,
-  resumed: Resumption?,
-) -> Resumption? {
-  claim if result is not none { resumed is not none or index < @lines.size }
-
-  code_end = @code_end(logical, scan)
-  scan.advance(@lexer, logical.text, code_end)
-  ended_in = scan.cursor.context
-
-  // Only a trailing mark's absence shows that a line isn't continued beyond the other branches.
-  has_ended = resumed is none and @lexer.format.continuation is :trailing(_)
-  before = if has_ended { @lexer.after_line_end(ended_in) } else { ended_in }
-  between = @commands[logical.last_piece().line + 1..index]
-  link = preprocessor.link_across(between)
-  after = @conditionals.follow(between, if scan.is_in_doubt { none } else { before })
-
-  var resumption = resumed else {
-    if @lexer.format.pads_literals() and ended_in is :literal(_) { @pad(edit logical) }
-
-    // If one branch has ended the statement, the next may still go on with it.
-    from = try @after_resume_mark(try @lines.get(index))
-    logical.cut(code_end, code_end)
-    Resumption { from, is_spliced: true }
-  }
-
-  context = after else {
-    scan.is_in_doubt = true
-    return resumption
-  }
-
-  // A quote that ends one branch isn't doubled by one that begins the next.
-  if link == :impossible and ended_in == :code { logical.last_piece().padding = none }
-
-  if link != :certain { resumption.divider = @transition(ended_in, context) }
-  resumption
-}
-
-// Returns a text that ends any token or literal in one context, and leads into another.
-fn Reader.transition(self, from: Context, to: Context) -> Text {
-  close: Str = if from is :literal(index) { @lexer.format.literals[index].close } else { "" }
-  open: Str = if to is :literal(index) { @lexer.format.literals[index].open } else { "" }
-  "{close} {open}"
 }
