@@ -86,6 +86,11 @@ internal fn Format.splits_tokens(self) -> Bool {
   }
 }
 
+// Returns the trailing mark's declaration, if the format has one and its breaks stand for blanks.
+internal fn Format.spacing_mark(self) -> read Trailing? {
+  if @continuation is :trailing(trailing) and not trailing.splits_tokens { trailing } else { none }
+}
+
 // Whether a break may leave a physical line with no code on it.
 internal fn Format.allows_blank_lines(self) -> Bool {
   match @continuation {

@@ -138,11 +138,11 @@ fn Finder.inner_runs_of_blanks(self, piece: Piece) -> List<Reach> {
   runs
 }
 
-// Returns the next candidate that's strictly between two offsets.
-pub fn Finder.next_between(edit self, from: Size, to: Size) -> Candidate? {
+// Returns the next candidate that's in from..to.
+pub fn Finder.next_in(edit self, from: Size, to: Size) -> Candidate? {
   require to <= @text.size
   claim if result is some(found) {
-    from < found.at < to and old @cursor.at <= found.at < @cursor.at
+    from <= found.at < to and old @cursor.at <= found.at < @cursor.at
   }
 
   while @cursor.at < to {
@@ -150,7 +150,7 @@ pub fn Finder.next_between(edit self, from: Size, to: Size) -> Candidate? {
 
     here = @cursor
     next = @lexer.step(@text, here)
-    cost = if here.at > from { @cost_between(here, next) } else { none }
+    cost = if here.at >= from { @cost_between(here, next) } else { none }
     if @leading_blanks.last() == here.at { _ = @leading_blanks.pop() }
     @pass(next)
     if cost is some(price) {

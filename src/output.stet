@@ -4,16 +4,7 @@
 import ./declarations { Ending }
 import ./physical { Line, all_fit, are_lines }
 import ./planner { Break, fits }
-
-// The marks that go before and after the line ending of a break.
-pub data Seam {
-  tail: Text = "",
-  head: Text = "",
-  must_fill: Bool = false,
-
-  // Whether a statement's indentation may go before the head.
-  takes_indentation: Bool = false,
-}
+import ./seams { Seams }
 
 pub type Output {
   pub readonly source: Str,
@@ -78,7 +69,7 @@ pub fn Output.keep_line(edit self) {
 }
 
 // Whether a plan's parts all fit, and it has counted the marks that it will get.
-pub spec fn is_plan(plan: [Break], seams: [Seam], limit: Int) -> Bool {
+pub spec fn is_plan(plan: [Break], seams: Seams, limit: Int) -> Bool {
   plan.size >= 2
     and (every i in 1..plan.size { fits(plan[i - 1], plan[i], limit) })
     and every i in 1..plan.size - 1 { counts_marks(plan[i], seams) }
@@ -88,32 +79,27 @@ pub spec fn rows_fit(rows: [Text], limit: Int) -> Bool {
   every row in rows { row.size <= limit }
 }
 
-// A break may leave more room than its seam's head takes. It gets the statement's indentation if
-// there's room for all of that.
-pub spec fn counts_marks(place: Break, seams: [Seam]) -> Bool {
-  place.seam < seams.size
-    and place.tail == seams[place.seam].tail.size
-    and place.head >= seams[place.seam].head.size
+// A break may leave more room than its seam's head and any indentation take.
+pub spec fn counts_marks(place: Break, seams: Seams) -> Bool {
+  place.seam < seams.all.size
+    and place.tail == seams.all[place.seam].tail.size
+    and place.head
+      >= seams.all[place.seam].head.size
+        + (if place.is_indented { seams.indentation.size } else { 0 })
 }
 
 // What takes the place of an overlong line: its code with the planned breaks, if it has any, and
 // the rows of a remark above or below that.
 pub data Layout { above: List<Text> = [], plan: List<Break> = [], below: List<Text> = [] }
 
-pub spec fn Layout.fits(self, seams: [Seam], limit: Int) -> Bool {
+pub spec fn Layout.fits(self, seams: Seams, limit: Int) -> Bool {
   rows_fit(@above, limit)
     and rows_fit(@below, limit)
     and (is_plan(@plan, seams, limit) or (@plan.size == 0 and @below.size > 0))
 }
 
 // Writes the next line in a new layout. The last row gets the line's own ending.
-pub fn Output.break_line(
-  edit self,
-  layout: Layout,
-  seams: [Seam],
-  indentation: Str,
-  ending: Ending,
-) {
+pub fn Output.break_line(edit self, layout: Layout, seams: Seams, ending: Ending) {
   proved require @done < @lines.size and @lines[@done].size() > @limit
   proved require layout.fits(seams, @limit)
 
@@ -125,7 +111,7 @@ pub fn Output.break_line(
 
   if not layout.plan.is_empty() {
     after_code = if layout.below.is_empty() { last_ending } else { ending.bytes }
-    add_parts(edit @text, @source, layout.plan, seams, indentation, ending, after_code, @limit)
+    add_parts(edit @text, @source, layout.plan, seams, ending, after_code, @limit)
   }
 
   if not layout.below.is_empty() {
@@ -147,8 +133,7 @@ fn add_parts(
   edit text: Text,
   source: Str,
   plan: [Break],
-  seams: [Seam],
-  indentation: Str,
+  seams: Seams,
   ending: Ending,
   last_ending: Str,
   limit: Size,
@@ -164,10 +149,10 @@ fn add_parts(
     // Each part is written as a whole line, so the next one starts with all of the limit.
     invariant all_fit(text, limit) and begins_line(text, text.size)
 
-    seam = seams[plan[i].seam]
+    seam = seams.all[plan[i].seam]
     add_line(edit text, head, source[plan[i - 1].at..plan[i].at], seam.tail, ending.bytes, limit)
     head.clear()
-    if plan[i].head >= indentation.size + seam.head.size { head.add(indentation) }
+    if plan[i].is_indented { head.add(seams.indentation) }
     head.add(seam.head)
   }
 

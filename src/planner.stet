@@ -4,12 +4,15 @@
 // the cheapest way to reach every break, which takes one binary search for each.
 
 // A place where one physical line may end and the next begin. `tail` bytes of marks go before the
-// line ending, and `head` bytes after it. `seam` is for the caller, to say which marks those are.
+// line ending, and `head` bytes after it.
 pub data Break {
   at: Size,
   tail: Size = 0,
   head: Size = 0,
+
+  // These are for the caller, to say which marks those are, and whether an indentation comes first.
   seam: Size = 0,
+  is_indented: Bool = false,
 
   // Whether the line that ends here has to be exactly as long as the limit.
   must_fill: Bool = false,

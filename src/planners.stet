@@ -1,8 +1,9 @@
 // Plans a line's breaks both with its statement's indentation and without, since the indentation is
 // never worth a refusal, or a split that the line wouldn't otherwise need.
 
-import ./output { Seam, counts_marks, is_plan }
+import ./output { counts_marks, is_plan }
 import ./planner { Break, Cost, Planner }
+import ./seams { Seams, code_index }
 
 // A statement with no indentation needs only one of them.
 pub type Planners { flush: Planner, indented: Planner? }
@@ -22,11 +23,11 @@ pub Damage is Ordered
 pub data Choice { plan: List<Break>, damage: Damage }
 
 // Whether both plan for this limit, from breaks that count their marks.
-pub spec fn Planners.are_for(self, seams: [Seam], limit: Size) -> Bool {
+pub spec fn Planners.are_for(self, seams: Seams, limit: Size) -> Bool {
   is_for(@flush, seams, limit) and (if @indented is some(planner) { is_for(planner, seams, limit) })
 }
 
-spec fn is_for(planner: Planner, seams: [Seam], limit: Size) -> Bool {
+spec fn is_for(planner: Planner, seams: Seams, limit: Size) -> Bool {
   start = planner.offered[0].at
   planner.limit == limit and every place in planner.offered {
     place.at == start or (place.at > start and counts_marks(place, seams))
@@ -40,27 +41,29 @@ pub spec fn Planners.are_before(self, at: Int) -> Bool {
     })
 }
 
-pub fn Planners.new(
-  limit: Size,
-  start: Size,
-  has_indentation: Bool,
-  fills_lines: Bool,
-) -> Planners {
+pub fn Planners.new(seams: Seams, limit: Size, start: Size, fills_lines: Bool) -> Planners {
   flush = Planner(limit, Break { at: start }, fills_lines)
-  Planners { flush, indented: if has_indentation { flush } else { none } }
+  Planners { flush, indented: if seams.indentation.is_empty() { none } else { flush } }
 }
 
-// Considers a break, whose head is `indented_head` with the statement's indentation.
-pub fn Planners.offer(edit self, place: Break, indented_head: Size, cost: Cost) {
-  proved require @are_before(place.at)
+// Considers a break with the seam at `index`, and with this many of the line's own blanks after it.
+pub inline fn Planners.offer(
+  edit self,
+  seams: Seams,
+  at: Size,
+  index: Size,
+  blanks_after: Size,
+  cost: Cost,
+) {
+  proved require @are_before(at)
 
-  @flush.offer(place, cost)
-  if edit @indented is some(planner) { planner.offer(Break { ..place, head: indented_head }, cost) }
+  @flush.offer(seams.flush_break(at, index, blanks_after, @flush.limit), cost)
+  if edit @indented is some(planner) { planner.offer(seams.indented_break(at, index), cost) }
 }
 
 // Returns the breaks that do the least damage, or none if the line can't be made to fit.
 pub fn Planners.finish(self, last: Break) -> Choice? {
-  claim every seams: [Seam], limit: Size {
+  claim every seams: Seams, limit: Size {
     if result is some(choice) and @are_for(seams, limit) { is_plan(choice.plan, seams, limit) }
   }
 
@@ -78,9 +81,7 @@ fn choose(planner: Planner, last: Break, loses_indentation: Bool) -> Choice? {
   damage = Damage {
     takes_last_resort: cost.last_resorts > 0,
     splits_token: cost.split_tokens > 0,
-
-    // Only the first seam is for code.
-    splits_literal: cost.split_tokens == 0 and plan.any(place => place.seam != 0),
+    splits_literal: cost.split_tokens == 0 and plan.any(place => place.seam != code_index),
     loses_indentation,
   }
 

@@ -1,16 +1,16 @@
 // Writes a text with breaks in its overlong lines. Apart from their remarks, it only inserts bytes.
 
-import ./byte_order_mark
 import ./declarations { Ending, Format }
 import ./finder { Finder }
-import ./lexer { Context, Lexer, blanks }
+import ./lexer { Lexer, blanks }
 import ./logical { LogicalLine, Piece }
-import ./output { Layout, Output, Seam, keeps_short_lines }
+import ./output { Layout, Output, keeps_short_lines }
 import ./physical { Line, Position, is_overlong }
 import ./planner { Break, Cost }
 import ./planners { Damage, Planners }
 import ./reader { Reader }
 import ./remarks { Remark }
+import ./seams { Seam, Seams, code_index, index_for }
 import ./wrapper
 
 pub type Refusal =
@@ -50,60 +50,13 @@ pub fn with_breaks(source: Str, format: Format) -> Folded {
 
   lexer = Lexer(format)
   lines = physical.lines(source)
-  seams = seams_of(format)
+  usual = seams.of_format(format)
   var writer = Writer { lexer }
   var output = Output(source, lines, format.limit)
-  for logical in Reader(source, lines, lexer) { writer.break_lines(edit output, logical, seams) }
+  for logical in Reader(source, lines, lexer) { writer.break_lines(edit output, logical, usual) }
 
   writer.keep_lines(edit output, lines.size)
   Folded { text: output.finish(), wrapped: writer.wrapped }
-}
-
-// Returns the seams in the order that `seam_index` gives.
-fn seams_of(format: Format) -> List<Seam> {
-  in_code = match format.continuation {
-    :trailing(marks) => Seam {
-      tail: marks.mark,
-      head: " ".repeat(marks.indent) + marks.resume,
-      takes_indentation: true,
-    }
-    :leading_space(:added) => Seam { head: " " }
-    :leading_space(:kept) => Seam {}
-    :column(column) => Seam { head: "{" ".repeat(column.number - 1)}{Char(column.mark)}" }
-  }
-
-  // With no mark after it, an indent would become part of a literal.
-  drops_indent = format.continuation is :trailing(trailing) and trailing.resume.is_empty()
-  in_place = if drops_indent { Seam { tail: in_code.tail } } else { in_code }
-  in_literals = format.literals.map(literal => {
-    :reopened(join) = literal.split
-      else return Seam { ..in_place, must_fill: format.pads_literals() }
-
-    Seam {
-      ..in_code,
-      tail: literal.close + join.text + in_code.tail,
-      head: in_code.head + literal.open,
-    }
-  })
-
-  [in_code, in_place] + in_literals
-}
-
-// Returns the only seam of a directive's line, which repeats the line as far as its sentinel.
-fn directive_seam(line: Str, lexer: Lexer) -> Seam {
-  text = byte_order_mark.strip(line)
-  (end, _) = lexer.sentinel_of(text) else panic("each line of a directive has one")
-  match lexer.format.continuation {
-    :trailing(marks) => Seam { tail: marks.mark, head: text[..end] + marks.resume }
-    :column(column) => Seam { head: "{text[..end]}{Char(column.mark)}" }
-    :leading_space(_) => panic("no sentinel is found in such a format")
-  }
-}
-
-table seam_index(context: Context) -> Size {
-  :code           => 0
-  :literal(index) => 2 + index
-  else            => 1
 }
 
 // Writes the lines before the one at `until`. Any of them that's overlong has no piece to break,
@@ -137,7 +90,11 @@ fn Writer.wrap_line(edit self, edit output: Output) -> Bool {
   if not remark.site.is_alone() { return false }
 
   rows = wrapper.wrap(output.source, line, remark, @lexer, output.limit) else return false
-  output.break_line(Layout { below: rows }, [], "", @ending_for(output.lines, index))
+  output.break_line(
+    Layout { below: rows },
+    Seams { all: [], indentation: "" },
+    @ending_for(output.lines, index),
+  )
   @wrapped.add(index)
   true
 }
@@ -159,7 +116,6 @@ fn Writer.break_lines(edit self, edit output: Output, logical: LogicalLine, usua
   overlong = logical.pieces.filter(piece => output.lines[piece.line].size() > output.limit)
   if overlong.is_empty() { return }
 
-  indentation = logical.indentation.text()
   var finder = Finder(@lexer, logical)
   for piece in overlong {
     @keep_lines(edit output, piece.line)
@@ -167,18 +123,20 @@ fn Writer.break_lines(edit self, edit output: Output, logical: LogicalLine, usua
 
     line = output.lines[piece.line]
     var own = List<Seam>()
-    if logical.is_directive() { own.push(directive_seam(line.text(output.source), @lexer)) }
+    if logical.is_directive() {
+      own.push(seams.of_directive(line.text(output.source), @lexer))
+    }
 
-    seams = if own.is_empty() { usual } else { own[..] }
-
-    planners = @offer_breaks(edit finder, output, line.start, piece, seams, indentation)
+    all = if own.is_empty() { usual } else { own[..] }
+    line_seams = Seams { all, indentation: logical.indentation.text() }
+    planners = @offer_breaks(edit finder, output, line.start, piece, line_seams)
     has_comment = piece.comment is not none or @lexer.is_line_comment(finder.cursor.context)
-    layout = @lay_out(output, logical, piece, has_comment, planners, seams) else {
+    layout = @lay_out(output, logical, piece, has_comment, planners, line_seams) else {
       stuck_at = max(planners.farthest(), piece.from)
       fail Refusal.too_long(physical.position(output.lines, piece.line, stuck_at))
     }
 
-    output.break_line(layout, seams, indentation, @ending_for(output.lines, piece.line))
+    output.break_line(layout, line_seams, @ending_for(output.lines, piece.line))
   }
 }
 
@@ -191,7 +149,7 @@ fn Writer.lay_out(
   piece: Piece,
   has_comment: Bool,
   planners: Planners,
-  seams: [Seam],
+  seams: Seams,
 ) -> Layout? {
   proved require planners.are_for(seams, output.limit)
   claim if result is some(layout) { layout.fits(seams, output.limit) }
@@ -214,7 +172,7 @@ fn Writer.move_remark(
   output: Output,
   logical: LogicalLine,
   planners: Planners,
-  seams: [Seam],
+  seams: Seams,
   if_kept: Damage?,
 ) -> Layout? {
   proved require planners.are_for(seams, output.limit)
@@ -231,8 +189,7 @@ fn Writer.move_remark(
     // The remark takes the byte order mark with it, which gives the code more room.
     piece = Piece { ..logical.pieces[0], from: site.margin, at: site.margin - line.start }
     var finder = Finder(@lexer, logical)
-    indentation = logical.indentation.text()
-    roomier = @offer_breaks(edit finder, output, site.margin, piece, seams, indentation)
+    roomier = @offer_breaks(edit finder, output, site.margin, piece, seams)
     try roomier.finish(last)
   } else {
     try planners.finish(last)
@@ -253,93 +210,77 @@ fn Writer.offer_breaks(
   output: Output,
   start: Size,
   piece: Piece,
-  seams: [Seam],
-  indentation: Str,
+  seams: Seams,
 ) -> Planners {
   require start <= piece.from - piece.opening
   claim result.are_for(seams, output.limit)
 
-  (source, limit) = (output.source, output.limit)
+  (source, format) = (output.source, @lexer.format)
   finder.enter(piece, source[start..piece.from])
-  var planners = Planners(limit, start, not indentation.is_empty(), @lexer.format.pads_literals())
+  var planners = Planners(seams, output.limit, start, format.pads_literals())
 
   // A line that has its statement's indentation already may need a break just after that, so that
   // its first token can go without.
-  margin = source[start..piece.from - piece.opening]
-  has_blank_margin = @lexer.format.continuation is :trailing(trailing)
-    and not trailing.splits_tokens
-    and margin.size > trailing.indent
-    and margin.is_blank()
-  if has_blank_margin and piece.opening > 0 and not finder.is_unbroken {
-    offer_last_resort(edit planners, output, piece.from - piece.opening, seams, indentation)
+  opening_at = piece.from - piece.opening
+  margin = source[start..opening_at]
+  may_break_first =
+    format.spacing_mark() is some(mark) and margin.size > mark.indent and margin.is_blank()
+
+  // The finder doesn't see the quotes and joining text that a merge took from around the piece.
+  has_last_resorts = format.spacing_mark() is not none and not finder.is_unbroken
+  if has_last_resorts and may_break_first and piece.opening > 0 {
+    offer_last_resort(edit planners, seams, source, opening_at)
   }
 
-  from = if has_blank_margin and piece.opening == 0 and piece.at > 0 {
-    piece.at - 1
-  } else {
-    piece.at
-  }
-
-  var blanks_end: Size = 0
-  while finder.next_between(from, piece.end()) is some(candidate) {
-    decreases piece.end() - finder.cursor.at
-    invariant planners.are_before(piece.to + 1)
-    invariant planners.are_before(piece.source_offset(max(from + 1, finder.cursor.at)))
-
-    (at, seam) = (piece.source_offset(candidate.at), seam_index(candidate.context))
-    blanks_end = max(blanks_end, at)
-    if not indentation.is_empty() { blanks_end = source[..piece.to].skip(blanks_end, blanks) }
-    offer(edit planners, at, blanks_end - at, candidate.cost, seams, seam, indentation, limit)
-  }
-
-  if piece.closing > 0
-      and not finder.is_unbroken
-      and @lexer.format.continuation is :trailing(trailing)
-      and not trailing.splits_tokens {
-    offer_last_resort(edit planners, output, piece.to + piece.closing, seams, indentation)
+  first = if may_break_first and piece.opening == 0 { piece.at } else { piece.at + 1 }
+  offer_candidates(edit planners, seams, edit finder, source, piece, first)
+  if has_last_resorts and piece.closing > 0 {
+    offer_last_resort(edit planners, seams, source, piece.to + piece.closing)
   }
 
   planners
 }
 
-// Offers a break among the quotes and joining text of a literal that's split already. It leaves a
-// line with none of the literal, so it's only to avoid a refusal.
-fn offer_last_resort(
+// Offers each break that the finder has in a piece, from the offset `first` of its logical line on.
+fn offer_candidates(
   edit planners: Planners,
-  output: Output,
-  at: Size,
-  seams: [Seam],
-  indentation: Str,
+  seams: Seams,
+  edit finder: Finder,
+  source: Str,
+  piece: Piece,
+  first: Size,
 ) {
-  proved require planners.are_before(at)
+  proved require planners.are_before(piece.source_offset(first))
+    and planners.are_before(piece.to + 1)
+  claim planners.are_before(piece.to + 1)
+  claim every limit: Size {
+    if (old planners).are_for(seams, limit) { planners.are_for(seams, limit) }
+  }
 
-  run = output.source.skip(at, blanks) - at
-  offer(edit planners, at, run, Cost { last_resorts: 1 }, seams, 0, indentation, output.limit)
+  // Each run of blanks is passed over once, however many candidates it has.
+  var blanks_end: Size = 0
+  while finder.next_in(first, piece.end()) is some(candidate) {
+    decreases piece.end() - finder.cursor.at
+    invariant planners.are_before(piece.to + 1)
+    invariant planners.are_before(piece.source_offset(max(first, finder.cursor.at)))
+
+    at = piece.source_offset(candidate.at)
+    blanks_end = max(blanks_end, at)
+    if not seams.indentation.is_empty() { blanks_end = source[..piece.to].skip(blanks_end, blanks) }
+    planners.offer(seams, at, index_for(candidate.context), blanks_end - at, candidate.cost)
+  }
 }
 
-// Offers a break that has a `run` of this many blanks after it.
-inline fn offer(
-  edit planners: Planners,
-  at: Size,
-  run: Size,
-  cost: Cost,
-  seams: [Seam],
-  seam: Size,
-  indentation: Str,
-  limit: Size,
-) {
+// Offers a break among the quotes and joining text of a literal that's split already. It leaves a
+// line with none of the literal, so it's only to avoid a refusal.
+fn offer_last_resort(edit planners: Planners, seams: Seams, source: Str, at: Size) {
   proved require planners.are_before(at)
+  claim planners.are_before(at + 1)
+  claim every limit: Size {
+    if (old planners).are_for(seams, limit) { planners.are_for(seams, limit) }
+  }
 
-  marks = seams[seam]
-  (tail, head) = (marks.tail.size, marks.head.size)
-  indented_head = if marks.takes_indentation { indentation.size + head } else { head }
-
-  // After only the format's indent, as many blanks as the statement's indentation could pass for
-  // it, and rejoining would take them out. So such a line has room for fewer, or is indented.
-  could_pass = run >= indentation.size and indentation.starts_with(" ") and marks.head.is_blank()
-  flush_head = if could_pass { (limit - indentation.size).clamp(head, indented_head) } else { head }
-  place = Break { at, tail, head: flush_head, seam, must_fill: marks.must_fill }
-  planners.offer(place, indented_head, cost)
+  planners.offer(seams, at, code_index, source.skip(at, blanks) - at, Cost { last_resorts: 1 })
 }
 
 // A break ends its line as the line itself ends. The last line has no ending, so it follows the one
