@@ -9,4 +9,4 @@ pub inline fn size_in(text: [u8]) -> Size {
   if text.starts_with(mark) { mark.size } else { 0 }
 }
 
-pub inline fn strip(text: Str) -> Str { text[size_in(text)..] }
+pub inline fn strip(text: Str) -> Str { text.trim_prefix(mark) }

@@ -7,9 +7,10 @@ part of reader
 data Sentinel { line: Size, end: Size, name: Size }
 
 fn Reader.sentinel_on(self, index: Size) -> Sentinel? {
-  line = @lines[index].past_byte_order_mark(@source)
-  (size, name) = try @lexer.sentinel_of(line.text(@source))
-  Sentinel { line: index, end: line.start + size, name }
+  line = @lines[index]
+  text = byte_order_mark.strip(line.text(@source))
+  (size, name) = try @lexer.sentinel_of(text)
+  Sentinel { line: index, end: line.end - text.size + size, name }
 }
 
 // Reads the directive that begins on the next line, if one does.

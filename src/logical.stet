@@ -95,12 +95,12 @@ pub fn LogicalLine.leave_as_written(edit self) {
 }
 
 // Takes the marks at `end` and any comment at `code_end` off the logical line.
-pub fn LogicalLine.cut(edit self, end: Size, code_end: Size) {
-  (piece, size) = (@last_piece(), @text.size)
+pub inline fn LogicalLine.cut(edit self, end: Size, code_end: Size) {
+  size = @text.size
   if code_end < size {
-    from = piece.source_offset(code_end)
+    from = @last_piece().source_offset(code_end)
     @last_piece().comment = from
-    @asides.push(Aside { line: piece.line, from })
+    @asides.push(Aside { line: @last_piece().line, from })
   }
 
   @last_piece().to -= size - end

@@ -83,7 +83,7 @@ fn Reader.pad(self, edit logical: LogicalLine) {
 }
 
 // A break that can't be taken out ends the logical line, and is left in `scan.kept_break`.
-fn Reader.take_trailing_mark(
+inline fn Reader.take_trailing_mark(
   self,
   edit logical: LogicalLine,
   edit scan: Scan,

@@ -2,6 +2,7 @@
 
 part branches, directives, marks
 
+import ./byte_order_mark
 import ./declarations { Column, Space, Trailing }
 import ./indentation { Tracker }
 import ./lexer { Context, Cursor, Lexer, blanks, blanks_and_form_feeds, is_gap, is_lesser_gap }
@@ -70,7 +71,7 @@ inline fn Reader.begin_line(self) -> LogicalLine {
   }
 }
 
-fn Reader.read_preprocessor_line(edit self) -> LogicalLine {
+inline fn Reader.read_preprocessor_line(edit self) -> LogicalLine {
   claim @next_line == old @next_line + 1
 
   var logical = @begin_line()
@@ -179,7 +180,7 @@ fn Reader.append(
 
   needs_blank = not resumption.is_spliced and @blank_matters(logical.text, settled, scan.cursor)
   filler: Str = if needs_blank { " " } else { resumption.divider }
-  logical.text.insert(break_at, filler)
+  if not filler.is_empty() { logical.text.insert(break_at, filler) }
   scan.cursor = settled
   logical.pieces.push(Piece { line: index, from, to, at: break_at + filler.size })
 }

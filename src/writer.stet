@@ -242,7 +242,7 @@ fn Writer.offer_breaks(
 }
 
 // Offers each break that the finder has in a piece, from the offset `first` of its logical line on.
-fn offer_candidates(
+inline fn offer_candidates(
   edit planners: Planners,
   seams: Seams,
   edit finder: Finder,
